@@ -1,0 +1,98 @@
+// Stretches of time, and the search for room among them.
+
+// It includes its start and not its end, so one span can begin just as another ends.
+pub data Span { start: Moment, end: Moment }
+
+pub fn Span.overlaps(self, other: Span) -> Bool { @start < other.end and other.start < @end }
+
+pub fn Span.length(self) -> Duration { @end - @start }
+
+// The times at which some work could start, including both ends. There are none if last < first.
+pub data Starts { first: Moment, last: Moment }
+
+// Which end of a range of starts a search is after.
+pub type Side = earliest | latest
+
+// Returns the starts at which work of this length lies inside the span.
+pub fn Span.starts_for(self, length: Duration) -> Starts {
+  Starts { first: @start, last: @end - length }
+}
+
+pub fn Starts.has(self, time: Moment) -> Bool { @first <= time <= @last }
+
+pub fn Starts.at(self, side: Side) -> Moment? {
+  if @last < @first { return none }
+  match side {
+    :earliest => @first
+    :latest => @last
+  }
+}
+
+// Gives up the starts at one side, as far as the first at which the work is clear of `obstacle`.
+pub fn Starts.skip(edit self, obstacle: Span, length: Duration, side: Side) {
+  match side {
+    :earliest => @first = obstacle.end
+    :latest => @last = obstacle.start - length
+  }
+}
+
+// Gives up the starts that lie beyond `start`, at one side.
+pub fn Starts.narrow_to(edit self, start: Moment, side: Side) {
+  match side {
+    :earliest => @first = start
+    :latest => @last = start
+  }
+}
+
+// Returns the earliest or latest start at which work of this length overlaps nothing that's taken.
+// `taken` may be in any order, but the search takes only two passes if it's sorted.
+pub fn find_gap(taken: [Span], starts: Starts, length: Duration, side: Side) -> Moment? {
+  match side {
+    :earliest => first_gap(taken, starts, length)
+    :latest => last_gap(taken, starts, length)
+  }
+}
+
+spec fn is_clear(taken: [Span], start: Moment, length: Duration) -> Bool {
+  every span in taken { not span.overlaps(Span { start, end: start + length }) }
+}
+
+fn first_gap(taken: [Span], starts: Starts, length: Duration) -> Moment? {
+  claim if result is some(start) { starts.has(start) and is_clear(taken, start, length) }
+
+  // No earlier start would do, and the search only gives up if no start would.
+  claim every time: Moment {
+    if starts.has(time) and is_clear(taken, time, length) {
+      result is some(start) and start <= time
+    }
+  }
+
+  var start = starts.first
+  while start <= starts.last {
+    tried = start
+    for at, span in taken {
+      invariant start >= tried
+      invariant if start == tried { is_clear(taken[..at], start, length) }
+
+      if span.overlaps(Span { start, end: start + length }) { start = span.end }
+    }
+
+    if start == tried { return start }
+  }
+
+  none
+}
+
+fn last_gap(taken: [Span], starts: Starts, length: Duration) -> Moment? {
+  var start = starts.last
+  while start >= starts.first {
+    tried = start
+    for span in reverse taken {
+      if span.overlaps(Span { start, end: start + length }) { start = span.start - length }
+    }
+
+    if start == tried { return start }
+  }
+
+  none
+}
