@@ -1,0 +1,115 @@
+// What the ward file says: the rooms, their quiet periods, the staff and their skills.
+import json { Json }
+import zone { Zone }
+import ./quiet { Period }
+import ./span { Side, Span, Starts }
+
+pub type Name = Text where not it.is_blank(), "can't be blank"
+
+data RoomEntry { name: Name, neighbors: List<Name> = [], quiet: List<Period> = [] }
+
+pub data Person { name: Name, skills: List<Name> }
+
+type Count = u32 where it >= 1
+
+data WardFile {
+  rooms: List<RoomEntry>,
+  staff: List<Person>,
+  answer_seconds: Count = 60,
+  notice_minutes: Count = 20,
+}
+  where Int(answer_seconds) <= Int(notice_minutes) * 60,
+    "the time to answer is more than the notice"
+
+pub Person is Json
+WardFile is Json
+
+// `nearby` has the room's own quiet periods, and those of its neighbors.
+pub data Room { own: List<Period>, nearby: List<Period> }
+
+pub data Ward {
+  rooms: Map<Text, Room>,
+  staff: List<Person>,
+  clock: Zone,
+  // How long someone has to answer an offer.
+  answer_time: Duration,
+  // How long before a visit it's offered. Until then, it can still move to take in more errands.
+  notice: Duration,
+}
+
+pub data InvalidWard { reason: Text }
+
+pub fn parse(source: [u8], take clock: Zone) -> Ward {
+  file = json.decode_strict<WardFile>(source) catch e { fail InvalidWard { reason: "{e}" } }
+  var names = Set<Text>()
+  for person in file.staff {
+    if not names.add(person.name) { fail InvalidWard { reason: "{person.name} is listed twice" } }
+  }
+
+  Ward {
+    rooms: link_rooms(file.rooms),
+    staff: file.staff,
+    clock,
+    answer_time: Int(file.answer_seconds) * 1s,
+    notice: Int(file.notice_minutes) * 1m,
+  }
+}
+
+// Sound goes both ways, so two rooms are neighbors if either of them says so.
+fn link_rooms(entries: [RoomEntry]) -> Map<Text, Room> {
+  var rooms = Map<Text, Room>()
+  for entry in entries {
+    if rooms.has(entry.name) {
+      fail InvalidWard { reason: "room {entry.name} is listed twice" }
+    }
+
+    rooms[entry.name] = Room { own: entry.quiet, nearby: entry.quiet }
+  }
+
+  for entry in entries {
+    for name in entry.neighbors {
+      edit neighbor = rooms.get(name) else fail InvalidWard {
+        reason: "room {entry.name} has a neighbor {name}, which isn't a room",
+      }
+
+      for period in entry.quiet { _ = neighbor.nearby.push_unique(period) }
+      for period in copy neighbor.own { _ = rooms[entry.name].nearby.push_unique(period) }
+    }
+  }
+
+  rooms
+}
+
+pub fn Ward.person(self, name: Str) -> read Person? {
+  @staff.first_where(person => person.name == name)
+}
+
+// Which of the quiet periods around a room some work keeps out of.
+pub type Respect = nothing | own_room | neighbors_too
+
+// A room that has left the ward file since its errand arrived has no quiet periods.
+fn Ward.periods(self, room_name: Str, respect: Respect) -> [Period] {
+  room = @rooms.get(room_name) else return []
+  match respect {
+    :nothing => []
+    :own_room => room.own
+    :neighbors_too => room.nearby
+  }
+}
+
+pub fn Ward.disturbs(self, room: Str, respect: Respect, work: Span) -> Bool {
+  quiet.find_clash(@periods(room, respect), @clock, work) is not none
+}
+
+// Returns the earliest or latest start at which work in this room keeps out of quiet periods.
+pub fn Ward.find_start(
+  self,
+  room: Str,
+  respect: Respect,
+  starts: Starts,
+  length: Duration,
+  side: Side,
+) -> Moment? {
+  if respect is :nothing { return starts.at(side) }
+  quiet.find_start(@periods(room, respect), @clock, starts, length, side)
+}
