@@ -1,6 +1,7 @@
 // A small ward, and shorthand for the tests that use it.
 import time
 import zone { Zone }
+import ./errand { Errand }
 import ./ward { Ward }
 
 // Room 1 has a nap after lunch, and room 2 is next to it. Room 3 is far from both.
@@ -28,3 +29,15 @@ pub fn small_ward() -> Ward {
 pub fn at(clock: Str) -> Moment {
   time.parse("2027-03-01T{clock}:00Z") else panic("{clock} isn't a time")
 }
+
+// A quiet errand of five minutes, for an aide.
+pub fn linen(id: Str, room: Str, from: Str, by: Str) -> Errand {
+  Errand { id, room, task: "linen", skill: "aide", noise: :quiet, from: at(from), by: at(by) }
+}
+
+// A noisy errand of ten minutes, for someone who does repairs.
+pub fn drilling(id: Str, room: Str, from: Str, by: Str) -> Errand {
+  Errand { ..linen(id, room, from, by), task: "drill", skill: "repair", noise: :noisy, minutes: 10 }
+}
+
+pub fn urgently(errand: Errand) -> Errand { Errand { ..errand, urgent: true } }

@@ -1,0 +1,43 @@
+// One thing that needs doing in a room.
+import json { Json }
+import ./span { Span }
+import ./ward { Name, Respect, Ward }
+
+pub type Noise = quiet | noisy
+pub type Minutes = u32 where it >= 1
+
+pub data Errand {
+  id: Name,
+  room: Name,
+  task: Text,
+  skill: Name,
+  noise: Noise,
+  from: Moment? = none,  // With none, it can start at any time.
+  by: Moment,
+  minutes: Minutes = 5,
+  urgent: Bool = false,
+}
+
+pub Errand is Json
+
+pub fn Errand.length(self) -> Duration { Int(@minutes) * 1m }
+
+// Returns the part of the errand's window that lies at or after `earliest`.
+pub fn Errand.window_from(self, earliest: Moment) -> Span {
+  Span { start: max(@from else earliest, earliest), end: @by }
+}
+
+pub fn Errand.allows(self, visit: Span) -> Bool {
+  (@from else visit.start) <= visit.start and visit.end <= @by
+}
+
+pub table Noise.respect(self) -> Respect {
+  :quiet => :nothing
+  :noisy => :neighbors_too
+}
+
+// Returns the last start, at or after `earliest`, that its window and the quiet periods allow.
+pub fn Errand.last_start(self, ward: Ward, earliest: Moment) -> Moment? {
+  starts = @window_from(earliest).starts_for(@length())
+  ward.find_start(@room, @noise.respect(), starts, @length(), :latest)
+}

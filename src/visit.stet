@@ -1,0 +1,109 @@
+// One opening of a door. Everyone on the visit goes in at its start, and each works through their
+// own jobs in order, so the visit ends when the busiest of them does.
+import ./errand { Errand, Noise }
+import ./span { Span }
+
+pub type Status = offered(answer_by: Moment) | accepted
+
+// An errand, and the person whom it's been offered to.
+pub data Job { errand: Errand, staff: Text, offer: Int, status: Status }
+
+pub type Visit {
+  pub readonly id: Int,
+  pub readonly room: Text,
+  pub readonly start: Moment,
+  pub readonly jobs: List<Job> = [],
+  // When a job was last taken away after the door had opened. The room was disturbed until then,
+  // even if no jobs are left.
+  pub readonly cut_at: Moment? = none,
+}
+  // The visit starts after every errand's window has opened, and everyone on it has finished by
+  // every errand's deadline.
+  claim every job in @jobs {
+    if job.errand.from is some(from) { from <= @start }
+  }
+  claim every job in @jobs {
+    every other in @jobs {
+      is_done_by(@start, workload(@jobs, other.staff), job.errand.by)
+    }
+  }
+
+spec fn is_done_by(start: Moment, minutes: Int, deadline: Moment) -> Bool {
+  minutes * 60_000_000 <= (deadline - start).micros()
+}
+
+spec fn workload(jobs: [Job], staff: Str) -> Int {
+  jobs.sum(job => if job.staff == staff { Int(job.errand.minutes) } else { 0 })
+}
+
+fn minutes_of(jobs: [Job], staff: Str) -> Int {
+  claim result == workload(jobs, staff)
+
+  jobs.sum(job => if job.staff == staff { Int(job.errand.minutes) } else { 0 })
+}
+
+fn minutes_until(start: Moment, end: Moment) -> Int { (end - start).micros().floor_div(60_000_000) }
+
+pub fn Visit.new(id: Int, room: Str, start: Moment) -> Visit { Visit { id, room, start } }
+
+// Adds a job after that person's others. Returns false, and changes nothing, if the visit would
+// then be outside any errand's window.
+pub fn Visit.add(edit self, take job: Job) -> Bool {
+  claim @jobs == if result { old @jobs + [old job] } else { old @jobs }
+
+  if job.errand.from is some(from) and from > @start { return false }
+  stay = minutes_of(@jobs, job.staff) + Int(job.errand.minutes)
+  limit = minutes_until(@start, job.errand.by)
+  if stay > limit or @jobs.any(other => stay > minutes_until(@start, other.errand.by)) {
+    return false
+  }
+
+  if @crew().any(staff => minutes_of(@jobs, staff) > limit) { return false }
+
+  @jobs.push(job)
+  true
+}
+
+// Takes away an errand's job, and returns it. That person's later jobs move up.
+pub fn Visit.remove(edit self, errand: Str, now: Moment) -> Job? {
+  at = try @jobs.find_where(job => job.errand.id == errand)
+  if @has_begun(now) and @jobs[at].status is :accepted { @cut_at = now }
+  @jobs.remove(at)
+}
+
+pub fn Visit.accept(edit self, offer: Int) {
+  for edit job in @jobs {
+    if job.offer == offer { job.status = :accepted }
+  }
+}
+
+pub fn Visit.has_begun(self, now: Moment) -> Bool { @start <= now }
+
+pub fn Visit.noise(self) -> Noise {
+  if @jobs.any(job => job.errand.noise is :noisy) { :noisy } else { :quiet }
+}
+
+pub fn Visit.crew(self) -> List<Text> {
+  claim every job in @jobs { result.has(job.staff) }
+
+  var crew = List<Text>()
+  for job in @jobs { _ = crew.push_unique(job.staff) }
+  crew
+}
+
+// Returns the time that one person spends in the room.
+pub fn Visit.stay_of(self, staff: Str) -> Span {
+  Span { start: @start, end: @start + minutes_of(@jobs, staff) * 1m }
+}
+
+// Returns the time at which the job at this position is done.
+pub fn Visit.turn_of(self, at: Size) -> Span {
+  start = @start + minutes_of(@jobs[..at], @jobs[at].staff) * 1m
+  Span { start, end: start + @jobs[at].errand.length() }
+}
+
+pub fn Visit.span(self) -> Span {
+  var end = @cut_at else @start
+  for staff in @crew() { end = max(end, @stay_of(staff).end) }
+  Span { start: @start, end }
+}
