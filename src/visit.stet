@@ -77,6 +77,8 @@ pub fn Visit.accept(edit self, offer: Int) {
   }
 }
 
+pub fn Visit.has(self, errand: Str) -> Bool { @jobs.any(job => job.errand.id == errand) }
+
 pub fn Visit.has_begun(self, now: Moment) -> Bool { @start <= now }
 
 pub fn Visit.noise(self) -> Noise {

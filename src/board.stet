@@ -1,0 +1,142 @@
+// The state of the ward: who is on duty, which errands are open and which visits are booked. It
+// only changes by applying an event.
+import ./errand { Errand }
+import ./event { Answer, Entry, Offer, Shift, Trouble }
+import ./span { Span }
+import ./visit { Job, Visit }
+
+// Someone declined an errand, or didn't answer in time.
+pub data Pass { staff: Text, at: Moment }
+
+// An errand that isn't yet done, missed or canceled. `troubles` are those that have been reported
+// since it was last accepted.
+pub data Ticket { errand: Errand, passes: List<Pass> = [], troubles: List<Trouble> = [] }
+
+pub type Board {
+  pub readonly tickets: Map<Text, Ticket> = Map(),  // in order of arrival
+  pub readonly visits: List<Visit> = [],
+  pub readonly shifts: Map<Text, Shift> = Map(),
+  pub readonly used_ids: Set<Text> = Set(),
+  pub readonly last_offer: Int = 0,
+  pub readonly last_visit: Int = 0,
+  // The time of the first event, and when each room's door last closed.
+  began: Moment? = none,
+  closed_at: Map<Text, Moment> = Map(),
+}
+
+// The event doesn't follow from those before it.
+pub data Inconsistent {}
+
+pub fn Board.new() -> Board { Board {} }
+
+pub fn Board.apply(edit self, entry: Entry) {
+  if @began is none { @began = entry.at }
+  match entry.event.value {
+    :started | :refused(_) => {}
+    :on_duty(shift) => @shifts[shift.staff] = shift
+    :off_duty(person) => _ = @shifts.swap_remove(person.staff)
+    :received(errand) => {
+      if not @used_ids.add(errand.id) { fail Inconsistent {} }
+      @tickets[errand.id] = Ticket { errand }
+    }
+    :offered(offer) => @book(offer)
+    :accepted(answer) => {
+      for id in @errands_in(answer) { @ticket(id).troubles.clear() }
+      for edit visit in @visits { visit.accept(answer.offer) }
+    }
+    :declined(answer) | :lapsed(answer) => for id in @errands_in(answer) {
+      @release(id, entry.at)
+      @ticket(id).passes.push(Pass { staff: answer.staff, at: entry.at })
+    }
+    :withdrawn(withdrawal) => @release(withdrawal.errand, entry.at)
+    :canceled(closed) | :missed(closed) => {
+      if @visit_with(closed.errand) is not none { fail Inconsistent {} }
+      @close([closed.errand])
+    }
+    :visited(opening) => {
+      at = @visits.find_where(visit => visit.id == opening.visit) else fail Inconsistent {}
+      @close(@visits.remove(at).jobs.map(job => job.errand.id))
+      @closed_at[opening.room] = opening.end
+    }
+    :alert(alert) => @ticket(alert.errand).troubles.push(alert.trouble)
+  }
+}
+
+fn Board.ticket(self, id: Str) -> edit Ticket fails Inconsistent {
+  @tickets.get(id) else fail Inconsistent {}
+}
+
+fn Board.book(edit self, offer: Offer) {
+  if offer.offer <= @last_offer or offer.errands.is_empty() { fail Inconsistent {} }
+  @last_offer = offer.offer
+  if offer.visit > @last_visit {
+    @last_visit = offer.visit
+    @visits.push(Visit.new(offer.visit, offer.room, offer.start))
+  }
+
+  at = @visits.find_where(visit => visit.id == offer.visit) else fail Inconsistent {}
+  if @visits[at].start != offer.start { fail Inconsistent {} }
+  for id in offer.errands {
+    errand = @ticket(id).errand
+    if errand.room != @visits[at].room or @visit_with(id) is not none { fail Inconsistent {} }
+    job = Job { errand, staff: offer.staff, offer: offer.offer, status: :offered(offer.answer_by) }
+    if not @visits[at].add(job) { fail Inconsistent {} }
+  }
+}
+
+fn Board.release(edit self, errand: Str, now: Moment) {
+  at = @visits.find_where(visit => visit.has(errand)) else fail Inconsistent {}
+  _ = @visits[at].remove(errand, now)
+  if @visits[at].jobs.is_empty() and @visits[at].cut_at is none { _ = @visits.remove(at) }
+}
+
+fn Board.close(edit self, errands: [Text]) {
+  if not errands.all(id => @tickets.has(id)) { fail Inconsistent {} }
+  @tickets.retain((id, _) => not errands.has(id))
+}
+
+fn Board.errands_in(self, answer: Answer) -> List<Text> {
+  visit = @visit_offered(answer) else fail Inconsistent {}
+  visit.jobs.filter(job => job.offer == answer.offer).map(job => job.errand.id)
+}
+
+pub fn Board.visit_with(self, errand: Str) -> read Visit? {
+  @visits.first_where(visit => visit.has(errand))
+}
+
+// Returns the visit that an offer is for, if that offer was made to this person and still stands.
+pub fn Board.visit_offered(self, answer: Answer) -> read Visit? {
+  @visits.first_where(visit => {
+    visit.jobs.any(job => job.offer == answer.offer and job.staff == answer.staff)
+  })
+}
+
+// Returns the open errands that are in no visit.
+pub fn Board.waiting(self) -> List<read Ticket> {
+  var booked = Set<Text>(), waiting = List<read Ticket>()
+  for visit in @visits {
+    for job in visit.jobs { booked.add(job.errand.id) }
+  }
+
+  for id, ticket in @tickets {
+    if not booked.has(id) { waiting.push(ticket) }
+  }
+
+  waiting
+}
+
+pub fn Board.is_on_duty(self, staff: Str, work: Span) -> Bool {
+  @shifts.get(staff) is some(shift) and work.end <= (shift.until else work.end)
+}
+
+// Returns when the room's present stretch of quiet began, as far as the worker knows.
+pub fn Board.quiet_since(self, room: Str) -> Moment? { @closed_at.get(room) else @began }
+
+// How long someone who has passed on an errand isn't asked about it again.
+const pause = 10m
+
+pub fn Pass.ends(self) -> Moment { @at + pause }
+
+pub fn Ticket.may_ask(self, staff: Str, now: Moment) -> Bool {
+  not @passes.any(pass => pass.staff == staff and now < pass.ends())
+}
