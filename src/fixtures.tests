@@ -1,7 +1,9 @@
 // A small ward, and shorthand for the tests that use it.
 import time
 import zone { Zone }
+import ./board { Board }
 import ./errand { Errand }
+import ./event { Entry, Shift }
 import ./ward { Ward }
 
 // Room 1 has a nap after lunch, and room 2 is next to it. Room 3 is far from both.
@@ -41,3 +43,13 @@ pub fn drilling(id: Str, room: Str, from: Str, by: Str) -> Errand {
 }
 
 pub fn urgently(errand: Errand) -> Errand { Errand { ..errand, urgent: true } }
+
+// Returns a board on which these people came on duty at 08:00, and these errands arrived.
+pub fn board_with(staff: [Str], errands: [Errand]) -> Board {
+  var board = Board.new()
+  for name in staff { board.apply(Entry.new(at("08:00"), :on_duty(Shift { staff: name }))) }
+  for errand in errands { board.apply(Entry.new(at("08:00"), :received(errand))) }
+  board
+}
+
+pub fn clock_time(moment: Moment) -> Text { zone.format("%H:%M", moment) }
