@@ -7,6 +7,11 @@ pub fn Span.overlaps(self, other: Span) -> Bool { @start < other.end and other.s
 
 pub fn Span.length(self) -> Duration { @end - @start }
 
+// Its length is negative if the two are apart.
+pub fn Span.intersection(self, other: Span) -> Span {
+  Span { start: max(@start, other.start), end: min(@end, other.end) }
+}
+
 // The times at which some work could start, including both ends. There are none if last < first.
 pub data Starts { first: Moment, last: Moment }
 

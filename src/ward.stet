@@ -84,6 +84,9 @@ pub fn Ward.person(self, name: Str) -> read Person? {
   @staff.first_where(person => person.name == name)
 }
 
+// A visit that's offered now can't start until its staff have had their time to answer.
+pub fn Ward.earliest_start(self, now: Moment) -> Moment { now + @answer_time }
+
 // Which of the quiet periods around a room some work keeps out of.
 pub type Respect = nothing | own_room | neighbors_too
 

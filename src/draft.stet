@@ -1,0 +1,125 @@
+// A visit that's still being put together. Its time and its crew can change as errands join it.
+import ./errand { Noise }
+import ./roster { Roster, Stay }
+import ./span { Side, Span, Starts }
+import ./visit { Visit }
+import ./ward { Respect, Ward }
+
+// A routine errand that's waiting for a visit. `window` is what's left of its own, and `people` are
+// those who could be asked.
+pub data Task {
+  id: Text,
+  room: Text,
+  window: Span,
+  length: Duration,
+  noise: Noise,
+  people: List<Size>,
+}
+
+pub data Pick { task: Frozen<Task>, person: Size }
+
+pub data Draft {
+  room: Text,
+  start: Moment,
+  window: Span,  // where the windows of all its errands overlap
+  noise: Noise = :quiet,
+  stays: List<Stay> = [],
+  picks: List<Pick> = [],
+  // The booked visit that `picks` are to be added to, if any. Its start and its jobs can't change.
+  booked: Int? = none,
+}
+
+// Returns an empty draft, for this task to join.
+pub fn Draft.for_task(task: Task) -> Draft {
+  Draft { room: task.room, start: task.window.start, window: task.window }
+}
+
+pub fn Draft.of_visit(visit: Visit, staff: Roster) -> Draft {
+  var window = Span { start: visit.start, end: visit.jobs.first()?.errand.by else visit.start }
+  for job in visit.jobs { window.end = min(window.end, job.errand.by) }
+
+  // Someone who has gone off duty may have finished their part of a visit that's still under way.
+  var stays = List<Stay>()
+  for name in visit.crew() {
+    stays.push(Stay { person: staff.find(name) else continue, length: visit.stay_of(name).length() })
+  }
+
+  Draft { room: visit.room, start: visit.start, window, noise: visit.noise(), stays, booked: visit.id }
+}
+
+pub fn Draft.span(self) -> Span { Span { start: @start, end: @start + roster.longest(@stays) } }
+
+// One way to take in a task: `person` does it, and perhaps all of the draft's other tasks too.
+data Crew { person: Size, does_all: Bool, stays: List<Stay> }
+
+data Fit { crew: Crew, start: Moment, is_in_quiet_period: Bool }
+
+// Adds the task, at the best time and with the best crew that can be found, or else returns false
+// and changes nothing. `staff` mustn't have this draft's own stays booked.
+pub fn Draft.try_add(edit self, task: Frozen<Task>, ward: Ward, staff: Roster, side: Side) -> Bool {
+  window = @window.intersection(task.window)
+  if window.length() < max(task.length, roster.longest(@stays)) { return false }
+  noise: Noise = if task.noise is :noisy { :noisy } else { @noise }
+
+  var fits = List<Fit>()
+  for crew in @crews_with(task) {
+    var starts = window.starts_for(roster.longest(crew.stays))
+    if @booked is not none { starts.last = min(starts.last, @start) }
+    for respect in preferences(noise) {
+      start = staff.find_start(ward, @room, respect, crew.stays, starts, side) else continue
+      fits.push(Fit { crew, start, is_in_quiet_period: respect is :nothing })
+      break
+    }
+  }
+
+  best = fits.min_by(fit => fit.cost(staff, side)) else return false
+  if best.crew.does_all {
+    for edit pick in @picks { pick.person = best.crew.person }
+  }
+
+  @picks.push(Pick { task, person: best.crew.person })
+  (@start, @window, @noise, @stays) = (best.start, window, noise, best.crew.stays)
+  true
+}
+
+// Quiet work may be done in the room's own quiet period, but only if no other time will do.
+fn preferences(noise: Noise) -> List<Respect> {
+  match noise {
+    :noisy => [:neighbors_too]
+    :quiet => [:own_room, :nothing]
+  }
+}
+
+fn Draft.crews_with(self, task: Task) -> List<Crew> {
+  var crews = List<Crew>()
+  for person in task.people {
+    var stays = copy @stays
+    if edit stays.first_where(stay => stay.person == person) is some(stay) {
+      stay.length += task.length
+    } else {
+      stays.push(Stay { person, length: task.length })
+    }
+
+    is_alone = stays.size == 1
+    crews.push(Crew { person, does_all: false, stays })
+    if is_alone or @booked is not none { continue }
+    if @picks.all(pick => pick.task.people.has(person)) {
+      var length = task.length
+      for stay in @stays { length += stay.length }
+      crews.push(Crew { person, does_all: true, stays: [Stay { person, length }] })
+    }
+  }
+
+  crews
+}
+
+// Lower is better. After the patient's interests, it keeps versatile and busy people free.
+fn Fit.cost(self, staff: Roster, side: Side) -> (Bool, Int, Duration, Int, Int) {
+  diary = staff.diaries[@crew.person]
+  distance = match side {
+    :earliest => @start - Moment.epoch()
+    :latest => Moment.epoch() - @start
+  }
+
+  (@is_in_quiet_period, @crew.stays.size, distance, diary.skills.size, diary.busy.size)
+}

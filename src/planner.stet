@@ -1,0 +1,72 @@
+// Gathers the waiting routine errands into as few visits as it can. A plan is only a proposal, and
+// is made afresh whenever anything changes. Booked visits are never moved.
+//
+// The errand that's due first is put off as long as it can be, and the others in its room join it
+// if their windows allow. That gives the fewest visits when staff are plentiful and errands are
+// short, and leaves the most time for further errands to arrive.
+import ./board { Board }
+import ./draft { Task }
+import ./roster { Roster }
+import ./sketch { Sketch }
+import ./span { Side, Span }
+import ./ward { Ward }
+
+// The errands that one person would do, in order.
+pub data Share { staff: Text, errands: List<Text> }
+
+// A new visit, or more work for the booked visit with this id.
+pub data Proposal { visit: Int?, room: Text, span: Span, shares: List<Share> }
+
+// Returns proposals in order of time. An errand that can't be staffed is in none of them.
+pub fn plan(ward: Ward, board: Board, now: Moment) -> List<Proposal> {
+  booked = Sketch.of_booked(ward, board)
+  tasks = tasks_by_deadline(ward, board, booked.roster, now)
+  proposals(attempt(booked, tasks, ward, :latest))
+}
+
+fn tasks_by_deadline(ward: Ward, board: Board, staff: Roster, now: Moment) -> List<Frozen<Task>> {
+  earliest = ward.earliest_start(now)
+  var tasks = List<Frozen<Task>>()
+  for ticket in board.waiting() {
+    errand = ticket.errand
+    people = staff.candidates(ticket, now)
+    if errand.urgent or people.is_empty() { continue }
+
+    // A quiet period can make the real deadline much earlier than the stated one.
+    last_start = errand.last_start(ward, earliest) else continue
+    tasks.push(Frozen.of(Task {
+      id: errand.id,
+      room: errand.room,
+      window: Span { ..errand.window_from(earliest), end: last_start + errand.length() },
+      length: errand.length(),
+      noise: errand.noise,
+      people,
+    }))
+  }
+
+  tasks.sorted_by(task => task.window.end)
+}
+
+fn attempt(booked: Sketch, tasks: [Frozen<Task>], ward: Ward, side: Side) -> Sketch {
+  var sketch = copy booked
+  for task in tasks { sketch.place(task, ward, side) }
+  sketch
+}
+
+fn proposals(sketch: Sketch) -> List<Proposal> {
+  var found = List<Proposal>()
+  for room, drafts in sketch.rooms {
+    for draft in drafts {
+      if draft.picks.is_empty() { continue }
+      var shares = List<Share>()
+      for person, picks in draft.picks.group_by(pick => pick.person) {
+        staff = sketch.roster.diaries[person].name
+        shares.push(Share { staff, errands: picks.map(pick => pick.task.id) })
+      }
+
+      found.push(Proposal { visit: draft.booked, room, span: draft.span(), shares })
+    }
+  }
+
+  found.sorted_by(proposal => proposal.span.start)
+}
