@@ -98,6 +98,11 @@ pub fn Visit.stay_of(self, staff: Str) -> Span {
   Span { start: @start, end: @start + minutes_of(@jobs, staff) * 1m }
 }
 
+pub fn Visit.keeps_busy(self, staff: Str, during: Span) -> Bool {
+  stay = @stay_of(staff)
+  stay.length() > 0s and stay.overlaps(during)
+}
+
 // Returns the time at which the job at this position is done.
 pub fn Visit.turn_of(self, at: Size) -> Span {
   start = @start + minutes_of(@jobs[..at], @jobs[at].staff) * 1m

@@ -1,0 +1,79 @@
+// Where decisions are written down. Each one becomes an event, which is applied to the board at
+// once and kept for the journal.
+import ./board { Board }
+import ./event { Cause, Entry, Event, Offer, Withdrawal }
+import ./planner { Share }
+import ./safety
+import ./span { Span }
+import ./visit { Job }
+import ./ward { Ward }
+
+pub type Desk {
+  pub readonly ward: Frozen<Ward>,
+  pub readonly board: Board,
+  pub now: Moment,
+  unsaved: List<Entry> = [],
+}
+
+pub fn Desk.new(take ward: Ward, take board: Board, now: Moment) -> Desk {
+  Desk { ward: Frozen.of(ward), board, now }
+}
+
+pub fn Desk.record(edit self, take event: Event) {
+  entry = Entry.new(@now, event)
+  @board.apply(entry) catch _ { panic("a decision follows from the board") }
+
+  // Every offer passes through here, so none that breaks a rule can be saved or sent.
+  if entry.event.value is :offered(offer) {
+    visit = @board.visit_with(offer.errands[0]) else panic("the offer has just been booked")
+    if safety.find_fault(@ward, @board, visit) is some(fault) { panic("an unsafe offer: {fault}") }
+  }
+
+  @unsaved.push(entry)
+}
+
+// Returns the events since the last call.
+pub fn Desk.take_entries(edit self) -> List<Entry> { replace(edit @unsaved, []) }
+
+// Offers someone a share of a booked visit, or with none, of a new one. Returns the visit's id.
+pub fn Desk.offer(edit self, visit: Int?, room: Str, start: Moment, share: Share) -> Int {
+  id = visit else (@board.last_visit + 1)
+  var end =
+    @board.visits.first_where(booked => booked.id == id)?.stay_of(share.staff).end else start
+  for errand in share.errands { end += @board.tickets[errand].errand.length() }
+
+  @record(:offered(Offer {
+    offer: @board.last_offer + 1,
+    staff: share.staff,
+    visit: id,
+    room,
+    start,
+    end,
+    errands: share.errands,
+    answer_by: @now + @ward.answer_time,
+  }))
+
+  id
+}
+
+// Takes back each job that `should_go` picks, given the job and when it would be done.
+pub fn Desk.withdraw(edit self, cause: Cause, should_go: fn(Job, Span) -> Bool) {
+  for withdrawal in withdrawals(@board, cause, should_go) { @record(:withdrawn(withdrawal)) }
+}
+
+pub fn withdrawals(
+  board: Board,
+  cause: Cause,
+  should_go: fn(Job, Span) -> Bool,
+) -> List<Withdrawal> {
+  var found = List<Withdrawal>()
+  for visit in board.visits {
+    for at, job in visit.jobs {
+      if should_go(job, visit.turn_of(at)) {
+        found.push(Withdrawal { offer: job.offer, staff: job.staff, errand: job.errand.id, cause })
+      }
+    }
+  }
+
+  found
+}
