@@ -1,0 +1,101 @@
+// What the worker is told, one line of JSON at a time, and what it does about each message.
+import json { Json }
+import ./desk { Desk }
+import ./errand { Errand }
+import ./event { Answer, ErrandId, Refusal, Shift, Staff }
+
+pub type Message =
+  | errand(Errand)
+  | cancel(ErrandId)
+  | on_duty(Shift)
+  | off_duty(Staff)
+  | accept(Answer)
+  | decline(Answer)
+
+pub Message is Json { tag = :member("type") }
+
+table Problem     | reason: Str {
+  duplicate       | "that id has already been used"
+  unknown_room    | "there is no such room"
+  backward_window | "the window ends before it starts"
+  past_deadline   | "the deadline has passed"
+  unknown_errand  | "there is no such open errand"
+  unknown_staff   | "there is no such member of staff"
+  past_shift      | "the shift has already ended"
+  unknown_offer   | "that person has no such offer, or it has lapsed or been withdrawn"
+  begun           | "the work has already begun"
+}
+
+// How much of a refused line is quoted back.
+const quoted_bytes = 300
+
+pub fn handle_line(edit desk: Desk, line: [u8]) {
+  if line.trim().is_empty() { return }
+  message = json.decode_strict<Message>(line) catch e { return refuse(edit desk, "{e}", line) }
+  handle(edit desk, message)
+}
+
+// Acts on a message, or else records why it was refused and changes nothing.
+pub fn handle(edit desk: Desk, message: Message) {
+  act(edit desk, message) catch problem { refuse(edit desk, problem.reason, json.encode(message)) }
+}
+
+fn refuse(edit desk: Desk, reason: Str, input: [u8]) {
+  quoted = input.first_items(quoted_bytes).trim_partial_char().utf8_lossy()
+  desk.record(:refused(Refusal { reason, input: quoted }))
+}
+
+fn act(edit desk: Desk, message: Message) {
+  match message {
+    :errand(errand) => receive(edit desk, errand)
+    :cancel(target) => cancel(edit desk, target.errand)
+    :on_duty(shift) => {
+      if desk.ward.person(shift.staff) is none { fail Problem.unknown_staff }
+      if shift.until is some(until) {
+        if until <= desk.now { fail Problem.past_shift }
+        release_after(edit desk, shift.staff, until)
+      }
+
+      desk.record(:on_duty(shift))
+    }
+    :off_duty(person) => {
+      if desk.ward.person(person.staff) is none { fail Problem.unknown_staff }
+      release_after(edit desk, person.staff, desk.now)
+      desk.record(:off_duty(person))
+    }
+    :accept(answer) => {
+      if desk.board.visit_offered(answer) is none { fail Problem.unknown_offer }
+      desk.record(:accepted(answer))
+    }
+    :decline(answer) => {
+      visit = desk.board.visit_offered(answer) else fail Problem.unknown_offer
+      if visit.has_begun(desk.now) { fail Problem.begun }
+      desk.record(:declined(answer))
+    }
+  }
+}
+
+fn receive(edit desk: Desk, errand: Errand) {
+  if desk.board.used_ids.has(errand.id) { fail Problem.duplicate }
+  if not desk.ward.rooms.has(errand.room) { fail Problem.unknown_room }
+  if errand.by <= desk.now { fail Problem.past_deadline }
+  if errand.from is some(from) and errand.by <= from { fail Problem.backward_window }
+  desk.record(:received(errand))
+}
+
+fn cancel(edit desk: Desk, id: Str) {
+  if not desk.board.tickets.has(id) { fail Problem.unknown_errand }
+  if desk.board.visit_with(id) is some(visit) {
+    for at, job in visit.jobs {
+      if job.errand.id == id and visit.turn_of(at).start <= desk.now { fail Problem.begun }
+    }
+  }
+
+  desk.withdraw(:canceled, (job, _) => job.errand.id == id)
+  desk.record(:canceled(ErrandId { errand: id }))
+}
+
+// Takes back the jobs that this person won't have finished when they leave.
+fn release_after(edit desk: Desk, staff: Str, leaving: Moment) {
+  desk.withdraw(:off_duty, (job, turn) => job.staff == staff and turn.end > leaving)
+}
