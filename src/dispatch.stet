@@ -1,0 +1,108 @@
+// One step of the worker: catch up with the clock, take in messages, and then make whatever offers
+// are due. It uses no ports, so the live worker and a replay both run on it.
+import ./board { Board }
+import ./desk { Desk }
+import ./event { Answer, ErrandId, Opening }
+import ./planner
+import ./safety
+
+// Returns the time by which there has to be another step, even if no message arrives. That's none
+// only when no errand is open.
+pub fn step(edit desk: Desk, now: Moment, take_messages: fn(edit Desk)) -> Moment? {
+  desk.now = now
+  lapse_offers(edit desk)
+  close_visits(edit desk)
+  close_missed(edit desk)
+
+  take_messages(edit desk)
+
+  next_offer = offer_routine(edit desk)
+  close_visits(edit desk)  // Someone may have been called away from one.
+
+  var times = timers(desk.board, now)
+  if next_offer is some(time) { times.push(time) }
+  times.min()
+}
+
+// Marks the start of a run. The ward file may have changed since the last one, so this takes back
+// the visits that no longer keep its rules.
+pub fn start(edit desk: Desk) {
+  desk.record(:started)
+  var offers = Set<Int>()
+  for visit in desk.board.visits {
+    if not visit.has_begun(desk.now)
+        and safety.find_fault(desk.ward, desk.board, visit) is not none {
+      offers.extend(visit.jobs.map(job => job.offer))
+    }
+  }
+
+  desk.withdraw(:ward_changed, (job, _) => offers.has(job.offer))
+}
+
+fn lapse_offers(edit desk: Desk) {
+  var lapsed = List<Answer>()
+  for visit in desk.board.visits {
+    for job in visit.jobs {
+      if job.status is :offered(answer_by) and answer_by <= desk.now {
+        _ = lapsed.push_unique(Answer { offer: job.offer, staff: job.staff })
+      }
+    }
+  }
+
+  for answer in lapsed { desk.record(:lapsed(answer)) }
+}
+
+// An offer lapses before its visit starts, so every job that's left by the end was accepted.
+fn close_visits(edit desk: Desk) {
+  var ended = List<Opening>()
+  for visit in desk.board.visits {
+    if not visit.has_begun(desk.now) { continue }
+    end = visit.span().end
+    if end > desk.now { continue }
+    errands = visit.jobs.map(job => job.errand.id)
+    ended.push(Opening { visit: visit.id, room: visit.room, start: visit.start, end, errands })
+  }
+
+  for opening in ended.sorted_by(opening => opening.end) { desk.record(:visited(opening)) }
+}
+
+fn close_missed(edit desk: Desk) {
+  var missed = List<Text>()
+  for ticket in desk.board.waiting() {
+    if ticket.errand.by <= desk.now { missed.push(ticket.errand.id) }
+  }
+
+  for errand in missed { desk.record(:missed(ErrandId { errand })) }
+}
+
+// Offers the planned visits that are near, and returns when the next one will be.
+fn offer_routine(edit desk: Desk) -> Moment? {
+  for proposal in planner.plan(desk.ward, desk.board, desk.now) {
+    due = proposal.span.start - desk.ward.notice
+    if due > desk.now { return due }
+    var visit = proposal.visit
+    for share in proposal.shares {
+      visit = desk.offer(visit, proposal.room, proposal.span.start, share)
+    }
+  }
+
+  none
+}
+
+// Returns the times at which something on the board runs out.
+fn timers(board: Board, now: Moment) -> List<Moment> {
+  var times = List<Moment>()
+  for visit in board.visits {
+    times.push(visit.span().end)
+    for job in visit.jobs {
+      if job.status is :offered(answer_by) { times.push(answer_by) }
+    }
+  }
+
+  for ticket in board.waiting() {
+    times.push(ticket.errand.by)
+    times.extend(ticket.passes.map(pass => pass.ends()).filter(time => time > now))
+  }
+
+  times
+}

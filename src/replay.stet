@@ -1,0 +1,49 @@
+// Runs the worker on a clock of its own, so that a whole day can be tried in a moment.
+import ./board { Board }
+import ./desk { Desk }
+import ./dispatch
+import ./event { Answer, Entry }
+import ./message { Message }
+import ./ward { Ward }
+
+pub type Replay {
+  pub readonly desk: Desk,
+  pub readonly entries: List<Entry> = [],
+  pub readonly next_step: Moment? = none,
+  accepts_all: Bool,
+}
+
+// With `accepts_all`, the staff accept each offer as soon as it's made.
+pub fn Replay.new(take ward: Ward, start: Moment, accepts_all: Bool) -> Replay {
+  var desk = Desk.new(ward, Board.new(), start)
+  dispatch.start(edit desk)
+  Replay { desk, accepts_all }
+}
+
+// Lets time pass until `now`, and then delivers these messages together.
+pub fn Replay.deliver(edit self, now: Moment, messages: [Message]) {
+  while @next_step is some(time) and time < now { @step(time, []) }
+  @step(now, messages)
+}
+
+// Lets time pass until no errand is open.
+pub fn Replay.finish(edit self) {
+  while @next_step is some(time) { @step(time, []) }
+}
+
+fn Replay.step(edit self, now: Moment, messages: [Message]) {
+  @next_step = dispatch.step(edit @desk, now, (edit desk) => {
+    for each in messages { message.handle(edit desk, each) }
+  })
+
+  entries = @desk.take_entries()
+  @entries.extend(entries)
+  if not @accepts_all { return }
+  for entry in entries {
+    if entry.event.value is :offered(offer) {
+      message.handle(edit @desk, :accept(Answer { offer: offer.offer, staff: offer.staff }))
+    }
+  }
+
+  @entries.extend(@desk.take_entries())
+}

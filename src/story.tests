@@ -1,0 +1,40 @@
+// Helpers for tests that tell the story of a morning on the small ward.
+import ./errand { Errand }
+import ./event { Answer, Entry, Shift }
+import ./fixtures { at, clock_time, small_ward }
+import ./message { Message }
+import ./replay { Replay }
+
+// These people come on duty at 08:00, and these errands arrive.
+pub fn morning(staff: [Str], errands: [Errand], accepts_all: Bool = true) -> Replay {
+  var day = Replay.new(small_ward(), at("08:00"), accepts_all)
+  arrivals = staff.map(name => on_duty(name)) + errands.map(errand => Message.errand(errand))
+  day.deliver(at("08:00"), arrivals)
+  day
+}
+
+pub fn on_duty(staff: Str) -> Message { :on_duty(Shift { staff }) }
+pub fn accept(offer: Int, staff: Str) -> Message { :accept(Answer { offer, staff }) }
+pub fn decline(offer: Int, staff: Str) -> Message { :decline(Answer { offer, staff }) }
+
+// Runs the day to its end, and returns a line for each of the worker's decisions.
+pub fn ending(edit day: Replay) -> List<Text> {
+  day.finish()
+  day.entries.filter_map(entry => "{clock_time(entry.at)} {try describe(entry)}")
+}
+
+fn describe(entry: Entry) -> Text? {
+  match entry.event.value {
+    :offered(offer) => {
+      "offer {offer.staff} {offer.errands.join("+")} at {clock_time(offer.start)} in visit {offer.visit}"
+    }
+    :lapsed(answer) => "no answer from {answer.staff}"
+    :withdrawn(job) => "withdraw {job.errand} from {job.staff}: {job.cause}"
+    :visited(opening) => "visited room {opening.room} for {opening.errands.join("+")}"
+    :alert(alert) => "alert {alert.errand}: {alert.trouble}"
+    :missed(target) => "missed {target.errand}"
+    :refused(refusal) => "refused: {refusal.reason}"
+    :started | :on_duty(_) | :off_duty(_) | :received(_) => none
+    :accepted(_) | :declined(_) | :canceled(_) => none
+  }
+}
