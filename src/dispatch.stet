@@ -5,6 +5,7 @@ import ./desk { Desk }
 import ./event { Answer, ErrandId, Opening }
 import ./planner
 import ./safety
+import ./urgent
 
 // Returns the time by which there has to be another step, even if no message arrives. That's none
 // only when no errand is open.
@@ -16,6 +17,7 @@ pub fn step(edit desk: Desk, now: Moment, take_messages: fn(edit Desk)) -> Momen
 
   take_messages(edit desk)
 
+  urgent.offer_all(edit desk)
   next_offer = offer_routine(edit desk)
   close_visits(edit desk)  // Someone may have been called away from one.
 

@@ -1,0 +1,74 @@
+import ./errand { Errand }
+import ./fixtures { at, drilling, linen, urgently }
+import ./story { decline, ending, morning, on_duty }
+
+fn spill(id: Str, room: Str) -> Errand { urgently(linen(id, room, "08:00", "18:00")) }
+
+test "an urgent errand goes at once and first, and flexible ones join it" {
+  var day = morning(
+    ["ann", "cy"],
+    [linen("a", "3", "08:00", "12:00"), drilling("b", "3", "08:00", "17:00")],
+  )
+  day.deliver(at("09:00"), [:errand(spill("u", "3"))])
+  expect ending(edit day) == [
+    "09:00 offer ann u at 09:01 in visit 1",
+    "09:00 offer ann a at 09:01 in visit 1",
+    "09:00 offer cy b at 09:01 in visit 1",
+    "09:11 visited room 3 for u+a+b",
+  ]
+}
+
+test "it doesn't wait even a minute for a visit that's already booked" {
+  var day = morning(["ann", "bo"], [linen("a", "3", "09:02", "09:07")])
+  day.deliver(at("09:00"), [:errand(spill("u", "3"))])
+  expect ending(edit day)[1] == "09:00 offer bo u at 09:01 in visit 2"
+}
+
+test "errands that joined one urgent visit don't hold up the next" {
+  var day = morning(["ann"], [spill("u", "3"), linen("a", "3", "08:00", "12:00")])
+  day.deliver(at("08:03"), [:errand(spill("v", "2"))])
+  expect ending(edit day)[2..4]
+    == ["08:03 withdraw a from ann: urgent_work", "08:03 offer ann v at 08:06 in visit 2"]
+}
+
+test "someone is called away from routine work only if nobody else is free" {
+  long = Errand { ..linen("a", "3", "09:00", "10:00"), minutes: 60 }
+  var alone = morning(["ann"], [long]), helped = morning(["ann", "bo"], [long])
+  alone.deliver(at("09:30"), [:errand(spill("u", "2"))])
+  helped.deliver(at("09:30"), [:errand(spill("u", "2"))])
+  expect ending(edit alone)[1..3]
+    == ["09:30 withdraw a from ann: urgent_work", "09:30 offer ann u at 09:31 in visit 2"]
+  expect ending(edit helped)[1] == "09:30 offer bo u at 09:31 in visit 2"
+}
+
+test "two urgent errands in a room share a visit when that delays neither" {
+  var day = morning(["ann"], [spill("u", "3"), spill("v", "3")])
+  expect ending(edit day).last() == "08:11 visited room 3 for u+v"
+}
+
+test "the only person who can do a second urgent errand is left free for it" {
+  var day =
+    morning(["ann", "di"], [spill("u", "3"), urgently(drilling("v", "2", "08:00", "19:00"))])
+  expect ending(edit day)[..2]
+    == ["08:00 offer ann u at 08:01 in visit 1", "08:00 offer di v at 08:01 in visit 2"]
+}
+
+test "an urgent errand moves up when someone comes on duty" {
+  var day = morning(["ann"], [Errand { ..spill("u", "3"), minutes: 60 }, spill("v", "2")])
+  day.deliver(at("08:10"), [on_duty("bo")])
+  lines = ending(edit day)
+  expect lines.has("08:10 withdraw v from ann: brought_forward")
+  expect lines.has("08:10 offer bo v at 08:11 in visit 3")
+}
+
+test "a declined urgent errand is offered again in the same step" {
+  var day = morning(["ann", "bo"], [spill("u", "3")], accepts_all: false)
+  day.deliver(at("08:00"), [decline(1, "ann")])
+  expect ending(edit day)[1] == "08:00 offer bo u at 08:01 in visit 2"
+}
+
+test "urgent noisy work starts as a neighbor's quiet period ends" {
+  var day = morning(["cy"], [])
+  day.deliver(at("14:00"), [:errand(urgently(drilling("u", "2", "08:00", "18:00")))])
+  expect ending(edit day)[0] == "14:00 offer cy u at 15:00 in visit 1"
+}
