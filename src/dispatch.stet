@@ -1,5 +1,6 @@
 // One step of the worker: catch up with the clock, take in messages, and then make whatever offers
-// are due. It uses no ports, so the live worker and a replay both run on it.
+// and alerts are due. It uses no ports, so the live worker and a replay both run on it.
+import ./alerts
 import ./board { Board }
 import ./desk { Desk }
 import ./event { Answer, ErrandId, Opening }
@@ -19,10 +20,12 @@ pub fn step(edit desk: Desk, now: Moment, take_messages: fn(edit Desk)) -> Momen
 
   urgent.offer_all(edit desk)
   next_offer = offer_routine(edit desk)
+  next_alert = alerts.raise(edit desk)
   close_visits(edit desk)  // Someone may have been called away from one.
 
   var times = timers(desk.board, now)
   if next_offer is some(time) { times.push(time) }
+  if next_alert is some(time) { times.push(time) }
   times.min()
 }
 

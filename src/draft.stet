@@ -41,10 +41,20 @@ pub fn Draft.of_visit(visit: Visit, staff: Roster) -> Draft {
   // Someone who has gone off duty may have finished their part of a visit that's still under way.
   var stays = List<Stay>()
   for name in visit.crew() {
-    stays.push(Stay { person: staff.find(name) else continue, length: visit.stay_of(name).length() })
+    stays.push(Stay {
+      person: staff.find(name) else continue,
+      length: visit.stay_of(name).length(),
+    })
   }
 
-  Draft { room: visit.room, start: visit.start, window, noise: visit.noise(), stays, booked: visit.id }
+  Draft {
+    room: visit.room,
+    start: visit.start,
+    window,
+    noise: visit.noise(),
+    stays,
+    booked: visit.id,
+  }
 }
 
 pub fn Draft.span(self) -> Span { Span { start: @start, end: @start + roster.longest(@stays) } }

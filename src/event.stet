@@ -37,7 +37,13 @@ pub data Offer {
   answer_by: Moment,
 }
 
-pub type Cause = urgent_work | brought_forward | joins_urgent_visit | off_duty | ward_changed | canceled
+pub type Cause =
+  | urgent_work
+  | brought_forward
+  | joins_urgent_visit
+  | off_duty
+  | ward_changed
+  | canceled
 
 pub data Withdrawal { offer: Int, staff: Text, errand: Text, cause: Cause }
 

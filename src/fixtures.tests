@@ -47,7 +47,10 @@ pub fn urgently(errand: Errand) -> Errand { Errand { ..errand, urgent: true } }
 // Returns a board on which these people came on duty at 08:00, and these errands arrived.
 pub fn board_with(staff: [Str], errands: [Errand]) -> Board {
   var board = Board.new()
-  for name in staff { board.apply(Entry.new(at("08:00"), :on_duty(Shift { staff: name }))) }
+  for name in staff {
+    board.apply(Entry.new(at("08:00"), :on_duty(Shift { staff: name })))
+  }
+
   for errand in errands { board.apply(Entry.new(at("08:00"), :received(errand))) }
   board
 }

@@ -35,7 +35,7 @@ pub data Ward {
   answer_time: Duration,
   // How long before a visit it's offered. Until then, it can still move to take in more errands.
   notice: Duration,
-}
+} where 0s < answer_time <= notice
 
 pub data InvalidWard { reason: Text }
 
