@@ -21,7 +21,7 @@ pub data Proposal { visit: Int?, room: Text, span: Span, shares: List<Share> }
 pub fn plan(ward: Ward, board: Board, now: Moment) -> List<Proposal> {
   booked = Sketch.of_booked(ward, board)
   tasks = tasks_by_deadline(ward, board, booked.roster, now)
-  proposals(attempt(booked, tasks, ward, :latest))
+  proposals(best_attempt(booked, tasks, ward))
 }
 
 fn tasks_by_deadline(ward: Ward, board: Board, staff: Roster, now: Moment) -> List<Frozen<Task>> {
@@ -45,6 +45,23 @@ fn tasks_by_deadline(ward: Ward, board: Board, staff: Roster, now: Moment) -> Li
   }
 
   tasks.sorted_by(task => task.window.end)
+}
+
+// Putting work off can crowd out an errand that could have been done. Getting it done matters more
+// than quiet, so this tries again with the crowded-out errands first, and then with nothing put
+// off.
+fn best_attempt(booked: Sketch, tasks: [Frozen<Task>], ward: Ward) -> Sketch {
+  var best = attempt(booked, tasks, ward, :latest)
+  if not best.unplaced.any(task => booked.has_time_for(task, ward)) { return best }
+
+  crowded_out = Set.of(best.unplaced.map(task => task.id))
+  reordered = tasks.sorted_by(task => not crowded_out.has(task.id))
+  second = attempt(booked, reordered, ward, :latest)
+  if second.unplaced.size < best.unplaced.size { best = second }
+  if best.unplaced.is_empty() { return best }
+
+  third = attempt(booked, tasks, ward, :earliest)
+  if third.unplaced.size < best.unplaced.size { third } else { best }
 }
 
 fn attempt(booked: Sketch, tasks: [Frozen<Task>], ward: Ward, side: Side) -> Sketch {

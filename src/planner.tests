@@ -46,3 +46,19 @@ test "quiet work only enters a room's own quiet period if it has to" {
 test "an errand waits if nobody on duty has its skill" {
   expect planned(["ann"], [drilling("a", "3", "09:00", "12:00")]) == []
 }
+
+test "an errand that can be done earlier makes way for one that can't" {
+  errands = [linen("a", "2", "09:00", "11:00"), linen("b", "3", "10:55", "11:01")]
+  expect planned(["ann"], errands) == ["10:51 room 2 ann:a", "10:56 room 3 ann:b"]
+}
+
+test "when putting work off would leave gaps too short to use, nothing is put off" {
+  errands = [
+    linen("a", "1", "10:00", "10:07"),
+    linen("b", "2", "10:00", "10:14"),
+    linen("c", "3", "10:00", "10:21"),
+    linen("d", "1", "10:10", "10:22"),
+  ]
+  expect planned(["ann"], errands)
+    == ["10:00 room 1 ann:a", "10:05 room 2 ann:b", "10:10 room 3 ann:c", "10:15 room 1 ann:d"]
+}

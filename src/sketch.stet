@@ -33,6 +33,11 @@ pub fn Sketch.place(edit self, task: Frozen<Task>, ward: Ward, side: Side) {
   if alone.try_add(task, ward, @roster, side) { @insert(alone) } else { @unplaced.push(task) }
 }
 
+pub fn Sketch.has_time_for(self, task: Frozen<Task>, ward: Ward) -> Bool {
+  var alone = Draft.for_task(task)
+  alone.try_add(task, ward, @roster, :earliest)
+}
+
 // Tries to add a task to a draft whose stays are booked, and keeps them booked.
 fn join(edit draft: Draft, task: Frozen<Task>, ward: Ward, edit staff: Roster, side: Side) -> Bool {
   if not draft.window.overlaps(task.window) { return false }
