@@ -3,12 +3,14 @@
 //
 // The errand that's due first is put off as long as it can be, and the others in its room join it
 // if their windows allow. That gives the fewest visits when staff are plentiful and errands are
-// short, and leaves the most time for further errands to arrive.
+// short, and leaves the most time for further errands to arrive. Then a room's first visits may
+// be brought forward, for the sake of a longer stretch of quiet after them.
 import ./board { Board }
 import ./draft { Task }
 import ./roster { Roster }
 import ./sketch { Sketch }
 import ./span { Side, Span }
+import ./stretch
 import ./ward { Ward }
 
 // The errands that one person would do, in order.
@@ -21,7 +23,14 @@ pub data Proposal { visit: Int?, room: Text, span: Span, shares: List<Share> }
 pub fn plan(ward: Ward, board: Board, now: Moment) -> List<Proposal> {
   booked = Sketch.of_booked(ward, board)
   tasks = tasks_by_deadline(ward, board, booked.roster, now)
-  proposals(best_attempt(booked, tasks, ward))
+  var sketch = best_attempt(booked, tasks, ward)
+
+  // A visit that's brought forward still gets full notice, so that there's time to reassign it.
+  for room in sketch.rooms.keys() {
+    stretch.lengthen(edit sketch, room, board.quiet_since(room) else now, now + ward.notice, ward)
+  }
+
+  proposals(sketch)
 }
 
 fn tasks_by_deadline(ward: Ward, board: Board, staff: Roster, now: Moment) -> List<Frozen<Task>> {

@@ -62,3 +62,78 @@ test "when putting work off would leave gaps too short to use, nothing is put of
   expect planned(["ann"], errands)
     == ["10:00 room 1 ann:a", "10:05 room 2 ann:b", "10:10 room 3 ann:c", "10:15 room 1 ann:d"]
 }
+
+test "a visit comes early if that leaves a longer stretch of quiet after it" {
+  errands = [
+    linen("a", "3", "09:00", "12:00"),
+    linen("b", "3", "11:00", "19:00"),
+    linen("c", "3", "17:00", "18:00"),
+  ]
+  expect planned(["ann"], errands) == ["09:00 room 3 ann:a", "17:50 room 3 ann:c+b"]
+}
+
+test "it stays late if the stretch before it is the longer one" {
+  errands = [linen("a", "3", "15:00", "17:00"), linen("b", "3", "18:00", "19:00")]
+  expect planned(["ann"], errands) == ["16:55 room 3 ann:a", "18:55 room 3 ann:b"]
+}
+
+type Hour = Int where 0 <= it <= 7
+
+// Tries every set of hours at which to visit. Returns the fewest visits that serve all the windows,
+// and the longest stretch without one, in hours since 08:00, that so few visits can leave.
+fn best_possible(windows: [(Hour, Int)]) -> (Int, Int) {
+  var outcomes = List<(Int, Int)>()
+  for chosen in 0..256 {
+    hours = (List.filled_by(8, hour => hour)).filter(hour => (chosen >> hour) & 1 == 1)
+    if not windows.all(((first, last)) => hours.any(hour => first <= hour <= last)) { continue }
+    var previous = -1, longest = 0
+    for hour in hours { (previous, longest) = (hour, max(longest, hour - previous)) }
+    outcomes.push((hours.size, longest))
+  }
+
+  outcomes.min_by(((visits, longest)) => (visits, -longest)) else panic("every hour would do")
+}
+
+test "with short errands, no plan has fewer visits, or as few and a longer stretch" (
+  hours: List<(Hour, Hour)>,
+) {
+  // Each errand takes a minute, and may be done in the first ten minutes of its last hour.
+  windows = hours.first_items(8).map(((first, width)) => (first, min(first + width / 2, 7)))
+  var errands = List<Errand>()
+  for number, (first, last) in windows {
+    errands.push(Errand {
+      ..linen("{number}", "3", "09:00", "09:10"),
+      from: at("09:00") + first * 1h,
+      by: at("09:10") + last * 1h,
+      minutes: 1,
+    })
+  }
+
+  visits = plan(small_ward(), board_with(["ann"], errands), at("08:00"))
+  var previous = 8, longest = 0
+  for visit in visits {
+    hour = (visit.span.start - at("00:00")) / 1h
+    (previous, longest) = (hour, max(longest, hour - previous))
+  }
+
+  expect visits.sum(visit => visit.shares[0].errands.size) == errands.size
+  expect (visits.size, longest) == best_possible(windows)
+}
+
+test "an errand isn't handed to the next visit if that would drag it earlier" {
+  errands = [
+    linen("a", "3", "09:00", "10:10"),
+    linen("b", "3", "09:00", "11:10"),
+    linen("c", "3", "11:00", "12:10"),
+  ]
+  expect planned(["ann"], errands) == ["09:00 room 3 ann:a+b", "12:05 room 3 ann:c"]
+}
+
+test "but it is if that frees the first visit to come earlier still" {
+  errands = [
+    linen("a", "3", "09:00", "11:10"),
+    linen("b", "3", "11:00", "14:10"),
+    linen("c", "3", "14:00", "15:10"),
+  ]
+  expect planned(["ann"], errands) == ["09:00 room 3 ann:a", "14:00 room 3 ann:b+c"]
+}

@@ -46,3 +46,31 @@ fn join(edit draft: Draft, task: Frozen<Task>, ward: Ward, edit staff: Roster, s
   staff.book(draft.start, draft.stays)
   has_joined
 }
+
+// Returns a sketch of just this room, with its new visits taken out again, and their tasks.
+pub fn Sketch.unplan(self, room: Str) -> (Sketch, List<Frozen<Task>>) {
+  var part = Sketch { roster: @roster }, tasks = List<Frozen<Task>>()
+  for draft in @rooms[room] {
+    part.roster.release(draft.start, draft.stays)
+    if draft.booked is none {
+      tasks.extend(draft.picks.map(pick => pick.task))
+    } else {
+      part.insert(draft)
+    }
+  }
+
+  (part, tasks)
+}
+
+// Keeps the drafts so far from moving or growing longer.
+pub fn Sketch.pin(edit self) {
+  for _, edit drafts in @rooms {
+    for edit draft in drafts { draft.window = draft.span() }
+  }
+}
+
+// Puts back a room that came from `unplan`, and has been planned again.
+pub fn Sketch.adopt(edit self, room: Str, part: Sketch) {
+  @roster = part.roster
+  @rooms[room] = part.rooms[room]
+}

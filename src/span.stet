@@ -12,6 +12,17 @@ pub fn Span.intersection(self, other: Span) -> Span {
   Span { start: max(@start, other.start), end: min(@end, other.end) }
 }
 
+// Returns the gaps between `since` and the last of these spans, which have to be in order of start.
+pub fn gaps(since: Moment, spans: [Span]) -> List<Span> {
+  var found = List<Span>(), start = since
+  for span in spans {
+    if start < span.start { found.push(Span { start, end: span.start }) }
+    start = max(start, span.end)
+  }
+
+  found
+}
+
 // The times at which some work could start, including both ends. There are none if last < first.
 pub data Starts { first: Moment, last: Moment }
 

@@ -1,0 +1,78 @@
+// Lengthens a room's longest stretch of quiet, without adding a visit.
+//
+// Any stretch splits the room's errands by deadline. Those that are due first come before it, and
+// should be done as early as they can be, and the rest as late. So this tries the splits.
+import ./draft { Draft, Task }
+import ./sketch { Sketch }
+import ./span { Span }
+import ./ward { Ward }
+
+data Outcome { visits: Int, in_quiet_periods: Int, longest: Duration }
+
+fn outcome_of(drafts: [Draft], since: Moment, ward: Ward) -> Outcome {
+  spans = drafts.map(draft => draft.span()).sorted_by(each => each.start)
+  Outcome {
+    visits: drafts.size,
+    in_quiet_periods: drafts.count(draft => ward.disturbs(draft.room, :own_room, draft.span())),
+    longest: span.gaps(since, spans).map(gap => gap.length()).max() else 0s,
+  }
+}
+
+fn Outcome.beats(self, other: Outcome) -> Bool {
+  @longest > other.longest
+    and @visits <= other.visits
+    and @in_quiet_periods <= other.in_quiet_periods
+}
+
+// The first `count` tasks come before a stretch, which can't be longer than `at_most`.
+data Split { count: Size, at_most: Duration }
+
+fn splits(tasks: [Frozen<Task>], earliest: Moment) -> List<Split> {
+  var found = List<Split>(), done = earliest
+  for count in 1..tasks.size {
+    (before, after) = (tasks[count - 1], tasks[count])
+    done = max(done, max(before.window.start, earliest) + before.length)
+    found.push(Split { count, at_most: after.window.end - after.length - done })
+  }
+
+  found.sorted_by(split => -split.at_most)
+}
+
+// `since` is when the room's door last closed. No visit is moved to before `earliest`.
+pub fn lengthen(edit sketch: Sketch, room: Str, since: Moment, earliest: Moment, ward: Ward) {
+  if sketch.rooms[room].count(draft => draft.booked is none) < 2 { return }
+  (blank, unsorted) = sketch.unplan(room)
+  tasks = unsorted.sorted_by(task => task.window.end)
+
+  var best = outcome_of(sketch.rooms[room], since, ward)
+  for split in splits(tasks, earliest) {
+    if split.at_most <= best.longest { break }
+    trial = try_split(blank, tasks, split.count, earliest, ward) else continue
+    outcome = outcome_of(trial.rooms[room], since, ward)
+    if outcome.beats(best) {
+      sketch.adopt(room, trial)
+      best = outcome
+    }
+  }
+}
+
+fn try_split(
+  blank: Sketch,
+  tasks: [Frozen<Task>],
+  count: Size,
+  earliest: Moment,
+  ward: Ward,
+) -> Sketch? {
+  var trial = copy blank
+  for task in tasks[..count] { trial.place(not_before(task, earliest), ward, :earliest) }
+  trial.pin()  // Otherwise the rest would join those visits, and push them later again.
+  for task in tasks[count..] { trial.place(task, ward, :latest) }
+  if trial.unplaced.is_empty() { trial } else { none }
+}
+
+fn not_before(task: Task, earliest: Moment) -> Frozen<Task> {
+  Frozen.of(Task {
+    ..task,
+    window: Span { ..task.window, start: max(task.window.start, earliest) },
+  })
+}
