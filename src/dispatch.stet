@@ -5,6 +5,7 @@ import ./board { Board }
 import ./desk { Desk }
 import ./event { Answer, ErrandId, Opening }
 import ./planner
+import ./regroup
 import ./safety
 import ./urgent
 
@@ -18,7 +19,9 @@ pub fn step(edit desk: Desk, now: Moment, take_messages: fn(edit Desk)) -> Momen
 
   take_messages(edit desk)
 
+  last_offer = desk.board.last_offer
   urgent.offer_all(edit desk)
+  regroup.join_urgent_visits(edit desk, last_offer)
   next_offer = offer_routine(edit desk)
   next_alert = alerts.raise(edit desk)
   close_visits(edit desk)  // Someone may have been called away from one.
