@@ -12,7 +12,7 @@ pub fn join_urgent_visits(edit desk: Desk, after_offer: Int) {
     var trial = copy desk
     trial.withdraw(:joins_urgent_visit, (job, _) => move.errands.has(job.errand.id))
     proposals = planner.plan(trial.ward, trial.board, trial.now)
-    if (moves + [move]).all(each => each.is_in(proposals)) {
+    if move.is_in(proposals) and moves.all(earlier => earlier.is_in(proposals)) {
       desk = trial
       moves.push(move)
     }

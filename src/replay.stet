@@ -1,4 +1,6 @@
 // Runs the worker on a clock of its own, so that a whole day can be tried in a moment.
+import format
+import json { Json }
 import ./board { Board }
 import ./desk { Desk }
 import ./dispatch
@@ -46,4 +48,36 @@ fn Replay.step(edit self, now: Moment, messages: [Message]) {
   }
 
   @entries.extend(@desk.take_entries())
+}
+
+data ScriptLine { at: Moment, message: format.Flat<Message> }
+
+ScriptLine is Json
+
+pub data BadScript { line: Int, reason: Text }
+
+// Each line of a script is a message, with the time that it arrives. Returns the events, up to when
+// the last errand closes.
+pub fn run_script(take ward: Ward, script: [u8], accepts_all: Bool) -> List<Entry> {
+  var lines = List<ScriptLine>()
+  for index, text in script.split('\n').list() {
+    if text.trim().is_empty() { continue }
+    line = json.decode_strict<ScriptLine>(text) catch e {
+      fail BadScript { line: index + 1, reason: "{e}" }
+    }
+
+    if lines.last() is some(previous) and line.at < previous.at {
+      fail BadScript { line: index + 1, reason: "it's earlier than the line before" }
+    }
+
+    lines.push(line)
+  }
+
+  var day = Replay.new(ward, lines.first()?.at else return [], accepts_all)
+  for together in lines.chunks_by(line => line.at) {
+    day.deliver(together[0].at, together.map(line => line.message.value))
+  }
+
+  day.finish()
+  day.entries
 }

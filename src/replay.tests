@@ -1,5 +1,4 @@
 // Generated days, on which anything may happen in any order.
-import json
 import random
 import ./audit
 import ./errand { Errand }
