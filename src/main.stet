@@ -4,11 +4,15 @@ import io
 import system
 import zone
 import ./event
+import ./journal
 import ./replay
 import ./ward { Ward }
+import ./worker
 
 // Gathers a ward's errands into shared room visits.
 type Command =
+  // take messages on standard input, and print offers and alerts
+  | run(ward: cli.File, folder: cli.File)
   // try a day's messages, without waiting
   | replay(ward: cli.File, script: cli.File, ReplayOptions)
 
@@ -39,6 +43,7 @@ fn print_replay(take rules: Ward, script: cli.File, options: ReplayOptions) {
 
 fn run(command: Command) {
   match command {
+    :run(ward_file, folder) => worker.run(load_ward(ward_file), folder.path())
     :replay(ward_file, script, options) => print_replay(load_ward(ward_file), script, options)
   }
 }
@@ -48,6 +53,9 @@ fn main() -> u8 {
   run(command) catch failure {
     return match failure {
       BadInput(e) => io.report(2, "doors: {system.unquoted_line(e.message)}")
+      journal.Damaged(e) =>
+        io.report(1, "doors: {e.file} is damaged: {system.unquoted_line(e.reason)}")
+      worker.AlreadyRunning(_) => io.report(1, "doors: another worker is using that folder")
       io.Error(e) => io.report(1, "doors: {e}")
     }
   }

@@ -1,0 +1,149 @@
+// These tests run the live worker on a simulated machine, whose clock starts just after 09:00.
+import tasks
+import server/scenarios {
+  CommandResult, HostProcess, power_loss, read_file, run_command, set_disk_fault, start_command,
+  wait, write_file,
+}
+import ./fixtures { ward_file }
+import ./main
+
+fn with_ward(scene: fn()) {
+  files = [("ward.json", ward_file.bytes)]
+  scenarios.run(main.main, autostart: false, settings: ["TZ=UTC"], files: files, scene)
+}
+
+fn start_worker() -> HostProcess { start_command("run ward.json state") }
+
+fn send(worker: HostProcess, lines: [Str]) {
+  worker.type_text(lines.map(line => "{line}\n").join(""))
+  wait(1s)
+}
+
+fn errand(id: Str, room: Str, by: Str, urgent: Bool = false) -> Text {
+  `{"type":"errand","task":"linen","skill":"aide","noise":"quiet",`
+    + "\"id\":\"{id}\",\"room\":\"{room}\",\"by\":\"2027-03-01T{by}:00Z\",\"urgent\":{urgent}}"
+}
+
+fn on_duty(staff: Str) -> Text { "\{\"type\":\"on_duty\",\"staff\":\"{staff}\"}" }
+
+fn accept(offer: Int, staff: Str) -> Text {
+  "\{\"type\":\"accept\",\"offer\":{offer},\"staff\":\"{staff}\"}"
+}
+
+// Returns the type of each event in some output.
+fn types(output: Str) -> Text {
+  output.lines().map(line => line.split('"').get(3) else "?").join(" ")
+}
+
+fn saved_journal() -> Text { read_file("state/journal.jsonl") else "" }
+
+test "an ignored offer is reassigned with no further input, and the visit is made" with scenarios {
+  with_ward(() => {
+    worker = start_worker()
+    send(worker, [on_duty("ann"), on_duty("bo"), errand("u", "3", "09:30", urgent: true)])
+    wait(1m)
+    send(worker, ["nonsense", accept(2, "bo")])
+    worker.close_input()
+    expect worker.wait_for_exit(10m) == 0
+    expect types(worker.stdout())
+      == "started on_duty on_duty received offered lapsed offered refused accepted visited"
+    expect worker.stdout() == saved_journal()
+  })
+}
+
+test "an alert still goes out after the input has ended" with scenarios {
+  with_ward(() => {
+    worker = start_worker()
+    send(worker, [errand("a", "3", "09:30")])
+    worker.close_input()
+    wait(5m)
+    expect types(worker.stdout()) == "started received alert"
+    expect worker.wait_for_exit(1h) == 0 and types(worker.stdout()).ends_with("missed")
+  })
+}
+
+test "people who answer at the same time each get only their own offer" with scenarios {
+  with_ward(() => {
+    worker = start_worker()
+    send(worker, [on_duty("ann"), on_duty("bo")])
+    send(worker, [errand("u", "2", "09:30", urgent: true), errand("v", "3", "09:30", urgent: true)])
+    answers = [accept(1, "ann"), accept(1, "bo"), accept(2, "ann"), accept(2, "bo")]
+    _ = simulate(only: [], () => tasks.map(answers, answer => send(worker, [answer])))
+    wait(7m)
+    printed = types(worker.stdout())
+    expect ["accepted", "refused", "visited"].map(word => printed.count(word)) == [2, 2, 2]
+  })
+}
+
+test "a second worker can't use the same folder" with scenarios {
+  with_ward(() => {
+    send(start_worker(), [])
+    expect run_command("run ward.json state")
+      == CommandResult { exit_code: 1, stderr: "doors: another worker is using that folder\n" }
+  })
+}
+
+test "an offer outlasts a kill, and an errand that's sent again isn't done twice" with scenarios {
+  with_ward(() => {
+    first = start_worker()
+    send(first, [on_duty("ann"), errand("u", "3", "09:30", urgent: true)])
+    first.signal(:kill)
+    _ = first.wait_for_exit(1s)
+    write_file("state/journal.jsonl", saved_journal() + `{"type":"acce`)
+
+    second = start_worker()
+    send(second, [errand("u", "3", "09:30", urgent: true), accept(1, "ann")])
+    wait(7m)
+    expect types(second.stdout()) == "started refused accepted visited"
+    expect first.stdout() + second.stdout() == saved_journal()
+  })
+}
+
+test "whatever fails, what was printed is kept, and what was kept is printed" with scenarios {
+  with_ward(() => {
+    input = "{errand("a", "3", "09:02")}\n{errand("b", "2", "09:02")}\n"
+    first = simulate(() => run_command("run ward.json state", input: input))
+    second = run_command("run ward.json state", input: input)
+    expect second.exit_code == 0
+
+    kept = saved_journal()
+    expect kept.starts_with(first.stdout) and kept.ends_with(second.stdout)
+    expect first.stdout.size + second.stdout.size >= kept.size
+    expect types(kept).count("received") == types(kept).count("missed")
+  })
+}
+
+test "the worker stops, and prints nothing more, if it can't save" with scenarios {
+  with_ward(() => {
+    worker = start_worker()
+    send(worker, [])
+    set_disk_fault(:full)
+    send(worker, [errand("a", "3", "12:00")])
+    expect worker.wait_for_exit(1s) == 1 and types(worker.stdout()) == "started"
+  })
+}
+
+test "the worker stops if nobody can hear it, and a new one says what was missed" with scenarios {
+  with_ward(() => {
+    first = start_worker()
+    send(first, [])
+    first.close_output()
+    send(first, [errand("a", "3", "09:20")])
+    expect first.wait_for_exit(1s) == 1
+
+    second = start_worker()
+    send(second, [])
+    expect types(second.stdout()) == "received alert started"
+  })
+}
+
+test "damage to what has been printed is reported, and not cut off" with scenarios {
+  with_ward(() => {
+    expect run_command("run ward.json state", input: "{on_duty("ann")}\n").exit_code == 0
+    damaged = saved_journal().replace("on_duty", "on_duxy")
+    write_file("state/journal.jsonl", damaged)
+    result = run_command("run ward.json state")
+    expect result.exit_code == 1 and result.stderr.contains("is damaged: line 2")
+    expect saved_journal() == damaged
+  })
+}
