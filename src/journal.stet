@@ -75,3 +75,26 @@ pub fn load_printed(folder: Path) -> Size {
 }
 
 pub fn save_printed(folder: Path, size: Size) { io.save("{folder}/printed", "{size}\n") }
+
+// Passes on the entries of a journal that a worker may be adding to, as far as the time `until`.
+// `source` is a worker's folder, or a file of events. Returns the time that the result describes,
+// which by default is now for a folder, and the last event's for a file.
+pub fn read_history(
+  source: Path,
+  until: Moment?,
+  take_entry: fn(Entry) fails board.Inconsistent,
+) -> Moment {
+  is_live = io.stat(source)?.kind == :folder
+  file = io.open(if is_live { file_in(source) } else { source })
+  var last: Moment? = none, is_past = false
+  reading = read_entries(file, entry => {
+    // If the clock was ever set back, the entries aren't in order of time, and none can be skipped.
+    if until is some(limit) and entry.at > limit { is_past = true }
+    if is_past { return }
+    last = entry.at
+    take_entry(entry)
+  })
+
+  if reading.problem is some(reason) { fail Damaged { file: file.name, reason } }
+  until else (if is_live { Clock.now() } else { last else Clock.now() })
+}

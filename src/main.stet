@@ -6,6 +6,7 @@ import zone
 import ./event
 import ./journal
 import ./replay
+import ./report
 import ./ward { Ward }
 import ./worker
 
@@ -15,12 +16,22 @@ type Command =
   | run(ward: cli.File, folder: cli.File)
   // try a day's messages, without waiting
   | replay(ward: cli.File, script: cli.File, ReplayOptions)
+  // print each room's interruptions and longest quiet stretch
+  | report(ward: cli.File, journal: cli.File, ReportOptions)
+
+data ReportOptions {
+  from: Moment?,  // start here, and not at the first event
+  to: Moment?,    // end here
+}
+  where not (from is some(start) and to is some(end) and end <= start),
+    "--from has to be before --to"
 
 data ReplayOptions {
   accept_all: Bool,  // have staff accept every offer
 }
 
 Command is cli.Cli
+ReportOptions is cli.Cli { from as "--from TIME", to as "--to TIME" }
 ReplayOptions is cli.Cli
 
 // A file that the user named has a mistake in it.
@@ -41,9 +52,20 @@ fn print_replay(take rules: Ward, script: cli.File, options: ReplayOptions) {
   io.write_stdout(event.to_lines(entries))
 }
 
+fn print_report(rules: Ward, source: cli.File, options: ReportOptions) {
+  var tally = report.Tally.new(rules, options.from)
+  to = journal.read_history(source.path(), options.to, entry => tally.add(entry))
+  if options.from is some(from) and from > to {
+    fail BadInput { message: "--from is after the end of the journal" }
+  }
+
+  io.write_stdout(tally.format(rules, to))
+}
+
 fn run(command: Command) {
   match command {
     :run(ward_file, folder) => worker.run(load_ward(ward_file), folder.path())
+    :report(ward_file, source, options) => print_report(load_ward(ward_file), source, options)
     :replay(ward_file, script, options) => print_replay(load_ward(ward_file), script, options)
   }
 }

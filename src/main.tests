@@ -38,3 +38,36 @@ test "a mistake in a file is reported with its place" with scenarios {
       == CommandResult { exit_code: 1, stderr: "doors: \"x\": no such file or folder\n" }
   })
 }
+
+fn replay_example() {
+  write_file("day.journal", run_command("replay ward.json day.jsonl --accept-all").stdout)
+}
+
+test "the report gives each room's interruptions and longest quiet stretch" with scenarios {
+  with_tool(() => {
+    replay_example()
+    expect run_command("report ward.json day.journal").stdout == """
+      2027-03-01 08:00 to 18:00
+
+      Room  Errands done  Missed  Interruptions  Longest quiet
+      101              3       1              1         7h 00m  2027-03-01 11:00 to 18:00
+      102              2       0              1         5h 00m  2027-03-01 13:00 to 18:00
+      103              3       0              1         6h 24m  2027-03-01 11:36 to 18:00
+
+      """
+  })
+}
+
+test "a report on part of a day counts the visits at its edges" with scenarios {
+  with_tool(() => {
+    replay_example()
+    period = "--from 2027-03-01T10:50:00Z --to 2027-03-01T11:30:00Z"
+    expect run_command("report ward.json day.journal {period}").stdout.lines()[3..] == [
+      "101              3       0              1         0h 30m  2027-03-01 11:00 to 11:30",
+      "102              0       0              0         0h 40m  2027-03-01 10:50 to 11:30",
+      "103              0       0              1         0h 31m  2027-03-01 10:50 to 11:21",
+    ]
+    expect run_command("report ward.json day.journal --from 2027-03-02T00:00:00Z").exit_code == 2
+    expect run_command("report ward.json day.jsonl").stderr.contains("is damaged: line 4")
+  })
+}

@@ -116,3 +116,12 @@ pub fn Ward.find_start(
   if respect is :nothing { return starts.at(side) }
   quiet.find_start(@periods(room, respect), @clock, starts, length, side)
 }
+
+pub fn Ward.format_time(self, time: Moment) -> Text { @clock.format("%Y-%m-%d %H:%M", time) }
+
+// The end's date is left out if it's the same as the start's.
+pub fn Ward.format_span(self, span: Span) -> Text {
+  is_one_day = @clock.to_local(span.start).date == @clock.to_local(span.end).date
+  end = if is_one_day { @clock.format("%H:%M", span.end) } else { @format_time(span.end) }
+  "{@format_time(span.start)} to {end}"
+}
