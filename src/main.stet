@@ -3,8 +3,10 @@ import cli
 import io
 import system
 import zone
+import ./board { Board }
 import ./event
 import ./journal
+import ./lists
 import ./replay
 import ./report
 import ./ward { Ward }
@@ -16,8 +18,15 @@ type Command =
   | run(ward: cli.File, folder: cli.File)
   // try a day's messages, without waiting
   | replay(ward: cli.File, script: cli.File, ReplayOptions)
+  // print each person's list of visits
+  | visits(ward: cli.File, journal: cli.File, VisitsOptions)
   // print each room's interruptions and longest quiet stretch
   | report(ward: cli.File, journal: cli.File, ReportOptions)
+
+data VisitsOptions {
+  staff: Text?,  // print only this person's list
+  at: Moment?,   // print the lists as they stood at this time
+}
 
 data ReportOptions {
   from: Moment?,  // start here, and not at the first event
@@ -31,6 +40,7 @@ data ReplayOptions {
 }
 
 Command is cli.Cli
+VisitsOptions is cli.Cli { staff as "--staff NAME", at as "--at TIME" }
 ReportOptions is cli.Cli { from as "--from TIME", to as "--to TIME" }
 ReplayOptions is cli.Cli
 
@@ -52,6 +62,16 @@ fn print_replay(take rules: Ward, script: cli.File, options: ReplayOptions) {
   io.write_stdout(event.to_lines(entries))
 }
 
+fn print_visits(rules: Ward, source: cli.File, options: VisitsOptions) {
+  if options.staff is some(name) and rules.person(name) is none {
+    fail BadInput { message: "{name} isn't on the ward's staff" }
+  }
+
+  var state = Board.new()
+  now = journal.read_history(source.path(), options.at, entry => state.apply(entry))
+  io.write_stdout(lists.format(rules, state, now, options.staff))
+}
+
 fn print_report(rules: Ward, source: cli.File, options: ReportOptions) {
   var tally = report.Tally.new(rules, options.from)
   to = journal.read_history(source.path(), options.to, entry => tally.add(entry))
@@ -65,6 +85,7 @@ fn print_report(rules: Ward, source: cli.File, options: ReportOptions) {
 fn run(command: Command) {
   match command {
     :run(ward_file, folder) => worker.run(load_ward(ward_file), folder.path())
+    :visits(ward_file, source, options) => print_visits(load_ward(ward_file), source, options)
     :report(ward_file, source, options) => print_report(load_ward(ward_file), source, options)
     :replay(ward_file, script, options) => print_replay(load_ward(ward_file), script, options)
   }

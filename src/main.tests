@@ -71,3 +71,26 @@ test "a report on part of a day counts the visits at its edges" with scenarios {
     expect run_command("report ward.json day.jsonl").stderr.contains("is damaged: line 4")
   })
 }
+
+test "visit lists show what's booked, what's planned and what has nobody" with scenarios {
+  with_tool(() => {
+    replay_example()
+    expect run_command("visits ward.json day.journal --at 2027-03-01T10:30:00Z").stdout == """
+      Staff  Visit                      Room  Status    Errand
+      ann    2027-03-01 12:45 to 12:50  102   planned   linen (linen-102)
+      bo     2027-03-01 10:45 to 11:00  101   accepted  water (water-101)
+                                              accepted  linen (linen-101)
+                                              accepted  trash (trash-101)
+      bo     2027-03-01 13:50 to 14:00  103   planned   water (water-103)
+                                              planned   trash (trash-103)
+      cy     2027-03-01 12:45 to 13:00  102   planned   repair the bed rail (rail-102), noisy
+
+      """
+
+    one = run_command("visits ward.json day.journal --at 2027-03-01T10:30:00Z --staff ann")
+    expect one.stdout.lines().size == 2
+    expect run_command("visits ward.json day.journal --staff zed").exit_code == 2
+    expect run_command("visits ward.json day.journal --at 2027-03-01T17:00:00Z").stdout.lines()[1]
+      == "-      by 2027-03-01 18:00  101   UNSTAFFED  change a bulb (lamp-101)"
+  })
+}

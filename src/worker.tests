@@ -147,3 +147,13 @@ test "damage to what has been printed is reported, and not cut off" with scenari
     expect saved_journal() == damaged
   })
 }
+
+test "lists and reports can be read while the worker runs" with scenarios {
+  with_ward(() => {
+    worker = start_worker()
+    send(worker, [on_duty("ann"), errand("a", "3", "12:00")])
+    wait(30m)
+    expect run_command("visits ward.json state").stdout.contains("11:55 to 12:00  3     planned")
+    expect run_command("report ward.json state").stdout.starts_with("2027-03-01 09:00 to 09:30\n")
+  })
+}
