@@ -7,6 +7,10 @@ import ./sketch { Sketch }
 import ./span { Span }
 import ./ward { Ward }
 
+// Each try plans the whole room again, so a crowded room only gets its most promising ones. Nothing
+// else, not even an urgent errand, is handled meanwhile.
+const max_tries = 8
+
 data Outcome { visits: Int, in_quiet_periods: Int, longest: Duration }
 
 fn outcome_of(drafts: [Draft], since: Moment, ward: Ward) -> Outcome {
@@ -45,7 +49,7 @@ pub fn lengthen(edit sketch: Sketch, room: Str, since: Moment, earliest: Moment,
   tasks = unsorted.sorted_by(task => task.window.end)
 
   var best = outcome_of(sketch.rooms[room], since, ward)
-  for split in splits(tasks, earliest) {
+  for split in splits(tasks, earliest).first_items(max_tries) {
     if split.at_most <= best.longest { break }
     trial = try_split(blank, tasks, split.count, earliest, ward) else continue
     outcome = outcome_of(trial.rooms[room], since, ward)

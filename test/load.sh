@@ -1,0 +1,53 @@
+#!/bin/sh
+# Runs the built program, $PROGRAM, on a month of a busy ward, and on far more than it could staff.
+set -e
+export TZ=UTC
+
+# Writes ward.json and script.jsonl. Errand n arrives n * $gap seconds after the start.
+generate() {
+  awk -v rooms="$1" -v staff="$2" -v errands="$3" -v gap="$4" '
+    function time(s) {
+      return sprintf("\"2027-03-%02dT%02d:%02d:%02dZ\"", 1 + s / 86400, s / 3600 % 24, s / 60 % 60, s % 60)
+    }
+    BEGIN {
+      printf "{\"rooms\":[" > "ward.json"
+      for (i = 0; i < rooms; i++) {
+        printf "%s{\"name\":\"r%d\",\"neighbors\":[\"r%d\"],\"quiet\":[{\"from\":\"22:00\",\"until\":\"06:00\"}]}",
+          i ? "," : "", i, (i + 1) % rooms > "ward.json"
+      }
+      printf "],\"staff\":[" > "ward.json"
+      for (i = 0; i < staff; i++) {
+        printf "%s{\"name\":\"s%d\",\"skills\":[\"k%d\"]}", i ? "," : "", i, i % 3 > "ward.json"
+        printf "{\"at\":%s,\"type\":\"on_duty\",\"staff\":\"s%d\"}\n", time(0), i
+      }
+      print "]}" > "ward.json"
+      for (i = 0; i < errands; i++) {
+        at = i * gap
+        printf "{\"at\":%s,\"type\":\"errand\",\"id\":\"e%d\",\"room\":\"r%d\",\"task\":\"t\",", time(at), i, i * i % 1009 % rooms
+        printf "\"skill\":\"k%d\",\"noise\":\"%s\",\"by\":%s,\"urgent\":%s}\n",
+          i % 3, i % 11 ? "quiet" : "noisy", time(at + 3600 + i * 7919 % 18000), i % 23 ? "false" : "true"
+      }
+    }' > script.jsonl
+}
+
+count() { grep -c "\"type\":\"$1\"" journal || true; }
+
+# Every errand has to be done or missed, and to have been reported if it was missed.
+replay() {
+  timeout 120 "$PROGRAM" replay ward.json script.jsonl --accept-all > journal
+  "$PROGRAM" report ward.json journal > report
+  test "$(awk '/^r[0-9]/ { total += $2 + $3 } END { print total }' report)" = "$1"
+  grep '"type":"missed"' journal | cut -d'"' -f12 | sort -u > missed
+  grep '"type":"alert"' journal | cut -d'"' -f12 | sort -u > reported
+  test -z "$(comm -23 missed reported)"
+}
+
+generate 30 12 15000 170
+replay 15000
+test "$(count visited)" -lt 7500
+
+generate 40 9 1000 0
+replay 1000
+
+generate 1 9 600 0
+replay 600
