@@ -76,7 +76,8 @@ fn choose(ward: Ward, board: Board, slots: [Slot], others: [Ticket]) -> Slot? {
 }
 
 fn offer(edit desk: Desk, ticket: Ticket, slot: Slot) {
-  // The person drops what they wouldn't have finished in time, and the rest of that visit.
+  // The person drops what they wouldn't have finished in time, and the rest of that visit. That's
+  // routine work, unless an urgent job has just moved up behind one that's being brought forward.
   var in_the_way = Set<Text>()
   for visit in desk.board.visits {
     if not visit.keeps_busy(slot.staff, slot.work) { continue }
@@ -118,15 +119,13 @@ fn visit_to_share(desk: Desk, ticket: Ticket, slot: Slot) -> (Int?, Moment)? {
 // Moves a booked urgent errand that could now be done sooner, as when someone has come on duty.
 // Returns false if there is none.
 fn bring_one_forward(edit desk: Desk) -> Bool {
-  (ticket, slot, displaced) = find_sooner(desk.ward, desk.board, desk.now) else return false
-  desk.withdraw(:brought_forward, (job, _) => displaced.has(job.errand.id))
+  (ticket, slot) = find_sooner(desk.ward, desk.board, desk.now) else return false
+  desk.withdraw(:brought_forward, (job, _) => job.errand.id == ticket.errand.id)
   offer(edit desk, ticket, slot)
   true
 }
 
-// Also returns the jobs to withdraw. Those after the errand's own would otherwise move up, perhaps
-// into its new slot.
-fn find_sooner(ward: Ward, board: Board, now: Moment) -> (Ticket, Slot, List<Text>)? {
+fn find_sooner(ward: Ward, board: Board, now: Moment) -> (Ticket, Slot)? {
   var staff = urgent_roster(ward, board)
   for visit in board.visits {
     for at, job in visit.jobs {
@@ -147,9 +146,7 @@ fn find_sooner(ward: Ward, board: Board, now: Moment) -> (Ticket, Slot, List<Tex
           and (slot.staff == job.staff or not ticket.passes.any(pass => pass.staff == slot.staff))
       })
 
-      slot = choose(ward, board, sooner, []) else continue
-      displaced = visit.jobs[at..].filter(later => later.staff == job.staff)
-      return (ticket, slot, displaced.map(later => later.errand.id))
+      if choose(ward, board, sooner, []) is some(slot) { return (ticket, slot) }
     }
   }
 

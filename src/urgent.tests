@@ -1,4 +1,5 @@
 import ./errand { Errand }
+import ./event { ErrandId }
 import ./fixtures { at, drilling, linen, urgently }
 import ./story { decline, ending, morning, on_duty }
 
@@ -71,4 +72,11 @@ test "urgent noisy work starts as a neighbor's quiet period ends" {
   var day = morning(["cy"], [])
   day.deliver(at("14:00"), [:errand(urgently(drilling("u", "2", "08:00", "18:00")))])
   expect ending(edit day)[0] == "14:00 offer cy u at 15:00 in visit 1"
+}
+
+test "two urgent errands in one visit both move up when the one before them is canceled" {
+  first = Errand { ..spill("t", "2"), minutes: 30 }
+  var day = morning(["ann"], [first, Errand { ..spill("u", "3"), minutes: 60 }, spill("v", "3")])
+  day.deliver(at("08:00"), [:cancel(ErrandId { errand: "t" })])
+  expect ending(edit day).last() == "09:06 visited room 3 for u+v"
 }
