@@ -62,6 +62,9 @@ pub fn raise(edit desk: Desk) -> Moment? {
 
 fn note(edit alerts: List<Alert>, ticket: Ticket, trouble: Trouble) {
   if ticket.troubles.has(trouble) { return }
+
+  // An errand that could never be done runs out of time in the end, and that's no news.
+  if trouble is :no_time and ticket.troubles.has(:quiet_period) { return }
   errand = ticket.errand
   alerts.push(Alert { errand: errand.id, room: errand.room, by: errand.by, trouble })
 }

@@ -54,3 +54,9 @@ test "an errand that keeps being passed on is reported, even with someone left t
   day.deliver(at("08:00"), [decline(1, "ann")])
   expect ending(edit day).has("08:10 alert u: not_accepted")
 }
+
+test "an errand that could never be done is reported only once" {
+  var day = morning(["di"], [drilling("a", "2", "13:00", "14:00")])
+  day.deliver(at("13:55"), [])
+  expect ending(edit day) == ["08:00 alert a: quiet_period", "14:00 missed a"]
+}
