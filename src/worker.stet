@@ -31,7 +31,7 @@ fn saved(take request: Request<Size>) -> Response<Size> { Saved.handle(request) 
 pub fn run(take ward: Ward, folder: Path) {
   var log = Journal.open(folder) catch io.Error { reason: :busy, .. } { fail AlreadyRunning {} }
   printed = journal.load_printed(folder)
-  var desk = Desk.new(ward, log.recover(printed), now())
+  var desk = Desk.new(ward, log.recover(printed), Clock.now())
   dispatch.start(edit desk)
 
   with Inbox = Queue<List<u8>>.new(batch_size), Saved = Queue<Size>.new(1) {
@@ -42,9 +42,6 @@ pub fn run(take ward: Ward, folder: Path) {
     )
   }
 }
-
-// The journal keeps times to the millisecond, and a restart has to see the same ones.
-fn now() -> Moment { Moment.from_ms(Clock.now().ms()) }
 
 fn read_messages() {
   var input = io.stdin()
@@ -58,7 +55,7 @@ fn read_messages() {
 fn decide(edit desk: Desk, edit log: Journal) {
   var lines = List<List<u8>>(), has_input = true
   while not tasks.is_canceled() {
-    next_step = dispatch.step(edit desk, now(), (edit each) => {
+    next_step = dispatch.step(edit desk, Clock.now(), (edit each) => {
       for line in lines { message.handle_line(edit each, line) }
     })
 
