@@ -21,9 +21,9 @@ fn time_since(earlier: TimeOfDay, clock: Duration) -> Duration {
   if left_over < 0s { left_over + day } else { left_over }
 }
 
-// Whether the span is within the years 0 to 9999, as any time that the program reads is.
+// Whether the span is between about 7000 BC and AD 11000. The program only reads four-digit years.
 spec fn is_on_calendar(span: Span) -> Bool {
-  time.min_millis <= span.start.ms() and span.end.ms() <= time.max_millis
+  -(1 << 48) <= span.start.ms() and span.start < span.end and span.end.ms() <= 1 << 48
 }
 
 // Whether a clock that's `offset` ahead of UTC shows a time within the period, at this moment.
@@ -42,6 +42,11 @@ fn Period.first_clash(self, work: Span, offset: Duration) -> Span? {
     every moment: Moment {
       if work.start <= moment < work.end { not @holds(moment, offset) }
     }
+  }
+
+  // And work that's turned away really would be in the period.
+  claim if result is some(turn) and is_on_calendar(work) and -day * 8 <= offset <= day * 8 {
+    turn.overlaps(work) and @holds(max(turn.start, work.start), offset)
   }
 
   length = time_since(@from, @until.ms_since_midnight() * 1ms)
