@@ -17,3 +17,32 @@
 5. Work only goes to someone who is on duty and has the skill, and nobody is sent to two rooms at
    once.
 6. No errand is lost or done twice, even if the worker is killed or the power fails.
+
+## Other rules
+- No visit starts until the time to answer its offer is over, so an urgent one starts that long after
+  it arrives. An answer that comes later is refused.
+- Noisy work keeps out of its own room's quiet periods too, and a visit with any noisy errand does so
+  from start to end. Quiet work enters its room's quiet period only if no other time will do, or to
+  share a visit.
+- Two rooms are neighbors if either names the other.
+- Several people may share a visit. They go in together, and it counts as one interruption.
+- Urgent errands are booked as they arrive, and by deadline if they arrive together. They don't
+  displace each other, and one moves earlier if someone becomes free.
+- If it's the soonest way, an urgent errand takes someone off routine work, even work in hand. That
+  work is planned again in full.
+- Once a routine visit has been offered, its time is fixed, and later errands join it only if they
+  fit. It's taken back only if its staff leave, the ward file rules it out, urgent work needs them, or
+  all of it can join an urgent visit.
+- Someone who declines an errand, or lets it lapse, isn't asked about it again for ten minutes.
+- An offer can be declined until its visit starts, even after it was accepted. An errand can be
+  canceled until work on it starts.
+- An errand that can never be done is reported at once. One with nobody to do it is reported
+  `notice_minutes` before its last possible start, or if it's urgent, before its first. It's also
+  reported if it has to be offered again after three offers came to nothing.
+- The worker keeps trying after an alert. It reports each trouble once, unless the errand has been
+  accepted since.
+- Only staff who are on duty now are planned for, up to the end of their shift if they gave one.
+- An errand's id can be used only once in a folder, so it's safe to send an errand again.
+- A message with an unknown field, room or person is refused, and so is an errand past its deadline.
+- A report on a file ends at its last event. It counts the visits that overlap its period, and the
+  errands of those that ended in it.
