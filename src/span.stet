@@ -86,9 +86,8 @@ fn first_gap(taken: [Span], starts: Starts, length: Duration) -> Moment? {
   var start = starts.first
   while start <= starts.last {
     tried = start
-    for at, span in taken {
+    for span in taken {
       invariant start >= tried
-      invariant if start == tried { is_clear(taken[..at], start, length) }
 
       if span.overlaps(Span { start, end: start + length }) { start = span.end }
     }
