@@ -46,3 +46,4 @@
 - A message with an unknown field, room or person is refused, and so is an errand past its deadline.
 - A report on a file ends at its last event. It counts the visits that overlap its period, and the
   errands of those that ended in it.
+- A ward file is refused unless its notice is at least twice its time to answer.

@@ -12,14 +12,16 @@ pub data Person { name: Name, skills: List<Name> }
 
 type Count = u32 where it >= 1
 
+// With less notice, a visit couldn't be reassigned, and a step that ran a moment late would miss
+// it.
 data WardFile {
   rooms: List<RoomEntry>,
   staff: List<Person>,
   answer_seconds: Count = 60,
   notice_minutes: Count = 20,
 }
-  where Int(answer_seconds) <= Int(notice_minutes) * 60,
-    "the time to answer is more than the notice"
+  where Int(answer_seconds) * 2 <= Int(notice_minutes) * 60,
+    "the notice has to be at least twice the time to answer"
 
 pub Person is Json
 WardFile is Json

@@ -34,8 +34,8 @@ test "a mistake in the ward file is named" {
     `{"rooms": [], "staff": [{"name": "x", "skills": []}, {"name": "x", "skills": []}]}`
   ) == "x is listed twice"
   expect problem(`{"staff": [], "rooms": [{"name": "a", "quite": []}]}`).contains("quite")
-  expect problem(`{"staff": [], "rooms": [], "answer_seconds": 61, "notice_minutes": 1}`)
-    .contains("more than the notice")
+  expect problem(`{"staff": [], "rooms": [], "answer_seconds": 31, "notice_minutes": 1}`)
+    .contains("at least twice")
 
   no_length = `{"name": "a", "quiet": [{"from": "13:00", "until": "13:00"}]}`
   expect problem("\{\"staff\": [], \"rooms\": [{no_length}]}").contains("can't end at the time")
