@@ -1,5 +1,5 @@
 import ./fixtures { at, linen, urgently }
-import ./story { ending, morning }
+import ./story { accept, ending, morning }
 
 test "an accepted visit joins an urgent one to the same room" {
   var day = morning(["ann"], [linen("a", "3", "08:00", "12:00")])
@@ -17,4 +17,26 @@ test "it's left alone if only part of it could" {
   var day = morning(["ann"], [linen("a", "3", "08:00", "12:00"), linen("b", "3", "11:45", "12:00")])
   day.deliver(at("11:40"), [:errand(urgently(linen("u", "3", "08:00", "18:00")))])
   expect ending(edit day)[2..] == ["11:46 visited room 3 for u", "12:00 visited room 3 for a+b"]
+}
+
+// Ann has accepted errand a, whose last start is 11:55, and bo accepts an urgent one in the same
+// room. Any other offer has a minute to be answered, and isn't.
+fn with_urgent_errand_at(now: Moment) -> List<Text> {
+  var day = morning(["ann", "bo"], [linen("a", "3", "08:00", "12:00")], accepts_all: false)
+  day.deliver(at("11:35"), [])
+  day.deliver(at("11:35"), [accept(1, "ann")])
+  day.deliver(now, [:errand(urgently(linen("u", "3", "08:00", "18:00")))])
+  day.deliver(now, [accept(2, "bo")])
+  ending(edit day)
+}
+
+test "an accepted visit is only given up while there's time for a second offer" {
+  expect with_urgent_errand_at(at("11:53"))[2..6] == [
+    "11:53 withdraw a from ann: joins_urgent_visit",
+    "11:53 offer ann a at 11:54 in visit 2",
+    "11:54 no answer from ann",
+    "11:54 alert a: nobody_free",
+  ]
+  expect with_urgent_errand_at(at("11:53") + 1us)[2..]
+    == ["11:59 visited room 3 for u", "12:00 visited room 3 for a"]
 }
