@@ -1,46 +1,69 @@
-// Checks the rules in NOTES.md against a day's events on the small ward. It's written from the
-// spec, in whole minutes, and shares none of the worker's logic.
+// Checks the rules in NOTES.md against a day's events. It's written from the spec, and shares none
+// of the worker's logic.
 import ./errand { Errand }
 import ./event { Entry }
-import ./fixtures { at }
+import ./layout { Layout }
 
 data Work {
   errand: Errand,
   staff: Text,
   offer: Int,
   visit: Int,
-  door: Int,  // when the visit starts
+  door: Moment,  // when the visit starts
   is_accepted: Bool = false,
 }
 
 type Audit {
+  ward: Layout,
+  hushed: Map<Text, List<(Moment, Moment)>>,
   open: Map<Text, Errand> = Map(),
   work: List<Work> = [],
-  leaves_at: Map<Text, Int> = Map(),
+  leaves_at: Map<Text, Moment> = Map(),
   passed: Set<(Text, Text)> = Set(),
   reported: Set<Text> = Set(),  // in time, and since it was last accepted
 }
 
-fn minute(moment: Moment) -> Int { (moment - at("00:00")) / 1m }
+fn opens(errand: Errand) -> Moment { errand.from else Moment.epoch() }
 
-fn opens(errand: Errand) -> Int { minute(errand.from else at("00:00")) }
+fn takes(errand: Errand) -> Duration { Int(errand.minutes) * 1m }
 
-fn has_skill(staff: Str, errand: Errand) -> Bool {
-  staff == "di" or (staff == "cy") == (errand.skill == "repair")
+fn Audit.has_skill(self, staff: Str, errand: Errand) -> Bool {
+  @ward.skills[staff].has(errand.skill)
 }
 
-fn breaks_quiet(errand: Errand, start: Int, end: Int) -> Bool {
-  errand.noise is :noisy and errand.room != "3" and start < 15 * 60 and end > 13 * 60
+// Returns the stretches that this errand has to keep out of.
+fn Audit.hushed_for(self, errand: Errand) -> [(Moment, Moment)] {
+  if errand.noise is :noisy { @hushed[errand.room] } else { [] }
+}
+
+fn touches(stretches: [(Moment, Moment)], start: Moment, end: Moment) -> Bool {
+  stretches.any(((from, to)) => from < end and start < to)
+}
+
+// Returns the first start, from `since` on, at which the errand touches none of the obstacles. That
+// can only be the first of all, or the end of an obstacle.
+fn first_start(errand: Errand, since: Moment, obstacles: [(Moment, Moment)]) -> Moment? {
+  earliest = max(since, opens(errand))
+  (obstacles.map(obstacle => obstacle.1) + [earliest])
+    .filter(start => {
+      end = start + takes(errand)
+      earliest <= start and end <= errand.by and not touches(obstacles, start, end)
+    })
+    .min()
 }
 
 // Expects the entries to cover the day until its last errand has closed.
-pub fn check_rules(entries: [Entry]) {
-  var audit = Audit {}
+pub fn check_rules(ward: Layout, entries: [Entry]) {
+  var audit = Audit {
+    ward,
+    hushed: Map.of(ward.rooms, room => (room.name, ward.hushed(room.name))),
+  }
+
   for index, entry in entries {
     audit.note(entry)
     if entries.get(index + 1)?.at != entry.at {
       audit.check_visits()
-      audit.check_urgent(minute(entry.at))
+      audit.check_urgent(entry.at)
     }
   }
 
@@ -48,27 +71,29 @@ pub fn check_rules(entries: [Entry]) {
 }
 
 fn Audit.note(edit self, entry: Entry) {
-  now = minute(entry.at)
+  now = entry.at
   match entry.event.value {
     :started | :refused(_) => {}
-    :on_duty(shift) => @leaves_at[shift.staff] = shift.until.map(until => minute(until)) else 9999
+    :on_duty(shift) => @leaves_at[shift.staff] = shift.until else (now + forever)
     :off_duty(person) => @leaves_at[person.staff] = now
-    :received(errand) => @open[errand.id] = errand
+    :received(errand) => {
+      expect errand.by <= @ward.start + layout.horizon
+      @open[errand.id] = errand
+    }
     :offered(offer) => {
-      expect entry.at < offer.answer_by <= offer.start
+      expect offer.answer_by == now + @ward.answer_time and offer.answer_by <= offer.start
       for id in offer.errands {
         expect not @work.any(work => work.errand.id == id) and @open[id].room == offer.room
-        door = minute(offer.start)
         @work.push(Work {
           errand: @open[id],
           staff: offer.staff,
           offer: offer.offer,
           visit: offer.visit,
-          door,
+          door: offer.start,
         })
       }
 
-      expect minute(offer.end) == @turn(@work.size - 1).1
+      expect offer.end == @turn(@work.size - 1).1
     }
     :accepted(answer) => for edit work in @work {
       if work.offer != answer.offer { continue }
@@ -84,17 +109,17 @@ fn Audit.note(edit self, entry: Entry) {
     }
     :withdrawn(job) => @work.retain(work => work.errand.id != job.errand)
     :canceled(target) => expect @open.swap_remove(target.errand) is not none
-    :alert(alert) => if entry.at < @open[alert.errand].by { @reported.add(alert.errand) }
+    :alert(alert) => if now < @open[alert.errand].by { @reported.add(alert.errand) }
     :missed(target) => {
       expect @reported.has(target.errand)
-      expect @open.swap_remove(target.errand)?.by == entry.at
+      expect @open.swap_remove(target.errand)?.by == now
     }
     :visited(opening) => {
       made = @work.filter(work => work.visit == opening.visit)
       expect made.map(work => work.errand.id) == opening.errands
       for work in made {
         expect work.is_accepted and @open.swap_remove(work.errand.id) is not none
-        expect opens(work.errand) <= minute(opening.start) and opening.end <= work.errand.by
+        expect opens(work.errand) <= opening.start and opening.end <= work.errand.by
       }
 
       @work.retain(work => work.visit != opening.visit)
@@ -103,29 +128,29 @@ fn Audit.note(edit self, entry: Entry) {
 }
 
 // Returns when a piece of work starts and ends.
-fn Audit.turn(self, index: Int) -> (Int, Int) {
+fn Audit.turn(self, index: Int) -> (Moment, Moment) {
   work = @work[index]
   var start = work.door
   for earlier in @work[..index] {
     if earlier.visit == work.visit and earlier.staff == work.staff {
-      start += earlier.errand.minutes
+      start += takes(earlier.errand)
     }
   }
 
-  (start, start + work.errand.minutes)
+  (start, start + takes(work.errand))
 }
 
 fn Audit.check_visits(self) {
   turns = List.filled_by(@work.size, index => @turn(index))
   for index, work in @work {
     (start, end) = turns[index]
-    expect has_skill(work.staff, work.errand) and end <= @leaves_at[work.staff]
+    expect @has_skill(work.staff, work.errand) and end <= @leaves_at[work.staff]
     expect opens(work.errand) <= work.door
     for other_index, other in @work {
       (other_start, other_end) = turns[other_index]
       if other.visit == work.visit {
-        expect other.door == work.door and other_end <= minute(work.errand.by)
-        expect not breaks_quiet(work.errand, work.door, other_end)
+        expect other.door == work.door and other_end <= work.errand.by
+        expect not touches(@hushed_for(work.errand), work.door, other_end)
       } else if other.staff == work.staff {
         expect other_end <= start or end <= other_start
       }
@@ -133,28 +158,33 @@ fn Audit.check_visits(self) {
   }
 }
 
-// Nobody could start an urgent errand sooner, even if there were no routine work at all.
-fn Audit.check_urgent(self, now: Int) {
-  var urgent = List<(Text, Text, (Int, Int))>()
+// Returns the soonest that this person could start the errand, if they had no work but what
+// `is_fixed` picks.
+fn Audit.soonest(
+  self,
+  errand: Errand,
+  staff: Str,
+  now: Moment,
+  is_fixed: fn(Errand) -> Bool,
+) -> Moment? {
+  if not @has_skill(staff, errand) or @passed.has((errand.id, staff)) { return none }
+  var obstacles = @hushed_for(errand) + [(try @leaves_at.get(staff), now + forever)]
   for index, work in @work {
-    if work.errand.urgent { urgent.push((work.errand.id, work.staff, @turn(index))) }
+    if work.staff == staff and work.errand.id != errand.id and is_fixed(work.errand) {
+      obstacles.push(@turn(index))
+    }
   }
 
+  first_start(errand, now + @ward.answer_time, obstacles)
+}
+
+// Nobody could start an urgent errand sooner, even if there were no routine work at all.
+fn Audit.check_urgent(self, now: Moment) {
   for id, errand in @open {
     if not errand.urgent { continue }
-    planned = urgent.first_where(each => each.0 == id)?.2.0 else minute(errand.by)
-    for staff, leaves_at in @leaves_at {
-      if not has_skill(staff, errand) or @passed.has((id, staff)) { continue }
-      for start in max(now + 1, opens(errand))..planned {
-        end = start + errand.minutes
-        is_busy = urgent.any(((other, who, (from, to))) => {
-          other != id and who == staff and from < end and start < to
-        })
-
-        expect is_busy
-          or end > min(leaves_at, minute(errand.by))
-          or breaks_quiet(errand, start, end)
-      }
+    planned = @work.find_where(work => work.errand.id == id).map(at => @turn(at).0) else errand.by
+    for staff, _ in @leaves_at {
+      expect planned <= (@soonest(errand, staff, now, other => other.urgent) else planned)
     }
   }
 }

@@ -3,11 +3,24 @@ import random
 import ./audit
 import ./errand { Errand }
 import ./event { ErrandId, Shift, Staff }
-import ./fixtures { at, small_ward }
+import ./layout { Layout }
 
 type Who = ann | bo | cy | di
 type Few = Int where 0 <= it <= 7
-type Delay = Int where 0 <= it <= 90
+type Minutes = Int where 0 <= it <= 90
+
+// Whole minutes make ties, and the others make near misses.
+table Fraction | length: Duration {
+  whole        | 0s
+  instant      | 1us
+  second       | 1s
+  odd          | 37_123_456us
+  nearly_all   | 59_999_999us
+}
+
+data Delay { minutes: Minutes, fraction: Fraction = :whole }
+
+fn Delay.length(self) -> Duration { @minutes * 1m + @fraction.length }
 
 data Request {
   room: Few,
@@ -29,7 +42,7 @@ type Happening =
   | cancel(Few)
 
 fn errand_for(request: Request, id: Int, now: Moment) -> Errand {
-  from = now + (request.opens_in - 30) * 1m
+  from = now + request.opens_in.length() - 30m
   Errand {
     id: "e{id}",
     room: "{request.room % 3 + 1}",
@@ -37,7 +50,7 @@ fn errand_for(request: Request, id: Int, now: Moment) -> Errand {
     skill: if request.is_repair { "repair" } else { "aide" },
     noise: if request.is_noisy { :noisy } else { :quiet },
     from,
-    by: max(from, now) + (request.width + 1) * 1m,
+    by: max(from, now) + request.width.length() + 1m,
     minutes: u32(request.size * 3 + 1),
     urgent: request.is_urgent,
   }
@@ -58,7 +71,9 @@ fn messages_for(happening: Happening, number: Int, day: Replay, now: Moment) -> 
   match happening {
     :wait(_) => []
     :errand(request) => [:errand(errand_for(request, number, now))]
-    :arrive(who, stay) => [:on_duty(Shift { staff: who.name, until: stay.map(n => now + n * 1m) })]
+    :arrive(who, stay) => [
+      :on_duty(Shift { staff: who.name, until: stay.map(delay => now + delay.length()) }),
+    ]
     :leave(who) => [:off_duty(Staff { staff: who.name })]
     :accept_all => standing_offers(day).map(answer => Message.accept(answer))
     :decline(nth) => [:decline(standing_offers(day).get(nth) else return [])]
@@ -66,12 +81,11 @@ fn messages_for(happening: Happening, number: Int, day: Replay, now: Moment) -> 
   }
 }
 
-// The day starts a little before room 1's quiet period, so that much of it is near one.
-fn check_day(happenings: [Happening], accepts_all: Bool) {
-  var now = at("12:00"), day = Replay.new(small_ward(), now, accepts_all)
+fn check_day(ward: Layout, happenings: [Happening], accepts_all: Bool) {
+  var now = ward.start, day = Replay.new(ward.ward(), now, accepts_all)
   day.deliver(now, [:on_duty(Shift { staff: "ann" }), :on_duty(Shift { staff: "di" })])
   for number, happening in happenings {
-    if happening is :wait(minutes) { now = min(now + minutes * 1m, at("20:00")) }
+    if happening is :wait(delay) { now = min(now + delay.length(), ward.start + 8h) }
     day.deliver(now, messages_for(happening, number, day, now))
     expect (day.next_step else (now + 1m)) > now
   }
@@ -82,28 +96,34 @@ fn check_day(happenings: [Happening], accepts_all: Bool) {
   expect rebuilt == day.desk.board
 
   day.finish()
-  audit.check_rules(day.entries)
+  audit.check_rules(ward, day.entries)
 }
 
 test "the rules hold whatever happens" (happenings: List<Happening>, accepts_all: Bool) {
   set_time_limit(120s)
-  check_day(happenings, accepts_all)
+  check_day(Layout.small(), happenings, accepts_all)
 }
 
-fn busy_happening(edit rng: random.Rng) -> Happening {
+fn delay_below(minutes: Int, is_odd: Bool, edit rng: random.Rng) -> Delay {
+  fraction = Fraction.all[rng.below(if is_odd { Fraction.all.size } else { 1 })]
+  Delay { minutes: rng.below(minutes), fraction }
+}
+
+fn busy_happening(is_odd: Bool, edit rng: random.Rng) -> Happening {
   who = Who.all[rng.below(4)]
   match rng.below(20) {
-    0..=4 => :wait(rng.below(12))
+    0..=4 => :wait(delay_below(12, is_odd, edit rng))
     5..=11 => :errand(Request {
       room: rng.below(3),
       is_repair: rng.below(3) == 0,
       is_noisy: rng.below(3) == 0,
       is_urgent: rng.below(4) == 0,
-      opens_in: rng.below(70),
-      width: rng.below(91),
+      opens_in: delay_below(70, is_odd, edit rng),
+      width: delay_below(91, is_odd, edit rng),
       size: rng.below(6),
     })
-    12 | 13 => :arrive(who, if rng.below(2) == 0 { none } else { rng.below(91) })
+    12 | 13 =>
+      :arrive(who, if rng.below(2) == 0 { none } else { delay_below(91, is_odd, edit rng) })
     14 => :leave(who)
     15 | 16 | 17 => :accept_all
     18 => :decline(rng.below(3))
@@ -111,9 +131,25 @@ fn busy_happening(edit rng: random.Rng) -> Happening {
   }
 }
 
+fn busy_day(is_odd: Bool, edit rng: random.Rng) -> List<Happening> {
+  var happenings = List<Happening>()
+  for _ in 0..80 { happenings.push(busy_happening(is_odd, edit rng)) }
+  happenings
+}
+
 test "the rules hold on a long and crowded day" (seed: u64, accepts_all: Bool) {
   set_time_limit(120s)
-  var rng = random.new(seed), happenings = List<Happening>()
-  for _ in 0..80 { happenings.push(busy_happening(edit rng)) }
-  check_day(happenings, accepts_all)
+  var rng = random.new(seed)
+  check_day(Layout.small(), busy_day(is_odd: false, edit rng), accepts_all)
+}
+
+test "the rules hold on any ward, at night and as the clocks change" (
+  seed: u64,
+  is_odd: Bool,
+  accepts_all: Bool,
+) {
+  set_time_limit(120s)
+  var rng = random.new(seed)
+  ward = Layout.generate(edit rng)
+  check_day(ward, busy_day(is_odd, edit rng), accepts_all)
 }
