@@ -8,6 +8,9 @@
   an accepted visit counts as made, at its planned time, unless its staff decline it or go off duty.
 - **Fewer openings, or a longer quiet stretch, if the two conflict?** Fewer openings come first,
   then keeping out of the room's own quiet periods, and then the longest stretch.
+- **Is an accepted urgent errand taken back for someone who has already passed on it?** It is, once
+  their ten minutes are over, if they could start sooner. If they pass again, it's offered afresh,
+  and may by then have lost its old time. So someone who can't answer should be put off duty.
 
 ## Rules that must always hold
 1. An urgent errand is never delayed to save a door opening.

@@ -19,8 +19,8 @@ type Audit {
   open: Map<Text, Errand> = Map(),
   work: List<Work> = [],
   leaves_at: Map<Text, Moment> = Map(),
-  passed: Set<(Text, Text)> = Set(),
-  reported: Set<Text> = Set(),  // in time, and since it was last accepted
+  paused_until: Map<(Text, Text), Moment> = Map(),  // by errand and person
+  reported: Set<Text> = Set(),                      // in time, and since it was last accepted
 }
 
 fn opens(errand: Errand) -> Moment { errand.from else Moment.epoch() }
@@ -29,6 +29,10 @@ fn takes(errand: Errand) -> Duration { Int(errand.minutes) * 1m }
 
 fn Audit.has_skill(self, staff: Str, errand: Errand) -> Bool {
   @ward.skills[staff].has(errand.skill)
+}
+
+fn Audit.is_paused(self, errand: Str, staff: Str, now: Moment) -> Bool {
+  now < (@paused_until.get((errand, staff)) else now)
 }
 
 // Returns the stretches that this errand has to keep out of.
@@ -61,13 +65,20 @@ pub fn check_rules(ward: Layout, entries: [Entry]) {
 
   for index, entry in entries {
     audit.note(entry)
-    if entries.get(index + 1)?.at != entry.at {
-      audit.check_visits()
-      audit.check_urgent(entry.at)
-    }
+    next = entries.get(index + 1)?.at else (entry.at + forever)
+    if next != entry.at { audit.check_lull(entry.at, next) }
   }
 
   expect audit.open.size == 0 and audit.work.is_empty()
+}
+
+// Checks a time in which there are no events, so that the worker can't pass by sleeping.
+fn Audit.check_lull(self, now: Moment, next: Moment) {
+  @check_visits()
+  @check_urgent(now)
+  for _, end in @paused_until {
+    if now < end < next { @check_urgent(end) }
+  }
 }
 
 fn Audit.note(edit self, entry: Entry) {
@@ -84,6 +95,7 @@ fn Audit.note(edit self, entry: Entry) {
       expect offer.answer_by == now + @ward.answer_time and offer.answer_by <= offer.start
       for id in offer.errands {
         expect not @work.any(work => work.errand.id == id) and @open[id].room == offer.room
+        expect not @is_paused(id, offer.staff, now)
         @work.push(Work {
           errand: @open[id],
           staff: offer.staff,
@@ -102,7 +114,7 @@ fn Audit.note(edit self, entry: Entry) {
     }
     :declined(answer) | :lapsed(answer) => {
       for work in @work {
-        if work.offer == answer.offer { @passed.add((work.errand.id, answer.staff)) }
+        if work.offer == answer.offer { @paused_until[(work.errand.id, answer.staff)] = now + 10m }
       }
 
       @work.retain(work => work.offer != answer.offer)
@@ -167,7 +179,7 @@ fn Audit.soonest(
   now: Moment,
   is_fixed: fn(Errand) -> Bool,
 ) -> Moment? {
-  if not @has_skill(staff, errand) or @passed.has((errand.id, staff)) { return none }
+  if not @has_skill(staff, errand) or @is_paused(errand.id, staff, now) { return none }
   var obstacles = @hushed_for(errand) + [(try @leaves_at.get(staff), now + forever)]
   for index, work in @work {
     if work.staff == staff and work.errand.id != errand.id and is_fixed(work.errand) {

@@ -107,8 +107,10 @@ fn timers(board: Board, now: Moment) -> List<Moment> {
     }
   }
 
-  for ticket in board.waiting() {
-    times.push(ticket.errand.by)
+  for ticket in board.waiting() { times.push(ticket.errand.by) }
+
+  // Even a booked errand counts, since an urgent one may move up when a pause ends.
+  for _, ticket in board.tickets {
     times.extend(ticket.passes.map(pass => pass.ends()).filter(time => time > now))
   }
 

@@ -140,12 +140,7 @@ fn find_sooner(ward: Ward, board: Board, now: Moment) -> (Ticket, Slot)? {
       slots = find_slots(ward, staff, ticket, now)
       staff.book(turn.start, stays)
 
-      // It isn't taken from someone else for the sake of a person who has already passed on it.
-      sooner = slots.filter(slot => {
-        slot.work.start < turn.start
-          and (slot.staff == job.staff or not ticket.passes.any(pass => pass.staff == slot.staff))
-      })
-
+      sooner = slots.filter(slot => slot.work.start < turn.start)
       if choose(ward, board, sooner, []) is some(slot) { return (ticket, slot) }
     }
   }

@@ -1,7 +1,7 @@
 import ./errand { Errand }
 import ./event { ErrandId }
 import ./fixtures { at, drilling, linen, urgently }
-import ./story { decline, ending, morning, on_duty }
+import ./story { accept, decline, ending, morning, on_duty }
 
 fn spill(id: Str, room: Str) -> Errand { urgently(linen(id, room, "08:00", "18:00")) }
 
@@ -79,4 +79,17 @@ test "two urgent errands in one visit both move up when the one before them is c
   var day = morning(["ann"], [first, Errand { ..spill("u", "3"), minutes: 60 }, spill("v", "3")])
   day.deliver(at("08:00"), [:cancel(ErrandId { errand: "t" })])
   expect ending(edit day).last() == "09:06 visited room 3 for u+v"
+}
+
+test "an urgent errand moves up when someone who passed on it may be asked again" {
+  long = Errand { ..spill("t", "2"), skill: "repair", minutes: 60 }
+  var day = morning(["ann", "di"], [long, spill("u", "3")], accepts_all: false)
+  day.deliver(at("08:00"), [accept(1, "di"), decline(2, "ann")])
+  day.deliver(at("08:00"), [accept(3, "di")])
+  expect ending(edit day)[2..6] == [
+    "08:00 offer di u at 09:01 in visit 3",
+    "08:00 alert u: delayed",
+    "08:10 withdraw u from di: brought_forward",
+    "08:10 offer ann u at 08:11 in visit 4",
+  ]
 }
