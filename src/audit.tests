@@ -20,7 +20,9 @@ type Audit {
   work: List<Work> = [],
   leaves_at: Map<Text, Moment> = Map(),
   paused_until: Map<(Text, Text), Moment> = Map(),  // by errand and person
-  reported: Set<Text> = Set(),                      // in time, and since it was last accepted
+  // The urgent errands that are being moved, and the latest that each may now start.
+  owed: Map<Text, Moment> = Map(),
+  reported: Set<Text> = Set(),  // in time, and since it was last accepted
 }
 
 fn opens(errand: Errand) -> Moment { errand.from else Moment.epoch() }
@@ -64,6 +66,10 @@ pub fn check_rules(ward: Layout, entries: [Entry]) {
   }
 
   for index, entry in entries {
+    if index > 0 and entries[index - 1].event.value is not :withdrawn(_) {
+      audit.check_withdrawals(entries[index..])
+    }
+
     audit.note(entry)
     next = entries.get(index + 1)?.at else (entry.at + forever)
     if next != entry.at { audit.check_lull(entry.at, next) }
@@ -74,6 +80,7 @@ pub fn check_rules(ward: Layout, entries: [Entry]) {
 
 // Checks a time in which there are no events, so that the worker can't pass by sleeping.
 fn Audit.check_lull(self, now: Moment, next: Moment) {
+  expect @owed.is_empty()
   @check_visits()
   @check_urgent(now)
   for _, end in @paused_until {
@@ -103,6 +110,8 @@ fn Audit.note(edit self, entry: Entry) {
           visit: offer.visit,
           door: offer.start,
         })
+
+        if @owed.swap_remove(id) is some(latest) { expect @turn(@work.size - 1).0 <= latest }
       }
 
       expect offer.end == @turn(@work.size - 1).1
@@ -135,6 +144,17 @@ fn Audit.note(edit self, entry: Entry) {
       }
 
       @work.retain(work => work.visit != opening.visit)
+    }
+  }
+}
+
+// Checks the withdrawals that these entries begin with, before any of them moves other work up.
+fn Audit.check_withdrawals(edit self, entries: [Entry]) {
+  for entry in entries {
+    :withdrawn(job) = entry.event.value else break
+    at = @work.find_where(work => work.errand.id == job.errand) else panic("it was booked")
+    if @work[at].errand.urgent and job.cause is :brought_forward | :urgent_work {
+      @owed[job.errand] = @turn(at).0
     }
   }
 }

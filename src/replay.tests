@@ -153,3 +153,23 @@ test "the rules hold on any ward, at night and as the clocks change" (
   ward = Layout.generate(edit rng)
   check_day(ward, busy_day(is_odd, edit rng), accepts_all)
 }
+
+test "the rules hold when every errand is urgent, and most are in one room" (
+  seed: u64,
+  is_odd: Bool,
+  accepts_all: Bool,
+) {
+  set_time_limit(120s)
+  var rng = random.new(seed)
+  ward = Layout.generate(edit rng)
+  var happenings = busy_day(is_odd, edit rng)
+  for edit happening in happenings {
+    if edit happening is :errand(request) {
+      request.is_urgent = true
+      request.room /= 2
+      request.opens_in.minutes /= 2
+    }
+  }
+
+  check_day(ward, happenings, accepts_all)
+}

@@ -20,12 +20,16 @@ pub fn offer_all(edit desk: Desk) {
     if ticket.errand.urgent { waiting.push(ticket) }
   }
 
-  waiting.sort_by(ticket => ticket.errand.by)
+  offer_in_order(edit desk, waiting.sorted_by(ticket => ticket.errand.by))
+}
+
+fn offer_in_order(edit desk: Desk, waiting: [Ticket]) {
+  if waiting.is_empty() { return }
   var staff = urgent_roster(desk.ward, desk.board)
   for at, ticket in waiting {
     slots = find_slots(desk.ward, staff, ticket, desk.now)
     slot = choose(desk.ward, desk.board, slots, waiting[at + 1..]) else continue
-    offer(edit desk, ticket, slot)
+    _ = offer(edit desk, ticket, slot)
     staff = urgent_roster(desk.ward, desk.board)
   }
 }
@@ -75,15 +79,17 @@ fn choose(ward: Ward, board: Board, slots: [Slot], others: [Ticket]) -> Slot? {
   })
 }
 
-fn offer(edit desk: Desk, ticket: Ticket, slot: Slot) {
+// Returns the urgent errands that were in the way, in the order in which they were booked.
+fn offer(edit desk: Desk, ticket: Ticket, slot: Slot) -> List<Ticket> {
   // The person drops what they wouldn't have finished in time, and the rest of that visit. That's
   // routine work, unless an urgent job has just moved up behind one that's being brought forward.
-  var in_the_way = Set<Text>()
+  var in_the_way = Set<Text>(), displaced = List<Ticket>()
   for visit in desk.board.visits {
     if not visit.keeps_busy(slot.staff, slot.work) { continue }
     for at, job in visit.jobs {
       if job.staff == slot.staff and visit.turn_of(at).end > slot.work.start {
         in_the_way.add(job.errand.id)
+        if job.errand.urgent { displaced.push(desk.board.tickets[job.errand.id]) }
       }
     }
   }
@@ -93,6 +99,7 @@ fn offer(edit desk: Desk, ticket: Ticket, slot: Slot) {
   share = Share { staff: slot.staff, errands: [ticket.errand.id] }
   (visit, start) = visit_to_share(desk, ticket, slot) else (none, slot.work.start)
   _ = desk.offer(visit, ticket.errand.room, start, share)
+  displaced
 }
 
 // Returns a booked visit in which the errand would be done at exactly the same time as alone. An
@@ -121,7 +128,10 @@ fn visit_to_share(desk: Desk, ticket: Ticket, slot: Slot) -> (Int?, Moment)? {
 fn bring_one_forward(edit desk: Desk) -> Bool {
   (ticket, slot) = find_sooner(desk.ward, desk.board, desk.now) else return false
   desk.withdraw(:brought_forward, (job, _) => job.errand.id == ticket.errand.id)
-  offer(edit desk, ticket, slot)
+  displaced = offer(edit desk, ticket, slot)
+
+  // Their old times are still free, so they go again before anything else can take those.
+  offer_in_order(edit desk, displaced)
   true
 }
 

@@ -93,3 +93,17 @@ test "an urgent errand moves up when someone who passed on it may be asked again
     "08:10 offer ann u at 08:11 in visit 4",
   ]
 }
+
+test "an urgent errand doesn't lose its place when the one before it is brought forward" {
+  errands = [
+    Errand { ..urgently(drilling("t", "2", "08:00", "18:00")), minutes: 10 },
+    Errand { ..urgently(drilling("u", "3", "08:00", "18:00")), minutes: 20 },
+    urgently(drilling("v", "3", "08:00", "08:41")),
+    Errand { ..urgently(drilling("w", "2", "08:00", "18:00")), minutes: 30 },
+  ]
+  var day = morning(["cy"], [])
+  for errand in errands { day.deliver(at("08:00"), [:errand(errand)]) }
+  day.deliver(at("08:00"), [:cancel(ErrandId { errand: "t" })])
+  expect ending(edit day).last_items(2)
+    == ["08:31 visited room 3 for u+v", "09:01 visited room 2 for w"]
+}
