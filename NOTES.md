@@ -40,8 +40,8 @@
 - An offer can be declined until its visit starts, even after it was accepted. An errand can be
   canceled until work on it starts.
 - An errand that can never be done is reported at once. One with nobody to do it is reported
-  `notice_minutes` before its last possible start, or if it's urgent, before its first. It's also
-  reported if it has to be offered again after three offers came to nothing.
+  `notice_minutes` before its last possible start, or if it's urgent, before its window opens. It's
+  also reported if it has to be offered again after three offers came to nothing.
 - The worker keeps trying after an alert. It reports each trouble once, unless the errand has been
   accepted since.
 - Only staff who are on duty now are planned for, up to the end of their shift if they gave one.

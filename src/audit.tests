@@ -1,7 +1,7 @@
 // Checks the rules in NOTES.md against a day's events. It's written from the spec, and shares none
 // of the worker's logic.
 import ./errand { Errand }
-import ./event { Entry }
+import ./event { Alert, Entry, Trouble }
 import ./layout { Layout }
 
 data Work {
@@ -22,7 +22,8 @@ type Audit {
   paused_until: Map<(Text, Text), Moment> = Map(),  // by errand and person
   // The urgent errands that are being moved, and the latest that each may now start.
   owed: Map<Text, Moment> = Map(),
-  reported: Set<Text> = Set(),  // in time, and since it was last accepted
+  passes: Map<Text, Int> = Map(),
+  reported: Set<(Text, Trouble)> = Set(),  // since the errand was last accepted
 }
 
 fn opens(errand: Errand) -> Moment { errand.from else Moment.epoch() }
@@ -58,6 +59,16 @@ fn first_start(errand: Errand, since: Moment, obstacles: [(Moment, Moment)]) -> 
     .min()
 }
 
+// And the last can only be the last of all, or end as an obstacle starts.
+fn last_start(errand: Errand, since: Moment, obstacles: [(Moment, Moment)]) -> Moment? {
+  (obstacles.map(obstacle => obstacle.0) + [errand.by])
+    .filter_map(end => {
+      start = end - takes(errand)
+      if first_start(errand, max(start, since), obstacles) == start { start } else { none }
+    })
+    .max()
+}
+
 // Expects the entries to cover the day until its last errand has closed.
 pub fn check_rules(ward: Layout, entries: [Entry]) {
   var audit = Audit {
@@ -86,6 +97,13 @@ fn Audit.check_lull(self, now: Moment, next: Moment) {
   for _, end in @paused_until {
     if now < end < next { @check_urgent(end) }
   }
+
+  for id, errand in @open {
+    match @find_work(id) {
+      some(at) => @check_offer_is_reported(at, now)
+      none => @check_wait_is_reported(errand, now, next)
+    }
+  }
 }
 
 fn Audit.note(edit self, entry: Entry) {
@@ -97,11 +115,12 @@ fn Audit.note(edit self, entry: Entry) {
     :received(errand) => {
       expect errand.by <= @ward.start + layout.horizon
       @open[errand.id] = errand
+      @passes[errand.id] = 0
     }
     :offered(offer) => {
       expect offer.answer_by == now + @ward.answer_time and offer.answer_by <= offer.start
       for id in offer.errands {
-        expect not @work.any(work => work.errand.id == id) and @open[id].room == offer.room
+        expect @find_work(id) is none and @open[id].room == offer.room
         expect not @is_paused(id, offer.staff, now)
         @work.push(Work {
           errand: @open[id],
@@ -116,23 +135,29 @@ fn Audit.note(edit self, entry: Entry) {
 
       expect offer.end == @turn(@work.size - 1).1
     }
-    :accepted(answer) => for edit work in @work {
-      if work.offer != answer.offer { continue }
-      work.is_accepted = true
-      @reported.swap_remove(work.errand.id)
+    :accepted(answer) => for at in 0..@work.size {
+      if @work[at].offer != answer.offer { continue }
+      @check_offer_is_reported(at, now)
+      @work[at].is_accepted = true
+      for trouble in Trouble.all { @reported.swap_remove((@work[at].errand.id, trouble)) }
     }
     :declined(answer) | :lapsed(answer) => {
       for work in @work {
-        if work.offer == answer.offer { @paused_until[(work.errand.id, answer.staff)] = now + 10m }
+        if work.offer != answer.offer { continue }
+        @paused_until[(work.errand.id, answer.staff)] = now + 10m
+        @passes[work.errand.id] += 1
       }
 
       @work.retain(work => work.offer != answer.offer)
     }
     :withdrawn(job) => @work.retain(work => work.errand.id != job.errand)
     :canceled(target) => expect @open.swap_remove(target.errand) is not none
-    :alert(alert) => if now < @open[alert.errand].by { @reported.add(alert.errand) }
+    :alert(alert) => {
+      @check_alert_is_true(alert, now)
+      expect @reported.add((alert.errand, alert.trouble))
+    }
     :missed(target) => {
-      expect @reported.has(target.errand)
+      expect Trouble.all.any(trouble => @reported.has((target.errand, trouble)))
       expect @open.swap_remove(target.errand)?.by == now
     }
     :visited(opening) => {
@@ -152,11 +177,15 @@ fn Audit.note(edit self, entry: Entry) {
 fn Audit.check_withdrawals(edit self, entries: [Entry]) {
   for entry in entries {
     :withdrawn(job) = entry.event.value else break
-    at = @work.find_where(work => work.errand.id == job.errand) else panic("it was booked")
+    at = @find_work(job.errand) else panic("it was booked")
     if @work[at].errand.urgent and job.cause is :brought_forward | :urgent_work {
       @owed[job.errand] = @turn(at).0
     }
   }
+}
+
+fn Audit.find_work(self, errand: Str) -> Size? {
+  @work.find_where(work => work.errand.id == errand)
 }
 
 // Returns when a piece of work starts and ends.
@@ -214,9 +243,73 @@ fn Audit.soonest(
 fn Audit.check_urgent(self, now: Moment) {
   for id, errand in @open {
     if not errand.urgent { continue }
-    planned = @work.find_where(work => work.errand.id == id).map(at => @turn(at).0) else errand.by
+    planned = @find_work(id).map(at => @turn(at).0) else errand.by
     for staff, _ in @leaves_at {
       expect planned <= (@soonest(errand, staff, now, other => other.urgent) else planned)
     }
+  }
+}
+
+// Returns why the errand can never be done, whoever comes on duty.
+fn Audit.why_never(self, errand: Errand, now: Moment) -> Trouble? {
+  since = now + @ward.answer_time
+  if not @ward.skills.any((staff, _) => @has_skill(staff, errand)) { return :no_skill }
+  if first_start(errand, since, []) is none { return :no_time }
+  if first_start(errand, since, @hushed_for(errand)) is none { :quiet_period } else { none }
+}
+
+// Returns when an errand that could still be done is to be reported, if it has nobody.
+fn Audit.alert_time(self, errand: Errand, now: Moment) -> Moment {
+  if errand.urgent { return opens(errand) - @ward.notice }
+  last = last_start(errand, now + @ward.answer_time, @hushed_for(errand)) else panic("it fits")
+  last - @ward.notice
+}
+
+// Returns what's wrong with a piece of work that's on offer.
+fn Audit.trouble_with(self, at: Size, now: Moment) -> Trouble? {
+  errand = @work[at].errand
+  if @work[at].is_accepted { return none }
+  if @passes[errand.id] >= 3 { return :not_accepted }
+  has_to_wait = @turn(at).0 > max(opens(errand), now + @ward.answer_time)
+  if errand.urgent and has_to_wait { :delayed } else { none }
+}
+
+fn Audit.check_offer_is_reported(self, at: Size, now: Moment) {
+  if @trouble_with(at, now) is some(trouble) {
+    expect @reported.has((@work[at].errand.id, trouble))
+  }
+}
+
+// The errand has no offer from `now` until `next`, and no alert comes in between.
+fn Audit.check_wait_is_reported(self, errand: Errand, now: Moment, next: Moment) {
+  has = Trouble.all.filter(trouble => @reported.has((errand.id, trouble)))
+  match @why_never(errand, now) {
+    some(:no_time) => expect has.has(:no_time) or has.has(:quiet_period)
+    some(trouble) => expect has.has(trouble)
+    none => expect has.has(:nobody_free) or next <= @alert_time(errand, now)
+  }
+}
+
+fn Audit.check_alert_is_true(self, alert: Alert, now: Moment) {
+  errand = @open[alert.errand]
+  expect (alert.room, alert.by) == (errand.room, errand.by) and now < errand.by
+  if @find_work(errand.id) is some(at) {
+    expect @trouble_with(at, now) == alert.trouble
+    return
+  }
+
+  expect alert.trouble == (@why_never(errand, now) else :nobody_free)
+  if alert.trouble is not :nobody_free { return }
+  expect @alert_time(errand, now) <= now
+  for staff, _ in @leaves_at {
+    start = @soonest(errand, staff, now, _ => true) else continue
+
+    // Someone may only look free, if they're being kept for a visit that's yet to be offered.
+    expect start + takes(errand) > now + @ward.notice
+    expect @open.any((id, other) => {
+      id != errand.id
+        and @find_work(id) is none
+        and @soonest(other, staff, now, _ => true) is not none
+    })
   }
 }
