@@ -1,7 +1,7 @@
 // Checks the rules in NOTES.md against a day's events. It's written from the spec, and shares none
 // of the worker's logic.
 import ./errand { Errand }
-import ./event { Alert, Entry, Trouble }
+import ./event { Alert, Answer, Entry, ErrandId, Event, Offer, Opening, Trouble }
 import ./layout { Layout }
 
 data Work {
@@ -10,6 +10,7 @@ data Work {
   offer: Int,
   visit: Int,
   door: Moment,  // when the visit starts
+  answer_by: Moment,
   is_accepted: Bool = false,
 }
 
@@ -22,6 +23,7 @@ type Audit {
   paused_until: Map<(Text, Text), Moment> = Map(),  // by errand and person
   // The urgent errands that are being moved, and the latest that each may now start.
   owed: Map<Text, Moment> = Map(),
+  cut_at: Map<Int, Moment> = Map(),  // when someone was last called out of each visit
   passes: Map<Text, Int> = Map(),
   reported: Set<(Text, Trouble)> = Set(),  // since the errand was last accepted
 }
@@ -86,12 +88,13 @@ pub fn check_rules(ward: Layout, entries: [Entry]) {
     if next != entry.at { audit.check_lull(entry.at, next) }
   }
 
-  expect audit.open.size == 0 and audit.work.is_empty()
+  expect audit.open.is_empty() and audit.work.is_empty() and audit.cut_at.is_empty()
 }
 
 // Checks a time in which there are no events, so that the worker can't pass by sleeping.
 fn Audit.check_lull(self, now: Moment, next: Moment) {
   expect @owed.is_empty()
+  expect @work.all(work => work.is_accepted or next <= work.answer_by)
   @check_visits()
   @check_urgent(now)
   for _, end in @paused_until {
@@ -117,38 +120,18 @@ fn Audit.note(edit self, entry: Entry) {
       @open[errand.id] = errand
       @passes[errand.id] = 0
     }
-    :offered(offer) => {
-      expect offer.answer_by == now + @ward.answer_time and offer.answer_by <= offer.start
-      for id in offer.errands {
-        expect @find_work(id) is none and @open[id].room == offer.room
-        expect not @is_paused(id, offer.staff, now)
-        @work.push(Work {
-          errand: @open[id],
-          staff: offer.staff,
-          offer: offer.offer,
-          visit: offer.visit,
-          door: offer.start,
-        })
-
-        if @owed.swap_remove(id) is some(latest) { expect @turn(@work.size - 1).0 <= latest }
-      }
-
-      expect offer.end == @turn(@work.size - 1).1
-    }
+    :offered(offer) => @note_offer(offer, now)
     :accepted(answer) => for at in 0..@work.size {
       if @work[at].offer != answer.offer { continue }
+      expect @work[at].is_accepted or now < @work[at].answer_by
       @check_offer_is_reported(at, now)
       @work[at].is_accepted = true
       for trouble in Trouble.all { @reported.swap_remove((@work[at].errand.id, trouble)) }
     }
-    :declined(answer) | :lapsed(answer) => {
-      for work in @work {
-        if work.offer != answer.offer { continue }
-        @paused_until[(work.errand.id, answer.staff)] = now + 10m
-        @passes[work.errand.id] += 1
-      }
-
-      @work.retain(work => work.offer != answer.offer)
+    :declined(answer) => expect now < @note_pass(answer, now).door
+    :lapsed(answer) => {
+      work = @note_pass(answer, now)
+      expect not work.is_accepted and now == work.answer_by
     }
     :withdrawn(job) => @work.retain(work => work.errand.id != job.errand)
     :canceled(target) => expect @open.swap_remove(target.errand) is not none
@@ -160,28 +143,111 @@ fn Audit.note(edit self, entry: Entry) {
       expect Trouble.all.any(trouble => @reported.has((target.errand, trouble)))
       expect @open.swap_remove(target.errand)?.by == now
     }
-    :visited(opening) => {
-      made = @work.filter(work => work.visit == opening.visit)
-      expect made.map(work => work.errand.id) == opening.errands
-      for work in made {
-        expect work.is_accepted and @open.swap_remove(work.errand.id) is not none
-        expect opens(work.errand) <= opening.start and opening.end <= work.errand.by
-      }
-
-      @work.retain(work => work.visit != opening.visit)
-    }
+    :visited(opening) => @note_visit(opening, now)
   }
+}
+
+fn Audit.note_offer(edit self, offer: Offer, now: Moment) {
+  expect offer.answer_by == now + @ward.answer_time and offer.answer_by <= offer.start
+  for id in offer.errands {
+    errand = @open[id]
+    expect @find_work(id) is none and errand.room == offer.room
+    expect not @is_paused(id, offer.staff, now)
+    expect errand.urgent or offer.start <= now + @ward.notice
+    @work.push(Work {
+      errand,
+      staff: offer.staff,
+      offer: offer.offer,
+      visit: offer.visit,
+      door: offer.start,
+      answer_by: offer.answer_by,
+    })
+
+    if @owed.swap_remove(id) is some(latest) { expect @turn(@work.size - 1).0 <= latest }
+  }
+
+  expect offer.end == @turn(@work.size - 1).1
+}
+
+// Returns some of the work that was passed on.
+fn Audit.note_pass(edit self, answer: Answer, now: Moment) -> Work {
+  passed = @work.filter(work => work.offer == answer.offer)
+  for work in passed {
+    expect work.staff == answer.staff
+    @paused_until[(work.errand.id, answer.staff)] = now + 10m
+    @passes[work.errand.id] += 1
+  }
+
+  @work.retain(work => work.offer != answer.offer)
+  passed[0]
+}
+
+fn Audit.note_visit(edit self, opening: Opening, now: Moment) {
+  var ends = List<Moment>(), errands = List<Text>()
+  if @cut_at.swap_remove(opening.visit) is some(time) { ends.push(time) }
+  for at, work in @work {
+    if work.visit != opening.visit { continue }
+    expect work.is_accepted and @open.swap_remove(work.errand.id) is not none
+    expect (opening.room, opening.start) == (work.errand.room, work.door)
+    expect opens(work.errand) <= opening.start and opening.end <= work.errand.by
+    ends.push(@turn(at).1)
+    errands.push(work.errand.id)
+  }
+
+  expect opening.errands == errands and opening.end == ends.max() and opening.end == now
+  @work.retain(work => work.visit != opening.visit)
 }
 
 // Checks the withdrawals that these entries begin with, before any of them moves other work up.
 fn Audit.check_withdrawals(edit self, entries: [Entry]) {
-  for entry in entries {
-    :withdrawn(job) = entry.event.value else break
-    at = @find_work(job.errand) else panic("it was booked")
-    if @work[at].errand.urgent and job.cause is :brought_forward | :urgent_work {
-      @owed[job.errand] = @turn(at).0
+  count = entries.find_where(entry => entry.event.value is not :withdrawn(_)) else entries.size
+  for entry in entries[..count] {
+    :withdrawn(job) = entry.event.value else panic("it was counted")
+    (now, at) = (entry.at, @find_work(job.errand) else panic("it was booked"))
+    (work, (start, end)) = (@work[at], @turn(at))
+
+    // Work that's finished would be done twice.
+    expect now < end and (job.offer, job.staff) == (work.offer, work.staff)
+    next = entries[count].event.value
+    match job.cause {
+      :canceled => expect now < start and next == :canceled(ErrandId { errand: job.errand })
+      :off_duty => expect leaves_before(next, work.staff, end)
+      :urgent_work => {
+        expect next is :offered(offer)
+          and @open[offer.errands[0]].urgent
+          and offer.staff == work.staff
+          and offer.start < end
+          and work.door < offer.end
+      }
+      :brought_forward => expect work.errand.urgent
+      :joins_urgent_visit => expect @may_join_urgent_visit(work, now)
+      :ward_changed => panic("the ward hasn't changed")
     }
+
+    if work.errand.urgent and job.cause is :brought_forward | :urgent_work {
+      @owed[job.errand] = if job.cause is :brought_forward { start - 1us } else { start }
+    }
+
+    if work.door <= now { @cut_at[work.visit] = now }
   }
+}
+
+fn leaves_before(event: Event, staff: Str, end: Moment) -> Bool {
+  event is :off_duty(person) and person.staff == staff
+    or event is :on_duty(shift) and shift.staff == staff and (shift.until else end) < end
+}
+
+// There has to be an urgent visit for it to join, and time for a second offer if the first lapses.
+fn Audit.may_join_urgent_visit(self, work: Work, now: Moment) -> Bool {
+  errand = work.errand
+  not errand.urgent
+    and now < work.door
+    and first_start(errand, now + @ward.answer_time * 2, @hushed_for(errand)) is not none
+    and @work.any(other => {
+      other.errand.urgent
+        and other.errand.room == errand.room
+        and first_start(errand, other.door, @hushed_for(errand)) == other.door
+    })
 }
 
 fn Audit.find_work(self, errand: Str) -> Size? {
