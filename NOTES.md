@@ -36,6 +36,8 @@
 - Once a routine visit has been offered, its time is fixed, and later errands join it only if they
   fit. It's taken back only if its staff leave, the ward file rules it out, urgent work needs them, or
   all of it can join an urgent visit.
+- A new ward file doesn't affect a visit that has already begun when the worker starts. An errand whose
+  deadline passes while the worker is stopped is reported as missed at the next start.
 - Someone who declines an errand, or lets it lapse, isn't asked about it again for ten minutes.
 - An offer can be declined until its visit starts, even after it was accepted. An errand can be
   canceled until work on it starts.

@@ -17,6 +17,7 @@ data Work {
 type Audit {
   ward: Layout,
   hushed: Map<Text, List<(Moment, Moment)>>,
+  started_at: Moment,
   open: Map<Text, Errand> = Map(),
   work: List<Work> = [],
   leaves_at: Map<Text, Moment> = Map(),
@@ -73,23 +74,43 @@ fn last_start(errand: Errand, since: Moment, obstacles: [(Moment, Moment)]) -> M
 
 // Expects the entries to cover the day until its last errand has closed.
 pub fn check_rules(ward: Layout, entries: [Entry]) {
-  var audit = Audit {
-    ward,
-    hushed: Map.of(ward.rooms, room => (room.name, ward.hushed(room.name))),
-  }
+  var audit = Audit { ward, hushed: hushed_rooms(ward), started_at: ward.start }
+  audit.follow(entries, entries.size)
+  audit.check_all_closed()
+}
 
-  for index, entry in entries {
+// The first `saved` of a day's entries outlasted a crash, and a new run on `new_ward` added `rest`.
+pub fn check_restart(ward: Layout, entries: [Entry], saved: Size, new_ward: Layout, rest: [Entry]) {
+  var audit = Audit { ward, hushed: hushed_rooms(ward), started_at: ward.start }
+  audit.follow(entries, saved)
+  (audit.ward, audit.hushed, audit.started_at) = (new_ward, hushed_rooms(new_ward), rest[0].at)
+  audit.owed.clear()
+  audit.follow(rest, rest.size)
+  audit.check_all_closed()
+}
+
+fn hushed_rooms(ward: Layout) -> Map<Text, List<(Moment, Moment)>> {
+  Map.of(ward.rooms, room => (room.name, ward.hushed(room.name)))
+}
+
+fn Audit.follow(edit self, entries: [Entry], count: Size) {
+  for index, entry in entries[..count] {
     if index > 0 and entries[index - 1].event.value is not :withdrawn(_) {
-      audit.check_withdrawals(entries[index..])
+      @check_withdrawals(entries[index..])
     }
 
-    audit.note(entry)
+    @note(entry)
     next = entries.get(index + 1)?.at else (entry.at + forever)
-    if next != entry.at { audit.check_lull(entry.at, next) }
+    if next != entry.at { @check_lull(entry.at, next) }
   }
-
-  expect audit.open.is_empty() and audit.work.is_empty() and audit.cut_at.is_empty()
 }
+
+fn Audit.check_all_closed(self) {
+  expect @open.is_empty() and @work.is_empty() and @cut_at.is_empty()
+}
+
+// What falls due while the worker is stopped has to happen as soon as it starts.
+fn Audit.is_on_time(self, due: Moment, now: Moment) -> Bool { now == max(due, @started_at) }
 
 // Checks a time in which there are no events, so that the worker can't pass by sleeping.
 fn Audit.check_lull(self, now: Moment, next: Moment) {
@@ -131,17 +152,22 @@ fn Audit.note(edit self, entry: Entry) {
     :declined(answer) => expect now < @note_pass(answer, now).door
     :lapsed(answer) => {
       work = @note_pass(answer, now)
-      expect not work.is_accepted and now == work.answer_by
+      expect not work.is_accepted and @is_on_time(work.answer_by, now)
     }
-    :withdrawn(job) => @work.retain(work => work.errand.id != job.errand)
+    :withdrawn(job) => {
+      work = @work.remove(@find_work(job.errand) else panic("it was booked"))
+      if work.door <= now { @cut_at[work.visit] = now }
+    }
     :canceled(target) => expect @open.swap_remove(target.errand) is not none
     :alert(alert) => {
       @check_alert_is_true(alert, now)
       expect @reported.add((alert.errand, alert.trouble))
     }
     :missed(target) => {
-      expect Trouble.all.any(trouble => @reported.has((target.errand, trouble)))
-      expect @open.swap_remove(target.errand)?.by == now
+      errand = @open.swap_remove(target.errand) else panic("it was open")
+      expect @is_on_time(errand.by, now) and @find_work(errand.id) is none
+      expect errand.by <= @started_at
+        or Trouble.all.any(trouble => @reported.has((errand.id, trouble)))
     }
     :visited(opening) => @note_visit(opening, now)
   }
@@ -194,7 +220,8 @@ fn Audit.note_visit(edit self, opening: Opening, now: Moment) {
     errands.push(work.errand.id)
   }
 
-  expect opening.errands == errands and opening.end == ends.max() and opening.end == now
+  expect opening.errands == errands and opening.end == ends.max()
+  expect @is_on_time(opening.end, now)
   @work.retain(work => work.visit != opening.visit)
 }
 
@@ -221,14 +248,12 @@ fn Audit.check_withdrawals(edit self, entries: [Entry]) {
       }
       :brought_forward => expect work.errand.urgent
       :joins_urgent_visit => expect @may_join_urgent_visit(work, now)
-      :ward_changed => panic("the ward hasn't changed")
+      :ward_changed => expect now == @started_at and now < work.door and @is_ruled_out(work.visit)
     }
 
     if work.errand.urgent and job.cause is :brought_forward | :urgent_work {
       @owed[job.errand] = if job.cause is :brought_forward { start - 1us } else { start }
     }
-
-    if work.door <= now { @cut_at[work.visit] = now }
   }
 }
 
@@ -267,17 +292,30 @@ fn Audit.turn(self, index: Int) -> (Moment, Moment) {
   (start, start + takes(work.errand))
 }
 
+// Whether someone on the visit lacks a skill, or it's noisy at any time in a quiet period.
+fn Audit.is_ruled_out(self, visit: Int) -> Bool {
+  var end = Moment.epoch()
+  for at, work in @work {
+    if work.visit == visit { end = max(end, @turn(at).1) }
+  }
+
+  @work.filter(work => work.visit == visit).any(work => {
+    not @has_skill(work.staff, work.errand) or touches(@hushed_for(work.errand), work.door, end)
+  })
+}
+
 fn Audit.check_visits(self) {
   turns = List.filled_by(@work.size, index => @turn(index))
   for index, work in @work {
     (start, end) = turns[index]
-    expect @has_skill(work.staff, work.errand) and end <= @leaves_at[work.staff]
-    expect opens(work.errand) <= work.door
+
+    // A visit that began before this run has been checked against the ward file of its own.
+    expect work.door <= @started_at or not @is_ruled_out(work.visit)
+    expect opens(work.errand) <= work.door and end <= @leaves_at[work.staff]
     for other_index, other in @work {
       (other_start, other_end) = turns[other_index]
       if other.visit == work.visit {
         expect other.door == work.door and other_end <= work.errand.by
-        expect not touches(@hushed_for(work.errand), work.door, other_end)
       } else if other.staff == work.staff {
         expect other_end <= start or end <= other_start
       }

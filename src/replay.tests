@@ -81,7 +81,13 @@ fn messages_for(happening: Happening, number: Int, day: Replay, now: Moment) -> 
   }
 }
 
-fn check_day(ward: Layout, happenings: [Happening], accepts_all: Bool) {
+fn board_from(entries: [Entry]) -> Board {
+  var board = Board.new()
+  for line in event.to_lines(entries).lines() { board.apply(json.decode_saved<Entry>(line)) }
+  board
+}
+
+fn run_day(ward: Layout, happenings: [Happening], accepts_all: Bool) -> List<Entry> {
   var now = ward.start, day = Replay.new(ward.ward(), now, accepts_all)
   day.deliver(now, [:on_duty(Shift { staff: "ann" }), :on_duty(Shift { staff: "di" })])
   for number, happening in happenings {
@@ -91,12 +97,14 @@ fn check_day(ward: Layout, happenings: [Happening], accepts_all: Bool) {
   }
 
   // The journal so far rebuilds the same board, as it has to after a restart.
-  var rebuilt = Board.new()
-  for line in event.to_lines(day.entries).lines() { rebuilt.apply(json.decode_saved<Entry>(line)) }
-  expect rebuilt == day.desk.board
+  expect board_from(day.entries) == day.desk.board
 
   day.finish()
-  audit.check_rules(ward, day.entries)
+  day.entries
+}
+
+fn check_day(ward: Layout, happenings: [Happening], accepts_all: Bool) {
+  audit.check_rules(ward, run_day(ward, happenings, accepts_all))
 }
 
 test "the rules hold whatever happens" (happenings: List<Happening>, accepts_all: Bool) {
@@ -172,4 +180,27 @@ test "the rules hold when every errand is urgent, and most are in one room" (
   }
 
   check_day(ward, happenings, accepts_all)
+}
+
+test "the rules hold after a crash at any event, a wait, and a new ward file" (
+  seed: u64,
+  is_ward_changed: Bool,
+  accepts_all: Bool,
+) {
+  set_time_limit(120s)
+  var rng = random.new(seed)
+  ward = Layout.generate(edit rng)
+  entries = run_day(ward, busy_day(is_odd: true, edit rng), accepts_all)
+  saved = rng.between(1, entries.size)
+
+  var new_ward = copy ward
+  if is_ward_changed { new_ward.rearrange(edit rng) }
+  now = entries[saved - 1].at + delay_below(rng.between(1, 30), is_odd: true, edit rng).length()
+  var desk = Desk.new(new_ward.ward(), board_from(entries[..saved]), now)
+  dispatch.start(edit desk)
+
+  var rest = Replay { desk, accepts_all }
+  rest.deliver(now, [])
+  rest.finish()
+  audit.check_restart(ward, entries, saved, new_ward, rest.entries)
 }
