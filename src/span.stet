@@ -1,5 +1,9 @@
 // Stretches of time, and the search for room among them.
 
+// Whether a time is between about 7000 BC and AD 11000. Sums of times are clamped far outside that
+// range, and the program only reads four-digit years.
+pub spec fn is_on_calendar(time: Moment) -> Bool { -(1 << 48) <= time.ms() <= 1 << 48 }
+
 // It includes its start and not its end, so one span can begin just as another ends.
 pub data Span { start: Moment, end: Moment }
 
@@ -28,6 +32,14 @@ pub data Starts { first: Moment, last: Moment }
 
 // Which end of a range of starts a search is after.
 pub type Side = earliest | latest
+
+// Whether `time` is at least as near to this side as `other` is.
+pub spec fn Side.favors(self, time: Moment, other: Moment) -> Bool {
+  match self {
+    :earliest => time <= other
+    :latest => other <= time
+  }
+}
 
 // Returns the starts at which work of this length lies inside the span.
 pub fn Span.starts_for(self, length: Duration) -> Starts {
@@ -63,13 +75,23 @@ pub fn Starts.narrow_to(edit self, start: Moment, side: Side) {
 // Returns the earliest or latest start at which work of this length overlaps nothing that's taken.
 // `taken` may be in any order, but the search takes only two passes if it's sorted.
 pub fn find_gap(taken: [Span], starts: Starts, length: Duration, side: Side) -> Moment? {
+  claim if is_on_calendar(starts.first) and result is some(start) {
+    starts.has(start) and is_clear(taken, start, length)
+  }
+
+  claim every time: Moment {
+    if starts.has(time) and is_clear(taken, time, length) {
+      result is some(start) and side.favors(start, time)
+    }
+  }
+
   match side {
     :earliest => first_gap(taken, starts, length)
     :latest => last_gap(taken, starts, length)
   }
 }
 
-spec fn is_clear(taken: [Span], start: Moment, length: Duration) -> Bool {
+pub spec fn is_clear(taken: [Span], start: Moment, length: Duration) -> Bool {
   every span in taken { not span.overlaps(Span { start, end: start + length }) }
 }
 
@@ -99,10 +121,23 @@ fn first_gap(taken: [Span], starts: Starts, length: Duration) -> Moment? {
 }
 
 fn last_gap(taken: [Span], starts: Starts, length: Duration) -> Moment? {
+  claim if is_on_calendar(starts.first) and result is some(start) {
+    starts.has(start) and is_clear(taken, start, length)
+  }
+
+  // No later start would do, and the search only gives up if no start would.
+  claim every time: Moment {
+    if starts.has(time) and is_clear(taken, time, length) {
+      result is some(start) and time <= start
+    }
+  }
+
   var start = starts.last
   while start >= starts.first {
     tried = start
     for span in reverse taken {
+      invariant start <= tried
+
       if span.overlaps(Span { start, end: start + length }) { start = span.start - length }
     }
 
