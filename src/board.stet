@@ -82,6 +82,8 @@ fn Board.book(edit self, offer: Offer) {
     job = Job { errand, staff: offer.staff, offer: offer.offer, status: :offered(offer.answer_by) }
     if not @visits[at].add(job) { fail Inconsistent {} }
   }
+
+  if @visits[at].stay_of(offer.staff).end != offer.end { fail Inconsistent {} }
 }
 
 fn Board.release(edit self, errand: Str, now: Moment) {

@@ -56,5 +56,7 @@ test "an event that makes no sense is rejected" {
   expect board_after([:offered(offer_of(["a"], "09:56"))]) fails Inconsistent {}
   expect board_after([:offered(offer_of(["a", "a"], "09:30"))]) fails Inconsistent {}
   expect board_after([:offered(offer_of(["z"], "09:30"))]) fails Inconsistent {}
+  overlong = Offer { ..offer_of(["a"], "09:30"), end: at("10:01") }
+  expect board_after([:offered(overlong)]) fails Inconsistent {}
   expect board_after([:accepted(Answer { offer: 1, staff: "ann" })]) fails Inconsistent {}
 }

@@ -7,7 +7,9 @@ import ./event { Answer, ErrandId, Opening }
 import ./planner
 import ./regroup
 import ./safety
+import ./span { Span }
 import ./urgent
+import ./visit { Visit }
 
 // Returns the time by which there has to be another step, even if no message arrives. That's none
 // only when no errand is open.
@@ -65,13 +67,22 @@ fn close_visits(edit desk: Desk) {
   var ended = List<Opening>()
   for visit in desk.board.visits {
     if not visit.has_begun(desk.now) { continue }
-    end = visit.span().end
-    if end > desk.now { continue }
-    errands = visit.jobs.map(job => job.errand.id)
-    ended.push(Opening { visit: visit.id, room: visit.room, start: visit.start, end, errands })
+    if visit.span().end <= desk.now { ended.push(opening_of(visit)) }
   }
 
   for opening in ended.sorted_by(opening => opening.end) { desk.record(:visited(opening)) }
+}
+
+fn opening_of(visit: Visit) -> Opening {
+  // The times that are printed are within the windows of all the errands that are printed.
+  claim result.errands == visit.jobs.map(job => job.errand.id)
+  claim every job in visit.jobs {
+    job.errand.allows(Span { start: result.start, end: result.end })
+  }
+
+  Span { start, end } = visit.span()
+  errands = visit.jobs.map(job => job.errand.id)
+  Opening { visit: visit.id, room: visit.room, start, end, errands }
 }
 
 fn close_missed(edit desk: Desk) {

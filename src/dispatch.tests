@@ -1,7 +1,8 @@
 import zone { Zone }
 import ./errand { Errand }
+import ./event { Staff }
 import ./fixtures { at, drilling, linen, ward_file }
-import ./story { accept, decline, ending, morning }
+import ./story { accept, decline, ending, morning, on_duty }
 import ./ward
 
 test "errands that arrive hours apart share one visit" {
@@ -57,4 +58,13 @@ test "a visit is taken back if a new ward file puts it in a quiet period" {
   var desk = Desk.new(changed, day.desk.board, at("11:32"))
   _ = step(edit desk, at("11:32"), (edit each) => start(edit each))
   expect desk.board.visits.map(visit => visit.start) == [at("11:45")]
+}
+
+test "nothing joins a visit that someone has left, even if the clock is set back" {
+  errands = [linen("a", "3", "10:00", "10:15"), drilling("b", "3", "10:00", "10:15")]
+  var day = morning(["ann", "cy"], errands)
+  day.deliver(at("10:11"), [:off_duty(Staff { staff: "ann" })])
+  day.deliver(at("10:00"), [on_duty("bo"), :errand(linen("c", "3", "10:00", "12:00"))])
+  expect ending(edit day)[2..4]
+    == ["10:15 visited room 3 for a+b", "11:35 offer bo c at 11:55 in visit 2"]
 }

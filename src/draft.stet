@@ -47,6 +47,9 @@ pub fn Draft.of_visit(visit: Visit, staff: Roster) -> Draft {
     })
   }
 
+  // If the clock is set back, such a visit can seem not to have begun. Nothing may join it.
+  if stays.size < visit.crew().size or visit.cut_at is not none { window.end = visit.start }
+
   Draft {
     room: visit.room,
     start: visit.start,

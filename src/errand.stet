@@ -27,7 +27,8 @@ pub fn Errand.window_from(self, earliest: Moment) -> Span {
   Span { start: max(@from else earliest, earliest), end: @by }
 }
 
-pub fn Errand.allows(self, visit: Span) -> Bool {
+// Whether a visit, from start to end, falls within the errand's window.
+pub spec fn Errand.allows(self, visit: Span) -> Bool {
   (@from else visit.start) <= visit.start and visit.end <= @by
 }
 

@@ -204,3 +204,28 @@ test "the rules hold after a crash at any event, a wait, and a new ward file" (
   rest.finish()
   audit.check_restart(ward, entries, saved, new_ward, rest.entries)
 }
+
+test "each errand is closed exactly once, even if the clock keeps being set back" (
+  seed: u64,
+  accepts_all: Bool,
+) {
+  set_time_limit(120s)
+  var rng = random.new(seed)
+  ward = Layout.generate(edit rng)
+  var now = ward.start, day = Replay.new(ward.ward(), now, accepts_all)
+  for number, happening in busy_day(is_odd: true, edit rng) {
+    if happening is :wait(delay) { now += delay.length() }
+    if rng.chance(0.1) { now -= rng.below(15) * 1m }
+    day.deliver(now, messages_for(happening, number, day, now))
+  }
+
+  day.finish()
+  var received = List<Text>(), closed = List<Text>()
+  for entry in day.entries {
+    if entry.event.value is :received(errand) { received.push(errand.id) }
+    if entry.event.value is :canceled(target) | :missed(target) { closed.push(target.errand) }
+    if entry.event.value is :visited(opening) { closed.extend(opening.errands) }
+  }
+
+  expect closed.sorted() == received.sorted()
+}

@@ -27,6 +27,8 @@ pub type Visit {
       is_done_by(@start, workload(@jobs, other.staff), job.errand.by)
     }
   }
+  // So has anyone who was called away.
+  claim every job in @jobs { (@cut_at else @start) <= job.errand.by }
 
 spec fn is_done_by(start: Moment, minutes: Int, deadline: Moment) -> Bool {
   minutes * 60_000_000 <= (deadline - start).micros()
@@ -52,6 +54,7 @@ pub fn Visit.add(edit self, take job: Job) -> Bool {
   claim @jobs == if result { old @jobs + [old job] } else { old @jobs }
 
   if job.errand.from is some(from) and from > @start { return false }
+  if @cut_at is some(time) and time > job.errand.by { return false }
   stay = minutes_of(@jobs, job.staff) + Int(job.errand.minutes)
   limit = minutes_until(@start, job.errand.by)
   if stay > limit or @jobs.any(other => stay > minutes_until(@start, other.errand.by)) {
@@ -67,7 +70,7 @@ pub fn Visit.add(edit self, take job: Job) -> Bool {
 // Takes away an errand's job, and returns it. That person's later jobs move up.
 pub fn Visit.remove(edit self, errand: Str, now: Moment) -> Job? {
   at = try @jobs.find_where(job => job.errand.id == errand)
-  if @has_begun(now) and @jobs[at].status is :accepted { @cut_at = now }
+  if @has_begun(now) and @jobs[at].status is :accepted { @cut_at = min(now, @span().end) }
   @jobs.remove(at)
 }
 
@@ -87,6 +90,7 @@ pub fn Visit.noise(self) -> Noise {
 
 pub fn Visit.crew(self) -> List<Text> {
   claim every job in @jobs { result.has(job.staff) }
+  claim every staff in result { @jobs.any(job => job.staff == staff) }
 
   var crew = List<Text>()
   for job in @jobs { _ = crew.push_unique(job.staff) }
@@ -95,6 +99,8 @@ pub fn Visit.crew(self) -> List<Text> {
 
 // Returns the time that one person spends in the room.
 pub fn Visit.stay_of(self, staff: Str) -> Span {
+  claim every job in @jobs { job.errand.allows(result) }
+
   Span { start: @start, end: @start + minutes_of(@jobs, staff) * 1m }
 }
 
@@ -109,7 +115,14 @@ pub fn Visit.turn_of(self, at: Size) -> Span {
   Span { start, end: start + @jobs[at].errand.length() }
 }
 
+// Returns the time from when the door opens until the last person leaves.
 pub fn Visit.span(self) -> Span {
+  claim result.start == @start
+  claim every job in @jobs { job.errand.allows(result) }
+
+  // It doesn't get there by being too short.
+  claim every job in @jobs { is_done_by(@start, workload(@jobs, job.staff), result.end) }
+
   var end = @cut_at else @start
   for staff in @crew() { end = max(end, @stay_of(staff).end) }
   Span { start: @start, end }
