@@ -27,6 +27,8 @@
 - Noisy work keeps out of its own room's quiet periods too, and a visit with any noisy errand does so
   from start to end. Quiet work enters its room's quiet period only if no other time will do, or to
   share a visit.
+- Noisy work that fits between the quiet periods nowhere in three days is taken to fit nowhere, even
+  if a later change of the clocks would make room for it.
 - Two rooms are neighbors if either names the other.
 - Several people may share a visit. They go in together, and it counts as one interruption.
 - Urgent errands are booked as they arrive, and by deadline if they arrive together. They don't

@@ -21,11 +21,6 @@ fn time_since(earlier: TimeOfDay, clock: Duration) -> Duration {
   if left_over < 0s { left_over + day } else { left_over }
 }
 
-// Whether the span is between about 7000 BC and AD 11000. The program only reads four-digit years.
-spec fn is_on_calendar(span: Span) -> Bool {
-  -(1 << 48) <= span.start.ms() and span.start < span.end and span.end.ms() <= 1 << 48
-}
-
 // Whether a clock that's `offset` ahead of UTC shows a time within the period, at this moment.
 spec fn Period.holds(self, moment: Moment, offset: Duration) -> Bool {
   shown = ((moment - Moment.epoch()).micros() + offset.micros()).floor_mod(86_400_000_000)
@@ -34,19 +29,33 @@ spec fn Period.holds(self, moment: Moment, offset: Duration) -> Bool {
   if from < until { from <= shown < until } else { shown >= from or shown < until }
 }
 
+// Whether the wall clock shows a time within any of the periods, at this moment.
+pub spec fn is_quiet(periods: [Period], clock: Zone, moment: Moment) -> Bool {
+  any period in periods { period.holds(moment, clock.offset_at(moment).seconds * 1s) }
+}
+
+// Whether the work is outside all the periods, from its first moment to its last.
+pub spec fn keeps_out(periods: [Period], clock: Zone, work: Span) -> Bool {
+  every moment: Moment {
+    if work.start <= moment < work.end { not is_quiet(periods, clock, moment) }
+  }
+}
+
 // Returns the first of this period's daily turns that overlaps `work`, on a clock that's `offset`
 // ahead of UTC.
 fn Period.first_clash(self, work: Span, offset: Duration) -> Span? {
   // Work that's found to be clear is outside the period from its first moment to its last.
-  claim if result is none and is_on_calendar(work) and -day * 8 <= offset <= day * 8 {
+  claim if result is none and work.is_on_calendar() and -day * 8 <= offset <= day * 8 {
     every moment: Moment {
       if work.start <= moment < work.end { not @holds(moment, offset) }
     }
   }
 
-  // And work that's turned away really would be in the period.
-  claim if result is some(turn) and is_on_calendar(work) and -day * 8 <= offset <= day * 8 {
-    turn.overlaps(work) and @holds(max(turn.start, work.start), offset)
+  // And work that's turned away really would be in the period, as would all of what's returned.
+  claim if result is some(turn) and work.is_on_calendar() and -day * 8 <= offset <= day * 8 {
+    turn.start < turn.end and turn.overlaps(work) and every moment: Moment {
+      if turn.start <= moment < turn.end { @holds(moment, offset) }
+    }
   }
 
   length = time_since(@from, @until.ms_since_midnight() * 1ms)
@@ -57,11 +66,21 @@ fn Period.first_clash(self, work: Span, offset: Duration) -> Span? {
 
 // Returns a stretch of quiet that overlaps `work`, if there is one.
 pub fn find_clash(periods: [Period], clock: Zone, work: Span) -> Span? {
+  claim if result is none and work.is_on_calendar() { keeps_out(periods, clock, work) }
+  claim if result is some(clash) and work.is_on_calendar() {
+    clash.start < clash.end and clash.overlaps(work) and every moment: Moment {
+      if clash.start <= moment < clash.end { is_quiet(periods, clock, moment) }
+    }
+  }
+
   if periods.is_empty() { return none }
 
   // Take the work in parts, within each of which the clocks don't change.
   var start = work.start
   while start < work.end {
+    invariant work.start <= start
+    invariant if work.is_on_calendar() { keeps_out(periods, clock, Span { ..work, end: start }) }
+
     change = clock.next_change(start)
     part = Span { start, end: min(work.end, change else work.end) }
     offset = clock.offset_at(start).seconds * 1s
@@ -70,7 +89,7 @@ pub fn find_clash(periods: [Period], clock: Zone, work: Span) -> Span? {
 
       // On the far side of a change, the period may not be where this offset puts it.
       return Span {
-        start: max(clash.start, clock.previous_change(part.end) else clash.start),
+        start: steady_since(clock, clash.start, start),
         end: min(clash.end, change else clash.end),
       }
     }
@@ -81,6 +100,28 @@ pub fn find_clash(periods: [Period], clock: Zone, work: Span) -> Span? {
   none
 }
 
+// Returns the last change of the clocks from `earliest` up to `time`, or else `earliest`.
+fn steady_since(clock: Zone, earliest: Moment, time: Moment) -> Moment {
+  claim earliest <= result <= max(earliest, time)
+  claim every moment: Moment {
+    if result <= moment <= time {
+      clock.offset_at(moment).seconds == clock.offset_at(time).seconds
+    }
+  }
+
+  var since = earliest
+  while clock.next_change(since) is some(change) and change <= time { since = change }
+  since
+}
+
+// Whether a search from this side goes on for long enough to reach `time`.
+pub spec fn is_searched(starts: Starts, side: Side, time: Moment) -> Bool {
+  match side {
+    :earliest => time - starts.first <= 72h
+    :latest => starts.last - time <= 72h
+  }
+}
+
 // Returns the earliest or latest start at which work of this length is clear of all the periods.
 pub fn find_start(
   periods: [Period],
@@ -89,12 +130,41 @@ pub fn find_start(
   length: Duration,
   side: Side,
 ) -> Moment? {
+  claim if result is some(start) and starts.is_on_calendar(length) {
+    starts.has(start) and keeps_out(periods, clock, Span.of(start, length))
+  }
+
+  // No start is better, and it only gives up if there's none within three days of where it began.
+  claim every time: Moment {
+    if starts.is_on_calendar(length)
+        and starts.has(time)
+        and keeps_out(periods, clock, Span.of(time, length)) {
+      if result is some(start) {
+        side.favors(start, time)
+      } else {
+        not is_searched(starts, side, time)
+      }
+    }
+  }
+
   origin = try starts.at(side)
   var left = starts
   loop {
+    invariant if starts.is_on_calendar(length) {
+      starts.first <= left.first and left.last <= starts.last
+    }
+
+    invariant every time: Moment {
+      if starts.is_on_calendar(length)
+          and starts.has(time)
+          and keeps_out(periods, clock, Span.of(time, length)) {
+        left.has(time)
+      }
+    }
+
     start = try left.at(side)
     if max(start - origin, origin - start) > search_limit { return none }
-    clash = find_clash(periods, clock, Span { start, end: start + length }) else return start
+    clash = find_clash(periods, clock, Span.of(start, length)) else return start
     left.skip(clash, length, side)
   }
 }

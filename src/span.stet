@@ -7,6 +7,12 @@ pub spec fn is_on_calendar(time: Moment) -> Bool { -(1 << 48) <= time.ms() <= 1 
 // It includes its start and not its end, so one span can begin just as another ends.
 pub data Span { start: Moment, end: Moment }
 
+pub fn Span.of(start: Moment, length: Duration) -> Span { Span { start, end: start + length } }
+
+pub spec fn Span.is_on_calendar(self) -> Bool {
+  is_on_calendar(@start) and @start < @end and is_on_calendar(@end)
+}
+
 pub fn Span.overlaps(self, other: Span) -> Bool { @start < other.end and other.start < @end }
 
 pub fn Span.length(self) -> Duration { @end - @start }
@@ -44,6 +50,11 @@ pub spec fn Side.favors(self, time: Moment, other: Moment) -> Bool {
 // Returns the starts at which work of this length lies inside the span.
 pub fn Span.starts_for(self, length: Duration) -> Starts {
   Starts { first: @start, last: @end - length }
+}
+
+// Whether work of this length is on the calendar, whichever of these starts it takes.
+pub spec fn Starts.is_on_calendar(self, length: Duration) -> Bool {
+  is_on_calendar(@first) and length > 0s and is_on_calendar(@last + length)
 }
 
 pub fn Starts.has(self, time: Moment) -> Bool { @first <= time <= @last }
