@@ -105,6 +105,8 @@ pub fn Visit.stay_of(self, staff: Str) -> Span {
 }
 
 pub fn Visit.keeps_busy(self, staff: Str, during: Span) -> Bool {
+  claim result == (@jobs.any(job => job.staff == staff) and @stay_of(staff).overlaps(during))
+
   stay = @stay_of(staff)
   stay.length() > 0s and stay.overlaps(during)
 }

@@ -57,29 +57,52 @@ pub fn parse(source: [u8], take clock: Zone) -> Ward {
   }
 }
 
-// Sound goes both ways, so two rooms are neighbors if either of them says so.
+// Whether this is a quiet period of the room or of a neighbor. Sound goes both ways, so two rooms
+// are neighbors if either of them says so.
+spec fn RoomEntry.is_near(self, period: Period, entries: [RoomEntry]) -> Bool {
+  any other in entries {
+    other.quiet.has(period)
+      and (@name == other.name or @neighbors.has(other.name) or other.neighbors.has(@name))
+  }
+}
+
 fn link_rooms(entries: [RoomEntry]) -> Map<Text, Room> {
+  // Each room has its own quiet periods, and nearby it has its neighbors' too, and no others.
+  claim if succeeds {
+    every entry in entries {
+      result.get(entry.name) is some(room)
+        and room.own == entry.quiet
+        and every period: Period { room.nearby.has(period) == entry.is_near(period, entries) }
+    }
+  }
+
   var rooms = Map<Text, Room>()
   for entry in entries {
     if rooms.has(entry.name) {
       fail InvalidWard { reason: "room {entry.name} is listed twice" }
     }
 
-    rooms[entry.name] = Room { own: entry.quiet, nearby: entry.quiet }
-  }
-
-  for entry in entries {
-    for name in entry.neighbors {
-      edit neighbor = rooms.get(name) else fail InvalidWard {
-        reason: "room {entry.name} has a neighbor {name}, which isn't a room",
-      }
-
-      for period in entry.quiet { _ = neighbor.nearby.push_unique(period) }
-      for period in copy neighbor.own { _ = rooms[entry.name].nearby.push_unique(period) }
+    if entry.neighbors.first_where(name => entries.all(other => other.name != name)) is some(name) {
+      fail InvalidWard { reason: "room {entry.name} has a neighbor {name}, which isn't a room" }
     }
+
+    rooms[entry.name] = Room { own: entry.quiet, nearby: periods_near(entry, entries) }
   }
 
   rooms
+}
+
+fn periods_near(room: RoomEntry, entries: [RoomEntry]) -> List<Period> {
+  claim every period: Period { result.has(period) == room.is_near(period, entries) }
+
+  var periods = List<Period>()
+  for other in entries {
+    if other.name == room.name or room.neighbors.has(other.name) or other.neighbors.has(room.name) {
+      for period in other.quiet { _ = periods.push_unique(period) }
+    }
+  }
+
+  periods
 }
 
 pub fn Ward.person(self, name: Str) -> read Person? {
@@ -102,7 +125,19 @@ fn Ward.periods(self, room_name: Str, respect: Respect) -> [Period] {
   }
 }
 
+// Whether work in this room is outside every quiet period that it has to respect, throughout.
+pub spec fn Ward.keeps_quiet(self, room_name: Str, respect: Respect, work: Span) -> Bool {
+  room = @rooms.get(room_name) else return true
+  match respect {
+    :nothing => true
+    :own_room => quiet.keeps_out(room.own, @clock, work)
+    :neighbors_too => quiet.keeps_out(room.nearby, @clock, work)
+  }
+}
+
 pub fn Ward.disturbs(self, room: Str, respect: Respect, work: Span) -> Bool {
+  claim if work.is_on_calendar() { result == not @keeps_quiet(room, respect, work) }
+
   quiet.find_clash(@periods(room, respect), @clock, work) is not none
 }
 
@@ -115,6 +150,22 @@ pub fn Ward.find_start(
   length: Duration,
   side: Side,
 ) -> Moment? {
+  claim if result is some(start) and starts.is_on_calendar(length) {
+    starts.has(start) and @keeps_quiet(room, respect, Span.of(start, length))
+  }
+
+  claim every time: Moment {
+    if starts.is_on_calendar(length)
+        and starts.has(time)
+        and @keeps_quiet(room, respect, Span.of(time, length)) {
+      if result is some(start) {
+        side.favors(start, time)
+      } else {
+        not quiet.is_searched(starts, side, time)
+      }
+    }
+  }
+
   if respect is :nothing { return starts.at(side) }
   quiet.find_start(@periods(room, respect), @clock, starts, length, side)
 }
