@@ -1,7 +1,7 @@
 // The state of the ward: who is on duty, which errands are open and which visits are booked. It
 // only changes by applying an event.
 import ./errand { Errand }
-import ./event { Answer, Entry, Offer, Shift, Trouble }
+import ./event { Answer, Entry, Event, Offer, Shift, Trouble }
 import ./span { Span }
 import ./visit { Job, Visit }
 
@@ -23,6 +23,36 @@ pub type Board {
   began: Moment? = none,
   closed_at: Map<Text, Moment> = Map(),
 }
+  claim every id, ticket in @tickets { ticket.errand.id == id and @used_ids.has(id) }
+  // Whatever is booked is an open errand, just as it was received, and is for that visit's room.
+  claim every visit in @visits {
+    every job in visit.jobs {
+      @tickets.get(job.errand.id) is some(ticket)
+        and ticket.errand == job.errand
+        and job.errand.room == visit.room
+    }
+  }
+  // No errand is booked twice, in one visit or in two.
+  claim every id: Text { bookings(@visits, id) <= 1 }
+
+spec fn bookings(visits: [Visit], id: Str) -> Int { visits.sum(visit => visit.bookings(id)) }
+
+proof fn booked_is_counted(visits: [Visit], id: Str) {
+  claim (bookings(visits, id) > 0) == visits.any(visit => visit.has(id))
+  claim bookings(visits, id) >= 0
+}
+
+type Stage = unknown | open | closed
+
+spec fn Board.stage(self, id: Str) -> Stage {
+  if @tickets.has(id) { :open } else if @used_ids.has(id) { :closed } else { :unknown }
+}
+
+// Whether the event tells whoever reads it that this errand is over.
+spec fn closes(event: Event, id: Str) -> Bool {
+  event is :canceled(target) | :missed(target) and target.errand == id
+    or event is :visited(opening) and opening.errands.has(id)
+}
 
 // The event doesn't follow from those before it.
 pub data Inconsistent {}
@@ -30,6 +60,21 @@ pub data Inconsistent {}
 pub fn Board.new() -> Board { Board {} }
 
 pub fn Board.apply(edit self, entry: Entry) {
+  // An errand is received once, and stays open until an event says that it's over, which is for
+  // good. So none is lost, and none is closed twice.
+  claim if succeeds {
+    every id: Text {
+      change = ((old self).stage(id), @stage(id))
+      if entry.event.value is :received(errand) and errand.id == id {
+        change == (:unknown, :open) and @tickets[id].errand == errand
+      } else if closes(entry.event.value, id) {
+        change == (:open, :closed)
+      } else {
+        change.0 == change.1 and @tickets.get(id)?.errand == (old @tickets).get(id)?.errand
+      }
+    }
+  }
+
   if @began is none { @began = entry.at }
   match entry.event.value {
     :started | :refused(_) => {}
@@ -55,7 +100,16 @@ pub fn Board.apply(edit self, entry: Entry) {
     }
     :visited(opening) => {
       at = @visits.find_where(visit => visit.id == opening.visit) else fail Inconsistent {}
-      @close(@visits.remove(at).jobs.map(job => job.errand.id))
+      if @visits[at].jobs.map(job => job.errand.id) != opening.errands { fail Inconsistent {} }
+      spec made = @visits[at]
+      _ = @visits.remove(at)
+      prove every id in opening.errands { not @visits.any(visit => visit.has(id)) } by {
+        prove made.bookings(id) > 0
+        prove bookings(@visits, id) <= 0
+        booked_is_counted(@visits, id)
+      }
+
+      @close(opening.errands)
       @closed_at[opening.room] = opening.end
     }
     :alert(alert) => @ticket(alert.errand).troubles.push(alert.trouble)
@@ -80,6 +134,7 @@ fn Board.book(edit self, offer: Offer) {
     errand = @ticket(id).errand
     if errand.room != @visits[at].room or @visit_with(id) is not none { fail Inconsistent {} }
     job = Job { errand, staff: offer.staff, offer: offer.offer, status: :offered(offer.answer_by) }
+    proof booked_is_counted(@visits, id)
     if not @visits[at].add(job) { fail Inconsistent {} }
   }
 
@@ -93,6 +148,10 @@ fn Board.release(edit self, errand: Str, now: Moment) {
 }
 
 fn Board.close(edit self, errands: [Text]) {
+  proved require every visit in @visits {
+    every job in visit.jobs { not errands.has(job.errand.id) }
+  }
+
   if not errands.all(id => @tickets.has(id)) { fail Inconsistent {} }
   @tickets.retain((id, _) => not errands.has(id))
 }

@@ -60,3 +60,9 @@ test "an event that makes no sense is rejected" {
   expect board_after([:offered(overlong)]) fails Inconsistent {}
   expect board_after([:accepted(Answer { offer: 1, staff: "ann" })]) fails Inconsistent {}
 }
+
+test "a visit can't close an errand that it doesn't have, or leave out one that it has" {
+  errands: List<Text> = each([], ["b"], ["a", "a"])
+  opening = Opening { visit: 1, room: "1", start: at("09:30"), end: at("09:35"), errands }
+  expect board_after([:offered(offer_of(["a"], "09:30")), :visited(opening)]) fails Inconsistent {}
+}

@@ -80,6 +80,8 @@ pub fn Visit.accept(edit self, offer: Int) {
   }
 }
 
+pub spec fn Visit.bookings(self, errand: Str) -> Int { @jobs.count(job => job.errand.id == errand) }
+
 pub fn Visit.has(self, errand: Str) -> Bool { @jobs.any(job => job.errand.id == errand) }
 
 pub fn Visit.has_begun(self, now: Moment) -> Bool { @start <= now }
