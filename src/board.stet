@@ -75,6 +75,10 @@ pub fn Board.apply(edit self, entry: Entry) {
     }
   }
 
+  claim if succeeds and entry.event.value is :offered(offer) {
+    @visit(offer.visit) is some(visit) and is_booked_in(offer, visit)
+  }
+
   if @began is none { @began = entry.at }
   match entry.event.value {
     :started | :refused(_) => {}
@@ -120,7 +124,20 @@ fn Board.ticket(self, id: Str) -> edit Ticket fails Inconsistent {
   @tickets.get(id) else fail Inconsistent {}
 }
 
+// Whether the visit is the one that the offer describes, and gives that person all its errands.
+pub spec fn is_booked_in(offer: Offer, visit: Visit) -> Bool {
+  (visit.id, visit.start) == (offer.visit, offer.start)
+    and visit.stay_of(offer.staff).end == offer.end
+    and every id in offer.errands {
+      visit.jobs.any(job => job.errand.id == id and job.staff == offer.staff)
+    }
+}
+
 fn Board.book(edit self, offer: Offer) {
+  claim if succeeds {
+    @visit(offer.visit) is some(visit) and is_booked_in(offer, visit)
+  }
+
   if offer.offer <= @last_offer or offer.errands.is_empty() { fail Inconsistent {} }
   @last_offer = offer.offer
   if offer.visit > @last_visit {
@@ -130,7 +147,11 @@ fn Board.book(edit self, offer: Offer) {
 
   at = @visits.find_where(visit => visit.id == offer.visit) else fail Inconsistent {}
   if @visits[at].start != offer.start { fail Inconsistent {} }
-  for id in offer.errands {
+  for done, id in offer.errands {
+    invariant every booked in offer.errands[..done] {
+      @visits[at].jobs.any(job => job.errand.id == booked and job.staff == offer.staff)
+    }
+
     errand = @ticket(id).errand
     if errand.room != @visits[at].room or @visit_with(id) is not none { fail Inconsistent {} }
     job = Job { errand, staff: offer.staff, offer: offer.offer, status: :offered(offer.answer_by) }
@@ -160,6 +181,8 @@ fn Board.errands_in(self, answer: Answer) -> List<Text> {
   visit = @visit_offered(answer) else fail Inconsistent {}
   visit.jobs.filter(job => job.offer == answer.offer).map(job => job.errand.id)
 }
+
+pub fn Board.visit(self, id: Int) -> read Visit? { @visits.first_where(visit => visit.id == id) }
 
 pub fn Board.visit_with(self, errand: Str) -> read Visit? {
   @visits.first_where(visit => visit.has(errand))

@@ -1,6 +1,6 @@
 // Where decisions are written down. Each one becomes an event, which is applied to the board at
 // once and kept for the journal.
-import ./board { Board }
+import ./board { Board, is_booked_in }
 import ./event { Cause, Entry, Event, Offer, Withdrawal }
 import ./planner { Share }
 import ./safety
@@ -20,12 +20,21 @@ pub fn Desk.new(take ward: Ward, take board: Board, now: Moment) -> Desk {
 }
 
 pub fn Desk.record(edit self, take event: Event) {
+  claim @unsaved == old @unsaved + [Entry.new(@now, old event)]
+
+  // An offer only gets this far if its visit is booked as it says, and keeps the rules.
+  claim if old event is :offered(offer) {
+    @board.visit(offer.visit) is some(visit)
+      and is_booked_in(offer, visit)
+      and (not visit.span().is_on_calendar() or safety.is_safe(@ward, @board, visit))
+  }
+
   entry = Entry.new(@now, event)
   @board.apply(entry) catch _ { panic("a decision follows from the board") }
 
   // Every offer passes through here, so none that breaks a rule can be saved or sent.
   if entry.event.value is :offered(offer) {
-    visit = @board.visit_with(offer.errands[0]) else panic("the offer has just been booked")
+    visit = @board.visit(offer.visit) else panic("the offer has just been booked")
     if safety.find_fault(@ward, @board, visit) is some(fault) { panic("an unsafe offer: {fault}") }
   }
 
@@ -38,8 +47,7 @@ pub fn Desk.take_entries(edit self) -> List<Entry> { replace(edit @unsaved, []) 
 // Offers someone a share of a booked visit, or with none, of a new one. Returns the visit's id.
 pub fn Desk.offer(edit self, visit: Int?, room: Str, start: Moment, share: Share) -> Int {
   id = visit else (@board.last_visit + 1)
-  var end =
-    @board.visits.first_where(booked => booked.id == id)?.stay_of(share.staff).end else start
+  var end = @board.visit(id)?.stay_of(share.staff).end else start
   for errand in share.errands { end += @board.tickets[errand].errand.length() }
 
   @record(:offered(Offer {
