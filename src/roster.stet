@@ -1,6 +1,7 @@
 // When each person is free, and the search for a time that suits everyone on a visit.
 import ./board { Board, Ticket }
-import ./span { Side, Span, Starts }
+import ./quiet
+import ./span { Side, Span, Starts, is_on_calendar }
 import ./ward { Respect, Ward }
 
 // Someone on duty. `busy` is kept in order, which makes searches fast.
@@ -54,9 +55,27 @@ pub fn Roster.release(edit self, start: Moment, stays: [Stay]) {
 }
 
 pub fn longest(stays: [Stay]) -> Duration {
+  claim every stay in stays { stay.length <= result }
+  claim result == 0s or stays.any(stay => stay.length == result)
+
   var length = 0s
   for stay in stays { length = max(length, stay.length) }
   length
+}
+
+// Whether everyone's shift lasts for their stay, if they go in at this time.
+pub spec fn Roster.are_on_duty(self, stays: [Stay], start: Moment) -> Bool {
+  every stay in stays {
+    @diaries.get(stay.person) is some(diary)
+      and if diary.until is some(until) { start <= until - stay.length } else { true }
+  }
+}
+
+// And whether they have nothing else booked for it.
+pub spec fn Roster.are_free(self, stays: [Stay], start: Moment) -> Bool {
+  every stay in stays {
+    @diaries.get(stay.person) is some(diary) and span.is_clear(diary.busy, start, stay.length)
+  }
 }
 
 // Returns the earliest or latest of `starts` at which everyone is on duty and free for their stay,
@@ -70,21 +89,99 @@ pub fn Roster.find_start(
   starts: Starts,
   side: Side,
 ) -> Moment? {
+  spec length = longest(stays)
+  claim if starts.is_on_calendar(length) and result is some(start) {
+    starts.has(start)
+      and @are_on_duty(stays, start)
+      and @are_free(stays, start)
+      and ward.keeps_quiet(room, respect, Span.of(start, length))
+  }
+
+  // No start is better, unless it's more than three days from where the search began.
+  claim every time: Moment {
+    if starts.is_on_calendar(length)
+        and starts.has(time)
+        and quiet.is_searched(starts, side, time)
+        and @are_on_duty(stays, time)
+        and @are_free(stays, time)
+        and ward.keeps_quiet(room, respect, Span.of(time, length)) {
+      result is some(start) and side.favors(start, time)
+    }
+  }
+
+  // Each constraint in turn pushes the start along, until none of them has to.
+  var left = @within_shifts(stays, starts)
+  spec on_duty = left
+  loop {
+    invariant if starts.is_on_calendar(length) {
+      left.is_within(on_duty) and left.is_on_calendar(length)
+    }
+
+    invariant every time: Moment {
+      if starts.is_on_calendar(length)
+          and on_duty.has(time)
+          and @are_free(stays, time)
+          and ward.keeps_quiet(room, respect, Span.of(time, length)) {
+        left.has(time)
+      }
+    }
+
+    tried = try ward.find_start(room, respect, left, longest(stays), side)
+    left.narrow_to(tried, side)
+    left = try @past_bookings(stays, left, side)
+    if left.at(side) == tried { return tried }
+  }
+}
+
+fn Roster.within_shifts(self, stays: [Stay], starts: Starts) -> Starts {
+  claim result.first == starts.first and result.last <= starts.last
+  claim every time: Moment {
+    result.has(time) == (starts.has(time) and @are_on_duty(stays, time))
+  }
+
   var left = starts
-  for stay in stays {
+  for done, stay in stays {
+    invariant every time: Moment {
+      left.has(time) == (starts.has(time) and @are_on_duty(stays[..done], time))
+    }
+
     if @diaries[stay.person].until is some(until) {
       left.last = min(left.last, until - stay.length)
     }
   }
 
-  // Each constraint in turn pushes the start along, until none of them has to.
-  loop {
-    tried = try ward.find_start(room, respect, left, longest(stays), side)
-    left.narrow_to(tried, side)
-    for stay in stays {
-      left.narrow_to(try span.find_gap(@diaries[stay.person].busy, left, stay.length, side), side)
+  left
+}
+
+// Moves one side of `starts` to each person's first gap in turn. If it stays put, they're all free.
+fn Roster.past_bookings(self, stays: [Stay], starts: Starts, side: Side) -> Starts? {
+  spec is_usable =
+    is_on_calendar(starts.first) and starts.first <= starts.last and is_on_calendar(starts.last)
+  claim if is_usable and result is some(left) { left.is_within(starts) and left.first <= left.last }
+  claim if is_usable
+      and result is some(left)
+      and left.at(side) is some(start)
+      and starts.at(side) == start {
+    @are_free(stays, start)
+  }
+
+  claim every time: Moment {
+    if starts.has(time) and @are_free(stays, time) { result is some(left) and left.has(time) }
+  }
+
+  var left = starts
+  for done, stay in stays {
+    invariant if is_usable { left.is_within(starts) and left.first <= left.last }
+    invariant if is_usable and left.at(side) is some(start) and starts.at(side) == start {
+      @are_free(stays[..done], start)
     }
 
-    if left.at(side) == tried { return tried }
+    invariant every time: Moment {
+      if starts.has(time) and @are_free(stays, time) { left.has(time) }
+    }
+
+    left.narrow_to(try span.find_gap(@diaries[stay.person].busy, left, stay.length, side), side)
   }
+
+  left
 }

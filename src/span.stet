@@ -54,10 +54,14 @@ pub fn Span.starts_for(self, length: Duration) -> Starts {
 
 // Whether work of this length is on the calendar, whichever of these starts it takes.
 pub spec fn Starts.is_on_calendar(self, length: Duration) -> Bool {
-  is_on_calendar(@first) and length > 0s and is_on_calendar(@last + length)
+  is_on_calendar(@first) and length > 0s and is_on_calendar(max(@first, @last + length))
 }
 
 pub fn Starts.has(self, time: Moment) -> Bool { @first <= time <= @last }
+
+pub spec fn Starts.is_within(self, other: Starts) -> Bool {
+  other.first <= @first and @last <= other.last
+}
 
 pub fn Starts.at(self, side: Side) -> Moment? {
   if @last < @first { return none }
