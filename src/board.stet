@@ -42,6 +42,19 @@ proof fn booked_is_counted(visits: [Visit], id: Str) {
   claim bookings(visits, id) >= 0
 }
 
+// Two jobs for the same errand are the same job.
+pub proof fn booked_once(board: Board, visit: Size, job: Size, other_visit: Size, other_job: Size) {
+  require visit < board.visits.size and job < board.visits[visit].jobs.size
+  require other_visit < board.visits.size and other_job < board.visits[other_visit].jobs.size
+  require board.visits[visit].jobs[job].errand.id
+    == board.visits[other_visit].jobs[other_job].errand.id
+  claim visit == other_visit and job == other_job
+
+  id = board.visits[visit].jobs[job].errand.id
+  prove bookings(board.visits, id) <= 1
+  prove board.visits[visit].bookings(id) >= 1 and board.visits[other_visit].bookings(id) >= 1
+}
+
 type Stage = unknown | open | closed
 
 spec fn Board.stage(self, id: Str) -> Stage {
@@ -195,18 +208,41 @@ pub fn Board.visit_offered(self, answer: Answer) -> read Visit? {
   })
 }
 
+pub spec fn Board.is_booked(self, errand: Str) -> Bool {
+  any visit in @visits {
+    any job in visit.jobs { job.errand.id == errand }
+  }
+}
+
 // Returns the open errands that are in no visit.
 pub fn Board.waiting(self) -> List<read Ticket> {
-  var booked = Set<Text>(), waiting = List<read Ticket>()
-  for visit in @visits {
-    for job in visit.jobs { booked.add(job.errand.id) }
+  claim every id, ticket in @tickets { @is_booked(id) or result.has(ticket) }
+  claim every ticket in result {
+    @tickets.get(ticket.errand.id) == ticket and not @is_booked(ticket.errand.id)
   }
 
+  booked = @booked_ids()
+  var waiting = List<read Ticket>()
   for id, ticket in @tickets {
+    invariant every other, done in @tickets {
+      _rest.has(other) or booked.has(other) or waiting.has(done)
+    }
+
     if not booked.has(id) { waiting.push(ticket) }
   }
 
   waiting
+}
+
+fn Board.booked_ids(self) -> Set<Text> {
+  claim every id: Text { result.has(id) == @is_booked(id) }
+
+  var booked = Set<Text>()
+  for visit in @visits {
+    for job in visit.jobs { booked.add(job.errand.id) }
+  }
+
+  booked
 }
 
 pub fn Board.is_on_duty(self, staff: Str, work: Span) -> Bool {

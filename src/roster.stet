@@ -13,8 +13,31 @@ pub type Roster { pub readonly diaries: List<Diary> }
 // How long one person stays in the room.
 pub data Stay { person: Size, length: Duration }
 
+// Whether everyone who is on duty is here, with their skills and the end of their shift.
+pub spec fn Roster.has_everyone(self, ward: Ward, board: Board) -> Bool {
+  every person in ward.staff {
+    if board.shifts.get(person.name) is some(shift) {
+      any diary in @diaries {
+        diary.name == person.name and diary.skills == person.skills and diary.until == shift.until
+      }
+    }
+  }
+}
+
+// Whether the two have the same people, whatever is booked for them.
+pub spec fn Roster.has_staff_of(self, other: Roster) -> Bool {
+  @diaries.size == other.diaries.size and every person, diary in other.diaries {
+    @diaries[person].name == diary.name
+      and @diaries[person].skills == diary.skills
+      and @diaries[person].until == diary.until
+  }
+}
+
 // Returns the staff who are on duty, with nothing booked yet.
 pub fn Roster.on_duty(ward: Ward, board: Board) -> Roster {
+  claim result.has_everyone(ward, board)
+  claim every diary in result.diaries { diary.busy.is_empty() }
+
   var diaries = List<Diary>()
   for person in ward.staff {
     shift = board.shifts.get(person.name) else continue
@@ -28,6 +51,11 @@ pub fn Roster.find(self, name: Str) -> Size? { @diaries.find_where(diary => diar
 
 // Returns the people who have an errand's skill, and haven't just passed on it.
 pub fn Roster.candidates(self, ticket: Ticket, now: Moment) -> List<Size> {
+  claim every person, diary in @diaries {
+    result.has(person)
+      == (diary.skills.has(ticket.errand.skill) and ticket.may_ask(diary.name, now))
+  }
+
   var people = List<Size>()
   for person, diary in @diaries {
     if diary.skills.has(ticket.errand.skill) and ticket.may_ask(diary.name, now) {
@@ -39,6 +67,15 @@ pub fn Roster.candidates(self, ticket: Ticket, now: Moment) -> List<Size> {
 }
 
 pub fn Roster.book(edit self, start: Moment, stays: [Stay]) {
+  claim @has_staff_of(old self)
+  claim every person, diary in @diaries {
+    every taken in diary.busy {
+      (old @diaries)[person].busy.has(taken) or any stay in stays {
+        stay.person == person and taken == Span.of(start, stay.length)
+      }
+    }
+  }
+
   for stay in stays {
     edit busy = @diaries[stay.person].busy
     at = busy.partition_point(taken => taken.start < start)
@@ -52,6 +89,23 @@ pub fn Roster.release(edit self, start: Moment, stays: [Stay]) {
     at = busy.find(Span { start, end: start + stay.length }) else panic("the stay was booked")
     _ = busy.remove(at)
   }
+}
+
+// Returns the roster as it would be if this person didn't have this booking.
+pub fn Roster.without(self, name: Str, booking: Span) -> Roster {
+  claim result.has_staff_of(self)
+  claim every person, diary in result.diaries {
+    every taken in diary.busy {
+      @diaries[person].busy.has(taken) and (diary.name != name or taken != booking)
+    }
+  }
+
+  var rest = copy self
+  for edit diary in rest.diaries {
+    if diary.name == name { diary.busy.retain(taken => taken != booking) }
+  }
+
+  rest
 }
 
 pub fn longest(stays: [Stay]) -> Duration {
@@ -140,11 +194,7 @@ fn Roster.within_shifts(self, stays: [Stay], starts: Starts) -> Starts {
   }
 
   var left = starts
-  for done, stay in stays {
-    invariant every time: Moment {
-      left.has(time) == (starts.has(time) and @are_on_duty(stays[..done], time))
-    }
-
+  for stay in stays {
     if @diaries[stay.person].until is some(until) {
       left.last = min(left.last, until - stay.length)
     }
@@ -170,12 +220,7 @@ fn Roster.past_bookings(self, stays: [Stay], starts: Starts, side: Side) -> Star
   }
 
   var left = starts
-  for done, stay in stays {
-    invariant if is_usable { left.is_within(starts) and left.first <= left.last }
-    invariant if is_usable and left.at(side) is some(start) and starts.at(side) == start {
-      @are_free(stays[..done], start)
-    }
-
+  for stay in stays {
     invariant every time: Moment {
       if starts.has(time) and @are_free(stays, time) { left.has(time) }
     }

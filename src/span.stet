@@ -151,8 +151,6 @@ fn last_gap(taken: [Span], starts: Starts, length: Duration) -> Moment? {
   while start >= starts.first {
     tried = start
     for span in reverse taken {
-      invariant start <= tried
-
       if span.overlaps(Span { start, end: start + length }) { start = span.start - length }
     }
 

@@ -115,6 +115,8 @@ pub fn Visit.keeps_busy(self, staff: Str, during: Span) -> Bool {
 
 // Returns the time at which the job at this position is done.
 pub fn Visit.turn_of(self, at: Size) -> Span {
+  claim result == Span.of(result.start, @jobs[at].errand.length())
+
   start = @start + minutes_of(@jobs[..at], @jobs[at].staff) * 1m
   Span { start, end: start + @jobs[at].errand.length() }
 }
