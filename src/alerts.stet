@@ -39,6 +39,8 @@ fn judge_offered(ward: Ward, ticket: Ticket, start: Moment, now: Moment) -> Trou
 
 // Reports each trouble once, and returns when the next errand will have to be judged again.
 pub fn raise(edit desk: Desk) -> Moment? {
+  claim if (old desk).delays_nothing() { desk.delays_nothing() }
+
   var alerts = List<Alert>(), times = List<Moment>()
   for ticket in desk.board.waiting() {
     match judge_waiting(desk.ward, ticket.errand, desk.now) {

@@ -1,5 +1,7 @@
 // The state of the ward: who is on duty, which errands are open and which visits are booked. It
 // only changes by applying an event.
+part proofs/board
+
 import ./errand { Errand }
 import ./event { Answer, Entry, Event, Offer, Shift, Trouble }
 import ./span { Span }
@@ -37,24 +39,6 @@ pub type Board {
 
 spec fn bookings(visits: [Visit], id: Str) -> Int { visits.sum(visit => visit.bookings(id)) }
 
-proof fn booked_is_counted(visits: [Visit], id: Str) {
-  claim (bookings(visits, id) > 0) == visits.any(visit => visit.has(id))
-  claim bookings(visits, id) >= 0
-}
-
-// Two jobs for the same errand are the same job.
-pub proof fn booked_once(board: Board, visit: Size, job: Size, other_visit: Size, other_job: Size) {
-  require visit < board.visits.size and job < board.visits[visit].jobs.size
-  require other_visit < board.visits.size and other_job < board.visits[other_visit].jobs.size
-  require board.visits[visit].jobs[job].errand.id
-    == board.visits[other_visit].jobs[other_job].errand.id
-  claim visit == other_visit and job == other_job
-
-  id = board.visits[visit].jobs[job].errand.id
-  prove bookings(board.visits, id) <= 1
-  prove board.visits[visit].bookings(id) >= 1 and board.visits[other_visit].bookings(id) >= 1
-}
-
 type Stage = unknown | open | closed
 
 spec fn Board.stage(self, id: Str) -> Stage {
@@ -71,6 +55,36 @@ spec fn closes(event: Event, id: Str) -> Bool {
 pub data Inconsistent {}
 
 pub fn Board.new() -> Board { Board {} }
+
+// Whether the errand shares a visit with no urgent work.
+pub spec fn Board.is_apart(self, errand: Str) -> Bool {
+  every visit in @visits {
+    if visit.has(errand) { visit.jobs.all(job => not job.errand.urgent) }
+  }
+}
+
+// Whether nothing that bears on urgent work has changed, except that visits may have ended.
+pub spec fn Board.spares_urgent(self, was: Board, now: Moment) -> Bool {
+  identical(@shifts, was.shifts)
+    and every id, ticket in @tickets {
+      was.tickets.get(id) is some(earlier)
+        and earlier.errand == ticket.errand
+        and earlier.passes == ticket.passes
+    }
+    and every visit in was.visits {
+      visit.jobs.all(job => not job.errand.urgent)
+        or (any later in @visits { later.extends(visit) })
+        or every at, job in visit.jobs {
+          visit.turn(at).end <= now and not @tickets.has(job.errand.id)
+        }
+    }
+}
+
+// Whether it's an event of the kind that routine work brings about.
+pub spec fn Board.is_harmless(self, event: Event) -> Bool {
+  event is :offered(_) | :alert(_) | :visited(_)
+    or event is :withdrawn(job) and @is_apart(job.errand)
+}
 
 pub fn Board.apply(edit self, entry: Entry) {
   // An errand is received once, and stays open until an event says that it's over, which is for
@@ -90,6 +104,17 @@ pub fn Board.apply(edit self, entry: Entry) {
 
   claim if succeeds and entry.event.value is :offered(offer) {
     @visit(offer.visit) is some(visit) and is_booked_in(offer, visit)
+  }
+
+  // Routine work leaves urgent work as it was.
+  claim if succeeds and (old self).is_harmless(entry.event.value) {
+    @spares_urgent(old self, entry.at)
+  }
+
+  claim if succeeds and entry.event.value is :withdrawn(_) {
+    every id: Text {
+      if (old self).is_apart(id) { @is_apart(id) }
+    }
   }
 
   if @began is none { @began = entry.at }
@@ -118,6 +143,11 @@ pub fn Board.apply(edit self, entry: Entry) {
     :visited(opening) => {
       at = @visits.find_where(visit => visit.id == opening.visit) else fail Inconsistent {}
       if @visits[at].jobs.map(job => job.errand.id) != opening.errands { fail Inconsistent {} }
+      if @visits[at].span() != Span { start: opening.start, end: opening.end }
+          or entry.at < opening.end {
+        fail Inconsistent {}
+      }
+
       spec made = @visits[at]
       _ = @visits.remove(at)
       prove every id in opening.errands { not @visits.any(visit => visit.has(id)) } by {
@@ -147,6 +177,10 @@ pub spec fn is_booked_in(offer: Offer, visit: Visit) -> Bool {
 }
 
 fn Board.book(edit self, offer: Offer) {
+  claim identical(@shifts, old @shifts)
+    and identical(@tickets, old @tickets)
+    and identical(@used_ids, old @used_ids)
+  claim every at, visit in old @visits { at < @visits.size and @visits[at].extends(visit) }
   claim if succeeds {
     @visit(offer.visit) is some(visit) and is_booked_in(offer, visit)
   }
@@ -176,6 +210,11 @@ fn Board.book(edit self, offer: Offer) {
 }
 
 fn Board.release(edit self, errand: Str, now: Moment) {
+  claim every visit in old @visits { visit.has(errand) or @visits.has(visit) }
+  claim every id: Text {
+    if (old self).is_apart(id) { @is_apart(id) }
+  }
+
   at = @visits.find_where(visit => visit.has(errand)) else fail Inconsistent {}
   _ = @visits[at].remove(errand, now)
   if @visits[at].jobs.is_empty() and @visits[at].cut_at is none { _ = @visits.remove(at) }

@@ -20,7 +20,8 @@ fn board_after(events: [Event]) -> Board {
   var board = Board.new()
   board.apply(Entry.new(at("09:00"), :received(linen("a", "1", "09:00", "10:00"))))
   for each in events {
-    board.apply(json.decode_saved<Entry>(event.to_lines([Entry.new(at("09:00"), each)])))
+    now = if each is :visited(_) { at("09:35") } else { at("09:00") }
+    board.apply(json.decode_saved<Entry>(event.to_lines([Entry.new(now, each)])))
   }
 
   board
@@ -65,4 +66,10 @@ test "a visit can't close an errand that it doesn't have, or leave out one that 
   errands: List<Text> = each([], ["b"], ["a", "a"])
   opening = Opening { visit: 1, room: "1", start: at("09:30"), end: at("09:35"), errands }
   expect board_after([:offered(offer_of(["a"], "09:30")), :visited(opening)]) fails Inconsistent {}
+}
+
+test "a visit can't be closed before its end, or with other times than were booked" {
+  (start, end) = each(("09:31", "09:36"), ("09:29", "09:35"))
+  opening = Opening { visit: 1, room: "1", start: at(start), end: at(end), errands: ["a"] }
+  expect board_after([:offered(offer_of(["a"], start)), :visited(opening)]) fails Inconsistent {}
 }

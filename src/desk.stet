@@ -3,6 +3,7 @@
 import ./board { Board, is_booked_in }
 import ./event { Cause, Entry, Event, Offer, Withdrawal }
 import ./planner { Share }
+import ./promptness
 import ./safety
 import ./span { Span }
 import ./visit { Job }
@@ -19,7 +20,16 @@ pub fn Desk.new(take ward: Ward, take board: Board, now: Moment) -> Desk {
   Desk { ward: Frozen.of(ward), board, now }
 }
 
+pub spec fn Desk.delays_nothing(self) -> Bool { promptness.is_none_delayed(@ward, @board, @now) }
+
 pub fn Desk.record(edit self, take event: Event) {
+  claim if (old self).delays_nothing() and (old @board).is_harmless(old event) { @delays_nothing() }
+  claim if old event is :withdrawn(_) {
+    every id: Text {
+      if (old @board).is_apart(id) { @board.is_apart(id) }
+    }
+  }
+
   claim @unsaved == old @unsaved + [Entry.new(@now, old event)]
 
   // An offer only gets this far if its visit is booked as it says, and keeps the rules.
@@ -31,6 +41,7 @@ pub fn Desk.record(edit self, take event: Event) {
 
   entry = Entry.new(@now, event)
   @board.apply(entry) catch _ { panic("a decision follows from the board") }
+  proof promptness.none_becomes_delayed(@ward, old @board, @board, @now)
 
   // Every offer passes through here, so none that breaks a rule can be saved or sent.
   if entry.event.value is :offered(offer) {
@@ -46,6 +57,8 @@ pub fn Desk.take_entries(edit self) -> List<Entry> { replace(edit @unsaved, []) 
 
 // Offers someone a share of a booked visit, or with none, of a new one. Returns the visit's id.
 pub fn Desk.offer(edit self, visit: Int?, room: Str, start: Moment, share: Share) -> Int {
+  claim if (old self).delays_nothing() { @delays_nothing() }
+
   id = visit else (@board.last_visit + 1)
   var end = @board.visit(id)?.stay_of(share.staff).end else start
   for errand in share.errands { end += @board.tickets[errand].errand.length() }

@@ -14,6 +14,9 @@ import ./visit { Visit }
 // Returns the time by which there has to be another step, even if no message arrives. That's none
 // only when no errand is open.
 pub fn step(edit desk: Desk, now: Moment, take_messages: fn(edit Desk)) -> Moment? {
+  // Whatever the messages were, and whatever routine work is planned, no urgent errand is delayed.
+  claim desk.delays_nothing()
+
   desk.now = now
   lapse_offers(edit desk)
   close_visits(edit desk)
@@ -64,6 +67,8 @@ fn lapse_offers(edit desk: Desk) {
 
 // An offer lapses before its visit starts, so every job that's left by the end was accepted.
 fn close_visits(edit desk: Desk) {
+  claim if (old desk).delays_nothing() { desk.delays_nothing() }
+
   var ended = List<Opening>()
   for visit in desk.board.visits {
     if not visit.has_begun(desk.now) { continue }
@@ -96,6 +101,8 @@ fn close_missed(edit desk: Desk) {
 
 // Offers the planned visits that are near, and returns when the next one will be.
 fn offer_routine(edit desk: Desk) -> Moment? {
+  claim if (old desk).delays_nothing() { desk.delays_nothing() }
+
   for proposal in planner.plan(desk.ward, desk.board, desk.now) {
     due = proposal.span.start - desk.ward.notice
     if due > desk.now { return due }

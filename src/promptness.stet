@@ -1,4 +1,6 @@
 // What it means that an urgent errand is never delayed. This is only used by claims.
+part proofs/promptness
+
 import ./board { Board, Ticket }
 import ./span { Span, is_on_calendar }
 import ./ward { Person, Ward }
@@ -37,14 +39,14 @@ pub spec fn has_urgent_turn(board: Board, staff: Str, turn: Span, except: Str?) 
       job.errand.urgent
         and job.staff == staff
         and job.errand.id != except
-        and visit.turn_of(at) == turn
+        and visit.turn(at) == turn
     }
   }
 }
 
 pub spec fn is_booked_by(board: Board, errand: Str, time: Moment) -> Bool {
   any visit in board.visits {
-    any at, job in visit.jobs { job.errand.id == errand and visit.turn_of(at).start <= time }
+    any at, job in visit.jobs { job.errand.id == errand and visit.turn(at).start <= time }
   }
 }
 
@@ -56,5 +58,12 @@ pub spec fn is_prompt(ward: Ward, board: Board, now: Moment, ticket: Ticket) -> 
         is_booked_by(board, ticket.errand.id, time)
       }
     }
+  }
+}
+
+// Rule 1 of NOTES.md.
+pub spec fn is_none_delayed(ward: Ward, board: Board, now: Moment) -> Bool {
+  every _, ticket in board.tickets {
+    if ticket.errand.urgent { is_prompt(ward, board, now, ticket) }
   }
 }

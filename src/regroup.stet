@@ -1,16 +1,20 @@
 // Lets a routine visit that has already been offered join a new urgent visit to the same room. It's
 // only taken back if all of it would join, since otherwise the door would still open twice.
+import ./board
 import ./desk { Desk }
+import ./event { Withdrawal }
 import ./planner
-import ./visit { Visit }
+import ./visit { Job, Visit }
 
 // Looks at the urgent visits that have had an offer since the one numbered `after_offer`. What this
 // withdraws is offered again by the routine planner, later in the same step.
 pub fn join_urgent_visits(edit desk: Desk, after_offer: Int) {
+  claim if (old desk).delays_nothing() { desk.delays_nothing() }
+
   var moves = List<Move>()
   for move in candidates(desk, after_offer) {
     var trial = copy desk
-    trial.withdraw(:joins_urgent_visit, (job, _) => move.errands.has(job.errand.id))
+    give_up(edit trial, move.jobs)
     proposals = planner.plan(trial.ward, trial.board, trial.now)
     if move.is_in(proposals) and moves.all(earlier => earlier.is_in(proposals)) {
       desk = trial
@@ -19,23 +23,45 @@ pub fn join_urgent_visits(edit desk: Desk, after_offer: Int) {
   }
 }
 
-data Move { errands: List<Text>, to_visit: Int }
+fn give_up(edit desk: Desk, jobs: [Job]) {
+  proved require every job in jobs { desk.board.is_apart(job.errand.id) }
+  claim if (old desk).delays_nothing() { desk.delays_nothing() }
+  claim every id: Text {
+    if (old desk).board.is_apart(id) { desk.board.is_apart(id) }
+  }
+
+  for job in jobs {
+    desk.record(:withdrawn(Withdrawal {
+      offer: job.offer,
+      staff: job.staff,
+      errand: job.errand.id,
+      cause: :joins_urgent_visit,
+    }))
+  }
+}
+
+data Move { jobs: List<Job>, to_visit: Int }
 
 fn Move.is_in(self, proposals: [planner.Proposal]) -> Bool {
   joined = proposals.first_where(proposal => proposal.visit == @to_visit) else return false
-  @errands.all(errand => joined.shares.any(share => share.errands.has(errand)))
+  @jobs.all(job => joined.shares.any(share => share.errands.has(job.errand.id)))
 }
 
 fn candidates(desk: Desk, after_offer: Int) -> List<Move> {
+  claim every move in result {
+    every job in move.jobs { desk.board.is_apart(job.errand.id) }
+  }
+
   var moves = List<Move>()
-  for visit in desk.board.visits {
+  for number, visit in desk.board.visits {
     if not can_give_up(visit, desk) { continue }
+    proof board.routine_visit_is_apart(desk.board, number)
     urgent = desk.board.visits.first_where(other => {
       other.room == visit.room
         and other.jobs.any(job => job.offer > after_offer and job.errand.urgent)
     }) else continue
 
-    moves.push(Move { errands: visit.jobs.map(job => job.errand.id), to_visit: urgent.id })
+    moves.push(Move { jobs: visit.jobs, to_visit: urgent.id })
   }
 
   moves

@@ -19,9 +19,7 @@ data Slot { staff: Text, work: Span }
 pub fn offer_all(edit desk: Desk) {
   // Nobody could start any urgent errand sooner than it's booked for, or start one that isn't
   // booked.
-  claim every _, ticket in desk.board.tickets {
-    if ticket.errand.urgent { is_prompt(desk.ward, desk.board, desk.now, ticket) }
-  }
+  claim desk.delays_nothing()
 
   // The last round changes nothing, and so shows that there's nothing left to do.
   loop {
@@ -83,10 +81,8 @@ fn urgent_roster(ward: Ward, board: Board) -> Roster {
     invariant staff.has_everyone(ward, board) and is_only_urgent(staff, board, none)
 
     for at, job in visit.jobs {
-      invariant staff.has_everyone(ward, board) and is_only_urgent(staff, board, none)
-
       if job.errand.urgent and staff.find(job.staff) is some(person) {
-        prove has_urgent_turn(board, job.staff, visit.turn_of(at), none)
+        prove has_urgent_turn(board, job.staff, visit.turn(at), none)
         staff.book(visit.turn_of(at).start, [Stay { person, length: job.errand.length() }])
       }
     }

@@ -52,6 +52,7 @@ pub fn Visit.new(id: Int, room: Str, start: Moment) -> Visit { Visit { id, room,
 // then be outside any errand's window.
 pub fn Visit.add(edit self, take job: Job) -> Bool {
   claim @jobs == if result { old @jobs + [old job] } else { old @jobs }
+  claim @extends(old self)
 
   if job.errand.from is some(from) and from > @start { return false }
   if @cut_at is some(time) and time > job.errand.by { return false }
@@ -81,6 +82,11 @@ pub fn Visit.accept(edit self, offer: Int) {
 }
 
 pub spec fn Visit.bookings(self, errand: Str) -> Int { @jobs.count(job => job.errand.id == errand) }
+
+// Whether it has all of the other visit's jobs, at the same times.
+pub spec fn Visit.extends(self, other: Visit) -> Bool {
+  every at, job in other.jobs { @jobs.get(at) == job and @turn(at) == other.turn(at) }
+}
 
 pub fn Visit.has(self, errand: Str) -> Bool { @jobs.any(job => job.errand.id == errand) }
 
@@ -113,9 +119,16 @@ pub fn Visit.keeps_busy(self, staff: Str, during: Span) -> Bool {
   stay.length() > 0s and stay.overlaps(during)
 }
 
+// A job is done after that person's earlier ones. The limit is far beyond the last Moment, and only
+// keeps the number within an Int.
+pub spec fn Visit.turn(self, at: Size) -> Span {
+  job = @jobs.get(at) else return Span.of(@start, 0s)
+  Span.of(@start + max(0, min(workload(@jobs[..at], job.staff), 1 << 40)) * 1m, job.errand.length())
+}
+
 // Returns the time at which the job at this position is done.
 pub fn Visit.turn_of(self, at: Size) -> Span {
-  claim result == Span.of(result.start, @jobs[at].errand.length())
+  claim result == @turn(at)
 
   start = @start + minutes_of(@jobs[..at], @jobs[at].staff) * 1m
   Span { start, end: start + @jobs[at].errand.length() }
@@ -128,6 +141,11 @@ pub fn Visit.span(self) -> Span {
 
   // It doesn't get there by being too short.
   claim every job in @jobs { is_done_by(@start, workload(@jobs, job.staff), result.end) }
+  claim every at in 0..@jobs.size { @turn(at).end <= result.end }
+
+  prove every at, job in @jobs {
+    workload(@jobs[..at], job.staff) + job.errand.minutes <= workload(@jobs, job.staff)
+  }
 
   var end = @cut_at else @start
   for staff in @crew() { end = max(end, @stay_of(staff).end) }
