@@ -1,8 +1,9 @@
 // Reports the errands that need a person's attention. The worker keeps trying to staff them.
-import ./board { Ticket }
+import ./board { Board, Ticket }
 import ./desk { Desk }
 import ./errand { Errand }
 import ./event { Alert, Trouble }
+import ./span { Span, is_on_calendar }
 import ./ward { Ward }
 
 // After this many offers have come to nothing, an errand is reported even if others can be asked.
@@ -10,12 +11,53 @@ const patience = 3
 
 type Verdict = report(Trouble) | look_again(Moment)
 
+// Whether an alert at this time would leave the full notice before a start at which the errand
+// could be done, or if it's urgent, before its window opens.
+pub spec fn is_early_enough(ward: Ward, errand: Errand, time: Moment) -> Bool {
+  start = time + ward.notice
+  time < errand.by and if errand.urgent { errand.from == start } else { errand.fits(ward, start) }
+}
+
+spec fn is_in_range(ward: Ward, errand: Errand, now: Moment) -> Bool {
+  is_on_calendar(now)
+    and is_on_calendar(now + ward.answer_time)
+    and is_on_calendar(errand.from else now)
+    and is_on_calendar(errand.by)
+}
+
+// Rule 4 of NOTES.md: each errand without an offer has been reported, or there's time to report it
+// at `wake`.
+pub spec fn is_none_forgotten(ward: Ward, board: Board, now: Moment, wake: Moment?) -> Bool {
+  every id, ticket in board.tickets {
+    board.is_seen_to(id)
+      or not is_in_range(ward, ticket.errand, now)
+      or wake is some(time)
+        and any due: Moment { time <= due and is_early_enough(ward, ticket.errand, due) }
+  }
+}
+
 // Judges an errand that nobody has been offered, just after the planners have had their turn.
 fn judge_waiting(ward: Ward, errand: Errand, now: Moment) -> Verdict {
   // An errand is never left until its deadline, or until there's no time to ask anyone.
   claim if result is :look_again(time) { now < time and time < errand.by }
   claim if result is :look_again(_) {
     not errand.urgent or errand.from is some(from) and from > now
+  }
+
+  claim if result is :look_again(time) and is_in_range(ward, errand, now) {
+    is_early_enough(ward, errand, time)
+  }
+
+  // It's only called hopeless if it is.
+  claim (result is :report(:no_skill))
+    == ward.staff.all(person => not person.skills.has(errand.skill))
+  claim every time: Moment {
+    if is_in_range(ward, errand, now) and now + ward.answer_time <= time {
+      (result is not :report(:no_time) or not errand.allows(Span.of(time, errand.length())))
+        and (result is not :report(:quiet_period)
+          or not errand.fits(ward, time)
+          or errand.by - time > 72h)
+    }
   }
 
   if not ward.staff.any(person => person.skills.has(errand.skill)) { return :report(:no_skill) }
@@ -39,18 +81,29 @@ fn judge_offered(ward: Ward, ticket: Ticket, start: Moment, now: Moment) -> Trou
 
 // Reports each trouble once, and returns when the next errand will have to be judged again.
 pub fn raise(edit desk: Desk) -> Moment? {
+  claim is_none_forgotten(desk.ward, desk.board, desk.now, result)
   claim if (old desk).delays_nothing() { desk.delays_nothing() }
 
   var alerts = List<Alert>(), times = List<Moment>()
-  for ticket in desk.board.waiting() {
+  waiting = desk.board.waiting()
+  for at, ticket in waiting {
+    invariant every done in waiting[..at] {
+      is_noted(alerts, done)
+        or not is_in_range(desk.ward, done.errand, desk.now)
+        or any due in times { is_early_enough(desk.ward, done.errand, due) }
+    }
+
     match judge_waiting(desk.ward, ticket.errand, desk.now) {
       :report(trouble) => note(edit alerts, ticket, trouble)
       :look_again(time) => times.push(time)
     }
   }
 
+  spec for_waiting = alerts
   for visit in desk.board.visits {
     for at, job in visit.jobs {
+      invariant for_waiting.is_prefix_of(alerts)
+
       if job.status is :accepted { continue }
       ticket = desk.board.tickets[job.errand.id]
       trouble = judge_offered(desk.ward, ticket, visit.turn_of(at).start, desk.now) else continue
@@ -58,11 +111,32 @@ pub fn raise(edit desk: Desk) -> Moment? {
     }
   }
 
-  for alert in alerts { desk.record(:alert(alert)) }
+  prove every id, ticket in desk.board.tickets {
+    desk.board.is_seen_to(id)
+      or alerts.any(alert => alert.errand == id)
+      or not is_in_range(desk.ward, ticket.errand, desk.now)
+      or any due in times { is_early_enough(desk.ward, ticket.errand, due) }
+  }
+
+  record_all(edit desk, alerts)
   times.min()
 }
 
+fn record_all(edit desk: Desk, alerts: [Alert]) {
+  claim if (old desk).delays_nothing() { desk.delays_nothing() }
+  claim desk.board.neglects_no_more(old desk.board)
+  claim every alert in alerts { desk.board.is_seen_to(alert.errand) }
+
+  for alert in alerts { desk.record(:alert(alert)) }
+}
+
+spec fn is_noted(alerts: [Alert], ticket: Ticket) -> Bool {
+  not ticket.troubles.is_empty() or alerts.any(alert => alert.errand == ticket.errand.id)
+}
+
 fn note(edit alerts: List<Alert>, ticket: Ticket, trouble: Trouble) {
+  claim (old alerts).is_prefix_of(alerts) and is_noted(alerts, ticket)
+
   if ticket.troubles.has(trouble) { return }
 
   // An errand that could never be done runs out of time in the end, and that's no news.

@@ -86,6 +86,21 @@ pub spec fn Board.is_harmless(self, event: Event) -> Bool {
     or event is :withdrawn(job) and @is_apart(job.errand)
 }
 
+// Whether the errand is closed, has an offer, or has been reported since it was last accepted.
+pub spec fn Board.is_seen_to(self, errand: Str) -> Bool {
+  ticket = @tickets.get(errand) else return true
+  @is_booked(errand) or not ticket.troubles.is_empty()
+}
+
+// Whether every errand that was seen to still is, and no other has opened or changed.
+pub spec fn Board.neglects_no_more(self, was: Board) -> Bool {
+  every id, ticket in @tickets {
+    was.tickets.get(id) is some(earlier)
+      and earlier.errand == ticket.errand
+      and (@is_seen_to(id) or not was.is_seen_to(id))
+  }
+}
+
 pub fn Board.apply(edit self, entry: Entry) {
   // An errand is received once, and stays open until an event says that it's over, which is for
   // good. So none is lost, and none is closed twice.
@@ -105,6 +120,18 @@ pub fn Board.apply(edit self, entry: Entry) {
   claim if succeeds and entry.event.value is :offered(offer) {
     @visit(offer.visit) is some(visit) and is_booked_in(offer, visit)
   }
+
+  // An errand only counts as reported once there has been an alert about it.
+  claim if succeeds {
+    every id, ticket in @tickets {
+      ticket.troubles.is_empty()
+        or (old @tickets).get(id) is some(earlier) and not earlier.troubles.is_empty()
+        or entry.event.value is :alert(alert) and alert.errand == id
+    }
+  }
+
+  claim if succeeds and entry.event.value is :alert(alert) { @is_seen_to(alert.errand) }
+  claim if succeeds and entry.event.value is :alert(_) | :visited(_) { @neglects_no_more(old self) }
 
   // Routine work leaves urgent work as it was.
   claim if succeeds and (old self).is_harmless(entry.event.value) {

@@ -30,6 +30,8 @@ pub fn Desk.record(edit self, take event: Event) {
     }
   }
 
+  claim if old event is :alert(alert) { @board.is_seen_to(alert.errand) }
+  claim if old event is :alert(_) | :visited(_) { @board.neglects_no_more(old @board) }
   claim @unsaved == old @unsaved + [Entry.new(@now, old event)]
 
   // An offer only gets this far if its visit is booked as it says, and keeps the rules.

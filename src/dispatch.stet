@@ -14,8 +14,16 @@ import ./visit { Visit }
 // Returns the time by which there has to be another step, even if no message arrives. That's none
 // only when no errand is open.
 pub fn step(edit desk: Desk, now: Moment, take_messages: fn(edit Desk)) -> Moment? {
+  claim desk.now == now
+
   // Whatever the messages were, and whatever routine work is planned, no urgent errand is delayed.
   claim desk.delays_nothing()
+
+  // An errand that has nobody is reported, or else the next step comes in time to report it.
+  claim alerts.is_none_forgotten(desk.ward, desk.board, desk.now, result)
+
+  // And the worker neither stops with an errand open, nor sleeps past its deadline.
+  claim every _, ticket in desk.board.tickets { result is some(time) and time <= ticket.errand.by }
 
   desk.now = now
   lapse_offers(edit desk)
@@ -67,6 +75,7 @@ fn lapse_offers(edit desk: Desk) {
 
 // An offer lapses before its visit starts, so every job that's left by the end was accepted.
 fn close_visits(edit desk: Desk) {
+  claim desk.board.neglects_no_more(old desk.board)
   claim if (old desk).delays_nothing() { desk.delays_nothing() }
 
   var ended = List<Opening>()
@@ -117,17 +126,42 @@ fn offer_routine(edit desk: Desk) -> Moment? {
 
 // Returns the times at which something on the board runs out.
 fn timers(board: Board, now: Moment) -> List<Moment> {
-  var times = List<Moment>()
-  for visit in board.visits {
-    times.push(visit.span().end)
-    for job in visit.jobs {
-      if job.status is :offered(answer_by) { times.push(answer_by) }
+  claim every _, ticket in board.tickets {
+    any time in result { time <= ticket.errand.by }
+  }
+
+  visit_timers(board.visits) + deadlines(board) + pause_ends(board, now)
+}
+
+fn visit_timers(visits: [Visit]) -> List<Moment> {
+  claim every visit in visits {
+    every job in visit.jobs {
+      any time in result { time <= job.errand.by }
     }
   }
 
-  for ticket in board.waiting() { times.push(ticket.errand.by) }
+  var times = List<Moment>()
+  for visit in visits {
+    times.push(visit.span().end)
+    times.extend(visit.jobs.filter_map(job => if job.status is :offered(answer_by) {
+      answer_by
+    } else {
+      none
+    }))
+  }
 
-  // Even a booked errand counts, since an urgent one may move up when a pause ends.
+  times
+}
+
+fn deadlines(board: Board) -> List<Moment> {
+  claim every id, ticket in board.tickets { board.is_booked(id) or result.has(ticket.errand.by) }
+
+  board.waiting().map(ticket => ticket.errand.by)
+}
+
+// Even a booked errand counts, since an urgent one may move up when a pause ends.
+fn pause_ends(board: Board, now: Moment) -> List<Moment> {
+  var times = List<Moment>()
   for _, ticket in board.tickets {
     times.extend(ticket.passes.map(pass => pass.ends()).filter(time => time > now))
   }

@@ -21,8 +21,7 @@ pub spec fn could_start(
     and is_on_calendar(errand.by)
     and time - max(now + ward.answer_time, errand.from else now) <= 72h
     and now + ward.answer_time <= time
-    and errand.allows(work)
-    and (errand.noise is :quiet or ward.keeps_quiet(errand.room, :neighbors_too, work))
+    and errand.fits(ward, time)
     and person.skills.has(errand.skill)
     and ticket.passes.all(pass => pass.staff != person.name or pass.at + 10m <= now)
     and board.shifts.get(person.name) is some(shift)
