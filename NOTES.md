@@ -50,7 +50,8 @@
   accepted since.
 - Only staff who are on duty now are planned for, up to the end of their shift if they gave one.
 - An errand's id can be used only once in a folder, so it's safe to send an errand again.
-- A message with an unknown field, room or person is refused, and so is an errand past its deadline.
+- A message with an unknown field, room or person is refused. So is an errand that's past its deadline,
+  or has a time outside about 7000 BC to AD 11000.
 - A report on a file ends at its last event. It counts the visits that overlap its period, and the
   errands of those that ended in it.
 - A ward file is refused unless its notice is at least twice its time to answer.

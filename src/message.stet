@@ -3,6 +3,7 @@ import json { Json }
 import ./desk { Desk }
 import ./errand { Errand }
 import ./event { Answer, ErrandId, Refusal, Shift, Staff }
+import ./span { is_on_calendar }
 
 pub type Message =
   | errand(Errand)
@@ -18,6 +19,7 @@ table Problem     | reason: Str {
   duplicate       | "that id has already been used"
   unknown_room    | "there is no such room"
   backward_window | "the window ends before it starts"
+  off_calendar    | "the window starts or ends thousands of years away"
   past_deadline   | "the deadline has passed"
   unknown_errand  | "there is no such open errand"
   unknown_staff   | "there is no such member of staff"
@@ -80,6 +82,10 @@ fn receive(edit desk: Desk, errand: Errand) {
   if not desk.ward.rooms.has(errand.room) { fail Problem.unknown_room }
   if errand.by <= desk.now { fail Problem.past_deadline }
   if errand.from is some(from) and errand.by <= from { fail Problem.backward_window }
+  if not is_on_calendar(errand.from else errand.by) or not is_on_calendar(errand.by) {
+    fail Problem.off_calendar
+  }
+
   desk.record(:received(errand))
 }
 

@@ -27,6 +27,9 @@ test "a bad errand is refused, with the reason" {
   expect refusal(good.replace(`"1"`, `"9"`)) == Problem.unknown_room.reason
   expect refusal(good.replace("T11", "T09")) == Problem.past_deadline.reason
   expect refusal(good.replace("T10", "T11")) == Problem.backward_window.reason
+  expect refusal(good.replace(`by":"2027`, `by":"9999`)) == "none"
+  expect refusal(good.replace(`by":"2027`, `by":"+015000`)) == Problem.off_calendar.reason
+  expect refusal(good.replace(`from":"2027`, `from":"-015000`)) == Problem.off_calendar.reason
   expect refusal(good.replace(":5", ":0")).contains("minutes")
   expect refusal(good.replace("urgent", "urgnet")).contains("urgnet")
   expect refusal(good.replace(`"noise":"quiet",`, "")).contains("noise")

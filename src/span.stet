@@ -1,8 +1,8 @@
 // Stretches of time, and the search for room among them.
 
 // Whether a time is between about 7000 BC and AD 11000. Sums of times are clamped far outside that
-// range, and the program only reads four-digit years.
-pub spec fn is_on_calendar(time: Moment) -> Bool { -(1 << 48) <= time.ms() <= 1 << 48 }
+// range, so the proofs stop there, and an errand that goes beyond it is refused.
+pub fn is_on_calendar(time: Moment) -> Bool { -(1 << 48) <= time.ms() <= 1 << 48 }
 
 // It includes its start and not its end, so one span can begin just as another ends.
 pub data Span { start: Moment, end: Moment }
