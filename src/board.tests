@@ -57,6 +57,11 @@ test "an event that makes no sense is rejected" {
   expect board_after([:offered(offer_of(["a"], "09:56"))]) fails Inconsistent {}
   expect board_after([:offered(offer_of(["a", "a"], "09:30"))]) fails Inconsistent {}
   expect board_after([:offered(offer_of(["z"], "09:30"))]) fails Inconsistent {}
+  expect board_after([:offered(offer_of([], "09:30"))]) fails Inconsistent {}
+  offered = Event.offered(offer_of(["a"], "09:30"))
+  declined = Event.declined(Answer { offer: 1, staff: "ann" })
+  again = Event.offered(Offer { ..offer_of(["a"], "09:30"), visit: 2 })
+  expect board_after([offered, declined, again]) fails Inconsistent {}
   overlong = Offer { ..offer_of(["a"], "09:30"), end: at("10:01") }
   expect board_after([:offered(overlong)]) fails Inconsistent {}
   expect board_after([:accepted(Answer { offer: 1, staff: "ann" })]) fails Inconsistent {}

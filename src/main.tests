@@ -94,3 +94,30 @@ test "visit lists show what's booked, what's planned and what has nobody" with s
       == "-      by 2027-03-01 18:00  101   UNSTAFFED  change a bulb (lamp-101)"
   })
 }
+
+test "quiet periods follow the time zone that TZ sets" with scenarios {
+  script = `{"at":"2027-03-01T08:00:00Z","type":"on_duty","staff":"cy"}`
+    + "\n"
+    + `{"at":"2027-03-01T08:00:00Z","type":"errand","id":"a","room":"102","task":"drill",`
+    + `"skill":"repair","noise":"noisy","by":"2027-03-01T15:00:00Z"}`
+  files = [("ward.json", example_ward.bytes), ("day.jsonl", script.bytes)]
+
+  // The night starts at 22:00 on this clock, which is 12:00 UTC.
+  scenarios.run(main, autostart: false, settings: ["TZ=<+10>-10"], files: files, () => {
+    expect run_command("replay ward.json day.jsonl --accept-all").stdout
+      .contains(`"start":"2027-03-01T11:55:00.000Z","end":"2027-03-01T12:00:00.000Z"`)
+  })
+}
+
+test "a report counts what ends just as its period does, and not just as it starts" with scenarios {
+  with_tool(() => {
+    replay_example()
+    until = run_command("report ward.json day.journal --to 2027-03-01T11:00:00Z")
+    expect until.stdout.lines()[3].words().list()[..4] == ["101", "3", "0", "1"]
+    since = run_command("report ward.json day.journal --from 2027-03-01T11:00:00Z")
+    expect since.stdout.lines()[3].words().list()[..4] == ["101", "0", "1", "0"]
+    period = "--from 2027-03-01T18:00:00Z --to 2027-03-01T19:00:00Z"
+    late = run_command("report ward.json day.journal {period}")
+    expect late.stdout.lines()[3].words().list()[..4] == ["101", "0", "0", "0"]
+  })
+}

@@ -26,6 +26,7 @@ test "a bad errand is refused, with the reason" {
   expect refusal(good.replace(`"n"`, `"a"`)) == Problem.duplicate.reason
   expect refusal(good.replace(`"1"`, `"9"`)) == Problem.unknown_room.reason
   expect refusal(good.replace("T11", "T09")) == Problem.past_deadline.reason
+  expect refusal(good.replace("T11:00", "T09:40")) == Problem.past_deadline.reason
   expect refusal(good.replace("T10", "T11")) == Problem.backward_window.reason
   expect refusal(good.replace(`by":"2027`, `by":"9999`)) == "none"
   expect refusal(good.replace(`by":"2027`, `by":"+015000`)) == Problem.off_calendar.reason
@@ -33,7 +34,7 @@ test "a bad errand is refused, with the reason" {
   expect refusal(good.replace(":5", ":0")).contains("minutes")
   expect refusal(good.replace("urgent", "urgnet")).contains("urgnet")
   expect refusal(good.replace(`"noise":"quiet",`, "")).contains("noise")
-  expect refusal("linen please") != "none"
+  expect refusal("linen please") != "none" and refusal(" ") == "none"
 }
 
 test "only the person who has an offer can answer it" {

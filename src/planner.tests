@@ -137,3 +137,11 @@ test "but it is if that frees the first visit to come earlier still" {
   ]
   expect planned(["ann"], errands) == ["09:00 room 3 ann:a", "14:00 room 3 ann:b+c"]
 }
+
+test "a visit that comes early still has its full notice, and its full length" {
+  errands = [linen("a", "3", "08:00", "12:00"), linen("b", "3", "17:00", "18:00")]
+  expect plan(small_ward(), board_with(["ann"], errands), at("08:00")).map(visit => visit.span) == [
+    Span { start: at("08:20"), end: at("08:25") },
+    Span { start: at("17:55"), end: at("18:00") },
+  ]
+}

@@ -58,3 +58,10 @@ test "a window of thousands of years with no room in it isn't searched to its en
   always_quiet = [period(0, 12), period(12, 0)]
   expect find_start(always_quiet, berlin(), starts, 5m, each(Side.all)) is none
 }
+
+test "work that only fits as the clocks go back is found, if that's within three days" {
+  starts = Starts { first: moment("2027-10-28T00:00:00Z"), last: moment("2027-12-01T00:00:00Z") }
+  nap = [period(13, 15)]
+  expect find_start(nap, berlin(), starts, 23h, :earliest) == moment("2027-10-30T15:00:00+02:00")
+  expect find_start(nap, berlin(), starts, 23h, :latest) is none
+}

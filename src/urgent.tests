@@ -107,3 +107,10 @@ test "an urgent errand doesn't lose its place when the one before it is brought 
   expect ending(edit day).last_items(2)
     == ["08:31 visited room 3 for u+v", "09:01 visited room 2 for w"]
 }
+
+test "an urgent errand shares a routine visit that starts just when it can" {
+  var day = morning(["ann", "bo"], [linen("a", "3", "09:01", "09:06")])
+  day.deliver(at("09:00"), [:errand(spill("u", "3"))])
+  expect ending(edit day)[1..]
+    == ["09:00 offer bo u at 09:01 in visit 1", "09:06 visited room 3 for a+u"]
+}

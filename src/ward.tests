@@ -36,6 +36,7 @@ test "a mistake in the ward file is named" {
   expect problem(`{"staff": [], "rooms": [{"name": "a", "quite": []}]}`).contains("quite")
   expect problem(`{"staff": [], "rooms": [], "answer_seconds": 31, "notice_minutes": 1}`)
     .contains("at least twice")
+  expect problem(`{"staff": [], "rooms": [], "answer_seconds": 30, "notice_minutes": 1}`) == "none"
 
   no_length = `{"name": "a", "quiet": [{"from": "13:00", "until": "13:00"}]}`
   expect problem("\{\"staff\": [], \"rooms\": [{no_length}]}").contains("can't end at the time")

@@ -157,3 +157,14 @@ test "lists and reports can be read while the worker runs" with scenarios {
     expect run_command("report ward.json state").stdout.starts_with("2027-03-01 09:00 to 09:30\n")
   })
 }
+
+test "an event that lacks only its newline wasn't saved, and spoils none after it" with scenarios {
+  with_ward(() => {
+    expect run_command("run ward.json state").exit_code == 0
+    torn = `{"type":"on_duty","at":"2027-03-01T09:00:00.000Z","staff":"bo"}`
+    write_file("state/journal.jsonl", saved_journal() + torn)
+    expect run_command("run ward.json state", input: "{on_duty("ann")}\n").exit_code == 0
+    expect types(saved_journal()) == "started started on_duty"
+      and not saved_journal().contains("bo")
+  })
+}
