@@ -65,21 +65,46 @@ The exit code is 2 for a mistake in the options, the ward file or a script, and 
 output fails. NOTES.md has the finer rules.
 
 ## What's proved, and what's tested
+A step is one round of the worker's: it takes in messages, makes offers and raises alerts. The proofs
+are about steps that finish, and times from about 7000 BC to AD 11000. They take the time zone library's
+word for when the clocks change.
+
 **Proved**
-- A booked visit starts after all its errands' windows have opened, and everyone on it finishes by all
-  their deadlines. That the printed times are the booked ones is only tested.
-- The test of some work against one quiet period is exact, while the clocks don't change. Choosing the
-  periods that apply, and handling clock changes, are only tested.
-- The search of one person's bookings finds the earliest gap, and an urgent errand gets the earliest of
-  the slots that were found. That these add up to the earliest possible start is only tested.
-- An errand that has no offer is either judged to need an alert, or given a time before its deadline to
-  be judged again. That the worker then wakes and prints the alert is only tested.
+- **Urgent errands.** After every step, whatever routine work is planned, nobody could start an urgent
+  errand sooner than it's booked for, or start one that isn't booked. That counts everyone who is on
+  duty, has the skill, hasn't passed on it in the last ten minutes and has no other urgent work then.
+  It looks at the first three days of what's left of the window. That urgent errands don't displace
+  each other, and that there's a step when someone's ten minutes end, are only tested.
+- **Windows.** A booked visit, from when the door opens until the last person leaves, is within the
+  windows of all its errands. The times in `offered` and `visited` events are the booked ones, which
+  is checked on every event. Their JSON, and the times in lists and reports, are only tested.
+- **Quiet periods.** A room is given all of its own and its neighbors' periods, and no others. The test
+  of some work against them is exact, at every moment and across any change of the clocks. A search
+  only returns a start that's clear, and misses none within three days of where it begins. Reading
+  the ward file and `TZ` is only tested.
+- **Alerts.** After every step, each errand that has no offer has had an alert, or the next step is due
+  at least `notice_minutes` before a start that it could still make. For an urgent errand, that's
+  before its window opens. `no_skill` and `no_time` are only chosen if they're true, and
+  `quiet_period` if it's true of the window's last three days. That the worker wakes and prints on
+  time, that unanswered offers lapse, and that the other alerts are true, are only tested.
+- **Nothing is lost or done twice.** An errand's id is taken once. The errand then stays open and
+  unchanged until a `visited`, `missed` or `canceled` event names it, and is never open again. Only an
+  open errand is booked, and never twice at once. While one is open, the next step is due by its
+  deadline. Saving events and reading them back, and that finished work is never taken back and
+  planned again, are only tested.
 
 **Checked on every offer:** quiet periods, skills, shifts, and that nobody is in two rooms at once. The
-worker would stop rather than make an offer that breaks one.
+worker would stop rather than make an offer that breaks one. It's proved that the check lets no such
+offer through. That the planner doesn't propose one, and that a visit still keeps these rules after
+someone leaves or the ward file changes, are only tested.
 
 **Only tested**
-- The rules in NOTES.md about visits, urgency and alerts, by an independent audit of generated days.
+- An independent audit (src/audit.tests) reads the events of generated days. It checks the six rules in
+  NOTES.md, that each alert is true and on time, and that work is only taken back for the cause given.
+  The days have generated wards, nights, clock changes and odd seconds, and restarts from any event.
+  It accepts `nobody_free` for a routine errand if the only person free could be wanted for another
+  that's yet to be offered.
+- That each errand is still closed exactly once if the clock is set back.
 - Recovery from kills, power cuts and a failing disk, and running with a reader that's stuck.
 - For one room, short errands and a free member of staff, the plan has the fewest visits possible, and
   then the longest quiet stretch. When staff are scarce, it's a good plan and not always the best.

@@ -180,7 +180,6 @@ pub fn Board.apply(edit self, entry: Entry) {
       prove every id in opening.errands { not @visits.any(visit => visit.has(id)) } by {
         prove made.bookings(id) > 0
         prove bookings(@visits, id) <= 0
-        booked_is_counted(@visits, id)
       }
 
       @close(opening.errands)
