@@ -13,7 +13,13 @@ pub spec fn Span.is_on_calendar(self) -> Bool {
   is_on_calendar(@start) and @start < @end and is_on_calendar(@end)
 }
 
-pub fn Span.overlaps(self, other: Span) -> Bool { @start < other.end and other.start < @end }
+pub fn Span.overlaps(self, other: Span) -> Bool {
+  // Many claims use this, so it's tied to what it means: the two have a moment in common.
+  spec later = max(@start, other.start)
+  claim if @start < @end and other.start < other.end { result == (later < min(@end, other.end)) }
+
+  @start < other.end and other.start < @end
+}
 
 pub fn Span.length(self) -> Duration { @end - @start }
 

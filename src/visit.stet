@@ -108,6 +108,10 @@ pub fn Visit.crew(self) -> List<Text> {
 // Returns the time that one person spends in the room.
 pub fn Visit.stay_of(self, staff: Str) -> Span {
   claim every job in @jobs { job.errand.allows(result) }
+  claim result.start == @start
+  claim if @jobs.any(job => job.staff == staff) {
+    result.length().micros() == workload(@jobs, staff) * 60_000_000
+  }
 
   Span { start: @start, end: @start + minutes_of(@jobs, staff) * 1m }
 }
