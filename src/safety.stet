@@ -2,7 +2,7 @@
 // errands' windows, so that isn't checked here.
 import ./board { Board }
 import ./span { Span }
-import ./visit { Visit }
+import ./visit { Job, Visit }
 import ./ward { Ward }
 
 pub type Fault = too_noisy | lacks_skill | off_duty | double_booked
@@ -12,10 +12,16 @@ pub spec fn is_safe(ward: Ward, board: Board, visit: Visit) -> Bool {
   every job in visit.jobs {
     stay = visit.stay_of(job.staff)
     (job.errand.noise is :quiet or ward.keeps_quiet(visit.room, :neighbors_too, visit.span()))
-      and ward.staff.any(person => person.name == job.staff and person.skills.has(job.errand.skill))
+      and is_qualified(ward, job)
       and board.shifts.get(job.staff) is some(shift)
       and stay.end <= (shift.until else stay.end)
       and is_nowhere_else(board.visits, visit.id, job.staff, stay)
+  }
+}
+
+spec fn is_qualified(ward: Ward, job: Job) -> Bool {
+  any person in ward.staff {
+    person.name == job.staff and person.skills.has(job.errand.skill)
   }
 }
 
@@ -32,10 +38,7 @@ pub fn find_fault(ward: Ward, board: Board, visit: Visit) -> Fault? {
   claim if result is none and visit.span().is_on_calendar() { is_safe(ward, board, visit) }
 
   if ward.disturbs(visit.room, visit.noise().respect(), visit.span()) { return :too_noisy }
-  for job in visit.jobs {
-    person = ward.person(job.staff) else return :lacks_skill
-    if not person.skills.has(job.errand.skill) { return :lacks_skill }
-  }
+  if not visit.jobs.all(job => has_skill(ward, job)) { return :lacks_skill }
 
   for staff in visit.crew() {
     stay = visit.stay_of(staff)
@@ -44,6 +47,12 @@ pub fn find_fault(ward: Ward, board: Board, visit: Visit) -> Fault? {
   }
 
   none
+}
+
+fn has_skill(ward: Ward, job: Job) -> Bool {
+  claim if result { is_qualified(ward, job) }
+
+  ward.person(job.staff) is some(person) and person.skills.has(job.errand.skill)
 }
 
 fn is_elsewhere(visits: [Visit], id: Int, staff: Str, stay: Span) -> Bool {
