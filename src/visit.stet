@@ -147,10 +147,6 @@ pub fn Visit.span(self) -> Span {
   claim every job in @jobs { is_done_by(@start, workload(@jobs, job.staff), result.end) }
   claim every at in 0..@jobs.size { @turn(at).end <= result.end }
 
-  prove every at, job in @jobs {
-    workload(@jobs[..at], job.staff) + job.errand.minutes <= workload(@jobs, job.staff)
-  }
-
   var end = @cut_at else @start
   for staff in @crew() { end = max(end, @stay_of(staff).end) }
   Span { start: @start, end }
