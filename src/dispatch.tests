@@ -68,3 +68,36 @@ test "nothing joins a visit that someone has left, even if the clock is set back
   expect ending(edit day)[2..4]
     == ["10:15 visited room 3 for a+b", "11:35 offer bo c at 11:55 in visit 2"]
 }
+
+fn tomorrow(errand: Errand) -> Errand {
+  Errand { ..errand, from: errand.from.map(from => from + 24h), by: errand.by + 24h }
+}
+
+// One errand for room 3 arrives each hour from 08:00, and all eight are due by 17:00.
+fn visits_for_hourly_errands(sent_ahead: [Errand]) -> List<Text> {
+  var day = morning(["ann", "cy"], sent_ahead + [linen("0", "3", "08:00", "17:00")])
+  for hour in 1..8 {
+    day.deliver(at("08:00") + hour * 1h, [:errand(linen("{hour}", "3", "08:00", "17:00"))])
+  }
+
+  ending(edit day).filter(line => line.contains("visited room 3"))
+}
+
+test "an errand for tomorrow doesn't stop today's from sharing a visit" {
+  expect visits_for_hourly_errands([tomorrow(linen("t", "3", "09:00", "11:00"))]) == [
+    "08:25 visited room 3 for 0",
+    "17:00 visited room 3 for 1+2+3+4+5+6+7",
+    "11:00 visited room 3 for t",
+  ]
+}
+
+test "nor does a crowded morning tomorrow, in other rooms" {
+  crowded = [
+    drilling("a", "1", "10:00", "10:14"),
+    drilling("b", "2", "10:00", "10:28"),
+    drilling("c", "2", "10:12", "10:42"),
+    drilling("d", "1", "10:20", "10:44"),
+  ]
+  expect visits_for_hourly_errands(crowded.map(errand => tomorrow(errand)))
+    == ["17:00 visited room 3 for 0+1+2+3+4+5+6+7"]
+}
