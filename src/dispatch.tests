@@ -1,3 +1,4 @@
+import random
 import zone { Zone }
 import ./errand { Errand }
 import ./event { Staff }
@@ -100,4 +101,36 @@ test "nor does a crowded morning tomorrow, in other rooms" {
   ]
   expect visits_for_hourly_errands(crowded.map(errand => tomorrow(errand)))
     == ["17:00 visited room 3 for 0+1+2+3+4+5+6+7"]
+}
+
+// Returns how often room 3's door opens today, for errands that each come as their window opens.
+fn openings_today(sent_ahead: [Errand], arrivals: [Errand]) -> Int {
+  var day = morning(["ann", "cy"], sent_ahead)
+  for errand in arrivals { day.deliver(errand.from else at("08:00"), [:errand(errand)]) }
+  day.finish()
+  day.entries.count(entry => {
+    entry.event.value is :visited(opening) and opening.room == "3" and entry.at < at("08:00") + 24h
+  })
+}
+
+test "work for tomorrow costs its own room at most one opening today, and other rooms none" (
+  seed: u64,
+) {
+  set_time_limit(120s)
+  var rng = random.new(seed), sent_ahead = List<Errand>(), arrivals = List<Errand>()
+  for number in 0..rng.between(1, 6) {
+    from = at("10:00") + 24h + rng.below(30) * 1m
+    errand = drilling("t{number}", "{rng.between(1, 3)}", "10:00", "10:10")
+    sent_ahead.push(Errand { ..errand, from, by: from + rng.between(10, 45) * 1m })
+  }
+
+  for number in 0..20 {
+    if rng.chance(0.5) { continue }
+    from = at("08:00") + number * 30m
+    errand = linen("{number}", "3", "08:00", "09:00")
+    arrivals.push(Errand { ..errand, from, by: from + rng.between(2, 16) * 30m, minutes: 1 })
+  }
+
+  extra = if sent_ahead.any(errand => errand.room == "3") { 1 } else { 0 }
+  expect openings_today(sent_ahead, arrivals) <= openings_today([], arrivals) + extra
 }
