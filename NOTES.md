@@ -30,6 +30,8 @@
 - Noisy work that fits between the quiet periods nowhere in three days is taken to fit nowhere, even
   if a later change of the clocks would make room for it.
 - Two rooms are neighbors if either names the other.
+- A visit only comes early for the sake of a longer stretch if the room's waiting errands all arrived
+  since the same visit was booked. Otherwise more are likely to come, and it waits for them.
 - Several people may share a visit. They go in together, and it counts as one interruption.
 - Urgent errands are booked as they arrive, and by deadline if they arrive together. They don't
   displace each other, and one moves earlier if someone becomes free.

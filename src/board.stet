@@ -10,9 +10,13 @@ import ./visit { Job, Visit }
 // Someone declined an errand, or didn't answer in time.
 pub data Pass { staff: Text, at: Moment }
 
-// An errand that isn't yet done, missed or canceled. `troubles` are those that have been reported
-// since it was last accepted.
-pub data Ticket { errand: Errand, passes: List<Pass> = [], troubles: List<Trouble> = [] }
+// An errand that isn't yet done, missed or canceled.
+pub data Ticket {
+  errand: Errand,
+  after_visit: Int?,  // the last visit to its room that had been booked when it arrived
+  passes: List<Pass> = [],
+  troubles: List<Trouble> = [],  // those that have been reported since it was last accepted
+}
 
 pub type Board {
   pub readonly tickets: Map<Text, Ticket> = Map(),  // in order of arrival
@@ -24,6 +28,7 @@ pub type Board {
   // The time of the first event, and when each room's door last closed.
   began: Moment? = none,
   closed_at: Map<Text, Moment> = Map(),
+  last_visit_to: Map<Text, Int> = Map(),  // by room
 }
   claim every id, ticket in @tickets { ticket.errand.id == id and @used_ids.has(id) }
   // Whatever is booked is an open errand, just as it was received, and is for that visit's room.
@@ -151,7 +156,7 @@ pub fn Board.apply(edit self, entry: Entry) {
     :off_duty(person) => _ = @shifts.swap_remove(person.staff)
     :received(errand) => {
       if not @used_ids.add(errand.id) { fail Inconsistent {} }
-      @tickets[errand.id] = Ticket { errand }
+      @tickets[errand.id] = Ticket { errand, after_visit: @last_visit_to.get(errand.room) }
     }
     :offered(offer) => @book(offer)
     :accepted(answer) => {
@@ -215,6 +220,7 @@ fn Board.book(edit self, offer: Offer) {
   @last_offer = offer.offer
   if offer.visit > @last_visit {
     @last_visit = offer.visit
+    @last_visit_to[offer.room] = offer.visit
     @visits.push(Visit.new(offer.visit, offer.room, offer.start))
   }
 

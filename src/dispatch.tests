@@ -100,7 +100,7 @@ test "nor does a crowded morning tomorrow, in other rooms" {
     drilling("d", "1", "10:20", "10:44"),
   ]
   expect visits_for_hourly_errands(crowded.map(errand => tomorrow(errand)))
-    == ["17:00 visited room 3 for 0+1+2+3+4+5+6+7"]
+    == ["16:41 visited room 3 for 0+1+2+3+4+5+6+7"]
 }
 
 // Returns how often room 3's door opens today, for errands that each come as their window opens.

@@ -14,6 +14,7 @@ pub data Task {
   length: Duration,
   noise: Noise,
   people: List<Size>,
+  after_visit: Int?,  // as on its ticket
 }
 
 pub data Pick { task: Frozen<Task>, person: Size }
@@ -93,6 +94,17 @@ pub fn Draft.try_add(edit self, task: Frozen<Task>, ward: Ward, staff: Roster, s
   @picks.push(Pick { task, person: best.crew.person })
   (@start, @window, @noise, @stays) = (best.start, window, noise, best.crew.stays)
   true
+}
+
+// Moves it to the last start that suits its crew, whose stays mustn't be booked in `staff`. If it
+// would gain less than the notice, it stays, since a crowded plan needs what slack it has.
+pub fn Draft.put_off(edit self, ward: Ward, staff: Roster) {
+  starts = Starts { first: @start, last: @window.end - roster.longest(@stays) }
+  for respect in preferences(@noise) {
+    start = staff.find_start(ward, @room, respect, @stays, starts, :latest) else continue
+    if start - @start >= ward.notice { @start = start }
+    return
+  }
 }
 
 // Quiet work may be done in the room's own quiet period, but only if no other time will do.

@@ -50,6 +50,7 @@ fn tasks_by_deadline(ward: Ward, board: Board, staff: Roster, now: Moment) -> Li
       length: errand.length(),
       noise: errand.noise,
       people,
+      after_visit: ticket.after_visit,
     }))
   }
 
@@ -58,7 +59,7 @@ fn tasks_by_deadline(ward: Ward, board: Board, staff: Roster, now: Moment) -> Li
 
 // Putting work off can crowd out an errand that could have been done. Getting it done matters more
 // than quiet, so this tries again with the crowded-out errands first, and then with nothing put
-// off.
+// off until every errand has its place.
 fn best_attempt(booked: Sketch, tasks: [Frozen<Task>], ward: Ward) -> Sketch {
   var best = attempt(booked, tasks, ward, :latest)
   if not best.unplaced.any(task => booked.has_time_for(task, ward)) { return best }
@@ -69,8 +70,10 @@ fn best_attempt(booked: Sketch, tasks: [Frozen<Task>], ward: Ward) -> Sketch {
   if second.unplaced.size < best.unplaced.size { best = second }
   if best.unplaced.is_empty() { return best }
 
-  third = attempt(booked, tasks, ward, :earliest)
-  if third.unplaced.size < best.unplaced.size { third } else { best }
+  var third = attempt(booked, tasks, ward, :earliest)
+  if third.unplaced.size >= best.unplaced.size { return best }
+  third.put_off(ward)
+  third
 }
 
 fn attempt(booked: Sketch, tasks: [Frozen<Task>], ward: Ward, side: Side) -> Sketch {

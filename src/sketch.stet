@@ -33,6 +33,23 @@ pub fn Sketch.place(edit self, task: Frozen<Task>, ward: Ward, side: Side) {
   if alone.try_add(task, ward, @roster, side) { @insert(alone) } else { @unplaced.push(task) }
 }
 
+// Moves each new visit as late as the others leave room for, beginning with the last.
+pub fn Sketch.put_off(edit self, ward: Ward) {
+  var order = List<(Moment, Text, Size)>()
+  for room, drafts in @rooms {
+    for at, draft in drafts {
+      if draft.booked is none { order.push((draft.start, room, at)) }
+    }
+  }
+
+  for (_, room, at) in reverse order.sorted() {
+    edit draft = @rooms[room][at]
+    @roster.release(draft.start, draft.stays)
+    draft.put_off(ward, @roster)
+    @roster.book(draft.start, draft.stays)
+  }
+}
+
 pub fn Sketch.has_time_for(self, task: Frozen<Task>, ward: Ward) -> Bool {
   var alone = Draft.for_task(task)
   alone.try_add(task, ward, @roster, :earliest)

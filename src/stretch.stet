@@ -48,6 +48,10 @@ pub fn lengthen(edit sketch: Sketch, room: Str, since: Moment, earliest: Moment,
   (blank, unsorted) = sketch.unplan(room)
   tasks = unsorted.sorted_by(task => task.window.end)
 
+  // Going early is a bet that no more errands will come. If some have come since a visit that left
+  // others waiting, the bet is off, or each new one would open the door for the same stretch.
+  if tasks.any(task => task.after_visit != tasks[0].after_visit) { return }
+
   var best = outcome_of(sketch.rooms[room], since, ward)
   for split in splits(tasks, earliest).first_items(max_tries) {
     if split.at_most <= best.longest { break }
