@@ -3,6 +3,8 @@ import zone { Zone }
 import ./errand { Errand }
 import ./event { Staff }
 import ./fixtures { at, drilling, linen, ward_file }
+import ./layout { Layout }
+import ./replay { Replay }
 import ./story { accept, decline, ending, morning, on_duty }
 import ./ward
 
@@ -133,4 +135,34 @@ test "work for tomorrow costs its own room at most one opening today, and other 
 
   extra = if sent_ahead.any(errand => errand.room == "3") { 1 } else { 0 }
   expect openings_today(sent_ahead, arrivals) <= openings_today([], arrivals) + extra
+}
+
+// The aides 0, 1, 2 and so on come on duty at 08:00, and the errand arrives.
+fn morning_of_aides(count: Int, answer_seconds: Int, errand: Errand) -> Replay {
+  names = List.filled_by(count, number => "{number}")
+  crew = Layout {
+    ..Layout.small(),
+    skills: Map.of(names, name => (name, ["aide"])),
+    answer_time: answer_seconds * 1s,
+    notice: 4h,
+  }
+
+  var day = Replay.new(crew.ward(), at("08:00"), accepts_all: false)
+  day.deliver(at("08:00"), names.map(name => on_duty(name)) + [:errand(errand)])
+  day
+}
+
+fn people_asked(day: Replay) -> List<Text> {
+  day.entries.filter_map(entry => if entry.event.value is :offered(offer) {
+    offer.staff
+  } else {
+    none
+  })
+}
+
+test "the fourth aide is asked when three haven't answered, though the first's pause is over" {
+  errand = Errand { ..linen("a", "3", "08:00", "12:00"), urgent: each(true, false) }
+  var day = morning_of_aides(4, answer_seconds: 300, errand)
+  day.finish()
+  expect people_asked(day)[..4] == ["0", "1", "2", "3"]
 }
