@@ -4,6 +4,7 @@ import ./errand { Errand }
 import ./event { Staff }
 import ./fixtures { at, drilling, linen, ward_file }
 import ./layout { Layout }
+import ./message { Message }
 import ./replay { Replay }
 import ./story { accept, decline, ending, morning, on_duty }
 import ./ward
@@ -165,4 +166,35 @@ test "the fourth aide is asked when three haven't answered, though the first's p
   var day = morning_of_aides(4, answer_seconds: 300, errand)
   day.finish()
   expect people_asked(day)[..4] == ["0", "1", "2", "3"]
+}
+
+test "of people who are equally free, nobody is asked again before everyone has been" (seed: u64) {
+  set_time_limit(120s)
+  var rng = random.new(seed)
+  count = rng.between(2, 14)
+  errand = Errand { ..linen("a", "3", "08:00", "12:00"), urgent: rng.chance(0.5) }
+  var day = morning_of_aides(count, rng.between(60, 900), errand), now = at("08:00")
+  for number in 0..20 {
+    now += rng.below(600) * 1s
+    var messages = List<Message>()
+    if rng.chance(0.1) {
+      messages.push(:errand(linen("{number}", "3", "08:00", "12:00")))
+    }
+
+    if rng.chance(0.5) and day.desk.board.visits.first()?.jobs.first() is some(job) {
+      messages.push(decline(job.offer, job.staff))
+    }
+
+    day.deliver(now, messages)
+  }
+
+  var asked = Map<Text, Set<Text>>()
+  for entry in day.entries {
+    if entry.event.value is :withdrawn(job) { asked[job.errand].swap_remove(job.staff) }
+    :offered(offer) = entry.event.value else continue
+    for id in offer.errands {
+      edit people = asked.get_or_insert(id, Set())
+      expect people.add(offer.staff) or people.size == count
+    }
+  }
 }
