@@ -331,3 +331,5 @@ pub fn Pass.ends(self) -> Moment { @at + pause }
 pub fn Ticket.may_ask(self, staff: Str, now: Moment) -> Bool {
   not @passes.any(pass => pass.staff == staff and now < pass.ends())
 }
+
+pub fn Ticket.passes_by(self, staff: Str) -> Int { @passes.count(pass => pass.staff == staff) }

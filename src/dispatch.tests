@@ -1,7 +1,7 @@
 import random
 import zone { Zone }
 import ./errand { Errand }
-import ./event { Staff }
+import ./event { Entry, Offer, Staff }
 import ./fixtures { at, drilling, linen, ward_file }
 import ./layout { Layout }
 import ./message { Message }
@@ -153,19 +153,15 @@ fn morning_of_aides(count: Int, answer_seconds: Int, errand: Errand) -> Replay {
   day
 }
 
-fn people_asked(day: Replay) -> List<Text> {
-  day.entries.filter_map(entry => if entry.event.value is :offered(offer) {
-    offer.staff
-  } else {
-    none
-  })
+fn offers_in(entries: [Entry]) -> List<Offer> {
+  entries.filter_map(entry => if entry.event.value is :offered(offer) { offer } else { none })
 }
 
 test "the fourth aide is asked when three haven't answered, though the first's pause is over" {
   errand = Errand { ..linen("a", "3", "08:00", "12:00"), urgent: each(true, false) }
   var day = morning_of_aides(4, answer_seconds: 300, errand)
   day.finish()
-  expect people_asked(day)[..4] == ["0", "1", "2", "3"]
+  expect offers_in(day.entries)[..4].map(offer => offer.staff) == ["0", "1", "2", "3"]
 }
 
 test "of people who are equally free, nobody is asked again before everyone has been" (seed: u64) {
@@ -188,13 +184,18 @@ test "of people who are equally free, nobody is asked again before everyone has 
     day.deliver(now, messages)
   }
 
-  var asked = Map<Text, Set<Text>>()
-  for entry in day.entries {
-    if entry.event.value is :withdrawn(job) { asked[job.errand].swap_remove(job.staff) }
-    :offered(offer) = entry.event.value else continue
-    for id in offer.errands {
-      edit people = asked.get_or_insert(id, Set())
-      expect people.add(offer.staff) or people.size == count
+  var state = Board.new()
+  for together in day.entries.chunks_by(entry => entry.at) {
+    // Someone with other work on their list may have no time for this.
+    var busy = Set.of(state.visits.flat_map(visit => visit.crew()))
+    busy.extend(offers_in(together).map(offer => offer.staff))
+    for entry in together {
+      state.apply(entry)
+      :offered(offer) = entry.event.value else continue
+      for id in offer.errands {
+        passed = Set.of(state.tickets[id].passes.map(pass => pass.staff))
+        expect not passed.has(offer.staff) or passed.union(busy).size == count
+      }
     }
   }
 }

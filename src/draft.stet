@@ -14,8 +14,11 @@ pub data Task {
   length: Duration,
   noise: Noise,
   people: List<Size>,
-  after_visit: Int?,  // as on its ticket
+  passed: Map<Size, Int>,  // how often each person has passed on it, if they have
+  after_visit: Int?,       // as on its ticket
 }
+
+fn Task.passes_by(self, person: Size) -> Int { @passed.get(person) else 0 }
 
 pub data Pick { task: Frozen<Task>, person: Size }
 
@@ -64,7 +67,8 @@ pub fn Draft.of_visit(visit: Visit, staff: Roster) -> Draft {
 pub fn Draft.span(self) -> Span { Span { start: @start, end: @start + roster.longest(@stays) } }
 
 // One way to take in a task: `person` does it, and perhaps all of the draft's other tasks too.
-data Crew { person: Size, does_all: Bool, stays: List<Stay> }
+// `passes` is how often, in all, people have passed on the tasks that this would give them.
+data Crew { person: Size, does_all: Bool, stays: List<Stay>, passes: Int }
 
 data Fit { crew: Crew, start: Moment, is_in_quiet_period: Bool }
 
@@ -117,6 +121,7 @@ fn preferences(noise: Noise) -> List<Respect> {
 
 fn Draft.crews_with(self, task: Task) -> List<Crew> {
   var crews = List<Crew>()
+  passes_so_far = @picks.sum(pick => pick.task.passes_by(pick.person))
   for person in task.people {
     var stays = copy @stays
     if edit stays.first_where(stay => stay.person == person) is some(stay) {
@@ -126,25 +131,39 @@ fn Draft.crews_with(self, task: Task) -> List<Crew> {
     }
 
     is_alone = stays.size == 1
-    crews.push(Crew { person, does_all: false, stays })
+    passes = task.passes_by(person)
+    crews.push(Crew { person, does_all: false, stays, passes: passes + passes_so_far })
     if is_alone or @booked is not none { continue }
     if @picks.all(pick => pick.task.people.has(person)) {
       var length = task.length
       for stay in @stays { length += stay.length }
-      crews.push(Crew { person, does_all: true, stays: [Stay { person, length }] })
+      crews.push(Crew {
+        person,
+        does_all: true,
+        stays: [Stay { person, length }],
+        passes: passes + @picks.sum(pick => pick.task.passes_by(person)),
+      })
     }
   }
 
   crews
 }
 
-// Lower is better. After the patient's interests, it keeps versatile and busy people free.
-fn Fit.cost(self, staff: Roster, side: Side) -> (Bool, Int, Duration, Int, Int) {
+// Lower is better. Whoever has passed least goes first, so that an errand gets past people who
+// don't answer. After the patient's interests, it keeps versatile and busy people free.
+fn Fit.cost(self, staff: Roster, side: Side) -> (Bool, Int, Int, Duration, Int, Int) {
   diary = staff.diaries[@crew.person]
   distance = match side {
     :earliest => @start - Moment.epoch()
     :latest => Moment.epoch() - @start
   }
 
-  (@is_in_quiet_period, @crew.stays.size, distance, diary.skills.size, diary.busy.size)
+  (
+    @is_in_quiet_period,
+    @crew.passes,
+    @crew.stays.size,
+    distance,
+    diary.skills.size,
+    diary.busy.size,
+  )
 }

@@ -43,6 +43,8 @@ fn tasks_by_deadline(ward: Ward, board: Board, staff: Roster, now: Moment) -> Li
 
     // A quiet period can make the real deadline much earlier than the stated one.
     last_start = errand.last_start(ward, earliest) else continue
+    var passed = Map<Size, Int>()
+    for pass in ticket.passes { passed.increment(staff.find(pass.staff) else continue) }
     tasks.push(Frozen.of(Task {
       id: errand.id,
       room: errand.room,
@@ -50,6 +52,7 @@ fn tasks_by_deadline(ward: Ward, board: Board, staff: Roster, now: Moment) -> Li
       length: errand.length(),
       noise: errand.noise,
       people,
+      passed,
       after_visit: ticket.after_visit,
     }))
   }

@@ -64,7 +64,7 @@ fn offer_in_order(edit desk: Desk, waiting: [Ticket]) -> Bool {
 
     slots = find_slots(desk.ward, staff, ticket, desk.now)
     proof no_slot_is_missed(desk.ward, desk.board, desk.now, ticket, staff, slots)
-    slot = choose(desk.ward, desk.board, slots, waiting[at + 1..]) else continue
+    slot = choose(desk.ward, desk.board, ticket, slots, waiting[at + 1..]) else continue
     _ = offer(edit desk, ticket, slot)
     (staff, has_offered) = (urgent_roster(desk.ward, desk.board), true)
   }
@@ -112,9 +112,10 @@ fn find_slot(ward: Ward, staff: Roster, person: Size, errand: Errand, now: Momen
   Slot { staff: staff.diaries[person].name, work: Span.of(start, errand.length()) }
 }
 
-// Returns the earliest slot. Among equals, it spares people whom the other urgent errands may need,
-// then those who would have to drop routine work, and then those with the most skills.
-fn choose(ward: Ward, board: Board, slots: [Slot], others: [Ticket]) -> Slot? {
+// Returns the earliest slot. Among equals, it asks whoever has passed on the errand least. Then it
+// spares people whom the other urgent errands may need, then those who would have to drop routine
+// work, and then those with the most skills.
+fn choose(ward: Ward, board: Board, ticket: Ticket, slots: [Slot], others: [Ticket]) -> Slot? {
   claim (result is none) == slots.is_empty()
   claim if result is some(chosen) {
     slots.has(chosen) and every slot in slots { chosen.work.start <= slot.work.start }
@@ -124,6 +125,7 @@ fn choose(ward: Ward, board: Board, slots: [Slot], others: [Ticket]) -> Slot? {
     skills = (ward.person(slot.staff) else panic("the roster comes from the ward")).skills
     (
       slot.work.start,
+      ticket.passes_by(slot.staff),
       others.count(other => skills.has(other.errand.skill)),
       board.visits.any(visit => visit.keeps_busy(slot.staff, slot.work)),
       skills.size,
@@ -249,5 +251,5 @@ fn sooner_slot(
 
   slots = find_slots(ward, others, ticket, now)
   proof no_slot_is_missed(ward, board, now, ticket, others, slots)
-  choose(ward, board, slots.filter(slot => slot.work.start < turn.start), [])
+  choose(ward, board, ticket, slots.filter(slot => slot.work.start < turn.start), [])
 }
