@@ -199,3 +199,24 @@ test "of people who are equally free, nobody is asked again before everyone has 
     }
   }
 }
+
+// Stops the day's worker, and starts another with this ward file.
+fn restart(day: Replay, source: Str, now: Moment) -> Desk {
+  var desk = Desk.new(ward.parse(source, Zone.new_utc()), day.desk.board, now)
+  _ = step(edit desk, now, (edit each) => start(edit each))
+  desk
+}
+
+test "noisy work keeps out of a neighbor's quiet period after its room is renamed" {
+  day = morning(["cy"], [drilling("a", "2", "08:00", "14:00")])
+  desk = restart(day, ward_file.replace(`"2"`, `"2a"`), at("12:30"))
+  expect desk.board.visits.map(visit => visit.start) == [at("12:50")]
+}
+
+test "someone who has left the ward file can still go off duty, and give back their work" {
+  var day = morning(["ann"], [linen("a", "3", "08:00", "12:00")])
+  day.deliver(at("11:56"), [])
+  var desk = restart(day, ward_file.replace("ann", "anne"), at("11:57"))
+  message.handle(edit desk, :off_duty(Staff { staff: "ann" }))
+  expect desk.board.shifts.is_empty() and desk.board.waiting().size == 1
+}
