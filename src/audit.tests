@@ -90,7 +90,7 @@ pub fn check_restart(ward: Layout, entries: [Entry], saved: Size, new_ward: Layo
 }
 
 fn hushed_rooms(ward: Layout) -> Map<Text, List<(Moment, Moment)>> {
-  Map.of(ward.rooms, room => (room.name, ward.hushed(room.name)))
+  Map.of(Layout.small().rooms, room => (room.name, ward.hushed(room.name)))
 }
 
 fn Audit.follow(edit self, entries: [Entry], count: Size) {

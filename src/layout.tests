@@ -97,6 +97,13 @@ pub fn Layout.rearrange(edit self, edit rng: Rng) {
   @notice = rng.between(5, 40) * 1m
 }
 
+pub fn Layout.rename_room(edit self, name: Str) {
+  for edit room in @rooms {
+    if room.name == name { room.name = "{name}a" }
+    room.neighbors = room.neighbors.map(other => if other == name { "{name}a" } else { other })
+  }
+}
+
 // Writes the ward file, and has the worker read it.
 pub fn Layout.ward(self) -> Ward {
   file = WardFile {
@@ -109,11 +116,14 @@ pub fn Layout.ward(self) -> Ward {
   ward.parse(json.encode(file), @clock) catch e { panic("the ward is invalid: {e.reason}") }
 }
 
-// Returns when each stretch starts and ends in which this room or a neighbor is to be quiet.
+// Returns when each stretch starts and ends in which this room or a neighbor is to be quiet. A
+// room that isn't in the file could be any of them.
 pub fn Layout.hushed(self, name: Str) -> List<(Moment, Moment)> {
-  own = @rooms.first_where(room => room.name == name) else panic("that's a room")
+  own = @rooms.first_where(room => room.name == name)
   periods = @rooms
-    .filter(room => room.name == name or room.neighbors.has(name) or own.neighbors.has(room.name))
+    .filter(room => {
+      room.name == name or room.neighbors.has(name) or (own?.neighbors.has(room.name) else true)
+    })
     .flat_map(room => room.quiet)
 
   var stretches = List<(Moment, Moment)>()

@@ -195,6 +195,7 @@ test "the rules hold after a crash at any event, a wait, and a new ward file" (
 
   var new_ward = copy ward
   if is_ward_changed { new_ward.rearrange(edit rng) }
+  if is_ward_changed and rng.chance(0.5) { new_ward.rename_room("{rng.between(1, 3)}") }
   now = entries[saved - 1].at + delay_below(rng.between(1, 30), is_odd: true, edit rng).length()
   var desk = Desk.new(new_ward.ward(), board_from(entries[..saved]), now)
   dispatch.start(edit desk)

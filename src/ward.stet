@@ -31,6 +31,8 @@ pub data Room { own: List<Period>, nearby: List<Period> }
 
 pub data Ward {
   rooms: Map<Text, Room>,
+  // Stands in for a room that has left the ward file since its errand arrived.
+  unlisted: Room,
   staff: List<Person>,
   clock: Zone,
   // How long someone has to answer an offer.
@@ -50,6 +52,7 @@ pub fn parse(source: [u8], take clock: Zone) -> Ward {
 
   Ward {
     rooms: link_rooms(file.rooms),
+    unlisted: unlisted_room(file.rooms),
     staff: file.staff,
     clock,
     answer_time: Int(file.answer_seconds) * 1s,
@@ -92,6 +95,21 @@ fn link_rooms(entries: [RoomEntry]) -> Map<Text, Room> {
   rooms
 }
 
+// It may have been renamed to any of the rooms, so it has all their quiet periods.
+fn unlisted_room(entries: [RoomEntry]) -> Room {
+  claim result.own == result.nearby
+  claim every period: Period {
+    result.nearby.has(period) == entries.any(entry => entry.quiet.has(period))
+  }
+
+  var periods = List<Period>()
+  for entry in entries {
+    for period in entry.quiet { _ = periods.push_unique(period) }
+  }
+
+  Room { own: periods, nearby: periods }
+}
+
 fn periods_near(room: RoomEntry, entries: [RoomEntry]) -> List<Period> {
   claim every period: Period { result.has(period) == room.is_near(period, entries) }
 
@@ -127,7 +145,7 @@ fn Ward.periods(self, room_name: Str, respect: Respect) -> [Period] {
 
 // Whether work in this room is outside every quiet period that it has to respect, throughout.
 pub spec fn Ward.keeps_quiet(self, room_name: Str, respect: Respect, work: Span) -> Bool {
-  room = @rooms.get(room_name) else return true
+  room = @rooms.get(room_name) else @unlisted
   match respect {
     :nothing => true
     :own_room => quiet.keeps_out(room.own, @clock, work)
