@@ -42,6 +42,8 @@
   all of it can join an urgent visit.
 - A new ward file doesn't affect a visit that has already begun when the worker starts. An errand whose
   deadline passes while the worker is stopped is reported as missed at the next start.
+- If a room leaves the ward file, its open errands keep to the quiet periods of every room, since it may
+  have been renamed. Someone who leaves the file while on duty can still be put off duty.
 - Someone who declines an errand, or lets it lapse, isn't asked about it again for ten minutes. After
   that, anyone who has passed on it less often goes first, unless it's urgent and they'd start later.
 - An offer can be declined until its visit starts, even after it was accepted. An errand can be

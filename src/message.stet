@@ -61,7 +61,9 @@ fn act(edit desk: Desk, message: Message) {
       desk.record(:on_duty(shift))
     }
     :off_duty(person) => {
-      if desk.ward.person(person.staff) is none { fail Problem.unknown_staff }
+      // They may have left the ward file since they came on duty.
+      is_known = desk.ward.person(person.staff) is not none or desk.board.shifts.has(person.staff)
+      if not is_known { fail Problem.unknown_staff }
       release_after(edit desk, person.staff, desk.now)
       desk.record(:off_duty(person))
     }

@@ -133,9 +133,8 @@ pub fn Ward.earliest_start(self, now: Moment) -> Moment { now + @answer_time }
 // Which of the quiet periods around a room some work keeps out of.
 pub type Respect = nothing | own_room | neighbors_too
 
-// A room that has left the ward file since its errand arrived has no quiet periods.
 fn Ward.periods(self, room_name: Str, respect: Respect) -> [Period] {
-  room = @rooms.get(room_name) else return []
+  room = @rooms.get(room_name) else @unlisted
   match respect {
     :nothing => []
     :own_room => room.own
