@@ -114,3 +114,15 @@ test "an urgent errand shares a routine visit that starts just when it can" {
   expect ending(edit day)[1..]
     == ["09:00 offer bo u at 09:01 in visit 1", "09:06 visited room 3 for a+u"]
 }
+
+test "nobody is called away to keep someone free for an urgent errand that can't be done then" {
+  long = Errand { ..linen("a", "3", "13:00", "14:00"), minutes: 60 }
+  hushed = urgently(drilling("v", "2", "13:00", "15:05"))
+  var day = morning(["ann", "di"], [long, hushed])
+  day.deliver(at("13:30"), [:errand(urgently(linen("u", "2", "13:30", "14:00")))])
+  expect ending(edit day)[2..5] == [
+    "13:30 offer di u at 13:31 in visit 2",
+    "13:36 visited room 2 for u",
+    "14:00 visited room 3 for a",
+  ]
+}
