@@ -24,9 +24,9 @@ type Audit {
   paused_until: Map<(Text, Text), Moment> = Map(),  // by errand and person
   // The urgent errands that are being moved, and the latest that each may now start.
   owed: Map<Text, Moment> = Map(),
-  cut_at: Map<Int, Moment> = Map(),  // when someone was last called out of each visit
-  passes: Map<Text, Int> = Map(),
-  reported: Set<(Text, Trouble)> = Set(),  // since the errand was last accepted
+  cut_at: Map<Int, Moment> = Map(),          // when someone was last called out of each visit
+  passed_by: Map<Text, List<Text>> = Map(),  // who has passed on each errand, once for each time
+  reported: Set<(Text, Trouble)> = Set(),    // since the errand was last accepted
 }
 
 fn opens(errand: Errand) -> Moment { errand.from else Moment.epoch() }
@@ -139,7 +139,7 @@ fn Audit.note(edit self, entry: Entry) {
     :received(errand) => {
       expect errand.by <= @ward.start + layout.horizon
       @open[errand.id] = errand
-      @passes[errand.id] = 0
+      @passed_by[errand.id] = []
     }
     :offered(offer) => @note_offer(offer, now)
     :accepted(answer) => for at in 0..@work.size {
@@ -201,7 +201,7 @@ fn Audit.note_pass(edit self, answer: Answer, now: Moment) -> Work {
   for work in passed {
     expect work.staff == answer.staff
     @paused_until[(work.errand.id, answer.staff)] = now + 10m
-    @passes[work.errand.id] += 1
+    @passed_by[work.errand.id].push(answer.staff)
   }
 
   @work.retain(work => work.offer != answer.offer)
@@ -245,6 +245,7 @@ fn Audit.check_withdrawals(edit self, entries: [Entry]) {
           and offer.staff == work.staff
           and offer.start < end
           and work.door < offer.end
+          and (work.errand.urgent or not @could_spare(offer, now))
       }
       :brought_forward => expect work.errand.urgent
       :joins_urgent_visit => expect @may_join_urgent_visit(work, now)
@@ -255,6 +256,25 @@ fn Audit.check_withdrawals(edit self, entries: [Entry]) {
       @owed[job.errand] = if job.cause is :brought_forward { start - 1us } else { start }
     }
   }
+}
+
+// Whether someone else could take this urgent offer just as soon, without dropping any work or
+// holding up another urgent errand, and without having passed on it more often.
+fn Audit.could_spare(self, offer: Offer, now: Moment) -> Bool {
+  errand = @open[offer.errands[0]]
+  (start, passed_by) = (offer.end - takes(errand), @passed_by[errand.id])
+  @leaves_at.any((staff, _) => {
+    @soonest(errand, staff, now, _ => true) is some(time)
+      and time <= start
+      and passed_by.count(name => name == staff) <= passed_by.count(name => name == offer.staff)
+      and not @open.any((id, other) => {
+        other.urgent
+          and id != errand.id
+          and @find_work(id) is none
+          and @soonest(other, staff, now, each => each.urgent) is some(theirs)
+          and touches([(theirs, theirs + takes(other))], start, offer.end)
+      })
+  })
 }
 
 fn leaves_before(event: Event, staff: Str, end: Moment) -> Bool {
@@ -373,7 +393,7 @@ fn Audit.alert_time(self, errand: Errand, now: Moment) -> Moment {
 fn Audit.trouble_with(self, at: Size, now: Moment) -> Trouble? {
   errand = @work[at].errand
   if @work[at].is_accepted { return none }
-  if @passes[errand.id] >= 3 { return :not_accepted }
+  if @passed_by[errand.id].size >= 3 { return :not_accepted }
   has_to_wait = @turn(at).0 > max(opens(errand), now + @ward.answer_time)
   if errand.urgent and has_to_wait { :delayed } else { none }
 }
