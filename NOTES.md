@@ -36,7 +36,8 @@
 - Urgent errands are booked as they arrive, and by deadline if they arrive together. They don't
   displace each other, and one moves earlier if someone becomes free.
 - If it's the soonest way, an urgent errand takes someone off routine work, even work in hand. That
-  work is planned again in full.
+  work is planned again in full. Someone free goes instead if they could start as soon, unless they've
+  passed on it more often or another urgent errand could use them then.
 - Once a routine visit has been offered, its time is fixed, and later errands join it only if they
   fit. It's taken back only if its staff leave, the ward file rules it out, urgent work needs them, or
   all of it can join an urgent visit.

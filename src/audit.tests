@@ -264,7 +264,8 @@ fn Audit.could_spare(self, offer: Offer, now: Moment) -> Bool {
   errand = @open[offer.errands[0]]
   (start, passed_by) = (offer.end - takes(errand), @passed_by[errand.id])
   @leaves_at.any((staff, _) => {
-    @soonest(errand, staff, now, _ => true) is some(time)
+    staff != offer.staff
+      and @soonest(errand, staff, now, _ => true) is some(time)
       and time <= start
       and passed_by.count(name => name == staff) <= passed_by.count(name => name == offer.staff)
       and not @open.any((id, other) => {

@@ -64,7 +64,7 @@ fn offer_in_order(edit desk: Desk, waiting: [Ticket]) -> Bool {
 
     slots = find_slots(desk.ward, staff, ticket, desk.now)
     proof no_slot_is_missed(desk.ward, desk.board, desk.now, ticket, staff, slots)
-    slot = choose(desk.ward, desk.board, ticket, slots, waiting[at + 1..]) else continue
+    slot = choose(desk.ward, desk.board, desk.now, ticket, slots, waiting[at + 1..]) else continue
     _ = offer(edit desk, ticket, slot)
     (staff, has_offered) = (urgent_roster(desk.ward, desk.board), true)
   }
@@ -113,12 +113,26 @@ fn find_slot(ward: Ward, staff: Roster, person: Size, errand: Errand, now: Momen
 }
 
 // Returns the earliest slot. Among equals, it asks whoever has passed on the errand least. Then it
-// spares people whom the other urgent errands may need, then those who would have to drop routine
-// work, and then those with the most skills.
-fn choose(ward: Ward, board: Board, ticket: Ticket, slots: [Slot], others: [Ticket]) -> Slot? {
+// spares people who could be starting on the other urgent errands, then those who would have to
+// drop routine work, and then those whose skills may be needed.
+fn choose(
+  ward: Ward,
+  board: Board,
+  now: Moment,
+  ticket: Ticket,
+  slots: [Slot],
+  others: [Ticket],
+) -> Slot? {
   claim (result is none) == slots.is_empty()
   claim if result is some(chosen) {
     slots.has(chosen) and every slot in slots { chosen.work.start <= slot.work.start }
+  }
+
+  // These are slow to find, so skills stand in for them unless routine work is at stake.
+  var wanted = List<Slot>()
+  if not others.is_empty() and slots.any(slot => drops_routine_work(board, slot)) {
+    staff = urgent_roster(ward, board)
+    wanted = others.flat_map(other => find_slots(ward, staff, other, now))
   }
 
   slots.min_by(slot => {
@@ -126,10 +140,18 @@ fn choose(ward: Ward, board: Board, ticket: Ticket, slots: [Slot], others: [Tick
     (
       slot.work.start,
       ticket.passes_by(slot.staff),
+      wanted.count(other => other.staff == slot.staff and other.work.overlaps(slot.work)),
+      drops_routine_work(board, slot),
       others.count(other => skills.has(other.errand.skill)),
-      board.visits.any(visit => visit.keeps_busy(slot.staff, slot.work)),
       skills.size,
     )
+  })
+}
+
+fn drops_routine_work(board: Board, slot: Slot) -> Bool {
+  board.visits.any(visit => {
+    visit.keeps_busy(slot.staff, slot.work)
+      and visit.jobs.any(job => job.staff == slot.staff and not job.errand.urgent)
   })
 }
 
@@ -251,5 +273,5 @@ fn sooner_slot(
 
   slots = find_slots(ward, others, ticket, now)
   proof no_slot_is_missed(ward, board, now, ticket, others, slots)
-  choose(ward, board, ticket, slots.filter(slot => slot.work.start < turn.start), [])
+  choose(ward, board, now, ticket, slots.filter(slot => slot.work.start < turn.start), [])
 }
