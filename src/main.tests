@@ -121,3 +121,20 @@ test "a report counts what ends just as its period does, and not just as it star
     expect late.stdout.lines()[3].words().list()[..4] == ["101", "0", "0", "0"]
   })
 }
+
+// Returns the errands done, the errands missed and the interruptions, in room 101.
+fn counts(options: Str) -> Text {
+  report = run_command("report ward.json day.journal {options}").stdout
+  report.lines()[3].words().list()[1..4].join(" ")
+}
+
+test "work counts in the period when it ended, though the worker recorded it later" with scenarios {
+  with_tool(() => {
+    journal = run_command("replay ward.json day.jsonl --accept-all").stdout
+    late = journal.replace(`"at":"2027-03-01T11:00:00.000Z"`, `"at":"2027-03-01T11:00:00.002Z"`)
+    expect late != journal
+    write_file("day.journal", late)
+    expect counts("--to 2027-03-01T11:00:00Z") == "3 0 1"
+    expect counts("--from 2027-03-01T11:00:00Z") == "0 1 0"
+  })
+}
