@@ -1,10 +1,13 @@
 // These tests run the live worker on a simulated machine, whose clock starts just after 09:00.
+import json
+import random
 import tasks
 import server/scenarios {
   CommandResult, HostProcess, power_loss, read_file, run_command, set_disk_fault, start_command,
   wait, write_file,
 }
-import ./fixtures { ward_file }
+import ./event { Entry }
+import ./fixtures { at, ward_file }
 import ./main
 
 fn with_ward(scene: fn()) {
@@ -166,5 +169,50 @@ test "an event that lacks only its newline wasn't saved, and spoils none after i
     expect run_command("run ward.json state", input: "{on_duty("ann")}\n").exit_code == 0
     expect types(saved_journal()) == "started started on_duty"
       and not saved_journal().contains("bo")
+  })
+}
+
+fn minute(number: Int) -> Moment { at("09:00") + number * 1m }
+
+// Works out room 3's errands done, errands missed and interruptions from the whole journal.
+fn true_counts(from: Moment, to: Moment) -> Text {
+  var due = Map<Text, Moment>(), done = 0, missed = 0, openings = Set<Moment>()
+  for line in saved_journal().lines() {
+    event = json.decode_saved<Entry>(line).event.value
+    if event is :received(task) { due[task.id] = task.by }
+    if event is :missed(target) and from < due[target.errand] <= to { missed += 1 }
+    :visited(visit) = event else continue
+    if from < visit.end <= to { done += visit.errands.size }
+    if from < visit.end and visit.start < to { openings.add(visit.start) }
+  }
+
+  "{done} {missed} {openings.size}"
+}
+
+test "a report says what happened in its period, whenever the worker was stopped" (seed: u64)
+    with scenarios {
+  set_time_limit(120s)
+  with_ward(() => {
+    var rng = random.new(seed)
+    worker = start_worker()
+    send(worker, [on_duty("ann"), on_duty("bo")])
+    for number in 0..rng.between(1, 6) {
+      by = "09:{rng.between(4, 11) * 5}"
+      send(worker, [errand("{number}", "3", by, urgent: rng.chance(0.3))])
+      wait(rng.below(4) * 50s)
+      for offer in 1..8 {
+        if rng.chance(0.7) { send(worker, [accept(offer, "ann"), accept(offer, "bo")]) }
+      }
+    }
+
+    worker.signal(:kill)
+    wait(1h)
+    first = rng.between(1, 40)
+    (from, to) = (minute(first), minute(rng.between(first + 1, 60)))
+    command = "report ward.json state --from {from} --to {to}"
+    while_stopped = run_command(command).stdout
+    expect run_command("run ward.json state").exit_code == 0
+    expect run_command(command).stdout == while_stopped
+    expect while_stopped.lines()[5].words().list()[1..4].join(" ") == true_counts(from, to)
   })
 }
