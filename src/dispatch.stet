@@ -26,10 +26,7 @@ pub fn step(edit desk: Desk, now: Moment, take_messages: fn(edit Desk)) -> Momen
   claim every _, ticket in desk.board.tickets { result is some(time) and time <= ticket.errand.by }
 
   desk.now = now
-  lapse_offers(edit desk)
-  close_visits(edit desk)
-  close_missed(edit desk)
-
+  catch_up(edit desk)
   take_messages(edit desk)
 
   last_offer = desk.board.last_offer
@@ -58,6 +55,13 @@ pub fn start(edit desk: Desk) {
   }
 
   desk.withdraw(:ward_changed, (job, _) => offers.has(job.offer))
+}
+
+// Records what has happened just because time has passed.
+pub fn catch_up(edit desk: Desk) {
+  lapse_offers(edit desk)
+  close_visits(edit desk)
+  close_missed(edit desk)
 }
 
 fn lapse_offers(edit desk: Desk) {

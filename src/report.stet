@@ -1,35 +1,58 @@
 // Each room's interruptions and longest stretch of quiet.
 import unicode
 import ./board { Board }
+import ./desk { Desk }
+import ./dispatch
 import ./event { Entry }
 import ./span { Span }
 import ./ward { Ward }
 
 data Room { visits: List<Span> = [], errands: Int = 0, missed: Int = 0 }
 
-// It's given the events in order, and keeps what falls after `from`.
-pub type Tally { from: Moment?, board: Board, rooms: Map<Text, Room> }
+// It's given every event in order, and keeps what happened between `from` and `to`. That goes by
+// the times of the work, since the worker records it a moment later, or much later if it's stopped.
+pub type Tally { from: Moment?, to: Moment?, board: Board, rooms: Map<Text, Room> }
 
 // With no `from`, the report starts at the first event.
-pub fn Tally.new(ward: Ward, from: Moment?) -> Tally {
-  Tally { from, board: Board.new(), rooms: Map.of(ward.rooms.keys(), name => (name, Room {})) }
+pub fn Tally.new(ward: Ward, from: Moment?, to: Moment?) -> Tally {
+  Tally { from, to, board: Board.new(), rooms: Map.of(ward.rooms.keys(), name => (name, Room {})) }
 }
 
 pub fn Tally.add(edit self, entry: Entry) {
-  from = @from else entry.at
-  @from = from
-  if entry.event.value is :visited(opening) and opening.end > from {
-    edit room = @rooms.get_or_insert(opening.room, Room {})
-    room.visits.push(Span { start: opening.start, end: opening.end })
-    room.errands += opening.errands.size
+  if @from is none { @from = entry.at }
+  if entry.event.value is :visited(opening) {
+    @add_visit(opening.room, Span { start: opening.start, end: opening.end })
+    if @covers(opening.end) { @room(opening.room).errands += opening.errands.size }
   }
 
-  if entry.event.value is :missed(target) and entry.at > from {
-    ticket = @board.tickets.get(target.errand) else fail board.Inconsistent {}
-    @rooms.get_or_insert(ticket.errand.room, Room {}).missed += 1
+  if entry.event.value is :missed(target) {
+    errand = (@board.tickets.get(target.errand) else fail board.Inconsistent {}).errand
+    if @covers(errand.by) { @room(errand.room).missed += 1 }
   }
 
   @board.apply(entry)
+}
+
+// Whether something that ended at this time ended in the period.
+fn Tally.covers(self, end: Moment) -> Bool { @from is some(from) and from < end <= (@to else end) }
+
+fn Tally.room(edit self, name: Str) -> edit Room { @rooms.get_or_insert(name, Room {}) }
+
+fn Tally.add_visit(edit self, room: Str, visit: Span) {
+  if @from is some(from) and from < visit.end { @room(room).visits.push(visit) }
+}
+
+// Adds what has happened by `now`, and hasn't been recorded yet.
+fn Tally.catch_up(edit self, ward: Ward, now: Moment) {
+  var desk = Desk.new(ward, @board, now)
+  dispatch.catch_up(edit desk)
+  for entry in desk.take_entries() {
+    @add(entry) catch _ { panic("it follows from the board") }
+  }
+
+  for visit in desk.board.visits {
+    if visit.start < now { @add_visit(visit.room, visit.span()) }
+  }
 }
 
 // Returns the earliest of the longest stretches in `period` that no visit touches.
@@ -39,21 +62,16 @@ fn longest_quiet(visits: [Span], period: Span) -> Span? {
   gaps.min_by(gap => -gap.length())
 }
 
-// No event after `to` may have been added.
-pub fn Tally.format(self, ward: Ward, to: Moment) -> Text {
-  period = Span { start: @from else to, end: to }
+// `now` is the time that the journal describes.
+pub fn Tally.format(take self, ward: Ward, now: Moment) -> Text {
+  @catch_up(ward, now)
+  to = @to else now
+  period = Span { start: min(@from else to, to), end: to }
   var rows: List<List<Text>> = [
     ["Room", "Errands done", "Missed", "Interruptions", "Longest quiet"],
   ]
   for name, room in @rooms {
-    var visits = copy room.visits
-    for visit in @board.visits {
-      is_under_way = visit.span().overlaps(period)
-        and (visit.cut_at is not none or visit.jobs.any(job => job.status is :accepted))
-      if visit.room == name and is_under_way { visits.push(visit.span()) }
-    }
-
-    visits.retain(visit => visit.start < to)
+    visits = room.visits.filter(visit => visit.start < to)
 
     // Visits that start together go through the door together.
     openings = Set.of(visits.map(visit => visit.start)).size

@@ -23,7 +23,7 @@ test "the longest quiet stretch is the longest run of minutes without a visit" (
 test "a visit that's left open by a stopped worker only counts if it was accepted" {
   accepts_all = each(false, true)
   day = morning(["ann"], [linen("a", "3", "08:00", "08:20")], accepts_all)
-  var tally = Tally.new(small_ward(), none)
+  var tally = Tally.new(small_ward(), none, none)
   for entry in day.entries { tally.add(entry) }
   row = tally.format(small_ward(), at("08:17")).lines()[5].words().list()[..4].join(" ")
   expect row == if accepts_all { "3 0 0 1" } else { "3 0 0 0" }
