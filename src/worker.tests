@@ -216,3 +216,13 @@ test "a report says what happened in its period, whenever the worker was stopped
     expect while_stopped.lines()[5].words().list()[1..4].join(" ") == true_counts(from, to)
   })
 }
+
+test "a report doesn't count as quiet the time before the first run, or still to come"
+    with scenarios {
+  with_ward(() => {
+    send(start_worker(), [])
+    wait(30m)
+    report = run_command("report ward.json state --from {at("00:00")} --to {at("23:00")}").stdout
+    expect report.lines()[5].ends_with("  0h 30m  2027-03-01 09:00 to 09:30")
+  })
+}
