@@ -11,17 +11,22 @@ data Room { visits: List<Span> = [], errands: Int = 0, missed: Int = 0 }
 
 // It's given every event in order, and keeps what happened between `from` and `to`. That goes by
 // the times of the work, since the worker records it a moment later, or much later if it's stopped.
-pub type Tally { from: Moment?, to: Moment?, board: Board, rooms: Map<Text, Room> }
+pub type Tally {
+  from: Moment?,
+  to: Moment?,
+  began: Moment? = none,  // the time of the first event
+  board: Board,
+  rooms: Map<Text, Room>,
+}
 
-// With no `from`, the report starts at the first event.
 pub fn Tally.new(ward: Ward, from: Moment?, to: Moment?) -> Tally {
   Tally { from, to, board: Board.new(), rooms: Map.of(ward.rooms.keys(), name => (name, Room {})) }
 }
 
 pub fn Tally.add(edit self, entry: Entry) {
-  if @from is none { @from = entry.at }
+  if @began is none { @began = entry.at }
   if entry.event.value is :visited(opening) {
-    @add_visit(opening.room, Span { start: opening.start, end: opening.end })
+    @room(opening.room).visits.push(Span { start: opening.start, end: opening.end })
     if @covers(opening.end) { @room(opening.room).errands += opening.errands.size }
   }
 
@@ -34,12 +39,22 @@ pub fn Tally.add(edit self, entry: Entry) {
 }
 
 // Whether something that ended at this time ended in the period.
-fn Tally.covers(self, end: Moment) -> Bool { @from is some(from) and from < end <= (@to else end) }
+fn Tally.covers(self, end: Moment) -> Bool {
+  not (@from is some(from) and end <= from) and end <= (@to else end)
+}
 
 fn Tally.room(edit self, name: Str) -> edit Room { @rooms.get_or_insert(name, Room {}) }
 
-fn Tally.add_visit(edit self, room: Str, visit: Span) {
-  if @from is some(from) and from < visit.end { @room(room).visits.push(visit) }
+fn Tally.period(self, now: Moment) -> Span {
+  // It's all that was asked for that the journal can speak for, so no other time is called quiet.
+  claim result.start <= result.end
+  claim every time: Moment {
+    (result.start <= time < result.end)
+      == ((@began else now) <= time < now and (@from else time) <= time < (@to else now))
+  }
+
+  end = @to else now
+  Span { start: min(@from else @began else end, end), end }
 }
 
 // Adds what has happened by `now`, and hasn't been recorded yet.
@@ -51,7 +66,7 @@ fn Tally.catch_up(edit self, ward: Ward, now: Moment) {
   }
 
   for visit in desk.board.visits {
-    if visit.start < now { @add_visit(visit.room, visit.span()) }
+    if visit.start < now { @room(visit.room).visits.push(visit.span()) }
   }
 }
 
@@ -65,13 +80,12 @@ fn longest_quiet(visits: [Span], period: Span) -> Span? {
 // `now` is the time that the journal describes.
 pub fn Tally.format(take self, ward: Ward, now: Moment) -> Text {
   @catch_up(ward, now)
-  to = @to else now
-  period = Span { start: min(@from else to, to), end: to }
+  period = @period(now)
   var rows: List<List<Text>> = [
     ["Room", "Errands done", "Missed", "Interruptions", "Longest quiet"],
   ]
   for name, room in @rooms {
-    visits = room.visits.filter(visit => visit.start < to)
+    visits = room.visits.filter(visit => visit.overlaps(period))
 
     // Visits that start together go through the door together.
     openings = Set.of(visits.map(visit => visit.start)).size
