@@ -58,7 +58,9 @@
 - An errand's id can be used only once in a folder, so it's safe to send an errand again.
 - A message with an unknown field, room or person is refused. So is an errand that's past its deadline,
   or has a time outside about 7000 BC to AD 11000.
-- A report on a file ends at its last event. It counts the visits that overlap its period, and the
-  errands of those that ended in it. A missed errand counts at its deadline. It makes no difference
-  when the worker recorded them, or that it hasn't yet.
+- A report covers no time before the first event, or after now, which for a file is its last event. Its
+  heading gives the period that's left.
+- A report counts the visits that overlap its period, and the errands of those that ended in it. A
+  missed errand counts at its deadline. It makes no difference when the worker recorded them, or that
+  it hasn't yet.
 - A ward file is refused unless its notice is at least twice its time to answer.

@@ -75,7 +75,7 @@ fn print_visits(rules: Ward, source: cli.File, options: VisitsOptions) {
 fn print_report(rules: Ward, source: cli.File, options: ReportOptions) {
   var tally = report.Tally.new(rules, options.from, options.to)
   now = journal.read_history(source.path(), none, entry => tally.add(entry))
-  if options.from is some(from) and from > (options.to else now) {
+  if options.from is some(from) and from > now {
     fail BadInput { message: "--from is after the end of the journal" }
   }
 

@@ -53,11 +53,12 @@ fn Tally.period(self, now: Moment) -> Span {
       == ((@began else now) <= time < now and (@from else time) <= time < (@to else now))
   }
 
-  end = @to else now
-  Span { start: min(@from else @began else end, end), end }
+  began = @began else now
+  end = min(@to else now, now)
+  Span { start: min(max(@from else began, began), end), end }
 }
 
-// Adds what has happened by `now`, and hasn't been recorded yet.
+// Adds what has happened by `now` and hasn't been recorded yet, and the visits that are still open.
 fn Tally.catch_up(edit self, ward: Ward, now: Moment) {
   var desk = Desk.new(ward, @board, now)
   dispatch.catch_up(edit desk)
@@ -65,9 +66,7 @@ fn Tally.catch_up(edit self, ward: Ward, now: Moment) {
     @add(entry) catch _ { panic("it follows from the board") }
   }
 
-  for visit in desk.board.visits {
-    if visit.start < now { @room(visit.room).visits.push(visit.span()) }
-  }
+  for visit in desk.board.visits { @room(visit.room).visits.push(visit.span()) }
 }
 
 // Returns the earliest of the longest stretches in `period` that no visit touches.
