@@ -51,3 +51,16 @@ replay 1000
 
 generate 1 9 600 0
 replay 600
+
+# An urgent errand that nobody answers is offered every 11 minutes until its deadline.
+unanswered() {
+  at='"at":"2027-03-01T00:00:00Z"'
+  echo "{$at,\"type\":\"on_duty\",\"staff\":\"s0\"}" > script.jsonl
+  echo "{$at,\"type\":\"errand\",\"id\":\"u\",\"room\":\"r0\",\"task\":\"t\",\"skill\":\"k0\"," \
+    "\"noise\":\"quiet\",\"urgent\":true,\"by\":\"$1-01-01T00:00:00Z\"}" >> script.jsonl
+  timeout 20 "$PROGRAM" replay ward.json script.jsonl
+}
+
+# Three years of that take seconds, and a century can be watched as it goes.
+unanswered 2030 | tail -n 1 | grep -q '"type":"missed"'
+unanswered 2127 2> /dev/null | head -n 9 | grep -q '"type":"lapsed"'
