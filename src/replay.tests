@@ -2,7 +2,7 @@
 import random
 import ./audit
 import ./errand { Errand }
-import ./event { ErrandId, Shift, Staff }
+import ./event { ErrandId, Shift, Staff, Trouble }
 import ./layout { Layout }
 
 type Who = ann | bo | cy | di
@@ -94,6 +94,11 @@ fn run_day(ward: Layout, happenings: [Happening], accepts_all: Bool) -> List<Ent
     if happening is :wait(delay) { now = min(now + delay.length(), ward.start + 8h) }
     day.deliver(now, messages_for(happening, number, day, now))
     expect (day.next_step else (now + 1m)) > now
+
+    // Each step reads every open ticket, so none may keep growing while it waits.
+    for _, ticket in day.desk.board.tickets {
+      expect ticket.passes.size <= ward.skills.size and ticket.troubles.size <= Trouble.all.size
+    }
   }
 
   // The journal so far rebuilds the same board, as it has to after a restart.
