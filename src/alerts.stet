@@ -74,7 +74,7 @@ fn judge_waiting(ward: Ward, errand: Errand, now: Moment) -> Verdict {
 
 // Judges an errand whose offer hasn't been answered yet.
 fn judge_offered(ward: Ward, ticket: Ticket, start: Moment, now: Moment) -> Trouble? {
-  if ticket.passes.size >= patience { return :not_accepted }
+  if ticket.passes.sum(pass => pass.count) >= patience { return :not_accepted }
   soonest = ticket.errand.window_from(ward.earliest_start(now)).start
   if ticket.errand.urgent and start > soonest { :delayed } else { none }
 }

@@ -7,8 +7,8 @@ import ./event { Answer, Entry, Event, Offer, Shift, Trouble }
 import ./span { Span }
 import ./visit { Job, Visit }
 
-// Someone declined an errand, or didn't answer in time.
-pub data Pass { staff: Text, at: Moment }
+// Someone has declined an errand or not answered in time, this many times, and last did so `at`.
+pub data Pass { staff: Text, at: Moment, count: Int }
 
 // An errand that isn't yet done, missed or canceled.
 pub data Ticket {
@@ -165,7 +165,7 @@ pub fn Board.apply(edit self, entry: Entry) {
     }
     :declined(answer) | :lapsed(answer) => for id in @errands_in(answer) {
       @release(id, entry.at)
-      @ticket(id).passes.push(Pass { staff: answer.staff, at: entry.at })
+      note_pass(edit @ticket(id).passes, answer.staff, entry.at)
     }
     :withdrawn(withdrawal) => @release(withdrawal.errand, entry.at)
     :canceled(closed) | :missed(closed) => {
@@ -328,8 +328,18 @@ const pause = 10m
 
 pub fn Pass.ends(self) -> Moment { @at + pause }
 
+fn note_pass(edit passes: List<Pass>, staff: Str, at: Moment) {
+  if edit passes.first_where(pass => pass.staff == staff) is some(pass) {
+    (pass.at, pass.count) = (at, pass.count + 1)
+  } else {
+    passes.push(Pass { staff, at, count: 1 })
+  }
+}
+
 pub fn Ticket.may_ask(self, staff: Str, now: Moment) -> Bool {
   not @passes.any(pass => pass.staff == staff and now < pass.ends())
 }
 
-pub fn Ticket.passes_by(self, staff: Str) -> Int { @passes.count(pass => pass.staff == staff) }
+pub fn Ticket.passes_by(self, staff: Str) -> Int {
+  @passes.first_where(pass => pass.staff == staff)?.count else 0
+}

@@ -55,11 +55,13 @@ fn load_ward(file: cli.File) -> Ward {
 
 fn print_replay(take rules: Ward, script: cli.File, options: ReplayOptions) {
   source = io.read(script.path())
-  entries = replay.run_script(rules, source, options.accept_all) catch e {
+  lines = replay.parse_script(source) catch e {
     fail BadInput { message: "{script.text()}: line {e.line}: {e.reason}" }
   }
 
-  io.write_stdout(event.to_lines(entries))
+  replay.run_script(rules, lines, options.accept_all, entries => {
+    io.write_stdout(event.to_lines(entries))
+  })
 }
 
 fn print_visits(rules: Ward, source: cli.File, options: VisitsOptions) {

@@ -43,8 +43,8 @@ fn tasks_by_deadline(ward: Ward, board: Board, staff: Roster, now: Moment) -> Li
 
     // A quiet period can make the real deadline much earlier than the stated one.
     last_start = errand.last_start(ward, earliest) else continue
-    var passed = Map<Size, Int>()
-    for pass in ticket.passes { passed.increment(staff.find(pass.staff) else continue) }
+    passed =
+      Map.of_pairs(ticket.passes.filter_map(pass => (try staff.find(pass.staff), pass.count)))
     tasks.push(Frozen.of(Task {
       id: errand.id,
       room: errand.room,

@@ -28,6 +28,16 @@ pub fn Replay.deliver(edit self, now: Moment, messages: [Message]) {
   @step(now, messages)
 }
 
+// Lets time pass until just before `end`, and hands over the entries as they come.
+fn Replay.print_until<E>(edit self, end: Moment?, print: fn([Entry]) fails E) {
+  loop {
+    print(replace(edit @entries, []))
+    time = @next_step else return
+    if end is some(limit) and limit <= time { return }
+    @step(time, [])
+  }
+}
+
 // Lets time pass until no errand is open.
 pub fn Replay.finish(edit self) {
   while @next_step is some(time) { @step(time, []) }
@@ -50,15 +60,14 @@ fn Replay.step(edit self, now: Moment, messages: [Message]) {
   @entries.extend(@desk.take_entries())
 }
 
-data ScriptLine { at: Moment, message: format.Flat<Message> }
+pub data ScriptLine { at: Moment, message: format.Flat<Message> }
 
 ScriptLine is Json
 
 pub data BadScript { line: Int, reason: Text }
 
-// Each line of a script is a message, with the time that it arrives. Returns the events, up to when
-// the last errand closes.
-pub fn run_script(take ward: Ward, script: [u8], accepts_all: Bool) -> List<Entry> {
+// Each line of a script is a message, with the time that it arrives.
+pub fn parse_script(script: [u8]) -> List<ScriptLine> {
   var lines = List<ScriptLine>()
   for index, text in script.split('\n').list() {
     if text.trim().is_empty() { continue }
@@ -73,11 +82,21 @@ pub fn run_script(take ward: Ward, script: [u8], accepts_all: Bool) -> List<Entr
     lines.push(line)
   }
 
-  var day = Replay.new(ward, lines.first()?.at else return [], accepts_all)
+  lines
+}
+
+// Prints the events, up to when the last errand closes.
+pub fn run_script<E>(
+  take ward: Ward,
+  lines: [ScriptLine],
+  accepts_all: Bool,
+  print: fn([Entry]) fails E,
+) {
+  var day = Replay.new(ward, lines.first()?.at else return, accepts_all)
   for together in lines.chunks_by(line => line.at) {
+    day.print_until(together[0].at, print)
     day.deliver(together[0].at, together.map(line => line.message.value))
   }
 
-  day.finish()
-  day.entries
+  day.print_until(none, print)
 }
