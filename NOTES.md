@@ -7,10 +7,26 @@
 - **Who confirms that a visit took place?** The spec has offers and acceptances, and no sign-off. So
   an accepted visit counts as made, at its planned time, unless its staff decline it or go off duty.
 - **Fewer openings, or a longer quiet stretch, if the two conflict?** Fewer openings come first,
-  then keeping out of the room's own quiet periods, and then the longest stretch.
-- **Is an accepted urgent errand taken back for someone who has already passed on it?** It is, once
-  their ten minutes are over, if they could start sooner. If they pass again, it's offered afresh,
-  and may by then have lost its old time. So someone who can't answer should be put off duty.
+  then keeping out of the room's own quiet periods, and then the longest stretch. So linen due by
+  05:00, and water wanted between 23:00 and 09:00, share one visit at 04:50. The alternative is two
+  visits, at 21:55 and 08:55, which wouldn't wake anyone.
+- **May accepted work be taken back before its replacement has accepted?** It is, and if the new offer
+  lapses, the errand can be missed, after an alert. The alternative is to keep the old booking until
+  the new one is accepted, so that two people would briefly hold one errand. It happens in two ways:
+  - An urgent errand goes to anyone who could start sooner, even by seconds, and even if they passed on
+    it ten minutes ago. So someone who can't answer should be put off duty.
+  - A routine errand is offered again to join an urgent visit. There has to be time for one more offer,
+    but that's no help if the only person who can do it has just let it lapse.
+- **May an urgent errand move another, so that both get done?** It may not. So one that's booked for
+  08:10 and due by 12:00 keeps its time, while a ten-minute one that comes at 08:05 and is due by 08:20
+  is reported and missed.
+- **How much slack should routine work keep?** None, so that the most errands can share a visit. But
+  then an urgent errand at the last minute can make it late, and it's missed. The alternative is to
+  finish some minutes before each deadline.
+- **Is it enough to report an errand that a better plan would have fitted in?** The planner tries three
+  orders, and shares a visit wherever it can. With one aide, ten minutes in one room at 09:15-09:45 and
+  ten more at 09:20-10:00 share a visit, and half an hour elsewhere at 09:20-10:05 is reported and
+  missed. Three visits would have done them all. The alternative is a slower, fuller search.
 
 ## Rules that must always hold
 1. An urgent errand is never delayed to save a door opening.
@@ -63,4 +79,6 @@
 - A report counts the visits that overlap its period, and the errands of those that ended in it. A
   missed errand counts at its deadline. It makes no difference when the worker recorded them, or that
   it hasn't yet.
+- A bad line in the journal is cut off, with all that follows it, unless the folder's file `printed`
+  shows that it had been printed. So keep and restore the folder as a whole.
 - A ward file is refused unless its notice is at least twice its time to answer.

@@ -1,8 +1,9 @@
 # Fewer Door Openings
 
 `doors` is a worker that gathers a hospital ward's errands into shared room visits. It puts routine
-errands off for as long as their windows allow, so that they can share a visit, offers each visit to
-staff, and reassigns what isn't accepted. An urgent errand goes at once, and flexible ones join it.
+errands off so that they can share a visit, unless going early leaves a longer stretch of quiet. It
+offers each visit to staff, and reassigns what isn't accepted. An urgent errand goes at once, and
+flexible ones join it.
 
 Build it with `stet build`, which writes tmp/main. The examples call that program `doors`.
 
@@ -73,25 +74,31 @@ word for when the clocks change.
 - **Urgent errands.** After every step, whatever routine work is planned, nobody could start an urgent
   errand sooner than it's booked for, or start one that isn't booked. That counts everyone who is on
   duty, has the skill, hasn't passed on it in the last ten minutes and has no other urgent work then.
-  It looks at the first three days of what's left of the window. That urgent errands don't displace
-  each other, and that there's a step when someone's ten minutes end, are only tested.
+  It looks at the first three days of what's left of the window, after the time to answer. An offer
+  counts as booked, so this doesn't say that anyone accepts. Who is asked, that urgent errands don't
+  displace each other, and that there's a step when someone's ten minutes end, are only tested.
 - **Windows.** A booked visit, from when the door opens until the last person leaves, is within the
   windows of all its errands. The times in `offered` and `visited` events are the booked ones, which
   is checked on every event. Their JSON, and the times in lists and reports, are only tested.
-- **Quiet periods.** A room is given all of its own and its neighbors' periods, and no others. The test
-  of some work against them is exact, at every moment and across any change of the clocks. A search
-  only returns a start that's clear, and misses none within three days of where it begins. Reading
-  the ward file and `TZ` is only tested.
-- **Alerts.** After every step, each errand that has no offer has had an alert, or the next step is due
-  at least `notice_minutes` before a start that it could still make. For an urgent errand, that's
-  before its window opens. `no_skill` and `no_time` are only chosen if they're true, and
+- **Quiet periods.** A room is given all of its own and its neighbors' periods, and no others. One that
+  has left the ward file is given every room's. The test of some work against them is exact, at every
+  moment and across any change of the clocks. A search only returns a start that's clear, and misses
+  none within three days of where it begins. Reading the ward file and `TZ` is only tested.
+- **Alerts.** After every step, each errand that has no offer has had an alert of some kind, or the
+  next step is due at least `notice_minutes` before a start that it could still make. For an urgent
+  errand, that's before its window opens. `no_skill` and `no_time` are only chosen if they're true, and
   `quiet_period` if it's true of the window's last three days. That the worker wakes and prints on
-  time, that unanswered offers lapse, and that the other alerts are true, are only tested.
+  time, that unanswered offers lapse, that each new trouble gets its own alert, and that the other
+  alerts are true, are only tested.
 - **Nothing is lost or done twice.** An errand's id is taken once. The errand then stays open and
   unchanged until a `visited`, `missed` or `canceled` event names it, and is never open again. Only an
   open errand is booked, and never twice at once. While one is open, the next step is due by its
   deadline. Saving events and reading them back, and that finished work is never taken back and
   planned again, are only tested.
+- **Reports.** A report's period is what was asked for, less any time before the first event or still
+  to come. Its counts and its stretches of quiet are only tested.
+
+No proof says that a routine errand is ever offered, or that errands share visits. That's only tested.
 
 **Checked on every offer:** quiet periods, skills, shifts, and that nobody is in two rooms at once. The
 worker would stop rather than make an offer that breaks one. It's proved that the check lets no such
@@ -106,8 +113,11 @@ someone leaves or the ward file changes, are only tested.
   that's yet to be offered.
 - That each errand is still closed exactly once if the clock is set back.
 - Recovery from kills, power cuts and a failing disk, and running with a reader that's stuck.
-- For one room, short errands and a free member of staff, the plan has the fewest visits possible, and
-  then the longest quiet stretch. When staff are scarce, it's a good plan and not always the best.
+- For one room, short errands that arrive together and a free member of staff, the plan has the fewest
+  visits possible, and then the longest quiet stretch. When staff are scarce, it can miss an errand
+  that another plan would have fitted in.
+- With staff to spare, errands for tomorrow cost their own room at most one more opening today.
+- Of people who are equally free, nobody is asked again until everyone has been.
 
 A month of 15,000 errands replays in a few seconds. The plan is remade at every change, which takes
 about 0.2 s with 2,000 errands waiting in 40 rooms. The journal keeps growing, and is read at each start.
