@@ -116,6 +116,17 @@ test "whatever fails, what was printed is kept, and what was kept is printed" wi
   })
 }
 
+test "a power cut loses nothing, though an earlier run was killed as a sync failed" with scenarios {
+  with_ward(() => {
+    faults = "error(Disk.sync_yielding, 2, failed(other)), crash(Disk.truncate_and_reopen, 1), "
+      + "late_power_loss(after_failed_sync, 1)"
+    input = "{errand("a", "3", "09:02")}\n"
+    _ = simulate(replay: faults, () => run_command("run ward.json state", input: input))
+    second = run_command("run ward.json state", input: input)
+    expect second.exit_code == 0 and saved_journal().ends_with(second.stdout)
+  })
+}
+
 test "the worker stops, and prints nothing more, if it can't save" with scenarios {
   with_ward(() => {
     worker = start_worker()
