@@ -121,3 +121,4 @@ someone leaves or the ward file changes, are only tested.
 
 A month of 15,000 errands replays in a few seconds. The plan is remade at every change, which takes
 about 0.2 s with 2,000 errands waiting in 40 rooms. The journal keeps growing, and is read at each start.
+After a crash it may be copied as well, so leave room on the disk for two.

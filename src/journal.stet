@@ -37,7 +37,14 @@ pub type Journal { log: io.Appender }
 
 pub fn Journal.open(folder: Path) -> Journal {
   io.make_folders(folder)
-  Journal { log: io.open_appender(file_in(folder), wait: 0s) }
+  path = file_in(folder)
+  log = io.open_appender(path, wait: 0s)
+  if log.size <= load_printed(folder) { return Journal { log } }
+
+  // If the last run ended as a sync failed, what it hadn't printed may read back and yet not be on
+  // the disk. No later sync would mend that, but a fresh copy does.
+  io.save_with(path, add => log.file.read_with(chunk => add(chunk)))
+  Journal { log: io.open_appender(path, wait: 0s) }
 }
 
 // Rebuilds the board. A crash can leave anything after the last sync, so a bad line is cut off if
