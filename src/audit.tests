@@ -263,9 +263,12 @@ fn Audit.check_withdrawals(edit self, entries: [Entry]) {
 fn Audit.could_spare(self, offer: Offer, now: Moment) -> Bool {
   errand = @open[offer.errands[0]]
   (start, passed_by) = (offer.end - takes(errand), @passed_by[errand.id])
+
+  // If it's being brought forward, the work behind it moves up into its old time.
+  var moved = copy self
+  moved.work.retain(work => work.errand.id != errand.id)
   @leaves_at.any((staff, _) => {
-    staff != offer.staff
-      and @soonest(errand, staff, now, _ => true) is some(time)
+    moved.soonest(errand, staff, now, _ => true) is some(time)
       and time <= start
       and passed_by.count(name => name == staff) <= passed_by.count(name => name == offer.staff)
       and not @open.any((id, other) => {
