@@ -1,11 +1,6 @@
 # Notes
 
 ## Open questions about the spec
-- **May urgent noisy work break a quiet period?** The spec gives quiet periods no exception, so it
-  may not. It waits for the period to end, and an alert says so at once. Someone who decides that it
-  can't wait can cancel it and send it again as quiet.
-- **Who confirms that a visit took place?** The spec has offers and acceptances, and no sign-off. So
-  an accepted visit counts as made, at its planned time, unless its staff decline it or go off duty.
 - **Fewer openings, or a longer quiet stretch, if the two conflict?** Fewer openings come first,
   then keeping out of the room's own quiet periods, and then the longest stretch. So linen due by
   05:00, and water wanted between 23:00 and 09:00, share one visit at 04:50. The alternative is two
@@ -17,12 +12,6 @@
     it ten minutes ago. So someone who can't answer should be put off duty.
   - A routine errand is offered again to join an urgent visit. There has to be time for one more offer,
     but that's no help if the only person who can do it has just let it lapse.
-- **May an urgent errand move another, so that both get done?** It may not. So one that's booked for
-  08:10 and due by 12:00 keeps its time, while a ten-minute one that comes at 08:05 and is due by 08:20
-  is reported and missed.
-- **How much slack should routine work keep?** None, so that the most errands can share a visit. But
-  then an urgent errand at the last minute can make it late, and it's missed. The alternative is to
-  finish some minutes before each deadline.
 - **Is it enough to report an errand that a better plan would have fitted in?** The planner tries three
   orders, and shares a visit wherever it can. With one aide, ten minutes in one room at 09:15-09:45 and
   ten more at 09:20-10:00 share a visit, and half an hour elsewhere at 09:20-10:05 is reported and
@@ -43,14 +32,20 @@
 - Noisy work keeps out of its own room's quiet periods too, and a visit with any noisy errand does so
   from start to end. Quiet work enters its room's quiet period only if no other time will do, or to
   share a visit.
+- Urgent noisy work waits out a quiet period, and an alert says so at once. Someone who decides that it
+  can't wait can cancel it and send it again as quiet.
+- An accepted visit counts as made, at its planned time, unless its staff decline it or go off duty.
+- Routine work may be planned to end at its deadline, so an urgent errand at the last minute can make
+  it late, and it's then missed.
 - Noisy work that fits between the quiet periods nowhere in three days is taken to fit nowhere, even
   if a later change of the clocks would make room for it.
 - Two rooms are neighbors if either names the other.
 - A visit only comes early for the sake of a longer stretch if the room's waiting errands all arrived
   since the same visit was booked. Otherwise more are likely to come, and it waits for them.
 - Several people may share a visit. They go in together, and it counts as one interruption.
-- Urgent errands are booked as they arrive, and by deadline if they arrive together. They don't
-  displace each other, and one moves earlier if someone becomes free.
+- Urgent errands are booked as they arrive, and by deadline if they arrive together. One moves earlier
+  if someone becomes free. They don't displace each other, even if both would then fit. The alert lets a
+  nurse choose.
 - If it's the soonest way, an urgent errand takes someone off routine work, even work in hand. That
   work is planned again in full. Someone free goes instead if they could start as soon, unless they've
   passed on it more often or another urgent errand could use them then.
