@@ -1,4 +1,5 @@
 // Helpers for tests that tell the story of a morning on the small ward.
+import zone
 import ./errand { Errand }
 import ./event { Answer, Entry, Shift }
 import ./fixtures { at, clock_time, small_ward }
@@ -22,6 +23,25 @@ pub fn ending(edit day: Replay) -> List<Text> {
   day.finish()
   day.entries.filter_map(entry => "{clock_time(entry.at)} {try describe(entry)}")
 }
+
+// The same, to the second and with the acceptances, from `since` on.
+pub fn exact_ending(edit day: Replay, since: Moment) -> List<Text> {
+  day.finish()
+  day.entries.filter(entry => entry.at >= since).filter_map(entry => {
+    line = match entry.event.value {
+      :offered(offer) =>
+        "offer {offer.offer}: {offer.staff} {offer.errands.join("+")} at {exact_time(offer.start)}"
+      :accepted(answer) => "{answer.staff} accepts {answer.offer}"
+      :visited(opening) =>
+        "visited for {opening.errands.join("+")} from {exact_time(opening.start)}"
+      else => try describe(entry)
+    }
+
+    "{exact_time(entry.at)} {line}"
+  })
+}
+
+fn exact_time(moment: Moment) -> Text { zone.format("%H:%M:%S", moment) }
 
 fn describe(entry: Entry) -> Text? {
   match entry.event.value {
