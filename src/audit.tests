@@ -1,7 +1,7 @@
 // Checks the rules in NOTES.md against a day's events. It's written from the spec, and shares none
 // of the worker's logic.
 import ./errand { Errand }
-import ./event { Alert, Answer, Entry, ErrandId, Event, Offer, Opening, Trouble }
+import ./event { Alert, Answer, Entry, ErrandId, Event, Offer, Opening, Trouble, Withdrawal }
 import ./layout { Layout }
 
 data Work {
@@ -20,6 +20,9 @@ type Audit {
   started_at: Moment,
   open: Map<Text, Errand> = Map(),
   work: List<Work> = [],
+  last_visit: Int = 0,
+  // What the next events have to say, since work has just changed hands.
+  handed_over: List<Withdrawal> = [],
   leaves_at: Map<Text, Moment> = Map(),
   paused_until: Map<(Text, Text), Moment> = Map(),  // by errand and person
   // The urgent errands that are being moved, and the latest that each may now start.
@@ -94,12 +97,16 @@ fn hushed_rooms(ward: Layout) -> Map<Text, List<(Moment, Moment)>> {
 }
 
 fn Audit.follow(edit self, entries: [Entry], count: Size) {
+  var is_in_run = false  // of withdrawals
   for index, entry in entries[..count] {
-    if index > 0 and entries[index - 1].event.value is not :withdrawn(_) {
-      @check_withdrawals(entries[index..])
+    if @handed_over.is_empty() {
+      if not is_in_run { @check_withdrawals(entries[index..]) }
+      is_in_run = entry.event.value is :withdrawn(_)
+      @note(entry)
+    } else {
+      expect entry.event.value == :withdrawn(@handed_over.remove(0))
     }
 
-    @note(entry)
     next = entries.get(index + 1)?.at else (entry.at + forever)
     if next != entry.at { @check_lull(entry.at, next) }
   }
@@ -114,8 +121,8 @@ fn Audit.is_on_time(self, due: Moment, now: Moment) -> Bool { now == max(due, @s
 
 // Checks a time in which there are no events, so that the worker can't pass by sleeping.
 fn Audit.check_lull(self, now: Moment, next: Moment) {
-  expect @owed.is_empty()
-  expect @work.all(work => work.is_accepted or next <= work.answer_by)
+  expect @owed.is_empty() and @handed_over.is_empty()
+  expect @work.all(work => work.is_accepted or next <= work.answer_by and not @is_moot(work.offer))
   @check_visits()
   @check_urgent(now)
   for _, end in @paused_until {
@@ -142,23 +149,18 @@ fn Audit.note(edit self, entry: Entry) {
       @passed_by[errand.id] = []
     }
     :offered(offer) => @note_offer(offer, now)
-    :accepted(answer) => for at in 0..@work.size {
-      if @work[at].offer != answer.offer { continue }
-      expect @work[at].is_accepted or now < @work[at].answer_by
-      @check_offer_is_reported(at, now)
-      @work[at].is_accepted = true
-      for trouble in Trouble.all { @reported.swap_remove((@work[at].errand.id, trouble)) }
-    }
+    :accepted(answer) => @note_acceptance(answer, now)
     :declined(answer) => expect now < @note_pass(answer, now).door
     :lapsed(answer) => {
       work = @note_pass(answer, now)
       expect not work.is_accepted and @is_on_time(work.answer_by, now)
     }
     :withdrawn(job) => {
-      work = @work.remove(@find_work(job.errand) else panic("it was booked"))
+      work = @work.remove(@find_withdrawn(job))
       if work.door <= now { @cut_at[work.visit] = now }
     }
-    :canceled(target) => expect @open.swap_remove(target.errand) is not none
+    :canceled(target) =>
+      expect @open.swap_remove(target.errand) is not none and @find_work(target.errand) is none
     :alert(alert) => {
       @check_alert_is_true(alert, now)
       expect @reported.add((alert.errand, alert.trouble))
@@ -175,11 +177,19 @@ fn Audit.note(edit self, entry: Entry) {
 
 fn Audit.note_offer(edit self, offer: Offer, now: Moment) {
   expect offer.answer_by == now + @ward.answer_time and offer.answer_by <= offer.start
+  @last_visit = max(@last_visit, offer.visit)
   for id in offer.errands {
     errand = @open[id]
-    expect @find_work(id) is none and errand.room == offer.room
+    expect @work.all(work => work.errand.id != id or work.is_accepted) and errand.room == offer.room
     expect not @is_paused(id, offer.staff, now)
-    expect errand.urgent or offer.start <= now + @ward.notice
+    is_move = offer.errands.any(other => @find_held(other) is not none)
+    expect errand.urgent or is_move or offer.start <= now + @ward.notice
+
+    // Accepted routine work only moves to join an urgent visit.
+    if not errand.urgent and @find_held(id) is not none {
+      expect @work.any(work => work.visit == offer.visit and work.errand.urgent)
+    }
+
     @work.push(Work {
       errand,
       staff: offer.staff,
@@ -192,7 +202,97 @@ fn Audit.note_offer(edit self, offer: Offer, now: Moment) {
     if @owed.swap_remove(id) is some(latest) { expect @turn(@work.size - 1).0 <= latest }
   }
 
-  expect offer.end == @turn(@work.size - 1).1
+  expect offer.end == @turn(@work.size - 1).1 and not @is_moot(offer.offer)
+}
+
+// Whether the offer would move accepted work that its holder starts before the answer is due, or
+// would bring an urgent errand forward to no purpose, or leave someone with two things to do.
+fn Audit.is_moot(self, offer: Int) -> Bool {
+  var is_first = true
+  for at, work in @work {
+    if work.offer != offer { continue }
+    if @is_double_booked(at) { return true }
+    if @find_held(work.errand.id) is some(held) {
+      start = @turn(held).0
+      if start < work.answer_by { return true }
+      if is_first and work.errand.urgent and start <= @turn(at).0 { return true }
+    }
+
+    is_first = false
+  }
+
+  false
+}
+
+// An offer may only overlap the person's other work if accepting it would do away with that work.
+fn Audit.is_double_booked(self, at: Size) -> Bool {
+  (work, (start, end)) = (@work[at], @turn(at))
+  for index, other in @work {
+    if other.staff != work.staff or other.visit == work.visit { continue }
+    if @would_end(work, other) or @would_end(other, work) { continue }
+    if touches([@turn(index)], start, end) { return true }
+  }
+
+  false
+}
+
+fn Audit.would_end(self, offered: Work, held: Work) -> Bool {
+  not offered.is_accepted
+    and held.is_accepted
+    and @work.any(work => work.offer == offered.offer and work.errand.id == held.errand.id)
+}
+
+// Whoever held these errands gives them up now, before starting on them, and has to be told next.
+fn Audit.note_acceptance(edit self, answer: Answer, now: Moment) {
+  var given_up = List<Work>()
+  for at, work in @work {
+    if work.offer != answer.offer or work.is_accepted { continue }
+    expect now < work.answer_by
+    @check_offer_is_reported(at, now)
+    held = @find_held(work.errand.id) else continue
+    expect now < @turn(held).0
+    given_up.push(@work[held])
+  }
+
+  for work in given_up {
+    if work.door <= now { @cut_at[work.visit] = now }
+    @handed_over.push(Withdrawal {
+      offer: work.offer,
+      staff: work.staff,
+      errand: work.errand.id,
+      cause: if work.errand.urgent { :brought_forward } else { :joins_urgent_visit },
+    })
+  }
+
+  @give_up(given_up)
+  for edit work in @work {
+    if work.offer != answer.offer { continue }
+    work.is_accepted = true
+    for trouble in Trouble.all { @reported.swap_remove((work.errand.id, trouble)) }
+  }
+}
+
+// The person's later work in that visit moves up, unless they have something else to do then. If
+// so, it keeps its time, as a visit of its own.
+fn Audit.give_up(edit self, jobs: [Work]) {
+  for job in reverse jobs {
+    at = @work.find_where(work => (work.offer, work.errand.id) == (job.offer, job.errand.id))
+      else panic("it was booked")
+    (start, end) = @turn(at)
+    gone = @work.remove(at)
+    var is_busy = false, later = List<Size>()
+    for index, work in @work {
+      if work.staff != gone.staff { continue }
+      if work.visit != gone.visit and touches([@turn(index)], start, end) { is_busy = true }
+      if work.visit == gone.visit and index >= at { later.push(index) }
+    }
+
+    if not is_busy or later.is_empty() { continue }
+    is_all = @work.count(work => work.visit == gone.visit) == later.size
+    if not is_all or @cut_at.has(gone.visit) { @last_visit += 1 }
+    visit = if is_all and not @cut_at.has(gone.visit) { gone.visit } else { @last_visit }
+    for index in later { (@work[index].visit, @work[index].door) = (visit, end) }
+  }
 }
 
 // Returns some of the work that was passed on.
@@ -204,7 +304,7 @@ fn Audit.note_pass(edit self, answer: Answer, now: Moment) -> Work {
     @passed_by[work.errand.id].push(answer.staff)
   }
 
-  @work.retain(work => work.offer != answer.offer)
+  @give_up(passed)
   passed[0]
 }
 
@@ -223,6 +323,7 @@ fn Audit.note_visit(edit self, opening: Opening, now: Moment) {
   expect opening.errands == errands and opening.end == ends.max()
   expect @is_on_time(opening.end, now)
   @work.retain(work => work.visit != opening.visit)
+  expect errands.all(id => @find_work(id) is none)
 }
 
 // Checks the withdrawals that these entries begin with, before any of them moves other work up.
@@ -230,11 +331,19 @@ fn Audit.check_withdrawals(edit self, entries: [Entry]) {
   count = entries.find_where(entry => entry.event.value is not :withdrawn(_)) else entries.size
   for entry in entries[..count] {
     :withdrawn(job) = entry.event.value else panic("it was counted")
-    (now, at) = (entry.at, @find_work(job.errand) else panic("it was booked"))
+    (now, at) = (entry.at, @find_withdrawn(job))
     (work, (start, end)) = (@work[at], @turn(at))
 
     // Work that's finished would be done twice.
     expect now < end and (job.offer, job.staff) == (work.offer, work.staff)
+
+    // Accepted work isn't given up for a tidier plan, or if it's urgent, for another errand.
+    if work.is_accepted {
+      expect job.cause is :canceled | :off_duty | :ward_changed
+        or job.cause is :urgent_work and not work.errand.urgent
+    }
+
+    if job.cause is :brought_forward | :joins_urgent_visit and @is_moot(work.offer) { continue }
     next = entries[count].event.value
     match job.cause {
       :canceled => expect now < start and next == :canceled(ErrandId { errand: job.errand })
@@ -247,12 +356,14 @@ fn Audit.check_withdrawals(edit self, entries: [Entry]) {
           and work.door < offer.end
           and (work.errand.urgent or not @could_spare(offer, now))
       }
-      :brought_forward => expect work.errand.urgent
+      :brought_forward =>
+        expect @work.any(other => other.offer == work.offer and other.errand.urgent)
       :joins_urgent_visit => expect @may_join_urgent_visit(work, now)
       :ward_changed => expect now == @started_at and now < work.door and @is_ruled_out(work.visit)
     }
 
-    if work.errand.urgent and job.cause is :brought_forward | :urgent_work {
+    is_held = @find_held(job.errand) is not none
+    if work.errand.urgent and not is_held and job.cause is :brought_forward | :urgent_work {
       @owed[job.errand] = if job.cause is :brought_forward { start - 1us } else { start }
     }
   }
@@ -303,6 +414,15 @@ fn Audit.find_work(self, errand: Str) -> Size? {
   @work.find_where(work => work.errand.id == errand)
 }
 
+fn Audit.find_held(self, errand: Str) -> Size? {
+  @work.find_where(work => work.errand.id == errand and work.is_accepted)
+}
+
+fn Audit.find_withdrawn(self, job: Withdrawal) -> Size {
+  @work.find_where(work => work.errand.id == job.errand and work.offer == job.offer)
+    else panic("it was booked")
+}
+
 // Returns when a piece of work starts and ends.
 fn Audit.turn(self, index: Int) -> (Moment, Moment) {
   work = @work[index]
@@ -331,17 +451,15 @@ fn Audit.is_ruled_out(self, visit: Int) -> Bool {
 fn Audit.check_visits(self) {
   turns = List.filled_by(@work.size, index => @turn(index))
   for index, work in @work {
-    (start, end) = turns[index]
+    end = turns[index].1
 
     // A visit that began before this run has been checked against the ward file of its own.
     expect work.door <= @started_at or not @is_ruled_out(work.visit)
     expect opens(work.errand) <= work.door and end <= @leaves_at[work.staff]
+    expect not @is_double_booked(index)
     for other_index, other in @work {
-      (other_start, other_end) = turns[other_index]
       if other.visit == work.visit {
-        expect other.door == work.door and other_end <= work.errand.by
-      } else if other.staff == work.staff {
-        expect other_end <= start or end <= other_start
+        expect other.door == work.door and turns[other_index].1 <= work.errand.by
       }
     }
   }
@@ -371,7 +489,11 @@ fn Audit.soonest(
 fn Audit.check_urgent(self, now: Moment) {
   for id, errand in @open {
     if not errand.urgent { continue }
-    planned = @find_work(id).map(at => @turn(at).0) else errand.by
+    var planned = errand.by
+    for at, work in @work {
+      if work.errand.id == id { planned = min(planned, @turn(at).0) }
+    }
+
     for staff, _ in @leaves_at {
       expect planned <= (@soonest(errand, staff, now, other => other.urgent) else planned)
     }
@@ -396,7 +518,7 @@ fn Audit.alert_time(self, errand: Errand, now: Moment) -> Moment {
 // Returns what's wrong with a piece of work that's on offer.
 fn Audit.trouble_with(self, at: Size, now: Moment) -> Trouble? {
   errand = @work[at].errand
-  if @work[at].is_accepted { return none }
+  if @find_held(errand.id) is not none { return none }
   if @passed_by[errand.id].size >= 3 { return :not_accepted }
   has_to_wait = @turn(at).0 > max(opens(errand), now + @ward.answer_time)
   if errand.urgent and has_to_wait { :delayed } else { none }
@@ -421,6 +543,7 @@ fn Audit.check_wait_is_reported(self, errand: Errand, now: Moment, next: Moment)
 fn Audit.check_alert_is_true(self, alert: Alert, now: Moment) {
   errand = @open[alert.errand]
   expect (alert.room, alert.by) == (errand.room, errand.by) and now < errand.by
+  expect @find_held(errand.id) is none
   if @find_work(errand.id) is some(at) {
     expect @trouble_with(at, now) == alert.trouble
     return

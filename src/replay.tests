@@ -38,6 +38,7 @@ type Happening =
   | arrive(Who, Delay?)
   | leave(Who)
   | accept_all
+  | accept(Few)
   | decline(Few)
   | cancel(Few)
 
@@ -76,6 +77,7 @@ fn messages_for(happening: Happening, number: Int, day: Replay, now: Moment) -> 
     ]
     :leave(who) => [:off_duty(Staff { staff: who.name })]
     :accept_all => standing_offers(day).map(answer => Message.accept(answer))
+    :accept(nth) => [:accept(standing_offers(day).reversed().get(nth) else return [])]
     :decline(nth) => [:decline(standing_offers(day).get(nth) else return [])]
     :cancel(nth) => [:cancel(ErrandId { errand: day.desk.board.tickets.keys().get(nth) else "?" })]
   }
@@ -187,6 +189,41 @@ test "the rules hold when every errand is urgent, and most are in one room" (
   check_day(ward, happenings, accepts_all)
 }
 
+// A day on which accepted work keeps being moved, and things happen before the answer comes.
+fn restless_day(edit rng: random.Rng) -> List<Happening> {
+  var happenings = List<Happening>()
+  for _ in 0..100 {
+    happenings.push(match rng.below(20) {
+      0..=2 => :wait(delay_below(rng.between(1, 6), is_odd: true, edit rng))
+      3..=6 => :errand(Request {
+        room: rng.below(2),
+        is_repair: rng.chance(0.2),
+        is_noisy: rng.chance(0.1),
+        is_urgent: rng.chance(0.6),
+        opens_in: delay_below(45, is_odd: false, edit rng),
+        width: delay_below(91, is_odd: false, edit rng),
+        size: rng.below(6),
+      })
+      7 | 8 => :accept_all
+      9..=13 => :accept(rng.below(3))
+      14 => :arrive(Who.all[rng.below(4)], none)
+      15 => :leave(Who.all[rng.below(4)])
+      16 => :decline(rng.below(8))
+      17 => :cancel(rng.below(4))
+      else => busy_happening(is_odd: true, edit rng)
+    })
+  }
+
+  happenings
+}
+
+test "the rules hold while accepted work is being moved" (seed: u64, accepts_all: Bool) {
+  set_time_limit(120s)
+  var rng = random.new(seed)
+  ward = Layout.generate(edit rng)
+  check_day(ward, restless_day(edit rng), accepts_all)
+}
+
 test "the rules hold after a crash at any event, a wait, and a new ward file" (
   seed: u64,
   is_ward_changed: Bool,
@@ -196,8 +233,32 @@ test "the rules hold after a crash at any event, a wait, and a new ward file" (
   var rng = random.new(seed)
   ward = Layout.generate(edit rng)
   entries = run_day(ward, busy_day(is_odd: true, edit rng), accepts_all)
-  saved = rng.between(1, entries.size)
+  check_crash(ward, entries, rng.between(1, entries.size), is_ward_changed, accepts_all, edit rng)
+}
 
+test "the rules hold after a crash just before a withdrawal, as when work changes hands" (
+  seed: u64,
+  is_ward_changed: Bool,
+  accepts_all: Bool,
+) {
+  set_time_limit(120s)
+  var rng = random.new(seed)
+  ward = Layout.generate(edit rng)
+  entries = run_day(ward, restless_day(edit rng), accepts_all: false)
+  places = List.filled_by(entries.size, at => at)
+  saved = rng.choice(places.filter(at => entries[at].event.value is :withdrawn(_))) else return
+  check_crash(ward, entries, saved, is_ward_changed, accepts_all, edit rng)
+}
+
+// Starts again from the first `saved` entries, a little later, and runs the day to its end.
+fn check_crash(
+  ward: Layout,
+  entries: [Entry],
+  saved: Size,
+  is_ward_changed: Bool,
+  accepts_all: Bool,
+  edit rng: random.Rng,
+) {
   var new_ward = copy ward
   if is_ward_changed { new_ward.rearrange(edit rng) }
   if is_ward_changed and rng.chance(0.5) { new_ward.rename_room("{rng.between(1, 3)}") }
