@@ -5,13 +5,6 @@
   then keeping out of the room's own quiet periods, and then the longest stretch. So linen due by
   05:00, and water wanted between 23:00 and 09:00, share one visit at 04:50. The alternative is two
   visits, at 21:55 and 08:55, which wouldn't wake anyone.
-- **May accepted work be taken back before its replacement has accepted?** It is, and if the new offer
-  lapses, the errand can be missed, after an alert. The alternative is to keep the old booking until
-  the new one is accepted, so that two people would briefly hold one errand. It happens in two ways:
-  - An urgent errand goes to anyone who could start sooner, even by seconds, and even if they passed on
-    it ten minutes ago. So someone who can't answer should be put off duty.
-  - A routine errand is offered again to join an urgent visit. There has to be time for one more offer,
-    but that's no help if the only person who can do it has just let it lapse.
 - **Is it enough to report an errand that a better plan would have fitted in?** The planner tries three
   orders, and shares a visit wherever it can. With one aide, ten minutes in one room at 09:15-09:45 and
   ten more at 09:20-10:00 share a visit, and half an hour elsewhere at 09:20-10:05 is reported and
@@ -25,6 +18,8 @@
 5. Work only goes to someone who is on duty and has the skill, and nobody is sent to two rooms at
    once.
 6. No errand is lost or done twice, even if the worker is killed or the power fails.
+7. An offer to move accepted work that comes to nothing leaves its holder with that work, at the same
+   time.
 
 ## Other rules
 - No visit starts until the time to answer its offer is over, so an urgent one starts that long after
@@ -50,8 +45,18 @@
   work is planned again in full. Someone free goes instead if they could start as soon, unless they've
   passed on it more often or another urgent errand could use them then.
 - Once a routine visit has been offered, its time is fixed, and later errands join it only if they
-  fit. It's taken back only if its staff leave, the ward file rules it out, urgent work needs them, or
-  all of it can join an urgent visit.
+  fit. It's taken back only if its staff leave, the ward file rules it out or urgent work needs them. It
+  moves only if all of it can join an urgent visit, with time for one more offer after that.
+- An unanswered offer that's to move is taken back at once. Accepted work stays with its holder until
+  the new offer is accepted, and its `withdrawn` comes straight after that `accepted`. If the worker
+  was cut off between the two, that's before the next `started`. Meanwhile:
+  - Both times are kept from other errands, the lists show both, and the errand gets no alert.
+  - The new offer stands if the holder declines or leaves, and a cancel withdraws both.
+  - It may go to the holder, and overlap their old time. Their accepted work behind it in that visit is
+    then in the same offer if it can be. Otherwise that keeps its time, as a visit that starts later,
+    and that has a new number if others are still on the old one.
+  - No such offer is made if the holder would start before the time to answer is over. If they move up
+    so that they would, or so that the offer is no sooner or clashes, it's withdrawn with the move's cause.
 - A new ward file doesn't affect a visit that has already begun when the worker starts. An errand whose
   deadline passes while the worker is stopped is reported as missed at the next start.
 - If a room leaves the ward file, its open errands keep to the quiet periods of every room, since it may

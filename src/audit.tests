@@ -122,7 +122,10 @@ fn Audit.is_on_time(self, due: Moment, now: Moment) -> Bool { now == max(due, @s
 // Checks a time in which there are no events, so that the worker can't pass by sleeping.
 fn Audit.check_lull(self, now: Moment, next: Moment) {
   expect @owed.is_empty() and @handed_over.is_empty()
-  expect @work.all(work => work.is_accepted or next <= work.answer_by and not @is_moot(work.offer))
+  for at, work in @work {
+    expect work.is_accepted or next <= work.answer_by and not @is_moot(at)
+  }
+
   @check_visits()
   @check_urgent(now)
   for _, end in @paused_until {
@@ -156,8 +159,10 @@ fn Audit.note(edit self, entry: Entry) {
       expect not work.is_accepted and @is_on_time(work.answer_by, now)
     }
     :withdrawn(job) => {
-      work = @work.remove(@find_withdrawn(job))
-      if work.door <= now { @cut_at[work.visit] = now }
+      at = @find_withdrawn(job)
+      work = @work[at]
+      if job.cause is :brought_forward { @give_up([work]) } else { _ = @work.remove(at) }
+      if work.is_accepted and work.door <= now { @cut_at[work.visit] = now }
     }
     :canceled(target) =>
       expect @open.swap_remove(target.errand) is not none and @find_work(target.errand) is none
@@ -180,7 +185,8 @@ fn Audit.note_offer(edit self, offer: Offer, now: Moment) {
   @last_visit = max(@last_visit, offer.visit)
   for id in offer.errands {
     errand = @open[id]
-    expect @work.all(work => work.errand.id != id or work.is_accepted) and errand.room == offer.room
+    expect errand.room == offer.room
+    expect errand.urgent or @work.all(work => work.errand.id != id or work.is_accepted)
     expect not @is_paused(id, offer.staff, now)
     is_move = offer.errands.any(other => @find_held(other) is not none)
     expect errand.urgent or is_move or offer.start <= now + @ward.notice
@@ -202,26 +208,23 @@ fn Audit.note_offer(edit self, offer: Offer, now: Moment) {
     if @owed.swap_remove(id) is some(latest) { expect @turn(@work.size - 1).0 <= latest }
   }
 
-  expect offer.end == @turn(@work.size - 1).1 and not @is_moot(offer.offer)
+  expect offer.end == @turn(@work.size - 1).1
+  for at, work in @work { expect work.offer != offer.offer or not @is_moot(at) }
 }
 
-// Whether the offer would move accepted work that its holder starts before the answer is due, or
-// would bring an urgent errand forward to no purpose, or leave someone with two things to do.
-fn Audit.is_moot(self, offer: Int) -> Bool {
-  var is_first = true
-  for at, work in @work {
-    if work.offer != offer { continue }
-    if @is_double_booked(at) { return true }
-    if @find_held(work.errand.id) is some(held) {
-      start = @turn(held).0
-      if start < work.answer_by { return true }
-      if is_first and work.errand.urgent and start <= @turn(at).0 { return true }
-    }
-
-    is_first = false
+// Whether it's an offer of work that its holder starts before the answer is due, or of urgent work
+// that's booked as soon elsewhere, or that would leave someone with two things to do.
+fn Audit.is_moot(self, at: Size) -> Bool {
+  work = @work[at]
+  if work.is_accepted { return false }
+  for index, other in @work {
+    if index == at or other.errand.id != work.errand.id { continue }
+    start = @turn(index).0
+    if other.is_accepted and start < work.answer_by { return true }
+    if work.errand.urgent and start <= @turn(at).0 { return true }
   }
 
-  false
+  @is_double_booked(at)
 }
 
 // An offer may only overlap the person's other work if accepting it would do away with that work.
@@ -236,10 +239,10 @@ fn Audit.is_double_booked(self, at: Size) -> Bool {
   false
 }
 
-fn Audit.would_end(self, offered: Work, held: Work) -> Bool {
+fn Audit.would_end(self, offered: Work, earlier: Work) -> Bool {
   not offered.is_accepted
-    and held.is_accepted
-    and @work.any(work => work.offer == offered.offer and work.errand.id == held.errand.id)
+    and earlier.offer < offered.offer
+    and @work.any(work => work.offer == offered.offer and work.errand.id == earlier.errand.id)
 }
 
 // Whoever held these errands gives them up now, before starting on them, and has to be told next.
@@ -343,7 +346,7 @@ fn Audit.check_withdrawals(edit self, entries: [Entry]) {
         or job.cause is :urgent_work and not work.errand.urgent
     }
 
-    if job.cause is :brought_forward | :joins_urgent_visit and @is_moot(work.offer) { continue }
+    if job.cause is :brought_forward | :joins_urgent_visit and @is_moot(at) { continue }
     next = entries[count].event.value
     match job.cause {
       :canceled => expect now < start and next == :canceled(ErrandId { errand: job.errand })
@@ -356,8 +359,7 @@ fn Audit.check_withdrawals(edit self, entries: [Entry]) {
           and work.door < offer.end
           and (work.errand.urgent or not @could_spare(offer, now))
       }
-      :brought_forward =>
-        expect @work.any(other => other.offer == work.offer and other.errand.urgent)
+      :brought_forward => expect work.errand.urgent
       :joins_urgent_visit => expect @may_join_urgent_visit(work, now)
       :ward_changed => expect now == @started_at and now < work.door and @is_ruled_out(work.visit)
     }

@@ -1,11 +1,9 @@
 // The state of the ward: who is on duty, which errands are open and which visits are booked. It
 // only changes by applying an event.
-part proofs/board
-
 import ./errand { Errand }
-import ./event { Answer, Entry, Event, Offer, Shift, Trouble }
+import ./event { Answer, Cause, Entry, Event, Offer, Shift, Trouble, Withdrawal }
 import ./span { Span }
-import ./visit { Job, Visit }
+import ./visit { Job, Status, Visit }
 
 // Someone has declined an errand or not answered in time, this many times, and last did so `at`.
 pub data Pass { staff: Text, at: Moment, count: Int }
@@ -25,6 +23,8 @@ pub type Board {
   pub readonly used_ids: Set<Text> = Set(),
   pub readonly last_offer: Int = 0,
   pub readonly last_visit: Int = 0,
+  // The jobs that have just changed hands, and whose `withdrawn` events are still to come.
+  pub readonly handed_over: List<Withdrawal> = [],
   // The time of the first event, and when each room's door last closed.
   began: Moment? = none,
   closed_at: Map<Text, Moment> = Map(),
@@ -39,10 +39,10 @@ pub type Board {
         and job.errand.room == visit.room
     }
   }
-  // No errand is booked twice, in one visit or in two.
-  claim every id: Text { bookings(@visits, id) <= 1 }
+  // An errand may be on offer while someone holds it, but it's never held twice.
+  claim every id: Text { holders(@visits, id) <= 1 }
 
-spec fn bookings(visits: [Visit], id: Str) -> Int { visits.sum(visit => visit.bookings(id)) }
+spec fn holders(visits: [Visit], id: Str) -> Int { visits.sum(visit => visit.holders(id)) }
 
 type Stage = unknown | open | closed
 
@@ -62,10 +62,8 @@ pub data Inconsistent {}
 pub fn Board.new() -> Board { Board {} }
 
 // Whether the errand shares a visit with no urgent work.
-pub spec fn Board.is_apart(self, errand: Str) -> Bool {
-  every visit in @visits {
-    if visit.has(errand) { visit.jobs.all(job => not job.errand.urgent) }
-  }
+pub fn Board.is_apart(self, errand: Str) -> Bool {
+  @visits.all(visit => not visit.has(errand) or visit.jobs.all(job => not job.errand.urgent))
 }
 
 // Whether nothing that bears on urgent work has changed, except that visits may have ended.
@@ -88,7 +86,7 @@ pub spec fn Board.spares_urgent(self, was: Board, now: Moment) -> Bool {
 // Whether it's an event of the kind that routine work brings about.
 pub spec fn Board.is_harmless(self, event: Event) -> Bool {
   event is :offered(_) | :alert(_) | :visited(_)
-    or event is :withdrawn(job) and @is_apart(job.errand)
+    or event is :withdrawn(job) and job.cause is :joins_urgent_visit and @is_apart(job.errand)
 }
 
 // Whether the errand is closed, has an offer, or has been reported since it was last accepted.
@@ -143,7 +141,7 @@ pub fn Board.apply(edit self, entry: Entry) {
     @spares_urgent(old self, entry.at)
   }
 
-  claim if succeeds and entry.event.value is :withdrawn(_) {
+  claim if succeeds and entry.event.value is :withdrawn(job) and job.cause is :joins_urgent_visit {
     every id: Text {
       if (old self).is_apart(id) { @is_apart(id) }
     }
@@ -159,15 +157,18 @@ pub fn Board.apply(edit self, entry: Entry) {
       @tickets[errand.id] = Ticket { errand, after_visit: @last_visit_to.get(errand.room) }
     }
     :offered(offer) => @book(offer)
-    :accepted(answer) => {
-      for id in @errands_in(answer) { @ticket(id).troubles.clear() }
-      for edit visit in @visits { visit.accept(answer.offer) }
+    :accepted(answer) => for id in reverse @errands_in(answer) {
+      @accept(answer.offer, id, entry.at)
     }
-    :declined(answer) | :lapsed(answer) => for id in @errands_in(answer) {
-      @release(id, entry.at)
+    :declined(answer) | :lapsed(answer) => for id in reverse @errands_in(answer) {
+      @give_up(answer.offer, id, entry.at)
       note_pass(edit @ticket(id).passes, answer.staff, entry.at)
     }
-    :withdrawn(withdrawal) => @release(withdrawal.errand, entry.at)
+    :withdrawn(job) => match @handed_over.find(job) {
+      some(at) => _ = @handed_over.remove(at)
+      none if job.cause is :brought_forward => @give_up(job.offer, job.errand, entry.at)
+      none => @release(job.offer, job.errand, entry.at)
+    }
     :canceled(closed) | :missed(closed) => {
       if @visit_with(closed.errand) is not none { fail Inconsistent {} }
       @close([closed.errand])
@@ -180,13 +181,8 @@ pub fn Board.apply(edit self, entry: Entry) {
         fail Inconsistent {}
       }
 
-      spec made = @visits[at]
       _ = @visits.remove(at)
-      prove every id in opening.errands { not @visits.any(visit => visit.has(id)) } by {
-        prove made.bookings(id) > 0
-        prove bookings(@visits, id) <= 0
-      }
-
+      if opening.errands.any(id => @visit_with(id) is not none) { fail Inconsistent {} }
       @close(opening.errands)
       @closed_at[opening.room] = opening.end
     }
@@ -231,25 +227,82 @@ fn Board.book(edit self, offer: Offer) {
       @visits[at].jobs.any(job => job.errand.id == booked and job.staff == offer.staff)
     }
 
+    // Only an offer to bring urgent work forward can come before the last one is withdrawn.
     errand = @ticket(id).errand
-    if errand.room != @visits[at].room or @visit_with(id) is not none { fail Inconsistent {} }
-    job = Job { errand, staff: offer.staff, offer: offer.offer, status: :offered(offer.answer_by) }
-    proof booked_is_counted(@visits, id)
-    if not @visits[at].add(job) { fail Inconsistent {} }
+    if @on_offer(id) is some(last) and (last.job.offer == offer.offer or not errand.urgent) {
+      fail Inconsistent {}
+    }
+
+    status: Status = :offered(offer.answer_by)
+    @add_job(at, Job { errand, staff: offer.staff, offer: offer.offer, status })
   }
 
   if @visits[at].stay_of(offer.staff).end != offer.end { fail Inconsistent {} }
 }
 
-fn Board.release(edit self, errand: Str, now: Moment) {
+fn Board.add_job(edit self, at: Size, take job: Job) {
+  if @ticket(job.errand.id).errand != job.errand
+      or job.errand.room != @visits[at].room
+      or job.is_accepted() and @holder(job.errand.id) is not none {
+    fail Inconsistent {}
+  }
+
+  if not @visits[at].add(job) { fail Inconsistent {} }
+}
+
+// The errand changes hands by this one event, so that no crash can leave it with two holders.
+fn Board.accept(edit self, offer: Int, errand: Str, now: Moment) {
+  @ticket(errand).troubles.clear()
+  if @holder(errand) is some(Booking { job, .. }) {
+    if job.offer == offer { return }
+    @handed_over.insert(0, withdrawal_for_move(job))
+    @give_up(job.offer, errand, now)
+  }
+
+  @visits[@find_visit(offer, errand)].accept(offer, errand)
+}
+
+// Urgent work only moves to be done sooner, and routine work to join an urgent visit.
+pub fn withdrawal_for_move(job: Job) -> Withdrawal {
+  cause: Cause = if job.errand.urgent { :brought_forward } else { :joins_urgent_visit }
+  Withdrawal { offer: job.offer, staff: job.staff, errand: job.errand.id, cause }
+}
+
+// Releases a job. If its time has been promised to a move, the person's later jobs can't move up
+// into it, and so keep their own times, as a visit that starts later.
+fn Board.give_up(edit self, offer: Int, errand: Str, now: Moment) {
+  visit = @visits[@find_visit(offer, errand)]
+  at = visit.jobs.find_where(job => job.is_for(offer, errand)) else fail Inconsistent {}
+  (staff, turn) = (visit.jobs[at].staff, visit.turn_of(at))
+  later = visit.jobs[at + 1..].filter(job => job.staff == staff)
+  @release(offer, errand, now)
+  if later.is_empty() or not @is_busy_outside(visit.id, staff, turn) { return }
+
+  for job in later { @release(job.offer, job.errand.id, now) }
+  var id = visit.id
+  if @visit(id) is not none {
+    @last_visit += 1
+    id = @last_visit
+  }
+
+  @visits.push(Visit.new(id, visit.room, turn.end))
+  for job in later { @add_job(@visits.size - 1, job) }
+}
+
+fn Board.release(edit self, offer: Int, errand: Str, now: Moment) {
   claim every visit in old @visits { visit.has(errand) or @visits.has(visit) }
   claim every id: Text {
     if (old self).is_apart(id) { @is_apart(id) }
   }
 
-  at = @visits.find_where(visit => visit.has(errand)) else fail Inconsistent {}
-  _ = @visits[at].remove(errand, now)
+  at = @find_visit(offer, errand)
+  _ = @visits[at].remove(offer, errand, now)
   if @visits[at].jobs.is_empty() and @visits[at].cut_at is none { _ = @visits.remove(at) }
+}
+
+fn Board.find_visit(self, offer: Int, errand: Str) -> Size {
+  @visits.find_where(visit => visit.jobs.any(job => job.is_for(offer, errand)))
+    else fail Inconsistent {}
 }
 
 fn Board.close(edit self, errands: [Text]) {
@@ -270,6 +323,40 @@ pub fn Board.visit(self, id: Int) -> read Visit? { @visits.first_where(visit => 
 
 pub fn Board.visit_with(self, errand: Str) -> read Visit? {
   @visits.first_where(visit => visit.has(errand))
+}
+
+// A job, and when it would be done.
+pub data Booking { job: Job, turn: Span }
+
+pub fn Board.bookings(self, errand: Str) -> List<Booking> {
+  var found = List<Booking>()
+  for visit in @visits {
+    for at, job in visit.jobs {
+      if job.errand.id == errand { found.push(Booking { job, turn: visit.turn_of(at) }) }
+    }
+  }
+
+  found
+}
+
+// Returns the errand's accepted job.
+pub fn Board.holder(self, errand: Str) -> Booking? {
+  @bookings(errand).first_where(booking => booking.job.is_accepted())
+}
+
+// Returns its unanswered one. If it has a holder too, this is an offer to move it.
+pub fn Board.on_offer(self, errand: Str) -> Booking? {
+  @bookings(errand).first_where(booking => not booking.job.is_accepted())
+}
+
+// Whether the job will be withdrawn if an offer that's out is accepted.
+pub fn Board.is_moving(self, job: Job) -> Bool {
+  job.is_accepted() and @on_offer(job.errand.id) is not none
+}
+
+// Whether some visit other than this one needs the person during this time.
+pub fn Board.is_busy_outside(self, visit: Int, staff: Str, during: Span) -> Bool {
+  @visits.any(other => other.id != visit and other.keeps_busy(staff, during))
 }
 
 // Returns the visit that an offer is for, if that offer was made to this person and still stands.

@@ -78,3 +78,14 @@ test "a visit can't be closed before its end, or with other times than were book
   opening = Opening { visit: 1, room: "1", start: at(start), end: at(end), errands: ["a"] }
   expect board_after([:offered(offer_of(["a"], start)), :visited(opening)]) fails Inconsistent {}
 }
+
+test "a journal in which accepted work was withdrawn before its new offer still reads" {
+  board = board_after([
+    :offered(offer_of(["a"], "09:30")),
+    :accepted(Answer { offer: 1, staff: "ann" }),
+    :withdrawn(Withdrawal { offer: 1, staff: "ann", errand: "a", cause: :joins_urgent_visit }),
+    :offered(Offer { ..offer_of(["a"], "09:10"), offer: 2, visit: 2 }),
+    :accepted(Answer { offer: 2, staff: "ann" }),
+  ])
+  expect board.visits.map(visit => visit.start) == [at("09:10")] and board.handed_over.is_empty()
+}

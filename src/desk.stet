@@ -6,7 +6,7 @@ import ./planner { Share }
 import ./promptness
 import ./safety
 import ./span { Span }
-import ./visit { Job }
+import ./visit { Job, Status, Visit }
 import ./ward { Ward }
 
 pub type Desk {
@@ -24,7 +24,7 @@ pub spec fn Desk.delays_nothing(self) -> Bool { promptness.is_none_delayed(@ward
 
 pub fn Desk.record(edit self, take event: Event) {
   claim if (old self).delays_nothing() and (old @board).is_harmless(old event) { @delays_nothing() }
-  claim if old event is :withdrawn(_) {
+  claim if old event is :withdrawn(job) and job.cause is :joins_urgent_visit {
     every id: Text {
       if (old @board).is_apart(id) { @board.is_apart(id) }
     }
@@ -77,6 +77,19 @@ pub fn Desk.offer(edit self, visit: Int?, room: Str, start: Moment, share: Share
   }))
 
   id
+}
+
+// Whether the visit would keep the rules with this share added to it.
+pub fn Desk.can_offer(self, take visit: Visit, share: Share) -> Bool {
+  status: Status = :offered(@now + @ward.answer_time)
+  for id in share.errands {
+    errand = @board.tickets[id].errand
+    if not visit.add(Job { errand, staff: share.staff, offer: @board.last_offer + 1, status }) {
+      return false
+    }
+  }
+
+  safety.find_fault(@ward, @board, visit) is none
 }
 
 // Takes back each job that `should_go` picks, given the job and when it would be done.

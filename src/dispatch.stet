@@ -4,6 +4,7 @@ import ./alerts
 import ./board { Board }
 import ./desk { Desk }
 import ./event { Answer, ErrandId, Opening }
+import ./handover
 import ./planner
 import ./regroup
 import ./safety
@@ -45,7 +46,11 @@ pub fn step(edit desk: Desk, now: Moment, take_messages: fn(edit Desk)) -> Momen
 // Marks the start of a run. The ward file may have changed since the last one, so this takes back
 // the visits that no longer keep its rules.
 pub fn start(edit desk: Desk) {
+  // The last run may have been cut off partway through a step.
+  handover.announce(edit desk)
   desk.record(:started)
+  handover.withdraw_overtaken(edit desk, _ => true)
+
   var offers = Set<Int>()
   for visit in desk.board.visits {
     if not visit.has_begun(desk.now)
@@ -60,6 +65,7 @@ pub fn start(edit desk: Desk) {
 // Records what has happened just because time has passed.
 pub fn catch_up(edit desk: Desk) {
   lapse_offers(edit desk)
+  handover.withdraw_overtaken(edit desk, _ => true)
   close_visits(edit desk)
   close_missed(edit desk)
 }

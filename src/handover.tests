@@ -126,3 +126,76 @@ test "the new offer may overlap the holder's old time" {
     "10:30:00 visited for linen from 10:25:00",
   ]
 }
+
+test "no offer is made if the holder would start before the time to answer is over" {
+  var day = linen_and_repair_at(at("10:24") + 1s)
+  expect exact_ending(edit day, at("10:24")).count(line => line.contains("offer")) == 1
+}
+
+// Ann has accepted u and then v in one visit at 10:21, in offers 2 and 3, behind t in another room.
+fn two_in_a_queue(v_from: Str, answers_u: Bool = true) -> Replay {
+  var day = morning(["ann"], [], accepts_all: false)
+  t = Errand { ..urgently(linen("t", "2", "10:11", "12:00")), minutes: 10 }
+  u = Errand { ..urgently(linen("u", "3", "10:11", "12:00")), minutes: 20 }
+  day.deliver(
+    at("10:00"),
+    [t, u, urgently(linen("v", "3", v_from, "12:00"))].map(each => Message.errand(each)),
+  )
+  day.deliver(at("10:00"), [accept(1, "ann"), accept(3, "ann")])
+  if answers_u { day.deliver(at("10:00"), [accept(2, "ann")]) }
+  day
+}
+
+test "work behind an errand is offered along with it, and stays put if that's declined" {
+  var day = two_in_a_queue(v_from: "10:11")
+  day.deliver(at("10:09"), [cancel("t")])
+  day.deliver(at("10:09") + 10s, [decline(4, "ann")])
+  expect exact_ending(edit day, at("10:09"))[1..] == [
+    "10:09:00 offer 4: ann u+v at 10:11:00",
+    "10:19:10 offer 5: ann u+v at 10:20:10",
+    "10:20:10 no answer from ann",
+    "10:46:00 visited for u+v from 10:21:00",
+  ]
+}
+
+test "if it can't come along, it keeps its own time when the errand ahead of it moves" {
+  var day = two_in_a_queue(v_from: "10:21")
+  day.deliver(at("10:09"), [cancel("t")])
+  day.deliver(at("10:09") + 10s, [accept(4, "ann")])
+  day.deliver(at("10:09") + 20s, [decline(5, "ann")])
+  lines = exact_ending(edit day, at("10:09"))
+  expect lines[1..5] == [
+    "10:09:00 offer 4: ann u at 10:11:00",
+    "10:09:10 ann accepts 4",
+    "10:09:10 withdraw u from ann: brought_forward",
+    "10:09:10 offer 5: ann v at 10:31:00",
+  ]
+  expect lines.filter(line => line.contains("visited"))
+    == ["10:31:00 visited for u from 10:11:00", "10:46:00 visited for v from 10:41:00"]
+}
+
+test "an offer is taken back if its holder's turn moves up past it, even as it's accepted" {
+  var day = two_in_a_queue(v_from: "10:21")
+  day.deliver(at("10:20") + 30s, [on_duty("bo")])
+  day.deliver(at("10:20") + 40s, [cancel("u"), accept(4, "bo")])
+  expect exact_ending(edit day, at("10:20")) == [
+    "10:20:30 offer 4: bo v at 10:21:30",
+    "10:20:40 withdraw u from ann: canceled",
+    "10:20:40 withdraw v from bo: brought_forward",
+    "10:20:40 refused: that person has no such offer, or it has lapsed or been withdrawn",
+    "10:21:00 visited for t from 10:11:00",
+    "10:26:00 visited for v from 10:21:00",
+  ]
+}
+
+test "accepted work isn't lost, or put first, when an unanswered errand ahead of it moves" {
+  var day = two_in_a_queue(v_from: "10:21", answers_u: false)
+  day.deliver(at("10:00") + 10s, [cancel("t")])
+  lines = exact_ending(edit day, at("10:00") + 10s)
+  expect lines[1..4] == [
+    "10:00:10 offer 4: ann u at 10:11:00",
+    "10:00:10 withdraw u from ann: brought_forward",
+    "10:00:10 offer 5: ann v at 10:31:00",
+  ]
+  expect lines.has("10:46:00 visited for v from 10:41:00")
+}

@@ -3,6 +3,7 @@ import json { Json }
 import ./desk { Desk }
 import ./errand { Errand }
 import ./event { Answer, ErrandId, Refusal, Shift, Staff }
+import ./handover
 import ./span { is_on_calendar }
 
 pub type Message =
@@ -68,8 +69,11 @@ fn act(edit desk: Desk, message: Message) {
       desk.record(:off_duty(person))
     }
     :accept(answer) => {
+      // A message that came with this one may have overtaken the offer.
+      handover.withdraw_overtaken(edit desk, offer => offer == answer.offer)
       if desk.board.visit_offered(answer) is none { fail Problem.unknown_offer }
       desk.record(:accepted(answer))
+      handover.announce(edit desk)
     }
     :decline(answer) => {
       visit = desk.board.visit_offered(answer) else fail Problem.unknown_offer
@@ -93,7 +97,7 @@ fn receive(edit desk: Desk, errand: Errand) {
 
 fn cancel(edit desk: Desk, id: Str) {
   if not desk.board.tickets.has(id) { fail Problem.unknown_errand }
-  if desk.board.visit_with(id) is some(visit) {
+  for visit in desk.board.visits {
     for at, job in visit.jobs {
       if job.errand.id == id and visit.turn_of(at).start <= desk.now { fail Problem.begun }
     }

@@ -1,26 +1,69 @@
 // Lets a routine visit that has already been offered join a new urgent visit to the same room. It's
-// only taken back if all of it would join, since otherwise the door would still open twice.
-import ./board
+// only moved if all of it would join, since otherwise the door would still open twice.
 import ./desk { Desk }
 import ./event { Withdrawal }
-import ./planner
+import ./handover
+import ./planner { Proposal, Share }
 import ./visit { Job, Visit }
 
-// Looks at the urgent visits that have had an offer since the one numbered `after_offer`. What this
-// withdraws is offered again by the routine planner, later in the same step.
+// Looks at the urgent visits that have had an offer since the one numbered `after_offer`.
 pub fn join_urgent_visits(edit desk: Desk, after_offer: Int) {
   claim if (old desk).delays_nothing() { desk.delays_nothing() }
 
-  var moves = List<Move>()
+  var moves = List<Move>(), best: Desk? = none
   for move in candidates(desk, after_offer) {
-    var trial = copy desk
-    give_up(edit trial, move.jobs)
-    proposals = planner.plan(trial.ward, trial.board, trial.now)
-    if move.is_in(proposals) and moves.all(earlier => earlier.is_in(proposals)) {
-      desk = trial
-      moves.push(move)
-    }
+    moves.push(move)
+    if after_moves(desk, moves) is some(moved) { best = moved } else { _ = moves.pop() }
   }
+
+  if take best is some(moved) { desk = moved }
+}
+
+// Returns the desk with all of these moves under way, if they can be. Accepted work gets its new
+// offer here. The rest is withdrawn, and offered again by the routine planner.
+fn after_moves(desk: Desk, moves: [Move]) -> Desk? {
+  claim if desk.delays_nothing() and result is some(moved) { moved.delays_nothing() }
+
+  jobs = moves.flat_map(move => move.jobs)
+  var trial = copy desk
+  trial.withdraw(:joins_urgent_visit, (job, _) => jobs.any(each => each.errand.id == job.errand.id))
+  proposals = planner.plan(trial.ward, trial.board, trial.now)
+  if not moves.all(move => move.is_in(proposals)) { return none }
+
+  var moved = copy desk
+  give_up(edit moved, jobs.filter(job => not job.is_accepted()))
+  for proposal in proposals {
+    if not offer_if_held(edit moved, proposal) { return none }
+  }
+
+  moved
+}
+
+// Makes the proposal's offers if it has work that someone holds. It was planned as if their time
+// were free, so this returns false if it doesn't fit around them.
+fn offer_if_held(edit desk: Desk, proposal: Proposal) -> Bool {
+  claim if (old desk).delays_nothing() { desk.delays_nothing() }
+
+  id = proposal.visit else return true
+  if not proposal.shares.any(share => has_held_work(desk, share)) { return true }
+  answer_by = desk.ward.earliest_start(desk.now)
+  is_due = proposal.span.start - desk.ward.notice <= desk.now
+  for share in proposal.shares {
+    if not is_due and not has_held_work(desk, share) { continue }
+    visit = desk.board.visit(id) else panic("its urgent work is still booked")
+    if share.errands.any(errand => handover.is_too_late(desk.board, errand, answer_by))
+        or not desk.can_offer(visit, share) {
+      return false
+    }
+
+    _ = desk.offer(id, proposal.room, proposal.span.start, share)
+  }
+
+  true
+}
+
+fn has_held_work(desk: Desk, share: Share) -> Bool {
+  share.errands.any(errand => desk.board.holder(errand) is not none)
 }
 
 fn give_up(edit desk: Desk, jobs: [Job]) {
@@ -42,35 +85,34 @@ fn give_up(edit desk: Desk, jobs: [Job]) {
 
 data Move { jobs: List<Job>, to_visit: Int }
 
-fn Move.is_in(self, proposals: [planner.Proposal]) -> Bool {
+fn Move.is_in(self, proposals: [Proposal]) -> Bool {
   joined = proposals.first_where(proposal => proposal.visit == @to_visit) else return false
   @jobs.all(job => joined.shares.any(share => share.errands.has(job.errand.id)))
 }
 
 fn candidates(desk: Desk, after_offer: Int) -> List<Move> {
-  claim every move in result {
-    every job in move.jobs { desk.board.is_apart(job.errand.id) }
-  }
-
   var moves = List<Move>()
-  for number, visit in desk.board.visits {
-    if not can_give_up(visit, desk) { continue }
-    proof board.routine_visit_is_apart(desk.board, number)
+  for visit in desk.board.visits {
+    if visit.jobs.all(job => job.errand.urgent) or not can_give_up(visit, desk) { continue }
     urgent = desk.board.visits.first_where(other => {
       other.room == visit.room
         and other.jobs.any(job => job.offer > after_offer and job.errand.urgent)
     }) else continue
 
-    moves.push(Move { jobs: visit.jobs, to_visit: urgent.id })
+    moves.push(Move { jobs: visit.jobs.filter(job => not job.errand.urgent), to_visit: urgent.id })
   }
 
   moves
 }
 
-// The new offers may not be accepted, so each errand has to have time for one more after that.
+// The new offers may not be accepted, so each errand has to have time for one more after that. Any
+// urgent work in the visit has to be moving away already.
 fn can_give_up(visit: Visit, desk: Desk) -> Bool {
   second_chance = desk.ward.earliest_start(desk.now) + desk.ward.answer_time
   not visit.has_begun(desk.now) and visit.jobs.all(job => {
-    not job.errand.urgent and job.errand.last_start(desk.ward, second_chance) is not none
+    if job.errand.urgent { return desk.board.is_moving(job) }
+    not desk.board.is_moving(job)
+      and (job.is_accepted() or desk.board.is_apart(job.errand.id))
+      and job.errand.last_start(desk.ward, second_chance) is not none
   })
 }

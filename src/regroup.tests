@@ -1,5 +1,6 @@
+import ./errand { Errand }
 import ./fixtures { at, linen, urgently }
-import ./story { accept, ending, morning }
+import ./story { accept, ending, morning, on_duty }
 
 test "an accepted visit joins an urgent one to the same room" {
   var day = morning(["ann"], [linen("a", "3", "08:00", "12:00")])
@@ -7,8 +8,8 @@ test "an accepted visit joins an urgent one to the same room" {
   expect ending(edit day) == [
     "11:35 offer ann a at 11:55 in visit 1",
     "11:40 offer ann u at 11:41 in visit 2",
-    "11:40 withdraw a from ann: joins_urgent_visit",
     "11:40 offer ann a at 11:41 in visit 2",
+    "11:40 withdraw a from ann: joins_urgent_visit",
     "11:51 visited room 3 for u+a",
   ]
 }
@@ -30,13 +31,28 @@ fn with_urgent_errand_at(now: Moment) -> List<Text> {
   ending(edit day)
 }
 
-test "an accepted visit is only given up while there's time for a second offer" {
-  expect with_urgent_errand_at(at("11:53"))[2..6] == [
-    "11:53 withdraw a from ann: joins_urgent_visit",
+test "an accepted visit is only offered again while there's time for a second offer" {
+  expect with_urgent_errand_at(at("11:53"))[2..] == [
     "11:53 offer ann a at 11:54 in visit 2",
     "11:54 no answer from ann",
-    "11:54 alert a: nobody_free",
+    "11:59 visited room 3 for u",
+    "12:00 visited room 3 for a",
   ]
   expect with_urgent_errand_at(at("11:53") + 1us)[2..]
     == ["11:59 visited room 3 for u", "12:00 visited room 3 for a"]
+}
+
+test "an unanswered offer is taken back at once" {
+  var day = morning(["ann", "bo"], [linen("a", "3", "08:00", "12:00")], accepts_all: false)
+  day.deliver(at("11:35") + 30s, [:errand(urgently(linen("u", "3", "08:00", "18:00")))])
+  expect ending(edit day)[2] == "11:35 withdraw a from ann: joins_urgent_visit"
+}
+
+test "work that shares an urgent visit follows it when that's brought forward" {
+  long = Errand { ..urgently(linen("t", "2", "08:00", "09:00")), minutes: 15 }
+  errands = [long, urgently(linen("u", "3", "08:00", "18:00")), linen("a", "3", "08:00", "12:00")]
+  var day = morning(["ann"], errands)
+  day.deliver(at("08:05"), [on_duty("bo")])
+  expect ending(edit day).filter(line => line.contains("room 3"))
+    == ["08:16 visited room 3 for u+a"]
 }

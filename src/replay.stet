@@ -57,7 +57,11 @@ fn Replay.step(edit self, now: Moment, messages: [Message]) {
     }
   }
 
-  @entries.extend(@desk.take_entries())
+  answers = @desk.take_entries()
+  @entries.extend(answers)
+
+  // Work that has changed hands leaves someone free, so the worker has more to decide.
+  if answers.any(entry => entry.event.value is :withdrawn(_)) { @step(now, []) }
 }
 
 pub data ScriptLine { at: Moment, message: format.Flat<Message> }

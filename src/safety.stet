@@ -9,13 +9,14 @@ pub type Fault = too_noisy | lacks_skill | off_duty | double_booked
 
 // Rules 3 and 5 of NOTES.md.
 pub spec fn is_safe(ward: Ward, board: Board, visit: Visit) -> Bool {
-  every job in visit.jobs {
+  every at, job in visit.jobs {
     stay = visit.stay_of(job.staff)
     (job.errand.noise is :quiet or ward.keeps_quiet(visit.room, :neighbors_too, visit.span()))
       and is_qualified(ward, job)
       and board.shifts.get(job.staff) is some(shift)
       and stay.end <= (shift.until else stay.end)
-      and is_nowhere_else(board.visits, visit.id, job.staff, stay)
+      and (is_nowhere_else(board.visits, visit.id, job.staff, stay)
+        or overlaps_only_its_move(board.visits, visit, job, visit.turn(at)))
   }
 }
 
@@ -33,6 +34,23 @@ spec fn is_nowhere_else(visits: [Visit], id: Int, staff: Str, stay: Span) -> Boo
   }
 }
 
+// Whether all that the job overlaps is work that it's offered in place of, or the other way round.
+spec fn overlaps_only_its_move(visits: [Visit], visit: Visit, job: Job, turn: Span) -> Bool {
+  every other in visits {
+    every at, theirs in other.jobs {
+      if other.id != visit.id and theirs.staff == job.staff and other.turn(at).overlaps(turn) {
+        is_offered_instead(visit, job, theirs) or is_offered_instead(other, theirs, job)
+      }
+    }
+  }
+}
+
+spec fn is_offered_instead(visit: Visit, job: Job, earlier: Job) -> Bool {
+  job.status is :offered(_) and earlier.offer < job.offer and any each in visit.jobs {
+    each.offer == job.offer and each.errand.id == earlier.errand.id
+  }
+}
+
 // Returns a rule that the visit breaks, as an addition to the board or in place of one with its id.
 pub fn find_fault(ward: Ward, board: Board, visit: Visit) -> Fault? {
   claim if result is none and visit.span().is_on_calendar() { is_safe(ward, board, visit) }
@@ -43,7 +61,10 @@ pub fn find_fault(ward: Ward, board: Board, visit: Visit) -> Fault? {
   for staff in visit.crew() {
     stay = visit.stay_of(staff)
     if not board.is_on_duty(staff, stay) { return :off_duty }
-    if is_elsewhere(board.visits, visit.id, staff, stay) { return :double_booked }
+    if not board.is_busy_outside(visit.id, staff, stay) { continue }
+    for at, job in visit.jobs {
+      if job.staff == staff and is_double_booked(board, visit, at) { return :double_booked }
+    }
   }
 
   none
@@ -55,8 +76,27 @@ fn has_skill(ward: Ward, job: Job) -> Bool {
   ward.person(job.staff) is some(person) and person.skills.has(job.errand.skill)
 }
 
-fn is_elsewhere(visits: [Visit], id: Int, staff: Str, stay: Span) -> Bool {
-  claim result == not is_nowhere_else(visits, id, staff, stay)
+// Whether the person with the job at this position could end up with something else to do then.
+pub fn is_double_booked(board: Board, visit: Visit, at: Size) -> Bool {
+  claim if not result {
+    overlaps_only_its_move(board.visits, visit, visit.jobs[at], visit.turn(at))
+  }
 
-  visits.any(other => other.id != id and other.keeps_busy(staff, stay))
+  (job, turn) = (visit.jobs[at], visit.turn_of(at))
+  for other in board.visits {
+    if other.id == visit.id { continue }
+    for place, theirs in other.jobs {
+      if theirs.staff != job.staff or not other.turn_of(place).overlaps(turn) { continue }
+      if not replaces(visit, job, theirs) and not replaces(other, theirs, job) { return true }
+    }
+  }
+
+  false
+}
+
+// Whether this job is in an unanswered offer to move the earlier one.
+fn replaces(visit: Visit, job: Job, earlier: Job) -> Bool {
+  not job.is_accepted()
+    and earlier.offer < job.offer
+    and visit.jobs.any(each => each.is_for(job.offer, earlier.errand.id))
 }

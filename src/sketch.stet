@@ -14,7 +14,14 @@ pub type Sketch {
 
 pub fn Sketch.of_booked(ward: Ward, board: Board) -> Sketch {
   var sketch = Sketch { roster: Roster.on_duty(ward, board) }
-  for visit in board.visits { sketch.insert(Draft.of_visit(visit, sketch.roster)) }
+  for visit in board.visits {
+    var draft = Draft.of_visit(visit, sketch.roster)
+
+    // Joining a visit whose work is all moving away would keep its door opening.
+    if visit.jobs.all(job => board.is_moving(job)) { draft.window.end = visit.start }
+    sketch.insert(draft)
+  }
+
   sketch
 }
 

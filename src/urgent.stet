@@ -2,15 +2,15 @@
 // finding that time, and is taken back if it's in the way.
 part proofs/urgent
 
-import ./board { Board, Ticket, booked_once }
+import ./board { Board, Ticket }
 import ./desk { Desk }
 import ./errand { Errand }
+import ./handover
 import ./planner { Share }
 import ./promptness { could_start, has_urgent_turn, is_prompt }
 import ./roster { Diary, Roster, Stay }
-import ./safety
 import ./span { Span }
-import ./visit { Job }
+import ./visit { Job, Visit }
 import ./ward { Ward }
 
 data Slot { staff: Text, work: Span }
@@ -158,49 +158,78 @@ fn drops_routine_work(board: Board, slot: Slot) -> Bool {
 // Returns the urgent errands that were in the way, in the order in which they were booked.
 fn offer(edit desk: Desk, ticket: Ticket, slot: Slot) -> List<Ticket> {
   // The person drops what they wouldn't have finished in time, and the rest of that visit. That's
-  // routine work, unless an urgent job has just moved up behind one that's being brought forward.
-  var in_the_way = Set<Text>(), displaced = List<Ticket>()
+  // routine work, unless an unanswered urgent job has just moved up behind one that's being brought
+  // forward. But if the errand is still in that visit, it keeps the jobs behind it out of the way.
+  var in_the_way = List<Job>(), behind = List<Job>()
   for visit in desk.board.visits {
-    if not visit.keeps_busy(slot.staff, slot.work) { continue }
-    for at, job in visit.jobs {
-      if job.staff == slot.staff and visit.turn_of(at).end > slot.work.start {
-        in_the_way.add(job.errand.id)
-        if job.errand.urgent { displaced.push(desk.board.tickets[job.errand.id]) }
-      }
+    jobs = jobs_in_the_way(visit, slot)
+    if jobs.first()?.errand.id == ticket.errand.id {
+      behind.extend(jobs[1..])
+    } else {
+      in_the_way.extend(jobs)
     }
   }
 
-  desk.withdraw(:urgent_work, (job, _) => in_the_way.has(job.errand.id))
+  desk.withdraw(:urgent_work, (job, _) => in_the_way.has(job))
 
-  share = Share { staff: slot.staff, errands: [ticket.errand.id] }
-  (visit, start) = visit_to_share(desk, ticket, slot) else (none, slot.work.start)
+  var share = Share { staff: slot.staff, errands: [ticket.errand.id] }
+  if can_come_along(desk, ticket.errand, slot, behind) {
+    share.errands.extend(behind.map(job => job.errand.id))
+  }
+
+  (visit, start) = visit_to_share(desk, ticket, slot, share) else (none, slot.work.start)
   _ = desk.offer(visit, ticket.errand.room, start, share)
-  displaced
+  in_the_way
+    .filter(job => job.errand.urgent and desk.board.holder(job.errand.id) is none)
+    .map(job => desk.board.tickets[job.errand.id])
+}
+
+fn jobs_in_the_way(visit: Visit, slot: Slot) -> List<Job> {
+  if not visit.keeps_busy(slot.staff, slot.work) { return [] }
+  var jobs = List<Job>()
+  for at, job in visit.jobs {
+    if job.staff == slot.staff and visit.turn_of(at).end > slot.work.start { jobs.push(job) }
+  }
+
+  jobs
+}
+
+// Whether these accepted jobs could move with the errand, so that the door still opens only once.
+fn can_come_along(desk: Desk, errand: Errand, slot: Slot, jobs: [Job]) -> Bool {
+  var visit = Visit.new(0, errand.room, slot.work.start)
+  _ = visit.add(Job { errand, staff: slot.staff, offer: 0, status: :accepted })
+  for job in jobs {
+    if desk.board.on_offer(job.errand.id) is not none
+        or not desk.board.tickets[job.errand.id].may_ask(slot.staff, desk.now)
+        or not visit.add(job) {
+      return false
+    }
+  }
+
+  not desk.ward.disturbs(errand.room, visit.noise().respect(), visit.span())
 }
 
 // Returns a booked visit in which the errand would be done at exactly the same time as alone. An
-// urgent job never comes after a routine one, or withdrawing that would move it.
-fn visit_to_share(desk: Desk, ticket: Ticket, slot: Slot) -> (Int?, Moment)? {
+// urgent job never comes after a routine one, or withdrawing that would move it. Nor does it come
+// after jobs that overlap a move, since it couldn't move up into their time.
+fn visit_to_share(desk: Desk, ticket: Ticket, slot: Slot, share: Share) -> (Int?, Moment)? {
   for visit in desk.board.visits {
     if visit.room != ticket.errand.room or visit.start < desk.ward.earliest_start(desk.now) {
       continue
     }
 
-    if visit.stay_of(slot.staff).end != slot.work.start { continue }
+    stay = visit.stay_of(slot.staff)
+    if stay.end != slot.work.start { continue }
     if visit.jobs.any(job => job.staff == slot.staff and not job.errand.urgent) { continue }
-
-    var shared = copy visit
-    job = Job { errand: ticket.errand, staff: slot.staff, offer: 0, status: :accepted }
-    if shared.add(job) and safety.find_fault(desk.ward, desk.board, shared) is none {
-      return (visit.id, visit.start)
-    }
+    if stay.length() > 0s and desk.board.is_busy_outside(visit.id, slot.staff, stay) { continue }
+    if desk.can_offer(visit, share) { return (visit.id, visit.start) }
   }
 
   none
 }
 
-// Moves a booked urgent errand that could now be done sooner, as when someone has come on duty.
-// Returns false if there is none.
+// Offers again a booked urgent errand that could now be done sooner, as when someone has come on
+// duty. Anyone who has accepted it keeps it meanwhile. Returns false if there is none.
 fn bring_one_forward(edit desk: Desk) -> Bool {
   claim if not result {
     every id, ticket in desk.board.tickets {
@@ -210,13 +239,29 @@ fn bring_one_forward(edit desk: Desk) -> Bool {
     }
   }
 
+  handover.withdraw_overtaken(edit desk, _ => true)
   (ticket, slot) = find_sooner(desk.ward, desk.board, desk.now) else return false
-  desk.withdraw(:brought_forward, (job, _) => job.errand.id == ticket.errand.id)
+
+  // An unanswered offer is taken back first, unless that would move accepted urgent work up into
+  // the slot. Then the new offer overtakes it.
+  if not desk.board.visits.any(visit => shields_urgent_work(jobs_in_the_way(visit, slot))) {
+    desk.withdraw(
+      :brought_forward,
+      (job, _) => job.errand.id == ticket.errand.id and not job.is_accepted(),
+    )
+  }
+
   displaced = offer(edit desk, ticket, slot)
 
   // Their old times are still free, so they go again before anything else can take those.
   _ = offer_in_order(edit desk, displaced)
   true
+}
+
+fn shields_urgent_work(jobs: [Job]) -> Bool {
+  jobs.first() is some(first)
+    and not first.is_accepted()
+    and jobs.any(job => job.errand.urgent and job.is_accepted())
 }
 
 fn find_sooner(ward: Ward, board: Board, now: Moment) -> (Ticket, Slot)? {
@@ -258,20 +303,13 @@ fn sooner_slot(
   (job, turn) = (board.visits[visit].jobs[at], board.visits[visit].turn_of(at))
   if turn.start <= job.errand.window_from(ward.earliest_start(now)).start { return none }
   ticket = board.tickets[job.errand.id]
-  others = staff.without(job.staff, turn)
-  prove every diary in others.diaries {
-    every taken in diary.busy { has_urgent_turn(board, diary.name, taken, job.errand.id) }
-  } by {
-    prove every i, other in board.visits {
-      every j, theirs in other.jobs {
-        if theirs.errand.id == job.errand.id { i == visit and j == at }
-      }
-    } by {
-      booked_once(board, visit, at, i, j)
-    }
+  var others = copy staff, booked_for = turn.start
+  for booking in board.bookings(job.errand.id) {
+    others = others.without(booking.job.staff, booking.turn)
+    booked_for = min(booked_for, booking.turn.start)
   }
 
   slots = find_slots(ward, others, ticket, now)
   proof no_slot_is_missed(ward, board, now, ticket, others, slots)
-  choose(ward, board, now, ticket, slots.filter(slot => slot.work.start < turn.start), [])
+  choose(ward, board, now, ticket, slots.filter(slot => slot.work.start < booked_for), [])
 }

@@ -89,8 +89,8 @@ test "an urgent errand moves up when someone who passed on it may be asked again
   expect ending(edit day)[2..6] == [
     "08:00 offer di u at 09:01 in visit 3",
     "08:00 alert u: delayed",
-    "08:10 withdraw u from di: brought_forward",
     "08:10 offer ann u at 08:11 in visit 4",
+    "08:11 no answer from ann",
   ]
 }
 

@@ -8,6 +8,12 @@ pub type Status = offered(answer_by: Moment) | accepted
 // An errand, and the person whom it's been offered to.
 pub data Job { errand: Errand, staff: Text, offer: Int, status: Status }
 
+pub fn Job.is_accepted(self) -> Bool { @status is :accepted }
+
+pub fn Job.is_for(self, offer: Int, errand: Str) -> Bool {
+  @offer == offer and @errand.id == errand
+}
+
 pub type Visit {
   pub readonly id: Int,
   pub readonly room: Text,
@@ -69,19 +75,21 @@ pub fn Visit.add(edit self, take job: Job) -> Bool {
 }
 
 // Takes away an errand's job, and returns it. That person's later jobs move up.
-pub fn Visit.remove(edit self, errand: Str, now: Moment) -> Job? {
-  at = try @jobs.find_where(job => job.errand.id == errand)
+pub fn Visit.remove(edit self, offer: Int, errand: Str, now: Moment) -> Job? {
+  at = try @jobs.find_where(job => job.is_for(offer, errand))
   if @has_begun(now) and @jobs[at].status is :accepted { @cut_at = min(now, @span().end) }
   @jobs.remove(at)
 }
 
-pub fn Visit.accept(edit self, offer: Int) {
-  for edit job in @jobs {
-    if job.offer == offer { job.status = :accepted }
+pub fn Visit.accept(edit self, offer: Int, errand: Str) {
+  if edit @jobs.first_where(job => job.is_for(offer, errand)) is some(job) {
+    job.status = :accepted
   }
 }
 
-pub spec fn Visit.bookings(self, errand: Str) -> Int { @jobs.count(job => job.errand.id == errand) }
+pub spec fn Visit.holders(self, errand: Str) -> Int {
+  @jobs.count(job => job.errand.id == errand and job.is_accepted())
+}
 
 // Whether it has all of the other visit's jobs, at the same times.
 pub spec fn Visit.extends(self, other: Visit) -> Bool {

@@ -20,7 +20,7 @@ test "one person's jobs follow each other, and two people work side by side" {
 test "a visit that's abandoned has still disturbed the room" {
   var visit = Visit.new(1, "1", at("10:00"))
   expect visit.add(job(linen("a", "1", "09:00", "12:00"), "ann"))
-  expect visit.remove("a", at("10:03")) is not none
+  expect visit.remove(1, "a", at("10:03")) is not none
   expect visit.span() == Span { start: at("10:00"), end: at("10:03") }
 }
 
@@ -28,7 +28,7 @@ test "a visit stays within its errands' windows even if the clock is set" {
   var visit = Visit.new(1, "1", at("10:00"))
   expect visit.add(job(linen("a", "1", "09:00", "10:10"), "ann"))
   expect visit.add(job(drilling("b", "1", "09:00", "12:00"), "cy"))
-  expect visit.remove("b", at("11:00")) is not none
+  expect visit.remove(1, "b", at("11:00")) is not none
   expect visit.span() == Span { start: at("10:00"), end: at("10:10") }
   expect not visit.add(job(linen("c", "1", "09:00", "10:09"), "bo"))
 }

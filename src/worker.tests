@@ -127,6 +127,41 @@ test "a power cut loses nothing, though an earlier run was killed as a sync fail
   })
 }
 
+// Leaves a stopped worker's folder in which ann holds errand v, and bo has offer 3 to do it sooner.
+fn stop_with_a_move_on_offer() {
+  worker = start_worker()
+  send(worker, [on_duty("ann"), errand("u", "2", "09:30", urgent: true)])
+  send(worker, [errand("v", "3", "09:30", urgent: true)])
+  send(worker, [accept(1, "ann"), accept(2, "ann")])
+  send(worker, [on_duty("bo")])
+  worker.signal(:kill)
+  _ = worker.wait_for_exit(1s)
+}
+
+test "a handover is finished if the journal ends just after the acceptance" with scenarios {
+  with_ward(() => {
+    stop_with_a_move_on_offer()
+    accepted = `{"type":"accepted","at":"2027-03-01T09:00:05.000Z","offer":3,"staff":"bo"}`
+    write_file("state/journal.jsonl", "{saved_journal()}{accepted}\n")
+    wait(1h)
+    expect run_command("report ward.json state").stdout.lines()[5].words().list()[..4]
+      == ["3", "1", "0", "1"]
+    expect types(run_command("run ward.json state").stdout)
+      == "accepted withdrawn started visited visited"
+  })
+}
+
+test "whatever fails as an errand changes hands, it's done once" with scenarios {
+  with_ward(() => {
+    stop_with_a_move_on_offer()
+    _ = simulate(() => run_command("run ward.json state", input: "{accept(3, "bo")}\n"))
+    expect run_command("run ward.json state").exit_code == 0
+    kept = types(saved_journal())
+    expect kept.count("visited") == 2 and saved_journal().count(`"errands":["v"]}`) == 1
+    expect kept.count("accepted withdrawn") == kept.count("accepted") - 2
+  })
+}
+
 test "the worker stops, and prints nothing more, if it can't save" with scenarios {
   with_ward(() => {
     worker = start_worker()
