@@ -73,6 +73,25 @@ test "nothing joins a visit that someone has left, even if the clock is set back
     == ["10:15 visited room 3 for a+b", "11:35 offer bo c at 11:55 in visit 2"]
 }
 
+test "two errands don't share a visit if a third would then be missed" {
+  var day = morning(
+    ["ann"],
+    [
+      Errand { ..linen("linen", "2", "09:15", "09:45"), minutes: 10 },
+      Errand { ..linen("water", "2", "09:20", "10:00"), minutes: 10 },
+      Errand { ..linen("wash", "3", "09:20", "10:05"), minutes: 30 },
+    ],
+  )
+  expect ending(edit day) == [
+    "08:55 offer ann linen at 09:15 in visit 1",
+    "09:05 offer ann water at 09:25 in visit 2",
+    "09:15 offer ann wash at 09:35 in visit 3",
+    "09:25 visited room 2 for linen",
+    "09:35 visited room 2 for water",
+    "10:05 visited room 3 for wash",
+  ]
+}
+
 fn tomorrow(errand: Errand) -> Errand {
   Errand { ..errand, from: errand.from.map(from => from + 24h), by: errand.by + 24h }
 }
