@@ -1,0 +1,80 @@
+// Crowded days, against the plain plan: each errand in a visit of its own, in order of deadline, as
+// early as someone can go. This model of it shares none of the planner's logic.
+import random { Rng }
+import ./errand { Errand }
+import ./fixtures { at, board_with, drilling, linen, small_ward }
+import ./planner
+
+data Stint { staff: Text, start: Moment, end: Moment }
+
+fn can_do(staff: Str, errand: Errand) -> Bool {
+  staff == "di" or (staff == "cy") == (errand.skill == "repair")
+}
+
+// Returns how many of the errands the plain plan does, if it's made at 08:00.
+fn done_plainly(staff: [Str], errands: [Errand]) -> Int {
+  var stints = List<Stint>()
+  for errand in errands.sorted_by(errand => errand.by) {
+    length = Int(errand.minutes) * 1m
+    var start = max(errand.from else at("08:01"), at("08:01"))
+    while start + length <= errand.by {
+      end = start + length
+      is_hushed =
+        errand.noise is :noisy and errand.room != "3" and start < at("15:00") and at("13:00") < end
+      free = staff.first_where(name => {
+        can_do(name, errand)
+          and stints.all(other => other.staff != name or other.end <= start or end <= other.start)
+      })
+
+      if not is_hushed and free is some(name) {
+        stints.push(Stint { staff: name, start, end })
+        break
+      }
+
+      start += 1m
+    }
+  }
+
+  stints.size
+}
+
+// The staff are in the order of the ward file.
+fn few_staff(edit rng: Rng) -> List<Str> {
+  match rng.below(6) {
+    0..=2 => ["di"]
+    3 => ["ann", "di"]
+    4 => ["cy", "di"]
+    else => ["ann", "bo", "cy"]
+  }
+}
+
+// They crowd around the start of the day, or either end of room 1's quiet period.
+fn crowded_errands(edit rng: Rng) -> List<Errand> {
+  var errands = List<Errand>()
+  begins = at(["08:00", "12:15", "14:30"][rng.below(3)])
+  for number in 0..rng.between(3, 9) {
+    (id, room) = ("{number}", "{rng.between(1, 3)}")
+    kind = if rng.chance(0.2) {
+      drilling(id, room, "08:00", "09:00")
+    } else {
+      linen(id, room, "08:00", "09:00")
+    }
+
+    (from, minutes) = (begins + rng.below(8) * 5m, rng.between(1, 6) * 5)
+    by = from + minutes * 1m + rng.below(12) * 5m
+    errands.push(Errand { ..kind, from, by, minutes: u32(minutes) })
+  }
+
+  errands
+}
+
+test "no plan does fewer errands than the plain one" (seed: u64) {
+  set_time_limit(120s)
+  var rng = random.new(seed)
+  for _ in 0..50 {
+    (staff, errands) = (few_staff(edit rng), crowded_errands(edit rng))
+    plan = planner.plan(small_ward(), board_with(staff, errands), at("08:00"))
+    planned = plan.sum(visit => visit.shares.sum(share => share.errands.size))
+    expect planned >= done_plainly(staff, errands)
+  }
+}
