@@ -5,10 +5,6 @@
   then keeping out of the room's own quiet periods, and then the longest stretch. So linen due by
   05:00, and water wanted between 23:00 and 09:00, share one visit at 04:50. The alternative is two
   visits, at 21:55 and 08:55, which wouldn't wake anyone.
-- **Is it enough to report an errand that a better plan would have fitted in?** The planner tries three
-  orders, and shares a visit wherever it can. With one aide, ten minutes in one room at 09:15-09:45 and
-  ten more at 09:20-10:00 share a visit, and half an hour elsewhere at 09:20-10:05 is reported and
-  missed. Three visits would have done them all. The alternative is a slower, fuller search.
 
 ## Rules that must always hold
 1. An urgent errand is never delayed to save a door opening.
@@ -37,6 +33,8 @@
 - Two rooms are neighbors if either names the other.
 - A visit only comes early for the sake of a longer stretch if the room's waiting errands all arrived
   since the same visit was booked. Otherwise more are likely to come, and it waits for them.
+- In the plain plan, errands with the same deadline go in order of arrival, and of people who could go
+  equally soon, the first in the ward file does.
 - Several people may share a visit. They go in together, and it counts as one interruption.
 - Urgent errands are booked as they arrive, and by deadline if they arrive together. One moves earlier
   if someone becomes free. They don't displace each other, even if both would then fit. The alert lets a

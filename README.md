@@ -5,6 +5,10 @@ errands off so that they can share a visit, unless going early leaves a longer s
 offers each visit to staff, and reassigns what isn't accepted. An urgent errand goes at once, and
 flexible ones join it.
 
+The plan isn't perfect, and when staff are scarce it can miss an errand that another would have fitted
+in. The limit is that no plan does fewer of the waiting routine errands than the plain one would: each
+in a visit of its own, in order of deadline, as early as someone can go.
+
 Build it with `stet build`, which writes tmp/main. The examples call that program `doors`.
 
 ## Try a day
@@ -114,8 +118,10 @@ someone leaves or the ward file changes, are only tested.
 - That each errand is still closed exactly once if the clock is set back.
 - Recovery from kills, power cuts and a failing disk, and running with a reader that's stuck.
 - For one room, short errands that arrive together and a free member of staff, the plan has the fewest
-  visits possible, and then the longest quiet stretch. When staff are scarce, it can miss an errand
-  that another plan would have fitted in.
+  visits possible, and then the longest quiet stretch.
+- On crowded days, each plan does as many errands as the plain one. So does the whole day, if they're all
+  sent at once, every offer is accepted and the worker isn't restarted. Errands outside a crowded hour
+  still share.
 - With staff to spare, errands for tomorrow cost their own room at most one more opening today.
 - Of people who are equally free, nobody is asked again until everyone has been.
 

@@ -4,6 +4,7 @@ import random { Rng }
 import ./errand { Errand }
 import ./fixtures { at, board_with, drilling, linen, small_ward }
 import ./planner
+import ./story { morning }
 
 data Stint { staff: Text, start: Moment, end: Moment }
 
@@ -77,4 +78,56 @@ test "no plan does fewer errands than the plain one" (seed: u64) {
     planned = plan.sum(visit => visit.shares.sum(share => share.errands.size))
     expect planned >= done_plainly(staff, errands)
   }
+}
+
+// Returns the errands of each visit that's made, if all are sent at 08:00 and every offer is
+// accepted.
+fn visits_made(staff: [Str], errands: [Errand]) -> List<List<Text>> {
+  var day = morning(staff, errands)
+  day.finish()
+  day.entries.filter_map(entry => if entry.event.value is :visited(opening) {
+    opening.errands
+  } else {
+    none
+  })
+}
+
+test "nor does the whole day, though it's planned again as each visit is offered" (seed: u64) {
+  set_time_limit(120s)
+  var rng = random.new(seed)
+  for _ in 0..10 {
+    (staff, errands) = (few_staff(edit rng), crowded_errands(edit rng))
+    expect visits_made(staff, errands).sum(visit => visit.size) >= done_plainly(staff, errands)
+  }
+}
+
+fn lasting(minutes: u32, errand: Errand) -> Errand { Errand { ..errand, minutes } }
+
+test "an errand that was put off isn't lost when the day is planned again" {
+  errands = [
+    linen("a", "3", "09:35", "10:10"),
+    lasting(30, linen("b", "2", "09:40", "10:15")),
+    lasting(25, linen("c", "2", "09:05", "10:15")),
+    lasting(20, drilling("d", "2", "09:35", "10:15")),
+  ]
+  expect visits_made(["ann", "di"], errands).sum(visit => visit.size) == 4
+}
+
+test "a crowded hour doesn't stop the rest of the day's errands from sharing" (seed: u64) {
+  set_time_limit(120s)
+  crowded = [
+    lasting(10, linen("linen", "2", "09:15", "09:45")),
+    lasting(10, linen("water", "2", "09:20", "10:00")),
+    lasting(30, linen("wash", "3", "09:20", "10:05")),
+  ]
+  var rng = random.new(seed), others = List<Errand>()
+  for number in 0..rng.between(2, 8) {
+    from = at("10:30") + rng.below(12) * 10m
+    errand = linen("{number}", "{rng.between(2, 3)}", "10:30", "11:00")
+    others.push(Errand { ..errand, from, by: from + rng.between(6, 24) * 10m })
+  }
+
+  visits = visits_made(["ann"], crowded + others)
+  expect visits.sum(visit => visit.size) == others.size + 3
+  expect visits.size <= visits_made(["ann"], others).size + 3
 }

@@ -2,7 +2,7 @@
 // once and kept for the journal.
 import ./board { Board, is_booked_in }
 import ./event { Cause, Entry, Event, Offer, Withdrawal }
-import ./planner { Share }
+import ./planner { Proposal, Share }
 import ./promptness
 import ./safety
 import ./span { Span }
@@ -13,6 +13,7 @@ pub type Desk {
   pub readonly ward: Frozen<Ward>,
   pub readonly board: Board,
   pub now: Moment,
+  pub plan: List<Proposal> = [],  // the last for the routine errands, which isn't saved
   unsaved: List<Entry> = [],
 }
 

@@ -122,7 +122,8 @@ fn close_missed(edit desk: Desk) {
 fn offer_routine(edit desk: Desk) -> Moment? {
   claim if (old desk).delays_nothing() { desk.delays_nothing() }
 
-  for proposal in planner.plan(desk.ward, desk.board, desk.now) {
+  desk.plan = planner.plan(desk.ward, desk.board, desk.now, desk.plan)
+  for proposal in copy desk.plan {
     due = proposal.span.start - desk.ward.notice
     if due > desk.now { return due }
     var visit = proposal.visit

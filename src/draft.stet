@@ -5,12 +5,13 @@ import ./span { Side, Span, Starts }
 import ./visit { Visit }
 import ./ward { Respect, Ward }
 
-// A routine errand that's waiting for a visit. `window` is what's left of its own, and `people` are
-// those who could be asked.
+// A routine errand that's waiting for a visit. `window` is what's left of its own, which a quiet
+// period may end before its deadline, `by`. `people` are those who could be asked.
 pub data Task {
   id: Text,
   room: Text,
   window: Span,
+  by: Moment,
   length: Duration,
   noise: Noise,
   people: List<Size>,

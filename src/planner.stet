@@ -7,6 +7,7 @@
 // be brought forward, for the sake of a longer stretch of quiet after them.
 import ./board { Board }
 import ./draft { Task }
+import ./plain { Slot }
 import ./roster { Roster }
 import ./sketch { Sketch }
 import ./span { Side, Span }
@@ -19,11 +20,22 @@ pub data Share { staff: Text, errands: List<Text> }
 // A new visit, or more work for the booked visit with this id.
 pub data Proposal { visit: Int?, room: Text, span: Span, shares: List<Share> }
 
-// Returns proposals in order of time. An errand that can't be staffed is in none of them.
-pub fn plan(ward: Ward, board: Board, now: Moment) -> List<Proposal> {
+// Returns proposals in order of time. An errand that can't be staffed is in none of them. `last` is
+// the plan before this one, if that's known.
+pub fn plan(ward: Ward, board: Board, now: Moment, last: [Proposal] = []) -> List<Proposal> {
   booked = Sketch.of_booked(ward, board)
-  tasks = tasks_by_deadline(ward, board, booked.roster, now)
+  waiting = waiting_tasks(ward, board, booked.roster, now)
+  tasks = waiting.sorted_by(task => task.window.end)
   var sketch = best_attempt(booked, tasks, ward)
+
+  // It has to do as much as a plain plan in order of deadline. And what the last plan put off
+  // mustn't be lost, just because that plan can't be found again.
+  if not sketch.unplaced.is_empty() {
+    by_deadline = plain.plan(booked.roster, waiting.sorted_by(task => task.by), ward)
+    as_before = plain.plan(booked.roster, as_planned(last, tasks, booked.roster), ward)
+    slots = if as_before.size > by_deadline.size { as_before } else { by_deadline }
+    keep_up(edit sketch, slots, booked, tasks, ward)
+  }
 
   // A visit that's brought forward still gets full notice, so that there's time to reassign it.
   for room in sketch.rooms.keys() {
@@ -33,7 +45,8 @@ pub fn plan(ward: Ward, board: Board, now: Moment) -> List<Proposal> {
   proposals(sketch)
 }
 
-fn tasks_by_deadline(ward: Ward, board: Board, staff: Roster, now: Moment) -> List<Frozen<Task>> {
+// Returns them in order of arrival.
+fn waiting_tasks(ward: Ward, board: Board, staff: Roster, now: Moment) -> List<Frozen<Task>> {
   earliest = ward.earliest_start(now)
   var tasks = List<Frozen<Task>>()
   for ticket in board.waiting() {
@@ -49,6 +62,7 @@ fn tasks_by_deadline(ward: Ward, board: Board, staff: Roster, now: Moment) -> Li
       id: errand.id,
       room: errand.room,
       window: Span { ..errand.window_from(earliest), end: last_start + errand.length() },
+      by: errand.by,
       length: errand.length(),
       noise: errand.noise,
       people,
@@ -57,7 +71,24 @@ fn tasks_by_deadline(ward: Ward, board: Board, staff: Roster, now: Moment) -> Li
     }))
   }
 
-  tasks.sorted_by(task => task.window.end)
+  tasks
+}
+
+// Returns the tasks that these proposals have, in their order, and each for just the same person.
+fn as_planned(visits: [Proposal], tasks: [Frozen<Task>], staff: Roster) -> List<Frozen<Task>> {
+  by_id = Map.of(tasks, task => (task.id, task))
+  var found = List<Frozen<Task>>()
+  for visit in visits {
+    for share in visit.shares {
+      for id in share.errands {
+        task = by_id.get(id) else continue
+        people = task.people.filter(person => staff.diaries[person].name == share.staff)
+        found.push(Frozen.of(Task { ..task, people }))
+      }
+    }
+  }
+
+  found
 }
 
 // Putting work off can crowd out an errand that could have been done. Getting it done matters more
@@ -74,9 +105,36 @@ fn best_attempt(booked: Sketch, tasks: [Frozen<Task>], ward: Ward) -> Sketch {
   if best.unplaced.is_empty() { return best }
 
   var third = attempt(booked, tasks, ward, :earliest)
-  if third.unplaced.size >= best.unplaced.size { return best }
-  third.put_off(ward)
-  third
+  if third.unplaced.size < best.unplaced.size {
+    third.put_off(ward)
+    best = third
+  }
+
+  best
+}
+
+// Each round plans everything again, so after this many, all of the plain plan's slots are kept.
+const max_rounds = 3
+
+// Plans again, if need be, until the sketch does as many errands as a plain plan with these slots.
+// Only those that have been crowded out keep their slots, so the rest can share as they did.
+fn keep_up(
+  edit sketch: Sketch,
+  slots: Map<Text, Slot>,
+  booked: Sketch,
+  tasks: [Frozen<Task>],
+  ward: Ward,
+) {
+  var kept = Map<Text, Slot>()
+  for round in 0..=max_rounds {
+    if tasks.size - sketch.unplaced.size >= slots.size { return }
+    for task in sketch.unplaced {
+      if slots.get(task.id) is some(slot) { kept[task.id] = slot }
+    }
+
+    sketch = copy booked
+    sketch.place_keeping(tasks, if round < max_rounds { kept } else { slots }, ward)
+  }
 }
 
 fn attempt(booked: Sketch, tasks: [Frozen<Task>], ward: Ward, side: Side) -> Sketch {

@@ -27,7 +27,7 @@ fn after_moves(desk: Desk, moves: [Move]) -> Desk? {
   jobs = moves.flat_map(move => move.jobs)
   var trial = copy desk
   trial.withdraw(:joins_urgent_visit, (job, _) => jobs.any(each => each.errand.id == job.errand.id))
-  proposals = planner.plan(trial.ward, trial.board, trial.now)
+  proposals = planner.plan(trial.ward, trial.board, trial.now, trial.plan)
   if not moves.all(move => move.is_in(proposals)) { return none }
 
   var moved = copy desk

@@ -1,6 +1,7 @@
 // One attempt at a plan: the booked visits, and drafts for the routine errands placed so far.
 import ./board { Board }
 import ./draft { Draft, Task }
+import ./plain { Slot }
 import ./roster { Roster }
 import ./span { Side }
 import ./ward { Ward }
@@ -38,6 +39,16 @@ pub fn Sketch.place(edit self, task: Frozen<Task>, ward: Ward, side: Side) {
 
   var alone = Draft.for_task(task)
   if alone.try_add(task, ward, @roster, side) { @insert(alone) } else { @unplaced.push(task) }
+}
+
+// Places the tasks in order, each as late as it can be. One that has a slot in `kept` is sure of a
+// place, since nothing else is given that time before its turn.
+pub fn Sketch.place_keeping(edit self, tasks: [Frozen<Task>], kept: Map<Text, Slot>, ward: Ward) {
+  for _, slot in kept { @roster.book(slot.start, [slot.stay]) }
+  for task in tasks {
+    if kept.get(task.id) is some(slot) { @roster.release(slot.start, [slot.stay]) }
+    @place(task, ward, :latest)
+  }
 }
 
 // Moves each new visit as late as the others leave room for, beginning with the last.
