@@ -92,6 +92,33 @@ test "two errands don't share a visit if a third would then be missed" {
   ]
 }
 
+// Room 1 is quiet from 22:00 to 06:00. At 21:35, linen is sent that's due by 05:00, and water
+// that's wanted from 23:00.
+fn night_with_water_by(deadline: Str) -> List<Text> {
+  source = ward_file.replace("13:00", "22:00").replace("15:00", "06:00")
+  var day = Replay.new(ward.parse(source, Zone.new_utc()), at("21:35"), accepts_all: true)
+  day.deliver(at("21:35"), [
+    on_duty("ann"),
+    :errand(Errand { ..linen("linen", "1", "21:35", "23:00"), by: at("05:00") + 24h }),
+    :errand(Errand { ..linen("water", "1", "23:00", "23:30"), by: at(deadline) + 24h }),
+  ])
+  ending(edit day)
+}
+
+test "a patient isn't woken to save a door opening" {
+  expect night_with_water_by("09:00") == [
+    "21:35 offer ann linen at 21:55 in visit 1",
+    "22:00 visited room 1 for linen",
+    "08:35 offer ann water at 08:55 in visit 2",
+    "09:00 visited room 1 for water",
+  ]
+}
+
+test "but an errand joins a visit that has to wake them anyway" {
+  expect night_with_water_by("05:30")
+    == ["04:30 offer ann linen+water at 04:50 in visit 1", "05:00 visited room 1 for linen+water"]
+}
+
 fn tomorrow(errand: Errand) -> Errand {
   Errand { ..errand, from: errand.from.map(from => from + 24h), by: errand.by + 24h }
 }
