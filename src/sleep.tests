@@ -1,0 +1,87 @@
+// Generated days with staff to spare, on which no room's own quiet period is broken without need.
+import random { Rng }
+import ./errand { Errand }
+import ./event { Opening }
+import ./fixtures { at, board_with, linen, small_ward }
+import ./layout { Layout }
+import ./planner
+import ./replay { Replay }
+import ./story { on_duty }
+
+type Stretches = List<(Moment, Moment)>
+
+fn touches(quiet: Stretches, start: Moment, end: Moment) -> Bool {
+  quiet.any(((from, to)) => from < end and start < to)
+}
+
+// Whether the errand could be done, at or after `since`, without touching a quiet period.
+fn fits_outside(errand: Errand, since: Moment, quiet: Stretches) -> Bool {
+  (first, length) = (max(since, errand.from else since), Int(errand.minutes) * 1m)
+  (quiet.map(stretch => stretch.1) + [first]).any(start => {
+    first <= start and start + length <= errand.by and not touches(quiet, start, start + length)
+  })
+}
+
+test "a routine visit only overlaps its room's quiet period if one of its errands has to" (
+  seed: u64,
+) {
+  set_time_limit(120s)
+  var rng = random.new(seed), ward = Layout.generate(edit rng)
+  names = List.filled_by(10, number => "{number}")
+  ward.skills = Map.of(names, name => (name, ["aide"]))
+  for edit room in ward.rooms { room.neighbors.clear() }
+
+  var now = ward.start, day = Replay.new(ward.ward(), now, accepts_all: true)
+  day.deliver(now, names.map(name => on_duty(name)))
+  var sent = Map<Text, (Errand, Moment)>()
+  for number in 0..10 {
+    if rng.chance(0.4) { now += rng.below(40) * 1m }
+    from = now + rng.below(120) * 1m
+    errand = Errand {
+      ..linen("{number}", "{rng.between(1, 2)}", "08:00", "09:00"),
+      noise: if rng.chance(0.1) { :noisy } else { :quiet },
+      from,
+      by: from + rng.between(15, 300) * 1m,
+      minutes: u32(rng.between(1, 12)),
+    }
+
+    sent[errand.id] = (errand, now + ward.answer_time)
+    day.deliver(now, [:errand(errand)])
+  }
+
+  day.finish()
+  quiet = Map.of(ward.rooms, room => (room.name, ward.hushed(room.name)))
+  for entry in day.entries {
+    :visited(visit) = entry.event.value else continue
+    if not touches(quiet[visit.room], visit.start, visit.end) { continue }
+    expect visit.errands.any(id => not fits_outside(sent[id].0, sent[id].1, quiet[visit.room]))
+  }
+}
+
+type Hour = Int where 0 <= it <= 7
+
+// Hour 0 is at 09:00, so these two are in room 1's quiet period.
+fn is_nap(hour: Int) -> Bool { hour is 4 | 5 }
+
+test "with short errands, no plan has fewer visits in the quiet period" (
+  hours: List<(Hour, Hour)>,
+) {
+  // Each errand takes a minute, and may be done in the first ten minutes of its last hour.
+  windows = hours.first_items(8).map(((first, width)) => (first, min(first + width / 2, 7)))
+  var errands = List<Errand>()
+  for number, (first, last) in windows {
+    errands.push(Errand {
+      ..linen("{number}", "1", "09:00", "09:10"),
+      from: at("09:00") + first * 1h,
+      by: at("09:10") + last * 1h,
+      minutes: 1,
+    })
+  }
+
+  // One visit in the nap does all that's confined to it, unless each hour has an errand of its own.
+  confined = windows.filter(((first, last)) => is_nap(first) and is_nap(last))
+  needed = if confined.has((4, 4)) and confined.has((5, 5)) { 2 } else { min(confined.size, 1) }
+  visits = planner.plan(small_ward(), board_with(["ann"], errands), at("08:00"))
+  expect visits.sum(visit => visit.shares[0].errands.size) == errands.size
+  expect visits.count(visit => is_nap((visit.span.start - at("09:00")) / 1h)) == needed
+}
