@@ -1,10 +1,9 @@
 # Notes
 
 ## Open questions about the spec
-- **Fewer openings, or a longer quiet stretch, if the two conflict?** Fewer openings come first,
-  then keeping out of the room's own quiet periods, and then the longest stretch. So linen due by
-  05:00, and water wanted between 23:00 and 09:00, share one visit at 04:50. The alternative is two
-  visits, at 21:55 and 08:55, which wouldn't wake anyone.
+- **May routine work keep an urgent visit going into the room's quiet period?** The owner puts quiet
+  periods before fewer openings, but also says that errands still join an urgent visit. So it may: water
+  due by 09:00 joins a spill at 21:55, and is done by 22:05. The alternative is a second visit at 08:55.
 
 ## Rules that must always hold
 1. An urgent errand is never delayed to save a door opening.
@@ -21,8 +20,12 @@
 - No visit starts until the time to answer its offer is over, so an urgent one starts that long after
   it arrives. An answer that comes later is refused.
 - Noisy work keeps out of its own room's quiet periods too, and a visit with any noisy errand does so
-  from start to end. Quiet work enters its room's quiet period only if no other time will do, or to
-  share a visit.
+  from start to end.
+- A plan puts getting errands done first, then keeping out of the room's own quiet periods, then fewer
+  openings, and then the longest stretch. So with staff to spare, a routine visit overlaps its room's
+  quiet period only if one of its errands couldn't be done outside it. Other errands still join such a
+  visit, or an urgent one. One that has waited to do so is done in the quiet period, if no other time is
+  left, even if that visit is canceled or a new errand changes it.
 - Urgent noisy work waits out a quiet period, and an alert says so at once. Someone who decides that it
   can't wait can cancel it and send it again as quiet.
 - An accepted visit counts as made, at its planned time, unless its staff decline it or go off duty.

@@ -1,9 +1,11 @@
 # Fewer Door Openings
 
 `doors` is a worker that gathers a hospital ward's errands into shared room visits. It puts routine
-errands off so that they can share a visit, unless going early leaves a longer stretch of quiet. It
-offers each visit to staff, and reassigns what isn't accepted. An urgent errand goes at once, and
-flexible ones join it.
+errands off so that they can share a visit, unless going early leaves a longer stretch of quiet, and
+wakes nobody just to save a door opening. It offers each visit to staff, and reassigns what isn't
+accepted. An urgent errand goes at once, and flexible ones join it. Work that someone has accepted may
+be offered again, to be done sooner or to join an urgent visit, but it stays theirs until that new offer
+is accepted.
 
 The plan isn't perfect, and when staff are scarce it can miss an errand that another would have fitted
 in. The limit is that no plan does fewer of the waiting routine errands than the plain one would: each
@@ -117,8 +119,10 @@ someone leaves or the ward file changes, are only tested.
   that's yet to be offered.
 - That each errand is still closed exactly once if the clock is set back.
 - Recovery from kills, power cuts and a failing disk, and running with a reader that's stuck.
+- With staff to spare, a routine visit only overlaps its room's quiet period if one of its errands has to.
 - For one room, short errands that arrive together and a free member of staff, the plan has the fewest
-  visits possible, and then the longest quiet stretch.
+  visits in the quiet period. If the room has none, it has the fewest visits possible, and then the
+  longest quiet stretch.
 - On crowded days, each plan does as many errands as the plain one. So does the whole day, if they're all
   sent at once, every offer is accepted and the worker isn't restarted. Errands outside a crowded hour
   still share.

@@ -32,6 +32,7 @@ pub data Draft {
   picks: List<Pick> = [],
   // The booked visit that `picks` are to be added to, if any. Its start and its jobs can't change.
   booked: Int? = none,
+  is_urgent: Bool = false,
 }
 
 // Returns an empty draft, for this task to join.
@@ -62,10 +63,18 @@ pub fn Draft.of_visit(visit: Visit, staff: Roster) -> Draft {
     noise: visit.noise(),
     stays,
     booked: visit.id,
+    is_urgent: visit.jobs.any(job => job.errand.urgent),
   }
 }
 
 pub fn Draft.span(self) -> Span { Span { start: @start, end: @start + roster.longest(@stays) } }
+
+pub fn Draft.wakes(self, ward: Ward) -> Bool {
+  not @stays.is_empty() and ward.disturbs(@room, :own_room, @span())
+}
+
+// Whether the patient is disturbed anyway, so that errands may join it even in the quiet period.
+pub fn Draft.is_disturbing(self, ward: Ward) -> Bool { @is_urgent or @wakes(ward) }
 
 // One way to take in a task: `person` does it, and perhaps all of the draft's other tasks too.
 // `passes` is how often, in all, people have passed on the tasks that this would give them.
@@ -74,17 +83,30 @@ data Crew { person: Size, does_all: Bool, stays: List<Stay>, passes: Int }
 data Fit { crew: Crew, start: Moment, is_in_quiet_period: Bool }
 
 // Adds the task, at the best time and with the best crew that can be found, or else returns false
-// and changes nothing. `staff` mustn't have this draft's own stays booked.
-pub fn Draft.try_add(edit self, task: Frozen<Task>, ward: Ward, staff: Roster, side: Side) -> Bool {
+// and changes nothing. `staff` mustn't have this draft's own stays booked. With `may_wake`, it
+// ignores the room's own quiet period. Without, it won't take a routine visit into that.
+pub fn Draft.try_add(
+  edit self,
+  task: Frozen<Task>,
+  ward: Ward,
+  staff: Roster,
+  side: Side,
+  may_wake: Bool,
+) -> Bool {
   window = @window.intersection(task.window)
   if window.length() < max(task.length, roster.longest(@stays)) { return false }
   noise: Noise = if task.noise is :noisy { :noisy } else { @noise }
+  respects: List<Respect> = if may_wake {
+    [noise.respect()]
+  } else {
+    preferences(noise, @is_disturbing(ward))
+  }
 
   var fits = List<Fit>()
   for crew in @crews_with(task) {
     var starts = window.starts_for(roster.longest(crew.stays))
     if @booked is not none { starts.last = min(starts.last, @start) }
-    for respect in preferences(noise) {
+    for respect in respects {
       start = staff.find_start(ward, @room, respect, crew.stays, starts, side) else continue
       fits.push(Fit { crew, start, is_in_quiet_period: respect is :nothing })
       break
@@ -105,7 +127,7 @@ pub fn Draft.try_add(edit self, task: Frozen<Task>, ward: Ward, staff: Roster, s
 // would gain less than the notice, it stays, since a crowded plan needs what slack it has.
 pub fn Draft.put_off(edit self, ward: Ward, staff: Roster) {
   starts = Starts { first: @start, last: @window.end - roster.longest(@stays) }
-  for respect in preferences(@noise) {
+  for respect in preferences(@noise, @wakes(ward)) {
     start = staff.find_start(ward, @room, respect, @stays, starts, :latest) else continue
     if start - @start >= ward.notice { @start = start }
     return
@@ -113,10 +135,11 @@ pub fn Draft.put_off(edit self, ward: Ward, staff: Roster) {
 }
 
 // Quiet work may be done in the room's own quiet period, but only if no other time will do.
-fn preferences(noise: Noise) -> List<Respect> {
+fn preferences(noise: Noise, may_wake: Bool) -> List<Respect> {
   match noise {
     :noisy => [:neighbors_too]
-    :quiet => [:own_room, :nothing]
+    :quiet if may_wake => [:own_room, :nothing]
+    :quiet => [:own_room]
   }
 }
 

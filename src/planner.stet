@@ -1,5 +1,6 @@
-// Gathers the waiting routine errands into as few visits as it can. A plan is only a proposal, and
-// is made afresh whenever anything changes. Booked visits are never moved.
+// Gathers the waiting routine errands into visits. Getting them done comes first, then keeping out
+// of each room's own quiet periods, then fewer visits, and then a longer stretch of quiet. A plan
+// is only a proposal, and is made afresh whenever anything changes. Booked visits are never moved.
 //
 // The errand that's due first is put off as long as it can be, and the others in its room join it
 // if their windows allow. That gives the fewest visits when staff are plentiful and errands are
@@ -10,6 +11,7 @@ import ./draft { Task }
 import ./plain { Slot }
 import ./roster { Roster }
 import ./sketch { Sketch }
+import ./sleep
 import ./span { Side, Span }
 import ./stretch
 import ./ward { Ward }
@@ -37,8 +39,10 @@ pub fn plan(ward: Ward, board: Board, now: Moment, last: [Proposal] = []) -> Lis
     keep_up(edit sketch, slots, booked, tasks, ward)
   }
 
-  // A visit that's brought forward still gets full notice, so that there's time to reassign it.
   for room in sketch.rooms.keys() {
+    sleep.protect(edit sketch, room, last, ward)
+
+    // A visit that's brought forward still gets full notice, so that there's time to reassign it.
     stretch.lengthen(edit sketch, room, board.quiet_since(room) else now, now + ward.notice, ward)
   }
 
@@ -75,7 +79,7 @@ fn waiting_tasks(ward: Ward, board: Board, staff: Roster, now: Moment) -> List<F
 }
 
 // Returns the tasks that these proposals have, in their order, and each for just the same person.
-fn as_planned(visits: [Proposal], tasks: [Frozen<Task>], staff: Roster) -> List<Frozen<Task>> {
+pub fn as_planned(visits: [Proposal], tasks: [Frozen<Task>], staff: Roster) -> List<Frozen<Task>> {
   by_id = Map.of(tasks, task => (task.id, task))
   var found = List<Frozen<Task>>()
   for visit in visits {

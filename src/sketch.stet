@@ -31,14 +31,25 @@ fn Sketch.insert(edit self, take draft: Draft) {
   @rooms.get_or_insert(draft.room, []).push(draft)
 }
 
-// Has the task share a visit if it can, and otherwise gives it one of its own.
+// Has the task share a visit if it can, and otherwise gives it one of its own. It only takes a
+// visit into the room's quiet period if neither can be done without that.
 pub fn Sketch.place(edit self, task: Frozen<Task>, ward: Ward, side: Side) {
+  if @try_place(task, ward, side, may_wake: false) { return }
+  could_wake = task.noise is :quiet and ward.disturbs(task.room, :own_room, task.window)
+  if not could_wake or not @try_place(task, ward, side, may_wake: true) { @unplaced.push(task) }
+}
+
+fn Sketch.try_place(edit self, task: Frozen<Task>, ward: Ward, side: Side, may_wake: Bool) -> Bool {
   for edit draft in @rooms.get_or_insert(task.room, []) {
-    if join(edit draft, task, ward, edit @roster, side) { return }
+    // The first try has had all that a disturbing visit can offer.
+    if not draft.window.overlaps(task.window) or may_wake and draft.is_disturbing(ward) { continue }
+    if join(edit draft, task, ward, edit @roster, side, may_wake) { return true }
   }
 
   var alone = Draft.for_task(task)
-  if alone.try_add(task, ward, @roster, side) { @insert(alone) } else { @unplaced.push(task) }
+  if not alone.try_add(task, ward, @roster, side, may_wake) { return false }
+  @insert(alone)
+  true
 }
 
 // Places the tasks in order, each as late as it can be. One that has a slot in `kept` is sure of a
@@ -70,14 +81,20 @@ pub fn Sketch.put_off(edit self, ward: Ward) {
 
 pub fn Sketch.has_time_for(self, task: Frozen<Task>, ward: Ward) -> Bool {
   var alone = Draft.for_task(task)
-  alone.try_add(task, ward, @roster, :earliest)
+  alone.try_add(task, ward, @roster, :earliest, may_wake: true)
 }
 
 // Tries to add a task to a draft whose stays are booked, and keeps them booked.
-fn join(edit draft: Draft, task: Frozen<Task>, ward: Ward, edit staff: Roster, side: Side) -> Bool {
-  if not draft.window.overlaps(task.window) { return false }
+fn join(
+  edit draft: Draft,
+  task: Frozen<Task>,
+  ward: Ward,
+  edit staff: Roster,
+  side: Side,
+  may_wake: Bool,
+) -> Bool {
   staff.release(draft.start, draft.stays)
-  has_joined = draft.try_add(task, ward, staff, side)
+  has_joined = draft.try_add(task, ward, staff, side, may_wake)
   staff.book(draft.start, draft.stays)
   has_joined
 }

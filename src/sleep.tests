@@ -1,12 +1,11 @@
 // Generated days with staff to spare, on which no room's own quiet period is broken without need.
 import random { Rng }
 import ./errand { Errand }
-import ./event { Opening }
-import ./fixtures { at, board_with, linen, small_ward }
+import ./fixtures { at, board_with, linen, small_ward, urgently }
 import ./layout { Layout }
 import ./planner
 import ./replay { Replay }
-import ./story { on_duty }
+import ./story { ending, morning, on_duty }
 
 type Stretches = List<(Moment, Moment)>
 
@@ -24,6 +23,7 @@ fn fits_outside(errand: Errand, since: Moment, quiet: Stretches) -> Bool {
 
 test "a routine visit only overlaps its room's quiet period if one of its errands has to" (
   seed: u64,
+  are_sent_together: Bool,
 ) {
   set_time_limit(120s)
   var rng = random.new(seed), ward = Layout.generate(edit rng)
@@ -33,9 +33,9 @@ test "a routine visit only overlaps its room's quiet period if one of its errand
 
   var now = ward.start, day = Replay.new(ward.ward(), now, accepts_all: true)
   day.deliver(now, names.map(name => on_duty(name)))
-  var sent = Map<Text, (Errand, Moment)>()
+  var sent = Map<Text, Errand>()
   for number in 0..10 {
-    if rng.chance(0.4) { now += rng.below(40) * 1m }
+    if not are_sent_together and rng.chance(0.4) { now += rng.below(40) * 1m }
     from = now + rng.below(120) * 1m
     errand = Errand {
       ..linen("{number}", "{rng.between(1, 2)}", "08:00", "09:00"),
@@ -45,16 +45,27 @@ test "a routine visit only overlaps its room's quiet period if one of its errand
       minutes: u32(rng.between(1, 12)),
     }
 
-    sent[errand.id] = (errand, now + ward.answer_time)
+    sent[errand.id] = errand
     day.deliver(now, [:errand(errand)])
   }
 
   day.finish()
   quiet = Map.of(ward.rooms, room => (room.name, ward.hushed(room.name)))
+
+  // An errand may wait for a visit that has to wake the patient, and then be parted from it by a
+  // new arrival. So what counts is the time that was left at the room's last one.
+  var last_arrival = Map<Text, Moment>(), since = Map<Int, Moment>()
   for entry in day.entries {
+    if entry.event.value is :received(errand) { last_arrival[errand.room] = entry.at }
+    if entry.event.value is :offered(offer) and not since.has(offer.visit) {
+      since[offer.visit] = last_arrival[offer.room] + ward.answer_time
+    }
+
     :visited(visit) = entry.event.value else continue
     if not touches(quiet[visit.room], visit.start, visit.end) { continue }
-    expect visit.errands.any(id => not fits_outside(sent[id].0, sent[id].1, quiet[visit.room]))
+    expect visit.errands.any(
+      id => not fits_outside(sent[id], since[visit.visit], quiet[visit.room])
+    )
   }
 }
 
@@ -84,4 +95,35 @@ test "with short errands, no plan has fewer visits in the quiet period" (
   visits = planner.plan(small_ward(), board_with(["ann"], errands), at("08:00"))
   expect visits.sum(visit => visit.shares[0].errands.size) == errands.size
   expect visits.count(visit => is_nap((visit.span.start - at("09:00")) / 1h)) == needed
+}
+
+test "routine work still joins an urgent visit in the quiet period" {
+  var day = morning(["ann"], [linen("a", "1", "13:30", "18:00")])
+  day.deliver(at("14:00"), [:errand(urgently(linen("u", "1", "14:00", "15:00")))])
+  expect ending(edit day).last() == "14:11 visited room 1 for u+a"
+}
+
+test "it doesn't keep a routine visit going into the quiet period" {
+  var day = morning(["ann"], [linen("a", "1", "12:00", "14:00")])
+  day.deliver(at("12:40"), [:errand(linen("b", "1", "12:00", "18:00"))])
+  expect ending(edit day).filter(line => line.contains("visited"))
+    == ["13:00 visited room 1 for a", "18:00 visited room 1 for b"]
+}
+
+test "getting an errand done comes before the quiet period" {
+  long = Errand { ..linen("a", "3", "12:00", "13:00"), minutes: 60 }
+  var day = morning(["ann"], [long, linen("b", "1", "12:00", "14:00")])
+  expect ending(edit day).last() == "14:00 visited room 1 for b"
+}
+
+test "errands that wait to share a visit in the quiet period still share it when the time comes" {
+  errands = [
+    Errand { ..linen("a", "1", "12:44", "13:23"), minutes: 10 },
+    Errand { ..linen("b", "1", "12:42", "13:32"), minutes: 10 },
+    Errand { ..linen("c", "1", "13:10", "14:07"), minutes: 8 },
+  ]
+  var day = morning(["ann", "bo", "di"], errands)
+  day.deliver(at("12:50"), [])
+  expect ending(edit day).filter(line => line.contains("visited"))
+    == ["13:23 visited room 1 for a+b+c"]
 }

@@ -17,7 +17,7 @@ fn outcome_of(drafts: [Draft], since: Moment, ward: Ward) -> Outcome {
   spans = drafts.map(draft => draft.span()).sorted_by(each => each.start)
   Outcome {
     visits: drafts.size,
-    in_quiet_periods: drafts.count(draft => ward.disturbs(draft.room, :own_room, draft.span())),
+    in_quiet_periods: drafts.count(draft => draft.wakes(ward)),
     longest: span.gaps(since, spans).map(gap => gap.length()).max() else 0s,
   }
 }

@@ -1,0 +1,52 @@
+// Plans a room again, in another order, if that means fewer visits in its own quiet period.
+import ./draft { Task }
+import ./planner { Proposal }
+import ./sketch { Sketch }
+import ./ward { Ward }
+
+// `last` is the plan before this one.
+pub fn protect(edit sketch: Sketch, room: Str, last: [Proposal], ward: Ward) {
+  waking = sketch.rooms[room].filter(draft => draft.wakes(ward))
+  if waking.size < 2 { return }
+
+  // In order of deadline, an errand that's confined to the quiet period can join one that isn't,
+  // and so miss a visit that it could have shared with another that is.
+  if waking.any(draft => draft.picks.any(pick => not is_confined(pick.task, ward))) {
+    try_order(edit sketch, room, ward, tasks => {
+      tasks.sorted_by(task => (not is_confined(task, ward), task.window.end))
+    })
+  }
+
+  // Errands may have let their chance go by, to share a visit that only one crew can make.
+  before = last.filter(visit => visit.room == room)
+  if before.count(visit => ward.disturbs(room, :own_room, visit.span))
+      < waking.count(draft => not draft.picks.is_empty()) {
+    staff = sketch.roster
+    try_order(edit sketch, room, ward, tasks => {
+      known = planner.as_planned(before, tasks, staff)
+      known + tasks.filter(task => known.all(other => other.id != task.id))
+    })
+  }
+}
+
+fn try_order(
+  edit sketch: Sketch,
+  room: Str,
+  ward: Ward,
+  arrange: fn([Frozen<Task>]) -> List<Frozen<Task>>,
+) {
+  var (trial, tasks) = sketch.unplan(room)
+  for task in arrange(tasks) { trial.place(task, ward, :latest) }
+  if trial.unplaced.is_empty() and wakings(trial, room, ward) < wakings(sketch, room, ward) {
+    sketch.adopt(room, trial)
+  }
+}
+
+fn wakings(sketch: Sketch, room: Str, ward: Ward) -> Int {
+  sketch.rooms[room].count(draft => draft.wakes(ward))
+}
+
+fn is_confined(task: Task, ward: Ward) -> Bool {
+  starts = task.window.starts_for(task.length)
+  ward.find_start(task.room, :own_room, starts, task.length, :latest) is none
+}
