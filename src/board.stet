@@ -159,6 +159,7 @@ pub fn Board.apply(edit self, entry: Entry) {
     :offered(offer) => @book(offer)
     :accepted(answer) => for id in reverse @errands_in(answer) {
       @accept(answer.offer, id, entry.at)
+      @ticket(id).troubles.clear()
     }
     :declined(answer) | :lapsed(answer) => for id in reverse @errands_in(answer) {
       @give_up(answer.offer, id, entry.at)
@@ -252,13 +253,15 @@ fn Board.add_job(edit self, at: Size, take job: Job) {
 
 // The errand changes hands by this one event, so that no crash can leave it with two holders.
 fn Board.accept(edit self, offer: Int, errand: Str, now: Moment) {
-  @ticket(errand).troubles.clear()
+  claim identical(@tickets, old @tickets) and identical(@used_ids, old @used_ids)
+
   if @holder(errand) is some(Booking { job, .. }) {
     if job.offer == offer { return }
     @handed_over.insert(0, withdrawal_for_move(job))
     @give_up(job.offer, errand, now)
   }
 
+  if @holder(errand) is not none { fail Inconsistent {} }
   @visits[@find_visit(offer, errand)].accept(offer, errand)
 }
 
@@ -329,6 +332,18 @@ pub fn Board.visit_with(self, errand: Str) -> read Visit? {
 pub data Booking { job: Job, turn: Span }
 
 pub fn Board.bookings(self, errand: Str) -> List<Booking> {
+  claim every visit in @visits {
+    every at, job in visit.jobs {
+      if job.errand.id == errand { result.has(Booking { job, turn: visit.turn(at) }) }
+    }
+  }
+
+  claim every booking in result {
+    booking.job.errand.id == errand and any visit in @visits {
+      any at, job in visit.jobs { job == booking.job and visit.turn(at) == booking.turn }
+    }
+  }
+
   var found = List<Booking>()
   for visit in @visits {
     for at, job in visit.jobs {
@@ -341,6 +356,8 @@ pub fn Board.bookings(self, errand: Str) -> List<Booking> {
 
 // Returns the errand's accepted job.
 pub fn Board.holder(self, errand: Str) -> Booking? {
+  claim if result is none { holders(@visits, errand) == 0 }
+
   @bookings(errand).first_where(booking => booking.job.is_accepted())
 }
 

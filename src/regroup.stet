@@ -8,6 +8,7 @@ import ./visit { Job, Visit }
 
 // Looks at the urgent visits that have had an offer since the one numbered `after_offer`.
 pub fn join_urgent_visits(edit desk: Desk, after_offer: Int) {
+  claim desk.now == old desk.now
   claim if (old desk).delays_nothing() { desk.delays_nothing() }
 
   var moves = List<Move>(), best: Desk? = none
@@ -22,16 +23,21 @@ pub fn join_urgent_visits(edit desk: Desk, after_offer: Int) {
 // Returns the desk with all of these moves under way, if they can be. Accepted work gets its new
 // offer here. The rest is withdrawn, and offered again by the routine planner.
 fn after_moves(desk: Desk, moves: [Move]) -> Desk? {
+  claim if result is some(moved) { moved.now == desk.now }
   claim if desk.delays_nothing() and result is some(moved) { moved.delays_nothing() }
 
+  // A withdrawal moves other jobs up, so none is made where that could touch urgent work.
   jobs = moves.flat_map(move => move.jobs)
+  unanswered = jobs.filter(job => not job.is_accepted())
+  if not unanswered.all(job => desk.board.is_apart(job.errand.id)) { return none }
+
   var trial = copy desk
   trial.withdraw(:joins_urgent_visit, (job, _) => jobs.any(each => each.errand.id == job.errand.id))
   proposals = planner.plan(trial.ward, trial.board, trial.now, trial.plan)
   if not moves.all(move => move.is_in(proposals)) { return none }
 
   var moved = copy desk
-  give_up(edit moved, jobs.filter(job => not job.is_accepted()))
+  give_up(edit moved, unanswered)
   for proposal in proposals {
     if not offer_if_held(edit moved, proposal) { return none }
   }
@@ -111,8 +117,6 @@ fn can_give_up(visit: Visit, desk: Desk) -> Bool {
   second_chance = desk.ward.earliest_start(desk.now) + desk.ward.answer_time
   not visit.has_begun(desk.now) and visit.jobs.all(job => {
     if job.errand.urgent { return desk.board.is_moving(job) }
-    not desk.board.is_moving(job)
-      and (job.is_accepted() or desk.board.is_apart(job.errand.id))
-      and job.errand.last_start(desk.ward, second_chance) is not none
+    not desk.board.is_moving(job) and job.errand.last_start(desk.ward, second_chance) is not none
   })
 }

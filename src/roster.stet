@@ -91,21 +91,18 @@ pub fn Roster.release(edit self, start: Moment, stays: [Stay]) {
   }
 }
 
-// Returns the roster as it would be if this person didn't have this booking.
-pub fn Roster.without(self, name: Str, booking: Span) -> Roster {
-  claim result.has_staff_of(self)
-  claim every person, diary in result.diaries {
+// Takes out this booking, if the person has it.
+pub fn Roster.free(edit self, name: Str, booking: Span) {
+  claim @has_staff_of(old self)
+  claim every person, diary in @diaries {
     every taken in diary.busy {
-      @diaries[person].busy.has(taken) and (diary.name != name or taken != booking)
+      (old @diaries)[person].busy.has(taken) and (diary.name != name or taken != booking)
     }
   }
 
-  var rest = copy self
-  for edit diary in rest.diaries {
+  for edit diary in @diaries {
     if diary.name == name { diary.busy.retain(taken => taken != booking) }
   }
-
-  rest
 }
 
 pub fn longest(stays: [Stay]) -> Duration {

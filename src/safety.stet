@@ -59,21 +59,33 @@ pub fn find_fault(ward: Ward, board: Board, visit: Visit) -> Fault? {
   if not visit.jobs.all(job => has_skill(ward, job)) { return :lacks_skill }
 
   for staff in visit.crew() {
-    stay = visit.stay_of(staff)
-    if not board.is_on_duty(staff, stay) { return :off_duty }
-    if not board.is_busy_outside(visit.id, staff, stay) { continue }
-    for at, job in visit.jobs {
-      if job.staff == staff and is_double_booked(board, visit, at) { return :double_booked }
-    }
+    if not board.is_on_duty(staff, visit.stay_of(staff)) { return :off_duty }
   }
 
-  none
+  if visit.crew().any(staff => is_elsewhere(board, visit, staff)) { :double_booked } else { none }
 }
 
 fn has_skill(ward: Ward, job: Job) -> Bool {
   claim if result { is_qualified(ward, job) }
 
   ward.person(job.staff) is some(person) and person.skills.has(job.errand.skill)
+}
+
+fn is_elsewhere(board: Board, visit: Visit, staff: Str) -> Bool {
+  claim result
+    or is_nowhere_else(board.visits, visit.id, staff, visit.stay_of(staff))
+    or every at, job in visit.jobs {
+      if job.staff == staff {
+        overlaps_only_its_move(board.visits, visit, job, visit.turn(at))
+      }
+    }
+
+  if not board.is_busy_outside(visit.id, staff, visit.stay_of(staff)) { return false }
+  for at, job in visit.jobs {
+    if job.staff == staff and is_double_booked(board, visit, at) { return true }
+  }
+
+  false
 }
 
 // Whether the person with the job at this position could end up with something else to do then.

@@ -2,12 +2,12 @@
 // finding that time, and is taken back if it's in the way.
 part proofs/urgent
 
-import ./board { Board, Ticket }
+import ./board { Board, Booking, Ticket }
 import ./desk { Desk }
 import ./errand { Errand }
 import ./handover
 import ./planner { Share }
-import ./promptness { could_start, has_urgent_turn, is_prompt }
+import ./promptness { could_start, has_urgent_turn, is_booked_by, is_prompt }
 import ./roster { Diary, Roster, Stay }
 import ./span { Span }
 import ./visit { Job, Visit }
@@ -303,13 +303,27 @@ fn sooner_slot(
   (job, turn) = (board.visits[visit].jobs[at], board.visits[visit].turn_of(at))
   if turn.start <= job.errand.window_from(ward.earliest_start(now)).start { return none }
   ticket = board.tickets[job.errand.id]
-  var others = copy staff, booked_for = turn.start
-  for booking in board.bookings(job.errand.id) {
-    others = others.without(booking.job.staff, booking.turn)
-    booked_for = min(booked_for, booking.turn.start)
-  }
-
+  bookings = board.bookings(job.errand.id)
+  booked_for = (bookings.min_by(booking => booking.turn.start) else panic("it's booked")).turn.start
+  prove is_booked_by(board, job.errand.id, booked_for)
+  others = without(staff, bookings)
+  prove others.has_everyone(ward, board) and is_only_urgent(others, board, job.errand.id)
   slots = find_slots(ward, others, ticket, now)
   proof no_slot_is_missed(ward, board, now, ticket, others, slots)
   choose(ward, board, now, ticket, slots.filter(slot => slot.work.start < booked_for), [])
+}
+
+// Returns the roster as it would be without these bookings.
+fn without(staff: Roster, bookings: [Booking]) -> Roster {
+  claim result.has_staff_of(staff)
+  claim every person, diary in result.diaries {
+    every taken in diary.busy {
+      staff.diaries[person].busy.has(taken)
+        and every booking in bookings { diary.name != booking.job.staff or taken != booking.turn }
+    }
+  }
+
+  var rest = copy staff
+  for booking in bookings { rest.free(booking.job.staff, booking.turn) }
+  rest
 }
