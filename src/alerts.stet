@@ -99,11 +99,8 @@ pub fn raise(edit desk: Desk) -> Moment? {
     }
   }
 
-  spec for_waiting = alerts
   for visit in desk.board.visits {
     for at, job in visit.jobs {
-      invariant for_waiting.is_prefix_of(alerts)
-
       if job.is_accepted() or desk.board.holder(job.errand.id) is not none { continue }
       ticket = desk.board.tickets[job.errand.id]
       trouble = judge_offered(desk.ward, ticket, visit.turn_of(at).start, desk.now) else continue

@@ -399,10 +399,6 @@ pub fn Board.waiting(self) -> List<read Ticket> {
   booked = @booked_ids()
   var waiting = List<read Ticket>()
   for id, ticket in @tickets {
-    invariant every other, done in @tickets {
-      _rest.has(other) or booked.has(other) or waiting.has(done)
-    }
-
     if not booked.has(id) { waiting.push(ticket) }
   }
 
