@@ -69,12 +69,16 @@ fn crowded_errands(edit rng: Rng) -> List<Errand> {
   errands
 }
 
+fn first_plan(staff: [Str], errands: [Errand]) -> List<planner.Proposal> {
+  planner.plan(small_ward(), board_with(staff, errands), at("08:00"))
+}
+
 test "no plan does fewer errands than the plain one" (seed: u64) {
   set_time_limit(120s)
   var rng = random.new(seed)
   for _ in 0..50 {
     (staff, errands) = (few_staff(edit rng), crowded_errands(edit rng))
-    plan = planner.plan(small_ward(), board_with(staff, errands), at("08:00"))
+    plan = first_plan(staff, errands)
     planned = plan.sum(visit => visit.shares.sum(share => share.errands.size))
     expect planned >= done_plainly(staff, errands)
   }
@@ -127,7 +131,14 @@ test "a crowded hour doesn't stop the rest of the day's errands from sharing" (s
     others.push(Errand { ..errand, from, by: from + rng.between(6, 24) * 10m })
   }
 
+  // The same three visits, with no choice about them, so that nothing is crowded out.
+  fixed = [
+    lasting(10, linen("linen", "2", "09:15", "09:25")),
+    lasting(10, linen("water", "2", "09:25", "09:35")),
+    lasting(30, linen("wash", "3", "09:35", "10:05")),
+  ]
   visits = visits_made(["ann"], crowded + others)
   expect visits.sum(visit => visit.size) == others.size + 3
-  expect visits.size <= visits_made(["ann"], others).size + 3
+  expect visits.size <= visits_made(["ann"], fixed + others).size
+  expect first_plan(["ann"], crowded + others).size <= first_plan(["ann"], fixed + others).size
 }
