@@ -4,6 +4,11 @@
 - **May routine work keep an urgent visit going into the room's quiet period?** The owner puts quiet
   periods before fewer openings, but also says that errands still join an urgent visit. So it may: water
   due by 09:00 joins a spill at 21:55, and is done by 22:05. The alternative is a second visit at 08:55.
+- **Should a queue of accepted urgent errands move up one at a time?** Each is offered the earliest start,
+  but its old time isn't free until that's accepted. So when a second aide comes to share a queue, the
+  errands go back and forth between the two. Ten errands, one cancel and a second aide took 51 offers,
+  and 300 took about 28,000. The alternative is to move only the first few in a queue, so that the
+  others would wait for their earliest start.
 
 ## Rules that must always hold
 1. An urgent errand is never delayed to save a door opening.

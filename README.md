@@ -61,7 +61,7 @@ Quiet periods, lists and reports use the local time zone, which `TZ` sets. Other
 |-|-|
 | `offered` | Someone is asked to do these errands, in order, in a visit. They have until `answer_by` |
 | `lapsed` | They didn't answer in time |
-| `withdrawn` | An errand is taken off someone's list, for the `cause` given |
+| `withdrawn` | An errand is taken out of this offer, for the `cause` given. It may be in another |
 | `alert` | An errand needs attention. Its `trouble` is `no_skill`, `no_time`, `quiet_period`, `nobody_free`, `not_accepted`, or for an urgent errand that has to wait, `delayed` |
 | `visited`, `missed` | A visit has ended, or a deadline has passed |
 | `refused` | A line of input changed nothing, for the `reason` given |
@@ -81,8 +81,9 @@ word for when the clocks change.
   errand sooner than it's booked for, or start one that isn't booked. That counts everyone who is on
   duty, has the skill, hasn't passed on it in the last ten minutes and has no other urgent work then.
   It looks at the first three days of what's left of the window, after the time to answer. An offer
-  counts as booked, so this doesn't say that anyone accepts. Who is asked, that urgent errands don't
-  displace each other, and that there's a step when someone's ten minutes end, are only tested.
+  counts as booked, so this doesn't say that anyone accepts. Other urgent work that's being moved takes
+  up both its times. Who is asked, that urgent errands don't displace each other, and that there's a
+  step when someone's ten minutes end, are only tested.
 - **Windows.** A booked visit, from when the door opens until the last person leaves, is within the
   windows of all its errands. The times in `offered` and `visited` events are the booked ones, which
   is checked on every event. Their JSON, and the times in lists and reports, are only tested.
@@ -98,27 +99,31 @@ word for when the clocks change.
   alerts are true, are only tested.
 - **Nothing is lost or done twice.** An errand's id is taken once. The errand then stays open and
   unchanged until a `visited`, `missed` or `canceled` event names it, and is never open again. Only an
-  open errand is booked, and never twice at once. While one is open, the next step is due by its
-  deadline. Saving events and reading them back, and that finished work is never taken back and
-  planned again, are only tested.
+  open errand is booked. That it's never held under two accepted offers at once is checked on every
+  event, and the check is proved. While an errand is open, the next step is due by its deadline. Saving events
+  and reading them back, that finished work is never taken back and planned again, and that work only
+  changes hands before its holder starts it, are only tested.
 - **Reports.** A report's period is what was asked for, less any time before the first event or still
   to come. Its counts and its stretches of quiet are only tested.
 
 No proof says that a routine errand is ever offered, or that errands share visits. That's only tested.
 
-**Checked on every offer:** quiet periods, skills, shifts, and that nobody is in two rooms at once. The
-worker would stop rather than make an offer that breaks one. It's proved that the check lets no such
-offer through. That the planner doesn't propose one, and that a visit still keeps these rules after
-someone leaves or the ward file changes, are only tested.
+**Checked on every offer:** quiet periods, skills, shifts, and that nobody is in two rooms at once. An
+unanswered offer may overlap only the work that it would replace. The worker would stop rather than make
+an offer that breaks a rule. It's proved that the check lets no such offer through. That the planner
+doesn't propose one, and that a visit still keeps these rules after someone leaves, work changes hands
+or the ward file changes, are only tested.
 
 **Only tested**
-- An independent audit (src/audit.tests) reads the events of generated days. It checks the six rules in
+- An independent audit (src/audit.tests) reads the events of generated days. It checks the seven rules in
   NOTES.md, that each alert is true and on time, and that work is only taken back for the cause given.
+  That includes that a holder keeps their work until a move is accepted, with no alert about it.
   The days have generated wards, nights, clock changes and odd seconds, and restarts from any event.
   It accepts `nobody_free` for a routine errand if the only person free could be wanted for another
   that's yet to be offered.
 - That each errand is still closed exactly once if the clock is set back.
-- Recovery from kills, power cuts and a failing disk, and running with a reader that's stuck.
+- Recovery from kills, power cuts and a failing disk, also as work changes hands, and running with a
+  reader that's stuck.
 - With staff to spare, a routine visit only overlaps its room's quiet period if one of its errands has to.
 - For one room, short errands that arrive together and a free member of staff, the plan has the fewest
   visits in the quiet period. If the room has none, it has the fewest visits possible, and then the
