@@ -1,14 +1,9 @@
 # Notes
 
 ## Open questions about the spec
-- **May routine work keep an urgent visit going into the room's quiet period?** The owner puts quiet
-  periods before fewer openings, but also says that errands still join an urgent visit. So it may: water
-  due by 09:00 joins a spill at 21:55, and is done by 22:05. The alternative is a second visit at 08:55.
-- **Should a queue of accepted urgent errands move up one at a time?** Each is offered the earliest start,
-  but its old time isn't free until that's accepted. So when a second aide comes to share a queue, the
-  errands go back and forth between the two. Ten errands, one cancel and a second aide took 51 offers,
-  and 300 took about 28,000. The alternative is to move only the first few in a queue, so that the
-  others would wait for their earliest start.
+- **Should `no_cover` come again if cover is found and then lost?** Each trouble is reported once until the
+  errand is accepted, so it doesn't. If a new rota answers the warning and that shift falls through too,
+  there's the `no_show`, and then `nobody_free` at its usual time.
 
 ## Rules that must always hold
 1. An urgent errand is never delayed to save a door opening.
@@ -20,6 +15,11 @@
 6. No errand is lost or done twice, even if the worker is killed or the power fails.
 7. An offer to move accepted work that comes to nothing leaves its holder with that work, at the same
    time.
+8. Work that's left for a shift that falls through is offered to someone else, or reported, at least
+   `notice_minutes` before its last possible start.
+9. Nobody is offered work just because the rota names them, and no urgent errand waits for a shift if
+   someone on duty could go.
+10. A restart forgets neither the rota nor who has turned up.
 
 ## Other rules
 - No visit starts until the time to answer its offer is over, so an urgent one starts that long after
@@ -31,6 +31,7 @@
   quiet period only if one of its errands couldn't be done outside it. Other errands still join such a
   visit, or an urgent one. One that has waited to do so is done in the quiet period, if no other time is
   left, even if that visit is canceled or a new errand changes it.
+- Routine work that joins an urgent visit may keep it going into the room's quiet period.
 - Urgent noisy work waits out a quiet period, and an alert says so at once. Someone who decides that it
   can't wait can cancel it and send it again as quiet.
 - An accepted visit counts as made, at its planned time, unless its staff decline it or go off duty.
@@ -47,6 +48,8 @@
 - Urgent errands are booked as they arrive, and by deadline if they arrive together. One moves earlier
   if someone becomes free. They don't displace each other, even if both would then fit. The alert lets a
   nurse choose.
+- A queue of accepted urgent errands moves up one at a time, since each one's old time isn't free until
+  its new offer is accepted. That can take many offers.
 - If it's the soonest way, an urgent errand takes someone off routine work, even work in hand. That
   work is planned again in full. Someone free goes instead if they could start as soon, unless they've
   passed on it more often or another urgent errand could use them then.
@@ -76,7 +79,26 @@
   also reported if it has to be offered again after three offers came to nothing.
 - The worker keeps trying after an alert. It reports each trouble once, unless the errand has been
   accepted since.
-- Only staff who are on duty now are planned for, up to the end of their shift if they gave one.
+- Staff who are on duty are planned for up to the end of their duty, if it has one. Routine work is also
+  planned for expected shifts, from ten minutes plus `notice_minutes` after their start, and so is the
+  plain plan. Each person's part of a visit lies within their present duty or within one shift.
+- A rota is refused whole, for the first of these that applies to any of its shifts, even one that's
+  over: an unknown person, a shift that doesn't end after it starts, or two of one person's that overlap.
+  A shift may run past the rota's `until`. Offers stand when the rota changes.
+- An `on_duty` without `until`, during one of that person's shifts or at most an hour before it, gets the
+  latest such shift's end. Work of theirs beyond that is taken back, as if they'd given it.
+- A shift is expected until its person has been on duty during it, even before it was listed. Duty that
+  ends just as it starts doesn't count. Someone who comes early has turned up when the shift starts, and
+  from then on only their duty is counted on, even if that ends sooner.
+- A `no_show` comes ten minutes after a shift's start, or when it's first listed or the worker next starts,
+  if that's later. An `on_duty` at that same moment is in time. There's none for a shift that's over by then.
+- A shift is known by its person, start and end. It has one `no_show`, even if it's dropped and listed
+  again, and one whose times change is a new shift.
+- `no_cover` is for a routine errand with no offer that's due by the rota's `until`, if nobody with the
+  skill could do it within their present duty or one whole expected shift. Other work and declined offers
+  are ignored, and noisy work's quiet periods count. It isn't raised where `no_skill`, `no_time` or
+  `quiet_period` is true, and comes before a `nobody_free` that's due at the same moment. If only the
+  passing of time makes it true, it comes when the worker next wakes.
 - An errand's id can be used only once in a folder, so it's safe to send an errand again.
 - A message with an unknown field, room or person is refused. So is an errand that's past its deadline,
   or has a time outside about 7000 BC to AD 11000.
