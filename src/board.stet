@@ -1,7 +1,7 @@
 // The state of the ward: who is on duty, which errands are open and which visits are booked. It
 // only changes by applying an event.
 import ./errand { Errand }
-import ./event { Answer, Cause, Entry, Event, Offer, Shift, Trouble, Withdrawal }
+import ./event { Answer, Cause, Entry, Event, Offer, Rota, Shift, Trouble, Withdrawal }
 import ./span { Span }
 import ./visit { Job, Status, Visit }
 
@@ -20,6 +20,7 @@ pub type Board {
   pub readonly tickets: Map<Text, Ticket> = Map(),  // in order of arrival
   pub readonly visits: List<Visit> = [],
   pub readonly shifts: Map<Text, Shift> = Map(),
+  pub readonly rota: Frozen<Rota>? = none,
   pub readonly used_ids: Set<Text> = Set(),
   pub readonly last_offer: Int = 0,
   pub readonly last_visit: Int = 0,
@@ -152,6 +153,7 @@ pub fn Board.apply(edit self, entry: Entry) {
     :started | :refused(_) => {}
     :on_duty(shift) => @shifts[shift.staff] = shift
     :off_duty(person) => _ = @shifts.swap_remove(person.staff)
+    :rota(listed) => @rota = Frozen.of(listed)
     :received(errand) => {
       if not @used_ids.add(errand.id) { fail Inconsistent {} }
       @tickets[errand.id] = Ticket { errand, after_visit: @last_visit_to.get(errand.room) }

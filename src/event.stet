@@ -19,11 +19,16 @@ pub type Event =
   | alert(Alert)
   | missed(ErrandId)
   | refused(Refusal)
+  | rota(Rota)
 
 pub data Shift { staff: Text, until: Moment? = none }
 pub data Staff { staff: Text }
 pub data ErrandId { errand: Text }
 pub data Answer { offer: Int, staff: Text }
+
+// Every shift up to `until`. It says who should come, and puts nobody on duty.
+pub data Rota { until: Moment, shifts: List<RotaShift> }
+pub data RotaShift { staff: Text, from: Moment, until: Moment }
 
 // One person's share of a visit. `end` is when that person will have finished.
 pub data Offer {

@@ -2,7 +2,7 @@
 import json { Json }
 import ./desk { Desk }
 import ./errand { Errand }
-import ./event { Answer, ErrandId, Refusal, Shift, Staff }
+import ./event { Answer, ErrandId, Refusal, Rota, Shift, Staff }
 import ./handover
 import ./span { is_on_calendar }
 
@@ -13,6 +13,7 @@ pub type Message =
   | off_duty(Staff)
   | accept(Answer)
   | decline(Answer)
+  | rota(Rota)
 
 pub Message is Json { tag = :member("type") }
 
@@ -27,6 +28,8 @@ table Problem     | reason: Str {
   past_shift      | "the shift has already ended"
   unknown_offer   | "that person has no such offer, or it has lapsed or been withdrawn"
   begun           | "the work has already begun"
+  backward_shift  | "a shift ends before it starts"
+  shifts_overlap  | "two of one person's shifts overlap"
 }
 
 // How much of a refused line is quoted back.
@@ -80,6 +83,7 @@ fn act(edit desk: Desk, message: Message) {
       if visit.has_begun(desk.now) { fail Problem.begun }
       desk.record(:declined(answer))
     }
+    :rota(listed) => replace_rota(edit desk, listed)
   }
 }
 
@@ -105,6 +109,21 @@ fn cancel(edit desk: Desk, id: Str) {
 
   desk.withdraw(:canceled, (job, _) => job.errand.id == id)
   desk.record(:canceled(ErrandId { errand: id }))
+}
+
+fn replace_rota(edit desk: Desk, listed: Rota) {
+  if listed.shifts.any(shift => desk.ward.person(shift.staff) is none) {
+    fail Problem.unknown_staff
+  }
+
+  if listed.shifts.any(shift => shift.until <= shift.from) { fail Problem.backward_shift }
+  shifts = listed.shifts.sorted_by(shift => (shift.staff[..], shift.from))
+  for at in 1..shifts.size {
+    (earlier, later) = (shifts[at - 1], shifts[at])
+    if earlier.staff == later.staff and later.from < earlier.until { fail Problem.shifts_overlap }
+  }
+
+  desk.record(:rota(listed))
 }
 
 // Takes back the jobs that this person won't have finished when they leave.

@@ -1,5 +1,7 @@
+import ./event { RotaShift }
 import ./fixtures { at, board_with, linen, small_ward }
 import ./planner { Share }
+import ./story { rota_of, shift }
 
 // Ann has been offered "a" and then "b", from 10:00 to 10:10.
 fn desk_with_offer() -> Desk {
@@ -70,4 +72,50 @@ test "work can be canceled or declined until it begins" {
   expect act(edit desk, :cancel(ErrandId { errand: "a" })) fails Problem.begun
   act(edit desk, :cancel(ErrandId { errand: "b" }))
   expect desk.board.tickets.keys() == ["a"]
+}
+
+fn rota_refusal(shifts: [RotaShift]) -> Text { refusal(json.encode(rota_of(shifts))) }
+
+test "a bad rota is refused, for the first reason that applies" {
+  (late, empty) = (shift("bo", "15:00", "23:00"), shift("bo", "16:00", "16:00"))
+  expect rota_refusal([late, empty, shift("zed", "15:00", "23:00")])
+    == "there is no such member of staff"
+  expect rota_refusal([late, late, empty]) == "a shift ends before it starts"
+  expect rota_refusal([shift("bo", "16:00", "15:00")]) == "a shift ends before it starts"
+  expect rota_refusal([late, shift("cy", "10:00", "20:00"), shift("bo", "09:00", "15:01")])
+    == "two of one person's shifts overlap"
+  expect rota_refusal([late, shift("cy", "10:00", "20:00"), shift("bo", "09:00", "15:00")])
+    == "none"
+  expect rota_refusal([]) == "none"
+}
+
+type Hour = Int where 0 <= it <= 11
+
+test "a rota is taken unless someone has two shifts in the same hour" (
+  drawn: List<(Bool, Hour, Hour)>,
+) {
+  shifts = drawn.first_items(5).map(((is_ann, hour, length)) => {
+    from = at("06:00") + hour * 1h
+    RotaShift {
+      staff: if is_ann { "ann" } else { "bo" },
+      from,
+      until: from + (length / 3 + 1) * 1h,
+    }
+  })
+
+  is_clashing = shifts.any(one => {
+    shifts.count(other => other.staff == one.staff and other.from <= one.from < other.until) > 1
+  })
+
+  expect rota_refusal(shifts) == if is_clashing { Problem.shifts_overlap.reason } else { "none" }
+}
+
+test "a rota replaces the last unless it's refused, and leaves duty and offers as they were" {
+  var desk = desk_with_offer()
+  before = copy desk.board
+  handle(edit desk, rota_of([shift("ann", "08:00", "10:00")]))
+  handle(edit desk, rota_of([shift("cy", "09:00", "23:00")]))
+  handle(edit desk, rota_of([shift("di", "09:00", "23:00"), shift("zed", "09:00", "23:00")]))
+  expect desk.board.rota?.shifts == [shift("cy", "09:00", "23:00")]
+  expect desk.board.shifts == before.shifts and desk.board.visits == before.visits
 }

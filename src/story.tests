@@ -1,7 +1,7 @@
 // Helpers for tests that tell the story of a morning on the small ward.
 import zone
 import ./errand { Errand }
-import ./event { Answer, Entry, Shift }
+import ./event { Answer, Entry, Rota, RotaShift, Shift }
 import ./fixtures { at, clock_time, small_ward }
 import ./message { Message }
 import ./replay { Replay }
@@ -17,6 +17,13 @@ pub fn morning(staff: [Str], errands: [Errand], accepts_all: Bool = true) -> Rep
 pub fn on_duty(staff: Str) -> Message { :on_duty(Shift { staff }) }
 pub fn accept(offer: Int, staff: Str) -> Message { :accept(Answer { offer, staff }) }
 pub fn decline(offer: Int, staff: Str) -> Message { :decline(Answer { offer, staff }) }
+
+pub fn shift(staff: Str, from: Str, until: Str) -> RotaShift {
+  RotaShift { staff, from: at(from), until: at(until) }
+}
+
+// A rota that lists every shift up to 23:00.
+pub fn rota_of(shifts: [RotaShift]) -> Message { :rota(Rota { until: at("23:00"), shifts }) }
 
 // Runs the day to its end, and returns a line for each of the worker's decisions.
 pub fn ending(edit day: Replay) -> List<Text> {
@@ -55,6 +62,6 @@ fn describe(entry: Entry) -> Text? {
     :missed(target) => "missed {target.errand}"
     :refused(refusal) => "refused: {refusal.reason}"
     :started | :on_duty(_) | :off_duty(_) | :received(_) => none
-    :accepted(_) | :declined(_) | :canceled(_) => none
+    :accepted(_) | :declined(_) | :canceled(_) | :rota(_) => none
   }
 }
