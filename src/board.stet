@@ -1,7 +1,7 @@
 // The state of the ward: who is on duty, which errands are open and which visits are booked. It
 // only changes by applying an event.
 import ./errand { Errand }
-import ./event { Answer, Cause, Entry, Event, Offer, Rota, Shift, Trouble, Withdrawal }
+import ./event { Answer, Cause, Entry, Event, Offer, Rota, RotaShift, Shift, Trouble, Withdrawal }
 import ./span { Span }
 import ./visit { Job, Status, Visit }
 
@@ -420,6 +420,10 @@ fn Board.booked_ids(self) -> Set<Text> {
 
 pub fn Board.is_on_duty(self, staff: Str, work: Span) -> Bool {
   @shifts.get(staff) is some(shift) and work.end <= (shift.until else work.end)
+}
+
+pub fn Board.listed_shifts(self) -> [RotaShift] {
+  if @rota is some(listed) { listed.shifts } else { [] }
 }
 
 // Returns when the room's present stretch of quiet began, as far as the worker knows.

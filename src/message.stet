@@ -4,6 +4,7 @@ import ./desk { Desk }
 import ./errand { Errand }
 import ./event { Answer, ErrandId, Refusal, Rota, Shift, Staff }
 import ./handover
+import ./rota
 import ./span { is_on_calendar }
 
 pub type Message =
@@ -57,12 +58,13 @@ fn act(edit desk: Desk, message: Message) {
     :cancel(target) => cancel(edit desk, target.errand)
     :on_duty(shift) => {
       if desk.ward.person(shift.staff) is none { fail Problem.unknown_staff }
-      if shift.until is some(until) {
-        if until <= desk.now { fail Problem.past_shift }
-        release_after(edit desk, shift.staff, until)
+      until = shift.until else rota.end_of_shift(desk.board, shift.staff, desk.now)
+      if until is some(end) {
+        if end <= desk.now { fail Problem.past_shift }
+        release_after(edit desk, shift.staff, end)
       }
 
-      desk.record(:on_duty(shift))
+      desk.record(:on_duty(Shift { ..shift, until }))
     }
     :off_duty(person) => {
       // They may have left the ward file since they came on duty.
