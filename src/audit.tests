@@ -143,7 +143,7 @@ fn Audit.check_lull(self, now: Moment, next: Moment) {
 fn Audit.note(edit self, entry: Entry) {
   now = entry.at
   match entry.event.value {
-    :started | :refused(_) | :rota(_) => {}
+    :started | :refused(_) | :rota(_) | :no_show(_) => {}
     :on_duty(shift) => @leaves_at[shift.staff] = shift.until else (now + forever)
     :off_duty(person) => @leaves_at[person.staff] = now
     :received(errand) => {

@@ -21,6 +21,7 @@ pub type Board {
   pub readonly visits: List<Visit> = [],
   pub readonly shifts: Map<Text, Shift> = Map(),
   pub readonly rota: Frozen<Rota>? = none,
+  pub readonly no_shows: Set<RotaShift> = Set(),
   pub readonly used_ids: Set<Text> = Set(),
   pub readonly last_offer: Int = 0,
   pub readonly last_visit: Int = 0,
@@ -30,6 +31,8 @@ pub type Board {
   began: Moment? = none,
   closed_at: Map<Text, Moment> = Map(),
   last_visit_to: Map<Text, Int> = Map(),  // by room
+  // The last moment that each person was on duty, as of when they last came or went.
+  last_on_duty: Map<Text, Moment> = Map(),
 }
   claim every id, ticket in @tickets { ticket.errand.id == id and @used_ids.has(id) }
   // Whatever is booked is an open errand, just as it was received, and is for that visit's room.
@@ -151,9 +154,19 @@ pub fn Board.apply(edit self, entry: Entry) {
   if @began is none { @began = entry.at }
   match entry.event.value {
     :started | :refused(_) => {}
-    :on_duty(shift) => @shifts[shift.staff] = shift
-    :off_duty(person) => _ = @shifts.swap_remove(person.staff)
+    :on_duty(shift) => {
+      @shifts[shift.staff] = shift
+      @last_on_duty[shift.staff] = entry.at
+    }
+    :off_duty(person) => {
+      if @last_seen(person.staff, entry.at - 1us) is some(time) {
+        @last_on_duty[person.staff] = time
+      }
+
+      _ = @shifts.swap_remove(person.staff)
+    }
     :rota(listed) => @rota = Frozen.of(listed)
+    :no_show(shift) => if not @no_shows.add(shift) { fail Inconsistent {} }
     :received(errand) => {
       if not @used_ids.add(errand.id) { fail Inconsistent {} }
       @tickets[errand.id] = Ticket { errand, after_visit: @last_visit_to.get(errand.room) }
@@ -421,6 +434,17 @@ fn Board.booked_ids(self) -> Set<Text> {
 pub fn Board.is_on_duty(self, staff: Str, work: Span) -> Bool {
   @shifts.get(staff) is some(shift) and work.end <= (shift.until else work.end)
 }
+
+// Returns the last moment at which the person was on duty, if nothing changes until `now`. A duty
+// doesn't include its end.
+pub fn Board.last_seen(self, staff: Str, now: Moment) -> Moment? {
+  known = try @last_on_duty.get(staff)
+  duty = @shifts.get(staff) else return known
+  max(known, if duty.until is some(end) and end <= now { end - 1us } else { now })
+}
+
+// Whether there's nothing left to see to, apart from any shifts to come.
+pub fn Board.is_idle(self) -> Bool { @tickets.is_empty() and @visits.is_empty() }
 
 pub fn Board.listed_shifts(self) -> [RotaShift] {
   if @rota is some(listed) { listed.shifts } else { [] }

@@ -7,6 +7,7 @@ import ./event { Answer, ErrandId, Opening }
 import ./handover
 import ./planner
 import ./regroup
+import ./rota
 import ./safety
 import ./span { Span }
 import ./urgent
@@ -30,6 +31,9 @@ pub fn step(edit desk: Desk, now: Moment, take_messages: fn(edit Desk)) -> Momen
   catch_up(edit desk)
   take_messages(edit desk)
 
+  // This comes after the messages, since a rota may come together with those who are on it.
+  for shift in rota.overdue(desk.board, now) { desk.record(:no_show(shift)) }
+
   last_offer = desk.board.last_offer
   urgent.offer_all(edit desk)
   regroup.join_urgent_visits(edit desk, last_offer)
@@ -40,6 +44,7 @@ pub fn step(edit desk: Desk, now: Moment, take_messages: fn(edit Desk)) -> Momen
   var times = timers(desk.board, now)
   if next_offer is some(time) { times.push(time) }
   if next_alert is some(time) { times.push(time) }
+  if rota.next_loss(desk.board, now) is some(time) { times.push(time) }
   times.min()
 }
 

@@ -20,6 +20,7 @@ pub type Event =
   | missed(ErrandId)
   | refused(Refusal)
   | rota(Rota)
+  | no_show(RotaShift)
 
 pub data Shift { staff: Text, until: Moment? = none }
 pub data Staff { staff: Text }

@@ -28,19 +28,21 @@ pub fn Replay.deliver(edit self, now: Moment, messages: [Message]) {
   @step(now, messages)
 }
 
-// Lets time pass until just before `end`, and hands over the entries as they come.
+// Lets time pass until just before `end`, or with none until no errand is open, and hands over the
+// entries as they come.
 fn Replay.print_until<E>(edit self, end: Moment?, print: fn([Entry]) fails E) {
   loop {
     print(replace(edit @entries, []))
     time = @next_step else return
-    if end is some(limit) and limit <= time { return }
+    is_done = if end is some(limit) { limit <= time } else { @desk.board.is_idle() }
+    if is_done { return }
     @step(time, [])
   }
 }
 
 // Lets time pass until no errand is open.
 pub fn Replay.finish(edit self) {
-  while @next_step is some(time) { @step(time, []) }
+  while @next_step is some(time) and not @desk.board.is_idle() { @step(time, []) }
 }
 
 fn Replay.step(edit self, now: Moment, messages: [Message]) {

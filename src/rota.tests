@@ -1,6 +1,7 @@
 import ./event { Shift }
 import ./fixtures { at, linen }
-import ./story { ending, morning, on_duty, rota_of, shift }
+import ./message { Message }
+import ./story { ending, morning, off_duty, on_duty, rota_of, shift }
 
 // Returns the end that the event shows, if bo has two shifts that touch and comes on duty now.
 fn end_given(now: Moment, until: Moment? = none) -> Moment? {
@@ -30,4 +31,68 @@ test "work beyond that end is taken back" {
     "11:40 offer ann a at 11:45 in visit 2",
     "11:50 visited room 3 for a",
   ]
+}
+
+fn on_duty_until(staff: Str, end: Str) -> Message { :on_duty(Shift { staff, until: at(end) }) }
+
+fn late_shift() -> Message { rota_of([shift("bo", "15:00", "23:00")]) }
+
+// Returns the worker's decisions up to 23:30, if each message comes at its time.
+fn decisions(script: [(Str, Message)]) -> List<Text> {
+  var day = morning([], [])
+  for together in script.chunks_by(line => line.0) {
+    day.deliver(at(together[0].0), together.map(line => line.1))
+  }
+
+  day.deliver(at("23:30"), [])
+  ending(edit day)
+}
+
+test "someone who hasn't come ten minutes into their shift is a no-show" {
+  expect decisions([("08:00", late_shift())]) == ["15:10 no show by bo"]
+  expect decisions([("08:00", late_shift()), ("15:11", on_duty("bo"))]) == ["15:10 no show by bo"]
+  expect decisions([("08:00", late_shift()), (each("09:00", "14:50", "15:10"), on_duty("bo"))])
+    == []
+  expect decisions([("08:00", late_shift()), ("15:09", rota_of([]))]) == []
+}
+
+test "a shift that's listed late is judged then, unless it's over" {
+  expect decisions([("16:00", late_shift())]) == ["16:00 no show by bo"]
+  expect decisions([("16:00", late_shift()), ("16:00", on_duty("bo"))]) == []
+  expect decisions([("23:00", late_shift())]) == []
+}
+
+test "any time on duty during the shift counts, even before it was listed" {
+  listed = (each("14:00", "17:00"), late_shift())
+  expect decisions(
+    [("09:00", on_duty("bo")), ("15:01", off_duty("bo")), listed].sorted_by(x => x.0)
+  ) == []
+  expect decisions([("09:00", on_duty_until("bo", "15:01")), listed]) == []
+  expect decisions([("08:00", late_shift()), ("15:00", on_duty("bo")), ("15:00", off_duty("bo"))])
+    == []
+}
+
+test "duty that ends as the shift starts doesn't" {
+  expect decisions([("08:00", late_shift()), ("14:30", on_duty("bo")), ("15:00", off_duty("bo"))])
+    == ["15:10 no show by bo"]
+  expect decisions([
+    ("08:00", late_shift()),
+    ("14:30", on_duty_until("bo", "15:00")),
+    ("15:05", off_duty("bo")),
+  ]) == ["15:10 no show by bo"]
+}
+
+test "a shift has one no-show, however often it's listed" {
+  expect decisions([
+    ("08:00", late_shift()),
+    ("15:20", late_shift()),
+    ("15:30", rota_of([])),
+    ("15:40", late_shift()),
+  ]) == ["15:10 no show by bo"]
+}
+
+test "a shift to come doesn't keep the day going" {
+  var day = morning(["ann"], [linen("a", "3", "08:00", "12:00")])
+  day.deliver(at("08:00"), [late_shift()])
+  expect ending(edit day).last() == "12:00 visited room 3 for a"
 }

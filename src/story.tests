@@ -1,7 +1,7 @@
 // Helpers for tests that tell the story of a morning on the small ward.
 import zone
 import ./errand { Errand }
-import ./event { Answer, Entry, Rota, RotaShift, Shift }
+import ./event { Answer, Entry, Rota, RotaShift, Shift, Staff }
 import ./fixtures { at, clock_time, small_ward }
 import ./message { Message }
 import ./replay { Replay }
@@ -15,6 +15,7 @@ pub fn morning(staff: [Str], errands: [Errand], accepts_all: Bool = true) -> Rep
 }
 
 pub fn on_duty(staff: Str) -> Message { :on_duty(Shift { staff }) }
+pub fn off_duty(staff: Str) -> Message { :off_duty(Staff { staff }) }
 pub fn accept(offer: Int, staff: Str) -> Message { :accept(Answer { offer, staff }) }
 pub fn decline(offer: Int, staff: Str) -> Message { :decline(Answer { offer, staff }) }
 
@@ -61,6 +62,7 @@ fn describe(entry: Entry) -> Text? {
     :alert(alert) => "alert {alert.errand}: {alert.trouble}"
     :missed(target) => "missed {target.errand}"
     :refused(refusal) => "refused: {refusal.reason}"
+    :no_show(absent) => "no show by {absent.staff}"
     :started | :on_duty(_) | :off_duty(_) | :received(_) => none
     :accepted(_) | :declined(_) | :canceled(_) | :rota(_) => none
   }

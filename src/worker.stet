@@ -60,7 +60,7 @@ fn decide(edit desk: Desk, edit log: Journal) {
     })
 
     publish(edit desk, edit log)
-    if not has_input and next_step is none { break }
+    if not has_input and desk.board.is_idle() { break }
 
     lines.clear()
     if not has_input {

@@ -9,6 +9,7 @@ import server/scenarios {
 import ./event { Entry }
 import ./fixtures { at, ward_file }
 import ./main
+import ./story { rota_of, shift }
 
 fn with_ward(scene: fn()) {
   files = [("ward.json", ward_file.bytes)]
@@ -215,6 +216,41 @@ test "an event that lacks only its newline wasn't saved, and spoils none after i
     expect run_command("run ward.json state", input: "{on_duty("ann")}\n").exit_code == 0
     expect types(saved_journal()) == "started started on_duty"
       and not saved_journal().contains("bo")
+  })
+}
+
+test "a no-show needs no input, and a shift to come doesn't keep the worker going" with scenarios {
+  with_ward(() => {
+    worker = start_worker()
+    send(worker, [
+      json.encode(rota_of([shift("ann", "09:00", "15:00"), shift("bo", "15:00", "23:00")])),
+    ])
+    wait(10m)
+    expect types(worker.stdout()) == "started rota no_show"
+    worker.close_input()
+    expect worker.wait_for_exit(1s) == 0
+  })
+}
+
+test "a restart forgets neither the rota nor who has turned up" with scenarios {
+  with_ward(() => {
+    listed = json.encode(rota_of([
+      shift("ann", "09:00", "15:00"),
+      shift("bo", "08:00", "15:00"),
+      shift("cy", "09:30", "15:00"),
+      shift("di", "09:20", "09:50"),
+    ]))
+
+    input = "{listed}\n{on_duty("ann")}\n{json.encode(story.off_duty("ann"))}\n"
+    expect run_command("run ward.json state", input: input).exit_code == 0
+    expect types(saved_journal()).count("no_show") == 1
+
+    // Only cy's is news, since di's shift was over before the worker started again.
+    wait(1h)
+    second = run_command("run ward.json state", input: "{listed}\n{on_duty("cy")}\n").stdout
+    expect types(second) == "started no_show rota on_duty"
+    expect second.lines()[1].contains(`"staff":"cy"`)
+    expect second.lines()[3].contains(`"until":"2027-03-01T15:00:00.000Z"`)
   })
 }
 
