@@ -3,6 +3,7 @@ import server/scenarios { CommandResult, run_command, write_file }
 
 const example_ward: Str = embed "../examples/ward.json"
 const example_day: Str = embed "../examples/day.jsonl"
+const example_rota: Str = embed "../examples/rota.jsonl"
 
 fn with_tool(scene: fn()) {
   files: [(Str, Str)] = [("ward.json", example_ward), ("day.jsonl", example_day)]
@@ -136,5 +137,29 @@ test "work counts in the period when it ended, though the worker recorded it lat
     write_file("day.journal", late)
     expect counts("--to 2027-03-01T11:00:00Z") == "3 0 1"
     expect counts("--from 2027-03-01T11:00:00Z") == "0 1 0"
+  })
+}
+
+test "work that's left for a shift is listed under that person, until they're overdue"
+    with scenarios {
+  with_tool(() => {
+    write_file("rota.jsonl", example_rota)
+    journal = run_command("replay ward.json rota.jsonl --accept-all").stdout.lines()
+    expect journal[1]
+      == `{"type":"rota","at":"2027-03-01T08:00:00.000Z","until":"2027-03-01T23:00:00.000Z",`
+        + `"shifts":[{"staff":"ann","from":"2027-03-01T08:00:00.000Z",`
+        + `"until":"2027-03-01T15:00:00.000Z"},{"staff":"bo","from":"2027-03-01T15:00:00.000Z",`
+        + `"until":"2027-03-01T23:00:00.000Z"}]}`
+
+    write_file("morning.journal", "{journal[..5].join("\n")}\n")
+    expect run_command("visits ward.json morning.journal").stdout == """
+      Staff  Visit                      Room  Status   Errand
+      bo     2027-03-01 17:50 to 18:00  101   planned  linen (linen)
+                                              planned  water (water)
+
+      """
+
+    late = run_command("visits ward.json morning.journal --at 2027-03-01T15:10:00Z")
+    expect late.stdout.count("UNSTAFFED") == 2
   })
 }

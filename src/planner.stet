@@ -25,7 +25,7 @@ pub data Proposal { visit: Int?, room: Text, span: Span, shares: List<Share> }
 // Returns proposals in order of time. An errand that can't be staffed is in none of them. `last` is
 // the plan before this one, if that's known.
 pub fn plan(ward: Ward, board: Board, now: Moment, last: [Proposal] = []) -> List<Proposal> {
-  booked = Sketch.of_booked(ward, board)
+  booked = Sketch.of_booked(ward, board, now)
   waiting = waiting_tasks(ward, board, booked.roster, now)
   tasks = waiting.sorted_by(task => task.window.end)
   var sketch = best_attempt(booked, tasks, ward)

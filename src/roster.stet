@@ -1,11 +1,28 @@
 // When each person is free, and the search for a time that suits everyone on a visit.
 import ./board { Board, Ticket }
 import ./quiet
+import ./rota
 import ./span { Side, Span, Starts, is_on_calendar }
 import ./ward { Respect, Ward }
 
-// Someone on duty. `busy` is kept in order, which makes searches fast.
-pub data Diary { name: Text, skills: List<Text>, until: Moment?, busy: List<Span> = [] }
+// Someone who is on duty or expected. `away` and `busy` are kept in order, which makes searches
+// fast.
+pub data Diary {
+  name: Text,
+  skills: List<Text>,
+  until: Moment?,
+  away: List<Span> = [],  // the gaps before their expected shifts
+  busy: List<Span> = [],
+}
+
+// Counts on a later shift too. If it overlaps their duty, the gap ends before it starts, and so
+// only rules out a stay that would need some of each.
+fn Diary.add_shift(edit self, shift: Span) {
+  end = @until else return
+  if shift.end <= max(end, shift.start) { return }
+  @away.push(Span { start: end, end: shift.start })
+  @until = shift.end
+}
 
 // A person is a position in `diaries`.
 pub type Roster { pub readonly diaries: List<Diary> }
@@ -13,12 +30,15 @@ pub type Roster { pub readonly diaries: List<Diary> }
 // How long one person stays in the room.
 pub data Stay { person: Size, length: Duration }
 
-// Whether everyone who is on duty is here, with their skills and the end of their shift.
+// Whether everyone who is on duty is here, with their skills, for all of that duty and no more.
 pub spec fn Roster.has_everyone(self, ward: Ward, board: Board) -> Bool {
   every person in ward.staff {
     if board.shifts.get(person.name) is some(shift) {
       any diary in @diaries {
-        diary.name == person.name and diary.skills == person.skills and diary.until == shift.until
+        diary.name == person.name
+          and diary.skills == person.skills
+          and diary.until == shift.until
+          and diary.away.is_empty()
       }
     }
   }
@@ -30,6 +50,7 @@ pub spec fn Roster.has_staff_of(self, other: Roster) -> Bool {
     @diaries[person].name == diary.name
       and @diaries[person].skills == diary.skills
       and @diaries[person].until == diary.until
+      and @diaries[person].away == diary.away
   }
 }
 
@@ -42,6 +63,24 @@ pub fn Roster.on_duty(ward: Ward, board: Board) -> Roster {
   for person in ward.staff {
     shift = board.shifts.get(person.name) else continue
     diaries.push(Diary { name: person.name, skills: person.skills, until: shift.until })
+  }
+
+  Roster { diaries }
+}
+
+// The same for routine work, which can also be left for expected shifts.
+pub fn Roster.with_expected(ward: Ward, board: Board, now: Moment) -> Roster {
+  expected = rota.expected(board, now)
+  var diaries = List<Diary>()
+  for person in ward.staff {
+    duty = board.shifts.get(person.name)
+    until: Moment? = if duty is some(shift) { shift.until } else { now }
+    var diary = Diary { name: person.name, skills: person.skills, until }
+    if expected.get(person.name) is some(shifts) {
+      for shift in shifts { diary.add_shift(rota.counted_part(shift, ward.notice)) }
+    }
+
+    if duty is not none or not diary.away.is_empty() { diaries.push(diary) }
   }
 
   Roster { diaries }
@@ -122,10 +161,12 @@ pub spec fn Roster.are_on_duty(self, stays: [Stay], start: Moment) -> Bool {
   }
 }
 
-// And whether they have nothing else booked for it.
+// And whether they're there for all of it, with nothing else booked.
 pub spec fn Roster.are_free(self, stays: [Stay], start: Moment) -> Bool {
   every stay in stays {
-    @diaries.get(stay.person) is some(diary) and span.is_clear(diary.busy, start, stay.length)
+    @diaries.get(stay.person) is some(diary)
+      and span.is_clear(diary.away, start, stay.length)
+      and span.is_clear(diary.busy, start, stay.length)
   }
 }
 
@@ -222,7 +263,9 @@ fn Roster.past_bookings(self, stays: [Stay], starts: Starts, side: Side) -> Star
       if starts.has(time) and @are_free(stays, time) { left.has(time) }
     }
 
-    left.narrow_to(try span.find_gap(@diaries[stay.person].busy, left, stay.length, side), side)
+    diary = @diaries[stay.person]
+    left.narrow_to(try span.find_gap(diary.away, left, stay.length, side), side)
+    left.narrow_to(try span.find_gap(diary.busy, left, stay.length, side), side)
   }
 
   left

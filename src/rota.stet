@@ -2,6 +2,7 @@
 // duty during it, or is late enough to be a no-show.
 import ./board { Board }
 import ./event { RotaShift }
+import ./span { Span }
 
 // Someone who comes on duty this long before a shift has come for that shift.
 const early_arrival = 1h
@@ -35,14 +36,43 @@ pub fn overdue(board: Board, now: Moment) -> List<RotaShift> {
   })
 }
 
-// Returns when a shift will next fall through, if nobody comes or goes.
+// Returns each person's expected shifts in order of time, as far ahead as any errand is due.
+pub fn expected(board: Board, now: Moment) -> Map<Text, List<Span>> {
+  horizon = board.tickets.map((_, ticket) => ticket.errand.by).max() else now
+  var found = Map<Text, List<Span>>()
+  for shift in board.listed_shifts() {
+    if shift.from < horizon and is_expected(board, shift, now) {
+      found.get_or_insert(shift.staff, []).push(Span { start: shift.from, end: shift.until })
+    }
+  }
+
+  for _, edit shifts in found { shifts.sort_by(shift => shift.start) }
+  found
+}
+
+// Returns the part of an expected shift that work may be left for. No visit then is due to be
+// offered until its person has either come or been reported, so someone else can have full notice.
+pub fn counted_part(shift: Span, notice: Duration) -> Span {
+  Span { ..shift, start: shift.start + grace + notice }
+}
+
+// Returns when some of a shift will next fall through, if nobody comes or goes.
 pub fn next_loss(board: Board, now: Moment) -> Moment? {
   var next: Moment? = none
   for shift in board.listed_shifts() {
     if next is some(time) and time <= shift.from or not is_expected(board, shift, now) { continue }
-    due = shift.from + grace
-    if is_open(board, shift, due) { next = min(next else due, due) }
+    due = falls_through_at(board, shift) else continue
+    next = min(next else due, due)
   }
 
   next
+}
+
+fn falls_through_at(board: Board, shift: RotaShift) -> Moment? {
+  // Once they've turned up, only their duty is counted on.
+  if board.shifts.get(shift.staff)?.until is some(end) and shift.from < end < shift.until {
+    return shift.from
+  }
+
+  if is_open(board, shift, shift.from + grace) { shift.from + grace } else { none }
 }

@@ -1,5 +1,6 @@
-import ./event { Shift }
-import ./fixtures { at, linen }
+import ./errand { Errand }
+import ./event { ErrandId, Shift }
+import ./fixtures { at, linen, urgently }
 import ./message { Message }
 import ./story { ending, morning, off_duty, on_duty, rota_of, shift }
 
@@ -95,4 +96,61 @@ test "a shift to come doesn't keep the day going" {
   var day = morning(["ann"], [linen("a", "3", "08:00", "12:00")])
   day.deliver(at("08:00"), [late_shift()])
   expect ending(edit day).last() == "12:00 visited room 3 for a"
+}
+
+// Ann is on duty until 15:00 and bo is expected then. These errands arrive at 08:00.
+fn change_of_shift(errands: [Errand], later: [(Str, Message)]) -> List<Text> {
+  listed = rota_of([shift("ann", "08:00", "15:00"), shift("bo", "15:00", "23:00")])
+  first = [listed, on_duty("ann")] + errands.map(errand => Message.errand(errand))
+  decisions(first.map(each => ("08:00", each)) + later)
+}
+
+test "an errand is left for the next shift, to share a visit" {
+  errands = [linen("linen", "1", "08:00", "18:00"), linen("water", "1", "16:00", "18:00")]
+  expect change_of_shift(errands, [("14:50", on_duty("bo"))])
+    == ["17:30 offer bo linen+water at 17:50 in visit 1", "18:00 visited room 1 for linen+water"]
+}
+
+test "a 15:00 shift can be left a visit at 15:30, but not at 15:29" {
+  errands = [linen("linen", "3", "08:00", "15:34"), linen("trash", "1", "08:00", "15:35")]
+  expect change_of_shift(errands, [("15:05", on_duty("bo"))]) == [
+    "14:35 offer ann linen at 14:55 in visit 1",
+    "15:00 visited room 3 for linen",
+    "15:10 offer bo trash at 15:30 in visit 2",
+    "15:35 visited room 1 for trash",
+  ]
+}
+
+test "work that was left for a no-show goes to someone else, with full notice" {
+  expect change_of_shift([linen("a", "3", "08:00", "15:35")], [("15:05", on_duty("di"))])
+    == ["15:10 no show by bo", "15:10 offer di a at 15:30 in visit 1", "15:35 visited room 3 for a"]
+}
+
+test "an offer stands when a new rota would have let it wait" {
+  var day = morning([], [linen("a", "3", "08:00", "18:00")])
+  day.deliver(at("08:00"), [on_duty_until("ann", "15:00")])
+  day.deliver(at("14:40"), [late_shift()])
+  expect ending(edit day) == ["14:35 offer ann a at 14:55 in visit 1", "15:00 visited room 3 for a"]
+}
+
+test "someone who will leave early is only counted on for their duty, once their shift starts" {
+  expect change_of_shift(
+    [linen("a", "3", "08:00", "18:00")],
+    [("14:50", on_duty_until("bo", "16:00"))],
+  ) == ["15:35 offer bo a at 15:55 in visit 1", "16:00 visited room 3 for a"]
+}
+
+test "a visit isn't planned partly in someone's duty and partly in their shift" {
+  long = Errand { ..linen("a", "3", "15:05", "16:05"), minutes: 60 }
+  expect change_of_shift([long], [("14:00", on_duty_until("bo", "16:00"))])[0]
+    == "14:45 alert a: nobody_free"
+}
+
+test "an urgent errand never counts on a shift" {
+  spill = Message.errand(urgently(linen("u", "3", "14:50", "16:00")))
+  expect decisions([("14:00", late_shift()), ("14:50", spill), ("15:00", on_duty("bo"))]) == [
+    "14:50 alert u: nobody_free",
+    "15:00 offer bo u at 15:01 in visit 1",
+    "15:06 visited room 3 for u",
+  ]
 }

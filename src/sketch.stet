@@ -13,8 +13,8 @@ pub type Sketch {
   pub readonly unplaced: List<Frozen<Task>> = [],
 }
 
-pub fn Sketch.of_booked(ward: Ward, board: Board) -> Sketch {
-  var sketch = Sketch { roster: Roster.on_duty(ward, board) }
+pub fn Sketch.of_booked(ward: Ward, board: Board, now: Moment) -> Sketch {
+  var sketch = Sketch { roster: Roster.with_expected(ward, board, now) }
   for visit in board.visits {
     var draft = Draft.of_visit(visit, sketch.roster)
 

@@ -15,6 +15,7 @@ spec fn suits(ward: Ward, diary: Diary, errand: Errand, now: Moment, time: Momen
     and starts.has(time)
     and time - starts.first <= 72h
     and (if diary.until is some(until) { time <= until - errand.length() } else { true })
+    and span.is_clear(diary.away, time, errand.length())
     and span.is_clear(diary.busy, time, errand.length())
     and ward.keeps_quiet(errand.room, errand.noise.respect(), Span.of(time, errand.length()))
 }
