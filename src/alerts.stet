@@ -1,8 +1,10 @@
 // Reports the errands that need a person's attention. The worker keeps trying to staff them.
 import ./board { Board, Ticket }
+import ./cover
 import ./desk { Desk }
 import ./errand { Errand }
 import ./event { Alert, Trouble }
+import ./rota
 import ./span { Span, is_on_calendar }
 import ./ward { Ward }
 
@@ -86,6 +88,7 @@ pub fn raise(edit desk: Desk) -> Moment? {
 
   var alerts = List<Alert>(), times = List<Moment>()
   waiting = desk.board.waiting()
+  expected = rota.expected(desk.board, desk.now)
   for at, ticket in waiting {
     invariant every done in waiting[..at] {
       is_noted(alerts, done)
@@ -93,7 +96,13 @@ pub fn raise(edit desk: Desk) -> Moment? {
         or any due in times { is_early_enough(desk.ward, done.errand, due) }
     }
 
-    match judge_waiting(desk.ward, ticket.errand, desk.now) {
+    verdict = judge_waiting(desk.ward, ticket.errand, desk.now)
+    if verdict is :look_again(_) | :report(:nobody_free)
+        and cover.is_lacking(desk.ward, desk.board, expected, ticket.errand, desk.now) {
+      note(edit alerts, ticket, :no_cover)
+    }
+
+    match verdict {
       :report(trouble) => note(edit alerts, ticket, trouble)
       :look_again(time) => times.push(time)
     }

@@ -55,7 +55,14 @@ pub data Withdrawal { offer: Int, staff: Text, errand: Text, cause: Cause }
 
 pub data Opening { visit: Int, room: Text, start: Moment, end: Moment, errands: List<Text> }
 
-pub type Trouble = no_skill | no_time | quiet_period | nobody_free | not_accepted | delayed
+pub type Trouble =
+  | no_skill
+  | no_time
+  | quiet_period
+  | nobody_free
+  | not_accepted
+  | delayed
+  | no_cover
 
 pub data Alert { errand: Text, room: Text, by: Moment, trouble: Trouble }
 

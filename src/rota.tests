@@ -2,7 +2,7 @@ import ./errand { Errand }
 import ./event { ErrandId, Shift }
 import ./fixtures { at, linen, urgently }
 import ./message { Message }
-import ./story { ending, morning, off_duty, on_duty, rota_of, shift }
+import ./story { ending, morning, off_duty, on_duty, on_duty_until, rota_of, shift }
 
 // Returns the end that the event shows, if bo has two shifts that touch and comes on duty now.
 fn end_given(now: Moment, until: Moment? = none) -> Moment? {
@@ -33,8 +33,6 @@ test "work beyond that end is taken back" {
     "11:50 visited room 3 for a",
   ]
 }
-
-fn on_duty_until(staff: Str, end: Str) -> Message { :on_duty(Shift { staff, until: at(end) }) }
 
 fn late_shift() -> Message { rota_of([shift("bo", "15:00", "23:00")]) }
 
@@ -142,8 +140,8 @@ test "someone who will leave early is only counted on for their duty, once their
 
 test "a visit isn't planned partly in someone's duty and partly in their shift" {
   long = Errand { ..linen("a", "3", "15:05", "16:05"), minutes: 60 }
-  expect change_of_shift([long], [("14:00", on_duty_until("bo", "16:00"))])[0]
-    == "14:45 alert a: nobody_free"
+  expect change_of_shift([long], [("14:00", on_duty_until("bo", "16:00"))])[..2]
+    == ["14:45 alert a: nobody_free", "15:00 alert a: no_cover"]
 }
 
 test "an urgent errand never counts on a shift" {

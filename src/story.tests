@@ -15,6 +15,7 @@ pub fn morning(staff: [Str], errands: [Errand], accepts_all: Bool = true) -> Rep
 }
 
 pub fn on_duty(staff: Str) -> Message { :on_duty(Shift { staff }) }
+pub fn on_duty_until(staff: Str, end: Str) -> Message { :on_duty(Shift { staff, until: at(end) }) }
 pub fn off_duty(staff: Str) -> Message { :off_duty(Staff { staff }) }
 pub fn accept(offer: Int, staff: Str) -> Message { :accept(Answer { offer, staff }) }
 pub fn decline(offer: Int, staff: Str) -> Message { :decline(Answer { offer, staff }) }
