@@ -1,7 +1,9 @@
 // Checks the rules in NOTES.md against a day's events. It's written from the spec, and shares none
 // of the worker's logic.
 import ./errand { Errand }
-import ./event { Alert, Answer, Entry, ErrandId, Event, Offer, Opening, Trouble, Withdrawal }
+import ./event {
+  Alert, Answer, Entry, ErrandId, Event, Offer, Opening, Rota, RotaShift, Trouble, Withdrawal,
+}
 import ./layout { Layout }
 
 data Work {
@@ -14,6 +16,8 @@ data Work {
   is_accepted: Bool = false,
 }
 
+data Duty { staff: Text, start: Moment, end: Moment }
+
 type Audit {
   ward: Layout,
   hushed: Map<Text, List<(Moment, Moment)>>,
@@ -24,6 +28,10 @@ type Audit {
   // What the next events have to say, since work has just changed hands.
   handed_over: List<Withdrawal> = [],
   leaves_at: Map<Text, Moment> = Map(),
+  duties: List<Duty> = [],  // all that there have been
+  rota: Rota = Rota { until: Moment.epoch(), shifts: [] },
+  listed_at: Moment = Moment.epoch(),
+  no_shows: List<RotaShift> = [],
   paused_until: Map<(Text, Text), Moment> = Map(),  // by errand and person
   // The urgent errands that are being moved, and the latest that each may now start.
   owed: Map<Text, Moment> = Map(),
@@ -127,6 +135,7 @@ fn Audit.check_lull(self, now: Moment, next: Moment) {
   }
 
   @check_visits()
+  @check_no_shows(now, next)
   @check_urgent(now)
   for _, end in @paused_until {
     if now < end < next { @check_urgent(end) }
@@ -143,9 +152,26 @@ fn Audit.check_lull(self, now: Moment, next: Moment) {
 fn Audit.note(edit self, entry: Entry) {
   now = entry.at
   match entry.event.value {
-    :started | :refused(_) | :rota(_) | :no_show(_) => {}
-    :on_duty(shift) => @leaves_at[shift.staff] = shift.until else (now + forever)
-    :off_duty(person) => @leaves_at[person.staff] = now
+    :started | :refused(_) => {}
+    :on_duty(shift) => {
+      expect shift.until is not none or not @rota.shifts.any(listed => {
+        listed.staff == shift.staff and listed.from <= now + 1h and now < listed.until
+      })
+
+      @leaves_at[shift.staff] = shift.until else (now + forever)
+      @end_duty(shift.staff, now)
+      @duties.push(Duty { staff: shift.staff, start: now, end: @leaves_at[shift.staff] })
+    }
+    :off_duty(person) => {
+      @leaves_at[person.staff] = now
+      @end_duty(person.staff, now)
+    }
+    :rota(listed) => (@rota, @listed_at) = (listed, now)
+    :no_show(shift) => {
+      expect @rota.shifts.has(shift) and @is_expected(shift, now)
+      expect @is_on_time(max(shift.from + 10m, @listed_at), now)
+      @no_shows.push(shift)
+    }
     :received(errand) => {
       expect errand.by <= @ward.start + layout.horizon
       @open[errand.id] = errand
@@ -174,10 +200,48 @@ fn Audit.note(edit self, entry: Entry) {
       errand = @open.swap_remove(target.errand) else panic("it was open")
       expect @is_on_time(errand.by, now) and @find_work(errand.id) is none
       expect errand.by <= @started_at
-        or Trouble.all.any(trouble => @reported.has((errand.id, trouble)))
+        or Trouble.all.any(
+          trouble => trouble is not :no_cover and @reported.has((errand.id, trouble))
+        )
     }
     :visited(opening) => @note_visit(opening, now)
   }
+}
+
+fn Audit.end_duty(edit self, staff: Str, now: Moment) {
+  for edit duty in @duties {
+    if duty.staff == staff { duty.end = min(duty.end, now) }
+  }
+}
+
+fn Audit.is_expected(self, shift: RotaShift, now: Moment) -> Bool {
+  has_come = shift.from <= now and @duties.any(duty => {
+    duty.staff == shift.staff and (shift.from <= duty.start or shift.from < duty.end)
+  })
+
+  now < shift.until and not has_come and not @no_shows.has(shift)
+}
+
+// No no-show falls due before the next event, if the day has one.
+fn Audit.check_no_shows(self, now: Moment, next: Moment) {
+  for shift in @rota.shifts {
+    due = max(shift.from + 10m, now)
+    if @is_expected(shift, due) { expect now < due and (next <= due or next == now + forever) }
+  }
+}
+
+// Whether the errand is one for `no_cover`, if it has no offer.
+fn Audit.lacks_cover(self, errand: Errand, now: Moment) -> Bool {
+  chances = @leaves_at.map((staff, end) => RotaShift { staff, from: now, until: end })
+    + @rota.shifts.filter(shift => @is_expected(shift, now))
+  not errand.urgent
+    and errand.by <= @rota.until
+    and @why_never(errand, now) is none
+    and not chances.any(chance => {
+      obstacles = @hushed_for(errand) + [(chance.until, now + forever)]
+      @has_skill(chance.staff, errand)
+        and first_start(errand, max(chance.from, now + @ward.answer_time), obstacles) is not none
+    })
 }
 
 fn Audit.note_offer(edit self, offer: Offer, now: Moment) {
@@ -535,6 +599,7 @@ fn Audit.check_offer_is_reported(self, at: Size, now: Moment) {
 // The errand has no offer from `now` until `next`, and no alert comes in between.
 fn Audit.check_wait_is_reported(self, errand: Errand, now: Moment, next: Moment) {
   has = Trouble.all.filter(trouble => @reported.has((errand.id, trouble)))
+  expect has.has(:no_cover) or not @lacks_cover(errand, now)
   match @why_never(errand, now) {
     some(:no_time) => expect has.has(:no_time) or has.has(:quiet_period)
     some(trouble) => expect has.has(trouble)
@@ -548,6 +613,11 @@ fn Audit.check_alert_is_true(self, alert: Alert, now: Moment) {
   expect @find_held(errand.id) is none
   if @find_work(errand.id) is some(at) {
     expect @trouble_with(at, now) == alert.trouble
+    return
+  }
+
+  if alert.trouble is :no_cover {
+    expect @lacks_cover(errand, now)
     return
   }
 

@@ -2,7 +2,7 @@
 import random
 import ./audit
 import ./errand { Errand }
-import ./event { ErrandId, Shift, Staff, Trouble }
+import ./event { ErrandId, Rota, RotaShift, Shift, Staff, Trouble }
 import ./layout { Layout }
 
 type Who = ann | bo | cy | di
@@ -32,6 +32,9 @@ data Request {
   size: Few,
 }
 
+// A shift, which starts this long after that person's last one, or after an hour ago.
+data Stint { who: Who, gap: Delay, length: Delay }
+
 type Happening =
   | wait(Delay)
   | errand(Request)
@@ -41,6 +44,8 @@ type Happening =
   | accept(Few)
   | decline(Few)
   | cancel(Few)
+  | rota(hours: Few, List<Stint>)
+  | same_rota
 
 fn errand_for(request: Request, id: Int, now: Moment) -> Errand {
   from = now + request.opens_in.length() - 30m
@@ -55,6 +60,17 @@ fn errand_for(request: Request, id: Int, now: Moment) -> Errand {
     minutes: u32(request.size * 3 + 1),
     urgent: request.is_urgent,
   }
+}
+
+fn rota_for(hours: Few, stints: [Stint], now: Moment) -> Rota {
+  var shifts = List<RotaShift>()
+  for stint in stints {
+    last = shifts.last_where(shift => shift.staff == stint.who.name)
+    from = (last?.until else (now - 1h)) + stint.gap.length()
+    shifts.push(RotaShift { staff: stint.who.name, from, until: from + stint.length.length() })
+  }
+
+  Rota { until: now + hours * 1h, shifts: shifts.reversed() }
 }
 
 fn standing_offers(day: Replay) -> List<Answer> {
@@ -80,6 +96,8 @@ fn messages_for(happening: Happening, number: Int, day: Replay, now: Moment) -> 
     :accept(nth) => [:accept(standing_offers(day).reversed().get(nth) else return [])]
     :decline(nth) => [:decline(standing_offers(day).get(nth) else return [])]
     :cancel(nth) => [:cancel(ErrandId { errand: day.desk.board.tickets.keys().get(nth) else "?" })]
+    :rota(hours, stints) => [:rota(rota_for(hours, stints, now))]
+    :same_rota => [:rota((day.desk.board.rota else return []).value)]
   }
 }
 
@@ -250,6 +268,56 @@ test "the rules hold after a crash just before a withdrawal, as when work change
   check_crash(ward, entries, saved, is_ward_changed, accepts_all, edit rng)
 }
 
+fn new_rota(is_odd: Bool, edit rng: random.Rng) -> Happening {
+  var stints = List<Stint>()
+  for _ in 0..rng.below(12) {
+    gap = if rng.chance(0.3) { Delay { minutes: 0 } } else { delay_below(91, is_odd, edit rng) }
+    length = Delay { minutes: rng.between(1, 90) }
+    stints.push(Stint { who: Who.all[rng.below(4)], gap, length })
+  }
+
+  :rota(rng.below(8), stints)
+}
+
+// A day on which few are on duty for long, and the rota keeps changing and falling through.
+fn rota_day(is_odd: Bool, edit rng: random.Rng) -> List<Happening> {
+  var happenings: List<Happening> = [:leave(:di), new_rota(is_odd, edit rng), :arrive(:ann, none)]
+  for _ in 0..80 {
+    happenings.push(match rng.below(20) {
+      0 => new_rota(is_odd, edit rng)
+      1 => :same_rota
+      2 => :leave(Who.all[rng.below(4)])
+      3..=5 => :wait(delay_below(25, is_odd, edit rng))
+      else => busy_happening(is_odd, edit rng)
+    })
+  }
+
+  happenings
+}
+
+test "the rules hold as shifts change and fall through" (
+  seed: u64,
+  is_odd: Bool,
+  accepts_all: Bool,
+) {
+  set_time_limit(120s)
+  var rng = random.new(seed)
+  ward = Layout.generate(edit rng)
+  check_day(ward, rota_day(is_odd, edit rng), accepts_all)
+}
+
+test "the rules hold after a crash on a day with a rota" (
+  seed: u64,
+  is_ward_changed: Bool,
+  accepts_all: Bool,
+) {
+  set_time_limit(120s)
+  var rng = random.new(seed)
+  ward = Layout.generate(edit rng)
+  entries = run_day(ward, rota_day(is_odd: true, edit rng), accepts_all)
+  check_crash(ward, entries, rng.between(1, entries.size), is_ward_changed, accepts_all, edit rng)
+}
+
 // Starts again from the first `saved` entries, a little later, and runs the day to its end.
 fn check_crash(
   ward: Layout,
@@ -274,13 +342,20 @@ fn check_crash(
 
 test "each errand is closed exactly once, even if the clock keeps being set back" (
   seed: u64,
+  has_rota: Bool,
   accepts_all: Bool,
 ) {
   set_time_limit(120s)
   var rng = random.new(seed)
   ward = Layout.generate(edit rng)
   var now = ward.start, day = Replay.new(ward.ward(), now, accepts_all)
-  for number, happening in busy_day(is_odd: true, edit rng) {
+  happenings = if has_rota {
+    rota_day(is_odd: true, edit rng)
+  } else {
+    busy_day(is_odd: true, edit rng)
+  }
+
+  for number, happening in happenings {
     if happening is :wait(delay) { now += delay.length() }
     if rng.chance(0.1) { now -= rng.below(15) * 1m }
     day.deliver(now, messages_for(happening, number, day, now))
