@@ -2,6 +2,7 @@
 // early as someone can go. This model of it shares none of the planner's logic.
 import random { Rng }
 import ./errand { Errand }
+import ./event { RotaShift }
 import ./fixtures { at, board_with, drilling, linen, small_ward }
 import ./planner
 import ./story { morning }
@@ -12,8 +13,9 @@ fn can_do(staff: Str, errand: Errand) -> Bool {
   staff == "di" or (staff == "cy") == (errand.skill == "repair")
 }
 
-// Returns how many of the errands the plain plan does, if it's made at 08:00.
-fn done_plainly(staff: [Str], errands: [Errand]) -> Int {
+// Returns how many of the errands the plain plan does, if it's made at 08:00. Someone who has
+// `shifts` is only counted on from half an hour into each.
+fn done_plainly(staff: [Str], errands: [Errand], shifts: [RotaShift] = []) -> Int {
   var stints = List<Stint>()
   for errand in errands.sorted_by(errand => errand.by) {
     length = Int(errand.minutes) * 1m
@@ -23,7 +25,9 @@ fn done_plainly(staff: [Str], errands: [Errand]) -> Int {
       is_hushed =
         errand.noise is :noisy and errand.room != "3" and start < at("15:00") and at("13:00") < end
       free = staff.first_where(name => {
+        own = shifts.filter(shift => shift.staff == name)
         can_do(name, errand)
+          and (own.is_empty() or own.any(shift => shift.from + 30m <= start and end <= shift.until))
           and stints.all(other => other.staff != name or other.end <= start or end <= other.start)
       })
 
@@ -102,6 +106,34 @@ test "nor does the whole day, though it's planned again as each visit is offered
   for _ in 0..10 {
     (staff, errands) = (few_staff(edit rng), crowded_errands(edit rng))
     expect visits_made(staff, errands).sum(visit => visit.size) >= done_plainly(staff, errands)
+  }
+}
+
+// Most of the staff have a shift or two that start or end among the errands.
+fn shifts_among(staff: [Str], errands: [Errand], edit rng: Rng) -> List<RotaShift> {
+  var shifts = List<RotaShift>()
+  for name in staff {
+    var until = max((errands[0].from else at("08:00")) - 90m, at("08:00"))
+    for _ in 0..rng.below(3) {
+      from = until + rng.between(1, 12) * 5m
+      until = from + rng.between(5, 24) * 5m
+      shifts.push(RotaShift { staff: name, from, until })
+    }
+  }
+
+  shifts
+}
+
+test "the plain plan counts on expected shifts too, and is still never ahead" (seed: u64) {
+  set_time_limit(120s)
+  var rng = random.new(seed)
+  for _ in 0..50 {
+    (staff, errands) = (few_staff(edit rng), crowded_errands(edit rng))
+    shifts = shifts_among(staff, errands, edit rng)
+    present = staff.filter(name => shifts.all(shift => shift.staff != name))
+    plan = planner.plan(small_ward(), board_with(present, errands, shifts), at("08:00"))
+    planned = plan.sum(visit => visit.shares.sum(share => share.errands.size))
+    expect planned >= done_plainly(staff, errands, shifts)
   }
 }
 

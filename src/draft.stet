@@ -10,6 +10,7 @@ import ./ward { Respect, Ward }
 pub data Task {
   id: Text,
   room: Text,
+  skill: Text,
   window: Span,
   by: Moment,
   length: Duration,
@@ -19,7 +20,7 @@ pub data Task {
   after_visit: Int?,       // as on its ticket
 }
 
-fn Task.passes_by(self, person: Size) -> Int { @passed.get(person) else 0 }
+pub fn Task.passes_by(self, person: Size) -> Int { @passed.get(person) else 0 }
 
 pub data Pick { task: Frozen<Task>, person: Size }
 
@@ -96,11 +97,7 @@ pub fn Draft.try_add(
   window = @window.intersection(task.window)
   if window.length() < max(task.length, roster.longest(@stays)) { return false }
   noise: Noise = if task.noise is :noisy { :noisy } else { @noise }
-  respects: List<Respect> = if may_wake {
-    [noise.respect()]
-  } else {
-    preferences(noise, @is_disturbing(ward))
-  }
+  respects = @respects(noise, ward, may_wake)
 
   var fits = List<Fit>()
   for crew in @crews_with(task) {
@@ -121,6 +118,11 @@ pub fn Draft.try_add(
   @picks.push(Pick { task, person: best.crew.person })
   (@start, @window, @noise, @stays) = (best.start, window, noise, best.crew.stays)
   true
+}
+
+// Returns the quiet periods to keep out of as a task joins, in the order in which to try them.
+pub fn Draft.respects(self, noise: Noise, ward: Ward, may_wake: Bool) -> List<Respect> {
+  if may_wake { [noise.respect()] } else { preferences(noise, @is_disturbing(ward)) }
 }
 
 // Moves it to the last start that suits its crew, whose stays mustn't be booked in `staff`. If it

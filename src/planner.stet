@@ -65,6 +65,7 @@ fn waiting_tasks(ward: Ward, board: Board, staff: Roster, now: Moment) -> List<F
     tasks.push(Frozen.of(Task {
       id: errand.id,
       room: errand.room,
+      skill: errand.skill,
       window: Span { ..errand.window_from(earliest), end: last_start + errand.length() },
       by: errand.by,
       length: errand.length(),

@@ -1,9 +1,12 @@
+import random
 import ./errand { Errand }
+import ./event { RotaShift }
 import ./fixtures { at, board_with, clock_time, drilling, linen, small_ward }
+import ./story { shift }
 
 // Describes each visit in the plan that's made at 08:00.
-fn planned(staff: [Str], errands: [Errand]) -> List<Text> {
-  plan(small_ward(), board_with(staff, errands), at("08:00")).map(proposal => {
+fn planned(staff: [Str], errands: [Errand], shifts: [RotaShift] = []) -> List<Text> {
+  plan(small_ward(), board_with(staff, errands, shifts), at("08:00")).map(proposal => {
     shares = proposal.shares.map(share => "{share.staff}:{share.errands.join("+")}")
     "{clock_time(proposal.span.start)} room {proposal.room} {shares.join(" ")}"
   })
@@ -81,10 +84,11 @@ type Hour = Int where 0 <= it <= 7
 
 // Tries every set of hours at which to visit. Returns the fewest visits that serve all the windows,
 // and the longest stretch without one, in hours since 08:00, that so few visits can leave.
-fn best_possible(windows: [(Hour, Int)]) -> (Int, Int) {
+fn best_possible(windows: [(Hour, Int)], unstaffed: [Int] = []) -> (Int, Int) {
   var outcomes = List<(Int, Int)>()
   for chosen in 0..256 {
     hours = (List.filled_by(8, hour => hour)).filter(hour => (chosen >> hour) & 1 == 1)
+    if hours.any(hour => unstaffed.has(hour)) { continue }
     if not windows.all(((first, last)) => hours.any(hour => first <= hour <= last)) { continue }
     var previous = -1, longest = 0
     for hour in hours { (previous, longest) = (hour, max(longest, hour - previous)) }
@@ -144,4 +148,75 @@ test "a visit that comes early still has its full notice, and its full length" {
     Span { start: at("08:20"), end: at("08:25") },
     Span { start: at("17:55"), end: at("18:00") },
   ]
+}
+
+test "a visit changes hands to an earlier shift, if another errand can only join it then" {
+  errands = [linen("a", "3", "09:00", "18:00"), drilling("b", "3", "09:00", "19:00")]
+  shifts = [
+    shift("ann", "08:30", "15:00"),
+    shift("bo", "15:00", "23:00"),
+    shift("cy", "08:30", "15:00"),
+  ]
+  expect planned([], errands, shifts) == ["14:50 room 3 ann:a cy:b"]
+}
+
+// A shift that can be left work in the first ten minutes of this hour, which counts from 09:00.
+fn shift_for(staff: Str, hour: Int) -> RotaShift {
+  RotaShift { staff, from: at("08:30") + hour * 1h, until: at("09:10") + hour * 1h }
+}
+
+fn short_errand(id: Str, skill: Str, first: Int, last: Int) -> Errand {
+  from = at("09:00") + first * 1h
+  Errand {
+    ..linen(id, "3", "09:00", "09:10"),
+    skill,
+    from,
+    by: at("09:10") + last * 1h,
+    minutes: 1,
+  }
+}
+
+test "across shifts too, no plan has fewer visits, or as few and a longer stretch" (seed: u64) {
+  var rng = random.new(seed), shifts = List<RotaShift>(), unstaffed = List<Int>()
+  for hour in 0..8 {
+    if rng.chance(0.3) {
+      unstaffed.push(hour)
+    } else {
+      shifts.push(shift_for(["ann", "bo"][rng.below(2)], hour))
+    }
+  }
+
+  var windows = List<(Hour, Int)>(), errands = List<Errand>()
+  for number in 0..rng.between(1, 8) {
+    first = rng.below(8)
+    last = min(first + rng.below(4), 7)
+    errands.push(short_errand("{number}", "aide", first, last))
+    if unstaffed.count(hour => first <= hour <= last) <= last - first {
+      windows.push((first, last))
+    }
+  }
+
+  visits = plan(small_ward(), board_with([], errands, shifts), at("08:00"))
+  var previous = 8, longest = 0
+  for visit in visits {
+    hour = (visit.span.start - at("00:00")) / 1h
+    (previous, longest) = (hour, max(longest, hour - previous))
+  }
+
+  expect visits.sum(visit => visit.shares[0].errands.size) == windows.size
+  expect (visits.size, longest) == best_possible(windows, unstaffed)
+}
+
+test "errands that need two skills share a visit if both are ever there at once" (seed: u64) {
+  var rng = random.new(seed), shifts = List<RotaShift>(), has_both = false
+  for hour in 0..8 {
+    there = ["ann", "bo", "cy", "di"].filter(_ => rng.chance(0.25))
+    shifts.extend(there.map(staff => shift_for(staff, hour)))
+    if there.has("di") or there.has("cy") and there.size > 1 { has_both = true }
+  }
+
+  skills = rng.sample<Str>(["aide", "aide", "repair", "repair"], 4)
+  errands = List.filled_by(4, number => short_errand("{number}", skills[number], 0, 7))
+  visits = plan(small_ward(), board_with([], errands, shifts), at("08:00"))
+  expect visits.any(visit => visit.shares.sum(share => share.errands.size) == 4) == has_both
 }

@@ -86,6 +86,8 @@ pub fn Roster.with_expected(ward: Ward, board: Board, now: Moment) -> Roster {
   Roster { diaries }
 }
 
+pub fn Roster.counts_on_shifts(self) -> Bool { @diaries.any(diary => not diary.away.is_empty()) }
+
 pub fn Roster.find(self, name: Str) -> Size? { @diaries.find_where(diary => diary.name == name) }
 
 // Returns the people who have an errand's skill, and haven't just passed on it.

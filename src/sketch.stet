@@ -2,6 +2,7 @@
 import ./board { Board }
 import ./draft { Draft, Task }
 import ./plain { Slot }
+import ./relief
 import ./roster { Roster }
 import ./span { Side }
 import ./ward { Ward }
@@ -40,10 +41,23 @@ pub fn Sketch.place(edit self, task: Frozen<Task>, ward: Ward, side: Side) {
 }
 
 fn Sketch.try_place(edit self, task: Frozen<Task>, ward: Ward, side: Side, may_wake: Bool) -> Bool {
-  for edit draft in @rooms.get_or_insert(task.room, []) {
-    // The first try has had all that a disturbing visit can offer.
-    if not draft.window.overlaps(task.window) or may_wake and draft.is_disturbing(ward) { continue }
-    if join(edit draft, task, ward, edit @roster, side, may_wake) { return true }
+  if @try_join(
+    task,
+    ward,
+    may_wake,
+    (edit draft, staff) => draft.try_add(task, ward, staff, side, may_wake),
+  ) {
+    return true
+  }
+
+  if @roster.counts_on_shifts()
+      and @try_join(
+        task,
+        ward,
+        may_wake,
+        (edit draft, staff) => relief.try_add(edit draft, task, ward, staff, side, may_wake),
+      ) {
+    return true
   }
 
   var alone = Draft.for_task(task)
@@ -84,19 +98,24 @@ pub fn Sketch.has_time_for(self, task: Frozen<Task>, ward: Ward) -> Bool {
   alone.try_add(task, ward, @roster, :earliest, may_wake: true)
 }
 
-// Tries to add a task to a draft whose stays are booked, and keeps them booked.
-fn join(
-  edit draft: Draft,
-  task: Frozen<Task>,
+// Tries `add` on each of the drafts that the task might join, with that draft's stays not booked.
+fn Sketch.try_join(
+  edit self,
+  task: Task,
   ward: Ward,
-  edit staff: Roster,
-  side: Side,
   may_wake: Bool,
+  add: fn(edit Draft, Roster) -> Bool,
 ) -> Bool {
-  staff.release(draft.start, draft.stays)
-  has_joined = draft.try_add(task, ward, staff, side, may_wake)
-  staff.book(draft.start, draft.stays)
-  has_joined
+  for edit draft in @rooms.get_or_insert(task.room, []) {
+    // The first try has had all that a disturbing visit can offer.
+    if not draft.window.overlaps(task.window) or may_wake and draft.is_disturbing(ward) { continue }
+    @roster.release(draft.start, draft.stays)
+    has_joined = add(edit draft, @roster)
+    @roster.book(draft.start, draft.stays)
+    if has_joined { return true }
+  }
+
+  false
 }
 
 // Returns a sketch of just this room, with its new visits taken out again, and their tasks.
