@@ -60,17 +60,18 @@ fn waiting_tasks(ward: Ward, board: Board, staff: Roster, now: Moment) -> List<F
 
     // A quiet period can make the real deadline much earlier than the stated one.
     last_start = errand.last_start(ward, earliest) else continue
+    window = Span { ..errand.window_from(earliest), end: last_start + errand.length() }
     passed =
       Map.of_pairs(ticket.passes.filter_map(pass => (try staff.find(pass.staff), pass.count)))
     tasks.push(Frozen.of(Task {
       id: errand.id,
       room: errand.room,
       skill: errand.skill,
-      window: Span { ..errand.window_from(earliest), end: last_start + errand.length() },
+      window,
       by: errand.by,
       length: errand.length(),
       noise: errand.noise,
-      people,
+      people: people.filter(person => staff.diaries[person].is_there(window, errand.length())),
       passed,
       after_visit: ticket.after_visit,
     }))

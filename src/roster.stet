@@ -24,6 +24,13 @@ fn Diary.add_shift(edit self, shift: Span) {
   @until = shift.end
 }
 
+// Whether they're there for this long in the window. Most people on a long rota aren't, and leaving
+// them out keeps the plan quick.
+pub fn Diary.is_there(self, window: Span, length: Duration) -> Bool {
+  part = Span { ..window, end: min(window.end, @until else window.end) }
+  span.find_gap(@away, part.starts_for(length), length, :earliest) is not none
+}
+
 // A person is a position in `diaries`.
 pub type Roster { pub readonly diaries: List<Diary> }
 

@@ -52,6 +52,29 @@ replay 1000
 generate 1 9 600 0
 replay 600
 
+# Puts the staff on three shifts a day, in a rota for the month. One shift in 13 has a no-show.
+add_rota() {
+  grep -v on_duty script.jsonl > errands.jsonl
+  awk -v staff="$1" '
+    function time(hour) { return sprintf("\"2027-03-%02dT%02d:00:00Z\"", 1 + hour / 24, hour % 24) }
+    BEGIN {
+      printf "{\"at\":%s,\"type\":\"rota\",\"until\":%s,\"shifts\":[", time(0), time(720)
+      for (n = 0; n < staff * 30; n++) {
+        from = int(n / staff) * 24 + int(n % staff / 3) % 3 * 8
+        printf "%s{\"staff\":\"s%d\",\"from\":%s,\"until\":%s}", n ? "," : "", n % staff, time(from), time(from + 8)
+        if (n % 13) printf "{\"at\":%s,\"type\":\"on_duty\",\"staff\":\"s%d\"}\n", time(from), n % staff > "duty.jsonl"
+      }
+      print "]}"
+    }' > rota.jsonl
+  sort -s -t, -k1,1 rota.jsonl duty.jsonl errands.jsonl > script.jsonl
+}
+
+generate 30 60 15000 170
+add_rota 60
+replay 15000
+test "$(count no_show)" = 139
+test "$(count visited)" -lt 7500
+
 # An urgent errand that nobody answers is offered every 11 minutes until its deadline.
 unanswered() {
   at='"at":"2027-03-01T00:00:00Z"'
