@@ -48,6 +48,24 @@ pub fn step(edit desk: Desk, now: Moment, take_messages: fn(edit Desk)) -> Momen
   times.min()
 }
 
+// Takes in messages, and makes a step unless they're `only_repeats` and none is `due` yet. A step
+// plans afresh, so one for a rota that's merely sent again could change what happens next.
+pub fn wake(
+  edit desk: Desk,
+  now: Moment,
+  due: Moment?,
+  only_repeats: Bool,
+  take_messages: fn(edit Desk),
+) -> Moment? {
+  if not only_repeats or due is some(time) and time <= now {
+    return step(edit desk, now, take_messages)
+  }
+
+  desk.now = now
+  take_messages(edit desk)
+  due
+}
+
 // Marks the start of a run. The ward file may have changed since the last one, so this takes back
 // the visits that no longer keep its rules.
 pub fn start(edit desk: Desk) {

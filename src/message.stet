@@ -47,6 +47,16 @@ pub fn handle(edit desk: Desk, message: Message) {
   act(edit desk, message) catch problem { refuse(edit desk, problem.reason, json.encode(message)) }
 }
 
+// Whether it's the rota that the worker already has.
+pub fn is_repeat(desk: Desk, message: Message) -> Bool {
+  message is :rota(listed) and desk.board.rota is some(known) and known.value == listed
+}
+
+pub fn is_repeat_line(desk: Desk, line: [u8]) -> Bool {
+  message = json.decode_strict<Message>(line) catch _ { return false }
+  is_repeat(desk, message)
+}
+
 fn refuse(edit desk: Desk, reason: Str, input: [u8]) {
   quoted = input.first_items(quoted_bytes).trim_partial_char().utf8_lossy()
   desk.record(:refused(Refusal { reason, input: quoted }))

@@ -46,7 +46,8 @@ pub fn Replay.finish(edit self) {
 }
 
 fn Replay.step(edit self, now: Moment, messages: [Message]) {
-  @next_step = dispatch.step(edit @desk, now, (edit desk) => {
+  only_repeats = not messages.is_empty() and messages.all(each => message.is_repeat(@desk, each))
+  @next_step = dispatch.wake(edit @desk, now, @next_step, only_repeats, (edit desk) => {
     for each in messages { message.handle(edit desk, each) }
   })
 

@@ -318,6 +318,26 @@ test "the rules hold after a crash on a day with a rota" (
   check_crash(ward, entries, rng.between(1, entries.size), is_ward_changed, accepts_all, edit rng)
 }
 
+test "sending the same rota again changes nothing else" (seed: u64, accepts_all: Bool) {
+  set_time_limit(120s)
+  var rng = random.new(seed)
+  ward = Layout.generate(edit rng)
+  var now = ward.start, day = Replay.new(ward.ward(), now, accepts_all), resent = copy day
+  for number, happening in rota_day(is_odd: true, edit rng) {
+    if happening is :wait(delay) {
+      resent.deliver(now + delay.length() / 2, messages_for(:same_rota, number, day, now))
+      now += delay.length()
+    }
+
+    messages = messages_for(happening, number, day, now)
+    day.deliver(now, messages)
+    resent.deliver(now, messages)
+  }
+
+  expect resent.entries.filter(entry => entry.event.value is not :rota(_))
+    == day.entries.filter(entry => entry.event.value is not :rota(_))
+}
+
 // Starts again from the first `saved` entries, a little later, and runs the day to its end.
 fn check_crash(
   ward: Layout,

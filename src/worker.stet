@@ -53,9 +53,10 @@ fn read_messages() {
 }
 
 fn decide(edit desk: Desk, edit log: Journal) {
-  var lines = List<List<u8>>(), has_input = true
+  var lines = List<List<u8>>(), has_input = true, next_step: Moment? = none
   while not tasks.is_canceled() {
-    next_step = dispatch.step(edit desk, Clock.now(), (edit each) => {
+    only_repeats = not lines.is_empty() and lines.all(line => message.is_repeat_line(desk, line))
+    next_step = dispatch.wake(edit desk, Clock.now(), next_step, only_repeats, (edit each) => {
       for line in lines { message.handle_line(edit each, line) }
     })
 

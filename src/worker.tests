@@ -232,6 +232,19 @@ test "a no-show needs no input, and a shift to come doesn't keep the worker goin
   })
 }
 
+test "a rota that's sent again is repeated, and nothing else comes of it" with scenarios {
+  with_ward(() => {
+    (worker, listed) = (start_worker(), json.encode(rota_of([])))
+    send(worker, [listed, errand("a", "3", "09:20")])
+
+    // By now a step would add a `no_time` alert.
+    wait(16m)
+    send(worker, [listed])
+    wait(5m)
+    expect types(worker.stdout()) == "started rota received alert alert rota missed"
+  })
+}
+
 test "a restart forgets neither the rota nor who has turned up" with scenarios {
   with_ward(() => {
     listed = json.encode(rota_of([
