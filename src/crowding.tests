@@ -3,9 +3,10 @@
 import random { Rng }
 import ./errand { Errand }
 import ./event { RotaShift }
-import ./fixtures { at, board_with, drilling, linen, small_ward }
+import ./fixtures { at, board_with, clock_time, drilling, linen, small_ward }
+import ./message { Message }
 import ./planner
-import ./story { morning }
+import ./story { morning, on_duty_until, rota_of }
 
 data Stint { staff: Text, start: Moment, end: Moment }
 
@@ -134,6 +135,24 @@ test "the plain plan counts on expected shifts too, and is still never ahead" (s
     plan = planner.plan(small_ward(), board_with(present, errands, shifts), at("08:00"))
     planned = plan.sum(visit => visit.shares.sum(share => share.errands.size))
     expect planned >= done_plainly(staff, errands, shifts)
+  }
+}
+
+test "nor is it ahead of the whole day, if everyone comes for their shift" (seed: u64) {
+  set_time_limit(120s)
+  var rng = random.new(seed)
+  for _ in 0..10 {
+    (staff, errands) = (few_staff(edit rng), crowded_errands(edit rng))
+    shifts = shifts_among(staff, errands, edit rng)
+    var day = morning(staff.filter(name => shifts.all(shift => shift.staff != name)), [])
+    day.deliver(at("08:00"), [rota_of(shifts)] + errands.map(errand => Message.errand(errand)))
+    for shift in shifts.sorted_by(shift => shift.from) {
+      day.deliver(shift.from, [on_duty_until(shift.staff, clock_time(shift.until))])
+    }
+
+    day.finish()
+    missed = day.entries.count(entry => entry.event.value is :missed(_))
+    expect errands.size - missed >= done_plainly(staff, errands, shifts)
   }
 }
 
