@@ -20,7 +20,7 @@ pub spec fn is_early_enough(ward: Ward, errand: Errand, time: Moment) -> Bool {
   time < errand.by and if errand.urgent { errand.from == start } else { errand.fits(ward, start) }
 }
 
-spec fn is_in_range(ward: Ward, errand: Errand, now: Moment) -> Bool {
+pub spec fn is_in_range(ward: Ward, errand: Errand, now: Moment) -> Bool {
   is_on_calendar(now)
     and is_on_calendar(now + ward.answer_time)
     and is_on_calendar(errand.from else now)
@@ -49,6 +49,8 @@ fn judge_waiting(ward: Ward, errand: Errand, now: Moment) -> Verdict {
   claim if result is :look_again(time) and is_in_range(ward, errand, now) {
     is_early_enough(ward, errand, time)
   }
+
+  claim result is not :report(:no_cover)
 
   // It's only called hopeless if it is.
   claim (result is :report(:no_skill))
@@ -119,7 +121,7 @@ pub fn raise(edit desk: Desk) -> Moment? {
 
   prove every id, ticket in desk.board.tickets {
     desk.board.is_seen_to(id)
-      or alerts.any(alert => alert.errand == id)
+      or reports(alerts, id)
       or not is_in_range(desk.ward, ticket.errand, desk.now)
       or any due in times { is_early_enough(desk.ward, ticket.errand, due) }
   }
@@ -131,17 +133,23 @@ pub fn raise(edit desk: Desk) -> Moment? {
 fn record_all(edit desk: Desk, alerts: [Alert]) {
   claim if (old desk).delays_nothing() { desk.delays_nothing() }
   claim desk.board.neglects_no_more(old desk.board)
-  claim every alert in alerts { desk.board.is_seen_to(alert.errand) }
+  claim every alert in alerts {
+    alert.trouble is :no_cover or desk.board.is_seen_to(alert.errand)
+  }
 
   for alert in alerts { desk.record(:alert(alert)) }
 }
 
 spec fn is_noted(alerts: [Alert], ticket: Ticket) -> Bool {
-  not ticket.troubles.is_empty() or alerts.any(alert => alert.errand == ticket.errand.id)
+  ticket.is_reported() or reports(alerts, ticket.errand.id)
+}
+
+spec fn reports(alerts: [Alert], errand: Str) -> Bool {
+  alerts.any(alert => alert.errand == errand and alert.trouble is not :no_cover)
 }
 
 fn note(edit alerts: List<Alert>, ticket: Ticket, trouble: Trouble) {
-  claim (old alerts).is_prefix_of(alerts) and is_noted(alerts, ticket)
+  claim (old alerts).is_prefix_of(alerts) and (trouble is :no_cover or is_noted(alerts, ticket))
 
   if ticket.troubles.has(trouble) { return }
 

@@ -96,8 +96,11 @@ pub spec fn Board.is_harmless(self, event: Event) -> Bool {
 // Whether the errand is closed, has an offer, or has been reported since it was last accepted.
 pub spec fn Board.is_seen_to(self, errand: Str) -> Bool {
   ticket = @tickets.get(errand) else return true
-  @is_booked(errand) or not ticket.troubles.is_empty()
+  @is_booked(errand) or ticket.is_reported()
 }
+
+// The early warning doesn't count, since it mustn't take the place of another alert.
+pub spec fn Ticket.is_reported(self) -> Bool { @troubles.any(trouble => trouble is not :no_cover) }
 
 // Whether every errand that was seen to still is, and no other has opened or changed.
 pub spec fn Board.neglects_no_more(self, was: Board) -> Bool {
@@ -131,14 +134,24 @@ pub fn Board.apply(edit self, entry: Entry) {
   // An errand only counts as reported once there has been an alert about it.
   claim if succeeds {
     every id, ticket in @tickets {
-      ticket.troubles.is_empty()
-        or (old @tickets).get(id) is some(earlier) and not earlier.troubles.is_empty()
-        or entry.event.value is :alert(alert) and alert.errand == id
+      not ticket.is_reported()
+        or (old @tickets).get(id) is some(earlier) and earlier.is_reported()
+        or entry.event.value is :alert(alert)
+          and alert.errand == id
+          and alert.trouble is not :no_cover
     }
   }
 
-  claim if succeeds and entry.event.value is :alert(alert) { @is_seen_to(alert.errand) }
+  claim if succeeds and entry.event.value is :alert(alert) and alert.trouble is not :no_cover {
+    @is_seen_to(alert.errand)
+  }
+
   claim if succeeds and entry.event.value is :alert(_) | :visited(_) { @neglects_no_more(old self) }
+
+  // A rota puts nobody on or off duty, and leaves every offer as it was. So does a no-show.
+  claim if entry.event.value is :rota(_) | :no_show(_) {
+    identical(@shifts, old @shifts) and identical(@visits, old @visits)
+  }
 
   // Routine work leaves urgent work as it was.
   claim if succeeds and (old self).is_harmless(entry.event.value) {

@@ -31,7 +31,10 @@ pub fn Desk.record(edit self, take event: Event) {
     }
   }
 
-  claim if old event is :alert(alert) { @board.is_seen_to(alert.errand) }
+  claim if old event is :alert(alert) and alert.trouble is not :no_cover {
+    @board.is_seen_to(alert.errand)
+  }
+
   claim if old event is :alert(_) | :visited(_) { @board.neglects_no_more(old @board) }
   claim @unsaved == old @unsaved + [Entry.new(@now, old event)]
 
