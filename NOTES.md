@@ -84,7 +84,8 @@
   plain plan. Each person's part of a visit lies within their present duty or within one shift.
 - A rota is refused whole, for the first of these that applies to any of its shifts, even one that's
   over: an unknown person, a shift that doesn't end after it starts, or two of one person's that overlap.
-  A shift may run past the rota's `until`. Offers stand when the rota changes.
+  A shift may run past the rota's `until`. Offers stand when the rota changes. It's the same rota only if
+  its shifts are in the same order. Otherwise it brings no second `no_show`, but the plan is made afresh.
 - An `on_duty` without `until`, during one of that person's shifts or at most an hour before it, gets the
   latest such shift's end. Work of theirs beyond that is taken back, as if they'd given it.
 - A shift is expected until its person has been on duty during it, even before it was listed. Duty that

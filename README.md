@@ -30,6 +30,24 @@ The report shows eight errands done with three door openings, and one that nobod
     102              2       0              1         5h 00m  2027-03-01 13:00 to 18:00
     103              3       0              1         6h 24m  2027-03-01 11:36 to 18:00
 
+## Plan across the change of shift
+Send a rota, and routine work can be left for people who have yet to come. It lists every shift up to its
+`until`, and replaces the last one, which is also how to report sickness and swaps. It's one line:
+
+    {"type":"rota","until":"2027-03-01T23:00:00Z","shifts":[{"staff":"ann","from":"2027-03-01T08:00:00Z","until":"2027-03-01T15:00:00Z"},{"staff":"bo","from":"2027-03-01T15:00:00Z","until":"2027-03-01T23:00:00Z"}]}
+
+With that rota, linen that's due by 18:00 isn't done before ann leaves, but shares bo's visit for water:
+
+    doors replay examples/ward.json examples/rota.jsonl --accept-all
+
+- A rota puts nobody on duty, and offers only go to those who are. An `on_duty` without `until`, during a
+  shift or at most an hour before it, gets that shift's end.
+- Someone who hasn't come ten minutes into their shift is a `no_show`. So a shift is only left work from
+  ten minutes plus `notice_minutes` after its start, and `visits` lists that as `planned`. Urgent errands
+  never count on a shift.
+- A routine errand that's due by the rota's `until` gets an early `no_cover` alert, if nobody who is on duty
+  or expected could do it even with no other work.
+
 ## Run it live
     doors run examples/ward.json data
 
@@ -55,6 +73,7 @@ Quiet periods, lists and reports use the local time zone, which `TZ` sets. Other
 | `cancel` | `errand` |
 | `on_duty` | `staff`, and optionally `until` |
 | `off_duty` | `staff` |
+| `rota` | `until` and `shifts`, each with `staff`, `from` and `until` |
 | `accept`, `decline` | `offer` and `staff` |
 
 | Event | What it means |
@@ -62,19 +81,20 @@ Quiet periods, lists and reports use the local time zone, which `TZ` sets. Other
 | `offered` | Someone is asked to do these errands, in order, in a visit. They have until `answer_by` |
 | `lapsed` | They didn't answer in time |
 | `withdrawn` | An errand is taken out of this offer, for the `cause` given. It may be in another |
-| `alert` | An errand needs attention. Its `trouble` is `no_skill`, `no_time`, `quiet_period`, `nobody_free`, `not_accepted`, or for an urgent errand that has to wait, `delayed` |
+| `alert` | An errand needs attention. Its `trouble` is `no_skill`, `no_time`, `quiet_period`, `no_cover`, `nobody_free`, `not_accepted`, or for an urgent errand that has to wait, `delayed` |
+| `no_show` | Someone hasn't come for this shift, so it's no longer counted on |
 | `visited`, `missed` | A visit has ended, or a deadline has passed |
 | `refused` | A line of input changed nothing, for the `reason` given |
-| `received`, `canceled`, `on_duty`, `off_duty`, `accepted`, `declined` | A message was taken |
+| `received`, `canceled`, `on_duty`, `off_duty`, `rota`, `accepted`, `declined` | A message was taken |
 | `started` | The worker has started |
 
 The exit code is 2 for a mistake in the options, the ward file or a script, and 1 if a file or the
 output fails. NOTES.md has the finer rules.
 
 ## What's proved, and what's tested
-A step is one round of the worker's: it takes in messages, makes offers and raises alerts. The proofs
-are about steps that finish, and times from about 7000 BC to AD 11000. They take the time zone library's
-word for when the clocks change.
+A step is one round of the worker's: it takes in messages, makes offers and raises alerts. A rota that's
+only sent again needs none. The proofs are about steps that finish, and times from about 7000 BC to AD
+11000. They take the time zone library's word for when the clocks change.
 
 **Proved**
 - **Urgent errands.** After every step, whatever routine work is planned, nobody could start an urgent
@@ -91,12 +111,16 @@ word for when the clocks change.
   has left the ward file is given every room's. The test of some work against them is exact, at every
   moment and across any change of the clocks. A search only returns a start that's clear, and misses
   none within three days of where it begins. Reading the ward file and `TZ` is only tested.
-- **Alerts.** After every step, each errand that has no offer has had an alert of some kind, or the
-  next step is due at least `notice_minutes` before a start that it could still make. For an urgent
+- **Alerts.** After every step, each errand that has no offer has had an alert other than `no_cover`, or
+  the next step is due at least `notice_minutes` before a start that it could still make. For an urgent
   errand, that's before its window opens. `no_skill` and `no_time` are only chosen if they're true, and
-  `quiet_period` if it's true of the window's last three days. That the worker wakes and prints on
-  time, that unanswered offers lapse, that each new trouble gets its own alert, and that the other
-  alerts are true, are only tested.
+  `quiet_period` if it's true of the window's last three days. That the worker wakes and prints on time,
+  that unanswered offers lapse, that each new trouble gets its own alert, and that the other alerts are
+  true, are only tested.
+- **The rota.** A `rota` or `no_show` event changes neither who is on duty nor any offer. The test for
+  `no_cover` only picks a routine errand that's due by the rota's `until`. It picks every one that fits in
+  nobody's duty or expected shift, and none that would fit in the first three days of what's left of its
+  window. Which shifts are expected, and that the alert is then raised, are only tested.
 - **Nothing is lost or done twice.** An errand's id is taken once. The errand then stays open and
   unchanged until a `visited`, `missed` or `canceled` event names it, and is never open again. Only an
   open errand is booked. That it's never held under two accepted offers at once is checked on every
@@ -108,32 +132,35 @@ word for when the clocks change.
 
 No proof says that a routine errand is ever offered, or that errands share visits. That's only tested.
 
-**Checked on every offer:** quiet periods, skills, shifts, and that nobody is in two rooms at once. An
-unanswered offer may overlap only the work that it would replace. The worker would stop rather than make
-an offer that breaks a rule. It's proved that the check lets no such offer through. That the planner
-doesn't propose one, and that a visit still keeps these rules after someone leaves, work changes hands
-or the ward file changes, are only tested.
+**Checked on every offer:** quiet periods, skills, being on duty, and that nobody is in two rooms at
+once. An unanswered offer may overlap only the work that it would replace. The worker would stop rather
+than make an offer that breaks a rule. It's proved that the check lets no such offer through. That the
+planner doesn't propose one, and that a visit still keeps these rules after someone leaves, work changes
+hands or the ward file changes, are only tested.
 
 **Only tested**
-- An independent audit (src/audit.tests) reads the events of generated days. It checks the seven rules in
+- An independent audit (src/audit.tests) reads the events of generated days. It checks the ten rules in
   NOTES.md, that each alert is true and on time, and that work is only taken back for the cause given.
-  That includes that a holder keeps their work until a move is accepted, with no alert about it.
-  The days have generated wards, nights, clock changes and odd seconds, and restarts from any event.
-  It accepts `nobody_free` for a routine errand if the only person free could be wanted for another
-  that's yet to be offered.
+  That includes that a holder keeps their work until a move is accepted, with no alert about it. It also
+  checks that each `no_show` is true and on time. The days have generated wards, rotas, nights, clock
+  changes and odd seconds, and restarts from any event. It accepts `nobody_free` for a routine errand if
+  the only person free could be wanted for another that's yet to be offered.
 - That each errand is still closed exactly once if the clock is set back.
+- Refusing a rota, the end that an `on_duty` gets, and that sending the same rota again changes nothing else.
 - Recovery from kills, power cuts and a failing disk, also as work changes hands, and running with a
   reader that's stuck.
 - With staff to spare, a routine visit only overlaps its room's quiet period if one of its errands has to.
 - For one room, short errands that arrive together and a free member of staff, the plan has the fewest
   visits in the quiet period. If the room has none, it has the fewest visits possible, and then the
-  longest quiet stretch.
+  longest quiet stretch, also across shifts. Errands for two skills share a visit if both are ever there at
+  once.
 - On crowded days, each plan does as many errands as the plain one. So does the whole day, if they're all
-  sent at once, every offer is accepted and the worker isn't restarted. Errands outside a crowded hour
-  still share.
+  sent at once, every offer is accepted, everyone comes for their shift and the worker isn't restarted.
+  Errands outside a crowded hour still share.
 - With staff to spare, errands for tomorrow cost their own room at most one more opening today.
 - Of people who are equally free, nobody is asked again until everyone has been.
 
-A month of 15,000 errands replays in a few seconds. The plan is remade at every change, which takes
-about 0.2 s with 2,000 errands waiting in 40 rooms. The journal keeps growing, and is read at each start.
-After a crash it may be copied as well, so leave room on the disk for two.
+A month of 15,000 errands replays in a few seconds, with or without a month's rota for sixty people. The
+plan is remade at every change, which takes about 0.2 s with 2,000 errands waiting in 40 rooms. With that
+rota it's up to 0.3 s, and about 0.01 s for 300 errands. The journal keeps growing, and is read at each
+start. After a crash it may be copied as well, so leave room on the disk for two.
