@@ -401,8 +401,10 @@ fn Audit.check_withdrawals(edit self, entries: [Entry]) {
     (now, at) = (entry.at, @find_withdrawn(job))
     (work, (start, end)) = (@work[at], @turn(at))
 
-    // Work that's finished would be done twice.
-    expect now < end and (job.offer, job.staff) == (work.offer, work.staff)
+    // Work that's finished would be done twice. But an unanswered offer that was overtaken just
+    // before a crash is taken back at the next start, however late that is.
+    expect now < end or now == @started_at and @is_moot(at)
+    expect (job.offer, job.staff) == (work.offer, work.staff)
 
     // Accepted work isn't given up for a tidier plan, or if it's urgent, for another errand.
     if work.is_accepted {

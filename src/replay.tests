@@ -260,6 +260,14 @@ test "the rules hold after a crash just before a withdrawal, as when work change
   accepts_all: Bool,
 ) {
   set_time_limit(120s)
+  check_crash_before_withdrawal(seed, is_ward_changed, accepts_all)
+}
+
+test "an overtaken offer is still taken back if its time passes while the worker is stopped" {
+  check_crash_before_withdrawal(34359738568, is_ward_changed: false, accepts_all: false)
+}
+
+fn check_crash_before_withdrawal(seed: u64, is_ward_changed: Bool, accepts_all: Bool) {
   var rng = random.new(seed)
   ward = Layout.generate(edit rng)
   entries = run_day(ward, restless_day(edit rng), accepts_all: false)
