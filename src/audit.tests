@@ -441,7 +441,11 @@ fn Audit.check_withdrawals(edit self, entries: [Entry]) {
 // holding up another urgent errand, and without having passed on it more often.
 fn Audit.could_spare(self, offer: Offer, now: Moment) -> Bool {
   errand = @open[offer.errands[0]]
-  (start, passed_by) = (offer.end - takes(errand), @passed_by[errand.id])
+  passed_by = @passed_by[errand.id]
+
+  // Other work may come along behind it, in the same offer.
+  var start = offer.end
+  for id in offer.errands { start -= takes(@open[id]) }
 
   // If it's being brought forward, the work behind it moves up into its old time.
   var moved = copy self
@@ -455,7 +459,7 @@ fn Audit.could_spare(self, offer: Offer, now: Moment) -> Bool {
           and id != errand.id
           and @find_work(id) is none
           and @soonest(other, staff, now, each => each.urgent) is some(theirs)
-          and touches([(theirs, theirs + takes(other))], start, offer.end)
+          and touches([(theirs, theirs + takes(other))], start, start + takes(errand))
       })
   })
 }

@@ -267,6 +267,10 @@ test "an overtaken offer is still taken back if its time passes while the worker
   check_crash_before_withdrawal(34359738568, is_ward_changed: false, accepts_all: false)
 }
 
+test "someone who's free later can't spare the person who brings two errands forward" {
+  check_crash_before_withdrawal(201196, is_ward_changed: false, accepts_all: false)
+}
+
 fn check_crash_before_withdrawal(seed: u64, is_ward_changed: Bool, accepts_all: Bool) {
   var rng = random.new(seed)
   ward = Layout.generate(edit rng)
