@@ -1,9 +1,9 @@
 # Notes
 
 ## Open questions about the spec
-- **Should `no_cover` come again if cover is found and then lost?** Each trouble is reported once until the
-  errand is accepted, so it doesn't. If a new rota answers the warning and that shift falls through too,
-  there's the `no_show`, and then `nobody_free` at its usual time.
+- **Should an errand that's short of its margin wait, so that one that's due later can keep all of its
+  own?** It doesn't, as a rule: errands are placed in order of deadline, since the one that's due first has
+  the least time in hand. So a late arrival can cost another errand some of its margin.
 
 ## Rules that must always hold
 1. An urgent errand is never delayed to save a door opening.
@@ -20,23 +20,32 @@
 9. Nobody is offered work just because the rota names them, and no urgent errand waits for a shift if
    someone on duty could go.
 10. A restart forgets neither the rota nor who has turned up.
+11. With a margin of 0, every answer is as if there were no such setting.
+12. Whatever the margin, no plan does fewer errands than the plain one.
 
 ## Other rules
 - No visit starts until the time to answer its offer is over, so an urgent one starts that long after
   it arrives. An answer that comes later is refused.
 - Noisy work keeps out of its own room's quiet periods too, and a visit with any noisy errand does so
   from start to end.
-- A plan puts getting errands done first, then keeping out of the room's own quiet periods, then fewer
-  openings, and then the longest stretch. So with staff to spare, a routine visit overlaps its room's
-  quiet period only if one of its errands couldn't be done outside it. Other errands still join such a
+- A plan puts getting errands done first, then keeping out of the room's own quiet periods, then the
+  margin, then fewer openings, and then the longest stretch. So with staff to spare, a routine visit overlaps
+  its room's quiet period only if one of its errands couldn't be done outside it. Other errands still join such a
   visit, or an urgent one. One that has waited to do so is done in the quiet period, if no other time is
   left, even if that visit is canceled or a new errand changes it.
 - Routine work that joins an urgent visit may keep it going into the room's quiet period.
 - Urgent noisy work waits out a quiet period, and an alert says so at once. Someone who decides that it
   can't wait can cancel it and send it again as quiet.
 - An accepted visit counts as made, at its planned time, unless its staff decline it or go off duty.
-- Routine work may be planned to end at its deadline, so an urgent errand at the last minute can make
-  it late, and it's then missed.
+- Routine work may be planned to end just `margin_minutes` before its deadline, so urgent work that takes
+  longer than that can make it late, and it's then missed.
+- An errand has its margin if the whole visit ends that long before its `by`. One that can't starts its own
+  work as early as it can, even if that takes a second person, a visit of its own or someone who has passed
+  on it more often. Others join its visit if that doesn't make it start later.
+- Nothing joins a visit, or moves to an urgent one, if that would cost an errand its margin, unless it gets
+  an errand done or saves a visit in the room's quiet period. That goes for an urgent errand too, which then
+  has a visit of its own at the same time.
+- Offers stand when the margin is changed.
 - Noisy work that fits between the quiet periods nowhere in three days is taken to fit nowhere, even
   if a later change of the clocks would make room for it.
 - Two rooms are neighbors if either names the other.
@@ -99,7 +108,8 @@
   skill could do it within their present duty or one whole expected shift. Other work and declined offers
   are ignored, and noisy work's quiet periods count. It isn't raised where `no_skill`, `no_time` or
   `quiet_period` is true, and comes before a `nobody_free` that's due at the same moment. If only the
-  passing of time makes it true, it comes when the worker next wakes.
+  passing of time makes it true, it comes when the worker next wakes. Like other alerts, it isn't repeated
+  unless the errand has been accepted since, even if cover is found and then lost.
 - An errand's id can be used only once in a folder, so it's safe to send an errand again.
 - A message with an unknown field, room or person is refused. So is an errand that's past its deadline,
   or has a time outside about 7000 BC to AD 11000.
