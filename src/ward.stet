@@ -11,6 +11,7 @@ data RoomEntry { name: Name, neighbors: List<Name> = [], quiet: List<Period> = [
 pub data Person { name: Name, skills: List<Name> }
 
 type Count = u32 where it >= 1
+type MarginMinutes = Int where 0 <= it <= 240
 
 // With less notice, a visit couldn't be reassigned, and a step that ran a moment late would miss
 // it.
@@ -19,6 +20,7 @@ data WardFile {
   staff: List<Person>,
   answer_seconds: Count = 60,
   notice_minutes: Count = 20,
+  margin_minutes: MarginMinutes = 0,
 }
   where Int(answer_seconds) * 2 <= Int(notice_minutes) * 60,
     "the notice has to be at least twice the time to answer"
@@ -39,6 +41,8 @@ pub data Ward {
   answer_time: Duration,
   // How long before a visit it's offered. Until then, it can still move to take in more errands.
   notice: Duration,
+  // How long before a routine errand's deadline its visit is planned to end.
+  margin: Duration,
 } where 0s < answer_time <= notice
 
 pub data InvalidWard { reason: Text }
@@ -57,6 +61,7 @@ pub fn parse(source: [u8], take clock: Zone) -> Ward {
     clock,
     answer_time: Int(file.answer_seconds) * 1s,
     notice: Int(file.notice_minutes) * 1m,
+    margin: file.margin_minutes * 1m,
   }
 }
 

@@ -41,3 +41,15 @@ test "a mistake in the ward file is named" {
   no_length = `{"name": "a", "quiet": [{"from": "13:00", "until": "13:00"}]}`
   expect problem("\{\"staff\": [], \"rooms\": [{no_length}]}").contains("can't end at the time")
 }
+
+fn with_margin(value: Str) -> Text {
+  "\{\"staff\": [], \"rooms\": [], \"margin_minutes\": {value}}"
+}
+
+test "the margin is a whole number of minutes from 0 to 240, and 0 if it's left out" {
+  expect small_ward().margin == 0s
+  expect parse(with_margin("0"), Zone.new_utc()).margin == 0s
+  expect parse(with_margin("240"), Zone.new_utc()).margin == 4h
+  expect problem(with_margin(each("241", "-1", "1.5", `"30"`, "null", "true")))
+    .contains("margin_minutes")
+}
