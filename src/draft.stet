@@ -83,19 +83,19 @@ data Crew { person: Size, does_all: Bool, stays: List<Stay>, passes: Int }
 
 data Fit { crew: Crew, start: Moment, is_in_quiet_period: Bool }
 
-// Adds the task, at the best time and with the best crew that can be found, or else returns false
-// and changes nothing. `staff` mustn't have this draft's own stays booked. With `may_wake`, it
-// ignores the room's own quiet period. Without, it won't take a routine visit into that.
-pub fn Draft.try_add(
-  edit self,
+// Returns the draft with the task added, at the best time and with the best crew that can be found.
+// `staff` mustn't have this draft's own stays booked. With `may_wake`, it ignores the room's own
+// quiet period. Without, it won't take a routine visit into that.
+pub fn Draft.with_task(
+  self,
   task: Frozen<Task>,
   ward: Ward,
   staff: Roster,
   side: Side,
   may_wake: Bool,
-) -> Bool {
+) -> Draft? {
   window = @window.intersection(task.window)
-  if window.length() < max(task.length, roster.longest(@stays)) { return false }
+  if window.length() < max(task.length, roster.longest(@stays)) { return none }
   noise: Noise = if task.noise is :noisy { :noisy } else { @noise }
   respects = @respects(noise, ward, may_wake)
 
@@ -110,14 +110,19 @@ pub fn Draft.try_add(
     }
   }
 
-  best = fits.min_by(fit => fit.cost(staff, side)) else return false
-  if best.crew.does_all {
-    for edit pick in @picks { pick.person = best.crew.person }
+  best = try fits.min_by(fit => fit.cost(staff, side))
+  picks = @picks_with(task, best.crew)
+  Draft { ..self, start: best.start, window, noise, stays: best.crew.stays, picks }
+}
+
+fn Draft.picks_with(self, task: Frozen<Task>, crew: Crew) -> List<Pick> {
+  var picks = copy @picks
+  if crew.does_all {
+    for edit pick in picks { pick.person = crew.person }
   }
 
-  @picks.push(Pick { task, person: best.crew.person })
-  (@start, @window, @noise, @stays) = (best.start, window, noise, best.crew.stays)
-  true
+  picks.push(Pick { task, person: crew.person })
+  picks
 }
 
 // Returns the quiet periods to keep out of as a task joins, in the order in which to try them.

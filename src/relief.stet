@@ -9,18 +9,18 @@ import ./ward { Respect, Ward }
 // The tasks that need one skill, and the people who could do them all.
 data Role { tasks: List<Frozen<Task>>, people: List<Size>, length: Duration }
 
-// Like Draft.try_add, but it chooses the whole crew again, with one person for each skill.
-pub fn try_add(
-  edit visit: Draft,
+// Like Draft.with_task, but it chooses the whole crew again, with one person for each skill.
+pub fn with_task(
+  visit: Draft,
   task: Frozen<Task>,
   ward: Ward,
   staff: Roster,
   side: Side,
   may_wake: Bool,
-) -> Bool {
-  // With one skill, Draft.try_add has already tried everyone.
+) -> Draft? {
+  // With one skill, Draft.with_task has already tried everyone.
   if visit.booked is not none or visit.picks.all(pick => pick.task.skill == task.skill) {
-    return false
+    return none
   }
 
   tasks = visit.picks.map(pick => pick.task) + [task]
@@ -30,16 +30,15 @@ pub fn try_add(
   noise: Noise = if task.noise is :noisy { :noisy } else { visit.noise }
   for respect in visit.respects(noise, ward, may_wake) {
     (start, stays) = find_crew(roles, visit.room, respect, starts, side, ward, staff) else continue
-    visit.picks = tasks.map(each => {
+    picks = tasks.map(each => {
       at = roles.find_where(role => role.tasks[0].skill == each.skill) else panic("it has a role")
       Pick { task: each, person: stays[at].person }
     })
 
-    (visit.start, visit.window, visit.noise, visit.stays) = (start, window, noise, stays)
-    return true
+    return Draft { ..visit, start, window, noise, stays, picks }
   }
 
-  false
+  none
 }
 
 fn role_of(tasks: [Frozen<Task>]) -> Role {

@@ -40,30 +40,35 @@ pub fn Sketch.place(edit self, task: Frozen<Task>, ward: Ward, side: Side) {
   if not could_wake or not @try_place(task, ward, side, may_wake: true) { @unplaced.push(task) }
 }
 
+// A draft that has taken in a task, and the position of the one that it would replace, if any.
+data Choice { draft: Draft, at: Size? }
+
 fn Sketch.try_place(edit self, task: Frozen<Task>, ward: Ward, side: Side, may_wake: Bool) -> Bool {
-  if @try_join(
-    task,
-    ward,
-    may_wake,
-    (edit draft, staff) => draft.try_add(task, ward, staff, side, may_wake),
-  ) {
-    return true
+  var best = @find_join(task, ward, may_wake, (draft, staff) => {
+    draft.with_task(task, ward, staff, side, may_wake)
+  })
+
+  if best is none and @roster.counts_on_shifts() {
+    best = @find_join(task, ward, may_wake, (draft, staff) => {
+      relief.with_task(draft, task, ward, staff, side, may_wake)
+    })
   }
 
-  if @roster.counts_on_shifts()
-      and @try_join(
-        task,
-        ward,
-        may_wake,
-        (edit draft, staff) => relief.try_add(edit draft, task, ward, staff, side, may_wake),
-      ) {
-    return true
+  if best is none
+      and Draft.for_task(task).with_task(task, ward, @roster, side, may_wake) is some(alone) {
+    best = Choice { draft: alone, at: none }
   }
 
-  var alone = Draft.for_task(task)
-  if not alone.try_add(task, ward, @roster, side, may_wake) { return false }
-  @insert(alone)
+  @settle(best else return false)
   true
+}
+
+fn Sketch.settle(edit self, take choice: Choice) {
+  at = choice.at else return @insert(choice.draft)
+  edit draft = @rooms[choice.draft.room][at]
+  @roster.release(draft.start, draft.stays)
+  draft = take choice.draft
+  @roster.book(draft.start, draft.stays)
 }
 
 // Places the tasks in order, each as late as it can be. One that has a slot in `kept` is sure of a
@@ -94,28 +99,27 @@ pub fn Sketch.put_off(edit self, ward: Ward) {
 }
 
 pub fn Sketch.has_time_for(self, task: Frozen<Task>, ward: Ward) -> Bool {
-  var alone = Draft.for_task(task)
-  alone.try_add(task, ward, @roster, :earliest, may_wake: true)
+  Draft.for_task(task).with_task(task, ward, @roster, :earliest, may_wake: true) is not none
 }
 
 // Tries `add` on each of the drafts that the task might join, with that draft's stays not booked.
-fn Sketch.try_join(
+fn Sketch.find_join(
   edit self,
   task: Task,
   ward: Ward,
   may_wake: Bool,
-  add: fn(edit Draft, Roster) -> Bool,
-) -> Bool {
-  for edit draft in @rooms.get_or_insert(task.room, []) {
+  add: fn(Draft, Roster) -> Draft?,
+) -> Choice? {
+  for at, draft in @rooms.get_or_insert(task.room, []) {
     // The first try has had all that a disturbing visit can offer.
     if not draft.window.overlaps(task.window) or may_wake and draft.is_disturbing(ward) { continue }
     @roster.release(draft.start, draft.stays)
-    has_joined = add(edit draft, @roster)
+    joined = add(draft, @roster)
     @roster.book(draft.start, draft.stays)
-    if has_joined { return true }
+    if take joined is some(larger) { return Choice { draft: larger, at } }
   }
 
-  false
+  none
 }
 
 // Returns a sketch of just this room, with its new visits taken out again, and their tasks.
