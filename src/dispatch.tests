@@ -266,3 +266,10 @@ test "someone who has left the ward file can still go off duty, and give back th
   message.handle(edit desk, :off_duty(Staff { staff: "ann" }))
   expect desk.board.shifts.is_empty() and desk.board.waiting().size == 1
 }
+
+test "an offer stands when the worker starts again with a margin" {
+  var day = morning(["ann"], [linen("a", "3", "08:00", "12:00")])
+  day.deliver(at("11:36"), [])
+  desk = restart(day, ward_file.replace(`"staff"`, `"margin_minutes": 10, "staff"`), at("11:37"))
+  expect desk.ward.margin == 10m and desk.board.visits == day.desk.board.visits
+}

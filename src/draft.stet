@@ -1,5 +1,6 @@
 // A visit that's still being put together. Its time and its crew can change as errands join it.
 import ./errand { Noise }
+import ./margin { Shortfall }
 import ./roster { Roster, Stay }
 import ./span { Side, Span, Starts }
 import ./visit { Visit }
@@ -13,6 +14,7 @@ pub data Task {
   skill: Text,
   window: Span,
   by: Moment,
+  aim: Moment,  // when it should end, to have its margin
   length: Duration,
   noise: Noise,
   people: List<Size>,
@@ -24,15 +26,20 @@ pub fn Task.passes_by(self, person: Size) -> Int { @passed.get(person) else 0 }
 
 pub data Pick { task: Frozen<Task>, person: Size }
 
+// A routine errand's deadline, and when its own work would end.
+pub data Turn { by: Moment, done: Moment }
+
 pub data Draft {
   room: Text,
   start: Moment,
-  window: Span,  // where the windows of all its errands overlap
+  window: Span,         // where the windows of all its errands overlap
+  due: Moment? = none,  // the first deadline of its routine errands
   noise: Noise = :quiet,
   stays: List<Stay> = [],
   picks: List<Pick> = [],
   // The booked visit that `picks` are to be added to, if any. Its start and its jobs can't change.
   booked: Int? = none,
+  booked_turns: List<Turn> = [],
   is_urgent: Bool = false,
 }
 
@@ -57,13 +64,22 @@ pub fn Draft.of_visit(visit: Visit, staff: Roster) -> Draft {
   // If the clock is set back, such a visit can seem not to have begun. Nothing may join it.
   if stays.size < visit.crew().size or visit.cut_at is not none { window.end = visit.start }
 
+  var turns = List<Turn>()
+  for at, job in visit.jobs {
+    if not job.errand.urgent {
+      turns.push(Turn { by: job.errand.by, done: visit.turn_of(at).end })
+    }
+  }
+
   Draft {
     room: visit.room,
     start: visit.start,
     window,
+    due: turns.map(turn => turn.by).min(),
     noise: visit.noise(),
     stays,
     booked: visit.id,
+    booked_turns: turns,
     is_urgent: visit.jobs.any(job => job.errand.urgent),
   }
 }
@@ -77,11 +93,59 @@ pub fn Draft.wakes(self, ward: Ward) -> Bool {
 // Whether the patient is disturbed anyway, so that errands may join it even in the quiet period.
 pub fn Draft.is_disturbing(self, ward: Ward) -> Bool { @is_urgent or @wakes(ward) }
 
+// Whether it leaves any of its routine errands short of their margin.
+pub fn Draft.is_short(self, ward: Ward) -> Bool {
+  @due is some(by) and @span().end > by - ward.margin
+}
+
+// Returns one for each routine errand, in the order in which they joined.
+pub fn Draft.shortfalls(self, ward: Ward) -> List<Shortfall> {
+  // Each person's picks are the last of their stay.
+  var left = copy @stays, turns = List<Turn>()
+  for pick in reverse @picks {
+    edit stay = left.first_where(each => each.person == pick.person) else panic("they have a stay")
+    turns.push(Turn { by: pick.task.by, done: @start + stay.length })
+    stay.length -= pick.task.length
+  }
+
+  end = @span().end
+  (@booked_turns + turns.reversed()).map(turn => margin.shortfall(ward, turn.by, turn.done, end))
+}
+
+pub fn shortfall_of(drafts: [Draft], ward: Ward) -> Shortfall {
+  margin.total(drafts.flat_map(each => if each.is_short(ward) {
+    each.shortfalls(ward)
+  } else {
+    []
+  }))
+}
+
+// What it costs in margins to take in a task: how many other errands lose theirs, or lack it and
+// start later, and then the task's own shortfall. Lower is better.
+pub data Loss { others: Int = 0, own: Shortfall = Shortfall {} }
+
+pub Loss is Ordered
+
+// `smaller` is this draft without its last task.
+pub fn Draft.loss_since(self, smaller: Draft, ward: Ward) -> Loss {
+  if not @is_short(ward) { return Loss {} }
+  after = @shortfalls(ward)
+  var loss = Loss { own: after[after.size - 1] }
+  for at, before in smaller.shortfalls(ward) {
+    if after[at] > before { loss.others += 1 }
+  }
+
+  loss
+}
+
+// Returns the first deadline of its routine errands, if this task joins them.
+pub fn Draft.due_with(self, task: Task) -> Moment { min(@due else task.by, task.by) }
+
 // One way to take in a task: `person` does it, and perhaps all of the draft's other tasks too.
 // `passes` is how often, in all, people have passed on the tasks that this would give them.
 data Crew { person: Size, does_all: Bool, stays: List<Stay>, passes: Int }
 
-data Fit { crew: Crew, start: Moment, is_in_quiet_period: Bool }
+data Fit { crew: Crew, start: Moment, is_in_quiet_period: Bool, loss: Loss }
 
 // Returns the draft with the task added, at the best time and with the best crew that can be found.
 // `staff` mustn't have this draft's own stays booked. With `may_wake`, it ignores the room's own
@@ -96,46 +160,78 @@ pub fn Draft.with_task(
 ) -> Draft? {
   window = @window.intersection(task.window)
   if window.length() < max(task.length, roster.longest(@stays)) { return none }
-  noise: Noise = if task.noise is :noisy { :noisy } else { @noise }
-  respects = @respects(noise, ward, may_wake)
+  respects = @respects(task, ward, may_wake)
+  aim = @due_with(task) - ward.margin
 
   var fits = List<Fit>()
   for crew in @crews_with(task) {
-    var starts = window.starts_for(roster.longest(crew.stays))
+    length = roster.longest(crew.stays)
+    var starts = window.starts_for(length)
     if @booked is not none { starts.last = min(starts.last, @start) }
     for respect in respects {
-      start = staff.find_start(ward, @room, respect, crew.stays, starts, side) else continue
-      fits.push(Fit { crew, start, is_in_quiet_period: respect is :nothing })
+      start = margin.search(starts, length, aim, side, (among, from) => {
+        staff.find_start(ward, @room, respect, crew.stays, among, from)
+      }) else continue
+
+      loss = if start + length <= aim {
+        Loss {}
+      } else {
+        @with_crew(task, crew, start).loss_since(self, ward)
+      }
+
+      fits.push(Fit { crew, start, is_in_quiet_period: respect is :nothing, loss })
       break
     }
   }
 
   best = try fits.min_by(fit => fit.cost(staff, side))
-  picks = @picks_with(task, best.crew)
-  Draft { ..self, start: best.start, window, noise, stays: best.crew.stays, picks }
+  @with_crew(task, best.crew, best.start)
 }
 
-fn Draft.picks_with(self, task: Frozen<Task>, crew: Crew) -> List<Pick> {
+fn Draft.with_crew(self, task: Frozen<Task>, crew: Crew, start: Moment) -> Draft {
   var picks = copy @picks
   if crew.does_all {
     for edit pick in picks { pick.person = crew.person }
   }
 
   picks.push(Pick { task, person: crew.person })
-  picks
+  @grown(task, start, crew.stays, picks)
+}
+
+// Returns the draft with the task added. `stays` and `picks` have to include it.
+pub fn Draft.grown(
+  self,
+  task: Task,
+  start: Moment,
+  take stays: List<Stay>,
+  take picks: List<Pick>,
+) -> Draft {
+  window = @window.intersection(task.window)
+  Draft { ..self, start, window, due: @due_with(task), noise: @noise_with(task), stays, picks }
+}
+
+fn Draft.noise_with(self, task: Task) -> Noise {
+  if task.noise is :noisy { :noisy } else { @noise }
 }
 
 // Returns the quiet periods to keep out of as a task joins, in the order in which to try them.
-pub fn Draft.respects(self, noise: Noise, ward: Ward, may_wake: Bool) -> List<Respect> {
+pub fn Draft.respects(self, task: Task, ward: Ward, may_wake: Bool) -> List<Respect> {
+  noise = @noise_with(task)
   if may_wake { [noise.respect()] } else { preferences(noise, @is_disturbing(ward)) }
 }
 
-// Moves it to the last start that suits its crew, whose stays mustn't be booked in `staff`. If it
-// would gain less than the notice, it stays, since a crowded plan needs what slack it has.
+// Moves it to the last start that suits its crew and its margins. Its stays mustn't be booked in
+// `staff`. If it would gain less than the notice, it stays, since a crowded plan needs what slack
+// it has.
 pub fn Draft.put_off(edit self, ward: Ward, staff: Roster) {
-  starts = Starts { first: @start, last: @window.end - roster.longest(@stays) }
+  length = roster.longest(@stays)
+  starts = Starts { first: @start, last: @window.end - length }
+  aim = (@due else panic("a new visit has a routine errand")) - ward.margin
   for respect in preferences(@noise, @wakes(ward)) {
-    start = staff.find_start(ward, @room, respect, @stays, starts, :latest) else continue
+    start = margin.search(starts, length, aim, :latest, (among, from) => {
+      staff.find_start(ward, @room, respect, @stays, among, from)
+    }) else continue
+
     if start - @start >= ward.notice { @start = start }
     return
   }
@@ -180,9 +276,9 @@ fn Draft.crews_with(self, task: Task) -> List<Crew> {
   crews
 }
 
-// Lower is better. Whoever has passed least goes first, so that an errand gets past people who
-// don't answer. After the patient's interests, it keeps versatile and busy people free.
-fn Fit.cost(self, staff: Roster, side: Side) -> (Bool, Int, Int, Duration, Int, Int) {
+// Lower is better. After sleep and margins, whoever has passed least goes first, so that an errand
+// gets past people who don't answer. Last of all, it keeps versatile and busy people free.
+fn Fit.cost(self, staff: Roster, side: Side) -> (Bool, Loss, Int, Int, Duration, Int, Int) {
   diary = staff.diaries[@crew.person]
   distance = match side {
     :earliest => @start - Moment.epoch()
@@ -191,6 +287,7 @@ fn Fit.cost(self, staff: Roster, side: Side) -> (Bool, Int, Int, Duration, Int, 
 
   (
     @is_in_quiet_period,
+    @loss,
     @crew.passes,
     @crew.stays.size,
     distance,

@@ -23,8 +23,12 @@ pub const ward_file = `
   }
   `
 
-pub fn small_ward() -> Ward {
-  ward.parse(ward_file, Zone.new_utc()) catch e { panic("the ward is invalid: {e.reason}") }
+pub fn small_ward(margin: Duration = 0s) -> Ward {
+  parsed = ward.parse(ward_file, Zone.new_utc()) catch e {
+    panic("the ward is invalid: {e.reason}")
+  }
+
+  Ward { ..parsed, margin }
 }
 
 // Reads a time such as "09:30", on the day that the tests take place.

@@ -163,3 +163,39 @@ test "work that's left for a shift is listed under that person, until they're ov
     expect late.stdout.count("UNSTAFFED") == 2
   })
 }
+
+fn set_margin(minutes: Int) {
+  write_file(
+    "ward.json",
+    example_ward.replace(`"staff"`, "\"margin_minutes\": {minutes}, \"staff\""),
+  )
+}
+
+test "a new margin moves what's planned, and not what has been offered" with scenarios {
+  with_tool(() => {
+    now = `"at":"2027-03-01T08:00:00Z"`
+    errand = `"type":"errand","skill":"aide","noise":"quiet"`
+    write_file(
+      "day.jsonl",
+      """
+        \{{now},"type":"on_duty","staff":"ann"}
+        \{{now},{errand},"id":"linen","task":"linen","room":"102","by":"2027-03-01T10:00:00Z"}
+        \{{now},{errand},"id":"water","task":"water","room":"101","by":"2027-03-01T18:00:00Z"}
+        """,
+    )
+    replay_example()
+    set_margin(30)
+    expect run_command("visits ward.json day.journal --at 2027-03-01T09:35:00Z").stdout == """
+      Staff  Visit                      Room  Status    Errand
+      ann    2027-03-01 09:55 to 10:00  102   accepted  linen (linen)
+      ann    2027-03-01 17:25 to 17:30  101   planned   water (water)
+
+      """
+
+    set_margin(241)
+    expect run_command("replay ward.json day.jsonl --accept-all") == CommandResult {
+      exit_code: 2,
+      stderr: "doors: ward.json: \"margin_minutes\": must be 0 to 240\n",
+    }
+  })
+}

@@ -1,6 +1,7 @@
 // Gathers the waiting routine errands into visits. Getting them done comes first, then keeping out
-// of each room's own quiet periods, then fewer visits, and then a longer stretch of quiet. A plan
-// is only a proposal, and is made afresh whenever anything changes. Booked visits are never moved.
+// of each room's own quiet periods, then margins, then fewer visits, and then a longer stretch of
+// quiet. A plan is only a proposal, and is made afresh whenever anything changes. Booked visits are
+// never moved.
 //
 // The errand that's due first is put off as long as it can be, and the others in its room join it
 // if their windows allow. That gives the fewest visits when staff are plentiful and errands are
@@ -8,6 +9,7 @@
 // be brought forward, for the sake of a longer stretch of quiet after them.
 import ./board { Board }
 import ./draft { Task }
+import ./errand { Errand }
 import ./plain { Slot }
 import ./roster { Roster }
 import ./sketch { Sketch }
@@ -27,7 +29,7 @@ pub data Proposal { visit: Int?, room: Text, span: Span, shares: List<Share> }
 pub fn plan(ward: Ward, board: Board, now: Moment, last: [Proposal] = []) -> List<Proposal> {
   booked = Sketch.of_booked(ward, board, now)
   waiting = waiting_tasks(ward, board, booked.roster, now)
-  tasks = waiting.sorted_by(task => task.window.end)
+  tasks = waiting.sorted_by(task => task.aim)
   var sketch = best_attempt(booked, tasks, ward)
 
   // It has to do as much as a plain plan in order of deadline. And what the last plan put off
@@ -69,6 +71,7 @@ fn waiting_tasks(ward: Ward, board: Board, staff: Roster, now: Moment) -> List<F
       skill: errand.skill,
       window,
       by: errand.by,
+      aim: aim_of(errand, window, ward),
       length: errand.length(),
       noise: errand.noise,
       people: people.filter(person => staff.diaries[person].is_there(window, errand.length())),
@@ -78,6 +81,15 @@ fn waiting_tasks(ward: Ward, board: Board, staff: Roster, now: Moment) -> List<F
   }
 
   tasks
+}
+
+// Returns the last end in the window that leaves the errand its margin. If there's none, it's when
+// the margin begins.
+fn aim_of(errand: Errand, window: Span, ward: Ward) -> Moment {
+  by = errand.by - ward.margin
+  if window.end <= by { return window.end }
+  last_start = Errand { ..errand, by }.last_start(ward, window.start) else return by
+  last_start + errand.length()
 }
 
 // Returns the tasks that these proposals have, in their order, and each for just the same person.

@@ -1,7 +1,7 @@
 // Hands a draft to another shift, so that one more errand can join it. People on duty can always go
 // sooner, but someone who is expected can't, so the first crew may never meet the new errand's.
 import ./draft { Draft, Pick, Task }
-import ./errand { Noise }
+import ./margin
 import ./roster { Roster, Stay }
 import ./span { Side, Starts }
 import ./ward { Respect, Ward }
@@ -25,17 +25,20 @@ pub fn with_task(
 
   tasks = visit.picks.map(pick => pick.task) + [task]
   roles = tasks.group_by(each => each.skill).map((_, alike) => role_of(alike))
-  window = visit.window.intersection(task.window)
-  starts = window.starts_for(roles.map(role => role.length).max() else panic("it has a task"))
-  noise: Noise = if task.noise is :noisy { :noisy } else { visit.noise }
-  for respect in visit.respects(noise, ward, may_wake) {
-    (start, stays) = find_crew(roles, visit.room, respect, starts, side, ward, staff) else continue
+  length = roles.map(role => role.length).max() else panic("it has a task")
+  starts = visit.window.intersection(task.window).starts_for(length)
+  aim = visit.due_with(task) - ward.margin
+  for respect in visit.respects(task, ward, may_wake) {
+    (start, stays) = margin.search(starts, length, aim, side, (among, from) => {
+      find_crew(roles, visit.room, respect, among, from, ward, staff)
+    }) else continue
+
     picks = tasks.map(each => {
       at = roles.find_where(role => role.tasks[0].skill == each.skill) else panic("it has a role")
       Pick { task: each, person: stays[at].person }
     })
 
-    return Draft { ..visit, start, window, noise, stays, picks }
+    return visit.grown(task, start, stays, picks)
   }
 
   none

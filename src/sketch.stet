@@ -1,6 +1,6 @@
 // One attempt at a plan: the booked visits, and drafts for the routine errands placed so far.
 import ./board { Board }
-import ./draft { Draft, Task }
+import ./draft { Draft, Loss, Task }
 import ./plain { Slot }
 import ./relief
 import ./roster { Roster }
@@ -32,8 +32,8 @@ fn Sketch.insert(edit self, take draft: Draft) {
   @rooms.get_or_insert(draft.room, []).push(draft)
 }
 
-// Has the task share a visit if it can, and otherwise gives it one of its own. It only takes a
-// visit into the room's quiet period if neither can be done without that.
+// Has the task share a visit if it can, unless one of its own is better for margins. It only takes
+// a visit into the room's quiet period if neither can be done without that.
 pub fn Sketch.place(edit self, task: Frozen<Task>, ward: Ward, side: Side) {
   if @try_place(task, ward, side, may_wake: false) { return }
   could_wake = task.noise is :quiet and ward.disturbs(task.room, :own_room, task.window)
@@ -41,22 +41,32 @@ pub fn Sketch.place(edit self, task: Frozen<Task>, ward: Ward, side: Side) {
 }
 
 // A draft that has taken in a task, and the position of the one that it would replace, if any.
-data Choice { draft: Draft, at: Size? }
+data Choice { draft: Draft, at: Size?, loss: Loss }
+
+fn is_ideal(choice: Choice?) -> Bool { choice?.loss == Loss {} }
+
+// Of equals, the first is kept.
+fn keep_better(edit best: Choice?, take choice: Choice) {
+  if best is none or best is some(rival) and choice.loss < rival.loss { best = choice }
+}
 
 fn Sketch.try_place(edit self, task: Frozen<Task>, ward: Ward, side: Side, may_wake: Bool) -> Bool {
-  var best = @find_join(task, ward, may_wake, (draft, staff) => {
+  var best: Choice? = none
+  @try_joins(edit best, task, ward, may_wake, (draft, staff) => {
     draft.with_task(task, ward, staff, side, may_wake)
   })
 
-  if best is none and @roster.counts_on_shifts() {
-    best = @find_join(task, ward, may_wake, (draft, staff) => {
+  if not is_ideal(best) and @roster.counts_on_shifts() {
+    @try_joins(edit best, task, ward, may_wake, (draft, staff) => {
       relief.with_task(draft, task, ward, staff, side, may_wake)
     })
   }
 
-  if best is none
-      and Draft.for_task(task).with_task(task, ward, @roster, side, may_wake) is some(alone) {
-    best = Choice { draft: alone, at: none }
+  if not is_ideal(best) {
+    empty = Draft.for_task(task)
+    if empty.with_task(task, ward, @roster, side, may_wake) is some(alone) {
+      keep_better(edit best, Choice { draft: alone, at: none, loss: alone.loss_since(empty, ward) })
+    }
   }
 
   @settle(best else return false)
@@ -81,7 +91,7 @@ pub fn Sketch.place_keeping(edit self, tasks: [Frozen<Task>], kept: Map<Text, Sl
   }
 }
 
-// Moves each new visit as late as the others leave room for, beginning with the last.
+// Moves each new visit as late as its margins and the others allow, beginning with the last.
 pub fn Sketch.put_off(edit self, ward: Ward) {
   var order = List<(Moment, Text, Size)>()
   for room, drafts in @rooms {
@@ -102,24 +112,27 @@ pub fn Sketch.has_time_for(self, task: Frozen<Task>, ward: Ward) -> Bool {
   Draft.for_task(task).with_task(task, ward, @roster, :earliest, may_wake: true) is not none
 }
 
-// Tries `add` on each of the drafts that the task might join, with that draft's stays not booked.
-fn Sketch.find_join(
+// Tries `add` on each of the drafts that the task might join, with that draft's stays not booked,
+// until `best` is ideal.
+fn Sketch.try_joins(
   edit self,
+  edit best: Choice?,
   task: Task,
   ward: Ward,
   may_wake: Bool,
   add: fn(Draft, Roster) -> Draft?,
-) -> Choice? {
+) {
   for at, draft in @rooms.get_or_insert(task.room, []) {
     // The first try has had all that a disturbing visit can offer.
     if not draft.window.overlaps(task.window) or may_wake and draft.is_disturbing(ward) { continue }
     @roster.release(draft.start, draft.stays)
     joined = add(draft, @roster)
     @roster.book(draft.start, draft.stays)
-    if take joined is some(larger) { return Choice { draft: larger, at } }
+    larger = joined else continue
+    loss = larger.loss_since(draft, ward)
+    keep_better(edit best, Choice { draft: larger, at, loss })
+    if is_ideal(best) { return }
   }
-
-  none
 }
 
 // Returns a sketch of just this room, with its new visits taken out again, and their tasks.

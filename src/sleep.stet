@@ -13,7 +13,7 @@ pub fn protect(edit sketch: Sketch, room: Str, last: [Proposal], ward: Ward) {
   // and so miss a visit that it could have shared with another that is.
   if waking.any(draft => draft.picks.any(pick => not is_confined(pick.task, ward))) {
     try_order(edit sketch, room, ward, tasks => {
-      tasks.sorted_by(task => (not is_confined(task, ward), task.window.end))
+      tasks.sorted_by(task => (not is_confined(task, ward), task.aim))
     })
   }
 

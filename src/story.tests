@@ -7,8 +7,13 @@ import ./message { Message }
 import ./replay { Replay }
 
 // These people come on duty at 08:00, and these errands arrive.
-pub fn morning(staff: [Str], errands: [Errand], accepts_all: Bool = true) -> Replay {
-  var day = Replay.new(small_ward(), at("08:00"), accepts_all)
+pub fn morning(
+  staff: [Str],
+  errands: [Errand],
+  accepts_all: Bool = true,
+  margin: Duration = 0s,
+) -> Replay {
+  var day = Replay.new(small_ward(margin), at("08:00"), accepts_all)
   arrivals = staff.map(name => on_duty(name)) + errands.map(errand => Message.errand(errand))
   day.deliver(at("08:00"), arrivals)
   day

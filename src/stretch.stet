@@ -3,6 +3,7 @@
 // Any stretch splits the room's errands by deadline. Those that are due first come before it, and
 // should be done as early as they can be, and the rest as late. So this tries the splits.
 import ./draft { Draft, Task }
+import ./margin { Shortfall }
 import ./sketch { Sketch }
 import ./span { Span }
 import ./ward { Ward }
@@ -11,13 +12,14 @@ import ./ward { Ward }
 // else, not even an urgent errand, is handled meanwhile.
 const max_tries = 8
 
-data Outcome { visits: Int, in_quiet_periods: Int, longest: Duration }
+data Outcome { visits: Int, in_quiet_periods: Int, shortfall: Shortfall, longest: Duration }
 
 fn outcome_of(drafts: [Draft], since: Moment, ward: Ward) -> Outcome {
   spans = drafts.map(draft => draft.span()).sorted_by(each => each.start)
   Outcome {
     visits: drafts.size,
     in_quiet_periods: drafts.count(draft => draft.wakes(ward)),
+    shortfall: draft.shortfall_of(drafts, ward),
     longest: span.gaps(since, spans).map(gap => gap.length()).max() else 0s,
   }
 }
@@ -26,6 +28,7 @@ fn Outcome.beats(self, other: Outcome) -> Bool {
   @longest > other.longest
     and @visits <= other.visits
     and @in_quiet_periods <= other.in_quiet_periods
+    and @shortfall <= other.shortfall
 }
 
 // The first `count` tasks come before a stretch, which can't be longer than `at_most`.
@@ -36,7 +39,7 @@ fn splits(tasks: [Frozen<Task>], earliest: Moment) -> List<Split> {
   for count in 1..tasks.size {
     (before, after) = (tasks[count - 1], tasks[count])
     done = max(done, max(before.window.start, earliest) + before.length)
-    found.push(Split { count, at_most: after.window.end - after.length - done })
+    found.push(Split { count, at_most: after.aim - after.length - done })
   }
 
   found.sorted_by(split => -split.at_most)
@@ -46,7 +49,7 @@ fn splits(tasks: [Frozen<Task>], earliest: Moment) -> List<Split> {
 pub fn lengthen(edit sketch: Sketch, room: Str, since: Moment, earliest: Moment, ward: Ward) {
   if sketch.rooms[room].count(draft => draft.booked is none) < 2 { return }
   (blank, unsorted) = sketch.unplan(room)
-  tasks = unsorted.sorted_by(task => task.window.end)
+  tasks = unsorted.sorted_by(task => task.aim)
 
   // Going early is a bet that no more errands will come. If some have come since a visit that left
   // others waiting, the bet is off, or each new one would open the door for the same stretch.

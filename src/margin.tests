@@ -1,0 +1,134 @@
+// Mornings on the small ward, with a margin of half an hour.
+import ./errand { Errand }
+import ./event { RotaShift }
+import ./fixtures { at, board_with, clock_time, drilling, linen, small_ward, urgently }
+import ./planner
+import ./replay { Replay }
+import ./story { ending, morning, on_duty_until, shift }
+
+fn day_with(staff: [Str], errands: [Errand]) -> Replay { morning(staff, errands, margin: 30m) }
+
+// Describes each visit in the plan that's made at 08:00.
+fn planned(staff: [Str], errands: [Errand], shifts: [RotaShift] = []) -> List<Text> {
+  planner.plan(small_ward(30m), board_with(staff, errands, shifts), at("08:00")).map(proposal => {
+    shares = proposal.shares.map(share => "{share.staff}:{share.errands.join("+")}")
+    "{clock_time(proposal.span.start)} {shares.join(" ")}"
+  })
+}
+
+fn lasting(minutes: u32, errand: Errand) -> Errand { Errand { ..errand, minutes } }
+
+test "a visit ends the margin before each deadline, but may end as someone's duty does" {
+  var day = day_with(
+    [],
+    [
+      linen("linen", "3", "08:00", "18:00"),
+      linen("water", "3", "16:00", "19:00"),
+      linen("trash", "1", "08:00", "23:00"),
+    ],
+  )
+  day.deliver(at("08:00"), [on_duty_until("ann", "20:00")])
+  expect ending(edit day) == [
+    "17:00 offer ann linen+water at 17:20 in visit 1",
+    "17:30 visited room 3 for linen+water",
+    "19:35 offer ann trash at 19:55 in visit 2",
+    "20:00 visited room 1 for trash",
+  ]
+}
+
+test "the margin is worth another door opening" {
+  errands = [linen("linen", "3", "16:00", "18:00"), linen("water", "3", "17:40", "19:00")]
+  var day = day_with(["ann"], errands)
+  expect ending(edit day) == [
+    "17:05 offer ann linen at 17:25 in visit 1",
+    "17:30 visited room 3 for linen",
+    "18:05 offer ann water at 18:25 in visit 2",
+    "18:30 visited room 3 for water",
+  ]
+}
+
+test "an errand that's pushed aside is still done, as early as it can be" {
+  var day = day_with(["ann"], [linen("linen", "3", "08:00", "10:00")])
+  day.deliver(at("09:22"), [:errand(lasting(10, urgently(linen("spill", "1", "08:00", "11:00"))))])
+  expect ending(edit day) == [
+    "09:05 offer ann linen at 09:25 in visit 1",
+    "09:22 withdraw linen from ann: urgent_work",
+    "09:22 offer ann spill at 09:23 in visit 2",
+    "09:22 offer ann linen at 09:33 in visit 3",
+    "09:33 visited room 1 for spill",
+    "09:38 visited room 3 for linen",
+  ]
+}
+
+test "an errand that arrives late starts at once, and others join it" {
+  var day = day_with(["ann"], [linen("water", "3", "08:00", "18:00")])
+  day.deliver(at("09:35"), [:errand(linen("linen", "3", "08:00", "10:00"))])
+  expect ending(edit day)
+    == ["09:35 offer ann linen+water at 09:36 in visit 1", "09:46 visited room 3 for linen+water"]
+}
+
+test "but it doesn't wait for them" {
+  errands = [linen("a", "3", "09:40", "10:00"), linen("b", "3", "09:45", "18:00")]
+  expect planned(["ann"], errands) == ["09:40 ann:a", "17:25 ann:b"]
+}
+
+test "two errands that are both short share a visit, with a second person if that's sooner" {
+  errands = [linen("a", "3", "09:40", "10:00"), linen("b", "3", "09:40", "10:05")]
+  expect planned(["ann"], errands) == ["09:40 ann:a+b"]
+  expect planned(["ann", "bo"], errands) == ["09:40 ann:a bo:b"]
+}
+
+test "the margin isn't worth waking a patient" {
+  var day = day_with(["ann"], [])
+  day.deliver(at("13:30"), [:errand(linen("linen", "1", "08:00", "15:20"))])
+  expect ending(edit day)
+    == ["14:40 offer ann linen at 15:00 in visit 1", "15:05 visited room 1 for linen"]
+}
+
+test "nor waking them twice, though a visit that has to wake them keeps what margin it can" {
+  confined = linen("a", "1", "13:00", "14:00")
+  expect planned(["ann"], [confined]) == ["13:25 ann:a"]
+  expect planned(["ann"], [confined, linen("b", "1", "13:40", "15:00")]) == ["13:40 ann:a+b"]
+}
+
+test "the margin counts from the deadline, and not from a quiet period" {
+  expect planned(["cy"], [drilling("a", "2", "09:00", "14:00")]) == ["12:50 cy:a"]
+  expect planned(["cy"], [drilling("a", "2", "09:00", "13:20")]) == ["12:40 cy:a"]
+  expect planned(["cy"], [drilling("a", "2", "09:00", "15:20")]) == ["12:50 cy:a"]
+}
+
+test "alerts are timed by the deadline itself" {
+  var day = day_with([], [linen("linen", "3", "08:00", "18:00")])
+  expect ending(edit day) == ["17:35 alert linen: nobody_free", "18:00 missed linen"]
+}
+
+test "nothing joins a booked visit if that would cost it its margin" {
+  var day = day_with(["ann"], [linen("a", "3", "08:00", "12:00")])
+  day.deliver(at("11:20"), [:errand(linen("b", "3", "08:00", "18:00"))])
+  expect ending(edit day).filter(line => line.contains("visited"))
+    == ["11:30 visited room 3 for a", "17:30 visited room 3 for b"]
+}
+
+test "unless the patient would otherwise be woken again" {
+  var day = day_with(["ann"], [linen("a", "1", "13:00", "14:00")])
+  day.deliver(at("13:20"), [:errand(linen("b", "1", "13:00", "15:00"))])
+  expect ending(edit day).last() == "13:35 visited room 1 for a+b"
+}
+
+test "work goes to an earlier shift to keep its margin, or to share a visit" {
+  shifts = [
+    shift("ann", "08:30", "15:00"),
+    shift("bo", "15:00", "23:00"),
+    shift("cy", "08:30", "15:00"),
+  ]
+  long = linen("a", "3", "09:00", "18:00")
+  expect planned([], [long, drilling("b", "3", "09:00", "19:00")], shifts) == ["14:50 ann:a cy:b"]
+  expect planned([], [linen("a", "3", "09:00", "15:50")], shifts) == ["14:55 ann:a"]
+}
+
+test "a longer stretch of quiet isn't worth any of the margin" {
+  errands = [linen("a", "3", "08:00", "08:30"), linen("b", "3", "17:00", "18:00")]
+  expect planned(["ann"], errands) == ["08:01 ann:a", "17:25 ann:b"]
+  expect planned(["ann"], [linen("a", "3", "09:00", "12:00"), errands[1]])
+    == ["09:00 ann:a", "17:25 ann:b"]
+}
