@@ -8,15 +8,19 @@ import ./message { Message }
 import ./planner
 import ./story { morning, on_duty_until, rota_of }
 
-data Stint { staff: Text, start: Moment, end: Moment }
+data Stint { staff: Text, start: Moment, end: Moment, by: Moment }
 
 fn can_do(staff: Str, errand: Errand) -> Bool {
   staff == "di" or (staff == "cy") == (errand.skill == "repair")
 }
 
-// Returns how many of the errands the plain plan does, if it's made at 08:00. Someone who has
-// `shifts` is only counted on from half an hour into each.
 fn done_plainly(staff: [Str], errands: [Errand], shifts: [RotaShift] = []) -> Int {
+  plain_plan(staff, errands, shifts).size
+}
+
+// Returns the plain plan that's made at 08:00. Someone who has `shifts` is only counted on from
+// half an hour into each.
+fn plain_plan(staff: [Str], errands: [Errand], shifts: [RotaShift] = []) -> List<Stint> {
   var stints = List<Stint>()
   for errand in errands.sorted_by(errand => errand.by) {
     length = Int(errand.minutes) * 1m
@@ -33,7 +37,7 @@ fn done_plainly(staff: [Str], errands: [Errand], shifts: [RotaShift] = []) -> In
       })
 
       if not is_hushed and free is some(name) {
-        stints.push(Stint { staff: name, start, end })
+        stints.push(Stint { staff: name, start, end, by: errand.by })
         break
       }
 
@@ -41,7 +45,7 @@ fn done_plainly(staff: [Str], errands: [Errand], shifts: [RotaShift] = []) -> In
     }
   }
 
-  stints.size
+  stints
 }
 
 // The staff are in the order of the ward file.
@@ -74,8 +78,8 @@ fn crowded_errands(edit rng: Rng) -> List<Errand> {
   errands
 }
 
-fn first_plan(staff: [Str], errands: [Errand]) -> List<planner.Proposal> {
-  planner.plan(small_ward(), board_with(staff, errands), at("08:00"))
+fn first_plan(staff: [Str], errands: [Errand], margin: Duration = 0s) -> List<planner.Proposal> {
+  planner.plan(small_ward(margin), board_with(staff, errands), at("08:00"))
 }
 
 test "no plan does fewer errands than the plain one" (seed: u64) {
@@ -91,8 +95,8 @@ test "no plan does fewer errands than the plain one" (seed: u64) {
 
 // Returns the errands of each visit that's made, if all are sent at 08:00 and every offer is
 // accepted.
-fn visits_made(staff: [Str], errands: [Errand]) -> List<List<Text>> {
-  var day = morning(staff, errands)
+fn visits_made(staff: [Str], errands: [Errand], margin: Duration = 0s) -> List<List<Text>> {
+  var day = morning(staff, errands, margin: margin)
   day.finish()
   day.entries.filter_map(entry => if entry.event.value is :visited(opening) {
     opening.errands
@@ -192,4 +196,57 @@ test "a crowded hour doesn't stop the rest of the day's errands from sharing" (s
   expect visits.sum(visit => visit.size) == others.size + 3
   expect visits.size <= visits_made(["ann"], fixed + others).size
   expect first_plan(["ann"], crowded + others).size <= first_plan(["ann"], fixed + others).size
+}
+
+// Most are small enough for some of the errands to have them.
+fn some_margin(edit rng: Rng) -> Duration {
+  rng.between(1, if rng.chance(0.1) { 240 } else { 45 }) * 1m
+}
+
+fn errands_in(plan: [planner.Proposal]) -> Int {
+  plan.sum(visit => visit.shares.sum(share => share.errands.size))
+}
+
+test "whatever the margin, no plan does fewer errands than the plain one" (seed: u64) {
+  set_time_limit(120s)
+  var rng = random.new(seed)
+  for _ in 0..30 {
+    (staff, errands) = (few_staff(edit rng), crowded_errands(edit rng))
+    shifts = if rng.chance(0.5) { shifts_among(staff, errands, edit rng) } else { [] }
+    present = staff.filter(name => shifts.all(shift => shift.staff != name))
+    ward = small_ward(some_margin(edit rng))
+    plan = planner.plan(ward, board_with(present, errands, shifts), at("08:00"))
+    expect errands_in(plan) >= done_plainly(staff, errands, shifts)
+  }
+}
+
+test "nor does the whole day, whatever the margin" (seed: u64) {
+  set_time_limit(120s)
+  var rng = random.new(seed)
+  for _ in 0..10 {
+    (staff, errands) = (few_staff(edit rng), crowded_errands(edit rng))
+    visits = visits_made(staff, errands, some_margin(edit rng))
+    expect visits.sum(visit => visit.size) >= done_plainly(staff, errands)
+  }
+}
+
+test "with nobody to wake, as many errands have their margin as in a plain plan that does all" (
+  seed: u64,
+) {
+  set_time_limit(120s)
+  var rng = random.new(seed)
+  for _ in 0..30 {
+    (staff, margin) = (few_staff(edit rng), some_margin(edit rng))
+    errands = crowded_errands(edit rng).filter(errand => errand.room != "1")
+    plain = plain_plan(staff, errands)
+    if plain.size < errands.size { continue }
+    with_margin = first_plan(staff, errands, margin).sum(visit => {
+      errands.count(errand => {
+        visit.shares.any(share => share.errands.has(errand.id))
+          and visit.span.end + margin <= errand.by
+      })
+    })
+
+    expect with_margin >= plain.count(stint => stint.end + margin <= stint.by)
+  }
 }

@@ -132,3 +132,23 @@ test "a longer stretch of quiet isn't worth any of the margin" {
   expect planned(["ann"], [linen("a", "3", "09:00", "12:00"), errands[1]])
     == ["09:00 ann:a", "17:25 ann:b"]
 }
+
+test "an errand that can be done earlier makes way for another's margin" {
+  errands = [linen("a", "2", "09:00", "11:00"), linen("b", "3", "10:25", "11:01")]
+  expect planned(["ann"], errands) == ["10:20 ann:a", "10:26 ann:b"]
+}
+
+test "or for one that can't have its margin, and has to start at once" {
+  errands = [linen("a", "2", "09:00", "10:35"), lasting(20, linen("b", "3", "10:00", "10:40"))]
+  expect planned(["ann"], errands) == ["09:55 ann:a", "10:00 ann:b"]
+}
+
+test "it doesn't lose its own margin by leaving another errand no time but in its visit" {
+  errands = [linen("a", "3", "09:00", "11:00"), lasting(40, linen("b", "3", "10:00", "11:05"))]
+  expect planned(["ann"], errands) == ["09:55 ann:a", "10:00 ann:b"]
+}
+
+test "an errand that's short of its margin doesn't wait for one that's due later" {
+  errands = [linen("a", "2", "08:00", "08:25"), linen("b", "3", "08:00", "08:36")]
+  expect planned(["ann"], errands) == ["08:01 ann:a", "08:06 ann:b"]
+}

@@ -11,6 +11,7 @@ import ./board { Board }
 import ./draft { Task }
 import ./errand { Errand }
 import ./plain { Slot }
+import ./rescue
 import ./roster { Roster }
 import ./sketch { Sketch }
 import ./sleep
@@ -39,6 +40,14 @@ pub fn plan(ward: Ward, board: Board, now: Moment, last: [Proposal] = []) -> Lis
     as_before = plain.plan(booked.roster, as_planned(last, tasks, booked.roster), ward)
     slots = if as_before.size > by_deadline.size { as_before } else { by_deadline }
     keep_up(edit sketch, slots, booked, tasks, ward)
+  }
+
+  // The same goes for margins.
+  if sketch.is_short(ward) {
+    for order in [waiting.sorted_by(task => task.by), as_planned(last, tasks, booked.roster)] {
+      slots = plain.plan(copy booked.roster, order, ward, spares_sleep: true)
+      rescue.keep_up(edit sketch, slots, booked, tasks, ward)
+    }
   }
 
   for room in sketch.rooms.keys() {
@@ -132,7 +141,7 @@ fn best_attempt(booked: Sketch, tasks: [Frozen<Task>], ward: Ward) -> Sketch {
 }
 
 // Each round plans everything again, so after this many, all of the plain plan's slots are kept.
-const max_rounds = 3
+pub const max_rounds = 3
 
 // Plans again, if need be, until the sketch does as many errands as a plain plan with these slots.
 // Only those that have been crowded out keep their slots, so the rest can share as they did.

@@ -1,6 +1,7 @@
 // One attempt at a plan: the booked visits, and drafts for the routine errands placed so far.
 import ./board { Board }
 import ./draft { Draft, Loss, Task }
+import ./margin { Shortfall }
 import ./plain { Slot }
 import ./relief
 import ./roster { Roster }
@@ -25,6 +26,26 @@ pub fn Sketch.of_booked(ward: Ward, board: Board, now: Moment) -> Sketch {
   }
 
   sketch
+}
+
+// A plan's first three priorities, in order. Lower is better.
+pub data Cost { unplaced: Int, wakings: Int, shortfall: Shortfall }
+
+pub Cost is Ordered
+
+pub fn Sketch.cost(self, ward: Ward) -> Cost {
+  var wakings = 0, shortfalls = List<Shortfall>()
+  for _, drafts in @rooms {
+    wakings += drafts.count(each => each.wakes(ward))
+    shortfalls.push(draft.shortfall_of(drafts, ward))
+  }
+
+  Cost { unplaced: @unplaced.size, wakings, shortfall: margin.total(shortfalls) }
+}
+
+// Whether any visit with work that's yet to be offered lacks a margin.
+pub fn Sketch.is_short(self, ward: Ward) -> Bool {
+  @rooms.any((_, drafts) => drafts.any(each => not each.picks.is_empty() and each.is_short(ward)))
 }
 
 fn Sketch.insert(edit self, take draft: Draft) {
