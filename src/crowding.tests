@@ -4,6 +4,7 @@ import random { Rng }
 import ./errand { Errand }
 import ./event { RotaShift }
 import ./fixtures { at, board_with, clock_time, drilling, linen, small_ward }
+import ./layout { some_margin }
 import ./message { Message }
 import ./planner
 import ./story { morning, on_duty_until, rota_of }
@@ -198,11 +199,6 @@ test "a crowded hour doesn't stop the rest of the day's errands from sharing" (s
   expect first_plan(["ann"], crowded + others).size <= first_plan(["ann"], fixed + others).size
 }
 
-// Most are small enough for some of the errands to have them.
-fn some_margin(edit rng: Rng) -> Duration {
-  rng.between(1, if rng.chance(0.1) { 240 } else { 45 }) * 1m
-}
-
 fn errands_in(plan: [planner.Proposal]) -> Int {
   plan.sum(visit => visit.shares.sum(share => share.errands.size))
 }
@@ -248,5 +244,25 @@ test "with nobody to wake, as many errands have their margin as in a plain plan 
     })
 
     expect with_margin >= plain.count(stint => stint.end + margin <= stint.by)
+  }
+}
+
+test "a margin never costs a plan an errand, or wakes a patient more often for as many" (
+  seed: u64,
+) {
+  set_time_limit(120s)
+  var rng = random.new(seed)
+  for _ in 0..30 {
+    (staff, errands) = (few_staff(edit rng), crowded_errands(edit rng))
+    harms = [0s, some_margin(edit rng)].map(margin => {
+      plan = first_plan(staff, errands, margin)
+      wakings = plan.count(visit => {
+        visit.room == "1" and visit.span.start < at("15:00") and at("13:00") < visit.span.end
+      })
+
+      (errands.size - errands_in(plan), wakings)
+    })
+
+    expect harms[1] <= harms[0]
   }
 }

@@ -9,7 +9,14 @@ import ./ward { Ward }
 data Period { from: TimeOfDay, until: TimeOfDay }
 pub data Room { name: Text, neighbors: List<Text> = [], quiet: List<Period> = [] }
 data Person { name: Text, skills: List<Text> }
-data WardFile { rooms: List<Room>, staff: List<Person>, answer_seconds: Int, notice_minutes: Int }
+
+data WardFile {
+  rooms: List<Room>,
+  staff: List<Person>,
+  answer_seconds: Int,
+  notice_minutes: Int,
+  margin_minutes: Int,
+}
 
 WardFile is Json
 
@@ -19,6 +26,7 @@ pub data Layout {
   clock: Zone,
   answer_time: Duration,
   notice: Duration,
+  margin: Duration = 0s,
   // When the day begins. It's on a whole minute.
   start: Moment,
 }
@@ -97,6 +105,11 @@ pub fn Layout.rearrange(edit self, edit rng: Rng) {
   @notice = rng.between(5, 40) * 1m
 }
 
+// Most are small enough for some of a generated day's errands to have them.
+pub fn some_margin(edit rng: Rng) -> Duration {
+  rng.between(1, if rng.chance(0.1) { 240 } else { 45 }) * 1m
+}
+
 pub fn Layout.rename_room(edit self, name: Str) {
   for edit room in @rooms {
     if room.name == name { room.name = "{name}a" }
@@ -111,6 +124,7 @@ pub fn Layout.ward(self) -> Ward {
     staff: @skills.map((name, skills) => Person { name, skills }),
     answer_seconds: @answer_time / 1s,
     notice_minutes: @notice / 1m,
+    margin_minutes: @margin / 1m,
   }
 
   ward.parse(json.encode(file), @clock) catch e { panic("the ward is invalid: {e.reason}") }

@@ -152,3 +152,30 @@ test "an errand that's short of its margin doesn't wait for one that's due later
   errands = [linen("a", "2", "08:00", "08:25"), linen("b", "3", "08:00", "08:36")]
   expect planned(["ann"], errands) == ["08:01 ann:a", "08:06 ann:b"]
 }
+
+test "one errand's margin isn't worth pushing another into its quiet period" {
+  errands = [linen("a", "2", "12:45", "13:00"), lasting(20, linen("b", "1", "12:35", "13:25"))]
+  expect planned(["ann"], errands) == ["12:35 ann:b", "12:55 ann:a"]
+}
+
+test "and the rest of the day's errands keep theirs" {
+  errands = [
+    linen("a", "2", "12:45", "13:00"),
+    lasting(20, linen("b", "1", "12:35", "13:25")),
+    linen("c", "1", "16:00", "18:00"),
+    linen("d", "1", "17:40", "19:00"),
+  ]
+  expect planned(["ann"], errands) == ["12:35 ann:b", "12:55 ann:a", "17:25 ann:c", "18:25 ann:d"]
+}
+
+test "a way round the quiet period isn't lost when the day is planned again" {
+  errands = [
+    lasting(20, linen("a", "2", "11:55", "14:05")),
+    lasting(20, linen("b", "2", "12:05", "13:40")),
+    lasting(20, linen("c", "1", "12:20", "15:00")),
+    linen("d", "3", "12:35", "12:55"),
+    lasting(10, linen("e", "2", "12:20", "13:05")),
+  ]
+  var day = morning(["ann", "di"], errands, margin: 10m)
+  expect ending(edit day).has("13:00 visited room 1 for c")
+}

@@ -2,9 +2,14 @@
 // measure of how much can be done, and a place to fall back on for an errand that's crowded out.
 import ./draft { Task }
 import ./roster { Roster, Stay }
+import ./span { Span }
 import ./ward { Respect, Ward }
 
 pub data Slot { start: Moment, stay: Stay }
+
+pub fn Slot.span(self) -> Span { Span.of(@start, @stay.length) }
+
+pub fn Slot.wakes(self, room: Str, ward: Ward) -> Bool { ward.disturbs(room, :own_room, @span()) }
 
 // Takes the tasks in the order given, and returns a slot for each that fits, by id. Of people who
 // could go equally soon, it sends the first in the ward file. With `spares_sleep`, each keeps out

@@ -29,6 +29,22 @@ pub data Proposal { visit: Int?, room: Text, span: Span, shares: List<Share> }
 // the plan before this one, if that's known.
 pub fn plan(ward: Ward, board: Board, now: Moment, last: [Proposal] = []) -> List<Proposal> {
   booked = Sketch.of_booked(ward, board, now)
+  var sketch = arrange(booked, ward, board, now, last)
+
+  // Aiming early can take the time that another errand needs, to be done at all or without waking
+  // the patient. If a plan with no margin shows that, it's used, with what margins it has room for.
+  if ward.margin > 0s and sketch.harm(ward) > booked.harm(ward) {
+    var safer = arrange(booked, Ward { ..ward, margin: 0s }, board, now, last)
+    if safer.harm(ward) < sketch.harm(ward) {
+      rescue.tighten(edit safer, waiting_tasks(ward, board, booked.roster, now), ward)
+      sketch = safer
+    }
+  }
+
+  proposals(sketch)
+}
+
+fn arrange(booked: Sketch, ward: Ward, board: Board, now: Moment, last: [Proposal]) -> Sketch {
   waiting = waiting_tasks(ward, board, booked.roster, now)
   tasks = waiting.sorted_by(task => task.aim)
   var sketch = best_attempt(booked, tasks, ward)
@@ -42,8 +58,8 @@ pub fn plan(ward: Ward, board: Board, now: Moment, last: [Proposal] = []) -> Lis
     keep_up(edit sketch, slots, booked, tasks, ward)
   }
 
-  // The same goes for margins.
-  if sketch.is_short(ward) {
+  // The same goes for margins, and for whatever aiming early has crowded out.
+  if ward.margin > 0s and sketch.cost(ward) > booked.cost(ward) {
     for order in [waiting.sorted_by(task => task.by), as_planned(last, tasks, booked.roster)] {
       slots = plain.plan(copy booked.roster, order, ward, spares_sleep: true)
       rescue.keep_up(edit sketch, slots, booked, tasks, ward)
@@ -57,7 +73,7 @@ pub fn plan(ward: Ward, board: Board, now: Moment, last: [Proposal] = []) -> Lis
     stretch.lengthen(edit sketch, room, board.quiet_since(room) else now, now + ward.notice, ward)
   }
 
-  proposals(sketch)
+  sketch
 }
 
 // Returns them in order of arrival.

@@ -1,14 +1,13 @@
 // Wins back margins. Putting one errand off can take the only time at which another could have had
 // its margin, just as it can crowd one out altogether.
 import ./draft { Draft, Task }
-import ./margin
+import ./margin { Shortfall }
 import ./plain { Slot }
 import ./planner { max_rounds }
 import ./sketch { Sketch }
-import ./span { Span }
 import ./ward { Ward }
 
-// Plans again while any errand would have more time in hand in its slot of a plain plan, which it
+// Plans again while any errand would be better off in its slot of a plain plan, which it
 // then keeps. The sketch is only replaced by a better one.
 pub fn keep_up(
   edit sketch: Sketch,
@@ -43,14 +42,63 @@ fn left_behind(sketch: Sketch, slots: Map<Text, Slot>, ward: Ward) -> List<Text>
 }
 
 fn is_behind(draft: Draft, slots: Map<Text, Slot>, ward: Ward) -> Bool {
+  if draft.booked is none and draft.wakes(ward) and draft.picks.all(pick => {
+    slots.get(pick.task.id) is some(slot) and not slot.wakes(draft.room, ward)
+  }) {
+    return true
+  }
+
   if not draft.is_short(ward) { return false }
   shortfalls = draft.shortfalls(ward).last_items(draft.picks.size)
   for at, pick in draft.picks {
     slot = slots.get(pick.task.id) else continue
-    work = Span.of(slot.start, slot.stay.length)
-    if ward.disturbs(draft.room, :own_room, work) and not draft.wakes(ward) { continue }
-    if margin.shortfall(ward, pick.task.by, work.end, work.end) < shortfalls[at] { return true }
+    if slot.wakes(draft.room, ward) and not draft.wakes(ward) { continue }
+    end = slot.span().end
+    if margin.shortfall(ward, pick.task.by, end, end) < shortfalls[at] { return true }
   }
 
   false
+}
+
+// Gives margins to a sketch that was made without any, one visit at a time, wherever that loses no
+// errand and wakes nobody. One visit's move can make room for another's, so it goes round again.
+pub fn tighten(edit sketch: Sketch, tasks: [Frozen<Task>], ward: Ward) {
+  by_id = Map.of(tasks, task => (task.id, task))
+  in_order = tasks.sorted_by(task => task.aim)
+  for _ in 0..max_rounds {
+    var has_improved = false
+    for task in in_order {
+      if replan_visit(edit sketch, task, by_id, ward) { has_improved = true }
+    }
+
+    if not has_improved { return }
+  }
+}
+
+// Places a visit's errands again, if it lacks a margin and this task is its first. Returns whether
+// that was better.
+fn replan_visit(
+  edit sketch: Sketch,
+  first: Task,
+  by_id: Map<Text, Frozen<Task>>,
+  ward: Ward,
+) -> Bool {
+  drafts = sketch.rooms[first.room]
+  if not drafts.any(each => begins_with(each, first) and each.is_short(ward)) { return false }
+
+  var (trial, old_tasks) = sketch.unplan_where(first.room, each => begins_with(each, first))
+  for task in old_tasks.map(each => by_id[each.id]).sorted_by(each => each.aim) {
+    trial.place(task, ward, :latest)
+  }
+
+  is_better =
+    trial.unplaced.is_empty() and cost_of(trial.rooms[first.room], ward) < cost_of(drafts, ward)
+  if is_better { sketch.adopt(first.room, trial) }
+  is_better
+}
+
+fn begins_with(visit: Draft, task: Task) -> Bool { visit.picks.first()?.task.id == task.id }
+
+fn cost_of(drafts: [Draft], ward: Ward) -> (Int, Shortfall) {
+  (drafts.count(each => each.wakes(ward)), draft.shortfall_of(drafts, ward))
 }

@@ -28,24 +28,17 @@ pub fn Sketch.of_booked(ward: Ward, board: Board, now: Moment) -> Sketch {
   sketch
 }
 
-// A plan's first three priorities, in order. Lower is better.
-pub data Cost { unplaced: Int, wakings: Int, shortfall: Shortfall }
-
-pub Cost is Ordered
-
-pub fn Sketch.cost(self, ward: Ward) -> Cost {
-  var wakings = 0, shortfalls = List<Shortfall>()
-  for _, drafts in @rooms {
-    wakings += drafts.count(each => each.wakes(ward))
-    shortfalls.push(draft.shortfall_of(drafts, ward))
-  }
-
-  Cost { unplaced: @unplaced.size, wakings, shortfall: margin.total(shortfalls) }
+// What matters more than any margin: the errands that aren't done, and then the visits in their
+// rooms' own quiet periods. Lower is better.
+pub fn Sketch.harm(self, ward: Ward) -> (Int, Int) {
+  var wakings = 0
+  for _, drafts in @rooms { wakings += drafts.count(each => each.wakes(ward)) }
+  (@unplaced.size, wakings)
 }
 
-// Whether any visit with work that's yet to be offered lacks a margin.
-pub fn Sketch.is_short(self, ward: Ward) -> Bool {
-  @rooms.any((_, drafts) => drafts.any(each => not each.picks.is_empty() and each.is_short(ward)))
+// A plan's first three priorities, in order.
+pub fn Sketch.cost(self, ward: Ward) -> ((Int, Int), Shortfall) {
+  (@harm(ward), margin.total(@rooms.map((_, drafts) => draft.shortfall_of(drafts, ward))))
 }
 
 fn Sketch.insert(edit self, take draft: Draft) {
@@ -158,10 +151,19 @@ fn Sketch.try_joins(
 
 // Returns a sketch of just this room, with its new visits taken out again, and their tasks.
 pub fn Sketch.unplan(self, room: Str) -> (Sketch, List<Frozen<Task>>) {
+  @unplan_where(room, _ => true)
+}
+
+// The same, but it only takes out those that `should_go` picks.
+pub fn Sketch.unplan_where(
+  self,
+  room: Str,
+  should_go: fn(Draft) -> Bool,
+) -> (Sketch, List<Frozen<Task>>) {
   var part = Sketch { roster: @roster }, tasks = List<Frozen<Task>>()
   for draft in @rooms[room] {
     part.roster.release(draft.start, draft.stays)
-    if draft.booked is none {
+    if draft.booked is none and should_go(draft) {
       tasks.extend(draft.picks.map(pick => pick.task))
     } else {
       part.insert(draft)

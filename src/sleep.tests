@@ -26,7 +26,19 @@ test "a routine visit only overlaps its room's quiet period if one of its errand
   are_sent_together: Bool,
 ) {
   set_time_limit(120s)
+  check_wakings(seed, are_sent_together, margin: 0s)
+}
+
+type Margin = Int where 1 <= it <= 240
+
+test "that holds whatever the margin" (seed: u64, are_sent_together: Bool, minutes: Margin) {
+  set_time_limit(120s)
+  check_wakings(seed, are_sent_together, minutes * 1m)
+}
+
+fn check_wakings(seed: u64, are_sent_together: Bool, margin: Duration) {
   var rng = random.new(seed), ward = Layout.generate(edit rng)
+  ward.margin = margin
   names = List.filled_by(10, number => "{number}")
   ward.skills = Map.of(names, name => (name, ["aide"]))
   for edit room in ward.rooms { room.neighbors.clear() }
@@ -76,6 +88,7 @@ fn is_nap(hour: Int) -> Bool { hour is 4 | 5 }
 
 test "with short errands, no plan has fewer visits in the quiet period" (
   hours: List<(Hour, Hour)>,
+  minutes: Margin,
 ) {
   // Each errand takes a minute, and may be done in the first ten minutes of its last hour.
   windows = hours.first_items(8).map(((first, width)) => (first, min(first + width / 2, 7)))
@@ -92,9 +105,11 @@ test "with short errands, no plan has fewer visits in the quiet period" (
   // One visit in the nap does all that's confined to it, unless each hour has an errand of its own.
   confined = windows.filter(((first, last)) => is_nap(first) and is_nap(last))
   needed = if confined.has((4, 4)) and confined.has((5, 5)) { 2 } else { min(confined.size, 1) }
-  visits = planner.plan(small_ward(), board_with(["ann"], errands), at("08:00"))
-  expect visits.sum(visit => visit.shares[0].errands.size) == errands.size
-  expect visits.count(visit => is_nap((visit.span.start - at("09:00")) / 1h)) == needed
+  for margin in [0s, minutes * 1m] {
+    visits = planner.plan(small_ward(margin), board_with(["ann"], errands), at("08:00"))
+    expect visits.sum(visit => visit.shares[0].errands.size) == errands.size
+    expect visits.count(visit => is_nap((visit.span.start - at("09:00")) / 1h)) == needed
+  }
 }
 
 test "routine work still joins an urgent visit in the quiet period" {
