@@ -1,5 +1,6 @@
 // Time in hand. A visit is planned to end the ward's margin before the deadline of each of its
 // routine errands, and an errand that can't have that starts as early as it can.
+import ./errand { Errand }
 import ./span { Side, Starts }
 import ./ward { Ward }
 
@@ -13,6 +14,12 @@ pub Shortfall is Ordered
 pub fn shortfall(ward: Ward, by: Moment, done: Moment, visit_end: Moment) -> Shortfall {
   aim = by - ward.margin
   if visit_end <= aim { Shortfall {} } else { Shortfall { errands: 1, lateness: done - aim } }
+}
+
+// Whether the errand has its margin if its visit ends at `end`, but not if that's put back to
+// `later`.
+pub fn is_lost(ward: Ward, errand: Errand, end: Moment, later: Moment) -> Bool {
+  not errand.urgent and end <= errand.by - ward.margin < later
 }
 
 pub fn total(parts: [Shortfall]) -> Shortfall {

@@ -16,6 +16,10 @@ fn planned(staff: [Str], errands: [Errand], shifts: [RotaShift] = []) -> List<Te
   })
 }
 
+fn visits_in(edit day: Replay) -> List<Text> {
+  ending(edit day).filter(line => line.contains("visited"))
+}
+
 fn lasting(minutes: u32, errand: Errand) -> Errand { Errand { ..errand, minutes } }
 
 test "a visit ends the margin before each deadline, but may end as someone's duty does" {
@@ -105,8 +109,7 @@ test "alerts are timed by the deadline itself" {
 test "nothing joins a booked visit if that would cost it its margin" {
   var day = day_with(["ann"], [linen("a", "3", "08:00", "12:00")])
   day.deliver(at("11:20"), [:errand(linen("b", "3", "08:00", "18:00"))])
-  expect ending(edit day).filter(line => line.contains("visited"))
-    == ["11:30 visited room 3 for a", "17:30 visited room 3 for b"]
+  expect visits_in(edit day) == ["11:30 visited room 3 for a", "17:30 visited room 3 for b"]
 }
 
 test "unless the patient would otherwise be woken again" {
@@ -178,4 +181,46 @@ test "a way round the quiet period isn't lost when the day is planned again" {
   ]
   var day = morning(["ann", "di"], errands, margin: 10m)
   expect ending(edit day).has("13:00 visited room 1 for c")
+}
+
+test "an urgent errand has no margin, and routine work only joins it with its own" {
+  long = lasting(25, urgently(linen("u", "3", "10:00", "10:30")))
+  var day = day_with(["ann"], [long, linen("a", "3", "08:00", "11:00")])
+  expect visits_in(edit day) == ["10:30 visited room 3 for u+a"]
+
+  day = day_with(["ann"], [long, linen("a", "3", "08:00", "10:59")])
+  expect visits_in(edit day) == ["10:00 visited room 3 for a", "10:25 visited room 3 for u"]
+}
+
+// Ann has accepted errand a in this room, from 25 to 30 minutes past this hour, which just leaves
+// it its margin. Then an urgent errand for the same room arrives, which only cy can do.
+fn with_urgent_repair(room: Str, hour: Int, arrives: Duration, minutes: u32) -> List<Text> {
+  start = at("00:00") + hour * 1h
+  routine = Errand { ..linen("a", room, "08:00", "09:00"), from: start, by: start + 1h }
+  repair = Errand { ..urgently(linen("u", room, "08:00", "18:00")), skill: "repair", minutes }
+  var day = day_with(["ann", "cy"], [routine])
+  day.deliver(start + arrives, [:errand(repair)])
+  visits_in(edit day)
+}
+
+test "an accepted visit only moves to an urgent one if it keeps its margin" {
+  expect with_urgent_repair("3", 11, 10m, minutes: 19) == ["11:30 visited room 3 for u+a"]
+  expect with_urgent_repair("3", 11, 10m, minutes: 20)
+    == ["11:30 visited room 3 for a", "11:31 visited room 3 for u"]
+}
+
+test "that holds when its own time is too near to be offered again" {
+  expect with_urgent_repair("3", 11, 24m + 30s, minutes: 5)
+    == ["11:30 visited room 3 for a", "11:30 visited room 3 for u"]
+}
+
+test "an urgent errand only shares a booked visit if that still ends in time" {
+  expect with_urgent_repair("3", 11, 24m, minutes: 5) == ["11:30 visited room 3 for a+u"]
+  expect with_urgent_repair("3", 11, 24m, minutes: 6)
+    == ["11:30 visited room 3 for a", "11:31 visited room 3 for u"]
+}
+
+test "but the two share a visit, if the patient would otherwise be woken twice" {
+  expect with_urgent_repair("1", 13, 10m, minutes: 20) == ["13:31 visited room 1 for u+a"]
+  expect with_urgent_repair("1", 13, 24m, minutes: 6) == ["13:31 visited room 1 for a+u"]
 }

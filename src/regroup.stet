@@ -1,8 +1,10 @@
 // Lets a routine visit that has already been offered join a new urgent visit to the same room. It's
-// only moved if all of it would join, since otherwise the door would still open twice.
+// only moved if all of it would join, since otherwise the door would still open twice, and if that
+// costs no errand any of its margin.
 import ./desk { Desk }
 import ./event { Withdrawal }
 import ./handover
+import ./margin
 import ./planner { Proposal, Share }
 import ./visit { Job, Visit }
 
@@ -34,7 +36,7 @@ fn after_moves(desk: Desk, moves: [Move]) -> Desk? {
   var trial = copy desk
   trial.withdraw(:joins_urgent_visit, (job, _) => jobs.any(each => each.errand.id == job.errand.id))
   proposals = planner.plan(trial.ward, trial.board, trial.now, trial.plan)
-  if not moves.all(move => move.is_in(proposals)) { return none }
+  if not moves.all(move => move.is_in(proposals, trial)) { return none }
 
   var moved = copy desk
   give_up(edit moved, unanswered)
@@ -89,11 +91,33 @@ fn give_up(edit desk: Desk, jobs: [Job]) {
   }
 }
 
-data Move { jobs: List<Job>, to_visit: Int }
+data Move { jobs: List<Job>, from: Visit, to_visit: Int }
 
-fn Move.is_in(self, proposals: [Proposal]) -> Bool {
+// The proposals are for this desk, on which the jobs have been withdrawn.
+fn Move.is_in(self, proposals: [Proposal], desk: Desk) -> Bool {
   joined = proposals.first_where(proposal => proposal.visit == @to_visit) else return false
   @jobs.all(job => joined.shares.any(share => share.errands.has(job.errand.id)))
+    and not @costs_margin(joined, desk)
+}
+
+// The planner can't tell, since the old time may be too near to be offered again. Any margin is
+// worth giving up, to do away with a visit that wakes the patient.
+fn Move.costs_margin(self, joined: Proposal, desk: Desk) -> Bool {
+  ward = desk.ward
+  if ward.disturbs(@from.room, :own_room, @from.span()) { return false }
+  urgent = desk.board.visit(@to_visit) else panic("its urgent work is still booked")
+  for share in joined.shares {
+    var done = urgent.stay_of(share.staff).end
+    for id in share.errands {
+      errand = desk.board.tickets[id].errand
+      done += errand.length()
+      at = @from.jobs.find_where(job => job.errand.id == id) else continue
+      before = margin.shortfall(ward, errand.by, @from.turn_of(at).end, @from.span().end)
+      if margin.shortfall(ward, errand.by, done, joined.span.end) > before { return true }
+    }
+  }
+
+  urgent.jobs.any(job => margin.is_lost(ward, job.errand, urgent.span().end, joined.span.end))
 }
 
 fn candidates(desk: Desk, after_offer: Int) -> List<Move> {
@@ -105,7 +129,11 @@ fn candidates(desk: Desk, after_offer: Int) -> List<Move> {
         and other.jobs.any(job => job.offer > after_offer and job.errand.urgent)
     }) else continue
 
-    moves.push(Move { jobs: visit.jobs.filter(job => not job.errand.urgent), to_visit: urgent.id })
+    moves.push(Move {
+      jobs: visit.jobs.filter(job => not job.errand.urgent),
+      from: visit,
+      to_visit: urgent.id,
+    })
   }
 
   moves

@@ -6,6 +6,7 @@ import ./board { Board, Booking, Ticket }
 import ./desk { Desk }
 import ./errand { Errand }
 import ./handover
+import ./margin
 import ./planner { Share }
 import ./promptness { could_start, has_urgent_turn, is_booked_by, is_prompt }
 import ./roster { Diary, Roster, Stay }
@@ -222,10 +223,24 @@ fn visit_to_share(desk: Desk, ticket: Ticket, slot: Slot, share: Share) -> (Int?
     if stay.end != slot.work.start { continue }
     if visit.jobs.any(job => job.staff == slot.staff and not job.errand.urgent) { continue }
     if stay.length() > 0s and desk.board.is_busy_outside(visit.id, slot.staff, stay) { continue }
+    if costs_margin(desk, visit, slot, share) { continue }
     if desk.can_offer(visit, share) { return (visit.id, visit.start) }
   }
 
   none
+}
+
+// Whether sharing the visit would keep its door open into a routine errand's margin. That's only
+// worth it if the patient would otherwise be woken twice.
+fn costs_margin(desk: Desk, visit: Visit, slot: Slot, share: Share) -> Bool {
+  errands = share.errands.map(id => desk.board.tickets[id].errand)
+  var alone = Span.of(slot.work.start, 0s)
+  for errand in errands { alone.end += errand.length() }
+
+  (ward, booked) = (desk.ward, visit.span())
+  is_lost = visit.jobs.any(job => margin.is_lost(ward, job.errand, booked.end, alone.end))
+    or errands.any(errand => margin.is_lost(ward, errand, alone.end, booked.end))
+  is_lost and not [booked, alone].all(work => ward.disturbs(visit.room, :own_room, work))
 }
 
 // Offers again a booked urgent errand that could now be done sooner, as when someone has come on
