@@ -4,6 +4,9 @@
 - **Should an errand that's short of its margin wait, so that one that's due later can keep all of its
   own?** It doesn't, as a rule: errands are placed in order of deadline, since the one that's due first has
   the least time in hand. So a late arrival can cost another errand some of its margin.
+- **May plans with no margin change, to mend a rare needless waking?** An errand can keep a booked visit
+  going into the quiet period, when it could have shared a later visit there. That's mended if there's a
+  margin, but with none, every answer has to be as before. It's one condition in src/sleep.stet.
 
 ## Rules that must always hold
 1. An urgent errand is never delayed to save a door opening.

@@ -67,7 +67,7 @@ fn arrange(booked: Sketch, ward: Ward, board: Board, now: Moment, last: [Proposa
   }
 
   for room in sketch.rooms.keys() {
-    sleep.protect(edit sketch, room, last, ward)
+    sleep.protect(edit sketch, room, booked, last, ward)
 
     // A visit that's brought forward still gets full notice, so that there's time to reassign it.
     stretch.lengthen(edit sketch, room, board.quiet_since(room) else now, now + ward.notice, ward)

@@ -173,6 +173,14 @@ pub fn Sketch.unplan_where(
   (part, tasks)
 }
 
+// Like `unplan`, but it also takes out what was to join the room's visits in `booked`.
+pub fn Sketch.unplan_all(self, room: Str, booked: Sketch) -> (Sketch, List<Frozen<Task>>) {
+  var part = Sketch { roster: @roster }
+  for draft in @rooms[room] { part.roster.release(draft.start, draft.stays) }
+  for draft in booked.rooms[room] { part.insert(draft) }
+  (part, @rooms[room].flat_map(draft => draft.picks.map(pick => pick.task)))
+}
+
 // Keeps the drafts so far from moving or growing longer.
 pub fn Sketch.pin(edit self) {
   for _, edit drafts in @rooms {

@@ -4,8 +4,8 @@ import ./planner { Proposal }
 import ./sketch { Sketch }
 import ./ward { Ward }
 
-// `last` is the plan before this one.
-pub fn protect(edit sketch: Sketch, room: Str, last: [Proposal], ward: Ward) {
+// `booked` has just the booked visits, and `last` is the plan before this one.
+pub fn protect(edit sketch: Sketch, room: Str, booked: Sketch, last: [Proposal], ward: Ward) {
   waking = sketch.rooms[room].filter(draft => draft.wakes(ward))
   if waking.size < 2 { return }
 
@@ -27,6 +27,17 @@ pub fn protect(edit sketch: Sketch, room: Str, last: [Proposal], ward: Ward) {
       known + tasks.filter(task => known.all(other => other.id != task.id))
     })
   }
+
+  // An errand may be keeping a booked visit going into the quiet period, when it could share
+  // another that's there. That can happen with no margin too, but those plans have to stay as they
+  // were.
+  if ward.margin > 0s
+      and waking.any(draft => draft.booked is not none and not draft.picks.is_empty()) {
+    var (blank, tasks) = sketch.unplan_all(room, booked)
+    blank.pin()
+    in_order = tasks.sorted_by(task => (not is_confined(task, ward), task.aim))
+    try_placing(edit sketch, room, blank, in_order, ward)
+  }
 }
 
 fn try_order(
@@ -35,8 +46,18 @@ fn try_order(
   ward: Ward,
   arrange: fn([Frozen<Task>]) -> List<Frozen<Task>>,
 ) {
-  var (trial, tasks) = sketch.unplan(room)
-  for task in arrange(tasks) { trial.place(task, ward, :latest) }
+  (blank, tasks) = sketch.unplan(room)
+  try_placing(edit sketch, room, blank, arrange(tasks), ward)
+}
+
+fn try_placing(
+  edit sketch: Sketch,
+  room: Str,
+  take trial: Sketch,
+  tasks: [Frozen<Task>],
+  ward: Ward,
+) {
+  for task in tasks { trial.place(task, ward, :latest) }
   if trial.unplaced.is_empty() and wakings(trial, room, ward) < wakings(sketch, room, ward) {
     sketch.adopt(room, trial)
   }

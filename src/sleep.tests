@@ -36,6 +36,11 @@ test "that holds whatever the margin" (seed: u64, are_sent_together: Bool, minut
   check_wakings(seed, are_sent_together, minutes * 1m)
 }
 
+// A long run found this day. With no margin, the patient is still woken twice.
+test "an errand shares the night's visit, and doesn't keep a booked one going into the night" {
+  check_wakings(1324, are_sent_together: true, margin: 1m)
+}
+
 fn check_wakings(seed: u64, are_sent_together: Bool, margin: Duration) {
   var rng = random.new(seed), ward = Layout.generate(edit rng)
   ward.margin = margin
