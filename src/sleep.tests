@@ -41,6 +41,10 @@ test "an errand shares the night's visit, and doesn't keep a booked one going in
   check_wakings(1324, are_sent_together: true, margin: 1m)
 }
 
+test "an errand that joins a booked visit couldn't have been done before it arrived" {
+  check_wakings(304128, are_sent_together: false, margin: 0s)
+}
+
 fn check_wakings(seed: u64, are_sent_together: Bool, margin: Duration) {
   var rng = random.new(seed), ward = Layout.generate(edit rng)
   ward.margin = margin
@@ -62,7 +66,8 @@ fn check_wakings(seed: u64, are_sent_together: Bool, margin: Duration) {
       minutes: u32(rng.between(1, 12)),
     }
 
-    sent[errand.id] = errand
+    // It can't start until someone has had time to answer, even in a visit that's already booked.
+    sent[errand.id] = Errand { ..errand, from: max(from, now + ward.answer_time) }
     day.deliver(now, [:errand(errand)])
   }
 
