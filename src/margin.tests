@@ -1,10 +1,12 @@
 // Mornings on the small ward, with a margin of half an hour.
+import random
 import ./errand { Errand }
 import ./event { RotaShift }
 import ./fixtures { at, board_with, clock_time, drilling, linen, small_ward, urgently }
+import ./layout { Layout, some_margin }
 import ./planner
 import ./replay { Replay }
-import ./story { ending, morning, on_duty_until, shift }
+import ./story { ending, morning, on_duty, on_duty_until, shift }
 
 fn day_with(staff: [Str], errands: [Errand]) -> Replay { morning(staff, errands, margin: 30m) }
 
@@ -223,4 +225,55 @@ test "an urgent errand only shares a booked visit if that still ends in time" {
 test "but the two share a visit, if the patient would otherwise be woken twice" {
   expect with_urgent_repair("1", 13, 10m, minutes: 20) == ["13:31 visited room 1 for u+a"]
   expect with_urgent_repair("1", 13, 24m, minutes: 6) == ["13:31 visited room 1 for a+u"]
+}
+
+test "with staff to spare and nobody to wake, an errand has its margin or else starts at once" (
+  seed: u64,
+) {
+  set_time_limit(120s)
+  var rng = random.new(seed), ward = Layout.generate(edit rng)
+  names = List.filled_by(12, number => "{number}")
+  ward.skills = Map.of(names, name => (name, ["aide"]))
+  ward.margin = some_margin(edit rng)
+  for edit room in ward.rooms { room.quiet.clear() }
+
+  var now = ward.start, day = Replay.new(ward.ward(), now, accepts_all: true)
+  day.deliver(now, names.map(name => on_duty(name)))
+  var sent = Map<Text, Errand>(), soonest = Map<Text, Moment>()
+  for number in 0..12 {
+    if rng.chance(0.5) { now += rng.below(1200) * 1s }
+    from = now + rng.below(4) * rng.below(20) * 1m
+    errand = Errand {
+      ..linen("{number}", "{rng.between(1, 2)}", "08:00", "09:00"),
+      from,
+      by: from + rng.between(15, 120) * 1m,
+      minutes: u32(rng.between(1, 12)),
+      urgent: rng.chance(0.25),
+    }
+
+    sent[errand.id] = errand
+    soonest[errand.id] = max(from, now + ward.answer_time)
+    day.deliver(now, [:errand(errand)])
+  }
+
+  day.finish()
+  var starts = Map<Text, Moment>()
+  for entry in day.entries {
+    expect entry.event.value is not :missed(_)
+    if entry.event.value is :offered(offer) {
+      var time = offer.end
+      for id in reverse offer.errands {
+        time -= Int(sent[id].minutes) * 1m
+        starts[id] = time
+      }
+    }
+
+    :visited(visit) = entry.event.value else continue
+    for id in visit.errands {
+      errand = sent[id]
+      if errand.urgent or visit.end + ward.margin <= errand.by { continue }
+      expect starts[id] == soonest[id]
+      expect soonest[id] + Int(errand.minutes) * 1m + ward.margin > errand.by
+    }
+  }
 }

@@ -101,19 +101,29 @@ fn best_possible(windows: [(Hour, Int)], unstaffed: [Int] = []) -> (Int, Int) {
 test "with short errands, no plan has fewer visits, or as few and a longer stretch" (
   hours: List<(Hour, Hour)>,
 ) {
-  // Each errand takes a minute, and may be done in the first ten minutes of its last hour.
+  check_best(hours, margin: 0s)
+}
+
+type Margin = Int where 1 <= it <= 240
+
+test "nor does any that gives them all their margins" (hours: List<(Hour, Hour)>, minutes: Margin) {
+  check_best(hours, minutes * 1m)
+}
+
+fn check_best(hours: [(Hour, Hour)], margin: Duration) {
+  // Each errand takes a minute, and has its margin in the first ten minutes of its last hour.
   windows = hours.first_items(8).map(((first, width)) => (first, min(first + width / 2, 7)))
   var errands = List<Errand>()
   for number, (first, last) in windows {
     errands.push(Errand {
       ..linen("{number}", "3", "09:00", "09:10"),
       from: at("09:00") + first * 1h,
-      by: at("09:10") + last * 1h,
+      by: at("09:10") + last * 1h + margin,
       minutes: 1,
     })
   }
 
-  visits = plan(small_ward(), board_with(["ann"], errands), at("08:00"))
+  visits = plan(small_ward(margin), board_with(["ann"], errands), at("08:00"))
   var previous = 8, longest = 0
   for visit in visits {
     hour = (visit.span.start - at("00:00")) / 1h

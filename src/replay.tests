@@ -3,7 +3,7 @@ import random
 import ./audit
 import ./errand { Errand }
 import ./event { ErrandId, Rota, RotaShift, Shift, Staff, Trouble }
-import ./layout { Layout }
+import ./layout { Layout, some_margin }
 
 type Who = ann | bo | cy | di
 type Few = Int where 0 <= it <= 7
@@ -328,6 +328,40 @@ test "the rules hold after a crash on a day with a rota" (
   ward = Layout.generate(edit rng)
   entries = run_day(ward, rota_day(is_odd: true, edit rng), accepts_all)
   check_crash(ward, entries, rng.between(1, entries.size), is_ward_changed, accepts_all, edit rng)
+}
+
+fn any_day(edit rng: random.Rng) -> List<Happening> {
+  match rng.below(3) {
+    0 => busy_day(rng.chance(0.5), edit rng)
+    1 => restless_day(edit rng)
+    else => rota_day(rng.chance(0.5), edit rng)
+  }
+}
+
+test "the rules hold whatever the margin" (seed: u64, accepts_all: Bool) {
+  set_time_limit(120s)
+  var rng = random.new(seed), ward = Layout.generate(edit rng)
+  ward.margin = some_margin(edit rng)
+  check_day(ward, any_day(edit rng), accepts_all)
+}
+
+test "the rules hold after a crash and a new margin, for which no offer is taken back" (
+  seed: u64,
+  accepts_all: Bool,
+) {
+  set_time_limit(120s)
+  var rng = random.new(seed), ward = Layout.generate(edit rng)
+  if rng.chance(0.5) { ward.margin = some_margin(edit rng) }
+  entries = run_day(ward, any_day(edit rng), accepts_all)
+  ward.margin = some_margin(edit rng)
+  check_crash(
+    ward,
+    entries,
+    rng.between(1, entries.size),
+    is_ward_changed: false,
+    accepts_all,
+    edit rng,
+  )
 }
 
 test "sending the same rota again changes nothing else" (seed: u64, accepts_all: Bool) {

@@ -36,9 +36,10 @@ test "that holds whatever the margin" (seed: u64, are_sent_together: Bool, minut
   check_wakings(seed, are_sent_together, minutes * 1m)
 }
 
-// A long run found this day. With no margin, the patient is still woken twice.
+// Long runs found these days. With no margin, the patient is still woken twice.
 test "an errand shares the night's visit, and doesn't keep a booked one going into the night" {
   check_wakings(1324, are_sent_together: true, margin: 1m)
+  check_wakings(13305632491863537289, are_sent_together: false, margin: 1m)
 }
 
 test "an errand that joins a booked visit couldn't have been done before it arrived" {
