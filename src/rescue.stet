@@ -7,8 +7,8 @@ import ./planner { max_rounds }
 import ./sketch { Sketch }
 import ./ward { Ward }
 
-// Plans again while any errand would be better off in its slot of a plain plan, which it
-// then keeps. The sketch is only replaced by a better one.
+// Plans again while any errand would be better off in its slot of a plain plan, which it then
+// keeps. The sketch is only replaced by a better one.
 pub fn keep_up(
   edit sketch: Sketch,
   slots: Map<Text, Slot>,

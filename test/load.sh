@@ -42,7 +42,17 @@ replay() {
   test -z "$(comm -23 missed reported)"
 }
 
+add_margin() {
+  sed "s/^{/{\"margin_minutes\":$1,/" ward.json > changed.json
+  mv changed.json ward.json
+}
+
 generate 30 12 15000 170
+replay 15000
+test "$(count visited)" -lt 7500
+
+# Errands still share visits when they have a margin.
+add_margin 30
 replay 15000
 test "$(count visited)" -lt 7500
 
@@ -51,6 +61,12 @@ replay 1000
 
 generate 1 9 600 0
 replay 600
+add_margin 30
+replay 600
+
+generate 40 9 500 0
+add_margin 240
+replay 500
 
 # Puts the staff on three shifts a day, in a rota for the month. One shift in 13 has a no-show.
 add_rota() {
