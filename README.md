@@ -30,6 +30,20 @@ The report shows eight errands done with three door openings, and one that nobod
     102              2       0              1         5h 00m  2027-03-01 13:00 to 18:00
     103              3       0              1         6h 24m  2027-03-01 11:36 to 18:00
 
+## Leave time in hand
+Routine work is planned to end at its deadline, so one spill at the wrong moment can make it late. To aim
+earlier, put `margin_minutes` in the ward file. It's a whole number from 0 to 240, and 0 if it's left out.
+With `"margin_minutes": 30`, five minutes of linen due by 18:00 is done from 17:25 to 17:30, and offered at
+17:05. `visits` shows the earlier time.
+
+- A visit is planned to end at least that long before the deadline of each of its routine errands. An urgent
+  errand has no margin, and nor does the end of someone's duty.
+- The margin is worth another door opening, but not a missed errand or waking a patient.
+- An errand that can't have all of it, say because it arrived late or was pushed aside, starts as early as it
+  can, and others may still join it. There's no alert for that.
+- The deadline is still `by`, in events, lists and reports, and for the timing of alerts.
+- Offers that have been made stand if the margin is changed.
+
 ## Plan across the change of shift
 Send a rota, and routine work can be left for people who have yet to come. It lists every shift up to its
 `until`, and replaces the last one, which is also how to report sickness and swaps. It's one line:
@@ -65,6 +79,7 @@ Meanwhile, `doors visits examples/ward.json data --staff ann` prints her list, a
 
 The ward file lists the rooms, with their neighbors and daily quiet periods, and the staff, with their
 skills. A visit is offered `notice_minutes` ahead (20), and staff have `answer_seconds` to answer (60).
+It's planned to end `margin_minutes` (0) before its routine errands' deadlines.
 Quiet periods, lists and reports use the local time zone, which `TZ` sets. Other times are RFC 3339.
 
 | Message | Fields |
@@ -94,7 +109,7 @@ output fails. NOTES.md has the finer rules.
 ## What's proved, and what's tested
 A step is one round of the worker's: it takes in messages, makes offers and raises alerts. A rota that's
 only sent again needs none. The proofs are about steps that finish, and times from about 7000 BC to AD
-11000. They take the time zone library's word for when the clocks change.
+11000. They hold whatever the margin, and take the time zone library's word for when the clocks change.
 
 **Proved**
 - **Urgent errands.** After every step, whatever routine work is planned, nobody could start an urgent
@@ -130,7 +145,8 @@ only sent again needs none. The proofs are about steps that finish, and times fr
 - **Reports.** A report's period is what was asked for, less any time before the first event or still
   to come. Its counts and its stretches of quiet are only tested.
 
-No proof says that a routine errand is ever offered, or that errands share visits. That's only tested.
+No proof says that a routine errand is ever offered, that it has its margin, or that errands share visits.
+That's only tested.
 
 **Checked on every offer:** quiet periods, skills, being on duty, and that nobody is in two rooms at
 once. An unanswered offer may overlap only the work that it would replace. The worker would stop rather
@@ -139,17 +155,18 @@ planner doesn't propose one, and that a visit still keeps these rules after some
 hands or the ward file changes, are only tested.
 
 **Only tested**
-- An independent audit (src/audit.tests) reads the events of generated days. It checks the ten rules in
+- An independent audit (src/audit.tests) reads the events of generated days. It checks rules 1 to 10 in
   NOTES.md, that each alert is true and on time, and that work is only taken back for the cause given.
   That includes that a holder keeps their work until a move is accepted, with no alert about it. It also
-  checks that each `no_show` is true and on time. The days have generated wards, rotas, nights, clock
-  changes and odd seconds, and restarts from any event. It accepts `nobody_free` for a routine errand if
+  checks that each `no_show` is true and on time. The days have generated wards, margins, rotas, nights,
+  clock changes and odd seconds, and restarts from any event. It accepts `nobody_free` for a routine errand if
   the only person free could be wanted for another that's yet to be offered.
 - That each errand is still closed exactly once if the clock is set back.
 - Refusing a rota, the end that an `on_duty` gets, and that sending the same rota again changes nothing else.
 - Recovery from kills, power cuts and a failing disk, also as work changes hands, and running with a
   reader that's stuck.
 - With staff to spare, a routine visit only overlaps its room's quiet period if one of its errands has to.
+  With no margin there's a rare exception, which is at the top of NOTES.md.
 - For one room, short errands that arrive together and a free member of staff, the plan has the fewest
   visits in the quiet period. If the room has none, it has the fewest visits possible, and then the
   longest quiet stretch, also across shifts. Errands for two skills share a visit if both are ever there at
@@ -157,10 +174,16 @@ hands or the ward file changes, are only tested.
 - On crowded days, each plan does as many errands as the plain one. So does the whole day, if they're all
   sent at once, every offer is accepted, everyone comes for their shift and the worker isn't restarted.
   Errands outside a crowded hour still share.
+- Whatever the margin, each plan does as many errands as the plain one, and as a plan with no margin. If it
+  does no more than that, it wakes patients no more often. A crowded day as a whole can still go either way.
+- With staff to spare and no quiet periods, each routine errand has its margin if it could, and otherwise
+  starts at once. If a plain plan does every errand and no room has a quiet period of its own, at least as many
+  have their margin as in that plan. The tests of plans and events from before there was a margin pass with 0.
 - With staff to spare, errands for tomorrow cost their own room at most one more opening today.
 - Of people who are equally free, nobody is asked again until everyone has been.
 
 A month of 15,000 errands replays in a few seconds, with or without a month's rota for sixty people. The
 plan is remade at every change, which takes about 0.2 s with 2,000 errands waiting in 40 rooms. With that
-rota it's up to 0.3 s, and about 0.01 s for 300 errands. The journal keeps growing, and is read at each
+rota it's up to 0.3 s, and about 0.01 s for 300 errands. A margin can make a crowded plan take three or four
+times as long. The journal keeps growing, and is read at each
 start. After a crash it may be copied as well, so leave room on the disk for two.
