@@ -33,9 +33,9 @@
   from start to end.
 - A plan puts getting errands done first, then keeping out of the room's own quiet periods, then the
   margin, then fewer openings, and then the longest stretch. So with staff to spare, a routine visit overlaps
-  its room's quiet period only if one of its errands couldn't be done outside it. Other errands still join such a
-  visit, or an urgent one. One that has waited to do so is done in the quiet period, if no other time is
-  left, even if that visit is canceled or a new errand changes it.
+  its room's quiet period only if one of its errands couldn't be done outside it. Other errands still join
+  such a visit, or an urgent one. One that has waited to do so is done in the quiet period, if no other time
+  is left, even if that visit is canceled or a new errand changes it.
 - Routine work that joins an urgent visit may keep it going into the room's quiet period.
 - Urgent noisy work waits out a quiet period, and an alert says so at once. Someone who decides that it
   can't wait can cancel it and send it again as quiet.
@@ -83,7 +83,8 @@
 - If a room leaves the ward file, its open errands keep to the quiet periods of every room, since it may
   have been renamed. Someone who leaves the file while on duty can still be put off duty.
 - Someone who declines an errand, or lets it lapse, isn't asked about it again for ten minutes. After
-  that, anyone who has passed on it less often goes first, unless it's urgent and they'd start later.
+  that, anyone who has passed on it less often goes first, unless it's urgent and they'd start later, or
+  it would cost some of a margin.
 - An offer can be declined until its visit starts, even after it was accepted. An errand can be
   canceled until work on it starts.
 - An errand that can never be done is reported at once. One with nobody to do it is reported

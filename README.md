@@ -178,12 +178,13 @@ hands or the ward file changes, are only tested.
   does no more than that, it wakes patients no more often. A crowded day as a whole can still go either way.
 - With staff to spare and no quiet periods, each routine errand has its margin if it could, and otherwise
   starts at once. If a plain plan does every errand and no room has a quiet period of its own, at least as many
-  have their margin as in that plan. The tests of plans and events from before there was a margin pass with 0.
+  have their margin as in that plan.
+- That a margin of 0 changes nothing, and that offers stand when the margin is changed.
 - With staff to spare, errands for tomorrow cost their own room at most one more opening today.
 - Of people who are equally free, nobody is asked again until everyone has been.
 
 A month of 15,000 errands replays in a few seconds, with or without a month's rota for sixty people. The
 plan is remade at every change, which takes about 0.2 s with 2,000 errands waiting in 40 rooms. With that
 rota it's up to 0.3 s, and about 0.01 s for 300 errands. A margin can make a crowded plan take three or four
-times as long. The journal keeps growing, and is read at each
-start. After a crash it may be copied as well, so leave room on the disk for two.
+times as long. The journal keeps growing, and is read at each start. After a crash it may be copied as well,
+so leave room on the disk for two.
