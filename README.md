@@ -107,52 +107,57 @@ The exit code is 2 for a mistake in the options, the ward file or a script, and 
 output fails. NOTES.md has the finer rules.
 
 ## What's proved, and what's tested
-A step is one round of the worker's: it takes in messages, makes offers and raises alerts. A rota that's
-only sent again needs none. The proofs are about steps that finish, and times from about 7000 BC to AD
-11000. They hold whatever the margin, and take the time zone library's word for when the clocks change.
+A step is one round of the worker's: it takes in messages, makes offers and raises alerts. The proofs hold
+whatever the margin, for steps that finish and times from about 7000 BC to AD 11000. They take the time zone
+library's word for when the clocks change.
+
+They start from what the worker has recorded, and end at what it decides. So these are only tested: reading
+the ward file, `TZ` and messages, which messages are refused, keeping track of who is on duty and who has
+passed on an errand, waking on time, and saving and printing events.
 
 **Proved**
-- **Urgent errands.** After every step, whatever routine work is planned, nobody could start an urgent
-  errand sooner than it's booked for, or start one that isn't booked. That counts everyone who is on
-  duty, has the skill, hasn't passed on it in the last ten minutes and has no other urgent work then.
-  It looks at the first three days of what's left of the window, after the time to answer. An offer
-  counts as booked, so this doesn't say that anyone accepts. Other urgent work that's being moved takes
-  up both its times. Who is asked, that urgent errands don't displace each other, and that there's a
-  step when someone's ten minutes end, are only tested.
+- **Urgent errands.** After every step, nobody could start an urgent errand sooner than it's booked for, or
+  start one that isn't booked, even by dropping routine work. That counts everyone who is on duty, has the
+  skill, hasn't passed on it in the last ten minutes and has no other urgent work then. Urgent work that's
+  being moved takes up both its times. The proof looks at the first three days of what's left of the window,
+  after the time to answer. An offer counts as booked, so this doesn't say that anyone accepts. Who is
+  asked, that urgent errands don't displace each other, and that there's a step when someone's ten minutes
+  end, are only tested.
 - **Windows.** A booked visit, from when the door opens until the last person leaves, is within the
-  windows of all its errands. The times in `offered` and `visited` events are the booked ones, which
-  is checked on every event. Their JSON, and the times in lists and reports, are only tested.
-- **Quiet periods.** A room is given all of its own and its neighbors' periods, and no others. One that
-  has left the ward file is given every room's. The test of some work against them is exact, at every
-  moment and across any change of the clocks. A search only returns a start that's clear, and misses
-  none within three days of where it begins. Reading the ward file and `TZ` is only tested.
+  windows of all its errands. That `offered` and `visited` events give the booked times is checked on every
+  event. The times in lists and reports are only tested.
+- **Quiet periods.** The periods that count for noisy work are its room's and the neighbors', and no others.
+  If the room has left the ward file, every room's count. The worker always tells correctly whether some work
+  overlaps a period, even when the clocks change. A search for a clear start only finds one that is clear, and
+  misses none within three days of where it begins.
 - **Alerts.** After every step, each errand that has no offer has had an alert other than `no_cover`, or
-  the next step is due at least `notice_minutes` before a start that it could still make. For an urgent
-  errand, that's before its window opens. `no_skill` and `no_time` are only chosen if they're true, and
-  `quiet_period` if it's true of the window's last three days. That the worker wakes and prints on time,
-  that unanswered offers lapse, that each new trouble gets its own alert, and that the other alerts are
-  true, are only tested.
-- **The rota.** A `rota` or `no_show` event changes neither who is on duty nor any offer. The test for
-  `no_cover` only picks a routine errand that's due by the rota's `until`. It picks every one that fits in
-  nobody's duty or expected shift, and none that would fit in the first three days of what's left of its
-  window. Which shifts are expected, and that the alert is then raised, are only tested.
+  another step is due in time to raise one. For a routine errand, that's at least `notice_minutes` before a
+  start that its window and the quiet periods allow, whether or not anyone is on duty then. For an urgent
+  one, it's that long before its window opens. `no_skill` and `no_time` are only chosen if they're true, and
+  `quiet_period` if it's true of the window's last three days. That unanswered offers lapse, that each new
+  trouble gets its own alert, and that the other alerts are true, are only tested.
+- **The rota.** Recording a `rota` or `no_show` changes neither who is on duty nor any offer that's been made.
+  Only a routine errand that's due by the rota's `until` is judged to have no cover. It always is if it fits in
+  nobody's duty or expected shift, and never if it would fit in the first three days of what's left of its
+  window. Which shifts are expected, and that the `no_cover` alert is then raised, are only tested.
 - **Nothing is lost or done twice.** An errand's id is taken once. The errand then stays open and
   unchanged until a `visited`, `missed` or `canceled` event names it, and is never open again. Only an
-  open errand is booked. That it's never held under two accepted offers at once is checked on every
-  event, and the check is proved. While an errand is open, the next step is due by its deadline. Saving events
-  and reading them back, that finished work is never taken back and planned again, and that work only
-  changes hands before its holder starts it, are only tested.
+  open errand is booked, and while one is open, the next step is due by its deadline. That it's never held
+  under two accepted offers at once is checked on every event, and the check is proved. That a restart
+  forgets nothing, that finished work is never taken back and planned again, and that work only changes
+  hands before its holder starts it, are only tested.
 - **Reports.** A report's period is what was asked for, less any time before the first event or still
   to come. Its counts and its stretches of quiet are only tested.
 
-No proof says that a routine errand is ever offered, that it has its margin, or that errands share visits.
-That's only tested.
+Nothing is proved about how good a routine plan is: that an errand is ever offered, has its margin or shares a
+visit, or that quiet work keeps out of its room's quiet periods. That's only tested, and REVIEWS.md has cases
+where a plan needlessly loses a margin or wakes a patient.
 
-**Checked on every offer:** quiet periods, skills, being on duty, and that nobody is in two rooms at
-once. An unanswered offer may overlap only the work that it would replace. The worker would stop rather
-than make an offer that breaks a rule. It's proved that the check lets no such offer through. That the
-planner doesn't propose one, and that a visit still keeps these rules after someone leaves, work changes
-hands or the ward file changes, are only tested.
+**Checked on every offer:** noisy work keeps out of quiet periods, and the person has the skill, is on duty
+and isn't due in another room. An unanswered offer may overlap only the work that it would replace. The worker
+would stop rather than make an offer that breaks one of these rules, and it's proved that the check lets none
+through. That the planner doesn't propose one, and that a visit still keeps these rules after someone leaves,
+work changes hands or the ward file changes, are only tested.
 
 **Only tested**
 - An independent audit (src/audit.tests) reads the events of generated days. It checks rules 1 to 10 in
@@ -166,7 +171,8 @@ hands or the ward file changes, are only tested.
 - Recovery from kills, power cuts and a failing disk, also as work changes hands, and running with a
   reader that's stuck.
 - With staff to spare, a routine visit only overlaps its room's quiet period if one of its errands has to.
-  With no margin there's a rare exception, which is at the top of NOTES.md.
+  With no margin there's a rare exception, which is at the top of NOTES.md. One person with nothing else to
+  do isn't always enough.
 - For one room, short errands that arrive together and a free member of staff, the plan has the fewest
   visits in the quiet period. If the room has none, it has the fewest visits possible, and then the
   longest quiet stretch, also across shifts. Errands for two skills share a visit if both are ever there at
