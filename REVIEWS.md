@@ -87,3 +87,100 @@ README.md or NOTES.md allows each of these. I saw each happen, and each could hu
   is a link out of its folder or has its lines twice is refused with an error.
 - Loads of up to 1,000 waiting errands, 150 urgent ones at once, and a year's rota for sixty. The slowest
   replay took 20 s for 1,000 errands with margin 30, against 3 s with none.
+
+## 2027-01-09, at a06c072
+Three more bugs. The last review was mostly of routine plans, so this one is of work that's interrupted, offers
+that come to nothing, rotas that change and the live worker. The inputs have the same ward and defaults as
+above, and the code hasn't changed since.
+
+### 4. After a power cut, an errand that nobody began is recorded as done
+Margin 0, with ann alone.
+
+| Errand | Room | By | Minutes |
+|-|-|-|-|
+| a | 103 | 10:35 | 30 |
+| b | 103 | 12:00 | 5 |
+
+Ann accepts a from 10:00 and then b from 10:30, and goes `off_duty` at 10:20. That's saved as a `withdrawn` for
+a, one for b, and then `off_duty`. Cut the journal within the second `withdrawn`, with `printed` at a point
+before the first, as a power cut during that write could leave it. Then start `doors run` on the folder.
+
+- **Right:** b is still open, so it's done later or reported. Rule 6 of NOTES.md says that no errand is lost,
+  even if the power fails.
+- **Seen:** the worker prints `visited` with `"errands":["b"]`, for a visit that ended ten minutes before b was
+  to start. b is never offered again and has no alert, and `report` counts it as done. Sending `off_duty` again
+  doesn't help. It's the same if an urgent errand in room 102 calls ann away instead.
+- **To see it quickly,** replay that day, keep the events up to the first `withdrawn`, and give them to `report`.
+  Room 103 has one errand done.
+
+I cut the file by hand, with the times moved to the present for `run`. The chance of this is small, since the
+cut has to fall within one write. A write that only fails for lack of room is undone, and did no harm.
+
+### 5. An urgent errand that nobody takes opens another room's door seven times, for nothing
+Margin 60, with ann alone, and without `--accept-all`. She answers each offer after ten seconds, declining those
+for u and accepting the rest.
+
+| Errand | Room | By | Minutes | |
+|-|-|-|-|-|
+| bath | 102 | 12:00 | 20 | |
+| u | 103 | 13:00 | 5 | urgent, sent at 10:30 |
+
+- **Right:** bath is done in one visit. Ann has accepted it, has already refused u, and never goes to room 103.
+  The program is there to save door openings.
+- **Seen:** every ten minutes she's offered u again, and bath is withdrawn on the spot, before she has answered.
+  She declines, and is sent back to start it afresh. The report for room 102 has 0 done, 1 missed and 7
+  interruptions. NOTES.md allows each single withdrawal, but no owner could want the whole.
+- **Also:** it's the same if she lets the offers for u lapse, or if bo is on duty and declines u too. With margin
+  0 there's one interruption, and bath is still missed.
+
+### 6. An urgent errand throws away 58 minutes' work, when a colleague who hasn't started could go
+Margin 30, with ann and bo.
+
+| Errand | Room | By | Minutes | |
+|-|-|-|-|-|
+| a | 101 | 10:30 | 60 | |
+| b | 102 | 10:35 | 5 | `cleaning` |
+| u | 103 | 12:00 | 5 | urgent, sent at 09:58 |
+
+Ann has been at a since 09:00. Bo has done nothing yet, and has accepted b for 10:00.
+
+- **Right:** bo does u from 09:59 and b from 10:04, and ann finishes a at 10:00. u starts just as soon, and all
+  three are done. NOTES.md puts getting errands done first, and the last ticket is about errands that urgent
+  work pushes aside. If a is the one that needs `cleaning`, the person who hasn't started does go, and none is missed.
+- **Seen:** ann is called away two minutes from the end, and a gets `no_time` and is missed.
+
+### For the owner to decide
+README.md or NOTES.md allows each of these. I saw each happen, and each could hurt someone.
+- **A patient is woken for routine work alone, once the reason for going in at night has gone.** Linen for 101
+  that's due by noon joins an urgent repair at 02:01. Cy declines the repair, and ann still goes in with the
+  linen. The repair wakes the patient again at 02:11. It's the same if a repair that's booked for 02:00 is
+  canceled at 01:41. NOTES.md says that an offered visit's time is fixed, but README.md says that the worker
+  "wakes nobody just to save a door opening".
+- **Reporting sickness by rota does nothing for someone who is already on duty.** Ann's shift is 08:00 to 20:00,
+  and at noon a new rota ends it at 12:00. An errand that's due by 18:00 gets no `no_cover`, is offered to her at
+  17:35 and has its first alert at 17:36. It takes an `off_duty` as well, and README.md says only that a rota is
+  "how to report sickness".
+- **Nor does a rota keep someone on.** If her shift is extended from 15:00 to 20:00, or she has two that meet at
+  15:00, she's offered nothing after 15:00 unless she sends `on_duty` again. In the second case an urgent errand
+  at 15:02 got an alert and was missed, and she was a `no_show` at 15:10.
+- **Coming 61 minutes early turns off a person's no-shows.** Ann comes at 06:59 for 08:00 to 15:00, so her duty
+  has no end, and she leaves without an `off_duty`. When she stays away the next day, there's no `no_show` and no
+  `no_cover`, and an errand that's due by noon has its first alert at 11:36. Had she come at 07:00, both would be
+  at 08:10.
+- **A patient is woken five minutes before the night ends.** Ann's shift ends at 06:00 and bo's starts then. An
+  errand that's sent at 23:00 and due by 06:30 is done at 05:55, since a shift's first half hour isn't counted on.
+
+### Tried, and found nothing else
+- A live worker for 150 s, with one second to answer, 10,400 messages, answers timed to race the lapse, and
+  `visits` and `report` run meanwhile. Each message had one reply, the output was the journal, each errand was
+  closed once, and each miss had an alert.
+- Four workers started at once on a folder with unprinted events, 60 times. Just one ran each time. A folder
+  reached through a link works, and the journal keeps its permissions when it's copied.
+- CRLF, a byte order mark, a field given twice, a last message with no newline, a 200 MB line, a closed standard
+  input, one worker piped into another, and duties and rotas in the years -1 and 10000, with a restart.
+- Reports of an empty file, a pipe, a minute inside a visit and a period before the first event, and in zones
+  that aren't whole hours from UTC.
+- `visits` at each event of 6,000 small, tight days. On 26 it showed an errand as `UNSTAFFED` though all were
+  done in the end, which README.md's "the plan isn't perfect" covers.
+- A year of 180,000 errands, which replays in 17 s and is listed or reported in under a second. A plan for 5,000
+  waiting errands with a rota and a margin takes under half a second.
