@@ -6,8 +6,9 @@ import server/scenarios {
   CommandResult, HostProcess, power_loss, read_file, run_command, set_disk_fault, start_command,
   wait, write_file,
 }
+import ./errand { Errand }
 import ./event { Entry }
-import ./fixtures { at, ward_file }
+import ./fixtures { at, linen, ward_file }
 import ./main
 import ./story { rota_of, shift }
 
@@ -160,6 +161,35 @@ test "whatever fails as an errand changes hands, it's done once" with scenarios 
     kept = types(saved_journal())
     expect kept.count("visited") == 2 and saved_journal().count(`"errands":["v"]}`) == 1
     expect kept.count("accepted withdrawn") == kept.count("accepted") - 2
+  })
+}
+
+// Ann has accepted a from 10:00 and then b from 10:30, and leaves at 10:20. Returns the journal as
+// far as the first of the two `withdrawn` events.
+fn cut_between_withdrawals() -> Text {
+  long = Errand { ..linen("a", "3", "08:00", "10:35"), minutes: 30 }
+  var day = story.morning(["ann"], [long, linen("b", "3", "08:00", "12:00")])
+  day.deliver(at("10:20"), [story.off_duty("ann")])
+  first = day.entries.find_where(entry => entry.event.value is :withdrawn(_)) else panic("she left")
+  event.to_lines(day.entries[..first + 1])
+}
+
+test "an errand that nobody began stays open if the journal ends between two withdrawals"
+    with scenarios {
+  with_ward(() => {
+    cut = cut_between_withdrawals()
+    write_file("state/journal.jsonl", cut)
+    wait(90m)
+    expect run_command("report ward.json state/journal.jsonl").stdout.lines()[5]
+      == "3                0       0              1         2h 00m  2027-03-01 08:00 to 10:00"
+    expect run_command("visits ward.json state").stdout.contains("11:55 to 12:00  3     planned")
+
+    worker = start_worker()
+    send(worker, [])
+    added = worker.stdout().trim_prefix(cut)
+    expect types(added) == "withdrawn started alert visited"
+    expect added.contains(`"errand":"b","cause":"off_duty"`)
+    expect added.contains(`"end":"2027-03-01T10:20:00.000Z","errands":[]`)
   })
 }
 
