@@ -14,6 +14,8 @@ data Work {
   door: Moment,  // when the visit starts
   answer_by: Moment,
   is_accepted: Bool = false,
+  // When its person was sent away from that visit, if they were. They never get to this work.
+  left_at: Moment? = none,
 }
 
 data Duty { staff: Text, start: Moment, end: Moment }
@@ -132,6 +134,7 @@ fn Audit.check_lull(self, now: Moment, next: Moment) {
   expect @owed.is_empty() and @handed_over.is_empty()
   for at, work in @work {
     expect work.is_accepted or next <= work.answer_by and not @is_moot(at)
+    expect work.left_at is none
   }
 
   @check_visits()
@@ -184,12 +187,7 @@ fn Audit.note(edit self, entry: Entry) {
       work = @note_pass(answer, now)
       expect not work.is_accepted and @is_on_time(work.answer_by, now)
     }
-    :withdrawn(job) => {
-      at = @find_withdrawn(job)
-      work = @work[at]
-      if job.cause is :brought_forward { @give_up([work]) } else { _ = @work.remove(at) }
-      if work.is_accepted and work.door <= now { @cut_at[work.visit] = now }
-    }
+    :withdrawn(job) => @note_withdrawal(job, now)
     :canceled(target) =>
       expect @open.swap_remove(target.errand) is not none and @find_work(target.errand) is none
     :alert(alert) => {
@@ -339,6 +337,20 @@ fn Audit.note_acceptance(edit self, answer: Answer, now: Moment) {
   }
 }
 
+fn Audit.note_withdrawal(edit self, job: Withdrawal, now: Moment) {
+  at = @find_withdrawn(job)
+  work = @work[at]
+  left_at = work.left_at else now
+  if job.cause is :off_duty | :ward_changed or job.cause is :urgent_work and work.is_accepted {
+    for edit later in @work[at..] {
+      if (later.visit, later.staff) == (work.visit, work.staff) { later.left_at = left_at }
+    }
+  }
+
+  if job.cause is :brought_forward { @give_up([work]) } else { _ = @work.remove(at) }
+  if work.is_accepted and work.door <= left_at { @cut_at[work.visit] = left_at }
+}
+
 // The person's later work in that visit moves up, unless they have something else to do then. If
 // so, it keeps its time, as a visit of its own.
 fn Audit.give_up(edit self, jobs: [Work]) {
@@ -380,6 +392,7 @@ fn Audit.note_visit(edit self, opening: Opening, now: Moment) {
   if @cut_at.swap_remove(opening.visit) is some(time) { ends.push(time) }
   for at, work in @work {
     if work.visit != opening.visit { continue }
+    expect work.left_at is none
     expect work.is_accepted and @open.swap_remove(work.errand.id) is not none
     expect (opening.room, opening.start) == (work.errand.room, work.door)
     expect opens(work.errand) <= opening.start and opening.end <= work.errand.by
@@ -400,6 +413,9 @@ fn Audit.check_withdrawals(edit self, entries: [Entry]) {
     :withdrawn(job) = entry.event.value else panic("it was counted")
     (now, at) = (entry.at, @find_withdrawn(job))
     (work, (start, end)) = (@work[at], @turn(at))
+
+    // This one was checked with those before it, and then lost in a crash.
+    if work.left_at is not none { continue }
 
     // Work that's finished would be done twice. But an unanswered offer that was overtaken just
     // before a crash is taken back at the next start, however late that is.

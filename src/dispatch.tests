@@ -253,6 +253,18 @@ fn restart(day: Replay, source: Str, now: Moment) -> Desk {
   desk
 }
 
+test "all of a visit that a new ward file rules out is taken back, even if that's cut off" {
+  var day = morning(["cy"], ["a", "b"].map(id => drilling(id, "2", "08:00", "12:00")))
+  day.deliver(at("11:21"), [])
+  changed = ward_file.replace("13:00", "11:55")
+  var first = restart(day, changed, at("11:22")), saved = copy day.desk.board
+  for entry in first.take_entries()[..2] { saved.apply(entry) }
+
+  var second = Desk.new(ward.parse(changed, Zone.new_utc()), saved, at("12:30"))
+  _ = step(edit second, at("12:30"), (edit each) => start(edit each))
+  expect second.take_entries().count(entry => entry.event.value is :missed(_)) == 2
+}
+
 test "noisy work keeps out of a neighbor's quiet period after its room is renamed" {
   day = morning(["cy"], [drilling("a", "2", "08:00", "14:00")])
   desk = restart(day, ward_file.replace(`"2"`, `"2a"`), at("12:30"))

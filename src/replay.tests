@@ -280,6 +280,47 @@ fn check_crash_before_withdrawal(seed: u64, is_ward_changed: Bool, accepts_all: 
   check_crash(ward, entries, saved, is_ward_changed, accepts_all, edit rng)
 }
 
+// A day on which each visit has several errands, and people keep being sent away from them.
+fn interrupted_day(edit rng: random.Rng) -> List<Happening> {
+  var happenings = List<Happening>()
+  for _ in 0..40 {
+    who = Who.all[rng.below(4)]
+    is_urgent = rng.chance(0.2)
+    happenings.push(match rng.below(16) {
+      0..=3 => :wait(delay_below(15, is_odd: true, edit rng))
+      4..=9 => :errand(Request {
+        room: if is_urgent { rng.below(3) } else { 0 },
+        is_repair: false,
+        is_noisy: rng.chance(0.1),
+        is_urgent,
+        opens_in: delay_below(30, is_odd: false, edit rng),
+        width: Delay { minutes: rng.between(30, 90) },
+        size: rng.below(6),
+      })
+      10..=12 => :accept_all
+      13 => :leave(who)
+      else => :arrive(who, if rng.chance(0.5) { none } else { Delay { minutes: rng.below(30) } })
+    })
+  }
+
+  happenings
+}
+
+test "no errand is done before its turn, whichever withdrawal a crash cuts off" (
+  seed: u64,
+  accepts_all: Bool,
+) {
+  set_time_limit(120s)
+  var rng = random.new(seed)
+  ward = Layout.generate(edit rng)
+  entries = run_day(ward, interrupted_day(edit rng), accepts_all)
+  for saved, entry in entries {
+    if entry.event.value is :withdrawn(_) {
+      check_crash(ward, entries, saved, is_ward_changed: rng.chance(0.3), accepts_all, edit rng)
+    }
+  }
+}
+
 fn new_rota(is_odd: Bool, edit rng: random.Rng) -> Happening {
   var stints = List<Stint>()
   for _ in 0..rng.below(12) {
