@@ -15,7 +15,8 @@
 4. An errand that can't be staffed is reported before its deadline.
 5. Work only goes to someone who is on duty and has the skill, and nobody is sent to two rooms at
    once.
-6. No errand is lost or done twice, even if the worker is killed or the power fails.
+6. No errand is lost, done twice or counted as done before its turn, even if the worker is killed or
+   the power fails.
 7. An offer to move accepted work that comes to nothing leaves its holder with that work, at the same
    time.
 8. Work that's left for a shift that falls through is offered to someone else, or reported, at least
@@ -78,6 +79,9 @@
     and that has a new number if others are still on the old one.
   - No such offer is made if the holder would start before the time to answer is over. If they move up
     so that they would, or so that the offer is no sooner or clashes, it's withdrawn with the move's cause.
+- Someone who is sent away from a visit drops the rest of their work in it. If the worker is cut off between
+  those `withdrawn` events, the others come before the next `started`, and lists and reports already allow for
+  them. The message that caused them wasn't taken, and has to be sent again.
 - A new ward file doesn't affect a visit that has already begun when the worker starts. An errand whose
   deadline passes while the worker is stopped is reported as missed at the next start.
 - If a room leaves the ward file, its open errands keep to the quiet periods of every room, since it may

@@ -16,6 +16,9 @@ pub data Ticket {
   troubles: List<Trouble> = [],  // those that have been reported since it was last accepted
 }
 
+// A job that its person will never get to, since they were sent away `at` this time.
+pub data Dropped { job: Withdrawal, at: Moment }
+
 pub type Board {
   pub readonly tickets: Map<Text, Ticket> = Map(),  // in order of arrival
   pub readonly visits: List<Visit> = [],
@@ -27,6 +30,9 @@ pub type Board {
   pub readonly last_visit: Int = 0,
   // The jobs that have just changed hands, and whose `withdrawn` events are still to come.
   pub readonly handed_over: List<Withdrawal> = [],
+  // The jobs whose `withdrawn` events have to come after those. They're booked until then, since a
+  // journal from an earlier version may go on without them.
+  pub readonly dropped: List<Dropped> = [],
   // The time of the first event, and when each room's door last closed.
   began: Moment? = none,
   closed_at: Map<Text, Moment> = Map(),
@@ -165,6 +171,7 @@ pub fn Board.apply(edit self, entry: Entry) {
   }
 
   if @began is none { @began = entry.at }
+  if entry.event.value is not :withdrawn(_) { @dropped.clear() }
   match entry.event.value {
     :started | :refused(_) => {}
     :on_duty(shift) => {
@@ -196,7 +203,7 @@ pub fn Board.apply(edit self, entry: Entry) {
     :withdrawn(job) => match @handed_over.find(job) {
       some(at) => _ = @handed_over.remove(at)
       none if job.cause is :brought_forward => @give_up(job.offer, job.errand, entry.at)
-      none => @release(job.offer, job.errand, entry.at)
+      none => @take_back(job, entry.at)
     }
     :canceled(closed) | :missed(closed) => {
       if @visit_with(closed.errand) is not none { fail Inconsistent {} }
@@ -295,7 +302,10 @@ fn Board.accept(edit self, offer: Int, errand: Str, now: Moment) {
 
 // Urgent work only moves to be done sooner, and routine work to join an urgent visit.
 pub fn withdrawal_for_move(job: Job) -> Withdrawal {
-  cause: Cause = if job.errand.urgent { :brought_forward } else { :joins_urgent_visit }
+  withdrawal_of(job, if job.errand.urgent { :brought_forward } else { :joins_urgent_visit })
+}
+
+fn withdrawal_of(job: Job, cause: Cause) -> Withdrawal {
   Withdrawal { offer: job.offer, staff: job.staff, errand: job.errand.id, cause }
 }
 
@@ -318,6 +328,25 @@ fn Board.give_up(edit self, offer: Int, errand: Str, now: Moment) {
 
   @visits.push(Visit.new(id, visit.room, turn.end))
   for job in later { @add_job(@visits.size - 1, job) }
+}
+
+// Someone who is sent away drops the rest of that visit too. That's noted at the first job, so that
+// no crash can leave the others to move up into time that has passed.
+fn Board.take_back(edit self, job: Withdrawal, now: Moment) {
+  if @dropped.find_where(each => each.job == job) is some(at) {
+    return @release(job.offer, job.errand, @dropped.remove(at).at)
+  }
+
+  jobs = @visits[@find_visit(job.offer, job.errand)].jobs
+  at = jobs.find_where(each => each.is_for(job.offer, job.errand)) else fail Inconsistent {}
+  if job.cause is :off_duty | :ward_changed
+      or job.cause is :urgent_work and jobs[at].is_accepted() {
+    for later in jobs[at + 1..].filter(each => each.staff == job.staff) {
+      @dropped.push(Dropped { job: withdrawal_of(later, job.cause), at: now })
+    }
+  }
+
+  @release(job.offer, job.errand, now)
 }
 
 fn Board.release(edit self, offer: Int, errand: Str, now: Moment) {

@@ -89,3 +89,16 @@ test "a journal in which accepted work was withdrawn before its new offer still 
   ])
   expect board.visits.map(visit => visit.start) == [at("09:10")] and board.handed_over.is_empty()
 }
+
+test "so does one that goes on without the withdrawal of a job that was dropped" {
+  opening = Opening { visit: 1, room: "1", start: at("09:30"), end: at("09:35"), errands: ["b"] }
+  board = board_after([
+    :received(linen("b", "1", "09:00", "10:00")),
+    :offered(offer_of(["a", "b"], "09:30")),
+    :accepted(Answer { offer: 1, staff: "ann" }),
+    :withdrawn(Withdrawal { offer: 1, staff: "ann", errand: "a", cause: :off_duty }),
+    :started,
+    :visited(opening),
+  ])
+  expect board.tickets.keys() == ["a"] and board.dropped.is_empty()
+}

@@ -11,7 +11,7 @@ import ./rota
 import ./safety
 import ./span { Span }
 import ./urgent
-import ./visit { Visit }
+import ./visit { Job, Visit }
 
 // Returns the time by which there has to be another step, even if no message arrives. That's none
 // only when no errand is open.
@@ -74,19 +74,20 @@ pub fn start(edit desk: Desk) {
   desk.record(:started)
   handover.withdraw_overtaken(edit desk, _ => true)
 
-  var offers = Set<Int>()
+  var ruled_out = List<Job>()
   for visit in desk.board.visits {
     if not visit.has_begun(desk.now)
         and safety.find_fault(desk.ward, desk.board, visit) is not none {
-      offers.extend(visit.jobs.map(job => job.offer))
+      ruled_out.extend(visit.jobs)
     }
   }
 
-  desk.withdraw(:ward_changed, (job, _) => offers.has(job.offer))
+  desk.withdraw(:ward_changed, (job, _) => ruled_out.has(job))
 }
 
 // Records what has happened just because time has passed.
 pub fn catch_up(edit desk: Desk) {
+  handover.announce(edit desk)  // A report's journal may end partway through a step.
   lapse_offers(edit desk)
   handover.withdraw_overtaken(edit desk, _ => true)
   close_visits(edit desk)

@@ -6,9 +6,10 @@ import ./event { Withdrawal }
 import ./safety
 import ./visit { Visit }
 
-// Tells the last holders of whatever has just changed hands.
+// Tells the last holders of whatever has just changed hands or been dropped.
 pub fn announce(edit desk: Desk) {
   while desk.board.handed_over.first() is some(job) { desk.record(:withdrawn(job)) }
+  while desk.board.dropped.first()?.job is some(job) { desk.record(:withdrawn(job)) }
 }
 
 // Whether someone holds the errand, and would start it before an answer that's due at this time.

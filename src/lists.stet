@@ -1,7 +1,9 @@
 // Each person's list of visits, and the errands that nobody has.
 import unicode
 import ./board { Board }
+import ./desk { Desk }
 import ./errand { Errand }
+import ./handover
 import ./planner
 import ./span { Span }
 import ./ward { Ward }
@@ -46,7 +48,10 @@ fn describe(errand: Errand) -> Text {
 }
 
 // With `only`, it has just that person's list.
-pub fn format(ward: Ward, state: Board, now: Moment, only: Str?) -> Text {
+pub fn format(ward: Ward, recorded: Board, now: Moment, only: Str?) -> Text {
+  var desk = Desk.new(ward, recorded, now)
+  handover.announce(edit desk)  // The journal may end partway through a step.
+  state = desk.board
   all = stops(ward, state, now)
   var rows: List<List<Text>> = [["Staff", "Visit", "Room", "Status", "Errand"]]
   for stay in all.chunks_by(stop => (stop.staff[..], stop.start)) {

@@ -187,7 +187,7 @@ test "an errand that nobody began stays open if the journal ends between two wit
     worker = start_worker()
     send(worker, [])
     added = worker.stdout().trim_prefix(cut)
-    expect types(added) == "withdrawn started alert visited"
+    expect types(added) == "withdrawn started visited alert"
     expect added.contains(`"errand":"b","cause":"off_duty"`)
     expect added.contains(`"end":"2027-03-01T10:20:00.000Z","errands":[]`)
   })
