@@ -23,10 +23,15 @@ pub const ward_file = `
   }
   `
 
-pub fn small_ward(margin: Duration = 0s) -> Ward {
-  parsed = ward.parse(ward_file, Zone.new_utc()) catch e {
-    panic("the ward is invalid: {e.reason}")
-  }
+pub fn small_ward(margin: Duration = 0s) -> Ward { ward_of(ward_file, margin) }
+
+const example_file: Str = embed "../examples/ward.json"
+
+// Its rooms 101 to 103 are all quiet at night, and 101 after lunch too. Bo can also clean.
+pub fn example_ward(margin: Duration = 0s) -> Ward { ward_of(example_file, margin) }
+
+fn ward_of(source: Str, margin: Duration) -> Ward {
+  parsed = ward.parse(source, Zone.new_utc()) catch e { panic("the ward is invalid: {e.reason}") }
 
   Ward { ..parsed, margin }
 }

@@ -5,6 +5,7 @@ import ./event { Answer, Entry, Rota, RotaShift, Shift, Staff }
 import ./fixtures { at, clock_time, small_ward }
 import ./message { Message }
 import ./replay { Replay }
+import ./ward { Ward }
 
 // These people come on duty at 08:00, and these errands arrive.
 pub fn morning(
@@ -13,7 +14,16 @@ pub fn morning(
   accepts_all: Bool = true,
   margin: Duration = 0s,
 ) -> Replay {
-  var day = Replay.new(small_ward(margin), at("08:00"), accepts_all)
+  morning_on(small_ward(margin), staff, errands, accepts_all)
+}
+
+pub fn morning_on(
+  take ward: Ward,
+  staff: [Str],
+  errands: [Errand],
+  accepts_all: Bool = true,
+) -> Replay {
+  var day = Replay.new(ward, at("08:00"), accepts_all)
   arrivals = staff.map(name => on_duty(name)) + errands.map(errand => Message.errand(errand))
   day.deliver(at("08:00"), arrivals)
   day

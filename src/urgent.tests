@@ -1,7 +1,8 @@
 import ./errand { Errand }
 import ./event { ErrandId }
-import ./fixtures { at, drilling, linen, urgently }
-import ./story { accept, decline, ending, morning, on_duty }
+import ./fixtures { at, drilling, example_ward, linen, urgently }
+import ./replay { Replay }
+import ./story { accept, decline, ending, exact_ending, morning, morning_on, on_duty }
 
 fn spill(id: Str, room: Str) -> Errand { urgently(linen(id, room, "08:00", "18:00")) }
 
@@ -124,5 +125,43 @@ test "nobody is called away to keep someone free for an urgent errand that can't
     "13:30 offer di u at 13:31 in visit 2",
     "13:36 visited room 2 for u",
     "14:00 visited room 3 for a",
+  ]
+}
+
+// Ann has accepted a bath from 10:40 to 11:00. At 10:30 she gets offer 2, for an urgent errand.
+fn bath_and_spill() -> Replay {
+  bath = Errand { ..linen("bath", "102", "08:00", "12:00"), minutes: 20 }
+  var day = morning_on(example_ward(60m), ["ann"], [bath], accepts_all: false)
+  day.deliver(at("10:20") + 10s, [accept(1, "ann")])
+  day.deliver(at("10:30"), [:errand(urgently(linen("u", "103", "08:00", "13:00")))])
+  day
+}
+
+test "someone who is asked again keeps their accepted work, if they decline or don't answer" {
+  var day = bath_and_spill()
+  day.deliver(at("10:30") + 10s, [decline(2, "ann")])
+  day.deliver(at("10:40") + 20s, [decline(3, "ann")])
+  day.deliver(at("10:55"), [:cancel(ErrandId { errand: "u" })])
+  expect exact_ending(edit day, at("10:40")) == [
+    "10:40:10 offer 3: ann u at 10:41:10",
+    "10:50:20 offer 4: ann u at 10:51:20",
+    "10:51:20 no answer from ann",
+    "11:00:00 visited for bath from 10:40:00",
+  ]
+}
+
+test "they drop it as they accept" {
+  var day = bath_and_spill()
+  day.deliver(at("10:41") + 10s, [accept(3, "ann")])
+  day.deliver(at("10:41") + 20s, [accept(4, "ann")])
+  expect exact_ending(edit day, at("10:40")) == [
+    "10:41:00 offer 3: ann u at 10:42:00",
+    "10:41:10 ann accepts 3",
+    "10:41:10 withdraw bath from ann: urgent_work",
+    "10:41:10 offer 4: ann bath at 10:47:00",
+    "10:41:10 visited for  from 10:40:00",
+    "10:41:20 ann accepts 4",
+    "10:47:00 visited for u from 10:42:00",
+    "11:07:00 visited for bath from 10:47:00",
   ]
 }
