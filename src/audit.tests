@@ -29,6 +29,8 @@ type Audit {
   last_visit: Int = 0,
   // What the next events have to say, since work has just changed hands.
   handed_over: List<Withdrawal> = [],
+  // And then these, in any order, since someone has accepted an urgent errand in their place.
+  pushed_aside: List<Withdrawal> = [],
   leaves_at: Map<Text, Moment> = Map(),
   duties: List<Duty> = [],  // all that there have been
   rota: Rota = Rota { until: Moment.epoch(), shifts: [] },
@@ -109,12 +111,15 @@ fn hushed_rooms(ward: Layout) -> Map<Text, List<(Moment, Moment)>> {
 fn Audit.follow(edit self, entries: [Entry], count: Size) {
   var is_in_run = false  // of withdrawals
   for index, entry in entries[..count] {
-    if @handed_over.is_empty() {
+    if not @handed_over.is_empty() {
+      expect entry.event.value == :withdrawn(@handed_over.remove(0))
+    } else if not @pushed_aside.is_empty() {
+      expect @pushed_aside.any(job => entry.event.value == :withdrawn(job))
+      @pushed_aside.retain(job => entry.event.value != :withdrawn(job))
+    } else {
       if not is_in_run { @check_withdrawals(entries[index..]) }
       is_in_run = entry.event.value is :withdrawn(_)
       @note(entry)
-    } else {
-      expect entry.event.value == :withdrawn(@handed_over.remove(0))
     }
 
     next = entries.get(index + 1)?.at else (entry.at + forever)
@@ -131,7 +136,7 @@ fn Audit.is_on_time(self, due: Moment, now: Moment) -> Bool { now == max(due, @s
 
 // Checks a time in which there are no events, so that the worker can't pass by sleeping.
 fn Audit.check_lull(self, now: Moment, next: Moment) {
-  expect @owed.is_empty() and @handed_over.is_empty()
+  expect @owed.is_empty() and @handed_over.is_empty() and @pushed_aside.is_empty()
   for at, work in @work {
     expect work.is_accepted or next <= work.answer_by and not @is_moot(at)
     expect work.left_at is none
@@ -245,6 +250,11 @@ fn Audit.lacks_cover(self, errand: Errand, now: Moment) -> Bool {
 fn Audit.note_offer(edit self, offer: Offer, now: Moment) {
   expect offer.answer_by == now + @ward.answer_time and offer.answer_by <= offer.start
   @last_visit = max(@last_visit, offer.visit)
+  (first, start) = (@open[offer.errands[0]], @start_of(offer))
+  if first.urgent and not @in_the_way(offer.staff, start, start + takes(first)).is_empty() {
+    expect not @could_spare(offer, now)
+  }
+
   for id in offer.errands {
     errand = @open[id]
     expect errand.room == offer.room
@@ -302,9 +312,28 @@ fn Audit.is_double_booked(self, at: Size) -> Bool {
 }
 
 fn Audit.would_end(self, offered: Work, earlier: Work) -> Bool {
-  not offered.is_accepted
-    and earlier.offer < offered.offer
-    and @work.any(work => work.offer == offered.offer and work.errand.id == earlier.errand.id)
+  if offered.is_accepted or offered.offer <= earlier.offer { return false }
+  @work.any(work => work.offer == offered.offer and work.errand.id == earlier.errand.id)
+    or @is_asked_again(offered.errand, offered.staff)
+      and earlier.is_accepted
+      and not earlier.errand.urgent
+}
+
+fn Audit.is_asked_again(self, errand: Errand, staff: Str) -> Bool {
+  errand.urgent and @passed_by[errand.id].has(staff)
+}
+
+// Returns the person's routine work at this time, and what they have behind it in the same visit.
+fn Audit.in_the_way(self, staff: Str, start: Moment, end: Moment) -> List<Work> {
+  var found = List<Work>()
+  for at, work in @work {
+    if work.staff != staff or work.errand.urgent { continue }
+    if touches([@turn(at)], start, end) or found.any(ahead => ahead.visit == work.visit) {
+      found.push(work)
+    }
+  }
+
+  found
 }
 
 // Whoever held these errands gives them up now, before starting on them, and has to be told next.
@@ -330,11 +359,27 @@ fn Audit.note_acceptance(edit self, answer: Answer, now: Moment) {
   }
 
   @give_up(given_up)
+  for work in @work.filter(work => work.offer == answer.offer and work.errand.urgent) {
+    (start, end) = @turn(@work.find(work) else panic("it's booked"))
+    for routine in @in_the_way(work.staff, start, end) { @push_aside(routine, now) }
+  }
+
   for edit work in @work {
     if work.offer != answer.offer { continue }
     work.is_accepted = true
     for trouble in Trouble.all { @reported.swap_remove((work.errand.id, trouble)) }
   }
+}
+
+fn Audit.push_aside(edit self, work: Work, now: Moment) {
+  @work.retain(other => other != work)
+  if work.door <= now { @cut_at[work.visit] = now }
+  @pushed_aside.push(Withdrawal {
+    offer: work.offer,
+    staff: work.staff,
+    errand: work.errand.id,
+    cause: :urgent_work,
+  })
 }
 
 fn Audit.note_withdrawal(edit self, job: Withdrawal, now: Moment) {
@@ -440,6 +485,7 @@ fn Audit.check_withdrawals(edit self, entries: [Entry]) {
           and offer.start < end
           and work.door < offer.end
           and (work.errand.urgent or not @could_spare(offer, now))
+          and not (work.is_accepted and @is_asked_again(@open[offer.errands[0]], work.staff))
       }
       :brought_forward => expect work.errand.urgent
       :joins_urgent_visit => expect @may_join_urgent_visit(work, now)
@@ -458,10 +504,7 @@ fn Audit.check_withdrawals(edit self, entries: [Entry]) {
 fn Audit.could_spare(self, offer: Offer, now: Moment) -> Bool {
   errand = @open[offer.errands[0]]
   passed_by = @passed_by[errand.id]
-
-  // Other work may come along behind it, in the same offer.
-  var start = offer.end
-  for id in offer.errands { start -= takes(@open[id]) }
+  start = @start_of(offer)
 
   // If it's being brought forward, the work behind it moves up into its old time.
   var moved = copy self
@@ -478,6 +521,13 @@ fn Audit.could_spare(self, offer: Offer, now: Moment) -> Bool {
           and touches([(theirs, theirs + takes(other))], start, start + takes(errand))
       })
   })
+}
+
+// Returns when its first errand would start. Other work may come along behind that.
+fn Audit.start_of(self, offer: Offer) -> Moment {
+  var start = offer.end
+  for id in offer.errands { start -= takes(@open[id]) }
+  start
 }
 
 fn leaves_before(event: Event, staff: Str, end: Moment) -> Bool {

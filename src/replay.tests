@@ -46,6 +46,7 @@ type Happening =
   | cancel(Few)
   | rota(hours: Few, List<Stint>)
   | same_rota
+  | wait_for_step
 
 fn errand_for(request: Request, id: Int, now: Moment) -> Errand {
   from = now + request.opens_in.length() - 30m
@@ -86,7 +87,7 @@ fn standing_offers(day: Replay) -> List<Answer> {
 
 fn messages_for(happening: Happening, number: Int, day: Replay, now: Moment) -> List<Message> {
   match happening {
-    :wait(_) => []
+    :wait(_) | :wait_for_step => []
     :errand(request) => [:errand(errand_for(request, number, now))]
     :arrive(who, stay) => [
       :on_duty(Shift { staff: who.name, until: stay.map(delay => now + delay.length()) }),
@@ -112,6 +113,7 @@ fn run_day(ward: Layout, happenings: [Happening], accepts_all: Bool) -> List<Ent
   day.deliver(now, [:on_duty(Shift { staff: "ann" }), :on_duty(Shift { staff: "di" })])
   for number, happening in happenings {
     if happening is :wait(delay) { now = min(now + delay.length(), ward.start + 8h) }
+    if happening is :wait_for_step { now = min(day.next_step else now, ward.start + 8h) }
     day.deliver(now, messages_for(happening, number, day, now))
     expect (day.next_step else (now + 1m)) > now
 
@@ -278,6 +280,57 @@ fn check_crash_before_withdrawal(seed: u64, is_ward_changed: Bool, accepts_all: 
   places = List.filled_by(entries.size, at => at)
   saved = rng.choice(places.filter(at => entries[at].event.value is :withdrawn(_))) else return
   check_crash(ward, entries, saved, is_ward_changed, accepts_all, edit rng)
+}
+
+// A day on which most urgent errands are passed on, and things happen as people are asked again.
+fn reluctant_day(edit rng: random.Rng) -> List<Happening> {
+  var happenings = List<Happening>()
+  for _ in 0..100 {
+    is_urgent = rng.chance(0.3)
+    happenings.append(match rng.below(20) {
+      0..=7 => [:wait_for_step]
+      8..=11 => [
+        :errand(Request {
+          room: rng.below(3),
+          is_repair: rng.chance(0.1),
+          is_noisy: rng.chance(0.1),
+          is_urgent,
+          opens_in: delay_below(40, is_odd: false, edit rng),
+          width: Delay { minutes: rng.between(20, if is_urgent { 90 } else { 50 }) },
+          size: rng.below(8),
+        }),
+        if is_urgent { :wait_for_step } else { :accept_all },
+      ]
+      12..=14 => [:accept(rng.below(2))]
+      15 => [:decline(rng.below(4))]
+      16 => [:cancel(rng.below(4))]
+      17 => [:wait(delay_below(1, is_odd: true, edit rng))]
+      else => [busy_happening(is_odd: true, edit rng)]
+    })
+  }
+
+  happenings
+}
+
+test "being asked again costs nobody their accepted work, even if the worker crashes" (seed: u64) {
+  set_time_limit(120s)
+  var rng = random.new(seed), ward = Layout.generate(edit rng)
+  if rng.chance(0.5) { ward.margin = some_margin(edit rng) }
+  entries = run_day(ward, reluctant_day(edit rng), accepts_all: false)
+  audit.check_rules(ward, entries)
+  for saved in 1..entries.size {
+    if entries[saved - 1].event.value is :accepted(_)
+        and entries[saved].event.value is :withdrawn(_) {
+      check_crash(
+        ward,
+        entries,
+        saved,
+        is_ward_changed: rng.chance(0.3),
+        accepts_all: false,
+        edit rng,
+      )
+    }
+  }
 }
 
 // A day on which each visit has several errands, and people keep being sent away from them.
