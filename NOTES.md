@@ -9,7 +9,7 @@
   margin, but with none, every answer has to be as before. It's one condition in src/sleep.stet.
 
 ## Rules that must always hold
-1. An urgent errand is never delayed to save a door opening.
+1. An urgent errand is never delayed to save a door opening, or to spare routine work.
 2. Every visit, from start to end, falls within the windows of all its errands.
 3. No noisy work is done during a quiet period of its room or of a neighboring room.
 4. An errand that can't be staffed is reported before its deadline.
@@ -26,6 +26,7 @@
 10. A restart forgets neither the rota nor who has turned up.
 11. With a margin of 0, every answer is as if there were no such setting.
 12. Whatever the margin, no plan does fewer errands than the plain one.
+13. Being asked again about an urgent errand costs nobody their accepted routine work, unless they accept.
 
 ## Other rules
 - No visit starts until the time to answer its offer is over, so an urgent one starts that long after
@@ -66,6 +67,10 @@
 - If it's the soonest way, an urgent errand takes someone off routine work, even work in hand. That
   work is planned again in full. Someone free goes instead if they could start as soon, unless they've
   passed on it more often or another urgent errand could use them then.
+- Someone who has declined an urgent errand, or let it lapse, keeps their accepted routine work when they're
+  asked again. If they accept, its `withdrawn` comes straight after that `accepted`, behind any for work that
+  has changed hands. Meanwhile both times are kept from other errands, no waiting errand joins either visit,
+  and the lists show both. Routine offers that they haven't answered are still taken back at once.
 - Once a routine visit has been offered, its time is fixed, and later errands join it only if they
   fit. It's taken back only if its staff leave, the ward file rules it out or urgent work needs them. It
   moves only if all of it can join an urgent visit, with time for one more offer after that.

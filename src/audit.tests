@@ -31,6 +31,7 @@ type Audit {
   handed_over: List<Withdrawal> = [],
   // And then these, in any order, since someone has accepted an urgent errand in their place.
   pushed_aside: List<Withdrawal> = [],
+  pushed_aside_at: Map<Text, Moment> = Map(),  // by errand
   leaves_at: Map<Text, Moment> = Map(),
   duties: List<Duty> = [],  // all that there have been
   rota: Rota = Rota { until: Moment.epoch(), shifts: [] },
@@ -342,7 +343,9 @@ fn Audit.note_acceptance(edit self, answer: Answer, now: Moment) {
   for at, work in @work {
     if work.offer != answer.offer or work.is_accepted { continue }
     expect now < work.answer_by
-    @check_offer_is_reported(at, now)
+
+    // If its holder dropped it by an answer that came with this one, no alert could come between.
+    if @pushed_aside_at.get(work.errand.id) != now { @check_offer_is_reported(at, now) }
     held = @find_held(work.errand.id) else continue
     expect now < @turn(held).0
     given_up.push(@work[held])
@@ -359,7 +362,8 @@ fn Audit.note_acceptance(edit self, answer: Answer, now: Moment) {
   }
 
   @give_up(given_up)
-  for work in @work.filter(work => work.offer == answer.offer and work.errand.urgent) {
+  for work in @work.filter(work => work.offer == answer.offer and not work.is_accepted) {
+    if not work.errand.urgent { continue }
     (start, end) = @turn(@work.find(work) else panic("it's booked"))
     for routine in @in_the_way(work.staff, start, end) { @push_aside(routine, now) }
   }
@@ -373,6 +377,7 @@ fn Audit.note_acceptance(edit self, answer: Answer, now: Moment) {
 
 fn Audit.push_aside(edit self, work: Work, now: Moment) {
   @work.retain(other => other != work)
+  @pushed_aside_at[work.errand.id] = now
   if work.door <= now { @cut_at[work.visit] = now }
   @pushed_aside.push(Withdrawal {
     offer: work.offer,

@@ -192,13 +192,20 @@ pub fn Board.apply(edit self, entry: Entry) {
       @tickets[errand.id] = Ticket { errand, after_visit: @last_visit_to.get(errand.room) }
     }
     :offered(offer) => @book(offer)
-    :accepted(answer) => for id in reverse @errands_in(answer) {
-      @accept(answer.offer, id, entry.at)
-      @ticket(id).troubles.clear()
+    :accepted(answer) => {
+      jobs = @jobs_in(answer)
+      for job in reverse jobs {
+        @accept(answer.offer, job.errand.id, entry.at)
+        @ticket(job.errand.id).troubles.clear()
+      }
+
+      for job in jobs {
+        if job.errand.urgent and not job.is_accepted() { @push_aside(job.errand.id, entry.at) }
+      }
     }
-    :declined(answer) | :lapsed(answer) => for id in reverse @errands_in(answer) {
-      @give_up(answer.offer, id, entry.at)
-      note_pass(edit @ticket(id).passes, answer.staff, entry.at)
+    :declined(answer) | :lapsed(answer) => for job in reverse @jobs_in(answer) {
+      @give_up(answer.offer, job.errand.id, entry.at)
+      note_pass(edit @ticket(job.errand.id).passes, answer.staff, entry.at)
     }
     :withdrawn(job) => match @handed_over.find(job) {
       some(at) => _ = @handed_over.remove(at)
@@ -300,6 +307,17 @@ fn Board.accept(edit self, offer: Int, errand: Str, now: Moment) {
   @visits[@find_visit(offer, errand)].accept(offer, errand)
 }
 
+// Someone who was asked again has kept their routine work until now, when they accept this errand.
+fn Board.push_aside(edit self, errand: Str, now: Moment) {
+  Booking { job, turn } = @holder(errand) else fail Inconsistent {}
+  for visit in @visits {
+    if visit.has(errand) { continue }
+    for kept in visit.in_the_way(job.staff, turn) {
+      _ = @dropped.push_unique(Dropped { job: withdrawal_of(kept, :urgent_work), at: now })
+    }
+  }
+}
+
 // Urgent work only moves to be done sooner, and routine work to join an urgent visit.
 pub fn withdrawal_for_move(job: Job) -> Withdrawal {
   withdrawal_of(job, if job.errand.urgent { :brought_forward } else { :joins_urgent_visit })
@@ -374,9 +392,9 @@ fn Board.close(edit self, errands: [Text]) {
   @tickets.retain((id, _) => not errands.has(id))
 }
 
-fn Board.errands_in(self, answer: Answer) -> List<Text> {
+fn Board.jobs_in(self, answer: Answer) -> List<Job> {
   visit = @visit_offered(answer) else fail Inconsistent {}
-  visit.jobs.filter(job => job.offer == answer.offer).map(job => job.errand.id)
+  visit.jobs.filter(job => job.offer == answer.offer)
 }
 
 pub fn Board.visit(self, id: Int) -> read Visit? { @visits.first_where(visit => visit.id == id) }

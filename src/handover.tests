@@ -158,6 +158,21 @@ test "work behind an errand is offered along with it, and stays put if that's de
   ]
 }
 
+test "accepting the old offer again doesn't push aside what's behind the new one" {
+  var day = morning(["ann"], [], accepts_all: false)
+  day.deliver(at("10:00"), [urgent_errand("t", "2", "12:00"), urgent_errand("u", "3", "12:00", 20)])
+  day.deliver(at("10:00"), [accept(1, "ann"), accept(2, "ann")])
+  day.deliver(at("10:00"), [:errand(linen("a", "3", "10:00", "12:00"))])
+  day.deliver(at("10:00"), [accept(3, "ann"), cancel("t")])
+  day.deliver(at("10:00"), [accept(2, "ann")])
+  expect exact_ending(edit day, at("10:00")).last_items(4) == [
+    "10:00:00 offer 4: ann u+a at 10:01:00",
+    "10:00:00 ann accepts 2",
+    "10:01:00 no answer from ann",
+    "10:31:00 visited for u+a from 10:06:00",
+  ]
+}
+
 test "if it can't come along, it keeps its own time when the errand ahead of it moves" {
   var day = two_in_a_queue(v_from: "10:21")
   day.deliver(at("10:09"), [cancel("t")])

@@ -11,7 +11,7 @@ import ./ward { Ward }
 // A planned stop hasn't been offered yet, and may still move or go to someone else.
 type Stage = accepted | offered | planned
 
-data Stop { staff: Text, room: Text, start: Moment, stage: Stage, errand: Text }
+data Stop { staff: Text, visit: Int?, room: Text, start: Moment, stage: Stage, errand: Text }
 
 fn stops(ward: Ward, state: Board, now: Moment) -> List<Stop> {
   var found = List<Stop>()
@@ -20,6 +20,7 @@ fn stops(ward: Ward, state: Board, now: Moment) -> List<Stop> {
       stage: Stage = if job.status is :accepted { :accepted } else { :offered }
       found.push(Stop {
         staff: job.staff,
+        visit: visit.id,
         room: visit.room,
         start: visit.start,
         stage,
@@ -31,8 +32,14 @@ fn stops(ward: Ward, state: Board, now: Moment) -> List<Stop> {
   for proposal in planner.plan(ward, state, now) {
     for share in proposal.shares {
       for errand in share.errands {
-        start = proposal.span.start
-        found.push(Stop { staff: share.staff, room: proposal.room, start, stage: :planned, errand })
+        found.push(Stop {
+          staff: share.staff,
+          visit: proposal.visit,
+          room: proposal.room,
+          start: proposal.span.start,
+          stage: :planned,
+          errand,
+        })
       }
     }
   }
@@ -54,7 +61,7 @@ pub fn format(ward: Ward, recorded: Board, now: Moment, only: Str?) -> Text {
   state = desk.board
   all = stops(ward, state, now)
   var rows: List<List<Text>> = [["Staff", "Visit", "Room", "Status", "Errand"]]
-  for stay in all.chunks_by(stop => (stop.staff[..], stop.start)) {
+  for stay in all.chunks_by(stop => (stop.staff[..], stop.start, stop.visit)) {
     first = stay[0]
     if only is some(name) and first.staff != name { continue }
     var span = Span { start: first.start, end: first.start }

@@ -60,6 +60,7 @@ fn offer_if_held(edit desk: Desk, proposal: Proposal) -> Bool {
     if not is_due and not has_held_work(desk, share) { continue }
     visit = desk.board.visit(id) else panic("its urgent work is still booked")
     if share.errands.any(errand => handover.is_too_late(desk.board, errand, answer_by))
+        or is_behind_overlap(desk, visit, share)
         or not desk.can_offer(visit, share) {
       return false
     }
@@ -68,6 +69,16 @@ fn offer_if_held(edit desk: Desk, proposal: Proposal) -> Bool {
   }
 
   true
+}
+
+// Whether the share would come after an urgent job that still overlaps the person's other work,
+// once the share is accepted. It couldn't move up if that job were canceled.
+fn is_behind_overlap(desk: Desk, visit: Visit, share: Share) -> Bool {
+  stay = visit.stay_of(share.staff)
+  stay.length() > 0s and desk.board.visits.any(other => {
+    other.id != visit.id
+      and other.in_the_way(share.staff, stay).any(job => not share.errands.has(job.errand.id))
+  })
 }
 
 fn has_held_work(desk: Desk, share: Share) -> Bool {

@@ -1,6 +1,6 @@
 import ./errand { Errand }
 import ./fixtures { at, linen, urgently }
-import ./story { accept, ending, morning, on_duty }
+import ./story { accept, decline, ending, morning, on_duty }
 
 test "an accepted visit joins an urgent one to the same room" {
   var day = morning(["ann"], [linen("a", "3", "08:00", "12:00")])
@@ -55,4 +55,20 @@ test "work that shares an urgent visit follows it when that's brought forward" {
   day.deliver(at("08:05"), [on_duty("bo")])
   expect ending(edit day).filter(line => line.contains("room 3"))
     == ["08:16 visited room 3 for u+a"]
+}
+
+test "work that's kept while someone is asked again can still join that urgent visit" {
+  errands = [linen("a", "3", "08:11", "12:00"), linen("b", "3", "17:00", "18:00")]
+  var day = morning(["ann"], errands, accepts_all: false)
+  long = Errand { ..urgently(linen("u", "3", "08:00", "18:00")), minutes: 15 }
+  day.deliver(at("08:00"), [accept(1, "ann"), :errand(long)])
+  day.deliver(at("08:00"), [decline(2, "ann")])
+  day.deliver(at("08:10"), [])
+  day.deliver(at("08:10"), [accept(3, "ann"), accept(4, "ann")])
+  expect ending(edit day)[3..7] == [
+    "08:10 offer ann u at 08:11 in visit 3",
+    "08:10 offer ann a at 08:11 in visit 3",
+    "08:10 withdraw a from ann: urgent_work",
+    "08:31 visited room 3 for u+a",
+  ]
 }

@@ -273,6 +273,14 @@ test "someone who's free later can't spare the person who brings two errands for
   check_crash_before_withdrawal(201196, is_ward_changed: false, accepts_all: false)
 }
 
+test "work can be pushed aside, and an offer to move it be accepted, with no alert between" {
+  check_crash_before_withdrawal(200, is_ward_changed: false, accepts_all: true)
+}
+
+test "work doesn't come along into time that's promised to someone's second urgent offer" {
+  check_crash_before_withdrawal(6731978959831366838, is_ward_changed: false, accepts_all: false)
+}
+
 fn check_crash_before_withdrawal(seed: u64, is_ward_changed: Bool, accepts_all: Bool) {
   var rng = random.new(seed)
   ward = Layout.generate(edit rng)

@@ -16,7 +16,7 @@ pub spec fn is_safe(ward: Ward, board: Board, visit: Visit) -> Bool {
       and board.shifts.get(job.staff) is some(shift)
       and stay.end <= (shift.until else stay.end)
       and (is_nowhere_else(board.visits, visit.id, job.staff, stay)
-        or overlaps_only_its_move(board.visits, visit, job, visit.turn(at)))
+        or overlaps_only_what_it_replaces(board, visit, job, visit.turn(at)))
   }
 }
 
@@ -35,20 +35,25 @@ spec fn is_nowhere_else(visits: [Visit], id: Int, staff: Str, stay: Span) -> Boo
 }
 
 // Whether all that the job overlaps is work that it's offered in place of, or the other way round.
-spec fn overlaps_only_its_move(visits: [Visit], visit: Visit, job: Job, turn: Span) -> Bool {
-  every other in visits {
+spec fn overlaps_only_what_it_replaces(board: Board, visit: Visit, job: Job, turn: Span) -> Bool {
+  every other in board.visits {
     every at, theirs in other.jobs {
       if other.id != visit.id and theirs.staff == job.staff and other.turn(at).overlaps(turn) {
-        is_offered_instead(visit, job, theirs) or is_offered_instead(other, theirs, job)
+        is_offered_instead(board, visit, job, theirs)
+          or is_offered_instead(board, other, theirs, job)
       }
     }
   }
 }
 
-spec fn is_offered_instead(visit: Visit, job: Job, earlier: Job) -> Bool {
-  job.status is :offered(_) and earlier.offer < job.offer and any each in visit.jobs {
-    each.offer == job.offer and each.errand.id == earlier.errand.id
-  }
+spec fn is_offered_instead(board: Board, visit: Visit, job: Job, earlier: Job) -> Bool {
+  is_move = visit.jobs.any(each => each.offer == job.offer and each.errand.id == earlier.errand.id)
+  is_asked_again = job.errand.urgent
+    and board.tickets.get(job.errand.id) is some(ticket)
+    and ticket.passes.any(pass => pass.staff == job.staff)
+  job.status is :offered(_)
+    and earlier.offer < job.offer
+    and (is_move or is_asked_again and earlier.status is :accepted and not earlier.errand.urgent)
 }
 
 // Returns a rule that the visit breaks, as an addition to the board or in place of one with its id.
@@ -76,7 +81,7 @@ fn is_elsewhere(board: Board, visit: Visit, staff: Str) -> Bool {
     or is_nowhere_else(board.visits, visit.id, staff, visit.stay_of(staff))
     or every at, job in visit.jobs {
       if job.staff == staff {
-        overlaps_only_its_move(board.visits, visit, job, visit.turn(at))
+        overlaps_only_what_it_replaces(board, visit, job, visit.turn(at))
       }
     }
 
@@ -91,7 +96,7 @@ fn is_elsewhere(board: Board, visit: Visit, staff: Str) -> Bool {
 // Whether the person with the job at this position could end up with something else to do then.
 pub fn is_double_booked(board: Board, visit: Visit, at: Size) -> Bool {
   claim if not result {
-    overlaps_only_its_move(board.visits, visit, visit.jobs[at], visit.turn(at))
+    overlaps_only_what_it_replaces(board, visit, visit.jobs[at], visit.turn(at))
   }
 
   (job, turn) = (visit.jobs[at], visit.turn_of(at))
@@ -99,16 +104,22 @@ pub fn is_double_booked(board: Board, visit: Visit, at: Size) -> Bool {
     if other.id == visit.id { continue }
     for place, theirs in other.jobs {
       if theirs.staff != job.staff or not other.turn_of(place).overlaps(turn) { continue }
-      if not replaces(visit, job, theirs) and not replaces(other, theirs, job) { return true }
+      if not replaces(board, visit, job, theirs) and not replaces(board, other, theirs, job) {
+        return true
+      }
     }
   }
 
   false
 }
 
-// Whether this job is in an unanswered offer to move the earlier one.
-fn replaces(visit: Visit, job: Job, earlier: Job) -> Bool {
-  not job.is_accepted()
-    and earlier.offer < job.offer
-    and visit.jobs.any(each => each.is_for(job.offer, earlier.errand.id))
+// Whether this job is in an unanswered offer to move the earlier one, or is urgent work that the
+// person is being asked about again, while they keep the routine work that they've accepted.
+fn replaces(board: Board, visit: Visit, job: Job, earlier: Job) -> Bool {
+  if job.is_accepted() or job.offer <= earlier.offer { return false }
+  visit.jobs.any(each => each.is_for(job.offer, earlier.errand.id))
+    or job.errand.urgent
+      and board.tickets[job.errand.id].passes_by(job.staff) > 0
+      and earlier.is_accepted()
+      and not earlier.errand.urgent
 }

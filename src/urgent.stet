@@ -163,7 +163,7 @@ fn offer(edit desk: Desk, ticket: Ticket, slot: Slot) -> List<Ticket> {
   // forward. But if the errand is still in that visit, it keeps the jobs behind it out of the way.
   var in_the_way = List<Job>(), behind = List<Job>()
   for visit in desk.board.visits {
-    jobs = jobs_in_the_way(visit, slot)
+    jobs = visit.in_the_way(slot.staff, slot.work)
     if jobs.first()?.errand.id == ticket.errand.id {
       behind.extend(jobs[1..])
     } else {
@@ -171,6 +171,8 @@ fn offer(edit desk: Desk, ticket: Ticket, slot: Slot) -> List<Ticket> {
     }
   }
 
+  // Someone who has passed on it before keeps what they've accepted, unless they accept this too.
+  if ticket.passes_by(slot.staff) > 0 { in_the_way.retain(job => not job.is_accepted()) }
   desk.withdraw(:urgent_work, (job, _) => in_the_way.has(job))
 
   var share = Share { staff: slot.staff, errands: [ticket.errand.id] }
@@ -185,16 +187,6 @@ fn offer(edit desk: Desk, ticket: Ticket, slot: Slot) -> List<Ticket> {
     .map(job => desk.board.tickets[job.errand.id])
 }
 
-fn jobs_in_the_way(visit: Visit, slot: Slot) -> List<Job> {
-  if not visit.keeps_busy(slot.staff, slot.work) { return [] }
-  var jobs = List<Job>()
-  for at, job in visit.jobs {
-    if job.staff == slot.staff and visit.turn_of(at).end > slot.work.start { jobs.push(job) }
-  }
-
-  jobs
-}
-
 // Whether these accepted jobs could move with the errand, so that the door still opens only once.
 fn can_come_along(desk: Desk, errand: Errand, slot: Slot, jobs: [Job]) -> Bool {
   var visit = Visit.new(0, errand.room, slot.work.start)
@@ -207,7 +199,12 @@ fn can_come_along(desk: Desk, errand: Errand, slot: Slot, jobs: [Job]) -> Bool {
     }
   }
 
+  // Their old time may be promised to another urgent errand that the person is being asked about.
+  theirs = Span { start: slot.work.end, end: visit.span().end }
   not desk.ward.disturbs(errand.room, visit.noise().respect(), visit.span())
+    and desk.board.visits.all(
+      other => other.has(errand.id) or not other.keeps_busy(slot.staff, theirs)
+    )
 }
 
 // Returns a booked visit in which the errand would be done at exactly the same time as alone. An
@@ -259,7 +256,9 @@ fn bring_one_forward(edit desk: Desk) -> Bool {
 
   // An unanswered offer is taken back first, unless that would move accepted urgent work up into
   // the slot. Then the new offer overtakes it.
-  if not desk.board.visits.any(visit => shields_urgent_work(jobs_in_the_way(visit, slot))) {
+  if not desk.board.visits.any(
+    visit => shields_urgent_work(visit.in_the_way(slot.staff, slot.work))
+  ) {
     desk.withdraw(
       :brought_forward,
       (job, _) => job.errand.id == ticket.errand.id and not job.is_accepted(),

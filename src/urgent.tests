@@ -1,6 +1,7 @@
 import ./errand { Errand }
 import ./event { ErrandId }
 import ./fixtures { at, drilling, example_ward, linen, urgently }
+import ./lists
 import ./replay { Replay }
 import ./story { accept, decline, ending, exact_ending, morning, morning_on, on_duty }
 
@@ -163,5 +164,22 @@ test "they drop it as they accept" {
     "10:41:20 ann accepts 4",
     "10:47:00 visited for u from 10:42:00",
     "11:07:00 visited for bath from 10:47:00",
+  ]
+}
+
+test "meanwhile both times are kept from other errands" {
+  var day = bath_and_spill()
+  day.deliver(at("10:41") + 10s, [:errand(linen("c", "101", "08:00", "11:30"))])
+  expect exact_ending(edit day, at("10:41"))[1] == "10:41:10 offer 4: ann c at 11:00:00"
+}
+
+test "and the lists show both visits, even if they start together" {
+  var day =
+    morning(["ann"], [spill("u", "3"), linen("a", "2", "08:11", "08:16")], accepts_all: false)
+  day.deliver(at("08:00"), [decline(1, "ann"), accept(2, "ann")])
+  day.deliver(at("08:10"), [])
+  expect lists.format(day.desk.ward, day.desk.board, at("08:10"), none).lines()[1..] == [
+    "ann    2027-03-01 08:11 to 08:16  2     accepted  linen (a)",
+    "ann    2027-03-01 08:11 to 08:16  3     offered   linen (u), URGENT",
   ]
 }

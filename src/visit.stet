@@ -131,6 +131,18 @@ pub fn Visit.keeps_busy(self, staff: Str, during: Span) -> Bool {
   stay.length() > 0s and stay.overlaps(during)
 }
 
+// Returns the jobs that the person would have to drop, to be somewhere else at this time: those
+// that they wouldn't have finished by then.
+pub fn Visit.in_the_way(self, staff: Str, during: Span) -> List<Job> {
+  if not @keeps_busy(staff, during) { return [] }
+  var jobs = List<Job>()
+  for at, job in @jobs {
+    if job.staff == staff and @turn_of(at).end > during.start { jobs.push(job) }
+  }
+
+  jobs
+}
+
 // A job is done after that person's earlier ones. The limit is far beyond the last Moment, and only
 // keeps the number within an Int.
 pub spec fn Visit.turn(self, at: Size) -> Span {
