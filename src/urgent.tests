@@ -183,3 +183,35 @@ test "and the lists show both visits, even if they start together" {
     "ann    2027-03-01 08:11 to 08:16  3     offered   linen (u), URGENT",
   ]
 }
+
+// Ann has been at an hour's errand since 09:00, and bo has accepted some cleaning for 10:00.
+// Returns what's decided when five urgent minutes come at 09:58.
+fn with_both_busy(margin: Duration, long_by: Str, cleaning: Errand) -> List<Text> {
+  long = Errand { ..linen("a", "101", "08:00", long_by), minutes: 60 }
+  errands = [long, Errand { ..cleaning, skill: "cleaning" }]
+  var day = morning_on(example_ward(margin), ["ann", "bo"], errands)
+  day.deliver(at("09:58"), [:errand(urgently(linen("u", "103", "08:00", "12:00")))])
+  ending(edit day)[2..]
+}
+
+test "the person who goes is one whose routine work can still be done afterward" {
+  expect with_both_busy(30m, "10:30", linen("b", "102", "08:00", "10:35")) == [
+    "09:58 withdraw b from bo: urgent_work",
+    "09:58 offer bo u at 09:59 in visit 3",
+    "09:58 offer bo b at 10:04 in visit 4",
+    "10:00 visited room 101 for a",
+    "10:04 visited room 103 for u",
+    "10:09 visited room 102 for b",
+  ]
+}
+
+test "even if that wastes most of an hour" {
+  lines = with_both_busy(240m, "14:00", linen("b", "102", "10:00", "10:05"))
+  expect lines[0] == "09:58 withdraw a from ann: urgent_work"
+  expect lines.all(line => not line.contains("missed"))
+}
+
+test "if either's can, it's whoever has spent less time on the errand in hand" {
+  expect with_both_busy(240m, "14:00", linen("b", "102", "08:00", "14:05"))[0]
+    == "09:58 withdraw b from bo: urgent_work"
+}
