@@ -1,6 +1,9 @@
+import random
+import ./dispatch
 import ./errand { Errand }
 import ./event { ErrandId }
-import ./fixtures { at, drilling, example_ward, linen, urgently }
+import ./message
+import ./fixtures { at, board_with, small_ward, drilling, example_ward, linen, urgently }
 import ./lists
 import ./replay { Replay }
 import ./story { accept, decline, ending, exact_ending, morning, morning_on, on_duty }
@@ -214,4 +217,76 @@ test "even if that wastes most of an hour" {
 test "if either's can, it's whoever has spent less time on the errand in hand" {
   expect with_both_busy(240m, "14:00", linen("b", "102", "08:00", "14:05"))[0]
     == "09:58 withdraw b from bo: urgent_work"
+}
+
+// One errand of someone's visit.
+data Piece { errand: Errand, door: Moment, start: Moment, end: Moment }
+
+// Returns the errands of a visit or two, in order, from about 09:00.
+fn workload(staff: Str, edit rng: random.Rng) -> List<Piece> {
+  var pieces = List<Piece>(), time = at("09:00")
+  for _ in 0..rng.between(1, 2) {
+    time += rng.below(4) * 5m
+    (door, lengths) = (time, List.filled_by(rng.between(1, 3), _ => rng.between(1, 6) * 5))
+    for minutes in lengths {
+      errand = Errand {
+        ..linen("{staff}{pieces.size}", "2", "08:00", "09:00"),
+        by: door + lengths.sum() * 1m + rng.below(8) * 5m,
+        minutes: u32(minutes),
+      }
+
+      pieces.push(Piece { errand, door, start: time, end: time + minutes * 1m })
+      time += minutes * 1m
+    }
+  }
+
+  pieces
+}
+
+// Returns whether any of this would be dropped for urgent work, how much would then have no time
+// left, and how much time would have been spent for nothing.
+fn waste(pieces: [Piece], now: Moment, urgent: Span) -> (Bool, Int, Duration) {
+  clashes = pieces.filter(piece => piece.start < urgent.end and urgent.start < piece.end)
+  dropped = pieces.filter(piece => {
+    clashes.any(clash => clash.door == piece.door and clash.start <= piece.start)
+  })
+
+  lost = dropped.count(piece => urgent.end + (piece.end - piece.start) > piece.errand.by)
+  in_hand = dropped.first_where(piece => piece.start <= now)
+  (not dropped.is_empty(), lost, now - (in_hand?.start else now))
+}
+
+test "urgent work starts at once, with whoever loses fewest errands and then least time" (
+  seed: u64,
+  is_asked_again: Bool,
+) {
+  var rng = random.new(seed)
+  staff = ["ann", "bo", "di"]  // in the order in which ties go
+  work = Map.of(staff, name => (name, workload(name, edit rng)))
+  now = at("09:00") + rng.below(60) * 1m
+  errand = Errand {
+    ..spill("u", "3"),
+    from: now + rng.between(1, 3).pow(2) * 1m,
+    minutes: u32(rng.between(1, 30)),
+  }
+
+  routine = staff.flat_map(name => work[name].map(piece => piece.errand))
+  var desk = Desk.new(small_ward(), board_with(staff, routine + [errand]), at("08:00"))
+  for name, pieces in work {
+    for visit in pieces.chunks_by(piece => piece.door) {
+      share = Share { staff: name, errands: visit.map(piece => piece.errand.id) }
+      _ = desk.offer(none, "2", visit[0].door, share)
+      message.handle(edit desk, accept(desk.board.last_offer, name))
+    }
+
+    if is_asked_again {
+      _ = desk.offer(none, "3", at("17:00"), Share { staff: name, errands: ["u"] })
+      message.handle(edit desk, decline(desk.board.last_offer, name))
+    }
+  }
+
+  _ = dispatch.step(edit desk, now, _ => {})
+  booking = desk.board.on_offer("u") else panic("anyone could go")
+  expect booking.turn.start == errand.from
+  expect booking.job.staff == staff.min_by(name => waste(work[name], now, booking.turn))
 }
