@@ -1,6 +1,9 @@
 # Notes
 
 ## Open questions about the spec
+- **When choosing whom to call away, should a noisy errand count as lost if only a quiet period stops it
+  being done afterward?** It doesn't, since the ticket speaks only of its window. So it can be dropped and
+  missed, when someone else would only have lost time.
 - **Should an errand that's short of its margin wait, so that one that's due later can keep all of its
   own?** It doesn't, as a rule: errands are placed in order of deadline, since the one that's due first has
   the least time in hand. So a late arrival can cost another errand some of its margin.
@@ -66,7 +69,9 @@
   its new offer is accepted. That can take many offers.
 - If it's the soonest way, an urgent errand takes someone off routine work, even work in hand. That
   work is planned again in full. Someone free goes instead if they could start as soon, unless they've
-  passed on it more often or another urgent errand could use them then.
+  passed on it more often or another urgent errand could use them then. Of people who are otherwise equal,
+  it takes whoever would drop fewest errands that, each taken alone, no longer fit their windows after it,
+  and then whoever has spent least time on the errand in hand that they'd drop.
 - Someone who has declined an urgent errand, or let it lapse, keeps their accepted routine work when they're
   asked again. If they accept, its `withdrawn` comes straight after that `accepted`, behind any for work that
   has changed hands. Meanwhile both times are kept from other errands, no waiting errand joins either visit,

@@ -115,7 +115,8 @@ fn find_slot(ward: Ward, staff: Roster, person: Size, errand: Errand, now: Momen
 
 // Returns the earliest slot. Among equals, it asks whoever has passed on the errand least. Then it
 // spares people who could be starting on the other urgent errands, then those who would have to
-// drop routine work, and then those whose skills may be needed.
+// drop routine work, then those who would waste more by that, and then those whose skills may be
+// needed.
 fn choose(
   ward: Ward,
   board: Board,
@@ -143,6 +144,7 @@ fn choose(
       ticket.passes_by(slot.staff),
       wanted.count(other => other.staff == slot.staff and other.work.overlaps(slot.work)),
       drops_routine_work(board, slot),
+      waste_of(board, slot, now),
       others.count(other => skills.has(other.errand.skill)),
       skills.size,
     )
@@ -154,6 +156,33 @@ fn drops_routine_work(board: Board, slot: Slot) -> Bool {
     visit.keeps_busy(slot.staff, slot.work)
       and visit.jobs.any(job => job.staff == slot.staff and not job.errand.urgent)
   })
+}
+
+// What someone loses by taking a slot: the errands that would no longer fit their windows after it,
+// and the time that they've spent on the one in hand. Lower is better.
+data Waste { errands: Int = 0, time: Duration = 0s }
+
+Waste is Ordered
+
+fn waste_of(board: Board, slot: Slot, now: Moment) -> Waste {
+  var waste = Waste {}
+  for visit in board.visits {
+    jobs = visit.in_the_way(slot.staff, slot.work)
+
+    // The errand is being brought forward from this visit, and the jobs behind it aren't dropped.
+    if jobs.any(job => job.errand.urgent and job.is_accepted()) { continue }
+    for job in jobs {
+      // Nothing is lost with an offer to move an errand, since its holder keeps it.
+      held = board.holder(job.errand.id)
+      if job.errand.urgent or held is some(booking) and booking.job != job { continue }
+      if job.errand.window_from(slot.work.end).length() < job.errand.length() { waste.errands += 1 }
+      if held is some(booking) and booking.turn.start < now {
+        waste.time += now - booking.turn.start
+      }
+    }
+  }
+
+  waste
 }
 
 // Returns the urgent errands that were in the way, in the order in which they were booked.
