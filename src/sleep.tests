@@ -1,11 +1,12 @@
 // Generated days with staff to spare, on which no room's own quiet period is broken without need.
 import random { Rng }
 import ./errand { Errand }
-import ./fixtures { at, board_with, linen, small_ward, urgently }
+import ./fixtures { at, board_with, clock_time, example_ward, linen, small_ward, urgently }
 import ./layout { Layout }
+import ./message { Message }
 import ./planner
 import ./replay { Replay }
-import ./story { ending, morning, on_duty }
+import ./story { ending, morning, morning_on, on_duty }
 
 type Stretches = List<(Moment, Moment)>
 
@@ -152,4 +153,49 @@ test "errands that wait to share a visit in the quiet period still share it when
   day.deliver(at("12:50"), [])
   expect ending(edit day).filter(line => line.contains("visited"))
     == ["13:23 visited room 1 for a+b+c"]
+}
+
+fn lasting(minutes: u32, errand: Errand) -> Errand { Errand { ..errand, minutes } }
+
+fn overnight(errand: Errand) -> Errand { Errand { ..errand, by: errand.by + 24h } }
+
+fn visits_in(edit day: Replay) -> List<Text> {
+  day.finish()
+  day.entries.filter_map(entry => {
+    :visited(visit) = entry.event.value else return none
+    "{visit.errands.join("+")} from {clock_time(visit.start)} to {clock_time(visit.end)}"
+  })
+}
+
+test "one errand isn't put off so long that it leaves another no time before the night" {
+  errands = [linen("a", "101", "08:00", "05:00"), linen("b", "101", "21:40", "06:10")]
+  var day = morning_on(example_ward(), ["ann"], errands.map(each => lasting(15, overnight(each))))
+  expect visits_in(edit day) == ["a from 21:25 to 21:40", "b from 21:45 to 22:00"]
+}
+
+test "that holds when there's only just time for both" {
+  errands = [linen("a", "101", "21:29", "05:00"), linen("b", "101", "21:45", "06:10")]
+  var day = morning_on(example_ward(), ["ann"], [])
+  day.deliver(at("21:29"), errands.map(each => Message.errand(lasting(15, overnight(each)))))
+  expect visits_in(edit day) == ["a from 21:30 to 21:45", "b from 21:45 to 22:00"]
+}
+
+test "and when they only fit in another order than that of their deadlines" {
+  errands = [
+    lasting(15, linen("a", "101", "11:55", "13:10")),
+    lasting(20, linen("b", "101", "12:25", "15:10")),
+    lasting(10, linen("c", "101", "12:40", "14:10")),
+  ]
+  var day = morning_on(example_ward(each(0s, 15m)), ["ann"], errands)
+  expect visits_in(edit day).last() == "c from 12:50 to 13:00"
+}
+
+test "an errand shares the visit that has to wake the patient, and leaves a booked one alone" {
+  var day = morning_on(example_ward(), ["ann"], [])
+  day.deliver(at("12:00"), [
+    :errand(lasting(10, linen("b", "101", "13:15", "14:20"))),
+    :errand(lasting(15, linen("c", "101", "12:55", "14:00"))),
+  ])
+  day.deliver(at("12:25"), [:errand(linen("a", "101", "12:30", "13:20"))])
+  expect visits_in(edit day) == ["a from 12:55 to 13:00", "c+b from 13:35 to 14:00"]
 }
