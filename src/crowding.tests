@@ -20,16 +20,22 @@ fn done_plainly(staff: [Str], errands: [Errand], shifts: [RotaShift] = []) -> In
 }
 
 // Returns the plain plan that's made at 08:00. Someone who has `shifts` is only counted on from
-// half an hour into each.
-fn plain_plan(staff: [Str], errands: [Errand], shifts: [RotaShift] = []) -> List<Stint> {
+// half an hour into each. With `spares_sleep`, room 1's errands keep out of its quiet period.
+fn plain_plan(
+  staff: [Str],
+  errands: [Errand],
+  shifts: [RotaShift] = [],
+  spares_sleep: Bool = false,
+) -> List<Stint> {
   var stints = List<Stint>()
   for errand in errands.sorted_by(errand => errand.by) {
     length = Int(errand.minutes) * 1m
     var start = max(errand.from else at("08:01"), at("08:01"))
     while start + length <= errand.by {
       end = start + length
-      is_hushed =
-        errand.noise is :noisy and errand.room != "3" and start < at("15:00") and at("13:00") < end
+      would_wake =
+        errand.noise is :noisy and errand.room != "3" or spares_sleep and errand.room == "1"
+      is_hushed = would_wake and start < at("15:00") and at("13:00") < end
       free = staff.first_where(name => {
         own = shifts.filter(shift => shift.staff == name)
         can_do(name, errand)
@@ -203,6 +209,12 @@ fn errands_in(plan: [planner.Proposal]) -> Int {
   plan.sum(visit => visit.shares.sum(share => share.errands.size))
 }
 
+fn wakings_in(plan: [planner.Proposal]) -> Int {
+  plan.count(visit => {
+    visit.room == "1" and visit.span.start < at("15:00") and at("13:00") < visit.span.end
+  })
+}
+
 test "whatever the margin, no plan does fewer errands than the plain one" (seed: u64) {
   set_time_limit(120s)
   var rng = random.new(seed)
@@ -256,13 +268,20 @@ test "a margin never costs a plan an errand, or wakes a patient more often for a
     (staff, errands) = (few_staff(edit rng), crowded_errands(edit rng))
     harms = [0s, some_margin(edit rng)].map(margin => {
       plan = first_plan(staff, errands, margin)
-      wakings = plan.count(visit => {
-        visit.room == "1" and visit.span.start < at("15:00") and at("13:00") < visit.span.end
-      })
-
-      (errands.size - errands_in(plan), wakings)
+      (errands.size - errands_in(plan), wakings_in(plan))
     })
 
     expect harms[1] <= harms[0]
+  }
+}
+
+test "nobody is woken if a plain plan does every errand outside the quiet periods" (seed: u64) {
+  set_time_limit(120s)
+  var rng = random.new(seed)
+  for _ in 0..50 {
+    (staff, errands) = (few_staff(edit rng), crowded_errands(edit rng))
+    if plain_plan(staff, errands, spares_sleep: true).size < errands.size { continue }
+    margin = if rng.chance(0.5) { 0s } else { some_margin(edit rng) }
+    expect wakings_in(first_plan(staff, errands, margin)) == 0
   }
 }

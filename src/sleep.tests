@@ -1,8 +1,8 @@
-// Generated days with staff to spare, on which no room's own quiet period is broken without need.
+// Days on which no room's own quiet period is broken without need.
 import random { Rng }
 import ./errand { Errand }
 import ./fixtures { at, board_with, clock_time, example_ward, linen, small_ward, urgently }
-import ./layout { Layout }
+import ./layout { Layout, some_margin }
 import ./message { Message }
 import ./planner
 import ./replay { Replay }
@@ -37,10 +37,11 @@ test "that holds whatever the margin" (seed: u64, are_sent_together: Bool, minut
   check_wakings(seed, are_sent_together, minutes * 1m)
 }
 
-// Long runs found these days. With no margin, the patient is still woken twice.
+// Long runs found these days.
 test "an errand shares the night's visit, and doesn't keep a booked one going into the night" {
-  check_wakings(1324, are_sent_together: true, margin: 1m)
-  check_wakings(13305632491863537289, are_sent_together: false, margin: 1m)
+  margin = each(0s, 1m)
+  check_wakings(1324, are_sent_together: true, margin)
+  check_wakings(13305632491863537289, are_sent_together: false, margin)
 }
 
 test "an errand that joins a booked visit couldn't have been done before it arrived" {
@@ -198,4 +199,86 @@ test "an errand shares the visit that has to wake the patient, and leaves a book
   ])
   day.deliver(at("12:25"), [:errand(linen("a", "101", "12:30", "13:20"))])
   expect visits_in(edit day) == ["a from 12:55 to 13:00", "c+b from 13:35 to 14:00"]
+}
+
+fn any_margin(edit rng: Rng) -> Duration {
+  if rng.chance(0.5) { 0s } else { some_margin(edit rng) }
+}
+
+// The quiet periods of the example ward's rooms.
+fn quiet_in(room: Str) -> Stretches {
+  night = (at("22:00"), at("06:00") + 24h)
+  if room == "101" { [(at("13:00"), at("15:00")), night] } else { [night] }
+}
+
+fn wakings_in(edit day: Replay) -> Int {
+  day.finish()
+  day.entries.count(entry => {
+    entry.event.value is :visited(visit) and touches(quiet_in(visit.room), visit.start, visit.end)
+  })
+}
+
+// Whether one person could do them all from `since` on, in some order, and wake nobody.
+fn can_spare_all(errands: [Errand], since: Moment) -> Bool {
+  errands.is_empty() or errands.any(first => {
+    (quiet, length) = (quiet_in(first.room), Int(first.minutes) * 1m)
+    earliest = max(since, first.from else since)
+    (quiet.map(stretch => stretch.1) + [earliest]).any(start => {
+      earliest <= start
+        and start + length <= first.by
+        and not touches(quiet, start, start + length)
+        and can_spare_all(errands.filter(other => other != first), start + length)
+    })
+  })
+}
+
+test "one person with up to five errands wakes nobody, if there's any way not to" (seed: u64) {
+  set_time_limit(120s)
+  var rng = random.new(seed)
+  for _ in 0..20 {
+    (edge, ward) = (at(["13:00", "22:00"][rng.below(2)]), example_ward(any_margin(edit rng)))
+    var errands = List<Errand>()
+    for number in 0..rng.between(2, 5) {
+      (from, minutes) = (edge - rng.between(1, 16) * 5m, rng.between(1, 4) * 5)
+      by = from + minutes * 1m + rng.below([12, 36, 110][rng.below(3)]) * 5m
+      errand = linen("{number}", "{rng.between(101, 102)}", "08:00", "09:00")
+      errands.push(Errand { ..errand, from, by, minutes: u32(minutes) })
+    }
+
+    if not can_spare_all(errands, at("08:01")) { continue }
+    plan = planner.plan(ward, board_with(["ann"], errands), at("08:00"))
+    expect plan.all(visit => not touches(quiet_in(visit.room), visit.span.start, visit.span.end))
+
+    // Nor is that way lost, as the day is planned again.
+    if plan.sum(visit => visit.shares[0].errands.size) < errands.size { continue }
+    var day = morning_on(ward, ["ann"], errands)
+    expect wakings_in(edit day) == 0
+  }
+}
+
+test "errands that have to wake a patient, and could share a visit, only do so once" (seed: u64) {
+  set_time_limit(120s)
+  var rng = random.new(seed)
+  for _ in 0..10 {
+    // The first fits before the nap. The rest don't, and all fit from 13:20 to 14:05.
+    var day = morning_on(example_ward(any_margin(edit rng)), ["ann"], []), now = at("12:00")
+    var errands: List<Errand> = [linen("a", "101", "12:30", "13:{rng.between(2, 6) * 5}")]
+    for number in 0..rng.between(2, 3) {
+      minutes = rng.between(2, 3) * 5
+      errands.push(Errand {
+        ..linen("{number}", "101", "08:00", "09:00"),
+        from: at("13:05") - minutes * 1m + rng.below(6) * 5m,
+        by: at("14:05") + rng.below(10) * 5m,
+        minutes: u32(minutes),
+      })
+    }
+
+    rng.shuffle(edit errands)
+    for errand in errands {
+      now += rng.below(9) * 1m
+      day.deliver(now, [:errand(errand)])
+    }
+
+    expect wakings_in(edit day) == 1
+  }
 }
