@@ -4,12 +4,6 @@
 - **When choosing whom to call away, should a noisy errand count as lost if only a quiet period stops it
   being done afterward?** It doesn't, since the ticket speaks only of its window. So it can be dropped and
   missed, when someone else would only have lost time.
-- **Should an errand that's short of its margin wait, so that one that's due later can keep all of its
-  own?** It doesn't, as a rule: errands are placed in order of deadline, since the one that's due first has
-  the least time in hand. So a late arrival can cost another errand some of its margin.
-- **May plans with no margin change, to mend a rare needless waking?** An errand can keep a booked visit
-  going into the quiet period, when it could have shared a later visit there. That's mended if there's a
-  margin, but with none, every answer has to be as before. It's one condition in src/sleep.stet.
 
 ## Rules that must always hold
 1. An urgent errand is never delayed to save a door opening, or to spare routine work.
@@ -27,7 +21,7 @@
 9. Nobody is offered work just because the rota names them, and no urgent errand waits for a shift if
    someone on duty could go.
 10. A restart forgets neither the rota nor who has turned up.
-11. With a margin of 0, every answer is as if there were no such setting.
+11. A margin of 0 is the same as leaving it out.
 12. Whatever the margin, no plan does fewer errands than the plain one.
 13. Being asked again about an urgent errand costs nobody their accepted routine work, unless they accept.
 
@@ -50,6 +44,8 @@
 - An errand has its margin if the whole visit ends that long before its `by`. One that can't starts its own
   work as early as it can, even if that takes a second person, a visit of its own or someone who has passed
   on it more often. Others join its visit if that doesn't make it start later.
+- An errand that's short of its margin doesn't wait so that one that's due later can keep all of its own.
+  So a late arrival can cost another errand some of its margin.
 - Nothing joins a visit, or moves to an urgent one, if that would cost an errand its margin, unless it gets
   an errand done or saves a visit in the room's quiet period. That goes for an urgent errand too, which then
   has a visit of its own at the same time.

@@ -24,6 +24,14 @@ pub data Task {
 
 pub fn Task.passes_by(self, person: Size) -> Int { @passed.get(person) else 0 }
 
+// Returns its last start that's outside the room's own quiet periods.
+pub fn Task.last_harmless_start(self, ward: Ward) -> Moment? {
+  ward.find_start(@room, :own_room, @window.starts_for(@length), @length, :latest)
+}
+
+// Whether it can only be done in one of those.
+pub fn Task.is_confined(self, ward: Ward) -> Bool { @last_harmless_start(ward) is none }
+
 pub data Pick { task: Frozen<Task>, person: Size }
 
 // A routine errand's deadline, and when its own work would end.
@@ -88,6 +96,14 @@ pub fn Draft.span(self) -> Span { Span { start: @start, end: @start + roster.lon
 
 pub fn Draft.wakes(self, ward: Ward) -> Bool {
   not @stays.is_empty() and ward.disturbs(@room, :own_room, @span())
+}
+
+// Whether it's a routine visit that only wakes the patient for its picks, and not for what's
+// booked.
+pub fn Draft.wakes_for_picks(self, ward: Ward) -> Bool {
+  if @is_urgent or @picks.is_empty() or not @wakes(ward) { return false }
+  end = @booked_turns.map(turn => turn.done).max() else return true
+  not ward.disturbs(@room, :own_room, Span { start: @start, end })
 }
 
 // Whether the patient is disturbed anyway, so that errands may join it even in the quiet period.

@@ -23,7 +23,7 @@ pub fn plan(
   var slots = Map<Text, Slot>()
   for task in tasks {
     respect = task.noise.respect()
-    preferred: Respect = if spares_sleep and respect is :nothing { :own_room } else { respect }
+    preferred = if spares_sleep { waking_nobody(task) } else { respect }
     var found = first_slot(staff, task, preferred, ward)
     if found is none and preferred != respect { found = first_slot(staff, task, respect, ward) }
     slot = found else continue
@@ -32,6 +32,67 @@ pub fn plan(
   }
 
   slots
+}
+
+// A search tries every order of this many tasks, and a plan makes only so many searches. Nothing
+// else, not even an urgent errand, is handled meanwhile.
+const search_size = 5
+const max_searches = 8
+
+// Returns a slot outside the quiet periods for each task that it can. They go in order of their
+// last chance of that, and one that doesn't fit is tried in every order with those just before it.
+pub fn plan_waking_nobody(
+  take staff: Roster,
+  tasks: [Frozen<Task>],
+  ward: Ward,
+) -> Map<Text, Slot> {
+  by_last_chance = tasks
+    .filter_map(task => (try task.last_harmless_start(ward) + task.length, task))
+    .sorted_by(((end, _)) => end)
+  var slots = Map<Text, Slot>(), placed = List<Frozen<Task>>(), searches = 0
+  for (_, task) in by_last_chance {
+    if fit_all(edit staff, edit slots, [task], ward) {
+      placed.push(task)
+    } else if searches < max_searches {
+      searches += 1
+      var trial = copy staff
+      rivals = placed.last_items(search_size - 1)
+      for rival in rivals { trial.release(slots[rival.id].start, [slots[rival.id].stay]) }
+      if fit_all(edit trial, edit slots, rivals + [task], ward) {
+        staff = trial
+        placed.push(task)
+      }
+    }
+  }
+
+  slots
+}
+
+// Books them all outside the quiet periods, in the first order that fits. If none does, it changes
+// nothing, and returns false.
+fn fit_all(
+  edit staff: Roster,
+  edit slots: Map<Text, Slot>,
+  tasks: [Frozen<Task>],
+  ward: Ward,
+) -> Bool {
+  firsts = tasks.filter_map(task => first_slot(staff, task, waking_nobody(task), ward))
+  if firsts.size < tasks.size { return false }
+  for at, slot in firsts {
+    staff.book(slot.start, [slot.stay])
+    if fit_all(edit staff, edit slots, tasks[..at] + tasks[at + 1..], ward) {
+      slots[tasks[at].id] = slot
+      return true
+    }
+
+    staff.release(slot.start, [slot.stay])
+  }
+
+  tasks.is_empty()
+}
+
+fn waking_nobody(task: Task) -> Respect {
+  if task.noise is :noisy { :neighbors_too } else { :own_room }
 }
 
 fn first_slot(staff: Roster, task: Task, respect: Respect, ward: Ward) -> Slot? {

@@ -58,12 +58,19 @@ fn arrange(booked: Sketch, ward: Ward, board: Board, now: Moment, last: [Proposa
     keep_up(edit sketch, slots, booked, tasks, ward)
   }
 
-  // The same goes for margins, and for whatever aiming early has crowded out.
-  if ward.margin > 0s and sketch.cost(ward) > booked.cost(ward) {
+  // The same goes for sleep, for margins, and for whatever aiming early has crowded out.
+  if sketch.may_wake_needlessly(ward)
+      or ward.margin > 0s and sketch.cost(ward) > booked.cost(ward) {
     for order in [waiting.sorted_by(task => task.by), as_planned(last, tasks, booked.roster)] {
       slots = plain.plan(copy booked.roster, order, ward, spares_sleep: true)
       rescue.keep_up(edit sketch, slots, booked, tasks, ward)
     }
+  }
+
+  // Errands may only fit around a quiet period in another order.
+  if sketch.may_wake_needlessly(ward) {
+    slots = plain.plan_waking_nobody(copy booked.roster, tasks, ward)
+    rescue.keep_up(edit sketch, slots, booked, tasks, ward)
   }
 
   for room in sketch.rooms.keys() {

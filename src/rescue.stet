@@ -1,5 +1,5 @@
-// Wins back margins. Putting one errand off can take the only time at which another could have had
-// its margin, just as it can crowd one out altogether.
+// Wins back margins and sleep. Putting one errand off can take the only time at which another could
+// have had its margin or woken nobody, just as it can crowd one out altogether.
 import ./draft { Draft, Task }
 import ./margin { Shortfall }
 import ./plain { Slot }
@@ -42,7 +42,7 @@ fn left_behind(sketch: Sketch, slots: Map<Text, Slot>, ward: Ward) -> List<Text>
 }
 
 fn is_behind(draft: Draft, slots: Map<Text, Slot>, ward: Ward) -> Bool {
-  if draft.booked is none and draft.wakes(ward) and draft.picks.all(pick => {
+  if draft.wakes_for_picks(ward) and draft.picks.all(pick => {
     slots.get(pick.task.id) is some(slot) and not slot.wakes(draft.room, ward)
   }) {
     return true

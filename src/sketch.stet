@@ -36,6 +36,13 @@ pub fn Sketch.harm(self, ward: Ward) -> (Int, Int) {
   (@unplaced.size, wakings)
 }
 
+// Whether a patient is woken only for errands that could each be done at another time.
+pub fn Sketch.may_wake_needlessly(self, ward: Ward) -> Bool {
+  @rooms.any((_, drafts) => drafts.any(each => {
+    each.wakes_for_picks(ward) and each.picks.all(pick => not pick.task.is_confined(ward))
+  }))
+}
+
 // A plan's first three priorities, in order.
 pub fn Sketch.cost(self, ward: Ward) -> ((Int, Int), Shortfall) {
   (@harm(ward), margin.total(@rooms.map((_, drafts) => draft.shortfall_of(drafts, ward))))

@@ -11,9 +11,9 @@ pub fn protect(edit sketch: Sketch, room: Str, booked: Sketch, last: [Proposal],
 
   // In order of deadline, an errand that's confined to the quiet period can join one that isn't,
   // and so miss a visit that it could have shared with another that is.
-  if waking.any(draft => draft.picks.any(pick => not is_confined(pick.task, ward))) {
+  if waking.any(draft => draft.picks.any(pick => not pick.task.is_confined(ward))) {
     try_order(edit sketch, room, ward, tasks => {
-      tasks.sorted_by(task => (not is_confined(task, ward), task.aim))
+      tasks.sorted_by(task => (not task.is_confined(ward), task.aim))
     })
   }
 
@@ -29,13 +29,11 @@ pub fn protect(edit sketch: Sketch, room: Str, booked: Sketch, last: [Proposal],
   }
 
   // An errand may be keeping a booked visit going into the quiet period, when it could share
-  // another that's there. That can happen with no margin too, but those plans have to stay as they
-  // were.
-  if ward.margin > 0s
-      and waking.any(draft => draft.booked is not none and not draft.picks.is_empty()) {
+  // another that's there.
+  if waking.any(draft => draft.booked is not none and not draft.picks.is_empty()) {
     var (blank, tasks) = sketch.unplan_all(room, booked)
     blank.pin()
-    in_order = tasks.sorted_by(task => (not is_confined(task, ward), task.aim))
+    in_order = tasks.sorted_by(task => (not task.is_confined(ward), task.aim))
     try_placing(edit sketch, room, blank, in_order, ward)
   }
 }
@@ -65,9 +63,4 @@ fn try_placing(
 
 fn wakings(sketch: Sketch, room: Str, ward: Ward) -> Int {
   sketch.rooms[room].count(draft => draft.wakes(ward))
-}
-
-fn is_confined(task: Task, ward: Ward) -> Bool {
-  starts = task.window.starts_for(task.length)
-  ward.find_start(task.room, :own_room, starts, task.length, :latest) is none
 }
