@@ -2,11 +2,13 @@
 import random
 import ./errand { Errand }
 import ./event { RotaShift }
-import ./fixtures { at, board_with, clock_time, drilling, linen, small_ward, urgently }
+import ./fixtures {
+  at, board_with, clock_time, drilling, example_ward, linen, small_ward, urgently,
+}
 import ./layout { Layout, some_margin }
 import ./planner
 import ./replay { Replay }
-import ./story { ending, morning, on_duty, on_duty_until, shift }
+import ./story { ending, morning, morning_on, on_duty, on_duty_until, shift }
 
 fn day_with(staff: [Str], errands: [Errand]) -> Replay { morning(staff, errands, margin: 30m) }
 
@@ -276,4 +278,24 @@ test "with staff to spare and nobody to wake, an errand has its margin or else s
       expect soonest[id] + Int(errand.minutes) * 1m + ward.margin > errand.by
     }
   }
+}
+
+// With their margins, these would keep the urgent visit going into room 101's nap.
+fn midday_errands() -> List<Errand> {
+  [
+    lasting(20, linen("a", "101", "12:10", "14:45")),
+    lasting(10, linen("b", "101", "12:50", "14:15")),
+    Errand { ..urgently(linen("u", "101", "12:45", "13:30")), skill: "repair" },
+    lasting(10, linen("c", "101", "11:00", "12:55")),
+  ]
+}
+
+test "errands that can't have their margin don't cost a booked visit its own" {
+  room = each("103", "101")
+  errands = midday_errands() + [linen("d", room, "08:00", "10:00")]
+  var day = morning_on(example_ward(30m), ["ann", "bo", "cy"], errands)
+  day.deliver(at("09:10"), [:errand(lasting(30, linen("e", room, "08:00", "18:00")))])
+  visits = visits_in(edit day)
+  expect visits[0] == "09:30 visited room {room} for d"
+  expect room == "101" or visits.last() == "17:30 visited room 103 for e"
 }
