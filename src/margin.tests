@@ -6,8 +6,11 @@ import ./fixtures {
   at, board_with, clock_time, drilling, example_ward, linen, small_ward, urgently,
 }
 import ./layout { Layout, some_margin }
+import ./message { Message }
 import ./planner
 import ./replay { Replay }
+import ./span { Span }
+import ./ward { Person, Ward }
 import ./story { ending, morning, morning_on, on_duty, on_duty_until, shift }
 
 fn day_with(staff: [Str], errands: [Errand]) -> Replay { morning(staff, errands, margin: 30m) }
@@ -298,4 +301,67 @@ test "errands that can't have their margin don't cost a booked visit its own" {
   visits = visits_in(edit day)
   expect visits[0] == "09:30 visited room {room} for d"
   expect room == "101" or visits.last() == "17:30 visited room 103 for e"
+}
+
+// An errand whose window opens in the hours before this time, or just after it.
+fn errand_near(edge: Moment, id: Str, room: Str, edit rng: random.Rng) -> Errand {
+  (from, minutes) = (edge + rng.between(-24, 3) * 5m, rng.between(1, 4) * 5)
+  by = from + minutes * 1m + rng.between(1, 30) * 5m
+  Errand { ..linen(id, room, "08:00", "09:00"), from, by, minutes: u32(minutes) }
+}
+
+// Returns how often a plan wakes room 102's patient, and how many of its errands lack their margin.
+fn cost_in_102(day: Replay) -> (Int, Int) {
+  (ward, board, now) = (day.desk.ward, day.desk.board, day.desk.now)
+  var visits = Map<Int, (Span, List<Text>)>()
+  for visit in board.visits.filter(each => each.room == "102") {
+    visits[visit.id] = (visit.span(), visit.jobs.map(job => job.errand.id))
+  }
+
+  for number, proposal in planner.plan(ward, board, now).filter(each => each.room == "102") {
+    edit visit = visits.get_or_insert(proposal.visit else (-1 - number), (proposal.span, []))
+    visit = (proposal.span, visit.1 + proposal.shares.flat_map(share => share.errands))
+  }
+
+  (
+    visits.count((_, visit) => visit.0.end > at("22:00")),
+    visits.values()
+      .sum(((span, ids)) => ids.count(id => span.end + ward.margin > board.tickets[id].errand.by)),
+  )
+}
+
+test "with staff to spare, one room's errands don't cost another's their margin" (seed: u64) {
+  set_time_limit(120s)
+  var rng = random.new(seed)
+  names = List.filled_by(12, number => "{number}")
+  staff = names.map(name => Person { name, skills: [if name == "0" { "repair" } else { "aide" }] })
+  for _ in 0..20 {
+    ward = Ward { ..example_ward(rng.between(4, 12) * 5m), staff }
+    var day = Replay.new(ward, at("08:00"), accepts_all: true)
+    day.deliver(at("08:00"), names.map(name => on_duty(name)))
+
+    // Room 102's are in the daytime or around nightfall, and the first may have been booked.
+    edge = at(["18:00", "22:00"][rng.below(2)])
+    errands =
+      List.filled_by(rng.between(2, 6), number => errand_near(edge, "{number}", "102", edit rng))
+    day.deliver(at("08:00"), errands.map(errand => Message.errand(errand)))
+    now = if rng.chance(0.5) { day.next_step else panic("they're open") } else { at("09:00") }
+    day.deliver(now, [])
+
+    // Room 101's are for the next day.
+    others = if rng.chance(0.5) {
+      midday_errands()
+    } else {
+      List.filled_by(4, number => errand_near(at("13:00"), "x{number}", "101", edit rng))
+    }
+
+    alone = cost_in_102(day)
+    day.deliver(now, others.map(errand => Message.errand(Errand {
+      ..errand,
+      from: errand.from.map(from => from + 24h),
+      by: errand.by + 24h,
+    })))
+
+    expect cost_in_102(day) <= alone
+  }
 }
