@@ -49,6 +49,7 @@
 - Nothing joins a visit, or moves to an urgent one, if that would cost an errand its margin, unless it gets
   an errand done or saves a visit in the room's quiet period. That goes for an urgent errand too, which then
   has a visit of its own at the same time.
+- With staff to spare, one room's errands don't cost another's their margin.
 - Offers stand when the margin is changed.
 - Noisy work that fits between the quiet periods nowhere in three days is taken to fit nowhere, even
   if a later change of the clocks would make room for it.

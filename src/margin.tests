@@ -294,8 +294,8 @@ fn midday_errands() -> List<Errand> {
 }
 
 test "errands that can't have their margin don't cost a booked visit its own" {
-  room = each("103", "101")
-  errands = midday_errands() + [linen("d", room, "08:00", "10:00")]
+  (room, from) = each(("103", "08:00"), ("101", "09:25"))
+  errands = midday_errands() + [linen("d", room, from, "10:00")]
   var day = morning_on(example_ward(30m), ["ann", "bo", "cy"], errands)
   day.deliver(at("09:10"), [:errand(lasting(30, linen("e", room, "08:00", "18:00")))])
   visits = visits_in(edit day)
@@ -332,6 +332,14 @@ fn cost_in_102(day: Replay) -> (Int, Int) {
 
 test "with staff to spare, one room's errands don't cost another's their margin" (seed: u64) {
   set_time_limit(120s)
+  check_other_room(seed)
+}
+
+test "that holds when the margin takes another grouping of all that room's errands" {
+  check_other_room(6118041619262644920)
+}
+
+fn check_other_room(seed: u64) {
   var rng = random.new(seed)
   names = List.filled_by(12, number => "{number}")
   staff = names.map(name => Person { name, skills: [if name == "0" { "repair" } else { "aide" }] })

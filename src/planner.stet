@@ -36,7 +36,12 @@ pub fn plan(ward: Ward, board: Board, now: Moment, last: [Proposal] = []) -> Lis
   if ward.margin > 0s and sketch.harm(ward) > booked.harm(ward) {
     var safer = arrange(booked, Ward { ..ward, margin: 0s }, board, now, last)
     if safer.harm(ward) < sketch.harm(ward) {
-      rescue.tighten(edit safer, waiting_tasks(ward, board, booked.roster, now), ward)
+      tasks = waiting_tasks(ward, board, booked.roster, now)
+      rescue.tighten(edit safer, booked, tasks, ward)
+      rescue.replan_rooms(edit safer, booked, tasks, ward, (edit trial, room) => {
+        polish(edit trial, room, booked, ward, board, now, last)
+      })
+
       sketch = safer
     }
   }
@@ -73,14 +78,24 @@ fn arrange(booked: Sketch, ward: Ward, board: Board, now: Moment, last: [Proposa
     rescue.keep_up(edit sketch, slots, booked, tasks, ward)
   }
 
-  for room in sketch.rooms.keys() {
-    sleep.protect(edit sketch, room, booked, last, ward)
-
-    // A visit that's brought forward still gets full notice, so that there's time to reassign it.
-    stretch.lengthen(edit sketch, room, board.quiet_since(room) else now, now + ward.notice, ward)
-  }
-
+  for room in sketch.rooms.keys() { polish(edit sketch, room, booked, ward, board, now, last) }
   sketch
+}
+
+// Improves one room's visits, around those of the others.
+fn polish(
+  edit sketch: Sketch,
+  room: Str,
+  booked: Sketch,
+  ward: Ward,
+  board: Board,
+  now: Moment,
+  last: [Proposal],
+) {
+  sleep.protect(edit sketch, room, booked, last, ward)
+
+  // A visit that's brought forward still gets full notice, so that there's time to reassign it.
+  stretch.lengthen(edit sketch, room, board.quiet_since(room) else now, now + ward.notice, ward)
 }
 
 // Returns them in order of arrival.

@@ -62,13 +62,13 @@ fn is_behind(draft: Draft, slots: Map<Text, Slot>, ward: Ward) -> Bool {
 
 // Gives margins to a sketch that was made without any, one visit at a time, wherever that loses no
 // errand and wakes nobody. One visit's move can make room for another's, so it goes round again.
-pub fn tighten(edit sketch: Sketch, tasks: [Frozen<Task>], ward: Ward) {
+pub fn tighten(edit sketch: Sketch, booked: Sketch, tasks: [Frozen<Task>], ward: Ward) {
   by_id = Map.of(tasks, task => (task.id, task))
   in_order = tasks.sorted_by(task => task.aim)
   for _ in 0..max_rounds {
     var has_improved = false
     for task in in_order {
-      if replan_visit(edit sketch, task, by_id, ward) { has_improved = true }
+      if replan_visit(edit sketch, booked, task, by_id, ward) { has_improved = true }
     }
 
     if not has_improved { return }
@@ -79,6 +79,7 @@ pub fn tighten(edit sketch: Sketch, tasks: [Frozen<Task>], ward: Ward) {
 // that was better.
 fn replan_visit(
   edit sketch: Sketch,
+  booked: Sketch,
   first: Task,
   by_id: Map<Text, Frozen<Task>>,
   ward: Ward,
@@ -86,15 +87,46 @@ fn replan_visit(
   drafts = sketch.rooms[first.room]
   if not drafts.any(each => begins_with(each, first) and each.is_short(ward)) { return false }
 
-  var (trial, old_tasks) = sketch.unplan_where(first.room, each => begins_with(each, first))
-  for task in old_tasks.map(each => by_id[each.id]).sorted_by(each => each.aim) {
-    trial.place(task, ward, :latest)
+  (blank, old_tasks) = sketch.unplan_where(first.room, booked, each => begins_with(each, first))
+
+  // They may only be better off if they don't keep another visit going, as into the quiet period.
+  for is_pinned in [false, true] {
+    var trial = copy blank
+    if is_pinned { trial.pin() }
+    for task in old_tasks.map(each => by_id[each.id]).sorted_by(each => each.aim) {
+      trial.place(task, ward, :latest)
+    }
+
+    if trial.unplaced.is_empty()
+        and cost_of(trial.rooms[first.room], ward) < cost_of(drafts, ward) {
+      sketch.adopt(first.room, trial)
+      return true
+    }
   }
 
-  is_better =
-    trial.unplaced.is_empty() and cost_of(trial.rooms[first.room], ward) < cost_of(drafts, ward)
-  if is_better { sketch.adopt(first.room, trial) }
-  is_better
+  false
+}
+
+// Plans each room of such a sketch afresh, with its margins and around the others, if that's better
+// for it. So a room that has to do without doesn't take the rest with it.
+pub fn replan_rooms(
+  edit sketch: Sketch,
+  booked: Sketch,
+  tasks: [Frozen<Task>],
+  ward: Ward,
+  polish: fn(edit Sketch, Str),
+) {
+  for room, own in tasks.sorted_by(task => task.aim).group_by(task => task.room) {
+    cost = cost_of(sketch.rooms[room], ward)
+    if cost == (0, Shortfall {}) { continue }
+    var (trial, old_tasks) = sketch.unplan_where(room, booked, _ => true)
+    if old_tasks.is_empty() { continue }
+    placed = Set.of(old_tasks.map(task => task.id))
+    for task in own.filter(each => placed.has(each.id)) { trial.place(task, ward, :latest) }
+    if not trial.unplaced.is_empty() { continue }
+    polish(edit trial, room)
+    if cost_of(trial.rooms[room], ward) < cost { sketch.adopt(room, trial) }
+  }
 }
 
 fn begins_with(visit: Draft, task: Task) -> Bool { visit.picks.first()?.task.id == task.id }

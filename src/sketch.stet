@@ -158,34 +158,31 @@ fn Sketch.try_joins(
 
 // Returns a sketch of just this room, with its new visits taken out again, and their tasks.
 pub fn Sketch.unplan(self, room: Str) -> (Sketch, List<Frozen<Task>>) {
-  @unplan_where(room, _ => true)
+  @unplan_where(room, self, draft => draft.booked is none)
 }
 
-// The same, but it only takes out those that `should_go` picks.
+// The same for the drafts that `should_go` picks. One that's booked goes back to how it is in
+// `booked`, without what was to join it.
 pub fn Sketch.unplan_where(
   self,
   room: Str,
+  booked: Sketch,
   should_go: fn(Draft) -> Bool,
 ) -> (Sketch, List<Frozen<Task>>) {
   var part = Sketch { roster: @roster }, tasks = List<Frozen<Task>>()
   for draft in @rooms[room] {
     part.roster.release(draft.start, draft.stays)
-    if draft.booked is none and should_go(draft) {
-      tasks.extend(draft.picks.map(pick => pick.task))
-    } else {
+    if not should_go(draft) {
       part.insert(draft)
+      continue
     }
+
+    tasks.extend(draft.picks.map(pick => pick.task))
+    id = draft.booked else continue
+    part.insert(booked.rooms[room].first_where(each => each.booked == id) else panic("it's booked"))
   }
 
   (part, tasks)
-}
-
-// Like `unplan`, but it also takes out what was to join the room's visits in `booked`.
-pub fn Sketch.unplan_all(self, room: Str, booked: Sketch) -> (Sketch, List<Frozen<Task>>) {
-  var part = Sketch { roster: @roster }
-  for draft in @rooms[room] { part.roster.release(draft.start, draft.stays) }
-  for draft in booked.rooms[room] { part.insert(draft) }
-  (part, @rooms[room].flat_map(draft => draft.picks.map(pick => pick.task)))
 }
 
 // Keeps the drafts so far from moving or growing longer.

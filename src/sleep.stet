@@ -31,7 +31,7 @@ pub fn protect(edit sketch: Sketch, room: Str, booked: Sketch, last: [Proposal],
   // An errand may be keeping a booked visit going into the quiet period, when it could share
   // another that's there.
   if waking.any(draft => draft.booked is not none and not draft.picks.is_empty()) {
-    var (blank, tasks) = sketch.unplan_all(room, booked)
+    var (blank, tasks) = sketch.unplan_where(room, booked, _ => true)
     blank.pin()
     in_order = tasks.sorted_by(task => (not task.is_confined(ward), task.aim))
     try_placing(edit sketch, room, blank, in_order, ward)
