@@ -351,6 +351,11 @@ fn Board.give_up(edit self, offer: Int, errand: Str, now: Moment) {
 // Someone who is sent away drops the rest of that visit too. That's noted at the first job, so that
 // no crash can leave the others to move up into time that has passed.
 fn Board.take_back(edit self, job: Withdrawal, now: Moment) {
+  claim every visit in old @visits { visit.has(job.errand) or @visits.has(visit) }
+  claim every id: Text {
+    if (old self).is_apart(id) { @is_apart(id) }
+  }
+
   if @dropped.find_where(each => each.job == job) is some(at) {
     return @release(job.offer, job.errand, @dropped.remove(at).at)
   }
