@@ -34,8 +34,8 @@ pub fn plan(
   slots
 }
 
-// A search tries every order of this many tasks, and a plan makes only so many searches. Nothing
-// else, not even an urgent errand, is handled meanwhile.
+// A search tries every order of this many tasks, and a plan that needs too many searches is given
+// up. Nothing else, not even an urgent errand, is handled meanwhile.
 const search_size = 5
 const max_searches = 8
 
@@ -51,18 +51,17 @@ pub fn plan_waking_nobody(
     .sorted_by(((end, _)) => end)
   var slots = Map<Text, Slot>(), placed = List<Frozen<Task>>(), searches = 0
   for (_, task) in by_last_chance {
-    if fit_all(edit staff, edit slots, [task], ward) {
-      placed.push(task)
-    } else if searches < max_searches {
+    if not fit_all(edit staff, edit slots, [task], ward) {
+      if searches == max_searches { return Map() }
       searches += 1
       var trial = copy staff
       rivals = placed.last_items(search_size - 1)
       for rival in rivals { trial.release(slots[rival.id].start, [slots[rival.id].stay]) }
-      if fit_all(edit trial, edit slots, rivals + [task], ward) {
-        staff = trial
-        placed.push(task)
-      }
+      if not fit_all(edit trial, edit slots, rivals + [task], ward) { continue }
+      staff = trial
     }
+
+    placed.push(task)
   }
 
   slots
