@@ -3,10 +3,12 @@
 set -e
 export TZ=UTC
 
-# Writes ward.json and script.jsonl. Errand n arrives n * $gap seconds after the start.
+# Writes ward.json and script.jsonl. Errand n arrives n * $gap seconds after the start, which is at
+# midnight unless an hour is given.
 generate() {
-  awk -v rooms="$1" -v staff="$2" -v errands="$3" -v gap="$4" '
+  awk -v rooms="$1" -v staff="$2" -v errands="$3" -v gap="$4" -v hour="${5:-0}" '
     function time(s) {
+      s += hour * 3600
       return sprintf("\"2027-03-%02dT%02d:%02d:%02dZ\"", 1 + s / 86400, s / 3600 % 24, s / 60 % 60, s % 60)
     }
     BEGIN {
@@ -66,6 +68,12 @@ replay 600
 
 generate 40 9 500 0
 add_margin 240
+replay 500
+
+# An evening with more errands than fit before the night.
+generate 40 9 500 0 19
+replay 500
+add_margin 30
 replay 500
 
 # Puts the staff on three shifts a day, in a rota for the month. One shift in 13 has a no-show.
