@@ -49,7 +49,6 @@
 - Nothing joins a visit, or moves to an urgent one, if that would cost an errand its margin, unless it gets
   an errand done or saves a visit in the room's quiet period. That goes for an urgent errand too, which then
   has a visit of its own at the same time.
-- With staff to spare, one room's errands don't cost another's their margin.
 - Offers stand when the margin is changed.
 - Noisy work that fits between the quiet periods nowhere in three days is taken to fit nowhere, even
   if a later change of the clocks would make room for it.
@@ -88,7 +87,7 @@
     so that they would, or so that the offer is no sooner or clashes, it's withdrawn with the move's cause.
 - Someone who is sent away from a visit drops the rest of their work in it. If the worker is cut off between
   those `withdrawn` events, the others come before the next `started`, and lists and reports already allow for
-  them. The message that caused them wasn't taken, and has to be sent again.
+  them. An `off_duty` or `on_duty` that caused them wasn't taken, and has to be sent again.
 - A new ward file doesn't affect a visit that has already begun when the worker starts. An errand whose
   deadline passes while the worker is stopped is reported as missed at the next start.
 - If a room leaves the ward file, its open errands keep to the quiet periods of every room, since it may
@@ -96,6 +95,8 @@
 - Someone who declines an errand, or lets it lapse, isn't asked about it again for ten minutes. After
   that, anyone who has passed on it less often goes first, unless it's urgent and they'd start later, or
   it would cost some of a margin.
+- Work behind an offer that lapses moves up, even if the worker was stopped at the time. That's then its
+  turn, for rule 6.
 - An offer can be declined until its visit starts, even after it was accepted. An errand can be
   canceled until work on it starts.
 - An errand that can never be done is reported at once. One with nobody to do it is reported

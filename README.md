@@ -5,11 +5,21 @@ errands off so that they can share a visit, unless going early leaves a longer s
 wakes nobody just to save a door opening. It offers each visit to staff, and reassigns what isn't
 accepted. An urgent errand goes at once, and flexible ones join it. Work that someone has accepted may
 be offered again, to be done sooner or to join an urgent visit, but it stays theirs until that new offer
-is accepted.
+is accepted. Someone who has passed on an urgent errand is asked again every ten minutes, but keeps the
+routine work that they've accepted unless they take it.
 
 The plan isn't perfect, and when staff are scarce it can miss an errand that another would have fitted
 in. The limit is that no plan does fewer of the waiting routine errands than the plain one would: each
 in a visit of its own, in order of deadline, as early as someone can go.
+
+It can also wake a patient, or lose a margin, where another plan wouldn't. These are the limits, apart from
+visits that have already been offered, and routine work that joins an urgent one:
+- A plan wakes nobody if the plain one could do every waiting errand outside the quiet periods, or if one
+  person has at most five and there's any way not to. With more to do and staff scarce, it can miss a way.
+- With staff to spare, each visit in a quiet period has an errand that has to be there. Several such errands
+  can still take more visits than they need.
+- With staff to spare, one room's errands don't cost another's their margin. Around a room's own quiet period,
+  its errands can still cost each other theirs, say by sharing a visit there. So can any, if staff are scarce.
 
 Build it with `stet build`, which writes tmp/main. The examples call that program `doors`.
 
@@ -144,35 +154,38 @@ passed on an errand, waking on time, and saving and printing events.
   unchanged until a `visited`, `missed` or `canceled` event names it, and is never open again. Only an
   open errand is booked, and while one is open, the next step is due by its deadline. That it's never held
   under two accepted offers at once is checked on every event, and the check is proved. That a restart
-  forgets nothing, that finished work is never taken back and planned again, and that work only changes
-  hands before its holder starts it, are only tested.
+  forgets nothing, that no errand counts as done before its turn, that finished work is never taken back and
+  planned again, and that work only changes hands before its holder starts it, are only tested.
 - **Reports.** A report's period is what was asked for, less any time before the first event or still
   to come. Its counts and its stretches of quiet are only tested.
 
 Nothing is proved about how good a routine plan is: that an errand is ever offered, has its margin or shares a
-visit, or that quiet work keeps out of its room's quiet periods. That's only tested, and REVIEWS.md has cases
-where a plan needlessly loses a margin or wakes a patient.
+visit, or that quiet work keeps out of its room's quiet periods. That's only tested, within the limits at the
+top of this page.
 
 **Checked on every offer:** noisy work keeps out of quiet periods, and the person has the skill, is on duty
-and isn't due in another room. An unanswered offer may overlap only the work that it would replace. The worker
-would stop rather than make an offer that breaks one of these rules, and it's proved that the check lets none
-through. That the planner doesn't propose one, and that a visit still keeps these rules after someone leaves,
-work changes hands or the ward file changes, are only tested.
+and isn't due in another room. An unanswered offer may overlap only the work that it would move, or if it's of
+an urgent errand that the person has passed on, their accepted routine work. The worker would stop rather than
+make an offer that breaks one of these rules, and it's proved that the check lets none through. That the planner
+doesn't propose one, that accepting drops the work that's overlapped, and that a visit still keeps these rules
+after someone leaves, work changes hands or the ward file changes, are only tested.
 
 **Only tested**
-- An independent audit (src/audit.tests) reads the events of generated days. It checks rules 1 to 10 in
-  NOTES.md, that each alert is true and on time, and that work is only taken back for the cause given.
+- An independent audit (src/audit.tests) reads the events of generated days. It checks rules 1 to 10 and 13
+  in NOTES.md, that each alert is true and on time, and that work is only taken back for the cause given.
   That includes that a holder keeps their work until a move is accepted, with no alert about it. It also
   checks that each `no_show` is true and on time. The days have generated wards, margins, rotas, nights,
   clock changes and odd seconds, and restarts from any event. It accepts `nobody_free` for a routine errand if
   the only person free could be wanted for another that's yet to be offered.
+- That when everyone who could go is busy, urgent work takes whoever loses fewest errands, and then least time.
 - That each errand is still closed exactly once if the clock is set back.
 - Refusing a rota, the end that an `on_duty` gets, and that sending the same rota again changes nothing else.
 - Recovery from kills, power cuts and a failing disk, also as work changes hands, and running with a
   reader that's stuck.
 - With staff to spare, a routine visit only overlaps its room's quiet period if one of its errands has to.
-  With no margin there's a rare exception, which is at the top of NOTES.md. One person with nothing else to
-  do isn't always enough.
+- A plan wakes nobody if a plain one needn't, or if one person has up to five errands and any order would do.
+  In the second case nor does the whole day, if its first plan does them all. Up to three errands that have to
+  be in one quiet period share a visit, if one person could do them all where their windows overlap.
 - For one room, short errands that arrive together and a free member of staff, the plan has the fewest
   visits in the quiet period. If the room has none, it has the fewest visits possible, and then the
   longest quiet stretch, also across shifts. Errands for two skills share a visit if both are ever there at
@@ -185,12 +198,13 @@ work changes hands or the ward file changes, are only tested.
 - With staff to spare and no quiet periods, each routine errand has its margin if it could, and otherwise
   starts at once. If a plain plan does every errand and no room has a quiet period of its own, at least as many
   have their margin as in that plan.
-- That a margin of 0 changes nothing, and that offers stand when the margin is changed.
+- With staff to spare, errands for another room leave a room's plan with as many margins, or fewer wakings.
+- That a margin of 0 is the same as none, and that offers stand when the margin is changed.
 - With staff to spare, errands for tomorrow cost their own room at most one more opening today.
 - Of people who are equally free, nobody is asked again until everyone has been.
 
 A month of 15,000 errands replays in a few seconds, with or without a month's rota for sixty people. The
 plan is remade at every change, which takes about 0.2 s with 2,000 errands waiting in 40 rooms. With that
 rota it's up to 0.3 s, and about 0.01 s for 300 errands. A margin can make a crowded plan take three or four
-times as long. The journal keeps growing, and is read at each start. After a crash it may be copied as well,
-so leave room on the disk for two.
+times as long, and so can work that's crowded into a quiet period. The journal keeps growing, and is read at
+each start. After a crash it may be copied as well, so leave room on the disk for two.

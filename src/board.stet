@@ -30,8 +30,8 @@ pub type Board {
   pub readonly last_visit: Int = 0,
   // The jobs that have just changed hands, and whose `withdrawn` events are still to come.
   pub readonly handed_over: List<Withdrawal> = [],
-  // The jobs whose `withdrawn` events have to come after those. They're booked until then, since a
-  // journal from an earlier version may go on without them.
+  // The same for jobs that have just been dropped. These stay booked until their events come, since
+  // a journal from an earlier version may go on without them.
   pub readonly dropped: List<Dropped> = [],
   // The time of the first event, and when each room's door last closed.
   began: Moment? = none,
