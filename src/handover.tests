@@ -1,5 +1,8 @@
+import ./board { Board }
+import ./desk { Desk }
+import ./dispatch
 import ./errand { Errand }
-import ./event { ErrandId, Staff }
+import ./event { Entry, ErrandId, Opening, Staff, Withdrawal }
 import ./fixtures { at, linen, small_ward, urgently }
 import ./lists
 import ./message { Message }
@@ -213,4 +216,25 @@ test "accepted work isn't lost, or put first, when an unanswered errand ahead of
     "10:00:10 offer 5: ann v at 10:31:00",
   ]
   expect lines.has("10:46:00 visited for v from 10:41:00")
+}
+
+// Returns that day's board, if the journal ends just before the overtaken offer is withdrawn.
+fn cut_before_overtaken() -> Board {
+  var day = two_in_a_queue(v_from: "10:21", answers_u: false), board = Board.new()
+  day.deliver(at("10:00") + 10s, [cancel("t")])
+  for entry in day.entries {
+    if entry.event.value is :withdrawn(job) and job.errand == "u" { break }
+    board.apply(entry)
+  }
+
+  board
+}
+
+test "no door counts as opened if that's cut off, and the worker is stopped past the old time" {
+  var desk = Desk.new(small_ward(), cut_before_overtaken(), at("10:25"))
+  is_restart = each(true, false)  // or else it's for a report
+  if is_restart { dispatch.start(edit desk) }
+  dispatch.catch_up(edit desk)
+  expect desk.take_entries().all(entry => entry.event.value is not :visited(_))
+  expect desk.board.visits.map(visit => visit.start) == [at("10:41")]
 }

@@ -281,6 +281,10 @@ test "work doesn't come along into time that's promised to someone's second urge
   check_crash_before_withdrawal(6731978959831366838, is_ward_changed: false, accepts_all: false)
 }
 
+test "a late withdrawal of an overtaken offer opens no door" {
+  check_crash_before_withdrawal(8559762065032925600, is_ward_changed: false, accepts_all: false)
+}
+
 fn check_crash_before_withdrawal(seed: u64, is_ward_changed: Bool, accepts_all: Bool) {
   var rng = random.new(seed)
   ward = Layout.generate(edit rng)
