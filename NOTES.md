@@ -85,6 +85,7 @@
     and that has a new number if others are still on the old one.
   - No such offer is made if the holder would start before the time to answer is over. If they move up
     so that they would, or so that the offer is no sooner or clashes, it's withdrawn with the move's cause.
+    After a crash, that too is before the next `started`.
 - Someone who is sent away from a visit drops the rest of their work in it. If the worker is cut off between
   those `withdrawn` events, the others come before the next `started`, and lists and reports already allow for
   them. An `off_duty` or `on_duty` that caused them wasn't taken, and has to be sent again.

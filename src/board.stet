@@ -36,6 +36,7 @@ pub type Board {
   // The time of the first event, and when each room's door last closed.
   began: Moment? = none,
   closed_at: Map<Text, Moment> = Map(),
+  last_started: Moment? = none,
   last_visit_to: Map<Text, Int> = Map(),  // by room
   // The last moment that each person was on duty, as of when they last came or went.
   last_on_duty: Map<Text, Moment> = Map(),
@@ -173,7 +174,8 @@ pub fn Board.apply(edit self, entry: Entry) {
   if @began is none { @began = entry.at }
   if entry.event.value is not :withdrawn(_) { @dropped.clear() }
   match entry.event.value {
-    :started | :refused(_) => {}
+    :started => @last_started = entry.at
+    :refused(_) => {}
     :on_duty(shift) => {
       @shifts[shift.staff] = shift
       @last_on_duty[shift.staff] = entry.at
@@ -209,7 +211,8 @@ pub fn Board.apply(edit self, entry: Entry) {
     }
     :withdrawn(job) => match @handed_over.find(job) {
       some(at) => _ = @handed_over.remove(at)
-      none if job.cause is :brought_forward => @give_up(job.offer, job.errand, entry.at)
+      none if job.cause is :brought_forward =>
+        @give_up(job.offer, job.errand, @overtaken_at(job, entry.at))
       none => @take_back(job, entry.at)
     }
     :canceled(closed) | :missed(closed) => {
@@ -325,6 +328,12 @@ pub fn withdrawal_for_move(job: Job) -> Withdrawal {
 
 fn withdrawal_of(job: Job, cause: Cause) -> Withdrawal {
   Withdrawal { offer: job.offer, staff: job.staff, errand: job.errand.id, cause }
+}
+
+// An unanswered offer is overtaken before its door opens. A crash may make its withdrawal late, so
+// that counts from when its run started.
+fn Board.overtaken_at(self, job: Withdrawal, now: Moment) -> Moment {
+  if @holder(job.errand)?.job.offer == job.offer { now } else { min(@last_started else now, now) }
 }
 
 // Releases a job. If its time has been promised to a move, the person's later jobs can't move up

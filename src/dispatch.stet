@@ -69,10 +69,8 @@ pub fn wake(
 // Marks the start of a run. The ward file may have changed since the last one, so this takes back
 // the visits that no longer keep its rules.
 pub fn start(edit desk: Desk) {
-  // The last run may have been cut off partway through a step.
-  handover.announce(edit desk)
+  handover.finish_step(edit desk)
   desk.record(:started)
-  handover.withdraw_overtaken(edit desk, _ => true)
 
   var ruled_out = List<Job>()
   for visit in desk.board.visits {
@@ -87,7 +85,6 @@ pub fn start(edit desk: Desk) {
 
 // Records what has happened just because time has passed.
 pub fn catch_up(edit desk: Desk) {
-  handover.announce(edit desk)  // A report's journal may end partway through a step.
   lapse_offers(edit desk)
   handover.withdraw_overtaken(edit desk, _ => true)
   close_visits(edit desk)

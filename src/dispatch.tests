@@ -261,7 +261,8 @@ test "all of a visit that a new ward file rules out is taken back, even if that'
   for entry in first.take_entries()[..2] { saved.apply(entry) }
 
   var second = Desk.new(ward.parse(changed, Zone.new_utc()), saved, at("12:30"))
-  _ = step(edit second, at("12:30"), (edit each) => start(edit each))
+  start(edit second)
+  catch_up(edit second)
   expect second.take_entries().count(entry => entry.event.value is :missed(_)) == 2
 }
 

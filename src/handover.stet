@@ -12,6 +12,12 @@ pub fn announce(edit desk: Desk) {
   while desk.board.dropped.first()?.job is some(job) { desk.record(:withdrawn(job)) }
 }
 
+// Records the withdrawals that are missing, if the journal ends partway through a step.
+pub fn finish_step(edit desk: Desk) {
+  announce(edit desk)
+  withdraw_overtaken(edit desk, _ => true)
+}
+
 // Whether someone holds the errand, and would start it before an answer that's due at this time.
 pub fn is_too_late(board: Board, errand: Str, answer_by: Moment) -> Bool {
   board.holder(errand) is some(held) and held.turn.start < answer_by

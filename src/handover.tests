@@ -233,8 +233,17 @@ fn cut_before_overtaken() -> Board {
 test "no door counts as opened if that's cut off, and the worker is stopped past the old time" {
   var desk = Desk.new(small_ward(), cut_before_overtaken(), at("10:25"))
   is_restart = each(true, false)  // or else it's for a report
-  if is_restart { dispatch.start(edit desk) }
+  if is_restart { dispatch.start(edit desk) } else { finish_step(edit desk) }
   dispatch.catch_up(edit desk)
   expect desk.take_entries().all(entry => entry.event.value is not :visited(_))
   expect desk.board.visits.map(visit => visit.start) == [at("10:41")]
+}
+
+test "a journal from a version that did count it still reads" {
+  var board = cut_before_overtaken()
+  late = Withdrawal { offer: 2, staff: "ann", errand: "u", cause: :brought_forward }
+  opening = Opening { visit: 2, room: "3", start: at("10:21"), end: at("10:25"), errands: [] }
+  board.apply(Entry.new(at("10:25"), :started))
+  board.apply(Entry.new(at("10:25"), :withdrawn(late)))
+  expect board.apply(Entry.new(at("10:25"), :visited(opening))) succeeds
 }
