@@ -171,7 +171,7 @@ doesn't propose one, that accepting drops the work that's overlapped, and that a
 after someone leaves, work changes hands or the ward file changes, are only tested.
 
 **Only tested**
-- An independent audit (src/audit.tests) reads the events of generated days. It checks rules 1 to 10 and 13
+- An independent audit (src/audit.tests) reads the events of generated days. It checks rules 1 to 7
   in NOTES.md, that each alert is true and on time, and that work is only taken back for the cause given.
   That includes that a holder keeps their work until a move is accepted, with no alert about it. It also
   checks that each `no_show` is true and on time. The days have generated wards, margins, rotas, nights,
