@@ -199,3 +199,47 @@ test "a new margin moves what's planned, and not what has been offered" with sce
     }
   })
 }
+
+// Ann leaves at 10:20, partway through errand a. It's missed, and bo does b at 11:55.
+fn replay_abandoned_visit() {
+  errand = `"at":"2027-03-01T08:00:00Z","type":"errand","room":"103","skill":"aide","noise":"quiet"`
+  write_file(
+    "day.jsonl",
+    """
+      \{"at":"2027-03-01T08:00:00Z","type":"on_duty","staff":"ann"}
+      \{{errand},"id":"a","task":"a","by":"2027-03-01T10:35:00Z","minutes":30}
+      \{{errand},"id":"b","task":"b","by":"2027-03-01T12:00:00Z"}
+      \{"at":"2027-03-01T10:10:00Z","type":"on_duty","staff":"bo"}
+      \{"at":"2027-03-01T10:20:00Z","type":"off_duty","staff":"ann"}
+      """,
+  )
+  replay_example()
+}
+
+test "a report counts an abandoned visit as an interruption, with no errand done" with scenarios {
+  with_tool(() => {
+    replay_abandoned_visit()
+    period = "--from 2027-03-01T10:10:00Z --to 2027-03-01T11:58:00Z"
+    expect run_command("report ward.json day.journal {period}").stdout == """
+      2027-03-01 10:10 to 11:58
+
+      Room  Errands done  Missed  Interruptions  Longest quiet
+      101              0       0              0         1h 48m  2027-03-01 10:10 to 11:58
+      102              0       0              0         1h 48m  2027-03-01 10:10 to 11:58
+      103              0       1              2         1h 35m  2027-03-01 10:20 to 11:55
+
+      """
+  })
+}
+
+test "visit lists show abandoned work as planned again, or as having nobody" with scenarios {
+  with_tool(() => {
+    replay_abandoned_visit()
+    expect run_command("visits ward.json day.journal --at 2027-03-01T10:30:00Z").stdout == """
+      Staff  Visit                      Room  Status     Errand
+      bo     2027-03-01 11:55 to 12:00  103   planned    b (b)
+      -      by 2027-03-01 10:35        103   UNSTAFFED  a (a)
+
+      """
+  })
+}
