@@ -2,7 +2,7 @@
 // of the worker's logic.
 import ./errand { Errand }
 import ./event {
-  Alert, Answer, Entry, ErrandId, Event, Offer, Opening, Rota, RotaShift, Trouble, Withdrawal,
+  Alert, Answer, Entry, ErrandId, Event, Offer, Opening, Rota, Shift, Trouble, Withdrawal,
 }
 import ./layout { Layout }
 
@@ -36,7 +36,7 @@ type Audit {
   duties: List<Duty> = [],  // all that there have been
   rota: Rota = Rota { until: Moment.epoch(), shifts: [] },
   listed_at: Moment = Moment.epoch(),
-  no_shows: List<RotaShift> = [],
+  no_shows: List<Shift> = [],
   paused_until: Map<(Text, Text), Moment> = Map(),  // by errand and person
   // The urgent errands that are being moved, and the latest that each may now start.
   owed: Map<Text, Moment> = Map(),
@@ -162,14 +162,14 @@ fn Audit.note(edit self, entry: Entry) {
   now = entry.at
   match entry.event.value {
     :started | :refused(_) => {}
-    :on_duty(shift) => {
-      expect shift.until is not none or not @rota.shifts.any(listed => {
-        listed.staff == shift.staff and listed.from <= now + 1h and now < listed.until
+    :on_duty(duty) => {
+      expect duty.until is not none or not @rota.shifts.any(listed => {
+        listed.staff == duty.staff and listed.from <= now + 1h and now < listed.until
       })
 
-      @leaves_at[shift.staff] = shift.until else (now + forever)
-      @end_duty(shift.staff, now)
-      @duties.push(Duty { staff: shift.staff, start: now, end: @leaves_at[shift.staff] })
+      @leaves_at[duty.staff] = duty.until else (now + forever)
+      @end_duty(duty.staff, now)
+      @duties.push(Duty { staff: duty.staff, start: now, end: @leaves_at[duty.staff] })
     }
     :off_duty(person) => {
       @leaves_at[person.staff] = now
@@ -218,7 +218,7 @@ fn Audit.end_duty(edit self, staff: Str, now: Moment) {
   }
 }
 
-fn Audit.is_expected(self, shift: RotaShift, now: Moment) -> Bool {
+fn Audit.is_expected(self, shift: Shift, now: Moment) -> Bool {
   has_come = shift.from <= now and @duties.any(duty => {
     duty.staff == shift.staff and (shift.from <= duty.start or shift.from < duty.end)
   })
@@ -236,7 +236,7 @@ fn Audit.check_no_shows(self, now: Moment, next: Moment) {
 
 // Whether the errand is one for `no_cover`, if it has no offer.
 fn Audit.lacks_cover(self, errand: Errand, now: Moment) -> Bool {
-  chances = @leaves_at.map((staff, end) => RotaShift { staff, from: now, until: end })
+  chances = @leaves_at.map((staff, end) => Shift { staff, from: now, until: end })
     + @rota.shifts.filter(shift => @is_expected(shift, now))
   not errand.urgent
     and errand.by <= @rota.until
@@ -537,7 +537,7 @@ fn Audit.start_of(self, offer: Offer) -> Moment {
 
 fn leaves_before(event: Event, staff: Str, end: Moment) -> Bool {
   event is :off_duty(person) and person.staff == staff
-    or event is :on_duty(shift) and shift.staff == staff and (shift.until else end) < end
+    or event is :on_duty(duty) and duty.staff == staff and (duty.until else end) < end
 }
 
 // There has to be an urgent visit for it to join, and time for a second offer if the first lapses.

@@ -1,7 +1,7 @@
 // The state of the ward: who is on duty, which errands are open and which visits are booked. It
 // only changes by applying an event.
 import ./errand { Errand }
-import ./event { Answer, Cause, Entry, Event, Offer, Rota, RotaShift, Shift, Trouble, Withdrawal }
+import ./event { Answer, Cause, Duty, Entry, Event, Offer, Rota, Shift, Trouble, Withdrawal }
 import ./span { Span }
 import ./visit { Job, Status, Visit }
 
@@ -22,9 +22,9 @@ pub data Dropped { job: Withdrawal, at: Moment }
 pub type Board {
   pub readonly tickets: Map<Text, Ticket> = Map(),  // in order of arrival
   pub readonly visits: List<Visit> = [],
-  pub readonly shifts: Map<Text, Shift> = Map(),
+  pub readonly duties: Map<Text, Duty> = Map(),
   pub readonly rota: Frozen<Rota>? = none,
-  pub readonly no_shows: Set<RotaShift> = Set(),
+  pub readonly no_shows: Set<Shift> = Set(),
   pub readonly used_ids: Set<Text> = Set(),
   pub readonly last_offer: Int = 0,
   pub readonly last_visit: Int = 0,
@@ -79,7 +79,7 @@ pub fn Board.is_apart(self, errand: Str) -> Bool {
 
 // Whether nothing that bears on urgent work has changed, except that visits may have ended.
 pub spec fn Board.spares_urgent(self, was: Board, now: Moment) -> Bool {
-  identical(@shifts, was.shifts)
+  identical(@duties, was.duties)
     and every id, ticket in @tickets {
       was.tickets.get(id) is some(earlier)
         and earlier.errand == ticket.errand
@@ -157,7 +157,7 @@ pub fn Board.apply(edit self, entry: Entry) {
 
   // A rota puts nobody on or off duty, and leaves every offer as it was. So does a no-show.
   claim if entry.event.value is :rota(_) | :no_show(_) {
-    identical(@shifts, old @shifts) and identical(@visits, old @visits)
+    identical(@duties, old @duties) and identical(@visits, old @visits)
   }
 
   // Routine work leaves urgent work as it was.
@@ -176,16 +176,16 @@ pub fn Board.apply(edit self, entry: Entry) {
   match entry.event.value {
     :started => @last_started = entry.at
     :refused(_) => {}
-    :on_duty(shift) => {
-      @shifts[shift.staff] = shift
-      @last_on_duty[shift.staff] = entry.at
+    :on_duty(duty) => {
+      @duties[duty.staff] = duty
+      @last_on_duty[duty.staff] = entry.at
     }
     :off_duty(person) => {
       if @last_seen(person.staff, entry.at - 1us) is some(time) {
         @last_on_duty[person.staff] = time
       }
 
-      _ = @shifts.swap_remove(person.staff)
+      _ = @duties.swap_remove(person.staff)
     }
     :rota(listed) => @rota = Frozen.of(listed)
     :no_show(shift) => if not @no_shows.add(shift) { fail Inconsistent {} }
@@ -250,7 +250,7 @@ pub spec fn is_booked_in(offer: Offer, visit: Visit) -> Bool {
 }
 
 fn Board.book(edit self, offer: Offer) {
-  claim identical(@shifts, old @shifts)
+  claim identical(@duties, old @duties)
     and identical(@tickets, old @tickets)
     and identical(@used_ids, old @used_ids)
   claim every at, visit in old @visits { at < @visits.size and @visits[at].extends(visit) }
@@ -506,21 +506,21 @@ fn Board.booked_ids(self) -> Set<Text> {
 }
 
 pub fn Board.is_on_duty(self, staff: Str, work: Span) -> Bool {
-  @shifts.get(staff) is some(shift) and work.end <= (shift.until else work.end)
+  @duties.get(staff) is some(duty) and work.end <= (duty.until else work.end)
 }
 
 // Returns the last moment at which the person was on duty, if nothing changes until `now`. A duty
 // doesn't include its end.
 pub fn Board.last_seen(self, staff: Str, now: Moment) -> Moment? {
   known = try @last_on_duty.get(staff)
-  duty = @shifts.get(staff) else return known
+  duty = @duties.get(staff) else return known
   max(known, if duty.until is some(end) and end <= now { end - 1us } else { now })
 }
 
 // Whether there's nothing left to see to, apart from any shifts to come.
 pub fn Board.is_idle(self) -> Bool { @tickets.is_empty() and @visits.is_empty() }
 
-pub fn Board.listed_shifts(self) -> [RotaShift] {
+pub fn Board.listed_shifts(self) -> [Shift] {
   if @rota is some(listed) { listed.shifts } else { [] }
 }
 

@@ -17,7 +17,7 @@ spec fn could_start(
   end = time + errand.length()
   person.skills.has(errand.skill)
     and errand.fits(ward, time)
-    and (board.shifts.get(person.name) is some(duty) and end <= (duty.until else end)
+    and (board.duties.get(person.name) is some(duty) and end <= (duty.until else end)
       or expected.get(person.name) is some(shifts)
         and shifts.any(shift => shift.start <= time and end <= shift.end))
 }
@@ -61,7 +61,7 @@ pub fn is_lacking(
   window = errand.window_from(ward.earliest_start(now))
   for person in ward.staff {
     if not person.skills.has(errand.skill) { continue }
-    if board.shifts.get(person.name) is some(duty) {
+    if board.duties.get(person.name) is some(duty) {
       end = min(window.end, duty.until else window.end)
       if has_room(ward, errand, Span { ..window, end }) { return false }
     }

@@ -1,9 +1,9 @@
-import ./event { ErrandId, RotaShift }
+import ./event { ErrandId, Shift }
 import ./fixtures { at, drilling, linen, urgently }
 import ./story { decline, ending, morning, on_duty, on_duty_until, rota_of, shift }
 
 // Returns the alerts that come at 08:00, as the errand arrives. Ann is on duty until 15:00.
-fn first_alerts(shifts: [RotaShift], errand: Errand) -> Text {
+fn first_alerts(shifts: [Shift], errand: Errand) -> Text {
   var day = morning([], [])
   day.deliver(at("08:00"), [rota_of(shifts), on_duty_until("ann", "15:00"), :errand(errand)])
   day.entries

@@ -2,7 +2,7 @@
 // early as someone can go. This model of it shares none of the planner's logic.
 import random { Rng }
 import ./errand { Errand }
-import ./event { RotaShift }
+import ./event { Shift }
 import ./fixtures { at, board_with, clock_time, drilling, linen, small_ward }
 import ./layout { some_margin }
 import ./message { Message }
@@ -15,7 +15,7 @@ fn can_do(staff: Str, errand: Errand) -> Bool {
   staff == "di" or (staff == "cy") == (errand.skill == "repair")
 }
 
-fn done_plainly(staff: [Str], errands: [Errand], shifts: [RotaShift] = []) -> Int {
+fn done_plainly(staff: [Str], errands: [Errand], shifts: [Shift] = []) -> Int {
   plain_plan(staff, errands, shifts).size
 }
 
@@ -24,7 +24,7 @@ fn done_plainly(staff: [Str], errands: [Errand], shifts: [RotaShift] = []) -> In
 fn plain_plan(
   staff: [Str],
   errands: [Errand],
-  shifts: [RotaShift] = [],
+  shifts: [Shift] = [],
   spares_sleep: Bool = false,
 ) -> List<Stint> {
   var stints = List<Stint>()
@@ -122,14 +122,14 @@ test "nor does the whole day, though it's planned again as each visit is offered
 }
 
 // Most of the staff have a shift or two that start or end among the errands.
-fn shifts_among(staff: [Str], errands: [Errand], edit rng: Rng) -> List<RotaShift> {
-  var shifts = List<RotaShift>()
+fn shifts_among(staff: [Str], errands: [Errand], edit rng: Rng) -> List<Shift> {
+  var shifts = List<Shift>()
   for name in staff {
     var until = max((errands[0].from else at("08:00")) - 90m, at("08:00"))
     for _ in 0..rng.below(3) {
       from = until + rng.between(1, 12) * 5m
       until = from + rng.between(5, 24) * 5m
-      shifts.push(RotaShift { staff: name, from, until })
+      shifts.push(Shift { staff: name, from, until })
     }
   }
 

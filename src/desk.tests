@@ -1,6 +1,6 @@
 import sim
 import tasks
-import ./event { Shift }
+import ./event { Duty }
 import ./fixtures { at, board_with, drilling, linen, small_ward }
 
 fn morning_desk() -> Desk {
@@ -10,7 +10,7 @@ fn morning_desk() -> Desk {
     drilling("c", "2", "09:00", "16:00"),
   ]
   var desk = Desk.new(small_ward(), board_with(["ann", "di"], errands), at("08:00"))
-  desk.record(:on_duty(Shift { staff: "cy", until: at("12:00") }))
+  desk.record(:on_duty(Duty { staff: "cy", until: at("12:00") }))
   _ = desk.offer(none, "2", at("10:00"), Share { staff: "ann", errands: ["a"] })
   desk
 }

@@ -277,7 +277,7 @@ test "someone who has left the ward file can still go off duty, and give back th
   day.deliver(at("11:56"), [])
   var desk = restart(day, ward_file.replace("ann", "anne"), at("11:57"))
   message.handle(edit desk, :off_duty(Staff { staff: "ann" }))
-  expect desk.board.shifts.is_empty() and desk.board.waiting().size == 1
+  expect desk.board.duties.is_empty() and desk.board.waiting().size == 1
 }
 
 test "an offer stands when the worker starts again with a margin" {

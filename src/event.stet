@@ -6,7 +6,7 @@ import ./errand { Errand }
 
 pub type Event =
   | started
-  | on_duty(Shift)
+  | on_duty(Duty)
   | off_duty(Staff)
   | received(Errand)
   | offered(Offer)
@@ -20,16 +20,18 @@ pub type Event =
   | missed(ErrandId)
   | refused(Refusal)
   | rota(Rota)
-  | no_show(RotaShift)
+  | no_show(Shift)
 
-pub data Shift { staff: Text, until: Moment? = none }
+// Someone is at work, and can be offered errands.
+pub data Duty { staff: Text, until: Moment? = none }
+
 pub data Staff { staff: Text }
 pub data ErrandId { errand: Text }
 pub data Answer { offer: Int, staff: Text }
 
 // Every shift up to `until`. It says who should come, and puts nobody on duty.
-pub data Rota { until: Moment, shifts: List<RotaShift> }
-pub data RotaShift { staff: Text, from: Moment, until: Moment }
+pub data Rota { until: Moment, shifts: List<Shift> }
+pub data Shift { staff: Text, from: Moment, until: Moment }
 
 // One person's share of a visit. `end` is when that person will have finished.
 pub data Offer {

@@ -3,7 +3,7 @@ import time
 import zone { Zone }
 import ./board { Board }
 import ./errand { Errand }
-import ./event { Entry, Rota, RotaShift, Shift }
+import ./event { Duty, Entry, Rota, Shift }
 import ./ward { Ward }
 
 // Room 1 has a nap after lunch, and room 2 is next to it. Room 3 is far from both.
@@ -55,14 +55,14 @@ pub fn urgently(errand: Errand) -> Errand { Errand { ..errand, urgent: true } }
 
 // Returns a board on which these people came on duty at 08:00, and these errands arrived. Any
 // `shifts` are its rota.
-pub fn board_with(staff: [Str], errands: [Errand], shifts: [RotaShift] = []) -> Board {
+pub fn board_with(staff: [Str], errands: [Errand], shifts: [Shift] = []) -> Board {
   var board = Board.new()
   if not shifts.is_empty() {
     board.apply(Entry.new(at("08:00"), :rota(Rota { until: at("23:00"), shifts })))
   }
 
   for name in staff {
-    board.apply(Entry.new(at("08:00"), :on_duty(Shift { staff: name })))
+    board.apply(Entry.new(at("08:00"), :on_duty(Duty { staff: name })))
   }
 
   for errand in errands { board.apply(Entry.new(at("08:00"), :received(errand))) }

@@ -1,7 +1,7 @@
 // Mornings on the small ward, with a margin of half an hour.
 import random
 import ./errand { Errand }
-import ./event { RotaShift }
+import ./event { Shift }
 import ./fixtures {
   at, board_with, clock_time, drilling, example_ward, linen, small_ward, urgently,
 }
@@ -10,13 +10,13 @@ import ./message { Message }
 import ./planner
 import ./replay { Replay }
 import ./span { Span }
-import ./ward { Person, Ward }
 import ./story { ending, morning, morning_on, on_duty, on_duty_until, shift }
+import ./ward { Person, Ward }
 
 fn day_with(staff: [Str], errands: [Errand]) -> Replay { morning(staff, errands, margin: 30m) }
 
 // Describes each visit in the plan that's made at 08:00.
-fn planned(staff: [Str], errands: [Errand], shifts: [RotaShift] = []) -> List<Text> {
+fn planned(staff: [Str], errands: [Errand], shifts: [Shift] = []) -> List<Text> {
   planner.plan(small_ward(30m), board_with(staff, errands, shifts), at("08:00")).map(proposal => {
     shares = proposal.shares.map(share => "{share.staff}:{share.errands.join("+")}")
     "{clock_time(proposal.span.start)} {shares.join(" ")}"

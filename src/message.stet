@@ -2,7 +2,7 @@
 import json { Json }
 import ./desk { Desk }
 import ./errand { Errand }
-import ./event { Answer, ErrandId, Refusal, Rota, Shift, Staff }
+import ./event { Answer, Duty, ErrandId, Refusal, Rota, Staff }
 import ./handover
 import ./rota
 import ./span { is_on_calendar }
@@ -10,7 +10,7 @@ import ./span { is_on_calendar }
 pub type Message =
   | errand(Errand)
   | cancel(ErrandId)
-  | on_duty(Shift)
+  | on_duty(Duty)
   | off_duty(Staff)
   | accept(Answer)
   | decline(Answer)
@@ -26,7 +26,7 @@ table Problem     | reason: Str {
   past_deadline   | "the deadline has passed"
   unknown_errand  | "there is no such open errand"
   unknown_staff   | "there is no such member of staff"
-  past_shift      | "the shift has already ended"
+  past_duty       | "the shift has already ended"
   unknown_offer   | "that person has no such offer, or it has lapsed or been withdrawn"
   begun           | "the work has already begun"
   backward_shift  | "a shift ends before it starts"
@@ -66,19 +66,19 @@ fn act(edit desk: Desk, message: Message) {
   match message {
     :errand(errand) => receive(edit desk, errand)
     :cancel(target) => cancel(edit desk, target.errand)
-    :on_duty(shift) => {
-      if desk.ward.person(shift.staff) is none { fail Problem.unknown_staff }
-      until = shift.until else rota.end_of_shift(desk.board, shift.staff, desk.now)
+    :on_duty(duty) => {
+      if desk.ward.person(duty.staff) is none { fail Problem.unknown_staff }
+      until = duty.until else rota.end_of_shift(desk.board, duty.staff, desk.now)
       if until is some(end) {
-        if end <= desk.now { fail Problem.past_shift }
-        release_after(edit desk, shift.staff, end)
+        if end <= desk.now { fail Problem.past_duty }
+        release_after(edit desk, duty.staff, end)
       }
 
-      desk.record(:on_duty(Shift { ..shift, until }))
+      desk.record(:on_duty(Duty { ..duty, until }))
     }
     :off_duty(person) => {
       // They may have left the ward file since they came on duty.
-      is_known = desk.ward.person(person.staff) is not none or desk.board.shifts.has(person.staff)
+      is_known = desk.ward.person(person.staff) is not none or desk.board.duties.has(person.staff)
       if not is_known { fail Problem.unknown_staff }
       release_after(edit desk, person.staff, desk.now)
       desk.record(:off_duty(person))

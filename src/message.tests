@@ -1,4 +1,4 @@
-import ./event { RotaShift }
+import ./event { Shift }
 import ./fixtures { at, board_with, linen, small_ward }
 import ./planner { Share }
 import ./story { rota_of, shift }
@@ -50,13 +50,13 @@ test "messages about unknown people and errands are refused" {
   expect refusal(`{"type":"off_duty","staff":"zed"}`) == Problem.unknown_staff.reason
   expect refusal(`{"type":"cancel","errand":"z"}`) == Problem.unknown_errand.reason
   expect refusal(`{"type":"on_duty","staff":"cy","until":"2027-03-01T09:40:00Z"}`)
-    == Problem.past_shift.reason
+    == Problem.past_duty.reason
 }
 
 test "someone who leaves gives back the work that they won't finish" {
   var desk = desk_with_offer()
   handle(edit desk, :accept(Answer { offer: 1, staff: "ann" }))
-  handle(edit desk, :on_duty(Shift { staff: "ann", until: at("10:05") }))
+  handle(edit desk, :on_duty(Duty { staff: "ann", until: at("10:05") }))
   expect waiting(desk) == ["b"]
 
   desk.now = at("10:04")
@@ -74,7 +74,7 @@ test "work can be canceled or declined until it begins" {
   expect desk.board.tickets.keys() == ["a"]
 }
 
-fn rota_refusal(shifts: [RotaShift]) -> Text { refusal(json.encode(rota_of(shifts))) }
+fn rota_refusal(shifts: [Shift]) -> Text { refusal(json.encode(rota_of(shifts))) }
 
 test "a bad rota is refused, for the first reason that applies" {
   (late, empty) = (shift("bo", "15:00", "23:00"), shift("bo", "16:00", "16:00"))
@@ -96,11 +96,7 @@ test "a rota is taken unless someone has two shifts in the same hour" (
 ) {
   shifts = drawn.first_items(5).map(((is_ann, hour, length)) => {
     from = at("06:00") + hour * 1h
-    RotaShift {
-      staff: if is_ann { "ann" } else { "bo" },
-      from,
-      until: from + (length / 3 + 1) * 1h,
-    }
+    Shift { staff: if is_ann { "ann" } else { "bo" }, from, until: from + (length / 3 + 1) * 1h }
   })
 
   is_clashing = shifts.any(one => {
@@ -117,5 +113,5 @@ test "a rota replaces the last unless it's refused, and leaves duty and offers a
   handle(edit desk, rota_of([shift("cy", "09:00", "23:00")]))
   handle(edit desk, rota_of([shift("di", "09:00", "23:00"), shift("zed", "09:00", "23:00")]))
   expect desk.board.rota?.shifts == [shift("cy", "09:00", "23:00")]
-  expect desk.board.shifts == before.shifts and desk.board.visits == before.visits
+  expect desk.board.duties == before.duties and desk.board.visits == before.visits
 }

@@ -1,11 +1,11 @@
 import random
 import ./errand { Errand }
-import ./event { RotaShift }
+import ./event { Shift }
 import ./fixtures { at, board_with, clock_time, drilling, linen, small_ward }
 import ./story { shift }
 
 // Describes each visit in the plan that's made at 08:00.
-fn planned(staff: [Str], errands: [Errand], shifts: [RotaShift] = []) -> List<Text> {
+fn planned(staff: [Str], errands: [Errand], shifts: [Shift] = []) -> List<Text> {
   plan(small_ward(), board_with(staff, errands, shifts), at("08:00")).map(proposal => {
     shares = proposal.shares.map(share => "{share.staff}:{share.errands.join("+")}")
     "{clock_time(proposal.span.start)} room {proposal.room} {shares.join(" ")}"
@@ -171,8 +171,8 @@ test "a visit changes hands to an earlier shift, if another errand can only join
 }
 
 // A shift that can be left work in the first ten minutes of this hour, which counts from 09:00.
-fn shift_for(staff: Str, hour: Int) -> RotaShift {
-  RotaShift { staff, from: at("08:30") + hour * 1h, until: at("09:10") + hour * 1h }
+fn shift_for(staff: Str, hour: Int) -> Shift {
+  Shift { staff, from: at("08:30") + hour * 1h, until: at("09:10") + hour * 1h }
 }
 
 fn short_errand(id: Str, skill: Str, first: Int, last: Int) -> Errand {
@@ -187,7 +187,7 @@ fn short_errand(id: Str, skill: Str, first: Int, last: Int) -> Errand {
 }
 
 test "across shifts too, no plan has fewer visits, or as few and a longer stretch" (seed: u64) {
-  var rng = random.new(seed), shifts = List<RotaShift>(), unstaffed = List<Int>()
+  var rng = random.new(seed), shifts = List<Shift>(), unstaffed = List<Int>()
   for hour in 0..8 {
     if rng.chance(0.3) {
       unstaffed.push(hour)
@@ -218,7 +218,7 @@ test "across shifts too, no plan has fewer visits, or as few and a longer stretc
 }
 
 test "errands that need two skills share a visit if both are ever there at once" (seed: u64) {
-  var rng = random.new(seed), shifts = List<RotaShift>(), has_both = false
+  var rng = random.new(seed), shifts = List<Shift>(), has_both = false
   for hour in 0..8 {
     there = ["ann", "bo", "cy", "di"].filter(_ => rng.chance(0.25))
     shifts.extend(there.map(staff => shift_for(staff, hour)))

@@ -24,8 +24,8 @@ pub spec fn could_start(
     and errand.fits(ward, time)
     and person.skills.has(errand.skill)
     and ticket.passes.all(pass => pass.staff != person.name or pass.at + 10m <= now)
-    and board.shifts.get(person.name) is some(shift)
-    and work.end <= (shift.until else work.end)
+    and board.duties.get(person.name) is some(duty)
+    and work.end <= (duty.until else work.end)
     and every turn: Span {
       if has_urgent_turn(board, person.name, turn, errand.id) { not turn.overlaps(work) }
     }

@@ -2,7 +2,7 @@
 import random
 import ./audit
 import ./errand { Errand }
-import ./event { ErrandId, Rota, RotaShift, Shift, Staff, Trouble }
+import ./event { Duty, ErrandId, Rota, Shift, Staff, Trouble }
 import ./layout { Layout, some_margin }
 
 type Who = ann | bo | cy | di
@@ -64,11 +64,11 @@ fn errand_for(request: Request, id: Int, now: Moment) -> Errand {
 }
 
 fn rota_for(hours: Few, stints: [Stint], now: Moment) -> Rota {
-  var shifts = List<RotaShift>()
+  var shifts = List<Shift>()
   for stint in stints {
     last = shifts.last_where(shift => shift.staff == stint.who.name)
     from = (last?.until else (now - 1h)) + stint.gap.length()
-    shifts.push(RotaShift { staff: stint.who.name, from, until: from + stint.length.length() })
+    shifts.push(Shift { staff: stint.who.name, from, until: from + stint.length.length() })
   }
 
   Rota { until: now + hours * 1h, shifts: shifts.reversed() }
@@ -90,7 +90,7 @@ fn messages_for(happening: Happening, number: Int, day: Replay, now: Moment) -> 
     :wait(_) | :wait_for_step => []
     :errand(request) => [:errand(errand_for(request, number, now))]
     :arrive(who, stay) => [
-      :on_duty(Shift { staff: who.name, until: stay.map(delay => now + delay.length()) }),
+      :on_duty(Duty { staff: who.name, until: stay.map(delay => now + delay.length()) }),
     ]
     :leave(who) => [:off_duty(Staff { staff: who.name })]
     :accept_all => standing_offers(day).map(answer => Message.accept(answer))
@@ -110,7 +110,7 @@ fn board_from(entries: [Entry]) -> Board {
 
 fn run_day(ward: Layout, happenings: [Happening], accepts_all: Bool) -> List<Entry> {
   var now = ward.start, day = Replay.new(ward.ward(), now, accepts_all)
-  day.deliver(now, [:on_duty(Shift { staff: "ann" }), :on_duty(Shift { staff: "di" })])
+  day.deliver(now, [:on_duty(Duty { staff: "ann" }), :on_duty(Duty { staff: "di" })])
   for number, happening in happenings {
     if happening is :wait(delay) { now = min(now + delay.length(), ward.start + 8h) }
     if happening is :wait_for_step { now = min(day.next_step else now, ward.start + 8h) }

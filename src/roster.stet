@@ -40,11 +40,11 @@ pub data Stay { person: Size, length: Duration }
 // Whether everyone who is on duty is here, with their skills, for all of that duty and no more.
 pub spec fn Roster.has_everyone(self, ward: Ward, board: Board) -> Bool {
   every person in ward.staff {
-    if board.shifts.get(person.name) is some(shift) {
+    if board.duties.get(person.name) is some(duty) {
       any diary in @diaries {
         diary.name == person.name
           and diary.skills == person.skills
-          and diary.until == shift.until
+          and diary.until == duty.until
           and diary.away.is_empty()
       }
     }
@@ -68,8 +68,8 @@ pub fn Roster.on_duty(ward: Ward, board: Board) -> Roster {
 
   var diaries = List<Diary>()
   for person in ward.staff {
-    shift = board.shifts.get(person.name) else continue
-    diaries.push(Diary { name: person.name, skills: person.skills, until: shift.until })
+    duty = board.duties.get(person.name) else continue
+    diaries.push(Diary { name: person.name, skills: person.skills, until: duty.until })
   }
 
   Roster { diaries }
@@ -80,8 +80,8 @@ pub fn Roster.with_expected(ward: Ward, board: Board, now: Moment) -> Roster {
   expected = rota.expected(board, now)
   var diaries = List<Diary>()
   for person in ward.staff {
-    duty = board.shifts.get(person.name)
-    until: Moment? = if duty is some(shift) { shift.until } else { now }
+    duty = board.duties.get(person.name)
+    until: Moment? = if duty is some(present) { present.until } else { now }
     var diary = Diary { name: person.name, skills: person.skills, until }
     if expected.get(person.name) is some(shifts) {
       for shift in shifts { diary.add_shift(rota.counted_part(shift, ward.notice)) }
@@ -162,7 +162,7 @@ pub fn longest(stays: [Stay]) -> Duration {
   length
 }
 
-// Whether everyone's shift lasts for their stay, if they go in at this time.
+// Whether everyone's duty or last shift lasts for their stay, if they go in at this time.
 pub spec fn Roster.are_on_duty(self, stays: [Stay], start: Moment) -> Bool {
   every stay in stays {
     @diaries.get(stay.person) is some(diary)

@@ -1,9 +1,9 @@
-import ./event { Entry, Shift }
+import ./event { Duty, Entry }
 import ./fixtures { at, board_with, drilling, small_ward }
 
-test "a start has to suit everyone's bookings, their shifts and the quiet periods" {
+test "a start has to suit everyone's bookings, their duties and the quiet periods" {
   var board = board_with(["ann"], [])
-  board.apply(Entry.new(at("08:00"), :on_duty(Shift { staff: "cy", until: at("15:15") })))
+  board.apply(Entry.new(at("08:00"), :on_duty(Duty { staff: "cy", until: at("15:15") })))
   var roster = Roster.on_duty(small_ward(), board)
   roster.book(at("15:00"), [Stay { person: 0, length: 10m }])
   roster.book(at("12:45"), [Stay { person: 1, length: 10m }])

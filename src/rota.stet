@@ -1,7 +1,7 @@
 // What the rota says about who is coming on duty. A shift is expected until its person has been on
 // duty during it, or is late enough to be a no-show.
 import ./board { Board }
-import ./event { RotaShift }
+import ./event { Shift }
 import ./span { Span }
 
 // Someone who comes on duty this long before a shift has come for that shift.
@@ -19,18 +19,18 @@ pub fn end_of_shift(board: Board, staff: Str, now: Moment) -> Moment? {
 }
 
 // Whether the shift isn't over, and its person has neither turned up nor been reported.
-fn is_open(board: Board, shift: RotaShift, now: Moment) -> Bool {
+fn is_open(board: Board, shift: Shift, now: Moment) -> Bool {
   has_turned_up = board.last_seen(shift.staff, now) is some(time) and shift.from <= time
   now < shift.until and not has_turned_up and not board.no_shows.has(shift)
 }
 
 // A shift that's overdue isn't, even if the worker is stopped and has yet to say so.
-fn is_expected(board: Board, shift: RotaShift, now: Moment) -> Bool {
+fn is_expected(board: Board, shift: Shift, now: Moment) -> Bool {
   now < shift.from + grace and is_open(board, shift, now)
 }
 
 // Returns the shifts that are due to be reported as no-shows, in the rota's order.
-pub fn overdue(board: Board, now: Moment) -> List<RotaShift> {
+pub fn overdue(board: Board, now: Moment) -> List<Shift> {
   board.listed_shifts().filter(shift => {
     shift.from + grace <= now < shift.until and is_open(board, shift, now)
   })
@@ -68,9 +68,9 @@ pub fn next_loss(board: Board, now: Moment) -> Moment? {
   next
 }
 
-fn falls_through_at(board: Board, shift: RotaShift) -> Moment? {
+fn falls_through_at(board: Board, shift: Shift) -> Moment? {
   // Once they've turned up, only their duty is counted on.
-  if board.shifts.get(shift.staff)?.until is some(end) and shift.from < end < shift.until {
+  if board.duties.get(shift.staff)?.until is some(end) and shift.from < end < shift.until {
     return shift.from
   }
 

@@ -1,5 +1,5 @@
 import ./errand { Errand }
-import ./event { ErrandId, Shift }
+import ./event { Duty, ErrandId }
 import ./fixtures { at, linen, urgently }
 import ./message { Message }
 import ./story { ending, morning, off_duty, on_duty, on_duty_until, rota_of, shift }
@@ -9,7 +9,7 @@ fn end_given(now: Moment, until: Moment? = none) -> Moment? {
   var day = morning([], [])
   shifts = [shift("bo", "19:00", "23:00"), shift("bo", "15:00", "19:00")]
   day.deliver(at("08:00"), [rota_of(shifts + [shift("cy", "08:00", "23:30")])])
-  day.deliver(now, [:on_duty(Shift { staff: "bo", until })])
+  day.deliver(now, [:on_duty(Duty { staff: "bo", until })])
   :on_duty(duty) = day.entries[day.entries.size - 1].event.value else panic("bo came on duty")
   duty.until
 }

@@ -13,8 +13,8 @@ pub spec fn is_safe(ward: Ward, board: Board, visit: Visit) -> Bool {
     stay = visit.stay_of(job.staff)
     (job.errand.noise is :quiet or ward.keeps_quiet(visit.room, :neighbors_too, visit.span()))
       and is_qualified(ward, job)
-      and board.shifts.get(job.staff) is some(shift)
-      and stay.end <= (shift.until else stay.end)
+      and board.duties.get(job.staff) is some(duty)
+      and stay.end <= (duty.until else stay.end)
       and (is_nowhere_else(board.visits, visit.id, job.staff, stay)
         or overlaps_only_what_it_replaces(board, visit, job, visit.turn(at)))
   }

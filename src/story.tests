@@ -1,7 +1,7 @@
 // Helpers for tests that tell the story of a morning on the small ward.
 import zone
 import ./errand { Errand }
-import ./event { Answer, Entry, Rota, RotaShift, Shift, Staff }
+import ./event { Answer, Duty, Entry, Rota, Shift, Staff }
 import ./fixtures { at, clock_time, small_ward }
 import ./message { Message }
 import ./replay { Replay }
@@ -29,18 +29,18 @@ pub fn morning_on(
   day
 }
 
-pub fn on_duty(staff: Str) -> Message { :on_duty(Shift { staff }) }
-pub fn on_duty_until(staff: Str, end: Str) -> Message { :on_duty(Shift { staff, until: at(end) }) }
+pub fn on_duty(staff: Str) -> Message { :on_duty(Duty { staff }) }
+pub fn on_duty_until(staff: Str, end: Str) -> Message { :on_duty(Duty { staff, until: at(end) }) }
 pub fn off_duty(staff: Str) -> Message { :off_duty(Staff { staff }) }
 pub fn accept(offer: Int, staff: Str) -> Message { :accept(Answer { offer, staff }) }
 pub fn decline(offer: Int, staff: Str) -> Message { :decline(Answer { offer, staff }) }
 
-pub fn shift(staff: Str, from: Str, until: Str) -> RotaShift {
-  RotaShift { staff, from: at(from), until: at(until) }
+pub fn shift(staff: Str, from: Str, until: Str) -> Shift {
+  Shift { staff, from: at(from), until: at(until) }
 }
 
 // A rota that lists every shift up to 23:00.
-pub fn rota_of(shifts: [RotaShift]) -> Message { :rota(Rota { until: at("23:00"), shifts }) }
+pub fn rota_of(shifts: [Shift]) -> Message { :rota(Rota { until: at("23:00"), shifts }) }
 
 // Runs the day to its end, and returns a line for each of the worker's decisions.
 pub fn ending(edit day: Replay) -> List<Text> {
