@@ -206,13 +206,13 @@ pub fn Board.apply(edit self, entry: Entry) {
       }
     }
     :declined(answer) | :lapsed(answer) => for job in reverse @jobs_in(answer) {
-      @give_up(answer.offer, job.errand.id, entry.at)
+      @vacate(answer.offer, job.errand.id, entry.at)
       note_pass(edit @ticket(job.errand.id).passes, answer.staff, entry.at)
     }
     :withdrawn(job) => match @handed_over.find(job) {
       some(at) => _ = @handed_over.remove(at)
       none if job.cause is :brought_forward =>
-        @give_up(job.offer, job.errand, @overtaken_at(job, entry.at))
+        @vacate(job.offer, job.errand, @overtaken_at(job, entry.at))
       none => @take_back(job, entry.at)
     }
     :canceled(closed) | :missed(closed) => {
@@ -303,7 +303,7 @@ fn Board.accept(edit self, offer: Int, errand: Str, now: Moment) {
   if @holder(errand) is some(Booking { job, .. }) {
     if job.offer == offer { return }
     @handed_over.insert(0, withdrawal_for_move(job))
-    @give_up(job.offer, errand, now)
+    @vacate(job.offer, errand, now)
   }
 
   if @holder(errand) is not none { fail Inconsistent {} }
@@ -338,7 +338,7 @@ fn Board.overtaken_at(self, job: Withdrawal, now: Moment) -> Moment {
 
 // Releases a job. If its time has been promised to a move, the person's later jobs can't move up
 // into it, and so keep their own times, as a visit that starts later.
-fn Board.give_up(edit self, offer: Int, errand: Str, now: Moment) {
+fn Board.vacate(edit self, offer: Int, errand: Str, now: Moment) {
   visit = @visits[@find_visit(offer, errand)]
   at = visit.jobs.find_where(job => job.is_for(offer, errand)) else fail Inconsistent {}
   (staff, turn) = (visit.jobs[at].staff, visit.turn_of(at))

@@ -5,6 +5,7 @@ import ./roster { Roster, Stay }
 import ./span { Span }
 import ./ward { Respect, Ward }
 
+// When a plain plan has an errand done, and by whom.
 pub data Slot { start: Moment, stay: Stay }
 
 pub fn Slot.span(self) -> Span { Span.of(@start, @stay.length) }

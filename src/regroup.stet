@@ -39,7 +39,7 @@ fn after_moves(desk: Desk, moves: [Move]) -> Desk? {
   if not moves.all(move => move.is_in(proposals, trial)) { return none }
 
   var moved = copy desk
-  give_up(edit moved, unanswered)
+  withdraw_unanswered(edit moved, unanswered)
   for proposal in proposals {
     if not offer_if_held(edit moved, proposal) { return none }
   }
@@ -85,7 +85,7 @@ fn has_held_work(desk: Desk, share: Share) -> Bool {
   share.errands.any(errand => desk.board.holder(errand) is not none)
 }
 
-fn give_up(edit desk: Desk, jobs: [Job]) {
+fn withdraw_unanswered(edit desk: Desk, jobs: [Job]) {
   proved require every job in jobs { desk.board.is_apart(job.errand.id) }
   claim if (old desk).delays_nothing() { desk.delays_nothing() }
   claim every id: Text {
@@ -134,7 +134,7 @@ fn Move.costs_margin(self, joined: Proposal, desk: Desk) -> Bool {
 fn candidates(desk: Desk, after_offer: Int) -> List<Move> {
   var moves = List<Move>()
   for visit in desk.board.visits {
-    if visit.jobs.all(job => job.errand.urgent) or not can_give_up(visit, desk) { continue }
+    if visit.jobs.all(job => job.errand.urgent) or not can_move(visit, desk) { continue }
     urgent = desk.board.visits.first_where(other => {
       other.room == visit.room
         and other.jobs.any(job => job.offer > after_offer and job.errand.urgent)
@@ -152,7 +152,7 @@ fn candidates(desk: Desk, after_offer: Int) -> List<Move> {
 
 // The new offers may not be accepted, so each errand has to have time for one more after that. Any
 // urgent work in the visit has to be moving away already.
-fn can_give_up(visit: Visit, desk: Desk) -> Bool {
+fn can_move(visit: Visit, desk: Desk) -> Bool {
   second_chance = desk.ward.earliest_start(desk.now) + desk.ward.answer_time
   not visit.has_begun(desk.now) and visit.jobs.all(job => {
     if job.errand.urgent { return desk.board.is_moving(job) }

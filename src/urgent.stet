@@ -14,7 +14,8 @@ import ./span { Span }
 import ./visit { Job, Visit }
 import ./ward { Ward }
 
-data Slot { staff: Text, work: Span }
+// A time at which someone could do an urgent errand, if routine work made way for it.
+data Chance { staff: Text, work: Span }
 
 // Offers every urgent errand that can be staffed, those that are due first before the others.
 pub fn offer_all(edit desk: Desk) {
@@ -63,10 +64,11 @@ fn offer_in_order(edit desk: Desk, waiting: [Ticket]) -> Bool {
       }
     }
 
-    slots = find_slots(desk.ward, staff, ticket, desk.now)
-    proof no_slot_is_missed(desk.ward, desk.board, desk.now, ticket, staff, slots)
-    slot = choose(desk.ward, desk.board, desk.now, ticket, slots, waiting[at + 1..]) else continue
-    _ = offer(edit desk, ticket, slot)
+    chances = find_chances(desk.ward, staff, ticket, desk.now)
+    proof no_chance_is_missed(desk.ward, desk.board, desk.now, ticket, staff, chances)
+    chance =
+      choose(desk.ward, desk.board, desk.now, ticket, chances, waiting[at + 1..]) else continue
+    _ = offer(edit desk, ticket, chance)
     (staff, has_offered) = (urgent_roster(desk.ward, desk.board), true)
   }
 
@@ -92,29 +94,29 @@ fn urgent_roster(ward: Ward, board: Board) -> Roster {
   staff
 }
 
-// Returns the earliest slot that each candidate has for this errand.
-fn find_slots(ward: Ward, staff: Roster, ticket: Ticket, now: Moment) -> List<Slot> {
+// Returns the earliest chance that each candidate has for this errand.
+fn find_chances(ward: Ward, staff: Roster, ticket: Ticket, now: Moment) -> List<Chance> {
   claim has_earliest(result, ward, staff, ticket, now)
 
   staff.candidates(ticket, now)
-    .filter_map(person => find_slot(ward, staff, person, ticket.errand, now))
+    .filter_map(person => find_chance(ward, staff, person, ticket.errand, now))
 }
 
-fn find_slot(ward: Ward, staff: Roster, person: Size, errand: Errand, now: Moment) -> Slot? {
+fn find_chance(ward: Ward, staff: Roster, person: Size, errand: Errand, now: Moment) -> Chance? {
   claim every time: Moment {
     if staff.diaries.get(person) is some(diary) and suits(ward, diary, errand, now, time) {
-      result is some(slot) and slot.work.start <= time
+      result is some(chance) and chance.work.start <= time
     }
   }
 
   starts = errand.window_from(ward.earliest_start(now)).starts_for(errand.length())
   stays = [Stay { person, length: errand.length() }]
   start = try staff.find_start(ward, errand.room, errand.noise.respect(), stays, starts, :earliest)
-  Slot { staff: staff.diaries[person].name, work: Span.of(start, errand.length()) }
+  Chance { staff: staff.diaries[person].name, work: Span.of(start, errand.length()) }
 }
 
-// Returns the earliest slot. Among equals, it asks whoever has passed on the errand least. Then it
-// spares people who could be starting on the other urgent errands, then those who would have to
+// Returns the earliest chance. Among equals, it asks whoever has passed on the errand least. Then
+// it spares people who could be starting on the other urgent errands, then those who would have to
 // drop routine work, then those who would waste more by that, and then those whose skills may be
 // needed.
 fn choose(
@@ -122,52 +124,52 @@ fn choose(
   board: Board,
   now: Moment,
   ticket: Ticket,
-  slots: [Slot],
+  chances: [Chance],
   others: [Ticket],
-) -> Slot? {
-  claim (result is none) == slots.is_empty()
+) -> Chance? {
+  claim (result is none) == chances.is_empty()
   claim if result is some(chosen) {
-    slots.has(chosen) and every slot in slots { chosen.work.start <= slot.work.start }
+    chances.has(chosen) and every chance in chances { chosen.work.start <= chance.work.start }
   }
 
   // These are slow to find, so skills stand in for them unless routine work is at stake.
-  var wanted = List<Slot>()
-  if not others.is_empty() and slots.any(slot => drops_routine_work(board, slot)) {
+  var wanted = List<Chance>()
+  if not others.is_empty() and chances.any(chance => drops_routine_work(board, chance)) {
     staff = urgent_roster(ward, board)
-    wanted = others.flat_map(other => find_slots(ward, staff, other, now))
+    wanted = others.flat_map(other => find_chances(ward, staff, other, now))
   }
 
-  slots.min_by(slot => {
-    skills = (ward.person(slot.staff) else panic("the roster comes from the ward")).skills
+  chances.min_by(chance => {
+    skills = (ward.person(chance.staff) else panic("the roster comes from the ward")).skills
     (
-      slot.work.start,
-      ticket.passes_by(slot.staff),
-      wanted.count(other => other.staff == slot.staff and other.work.overlaps(slot.work)),
-      drops_routine_work(board, slot),
-      waste_of(board, slot, now),
+      chance.work.start,
+      ticket.passes_by(chance.staff),
+      wanted.count(other => other.staff == chance.staff and other.work.overlaps(chance.work)),
+      drops_routine_work(board, chance),
+      waste_of(board, chance, now),
       others.count(other => skills.has(other.errand.skill)),
       skills.size,
     )
   })
 }
 
-fn drops_routine_work(board: Board, slot: Slot) -> Bool {
+fn drops_routine_work(board: Board, chance: Chance) -> Bool {
   board.visits.any(visit => {
-    visit.keeps_busy(slot.staff, slot.work)
-      and visit.jobs.any(job => job.staff == slot.staff and not job.errand.urgent)
+    visit.keeps_busy(chance.staff, chance.work)
+      and visit.jobs.any(job => job.staff == chance.staff and not job.errand.urgent)
   })
 }
 
-// What someone loses by taking a slot: the errands that would no longer fit their windows after it,
-// and the time that they've spent on the one in hand. Lower is better.
+// What someone loses by taking a chance: the errands that would no longer fit their windows after
+// it, and the time that they've spent on the one in hand. Lower is better.
 data Waste { errands: Int = 0, time: Duration = 0s }
 
 Waste is Ordered
 
-fn waste_of(board: Board, slot: Slot, now: Moment) -> Waste {
+fn waste_of(board: Board, chance: Chance, now: Moment) -> Waste {
   var waste = Waste {}
   for visit in board.visits {
-    jobs = visit.in_the_way(slot.staff, slot.work)
+    jobs = visit.in_the_way(chance.staff, chance.work)
 
     // The errand is being brought forward from this visit, and the jobs behind it aren't dropped.
     if jobs.any(job => job.errand.urgent and job.is_accepted()) { continue }
@@ -175,7 +177,10 @@ fn waste_of(board: Board, slot: Slot, now: Moment) -> Waste {
       // Nothing is lost with an offer to move an errand, since its holder keeps it.
       held = board.holder(job.errand.id)
       if job.errand.urgent or held is some(booking) and booking.job != job { continue }
-      if job.errand.window_from(slot.work.end).length() < job.errand.length() { waste.errands += 1 }
+      if job.errand.window_from(chance.work.end).length() < job.errand.length() {
+        waste.errands += 1
+      }
+
       if held is some(booking) and booking.turn.start < now {
         waste.time += now - booking.turn.start
       }
@@ -186,13 +191,13 @@ fn waste_of(board: Board, slot: Slot, now: Moment) -> Waste {
 }
 
 // Returns the urgent errands that were in the way, in the order in which they were booked.
-fn offer(edit desk: Desk, ticket: Ticket, slot: Slot) -> List<Ticket> {
+fn offer(edit desk: Desk, ticket: Ticket, chance: Chance) -> List<Ticket> {
   // The person drops what they wouldn't have finished in time, and the rest of that visit. That's
   // routine work, unless an unanswered urgent job has just moved up behind one that's being brought
   // forward. But if the errand is still in that visit, it keeps the jobs behind it out of the way.
   var in_the_way = List<Job>(), behind = List<Job>()
   for visit in desk.board.visits {
-    jobs = visit.in_the_way(slot.staff, slot.work)
+    jobs = visit.in_the_way(chance.staff, chance.work)
     if jobs.first()?.errand.id == ticket.errand.id {
       behind.extend(jobs[1..])
     } else {
@@ -201,15 +206,15 @@ fn offer(edit desk: Desk, ticket: Ticket, slot: Slot) -> List<Ticket> {
   }
 
   // Someone who has passed on it before keeps what they've accepted, unless they accept this too.
-  if ticket.passes_by(slot.staff) > 0 { in_the_way.retain(job => not job.is_accepted()) }
+  if ticket.passes_by(chance.staff) > 0 { in_the_way.retain(job => not job.is_accepted()) }
   desk.withdraw(:urgent_work, (job, _) => in_the_way.has(job))
 
-  var share = Share { staff: slot.staff, errands: [ticket.errand.id] }
-  if can_come_along(desk, ticket.errand, slot, behind) {
+  var share = Share { staff: chance.staff, errands: [ticket.errand.id] }
+  if can_come_along(desk, ticket.errand, chance, behind) {
     share.errands.extend(behind.map(job => job.errand.id))
   }
 
-  (visit, start) = visit_to_share(desk, ticket, slot, share) else (none, slot.work.start)
+  (visit, start) = visit_to_share(desk, ticket, chance, share) else (none, chance.work.start)
   _ = desk.offer(visit, ticket.errand.room, start, share)
   in_the_way
     .filter(job => job.errand.urgent and desk.board.holder(job.errand.id) is none)
@@ -217,39 +222,39 @@ fn offer(edit desk: Desk, ticket: Ticket, slot: Slot) -> List<Ticket> {
 }
 
 // Whether these accepted jobs could move with the errand, so that the door still opens only once.
-fn can_come_along(desk: Desk, errand: Errand, slot: Slot, jobs: [Job]) -> Bool {
-  var visit = Visit.new(0, errand.room, slot.work.start)
-  _ = visit.add(Job { errand, staff: slot.staff, offer: 0, status: :accepted })
+fn can_come_along(desk: Desk, errand: Errand, chance: Chance, jobs: [Job]) -> Bool {
+  var visit = Visit.new(0, errand.room, chance.work.start)
+  _ = visit.add(Job { errand, staff: chance.staff, offer: 0, status: :accepted })
   for job in jobs {
     if desk.board.on_offer(job.errand.id) is not none
-        or not desk.board.tickets[job.errand.id].may_ask(slot.staff, desk.now)
+        or not desk.board.tickets[job.errand.id].may_ask(chance.staff, desk.now)
         or not visit.add(job) {
       return false
     }
   }
 
   // Their old time may be promised to another urgent errand that the person is being asked about.
-  theirs = Span { start: slot.work.end, end: visit.span().end }
+  theirs = Span { start: chance.work.end, end: visit.span().end }
   not desk.ward.disturbs(errand.room, visit.noise().respect(), visit.span())
     and desk.board.visits.all(
-      other => other.has(errand.id) or not other.keeps_busy(slot.staff, theirs)
+      other => other.has(errand.id) or not other.keeps_busy(chance.staff, theirs)
     )
 }
 
 // Returns a booked visit in which the errand would be done at exactly the same time as alone. An
 // urgent job never comes after a routine one, or withdrawing that would move it. Nor does it come
 // after jobs that overlap a move, since it couldn't move up into their time.
-fn visit_to_share(desk: Desk, ticket: Ticket, slot: Slot, share: Share) -> (Int?, Moment)? {
+fn visit_to_share(desk: Desk, ticket: Ticket, chance: Chance, share: Share) -> (Int?, Moment)? {
   for visit in desk.board.visits {
     if visit.room != ticket.errand.room or visit.start < desk.ward.earliest_start(desk.now) {
       continue
     }
 
-    stay = visit.stay_of(slot.staff)
-    if stay.end != slot.work.start { continue }
-    if visit.jobs.any(job => job.staff == slot.staff and not job.errand.urgent) { continue }
-    if stay.length() > 0s and desk.board.is_busy_outside(visit.id, slot.staff, stay) { continue }
-    if costs_margin(desk, visit, slot, share) { continue }
+    stay = visit.stay_of(chance.staff)
+    if stay.end != chance.work.start { continue }
+    if visit.jobs.any(job => job.staff == chance.staff and not job.errand.urgent) { continue }
+    if stay.length() > 0s and desk.board.is_busy_outside(visit.id, chance.staff, stay) { continue }
+    if costs_margin(desk, visit, chance, share) { continue }
     if desk.can_offer(visit, share) { return (visit.id, visit.start) }
   }
 
@@ -258,9 +263,9 @@ fn visit_to_share(desk: Desk, ticket: Ticket, slot: Slot, share: Share) -> (Int?
 
 // Whether sharing the visit would keep its door open into a routine errand's margin. That's only
 // worth it if the patient would otherwise be woken twice.
-fn costs_margin(desk: Desk, visit: Visit, slot: Slot, share: Share) -> Bool {
+fn costs_margin(desk: Desk, visit: Visit, chance: Chance, share: Share) -> Bool {
   errands = share.errands.map(id => desk.board.tickets[id].errand)
-  var alone = Span.of(slot.work.start, 0s)
+  var alone = Span.of(chance.work.start, 0s)
   for errand in errands { alone.end += errand.length() }
 
   (ward, booked) = (desk.ward, visit.span())
@@ -281,12 +286,12 @@ fn bring_one_forward(edit desk: Desk) -> Bool {
   }
 
   handover.withdraw_overtaken(edit desk, _ => true)
-  (ticket, slot) = find_sooner(desk.ward, desk.board, desk.now) else return false
+  (ticket, chance) = find_sooner(desk.ward, desk.board, desk.now) else return false
 
   // An unanswered offer is taken back first, unless that would move accepted urgent work up into
-  // the slot. Then the new offer overtakes it.
+  // the chance. Then the new offer overtakes it.
   if not desk.board.visits.any(
-    visit => shields_urgent_work(visit.in_the_way(slot.staff, slot.work))
+    visit => shields_urgent_work(visit.in_the_way(chance.staff, chance.work))
   ) {
     desk.withdraw(
       :brought_forward,
@@ -294,7 +299,7 @@ fn bring_one_forward(edit desk: Desk) -> Bool {
     )
   }
 
-  displaced = offer(edit desk, ticket, slot)
+  displaced = offer(edit desk, ticket, chance)
 
   // Their old times are still free, so they go again before anything else can take those.
   _ = offer_in_order(edit desk, displaced)
@@ -307,7 +312,7 @@ fn shields_urgent_work(jobs: [Job]) -> Bool {
     and jobs.any(job => job.errand.urgent and job.is_accepted())
 }
 
-fn find_sooner(ward: Ward, board: Board, now: Moment) -> (Ticket, Slot)? {
+fn find_sooner(ward: Ward, board: Board, now: Moment) -> (Ticket, Chance)? {
   claim if result is none {
     every visit in board.visits {
       every job in visit.jobs {
@@ -319,8 +324,8 @@ fn find_sooner(ward: Ward, board: Board, now: Moment) -> (Ticket, Slot)? {
   staff = urgent_roster(ward, board)
   for number, visit in board.visits {
     for at, job in visit.jobs {
-      if job.errand.urgent and sooner_slot(ward, board, now, staff, number, at) is some(slot) {
-        return (board.tickets[job.errand.id], slot)
+      if job.errand.urgent and sooner_chance(ward, board, now, staff, number, at) is some(chance) {
+        return (board.tickets[job.errand.id], chance)
       }
     }
   }
@@ -329,14 +334,14 @@ fn find_sooner(ward: Ward, board: Board, now: Moment) -> (Ticket, Slot)? {
 }
 
 // Looks for an earlier start for one job, given its visit's position on the board and its own.
-fn sooner_slot(
+fn sooner_chance(
   ward: Ward,
   board: Board,
   now: Moment,
   staff: Roster,
   visit: Size,
   at: Size,
-) -> Slot? {
+) -> Chance? {
   proved require visit < board.visits.size and at < board.visits[visit].jobs.size
   proved require staff.has_everyone(ward, board) and is_only_urgent(staff, board, none)
   claim if result is none {
@@ -351,9 +356,9 @@ fn sooner_slot(
   prove is_booked_by(board, job.errand.id, booked_for)
   others = without(staff, bookings)
   prove others.has_everyone(ward, board) and is_only_urgent(others, board, job.errand.id)
-  slots = find_slots(ward, others, ticket, now)
-  proof no_slot_is_missed(ward, board, now, ticket, others, slots)
-  choose(ward, board, now, ticket, slots.filter(slot => slot.work.start < booked_for), [])
+  chances = find_chances(ward, others, ticket, now)
+  proof no_chance_is_missed(ward, board, now, ticket, others, chances)
+  choose(ward, board, now, ticket, chances.filter(chance => chance.work.start < booked_for), [])
 }
 
 // Returns the roster as it would be without these bookings.

@@ -20,9 +20,9 @@ spec fn suits(ward: Ward, diary: Diary, errand: Errand, now: Moment, time: Momen
     and ward.keeps_quiet(errand.room, errand.noise.respect(), Span.of(time, errand.length()))
 }
 
-// Whether there's a slot by each time that suits any candidate.
+// Whether there's a chance by each time that suits any candidate.
 spec fn has_earliest(
-  slots: [Slot],
+  chances: [Chance],
   ward: Ward,
   staff: Roster,
   ticket: Ticket,
@@ -33,28 +33,28 @@ spec fn has_earliest(
       if diary.skills.has(ticket.errand.skill)
           and ticket.may_ask(diary.name, now)
           and suits(ward, diary, ticket.errand, now, time) {
-        any slot in slots { slot.work.start <= time }
+        any chance in chances { chance.work.start <= time }
       }
     }
   }
 }
 
 // A search of a roster that has only other urgent work finds every time that the rule counts.
-proof fn no_slot_is_missed(
+proof fn no_chance_is_missed(
   ward: Ward,
   board: Board,
   now: Moment,
   ticket: Ticket,
   staff: Roster,
-  slots: [Slot],
+  chances: [Chance],
 ) {
   claim if staff.has_everyone(ward, board)
       and is_only_urgent(staff, board, ticket.errand.id)
-      and has_earliest(slots, ward, staff, ticket, now) {
+      and has_earliest(chances, ward, staff, ticket, now) {
     every person in ward.staff {
       every time: Moment {
         if could_start(ward, board, now, ticket, person, time) {
-          any slot in slots { slot.work.start <= time }
+          any chance in chances { chance.work.start <= time }
         }
       }
     }
