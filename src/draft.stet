@@ -1,4 +1,5 @@
 // A visit that's still being put together. Its time and its crew can change as errands join it.
+import ./board { Board }
 import ./errand { Noise }
 import ./margin { Shortfall }
 import ./roster { Roster, Stay }
@@ -49,6 +50,7 @@ pub data Draft {
   booked: Int? = none,
   booked_turns: List<Turn> = [],
   is_urgent: Bool = false,
+  is_closed: Bool = false,  // whether nothing may join it
 }
 
 // Returns an empty draft, for this task to join.
@@ -56,7 +58,7 @@ pub fn Draft.for_task(task: Task) -> Draft {
   Draft { room: task.room, start: task.window.start, window: task.window }
 }
 
-pub fn Draft.of_visit(visit: Visit, staff: Roster) -> Draft {
+pub fn Draft.of_visit(visit: Visit, board: Board, staff: Roster) -> Draft {
   var window = Span { start: visit.start, end: visit.jobs.first()?.errand.by else visit.start }
   for job in visit.jobs { window.end = min(window.end, job.errand.by) }
 
@@ -69,8 +71,11 @@ pub fn Draft.of_visit(visit: Visit, staff: Roster) -> Draft {
     })
   }
 
-  // If the clock is set back, such a visit can seem not to have begun. Nothing may join it.
-  if stays.size < visit.crew().size or visit.cut_at is not none { window.end = visit.start }
+  // If the clock is set back, such a visit can seem not to have begun.
+  has_been_left = stays.size < visit.crew().size or visit.cut_at is not none
+
+  // Joining a visit whose work is all moving away would keep its door opening.
+  is_moving = visit.jobs.all(job => board.is_moving(job))
 
   var turns = List<Turn>()
   for at, job in visit.jobs {
@@ -89,7 +94,17 @@ pub fn Draft.of_visit(visit: Visit, staff: Roster) -> Draft {
     booked: visit.id,
     booked_turns: turns,
     is_urgent: visit.jobs.any(job => job.errand.urgent),
+    is_closed: has_been_left or is_moving,
   }
+}
+
+// Keeps it from moving or growing longer. Work that fits in its time may then join it, even if it
+// was closed.
+pub fn Draft.pin(edit self) { (@window, @is_closed) = (@span(), false) }
+
+// Whether it's worth trying to add the task.
+pub fn Draft.is_open_to(self, task: Task) -> Bool {
+  @window.overlaps(task.window) and not @is_closed
 }
 
 pub fn Draft.span(self) -> Span { Span { start: @start, end: @start + roster.longest(@stays) } }

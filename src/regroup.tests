@@ -1,5 +1,6 @@
 import ./errand { Errand }
 import ./fixtures { at, linen, urgently }
+import ./message { Message }
 import ./story { accept, decline, ending, morning, on_duty }
 
 test "an accepted visit joins an urgent one to the same room" {
@@ -71,4 +72,28 @@ test "work that's kept while someone is asked again can still join that urgent v
     "08:10 withdraw a from ann: urgent_work",
     "08:31 visited room 3 for u+a",
   ]
+}
+
+// Ann has accepted errand a for 11:55, and is being asked to do it in cy's urgent visit instead.
+// Returns the offers that are made when these errands then arrive.
+fn offers_while_moving(errands: [Errand]) -> List<Text> {
+  var day = morning(["ann", "bo", "cy"], [linen("a", "3", "08:00", "12:00")], accepts_all: false)
+  repair = Errand { ..urgently(linen("u", "3", "08:00", "18:00")), skill: "repair" }
+  day.deliver(at("11:35") + 10s, [accept(1, "ann")])
+  day.deliver(at("11:40"), [:errand(repair)])
+  day.deliver(at("11:40") + 10s, errands.map(errand => Message.errand(errand)))
+  ending(edit day).filter(line => line.starts_with("11:40 offer"))[2..]
+}
+
+test "an errand doesn't join a visit whose work is all moving away" {
+  expect offers_while_moving([linen("y", "3", "11:50", "18:00")]) == []
+}
+
+test "a visit that's moving away can still be joined in the search for a longer stretch" {
+  errands = [
+    linen("x", "3", "12:10", "14:00"),
+    linen("y", "3", "11:50", "18:00"),
+    linen("z", "3", "17:00", "18:00"),
+  ]
+  expect offers_while_moving(errands) == ["11:40 offer bo y at 11:55 in visit 1"]
 }

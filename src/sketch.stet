@@ -17,14 +17,7 @@ pub type Sketch {
 
 pub fn Sketch.of_booked(ward: Ward, board: Board, now: Moment) -> Sketch {
   var sketch = Sketch { roster: Roster.with_expected(ward, board, now) }
-  for visit in board.visits {
-    var draft = Draft.of_visit(visit, sketch.roster)
-
-    // Joining a visit whose work is all moving away would keep its door opening.
-    if visit.jobs.all(job => board.is_moving(job)) { draft.window.end = visit.start }
-    sketch.insert(draft)
-  }
-
+  for visit in board.visits { sketch.insert(Draft.of_visit(visit, board, sketch.roster)) }
   sketch
 }
 
@@ -145,7 +138,7 @@ fn Sketch.try_joins(
 ) {
   for at, draft in @rooms.get_or_insert(task.room, []) {
     // The first try has had all that a disturbing visit can offer.
-    if not draft.window.overlaps(task.window) or may_wake and draft.is_disturbing(ward) { continue }
+    if not draft.is_open_to(task) or may_wake and draft.is_disturbing(ward) { continue }
     @roster.release(draft.start, draft.stays)
     joined = add(draft, @roster)
     @roster.book(draft.start, draft.stays)
@@ -188,7 +181,7 @@ pub fn Sketch.unplan_where(
 // Keeps the drafts so far from moving or growing longer.
 pub fn Sketch.pin(edit self) {
   for _, edit drafts in @rooms {
-    for edit draft in drafts { draft.window = draft.span() }
+    for edit draft in drafts { draft.pin() }
   }
 }
 
