@@ -1,7 +1,7 @@
 // The state of the ward: who is on duty, which errands are open and which visits are booked. It
 // only changes by applying an event.
 import ./errand { Errand }
-import ./event { Answer, Cause, Duty, Entry, Event, Offer, Rota, Shift, Trouble, Withdrawal }
+import ./event { Answer, Duty, Entry, Event, Offer, Rota, Shift, Trouble, Withdrawal }
 import ./span { Span }
 import ./visit { Job, Status, Visit }
 
@@ -302,7 +302,7 @@ fn Board.accept(edit self, offer: Int, errand: Str, now: Moment) {
 
   if @holder(errand) is some(Booking { job, .. }) {
     if job.offer == offer { return }
-    @handed_over.insert(0, withdrawal_for_move(job))
+    @handed_over.insert(0, job.withdrawal_for_move())
     @vacate(job.offer, errand, now)
   }
 
@@ -316,18 +316,9 @@ fn Board.push_aside(edit self, errand: Str, now: Moment) {
   for visit in @visits {
     if visit.has(errand) { continue }
     for kept in visit.in_the_way(job.staff, turn) {
-      _ = @dropped.push_unique(Dropped { job: withdrawal_of(kept, :urgent_work), at: now })
+      _ = @dropped.push_unique(Dropped { job: kept.withdrawal(:urgent_work), at: now })
     }
   }
-}
-
-// Urgent work only moves to be done sooner, and routine work to join an urgent visit.
-pub fn withdrawal_for_move(job: Job) -> Withdrawal {
-  withdrawal_of(job, if job.errand.urgent { :brought_forward } else { :joins_urgent_visit })
-}
-
-fn withdrawal_of(job: Job, cause: Cause) -> Withdrawal {
-  Withdrawal { offer: job.offer, staff: job.staff, errand: job.errand.id, cause }
 }
 
 // An unanswered offer is overtaken before its door opens. A crash may make its withdrawal late, so
@@ -374,7 +365,7 @@ fn Board.take_back(edit self, job: Withdrawal, now: Moment) {
   if job.cause is :off_duty | :ward_changed
       or job.cause is :urgent_work and jobs[at].is_accepted() {
     for later in jobs[at + 1..].filter(each => each.staff == job.staff) {
-      @dropped.push(Dropped { job: withdrawal_of(later, job.cause), at: now })
+      @dropped.push(Dropped { job: later.withdrawal(job.cause), at: now })
     }
   }
 

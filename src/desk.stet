@@ -98,22 +98,12 @@ pub fn Desk.can_offer(self, take visit: Visit, share: Share) -> Bool {
 
 // Takes back each job that `should_go` picks, given the job and when it would be done.
 pub fn Desk.withdraw(edit self, cause: Cause, should_go: fn(Job, Span) -> Bool) {
-  for withdrawal in withdrawals(@board, cause, should_go) { @record(:withdrawn(withdrawal)) }
-}
-
-pub fn withdrawals(
-  board: Board,
-  cause: Cause,
-  should_go: fn(Job, Span) -> Bool,
-) -> List<Withdrawal> {
   var found = List<Withdrawal>()
-  for visit in board.visits {
+  for visit in @board.visits {
     for at, job in visit.jobs {
-      if should_go(job, visit.turn_of(at)) {
-        found.push(Withdrawal { offer: job.offer, staff: job.staff, errand: job.errand.id, cause })
-      }
+      if should_go(job, visit.turn_of(at)) { found.push(job.withdrawal(cause)) }
     }
   }
 
-  found
+  for withdrawal in found { @record(:withdrawn(withdrawal)) }
 }

@@ -1,6 +1,6 @@
 // Accepted work that has an offer out to move it. Its holder keeps it until that offer is accepted,
 // and then the board hands it over.
-import ./board { Board, withdrawal_for_move }
+import ./board { Board }
 import ./desk { Desk }
 import ./event { Withdrawal }
 import ./safety
@@ -33,7 +33,7 @@ fn find_overtaken(board: Board, should_check: fn(Int) -> Bool) -> Withdrawal? {
   for visit in board.visits {
     for at, job in visit.jobs {
       if should_check(job.offer) and is_overtaken(board, visit, at) {
-        return withdrawal_for_move(job)
+        return job.withdrawal_for_move()
       }
     }
   }

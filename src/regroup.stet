@@ -2,7 +2,6 @@
 // only moved if all of it would join, since otherwise the door would still open twice, and if that
 // costs no errand any of its margin.
 import ./desk { Desk }
-import ./event { Withdrawal }
 import ./handover
 import ./margin
 import ./planner { Proposal, Share }
@@ -92,14 +91,7 @@ fn withdraw_unanswered(edit desk: Desk, jobs: [Job]) {
     if (old desk).board.is_apart(id) { desk.board.is_apart(id) }
   }
 
-  for job in jobs {
-    desk.record(:withdrawn(Withdrawal {
-      offer: job.offer,
-      staff: job.staff,
-      errand: job.errand.id,
-      cause: :joins_urgent_visit,
-    }))
-  }
+  for job in jobs { desk.record(:withdrawn(job.withdrawal(:joins_urgent_visit))) }
 }
 
 data Move { jobs: List<Job>, from: Visit, to_visit: Int }

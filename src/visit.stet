@@ -1,6 +1,7 @@
 // One opening of a door. Everyone on the visit goes in at its start, and each works through their
 // own jobs in order, so the visit ends when the busiest of them does.
 import ./errand { Errand, Noise }
+import ./event { Cause, Withdrawal }
 import ./span { Span }
 
 pub type Status = offered(answer_by: Moment) | accepted
@@ -12,6 +13,15 @@ pub fn Job.is_accepted(self) -> Bool { @status is :accepted }
 
 pub fn Job.is_for(self, offer: Int, errand: Str) -> Bool {
   @offer == offer and @errand.id == errand
+}
+
+pub fn Job.withdrawal(self, cause: Cause) -> Withdrawal {
+  Withdrawal { offer: @offer, staff: @staff, errand: @errand.id, cause }
+}
+
+// Urgent work only moves to be done sooner, and routine work to join an urgent visit.
+pub fn Job.withdrawal_for_move(self) -> Withdrawal {
+  @withdrawal(if @errand.urgent { :brought_forward } else { :joins_urgent_visit })
 }
 
 pub type Visit {
