@@ -1,5 +1,7 @@
 // The state of the ward: who is on duty, which errands are open and which visits are booked. It
 // only changes by applying an event.
+part withdrawals, old_journals
+
 import ./errand { Errand }
 import ./event { Answer, Duty, Entry, Event, Offer, Rota, Shift, Trouble, Withdrawal }
 import ./span { Span }
@@ -16,9 +18,6 @@ pub data Ticket {
   troubles: List<Trouble> = [],  // those that have been reported since it was last accepted
 }
 
-// A job that its person will never get to, since they were sent away `at` this time.
-pub data Dropped { job: Withdrawal, at: Moment }
-
 pub type Board {
   pub readonly tickets: Map<Text, Ticket> = Map(),  // in order of arrival
   pub readonly visits: List<Visit> = [],
@@ -28,15 +27,11 @@ pub type Board {
   pub readonly used_ids: Set<Text> = Set(),
   pub readonly last_offer: Int = 0,
   pub readonly last_visit: Int = 0,
-  // The jobs that have just changed hands, and whose `withdrawn` events are still to come.
-  pub readonly handed_over: List<Withdrawal> = [],
-  // The same for jobs that have just been dropped. These stay booked until their events come, since
-  // a journal from an earlier version may go on without them.
-  pub readonly dropped: List<Dropped> = [],
+  pub readonly pending: List<Pending> = [],  // in the order in which they're to be recorded
   // The time of the first event, and when each room's door last closed.
   began: Moment? = none,
   closed_at: Map<Text, Moment> = Map(),
-  last_started: Moment? = none,
+  last_started: Moment? = none,           // only for old_journals.stet
   last_visit_to: Map<Text, Int> = Map(),  // by room
   // The last moment that each person was on duty, as of when they last came or went.
   last_on_duty: Map<Text, Moment> = Map(),
@@ -172,7 +167,7 @@ pub fn Board.apply(edit self, entry: Entry) {
   }
 
   if @began is none { @began = entry.at }
-  if entry.event.value is not :withdrawn(_) { @dropped.clear() }
+  if entry.event.value is not :withdrawn(_) { @forget_unrecorded_drops() }
   match entry.event.value {
     :started => @last_started = entry.at
     :refused(_) => {}
@@ -209,12 +204,7 @@ pub fn Board.apply(edit self, entry: Entry) {
       @vacate(answer.offer, job.errand.id, entry.at)
       note_pass(edit @ticket(job.errand.id).passes, answer.staff, entry.at)
     }
-    :withdrawn(job) => match @handed_over.find(job) {
-      some(at) => _ = @handed_over.remove(at)
-      none if job.cause is :brought_forward =>
-        @vacate(job.offer, job.errand, @overtaken_at(job, entry.at))
-      none => @take_back(job, entry.at)
-    }
+    :withdrawn(job) => @withdraw(job, entry.at)
     :canceled(closed) | :missed(closed) => {
       if @visit_with(closed.errand) is not none { fail Inconsistent {} }
       @close([closed.errand])
@@ -302,29 +292,11 @@ fn Board.accept(edit self, offer: Int, errand: Str, now: Moment) {
 
   if @holder(errand) is some(Booking { job, .. }) {
     if job.offer == offer { return }
-    @handed_over.insert(0, job.withdrawal_for_move())
-    @vacate(job.offer, errand, now)
+    @hand_over(job, now)
   }
 
   if @holder(errand) is not none { fail Inconsistent {} }
   @visits[@find_visit(offer, errand)].accept(offer, errand)
-}
-
-// Someone who was asked again has kept their routine work until now, when they accept this errand.
-fn Board.push_aside(edit self, errand: Str, now: Moment) {
-  Booking { job, turn } = @holder(errand) else fail Inconsistent {}
-  for visit in @visits {
-    if visit.has(errand) { continue }
-    for kept in visit.in_the_way(job.staff, turn) {
-      _ = @dropped.push_unique(Dropped { job: kept.withdrawal(:urgent_work), at: now })
-    }
-  }
-}
-
-// An unanswered offer is overtaken before its door opens. A crash may make its withdrawal late, so
-// that counts from when its run started.
-fn Board.overtaken_at(self, job: Withdrawal, now: Moment) -> Moment {
-  if @holder(job.errand)?.job.offer == job.offer { now } else { min(@last_started else now, now) }
 }
 
 // Releases a job. If its time has been promised to a move, the person's later jobs can't move up
@@ -346,30 +318,6 @@ fn Board.vacate(edit self, offer: Int, errand: Str, now: Moment) {
 
   @visits.push(Visit.new(id, visit.room, turn.end))
   for job in later { @add_job(@visits.size - 1, job) }
-}
-
-// Someone who is sent away drops the rest of that visit too. That's noted at the first job, so that
-// no crash can leave the others to move up into time that has passed.
-fn Board.take_back(edit self, job: Withdrawal, now: Moment) {
-  claim every visit in old @visits { visit.has(job.errand) or @visits.has(visit) }
-  claim every id: Text {
-    if (old self).is_apart(id) { @is_apart(id) }
-  }
-
-  if @dropped.find_where(each => each.job == job) is some(at) {
-    return @release(job.offer, job.errand, @dropped.remove(at).at)
-  }
-
-  jobs = @visits[@find_visit(job.offer, job.errand)].jobs
-  at = jobs.find_where(each => each.is_for(job.offer, job.errand)) else fail Inconsistent {}
-  if job.cause is :off_duty | :ward_changed
-      or job.cause is :urgent_work and jobs[at].is_accepted() {
-    for later in jobs[at + 1..].filter(each => each.staff == job.staff) {
-      @dropped.push(Dropped { job: later.withdrawal(job.cause), at: now })
-    }
-  }
-
-  @release(job.offer, job.errand, now)
 }
 
 fn Board.release(edit self, offer: Int, errand: Str, now: Moment) {

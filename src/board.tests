@@ -87,7 +87,7 @@ test "a journal in which accepted work was withdrawn before its new offer still 
     :offered(Offer { ..offer_of(["a"], "09:10"), offer: 2, visit: 2 }),
     :accepted(Answer { offer: 2, staff: "ann" }),
   ])
-  expect board.visits.map(visit => visit.start) == [at("09:10")] and board.handed_over.is_empty()
+  expect board.visits.map(visit => visit.start) == [at("09:10")] and board.pending.is_empty()
 }
 
 test "so does one that goes on without the withdrawal of a job that was dropped" {
@@ -100,5 +100,5 @@ test "so does one that goes on without the withdrawal of a job that was dropped"
     :started,
     :visited(opening),
   ])
-  expect board.tickets.keys() == ["a"] and board.dropped.is_empty()
+  expect board.tickets.keys() == ["a"] and board.pending.is_empty()
 }

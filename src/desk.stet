@@ -107,3 +107,8 @@ pub fn Desk.withdraw(edit self, cause: Cause, should_go: fn(Job, Span) -> Bool) 
 
   for withdrawal in found { @record(:withdrawn(withdrawal)) }
 }
+
+// Tells people of the jobs that they've just handed over or dropped.
+pub fn Desk.record_pending(edit self) {
+  while @board.pending.first()?.job is some(job) { @record(:withdrawn(job)) }
+}

@@ -69,7 +69,7 @@ pub fn wake(
 // Marks the start of a run. The ward file may have changed since the last one, so this takes back
 // the visits that no longer keep its rules.
 pub fn start(edit desk: Desk) {
-  handover.finish_step(edit desk)
+  finish_step(edit desk)
   desk.record(:started)
 
   var ruled_out = List<Job>()
@@ -81,6 +81,12 @@ pub fn start(edit desk: Desk) {
   }
 
   desk.withdraw(:ward_changed, (job, _) => ruled_out.has(job))
+}
+
+// Records the withdrawals that are missing, if the journal ends partway through a step.
+pub fn finish_step(edit desk: Desk) {
+  desk.record_pending()
+  handover.withdraw_overtaken(edit desk, _ => true)
 }
 
 // Records what has happened just because time has passed.

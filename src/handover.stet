@@ -1,22 +1,10 @@
-// Accepted work that has an offer out to move it. Its holder keeps it until that offer is accepted,
-// and then the board hands it over.
+// The limits on an offer to move work. Its holder keeps the work until that offer is accepted, so
+// the offer has to be answered before they start, and is taken back once it has been overtaken.
 import ./board { Board }
 import ./desk { Desk }
 import ./event { Withdrawal }
 import ./safety
 import ./visit { Visit }
-
-// Tells the last holders of whatever has just changed hands or been dropped.
-pub fn announce(edit desk: Desk) {
-  while desk.board.handed_over.first() is some(job) { desk.record(:withdrawn(job)) }
-  while desk.board.dropped.first()?.job is some(job) { desk.record(:withdrawn(job)) }
-}
-
-// Records the withdrawals that are missing, if the journal ends partway through a step.
-pub fn finish_step(edit desk: Desk) {
-  announce(edit desk)
-  withdraw_overtaken(edit desk, _ => true)
-}
 
 // Whether someone holds the errand, and would start it before an answer that's due at this time.
 pub fn is_too_late(board: Board, errand: Str, answer_by: Moment) -> Bool {

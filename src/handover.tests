@@ -233,7 +233,7 @@ fn cut_before_overtaken() -> Board {
 test "no door counts as opened if that's cut off, and the worker is stopped past the old time" {
   var desk = Desk.new(small_ward(), cut_before_overtaken(), at("10:25"))
   is_restart = each(true, false)  // or else it's for a report
-  if is_restart { dispatch.start(edit desk) } else { finish_step(edit desk) }
+  if is_restart { dispatch.start(edit desk) } else { dispatch.finish_step(edit desk) }
   dispatch.catch_up(edit desk)
   expect desk.take_entries().all(entry => entry.event.value is not :visited(_))
   expect desk.board.visits.map(visit => visit.start) == [at("10:41")]

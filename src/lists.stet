@@ -2,8 +2,8 @@
 import unicode
 import ./board { Board }
 import ./desk { Desk }
+import ./dispatch
 import ./errand { Errand }
-import ./handover
 import ./planner
 import ./span { Span }
 import ./ward { Ward }
@@ -57,7 +57,7 @@ fn describe(errand: Errand) -> Text {
 // With `only`, it has just that person's list.
 pub fn format(ward: Ward, recorded: Board, now: Moment, only: Str?) -> Text {
   var desk = Desk.new(ward, recorded, now)
-  handover.finish_step(edit desk)
+  dispatch.finish_step(edit desk)
   state = desk.board
   all = stops(ward, state, now)
   var rows: List<List<Text>> = [["Staff", "Visit", "Room", "Status", "Errand"]]

@@ -88,7 +88,7 @@ fn act(edit desk: Desk, message: Message) {
       handover.withdraw_overtaken(edit desk, offer => offer == answer.offer)
       if desk.board.visit_offered(answer) is none { fail Problem.unknown_offer }
       desk.record(:accepted(answer))
-      handover.announce(edit desk)
+      desk.record_pending()
     }
     :decline(answer) => {
       visit = desk.board.visit_offered(answer) else fail Problem.unknown_offer

@@ -4,7 +4,6 @@ import ./board { Board }
 import ./desk { Desk }
 import ./dispatch
 import ./event { Entry }
-import ./handover
 import ./span { Span }
 import ./ward { Ward }
 
@@ -62,7 +61,7 @@ fn Tally.period(self, now: Moment) -> Span {
 // Adds what has happened by `now` and hasn't been recorded yet, and the visits that are still open.
 fn Tally.catch_up(edit self, ward: Ward, now: Moment) {
   var desk = Desk.new(ward, @board, now)
-  handover.finish_step(edit desk)
+  dispatch.finish_step(edit desk)
   dispatch.catch_up(edit desk)
   for entry in desk.take_entries() {
     @add(entry) catch _ { panic("it follows from the board") }
