@@ -2,10 +2,12 @@ import random
 import ./dispatch
 import ./errand { Errand }
 import ./event { ErrandId }
-import ./message
-import ./fixtures { at, board_with, small_ward, drilling, example_ward, linen, urgently }
+import ./fixtures { at, board_with, drilling, example_ward, linen, small_ward, urgently }
 import ./lists
+import ./message
+import ./planner { Share }
 import ./replay { Replay }
+import ./span { Span }
 import ./story { accept, decline, ending, exact_ending, morning, morning_on, on_duty }
 
 fn spill(id: Str, room: Str) -> Errand { urgently(linen(id, room, "08:00", "18:00")) }

@@ -1,8 +1,8 @@
 // The steps between the roster's search and the rule in promptness.stet.
-part of urgent
+part of chance
 
 // Whether all that's booked in the roster is urgent work, other than `except`.
-spec fn is_only_urgent(staff: Roster, board: Board, except: Str?) -> Bool {
+pub spec fn is_only_urgent(staff: Roster, board: Board, except: Str?) -> Bool {
   every diary in staff.diaries {
     every taken in diary.busy { has_urgent_turn(board, diary.name, taken, except) }
   }
@@ -21,7 +21,7 @@ spec fn suits(ward: Ward, diary: Diary, errand: Errand, now: Moment, time: Momen
 }
 
 // Whether there's a chance by each time that suits any candidate.
-spec fn has_earliest(
+pub spec fn has_earliest(
   chances: [Chance],
   ward: Ward,
   staff: Roster,
@@ -40,7 +40,7 @@ spec fn has_earliest(
 }
 
 // A search of a roster that has only other urgent work finds every time that the rule counts.
-proof fn no_chance_is_missed(
+pub proof fn no_chance_is_missed(
   ward: Ward,
   board: Board,
   now: Moment,
