@@ -3,10 +3,20 @@ import ./board { Board, Ticket }
 import ./chance { Chance, find_chances, urgent_roster }
 import ./ward { Ward }
 
-// Returns the earliest chance. Among equals, it asks whoever has passed on the errand least. Then
-// it spares people who could be starting on the other urgent errands, then those who would have to
-// drop routine work, then those who would waste more by that, and then those whose skills may be
-// needed.
+// How good a chance is, with what matters most first. Lower is better.
+data Rank {
+  start: Moment,
+  passes: Int,          // how often the person has passed on this errand
+  urgent_clashes: Int,  // the other urgent errands that they could be doing then
+  drops_routine_work: Bool,
+  waste: Waste,
+  urgent_in_skill: Int,  // the other urgent errands that they have the skill for
+  skills: Int,           // so that versatile people are kept free
+}
+
+Rank is Ordered
+
+// Returns the best of the earliest chances. `others` are the urgent errands that are still waiting.
 pub fn choose(
   ward: Ward,
   board: Board,
@@ -29,15 +39,15 @@ pub fn choose(
 
   chances.min_by(chance => {
     skills = (ward.person(chance.staff) else panic("the roster comes from the ward")).skills
-    (
-      chance.work.start,
-      ticket.passes_by(chance.staff),
-      wanted.count(other => other.staff == chance.staff and other.work.overlaps(chance.work)),
-      drops_routine_work(board, chance),
-      waste_of(board, chance, now),
-      others.count(other => skills.has(other.errand.skill)),
-      skills.size,
-    )
+    Rank {
+      start: chance.work.start,
+      passes: ticket.passes_by(chance.staff),
+      urgent_clashes: wanted.count(other => other.clashes_with(chance)),
+      drops_routine_work: drops_routine_work(board, chance),
+      waste: waste_of(board, chance, now),
+      urgent_in_skill: others.count(other => skills.has(other.errand.skill)),
+      skills: skills.size,
+    }
   })
 }
 

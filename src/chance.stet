@@ -11,6 +11,10 @@ import ./ward { Ward }
 // A time at which someone could do an urgent errand, if routine work made way for it.
 pub data Chance { staff: Text, work: Span }
 
+pub fn Chance.clashes_with(self, other: Chance) -> Bool {
+  @staff == other.staff and @work.overlaps(other.work)
+}
+
 // Returns a roster in which only urgent work keeps anyone busy.
 pub fn urgent_roster(ward: Ward, board: Board) -> Roster {
   claim result.has_everyone(ward, board) and is_only_urgent(result, board, none)

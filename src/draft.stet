@@ -215,7 +215,7 @@ pub fn Draft.with_task(
     }
   }
 
-  best = try fits.min_by(fit => fit.cost(staff, side))
+  best = try fits.min_by(fit => fit.rank(staff, side))
   @with_crew(task, best.crew, best.start)
 }
 
@@ -307,22 +307,34 @@ fn Draft.crews_with(self, task: Task) -> List<Crew> {
   crews
 }
 
-// Lower is better. After sleep and margins, whoever has passed least goes first, so that an errand
-// gets past people who don't answer. Last of all, it keeps versatile and busy people free.
-fn Fit.cost(self, staff: Roster, side: Side) -> (Bool, Loss, Int, Int, Duration, Int, Int) {
+// How good a fit is, with what matters most first. Lower is better.
+data Rank {
+  is_in_quiet_period: Bool,
+  loss: Loss,
+  passes: Int,  // so that an errand gets past people who don't answer
+  people: Int,
+  distance: Duration,  // which is less, the nearer it starts to the side that's wanted
+  // Last of all, versatile and busy people are kept free.
+  skills: Int,
+  bookings: Int,
+}
+
+Rank is Ordered
+
+fn Fit.rank(self, staff: Roster, side: Side) -> Rank {
   diary = staff.diaries[@crew.person]
   distance = match side {
     :earliest => @start - Moment.epoch()
     :latest => Moment.epoch() - @start
   }
 
-  (
-    @is_in_quiet_period,
-    @loss,
-    @crew.passes,
-    @crew.stays.size,
+  Rank {
+    is_in_quiet_period: @is_in_quiet_period,
+    loss: @loss,
+    passes: @crew.passes,
+    people: @crew.stays.size,
     distance,
-    diary.skills.size,
-    diary.busy.size,
-  )
+    skills: diary.skills.size,
+    bookings: diary.busy.size,
+  }
 }
