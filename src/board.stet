@@ -399,6 +399,12 @@ pub fn Board.is_moving(self, job: Job) -> Bool {
   job.is_accepted() and @on_offer(job.errand.id) is not none
 }
 
+// Whether it's an urgent errand that this person has passed on before. They then keep the routine
+// work that they've accepted, unless they accept this too.
+pub fn Board.is_asked_again(self, errand: Errand, staff: Str) -> Bool {
+  errand.urgent and @tickets[errand.id].passes_by(staff) > 0
+}
+
 // Whether some visit other than this one needs the person during this time.
 pub fn Board.is_busy_outside(self, visit: Int, staff: Str, during: Span) -> Bool {
   @visits.any(other => other.id != visit and other.keeps_busy(staff, during))

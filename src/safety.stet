@@ -118,8 +118,7 @@ pub fn is_double_booked(board: Board, visit: Visit, at: Size) -> Bool {
 fn replaces(board: Board, visit: Visit, job: Job, earlier: Job) -> Bool {
   if job.is_accepted() or job.offer <= earlier.offer { return false }
   visit.jobs.any(each => each.is_for(job.offer, earlier.errand.id))
-    or job.errand.urgent
-      and board.tickets[job.errand.id].passes_by(job.staff) > 0
+    or board.is_asked_again(job.errand, job.staff)
       and earlier.is_accepted()
       and not earlier.errand.urgent
 }

@@ -65,7 +65,7 @@ fn offer_in_order(edit desk: Desk, waiting: [Ticket]) -> Bool {
     proof no_chance_is_missed(desk.ward, desk.board, desk.now, ticket, staff, chances)
     chance =
       choose(desk.ward, desk.board, desk.now, ticket, chances, waiting[at + 1..]) else continue
-    _ = offer(edit desk, ticket, chance)
+    _ = offer(edit desk, ticket.errand, chance)
     (staff, has_offered) = (urgent_roster(desk.ward, desk.board), true)
   }
 
@@ -97,7 +97,7 @@ fn bring_one_forward(edit desk: Desk) -> Bool {
     )
   }
 
-  displaced = offer(edit desk, ticket, chance)
+  displaced = offer(edit desk, ticket.errand, chance)
 
   // Their old times are still free, so they go again before anything else can take those.
   _ = offer_in_order(edit desk, displaced)

@@ -1,6 +1,6 @@
 // Offers an urgent errand at the time that's been chosen. That can take back other work, move the
 // jobs behind the errand along with it, or add it to a visit that's already booked.
-import ./board { Ticket }
+import ./board { Board, Ticket }
 import ./chance { Chance }
 import ./desk { Desk }
 import ./errand { Errand }
@@ -9,35 +9,48 @@ import ./planner { Share }
 import ./span { Span }
 import ./visit { Job, Visit }
 
-// Returns the urgent errands that were in the way, in the order in which they were booked.
-pub fn offer(edit desk: Desk, ticket: Ticket, chance: Chance) -> List<Ticket> {
-  // The person drops what they wouldn't have finished in time, and the rest of that visit. That's
-  // routine work, unless an unanswered urgent job has just moved up behind one that's being brought
-  // forward. But if the errand is still in that visit, it keeps the jobs behind it out of the way.
-  var in_the_way = List<Job>(), behind = List<Job>()
-  for visit in desk.board.visits {
-    jobs = visit.in_the_way(chance.staff, chance.work)
-    if jobs.first()?.errand.id == ticket.errand.id {
-      behind.extend(jobs[1..])
-    } else {
-      in_the_way.extend(jobs)
-    }
-  }
+// Returns the urgent errands that it has displaced, in the order in which they were booked.
+pub fn offer(edit desk: Desk, errand: Errand, chance: Chance) -> List<Ticket> {
+  Obstacles { dropped, behind } = find_obstacles(desk.board, errand, chance)
+  desk.withdraw(:urgent_work, (job, _) => dropped.has(job))
 
-  // Someone who has passed on it before keeps what they've accepted, unless they accept this too.
-  if ticket.passes_by(chance.staff) > 0 { in_the_way.retain(job => not job.is_accepted()) }
-  desk.withdraw(:urgent_work, (job, _) => in_the_way.has(job))
-
-  var share = Share { staff: chance.staff, errands: [ticket.errand.id] }
-  if can_come_along(desk, ticket.errand, chance, behind) {
+  var share = Share { staff: chance.staff, errands: [errand.id] }
+  if can_come_along(desk, errand, chance, behind) {
     share.errands.extend(behind.map(job => job.errand.id))
   }
 
-  (visit, start) = visit_to_share(desk, ticket, chance, share) else (none, chance.work.start)
-  _ = desk.offer(visit, ticket.errand.room, start, share)
-  in_the_way
+  (visit, start) = visit_to_share(desk, errand, chance, share) else (none, chance.work.start)
+  _ = desk.offer(visit, errand.room, start, share)
+  dropped
     .filter(job => job.errand.urgent and desk.board.holder(job.errand.id) is none)
     .map(job => desk.board.tickets[job.errand.id])
+}
+
+// The person's jobs that are in the way of a chance.
+data Obstacles {
+  // Those that are taken back at once. One is only urgent if it's unanswered, and has just moved up
+  // behind an errand that's being brought forward.
+  dropped: List<Job> = [],
+  // Those that follow the errand in the visit that it's being brought forward from. They stay.
+  behind: List<Job> = [],
+}
+
+fn find_obstacles(board: Board, errand: Errand, chance: Chance) -> Obstacles {
+  var found = Obstacles {}
+  for visit in board.visits {
+    jobs = visit.in_the_way(chance.staff, chance.work)
+    if jobs.first()?.errand.id == errand.id {
+      found.behind.extend(jobs[1..])
+    } else {
+      found.dropped.extend(jobs)
+    }
+  }
+
+  if board.is_asked_again(errand, chance.staff) {
+    found.dropped.retain(job => not job.is_accepted())
+  }
+
+  found
 }
 
 // Whether these accepted jobs could move with the errand, so that the door still opens only once.
@@ -63,11 +76,9 @@ fn can_come_along(desk: Desk, errand: Errand, chance: Chance, jobs: [Job]) -> Bo
 // Returns a booked visit in which the errand would be done at exactly the same time as alone. An
 // urgent job never comes after a routine one, or withdrawing that would move it. Nor does it come
 // after jobs that overlap a move, since it couldn't move up into their time.
-fn visit_to_share(desk: Desk, ticket: Ticket, chance: Chance, share: Share) -> (Int?, Moment)? {
+fn visit_to_share(desk: Desk, errand: Errand, chance: Chance, share: Share) -> (Int?, Moment)? {
   for visit in desk.board.visits {
-    if visit.room != ticket.errand.room or visit.start < desk.ward.earliest_start(desk.now) {
-      continue
-    }
+    if visit.room != errand.room or visit.start < desk.ward.earliest_start(desk.now) { continue }
 
     stay = visit.stay_of(chance.staff)
     if stay.end != chance.work.start { continue }
