@@ -143,14 +143,6 @@ pub fn Draft.shortfalls(self, ward: Ward) -> List<Shortfall> {
   (@booked_turns + turns.reversed()).map(turn => margin.shortfall(ward, turn.by, turn.done, end))
 }
 
-pub fn shortfall_of(drafts: [Draft], ward: Ward) -> Shortfall {
-  margin.total(drafts.flat_map(each => if each.is_short(ward) {
-    each.shortfalls(ward)
-  } else {
-    []
-  }))
-}
-
 // What it costs in margins to take in a task: how many other errands lose theirs, or lack it and
 // start later, and then the task's own shortfall. Lower is better.
 pub data Loss { others: Int = 0, own: Shortfall = Shortfall {} }

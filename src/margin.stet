@@ -10,6 +10,11 @@ pub data Shortfall { errands: Int = 0, lateness: Duration = 0s }
 
 pub Shortfall is Ordered
 
+pub fn Shortfall.add(edit self, other: Shortfall) {
+  @errands += other.errands
+  @lateness += other.lateness
+}
+
 // Returns the shortfall of one routine errand, whose own work is `done` at that time.
 pub fn shortfall(ward: Ward, by: Moment, done: Moment, visit_end: Moment) -> Shortfall {
   aim = by - ward.margin
@@ -20,16 +25,6 @@ pub fn shortfall(ward: Ward, by: Moment, done: Moment, visit_end: Moment) -> Sho
 // `later`.
 pub fn is_lost(ward: Ward, errand: Errand, end: Moment, later: Moment) -> Bool {
   not errand.urgent and end <= errand.by - ward.margin < later
-}
-
-pub fn total(parts: [Shortfall]) -> Shortfall {
-  var sum = Shortfall {}
-  for part in parts {
-    sum.errands += part.errands
-    sum.lateness += part.lateness
-  }
-
-  sum
 }
 
 // Has `find` look from this side among the starts at which a visit of this length would end by

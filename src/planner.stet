@@ -33,9 +33,9 @@ pub fn plan(ward: Ward, board: Board, now: Moment, last: [Proposal] = []) -> Lis
 
   // Aiming early can take the time that another errand needs, to be done at all or without waking
   // the patient. If a plan with no margin shows that, it's used, with what margins it has room for.
-  if ward.margin > 0s and sketch.harm(ward) > booked.harm(ward) {
+  if ward.margin > 0s and sketch.cost(ward).harm() > booked.cost(ward).harm() {
     var safer = arrange(booked, Ward { ..ward, margin: 0s }, board, now, last)
-    if safer.harm(ward) < sketch.harm(ward) {
+    if safer.cost(ward).harm() < sketch.cost(ward).harm() {
       tasks = waiting_tasks(ward, board, booked.roster, now)
       rescue.tighten(edit safer, booked, tasks, ward)
       rescue.replan_rooms(edit safer, booked, tasks, ward, (edit trial, room) => {

@@ -1,7 +1,8 @@
 // Wins back margins and sleep. Putting one errand off can take the only time at which another could
 // have had its margin or woken nobody, just as it can crowd one out altogether.
+import ./cost { Cost }
 import ./draft { Draft, Task }
-import ./margin { Shortfall }
+import ./margin
 import ./plain { Slot }
 import ./planner { max_rounds }
 import ./sketch { Sketch }
@@ -98,7 +99,7 @@ fn replan_visit(
     }
 
     if trial.unplaced.is_empty()
-        and cost_of(trial.rooms[first.room], ward) < cost_of(drafts, ward) {
+        and Cost.of(trial.rooms[first.room], ward) < Cost.of(drafts, ward) {
       sketch.adopt(first.room, trial)
       return true
     }
@@ -117,20 +118,16 @@ pub fn replan_rooms(
   polish: fn(edit Sketch, Str),
 ) {
   for room, own in tasks.sorted_by(task => task.aim).group_by(task => task.room) {
-    cost = cost_of(sketch.rooms[room], ward)
-    if cost == (0, Shortfall {}) { continue }
+    cost = Cost.of(sketch.rooms[room], ward)
+    if cost == Cost {} { continue }
     var (trial, old_tasks) = sketch.unplan_where(room, booked, _ => true)
     if old_tasks.is_empty() { continue }
     placed = Set.of(old_tasks.map(task => task.id))
     for task in own.filter(each => placed.has(each.id)) { trial.place(task, ward, :latest) }
     if not trial.unplaced.is_empty() { continue }
     polish(edit trial, room)
-    if cost_of(trial.rooms[room], ward) < cost { sketch.adopt(room, trial) }
+    if Cost.of(trial.rooms[room], ward) < cost { sketch.adopt(room, trial) }
   }
 }
 
 fn begins_with(visit: Draft, task: Task) -> Bool { visit.picks.first()?.task.id == task.id }
-
-fn cost_of(drafts: [Draft], ward: Ward) -> (Int, Shortfall) {
-  (drafts.count(each => each.wakes(ward)), draft.shortfall_of(drafts, ward))
-}

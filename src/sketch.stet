@@ -1,7 +1,7 @@
 // One attempt at a plan: the booked visits, and drafts for the routine errands placed so far.
 import ./board { Board }
+import ./cost { Cost }
 import ./draft { Draft, Loss, Task }
-import ./margin { Shortfall }
 import ./plain { Slot }
 import ./relief
 import ./roster { Roster }
@@ -21,12 +21,10 @@ pub fn Sketch.of_booked(ward: Ward, board: Board, now: Moment) -> Sketch {
   sketch
 }
 
-// What matters more than any margin: the errands that aren't done, and then the visits in their
-// rooms' own quiet periods. Lower is better.
-pub fn Sketch.harm(self, ward: Ward) -> (Int, Int) {
-  var wakings = 0
-  for _, drafts in @rooms { wakings += drafts.count(each => each.wakes(ward)) }
-  (@unplaced.size, wakings)
+pub fn Sketch.cost(self, ward: Ward) -> Cost {
+  var cost = Cost { unplaced: @unplaced.size }
+  for _, drafts in @rooms { cost.add(drafts, ward) }
+  cost
 }
 
 // Whether a patient is woken only for errands that could each be done at another time.
@@ -34,11 +32,6 @@ pub fn Sketch.may_wake_needlessly(self, ward: Ward) -> Bool {
   @rooms.any((_, drafts) => drafts.any(each => {
     each.wakes_for_picks(ward) and each.picks.all(pick => not pick.task.is_confined(ward))
   }))
-}
-
-// A plan's first three priorities, in order.
-pub fn Sketch.cost(self, ward: Ward) -> ((Int, Int), Shortfall) {
-  (@harm(ward), margin.total(@rooms.map((_, drafts) => draft.shortfall_of(drafts, ward))))
 }
 
 fn Sketch.insert(edit self, take draft: Draft) {

@@ -1,4 +1,5 @@
 // Plans a room again, in another order, if that means fewer visits in its own quiet period.
+import ./cost { Cost }
 import ./draft { Task }
 import ./planner { Proposal }
 import ./sketch { Sketch }
@@ -56,11 +57,8 @@ fn try_placing(
   ward: Ward,
 ) {
   for task in tasks { trial.place(task, ward, :latest) }
-  if trial.unplaced.is_empty() and wakings(trial, room, ward) < wakings(sketch, room, ward) {
+  if trial.unplaced.is_empty()
+      and Cost.of(trial.rooms[room], ward).harm() < Cost.of(sketch.rooms[room], ward).harm() {
     sketch.adopt(room, trial)
   }
-}
-
-fn wakings(sketch: Sketch, room: Str, ward: Ward) -> Int {
-  sketch.rooms[room].count(draft => draft.wakes(ward))
 }

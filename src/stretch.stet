@@ -2,8 +2,8 @@
 //
 // Any stretch splits the room's errands by deadline. Those that are due first come before it, and
 // should be done as early as they can be, and the rest as late. So this tries the splits.
+import ./cost { Cost }
 import ./draft { Draft, Task }
-import ./margin { Shortfall }
 import ./sketch { Sketch }
 import ./span { Span }
 import ./ward { Ward }
@@ -12,23 +12,14 @@ import ./ward { Ward }
 // else, not even an urgent errand, is handled meanwhile.
 const max_tries = 8
 
-data Outcome { visits: Int, in_quiet_periods: Int, shortfall: Shortfall, longest: Duration }
-
-fn outcome_of(drafts: [Draft], since: Moment, ward: Ward) -> Outcome {
+fn longest_quiet(drafts: [Draft], since: Moment) -> Duration {
   spans = drafts.map(draft => draft.span()).sorted_by(each => each.start)
-  Outcome {
-    visits: drafts.size,
-    in_quiet_periods: drafts.count(draft => draft.wakes(ward)),
-    shortfall: draft.shortfall_of(drafts, ward),
-    longest: span.gaps(since, spans).map(gap => gap.length()).max() else 0s,
-  }
+  span.gaps(since, spans).map(gap => gap.length()).max() else 0s
 }
 
-fn Outcome.beats(self, other: Outcome) -> Bool {
-  @longest > other.longest
-    and @visits <= other.visits
-    and @in_quiet_periods <= other.in_quiet_periods
-    and @shortfall <= other.shortfall
+// A longer stretch is the last priority, so it's worth nothing else.
+fn gives_up_nothing(trial: [Draft], present: [Draft], ward: Ward) -> Bool {
+  trial.size <= present.size and Cost.of(trial, ward).is_within(Cost.of(present, ward))
 }
 
 // The first `count` tasks come before a stretch, which can't be longer than `at_most`.
@@ -55,14 +46,15 @@ pub fn lengthen(edit sketch: Sketch, room: Str, since: Moment, earliest: Moment,
   // others waiting, the bet is off, or each new one would open the door for the same stretch.
   if tasks.any(task => task.after_visit != tasks[0].after_visit) { return }
 
-  var best = outcome_of(sketch.rooms[room], since, ward)
+  var longest = longest_quiet(sketch.rooms[room], since)
   for split in splits(tasks, earliest).first_items(max_tries) {
-    if split.at_most <= best.longest { break }
+    if split.at_most <= longest { break }
     trial = try_split(blank, tasks, split.count, earliest, ward) else continue
-    outcome = outcome_of(trial.rooms[room], since, ward)
-    if outcome.beats(best) {
+    drafts = trial.rooms[room]
+    if longest_quiet(drafts, since) > longest
+        and gives_up_nothing(drafts, sketch.rooms[room], ward) {
       sketch.adopt(room, trial)
-      best = outcome
+      longest = longest_quiet(drafts, since)
     }
   }
 }
