@@ -204,7 +204,7 @@ fn keep_up(
 
 fn attempt(booked: Sketch, tasks: [Frozen<Task>], ward: Ward, side: Side) -> Sketch {
   var sketch = copy booked
-  for task in tasks { sketch.place(task, ward, side) }
+  sketch.place_all(tasks, ward, side)
   sketch
 }
 

@@ -88,21 +88,16 @@ fn replan_visit(
   drafts = sketch.rooms[first.room]
   if not drafts.any(each => begins_with(each, first) and each.is_short(ward)) { return false }
 
-  (blank, old_tasks) = sketch.unplan_where(first.room, booked, each => begins_with(each, first))
+  unplanned = sketch.unplan_where(first.room, booked, each => begins_with(each, first))
 
   // They may only be better off if they don't keep another visit going, as into the quiet period.
   for is_pinned in [false, true] {
-    var trial = copy blank
-    if is_pinned { trial.pin() }
-    for task in old_tasks.map(each => by_id[each.id]).sorted_by(each => each.aim) {
-      trial.place(task, ward, :latest)
-    }
+    is_adopted = sketch.replan(unplanned, :lower_cost, ward, (edit trial, tasks) => {
+      if is_pinned { trial.pin() }
+      trial.place_all(tasks.map(task => by_id[task.id]).sorted_by(task => task.aim), ward)
+    })
 
-    if trial.unplaced.is_empty()
-        and Cost.of(trial.rooms[first.room], ward) < Cost.of(drafts, ward) {
-      sketch.adopt(first.room, trial)
-      return true
-    }
+    if is_adopted { return true }
   }
 
   false
@@ -118,15 +113,13 @@ pub fn replan_rooms(
   polish: fn(edit Sketch, Str),
 ) {
   for room, own in tasks.sorted_by(task => task.aim).group_by(task => task.room) {
-    cost = Cost.of(sketch.rooms[room], ward)
-    if cost == Cost {} { continue }
-    var (trial, old_tasks) = sketch.unplan_where(room, booked, _ => true)
-    if old_tasks.is_empty() { continue }
-    placed = Set.of(old_tasks.map(task => task.id))
-    for task in own.filter(each => placed.has(each.id)) { trial.place(task, ward, :latest) }
-    if not trial.unplaced.is_empty() { continue }
-    polish(edit trial, room)
-    if Cost.of(trial.rooms[room], ward) < cost { sketch.adopt(room, trial) }
+    if Cost.of(sketch.rooms[room], ward) == Cost {} { continue }
+    unplanned = sketch.unplan_where(room, booked, _ => true)
+    _ = sketch.replan(unplanned, :lower_cost, ward, (edit trial, placed) => {
+      ids = Set.of(placed.map(task => task.id))
+      trial.place_all(own.filter(task => ids.has(task.id)), ward)
+      if trial.unplaced.is_empty() { polish(edit trial, room) }
+    })
   }
 }
 

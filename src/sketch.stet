@@ -1,6 +1,6 @@
 // One attempt at a plan: the booked visits, and drafts for the routine errands placed so far.
 import ./board { Board }
-import ./cost { Cost }
+import ./cost { Cost, Gain }
 import ./draft { Draft, Loss, Task }
 import ./plain { Slot }
 import ./relief
@@ -45,6 +45,11 @@ pub fn Sketch.place(edit self, task: Frozen<Task>, ward: Ward, side: Side) {
   if @try_place(task, ward, side, may_wake: false) { return }
   could_wake = task.noise is :quiet and ward.disturbs(task.room, :own_room, task.window)
   if not could_wake or not @try_place(task, ward, side, may_wake: true) { @unplaced.push(task) }
+}
+
+// Places the tasks in order.
+pub fn Sketch.place_all(edit self, tasks: [Frozen<Task>], ward: Ward, side: Side = :latest) {
+  for task in tasks { @place(task, ward, side) }
 }
 
 // A draft that has taken in a task, and the position of the one that it would replace, if any.
@@ -142,8 +147,18 @@ fn Sketch.try_joins(
   }
 }
 
-// Returns a sketch of just this room, with its new visits taken out again, and their tasks.
-pub fn Sketch.unplan(self, room: Str) -> (Sketch, List<Frozen<Task>>) {
+// Keeps the drafts so far from moving or growing longer.
+pub fn Sketch.pin(edit self) {
+  for _, edit drafts in @rooms {
+    for edit draft in drafts { draft.pin() }
+  }
+}
+
+// One room of a sketch, with these tasks taken out to be placed again around the other rooms' work.
+pub type Unplanned { room: Text, rest: Sketch, pub readonly tasks: List<Frozen<Task>> }
+
+// Takes out the room's new visits.
+pub fn Sketch.unplan(self, room: Str) -> Unplanned {
   @unplan_where(room, self, draft => draft.booked is none)
 }
 
@@ -154,32 +169,40 @@ pub fn Sketch.unplan_where(
   room: Str,
   booked: Sketch,
   should_go: fn(Draft) -> Bool,
-) -> (Sketch, List<Frozen<Task>>) {
-  var part = Sketch { roster: @roster }, tasks = List<Frozen<Task>>()
+) -> Unplanned {
+  var rest = Sketch { roster: @roster }, tasks = List<Frozen<Task>>()
   for draft in @rooms[room] {
-    part.roster.release(draft.start, draft.stays)
+    rest.roster.release(draft.start, draft.stays)
     if not should_go(draft) {
-      part.insert(draft)
+      rest.insert(draft)
       continue
     }
 
     tasks.extend(draft.picks.map(pick => pick.task))
     id = draft.booked else continue
-    part.insert(booked.rooms[room].first_where(each => each.booked == id) else panic("it's booked"))
+    rest.insert(booked.rooms[room].first_where(each => each.booked == id) else panic("it's booked"))
   }
 
-  (part, tasks)
+  Unplanned { room, rest, tasks }
 }
 
-// Keeps the drafts so far from moving or growing longer.
-pub fn Sketch.pin(edit self) {
-  for _, edit drafts in @rooms {
-    for edit draft in drafts { draft.pin() }
+// Has `place` put the tasks back, and adopts the room's new drafts if they have them all and make
+// this gain. Returns whether it did. No other room may have changed since.
+pub fn Sketch.replan(
+  edit self,
+  take unplanned: Unplanned,
+  gain: Gain,
+  ward: Ward,
+  place: fn(edit Sketch, [Frozen<Task>]),
+) -> Bool {
+  var Unplanned { room, rest: trial, tasks } = take unplanned
+  if tasks.is_empty() { return false }
+  place(edit trial, tasks)
+  if not trial.unplaced.is_empty() or not gain.is_made(trial.rooms[room], @rooms[room], ward) {
+    return false
   }
-}
 
-// Puts back a room that came from `unplan`, and has been planned again.
-pub fn Sketch.adopt(edit self, room: Str, part: Sketch) {
-  @roster = part.roster
-  @rooms[room] = part.rooms[room]
+  @roster = take trial.roster
+  swap(edit @rooms[room], edit trial.rooms[room])
+  true
 }

@@ -1,5 +1,4 @@
 // Plans a room again, in another order, if that means fewer visits in its own quiet period.
-import ./cost { Cost }
 import ./draft { Task }
 import ./planner { Proposal }
 import ./sketch { Sketch }
@@ -13,8 +12,8 @@ pub fn protect(edit sketch: Sketch, room: Str, booked: Sketch, last: [Proposal],
   // In order of deadline, an errand that's confined to the quiet period can join one that isn't,
   // and so miss a visit that it could have shared with another that is.
   if waking.any(draft => draft.picks.any(pick => not pick.task.is_confined(ward))) {
-    try_order(edit sketch, room, ward, tasks => {
-      tasks.sorted_by(task => (not task.is_confined(ward), task.aim))
+    _ = sketch.replan(sketch.unplan(room), :fewer_wakings, ward, (edit trial, tasks) => {
+      trial.place_all(confined_first(tasks, ward), ward)
     })
   }
 
@@ -22,43 +21,23 @@ pub fn protect(edit sketch: Sketch, room: Str, booked: Sketch, last: [Proposal],
   before = last.filter(visit => visit.room == room)
   if before.count(visit => ward.disturbs(room, :own_room, visit.span))
       < waking.count(draft => not draft.picks.is_empty()) {
-    staff = sketch.roster
-    try_order(edit sketch, room, ward, tasks => {
-      known = planner.as_planned(before, tasks, staff)
-      known + tasks.filter(task => known.all(other => other.id != task.id))
+    _ = sketch.replan(sketch.unplan(room), :fewer_wakings, ward, (edit trial, tasks) => {
+      known = planner.as_planned(before, tasks, trial.roster)
+      trial.place_all(known + tasks.filter(task => known.all(other => other.id != task.id)), ward)
     })
   }
 
   // An errand may be keeping a booked visit going into the quiet period, when it could share
   // another that's there.
   if waking.any(draft => draft.booked is not none and not draft.picks.is_empty()) {
-    var (blank, tasks) = sketch.unplan_where(room, booked, _ => true)
-    blank.pin()
-    in_order = tasks.sorted_by(task => (not task.is_confined(ward), task.aim))
-    try_placing(edit sketch, room, blank, in_order, ward)
+    unplanned = sketch.unplan_where(room, booked, _ => true)
+    _ = sketch.replan(unplanned, :fewer_wakings, ward, (edit trial, tasks) => {
+      trial.pin()
+      trial.place_all(confined_first(tasks, ward), ward)
+    })
   }
 }
 
-fn try_order(
-  edit sketch: Sketch,
-  room: Str,
-  ward: Ward,
-  arrange: fn([Frozen<Task>]) -> List<Frozen<Task>>,
-) {
-  (blank, tasks) = sketch.unplan(room)
-  try_placing(edit sketch, room, blank, arrange(tasks), ward)
-}
-
-fn try_placing(
-  edit sketch: Sketch,
-  room: Str,
-  take trial: Sketch,
-  tasks: [Frozen<Task>],
-  ward: Ward,
-) {
-  for task in tasks { trial.place(task, ward, :latest) }
-  if trial.unplaced.is_empty()
-      and Cost.of(trial.rooms[room], ward).harm() < Cost.of(sketch.rooms[room], ward).harm() {
-    sketch.adopt(room, trial)
-  }
+fn confined_first(tasks: [Frozen<Task>], ward: Ward) -> List<Frozen<Task>> {
+  tasks.sorted_by(task => (not task.is_confined(ward), task.aim))
 }

@@ -2,8 +2,8 @@
 //
 // Any stretch splits the room's errands by deadline. Those that are due first come before it, and
 // should be done as early as they can be, and the rest as late. So this tries the splits.
-import ./cost { Cost }
-import ./draft { Draft, Task }
+import ./cost { longest_quiet }
+import ./draft { Task }
 import ./sketch { Sketch }
 import ./span { Span }
 import ./ward { Ward }
@@ -11,16 +11,6 @@ import ./ward { Ward }
 // Each try plans the whole room again, so a crowded room only gets its most promising ones. Nothing
 // else, not even an urgent errand, is handled meanwhile.
 const max_tries = 8
-
-fn longest_quiet(drafts: [Draft], since: Moment) -> Duration {
-  spans = drafts.map(draft => draft.span()).sorted_by(each => each.start)
-  span.gaps(since, spans).map(gap => gap.length()).max() else 0s
-}
-
-// A longer stretch is the last priority, so it's worth nothing else.
-fn gives_up_nothing(trial: [Draft], present: [Draft], ward: Ward) -> Bool {
-  trial.size <= present.size and Cost.of(trial, ward).is_within(Cost.of(present, ward))
-}
 
 // The first `count` tasks come before a stretch, which can't be longer than `at_most`.
 data Split { count: Size, at_most: Duration }
@@ -39,38 +29,21 @@ fn splits(tasks: [Frozen<Task>], earliest: Moment) -> List<Split> {
 // `since` is when the room's door last closed. No visit is moved to before `earliest`.
 pub fn lengthen(edit sketch: Sketch, room: Str, since: Moment, earliest: Moment, ward: Ward) {
   if sketch.rooms[room].count(draft => draft.booked is none) < 2 { return }
-  (blank, unsorted) = sketch.unplan(room)
-  tasks = unsorted.sorted_by(task => task.aim)
+  unplanned = sketch.unplan(room)
+  tasks = unplanned.tasks.sorted_by(task => task.aim)
 
   // Going early is a bet that no more errands will come. If some have come since a visit that left
   // others waiting, the bet is off, or each new one would open the door for the same stretch.
   if tasks.any(task => task.after_visit != tasks[0].after_visit) { return }
 
-  var longest = longest_quiet(sketch.rooms[room], since)
   for split in splits(tasks, earliest).first_items(max_tries) {
-    if split.at_most <= longest { break }
-    trial = try_split(blank, tasks, split.count, earliest, ward) else continue
-    drafts = trial.rooms[room]
-    if longest_quiet(drafts, since) > longest
-        and gives_up_nothing(drafts, sketch.rooms[room], ward) {
-      sketch.adopt(room, trial)
-      longest = longest_quiet(drafts, since)
-    }
+    if split.at_most <= longest_quiet(sketch.rooms[room], since) { break }
+    _ = sketch.replan(unplanned, :longer_stretch(since), ward, (edit trial, _) => {
+      trial.place_all(tasks[..split.count].map(task => not_before(task, earliest)), ward, :earliest)
+      trial.pin()  // Otherwise the rest would join those visits, and push them later again.
+      trial.place_all(tasks[split.count..], ward)
+    })
   }
-}
-
-fn try_split(
-  blank: Sketch,
-  tasks: [Frozen<Task>],
-  count: Size,
-  earliest: Moment,
-  ward: Ward,
-) -> Sketch? {
-  var trial = copy blank
-  for task in tasks[..count] { trial.place(not_before(task, earliest), ward, :earliest) }
-  trial.pin()  // Otherwise the rest would join those visits, and push them later again.
-  for task in tasks[count..] { trial.place(task, ward, :latest) }
-  if trial.unplaced.is_empty() { trial } else { none }
 }
 
 fn not_before(task: Task, earliest: Moment) -> Frozen<Task> {
