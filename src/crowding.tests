@@ -7,6 +7,7 @@ import ./fixtures { at, board_with, clock_time, drilling, linen, small_ward }
 import ./layout { some_margin }
 import ./message { Message }
 import ./planner
+import ./proposal { Proposal }
 import ./story { morning, on_duty_until, rota_of }
 
 data Stint { staff: Text, start: Moment, end: Moment, by: Moment }
@@ -85,7 +86,7 @@ fn crowded_errands(edit rng: Rng) -> List<Errand> {
   errands
 }
 
-fn first_plan(staff: [Str], errands: [Errand], margin: Duration = 0s) -> List<planner.Proposal> {
+fn first_plan(staff: [Str], errands: [Errand], margin: Duration = 0s) -> List<Proposal> {
   planner.plan(small_ward(margin), board_with(staff, errands), at("08:00"))
 }
 
@@ -205,11 +206,11 @@ test "a crowded hour doesn't stop the rest of the day's errands from sharing" (s
   expect first_plan(["ann"], crowded + others).size <= first_plan(["ann"], fixed + others).size
 }
 
-fn errands_in(plan: [planner.Proposal]) -> Int {
+fn errands_in(plan: [Proposal]) -> Int {
   plan.sum(visit => visit.shares.sum(share => share.errands.size))
 }
 
-fn wakings_in(plan: [planner.Proposal]) -> Int {
+fn wakings_in(plan: [Proposal]) -> Int {
   plan.count(visit => {
     visit.room == "1" and visit.span.start < at("15:00") and at("13:00") < visit.span.end
   })

@@ -2,8 +2,8 @@
 // once and kept for the journal.
 import ./board { Board, is_booked_in }
 import ./event { Cause, Entry, Event, Offer, Withdrawal }
-import ./planner { Proposal, Share }
 import ./promptness
+import ./proposal { Proposal, Share }
 import ./safety
 import ./span { Span }
 import ./visit { Job, Status, Visit }

@@ -1,6 +1,6 @@
 import ./event { Shift }
 import ./fixtures { at, board_with, linen, small_ward }
-import ./planner { Share }
+import ./proposal { Share }
 import ./story { rota_of, shift }
 
 // Ann has been offered "a" and then "b", from 10:00 to 10:10.

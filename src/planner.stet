@@ -7,205 +7,65 @@
 // if their windows allow. That gives the fewest visits when staff are plentiful and errands are
 // short, and leaves the most time for further errands to arrive. Then a room's first visits may
 // be brought forward, for the sake of a longer stretch of quiet after them.
+//
+// When that isn't good enough, there are second tries. `arrange` has them in the order in which
+// they're made, and `plan` has the last resort. None of their modules imports this one.
 import ./board { Board }
-import ./draft { Task }
-import ./errand { Errand }
-import ./plain { Slot }
+import ./brief { Brief }
+import ./proposal { Proposal, Share }
+import ./regain
 import ./rescue
-import ./roster { Roster }
 import ./sketch { Sketch }
 import ./sleep
-import ./span { Side, Span }
 import ./stretch
 import ./ward { Ward }
-
-// The errands that one person would do, in order.
-pub data Share { staff: Text, errands: List<Text> }
-
-// A new visit, or more work for the booked visit with this id.
-pub data Proposal { visit: Int?, room: Text, span: Span, shares: List<Share> }
 
 // Returns proposals in order of time. An errand that can't be staffed is in none of them. `last` is
 // the plan before this one, if that's known.
 pub fn plan(ward: Ward, board: Board, now: Moment, last: [Proposal] = []) -> List<Proposal> {
   booked = Sketch.of_booked(ward, board, now)
-  var sketch = arrange(booked, ward, board, now, last)
-
-  // Aiming early can take the time that another errand needs, to be done at all or without waking
-  // the patient. If a plan with no margin shows that, it's used, with what margins it has room for.
-  if ward.margin > 0s and sketch.cost(ward).harm() > booked.cost(ward).harm() {
-    var safer = arrange(booked, Ward { ..ward, margin: 0s }, board, now, last)
-    if safer.cost(ward).harm() < sketch.cost(ward).harm() {
-      tasks = waiting_tasks(ward, board, booked.roster, now)
-      rescue.tighten(edit safer, booked, tasks, ward)
-      rescue.replan_rooms(edit safer, booked, tasks, ward, (edit trial, room) => {
-        polish(edit trial, room, booked, ward, board, now, last)
-      })
-
-      sketch = safer
-    }
-  }
-
+  brief = Brief.new(ward, board, now, last, booked)
+  var sketch = arrange(brief)
+  if ward.margin > 0s { try_without_margin(edit sketch, brief) }
   proposals(sketch)
 }
 
-fn arrange(booked: Sketch, ward: Ward, board: Board, now: Moment, last: [Proposal]) -> Sketch {
-  waiting = waiting_tasks(ward, board, booked.roster, now)
-  tasks = waiting.sorted_by(task => task.aim)
-  var sketch = best_attempt(booked, tasks, ward)
+// The tries follow the plan's priorities, and each does nothing unless the sketch needs it.
+fn arrange(brief: Brief) -> Sketch {
+  var sketch = brief.attempt(brief.tasks, :latest)
 
-  // It has to do as much as a plain plan in order of deadline. And what the last plan put off
-  // mustn't be lost, just because that plan can't be found again.
-  if not sketch.unplaced.is_empty() {
-    by_deadline = plain.plan(booked.roster, waiting.sorted_by(task => task.by), ward)
-    as_before = plain.plan(booked.roster, as_planned(last, tasks, booked.roster), ward)
-    slots = if as_before.size > by_deadline.size { as_before } else { by_deadline }
-    keep_up(edit sketch, slots, booked, tasks, ward)
-  }
+  // For errands that have been crowded out.
+  rescue.try_other_orders(edit sketch, brief)
+  rescue.match_plain_errands(edit sketch, brief)
 
-  // The same goes for sleep, for margins, and for whatever aiming early has crowded out.
-  if sketch.may_wake_needlessly(ward)
-      or ward.margin > 0s and sketch.cost(ward) > booked.cost(ward) {
-    for order in [waiting.sorted_by(task => task.by), as_planned(last, tasks, booked.roster)] {
-      slots = plain.plan(copy booked.roster, order, ward, spares_sleep: true)
-      rescue.keep_up(edit sketch, slots, booked, tasks, ward)
-    }
-  }
+  // For sleep and margins, across the ward.
+  rescue.match_plain_cost(edit sketch, brief)
+  rescue.search_for_sleep(edit sketch, brief)
 
-  // Errands may only fit around a quiet period in another order.
-  if sketch.may_wake_needlessly(ward) {
-    slots = plain.plan_waking_nobody(copy booked.roster, tasks, ward)
-    rescue.keep_up(edit sketch, slots, booked, tasks, ward)
-  }
-
-  for room in sketch.rooms.keys() { polish(edit sketch, room, booked, ward, board, now, last) }
+  for room in sketch.rooms.keys() { polish(edit sketch, room, brief) }
   sketch
 }
 
 // Improves one room's visits, around those of the others.
-fn polish(
-  edit sketch: Sketch,
-  room: Str,
-  booked: Sketch,
-  ward: Ward,
-  board: Board,
-  now: Moment,
-  last: [Proposal],
-) {
-  sleep.protect(edit sketch, room, booked, last, ward)
-
-  // A visit that's brought forward still gets full notice, so that there's time to reassign it.
-  stretch.lengthen(edit sketch, room, board.quiet_since(room) else now, now + ward.notice, ward)
+fn polish(edit sketch: Sketch, room: Str, brief: Brief) {
+  sleep.protect(edit sketch, room, brief)
+  stretch.lengthen(edit sketch, room, brief)
 }
 
-// Returns them in order of arrival.
-fn waiting_tasks(ward: Ward, board: Board, staff: Roster, now: Moment) -> List<Frozen<Task>> {
-  earliest = ward.earliest_start(now)
-  var tasks = List<Frozen<Task>>()
-  for ticket in board.waiting() {
-    errand = ticket.errand
-    people = staff.candidates(ticket, now)
-    if errand.urgent or people.is_empty() { continue }
+// Aiming early can take the time that another errand needs, to be done at all or without waking the
+// patient. If a plan with no margin shows that, it's used, with what margins it has room for.
+fn try_without_margin(edit sketch: Sketch, brief: Brief) {
+  ward = brief.ward
+  harm = sketch.cost(ward).harm()
+  if harm <= brief.booked.cost(ward).harm() { return }
 
-    // A quiet period can make the real deadline much earlier than the stated one.
-    last_start = errand.last_start(ward, earliest) else continue
-    window = Span { ..errand.window_from(earliest), end: last_start + errand.length() }
-    passed =
-      Map.of_pairs(ticket.passes.filter_map(pass => (try staff.find(pass.staff), pass.count)))
-    tasks.push(Frozen.of(Task {
-      id: errand.id,
-      room: errand.room,
-      skill: errand.skill,
-      window,
-      by: errand.by,
-      aim: aim_of(errand, window, ward),
-      length: errand.length(),
-      noise: errand.noise,
-      people: people.filter(person => staff.diaries[person].is_there(window, errand.length())),
-      passed,
-      after_visit: ticket.after_visit,
-    }))
-  }
+  no_margin = Ward { ..ward, margin: 0s }
+  var safer = arrange(Brief.new(no_margin, brief.board, brief.now, brief.last, brief.booked))
+  if safer.cost(ward).harm() >= harm { return }
 
-  tasks
-}
-
-// Returns the last end in the window that leaves the errand its margin. If there's none, it's when
-// the margin begins.
-fn aim_of(errand: Errand, window: Span, ward: Ward) -> Moment {
-  by = errand.by - ward.margin
-  if window.end <= by { return window.end }
-  last_start = Errand { ..errand, by }.last_start(ward, window.start) else return by
-  last_start + errand.length()
-}
-
-// Returns the tasks that these proposals have, in their order, and each for just the same person.
-pub fn as_planned(visits: [Proposal], tasks: [Frozen<Task>], staff: Roster) -> List<Frozen<Task>> {
-  by_id = Map.of(tasks, task => (task.id, task))
-  var found = List<Frozen<Task>>()
-  for visit in visits {
-    for share in visit.shares {
-      for id in share.errands {
-        task = by_id.get(id) else continue
-        people = task.people.filter(person => staff.diaries[person].name == share.staff)
-        found.push(Frozen.of(Task { ..task, people }))
-      }
-    }
-  }
-
-  found
-}
-
-// Putting work off can crowd out an errand that could have been done. Getting it done matters more
-// than quiet, so this tries again with the crowded-out errands first, and then with nothing put
-// off until every errand has its place.
-fn best_attempt(booked: Sketch, tasks: [Frozen<Task>], ward: Ward) -> Sketch {
-  var best = attempt(booked, tasks, ward, :latest)
-  if not best.unplaced.any(task => booked.has_time_for(task, ward)) { return best }
-
-  crowded_out = Set.of(best.unplaced.map(task => task.id))
-  reordered = tasks.sorted_by(task => not crowded_out.has(task.id))
-  second = attempt(booked, reordered, ward, :latest)
-  if second.unplaced.size < best.unplaced.size { best = second }
-  if best.unplaced.is_empty() { return best }
-
-  var third = attempt(booked, tasks, ward, :earliest)
-  if third.unplaced.size < best.unplaced.size {
-    third.put_off(ward)
-    best = third
-  }
-
-  best
-}
-
-// Each round plans everything again, so after this many, all of the plain plan's slots are kept.
-pub const max_rounds = 3
-
-// Plans again, if need be, until the sketch does as many errands as a plain plan with these slots.
-// Only those that have been crowded out keep their slots, so the rest can share as they did.
-fn keep_up(
-  edit sketch: Sketch,
-  slots: Map<Text, Slot>,
-  booked: Sketch,
-  tasks: [Frozen<Task>],
-  ward: Ward,
-) {
-  var kept = Map<Text, Slot>()
-  for round in 0..=max_rounds {
-    if tasks.size - sketch.unplaced.size >= slots.size { return }
-    for task in sketch.unplaced {
-      if slots.get(task.id) is some(slot) { kept[task.id] = slot }
-    }
-
-    sketch = copy booked
-    sketch.place_keeping(tasks, if round < max_rounds { kept } else { slots }, ward)
-  }
-}
-
-fn attempt(booked: Sketch, tasks: [Frozen<Task>], ward: Ward, side: Side) -> Sketch {
-  var sketch = copy booked
-  sketch.place_all(tasks, ward, side)
-  sketch
+  regain.visit_by_visit(edit safer, brief)
+  regain.room_by_room(edit safer, brief, (edit trial, room) => polish(edit trial, room, brief))
+  sketch = safer
 }
 
 fn proposals(sketch: Sketch) -> List<Proposal> {

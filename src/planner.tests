@@ -2,6 +2,7 @@ import random
 import ./errand { Errand }
 import ./event { Shift }
 import ./fixtures { at, board_with, clock_time, drilling, linen, small_ward }
+import ./span { Span }
 import ./story { shift }
 
 // Describes each visit in the plan that's made at 08:00.

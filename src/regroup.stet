@@ -4,7 +4,8 @@
 import ./desk { Desk }
 import ./handover
 import ./margin
-import ./planner { Proposal, Share }
+import ./planner
+import ./proposal { Proposal, Share }
 import ./visit { Job, Visit }
 
 // Looks at the urgent visits that have had an offer since the one numbered `after_offer`.

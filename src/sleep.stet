@@ -1,11 +1,11 @@
 // Plans a room again, in another order, if that means fewer visits in its own quiet period.
+import ./brief { Brief, as_planned }
 import ./draft { Task }
-import ./planner { Proposal }
 import ./sketch { Sketch }
 import ./ward { Ward }
 
-// `booked` has just the booked visits, and `last` is the plan before this one.
-pub fn protect(edit sketch: Sketch, room: Str, booked: Sketch, last: [Proposal], ward: Ward) {
+pub fn protect(edit sketch: Sketch, room: Str, brief: Brief) {
+  ward = brief.ward
   waking = sketch.rooms[room].filter(draft => draft.wakes(ward))
   if waking.size < 2 { return }
 
@@ -18,11 +18,11 @@ pub fn protect(edit sketch: Sketch, room: Str, booked: Sketch, last: [Proposal],
   }
 
   // Errands may have let their chance go by, to share a visit that only one crew can make.
-  before = last.filter(visit => visit.room == room)
+  before = brief.last.filter(visit => visit.room == room)
   if before.count(visit => ward.disturbs(room, :own_room, visit.span))
       < waking.count(draft => not draft.picks.is_empty()) {
     _ = sketch.replan(sketch.unplan(room), :fewer_wakings, ward, (edit trial, tasks) => {
-      known = planner.as_planned(before, tasks, trial.roster)
+      known = as_planned(before, tasks, trial.roster)
       trial.place_all(known + tasks.filter(task => known.all(other => other.id != task.id)), ward)
     })
   }
@@ -30,7 +30,7 @@ pub fn protect(edit sketch: Sketch, room: Str, booked: Sketch, last: [Proposal],
   // An errand may be keeping a booked visit going into the quiet period, when it could share
   // another that's there.
   if waking.any(draft => draft.booked is not none and not draft.picks.is_empty()) {
-    unplanned = sketch.unplan_where(room, booked, _ => true)
+    unplanned = sketch.unplan_where(room, brief.booked, _ => true)
     _ = sketch.replan(unplanned, :fewer_wakings, ward, (edit trial, tasks) => {
       trial.pin()
       trial.place_all(confined_first(tasks, ward), ward)

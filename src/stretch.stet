@@ -2,11 +2,11 @@
 //
 // Any stretch splits the room's errands by deadline. Those that are due first come before it, and
 // should be done as early as they can be, and the rest as late. So this tries the splits.
+import ./brief { Brief }
 import ./cost { longest_quiet }
 import ./draft { Task }
 import ./sketch { Sketch }
 import ./span { Span }
-import ./ward { Ward }
 
 // Each try plans the whole room again, so a crowded room only gets its most promising ones. Nothing
 // else, not even an urgent errand, is handled meanwhile.
@@ -26,8 +26,7 @@ fn splits(tasks: [Frozen<Task>], earliest: Moment) -> List<Split> {
   found.sorted_by(split => -split.at_most)
 }
 
-// `since` is when the room's door last closed. No visit is moved to before `earliest`.
-pub fn lengthen(edit sketch: Sketch, room: Str, since: Moment, earliest: Moment, ward: Ward) {
+pub fn lengthen(edit sketch: Sketch, room: Str, brief: Brief) {
   if sketch.rooms[room].count(draft => draft.booked is none) < 2 { return }
   unplanned = sketch.unplan(room)
   tasks = unplanned.tasks.sorted_by(task => task.aim)
@@ -36,6 +35,10 @@ pub fn lengthen(edit sketch: Sketch, room: Str, since: Moment, earliest: Moment,
   // others waiting, the bet is off, or each new one would open the door for the same stretch.
   if tasks.any(task => task.after_visit != tasks[0].after_visit) { return }
 
+  // A visit that's brought forward still gets full notice, so that there's time to reassign it.
+  ward = brief.ward
+  earliest = brief.now + ward.notice
+  since = brief.board.quiet_since(room) else brief.now
   for split in splits(tasks, earliest).first_items(max_tries) {
     if split.at_most <= longest_quiet(sketch.rooms[room], since) { break }
     _ = sketch.replan(unplanned, :longer_stretch(since), ward, (edit trial, _) => {

@@ -5,7 +5,7 @@ import ./event { ErrandId }
 import ./fixtures { at, board_with, drilling, example_ward, linen, small_ward, urgently }
 import ./lists
 import ./message
-import ./planner { Share }
+import ./proposal { Share }
 import ./replay { Replay }
 import ./span { Span }
 import ./story { accept, decline, ending, exact_ending, morning, morning_on, on_duty }

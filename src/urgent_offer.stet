@@ -5,7 +5,7 @@ import ./chance { Chance }
 import ./desk { Desk }
 import ./errand { Errand }
 import ./margin
-import ./planner { Share }
+import ./proposal { Share }
 import ./span { Span }
 import ./visit { Job, Visit }
 
