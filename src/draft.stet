@@ -103,8 +103,8 @@ pub fn Draft.of_visit(visit: Visit, board: Board, staff: Roster) -> Draft {
 pub fn Draft.pin(edit self) { (@window, @is_closed) = (@span(), false) }
 
 // Whether it's worth trying to add the task.
-pub fn Draft.is_open_to(self, task: Task) -> Bool {
-  @window.overlaps(task.window) and not @is_closed
+pub fn Draft.has_room_for(self, task: Task) -> Bool {
+  @window.intersection(task.window).length() >= task.length and not @is_closed
 }
 
 pub fn Draft.span(self) -> Span { Span { start: @start, end: @start + roster.longest(@stays) } }
@@ -131,16 +131,19 @@ pub fn Draft.is_short(self, ward: Ward) -> Bool {
 
 // Returns one for each routine errand, in the order in which they joined.
 pub fn Draft.shortfalls(self, ward: Ward) -> List<Shortfall> {
+  end = @span().end
+  var found = @booked_turns.map(turn => margin.shortfall(ward, turn.by, turn.done, end))
+
   // Each person's picks are the last of their stay.
-  var left = copy @stays, turns = List<Turn>()
+  var left = copy @stays
   for pick in reverse @picks {
     edit stay = left.first_where(each => each.person == pick.person) else panic("they have a stay")
-    turns.push(Turn { by: pick.task.by, done: @start + stay.length })
+    found.push(margin.shortfall(ward, pick.task.by, @start + stay.length, end))
     stay.length -= pick.task.length
   }
 
-  end = @span().end
-  (@booked_turns + turns.reversed()).map(turn => margin.shortfall(ward, turn.by, turn.done, end))
+  found[@booked_turns.size..].reverse()
+  found
 }
 
 // What it costs in margins to take in a task: how many other errands lose theirs, or lack it and

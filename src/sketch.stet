@@ -136,7 +136,7 @@ fn Sketch.try_joins(
 ) {
   for at, draft in @rooms.get_or_insert(task.room, []) {
     // The first try has had all that a disturbing visit can offer.
-    if not draft.is_open_to(task) or may_wake and draft.is_disturbing(ward) { continue }
+    if not draft.has_room_for(task) or may_wake and draft.is_disturbing(ward) { continue }
     @roster.release(draft.start, draft.stays)
     joined = add(draft, @roster)
     @roster.book(draft.start, draft.stays)
