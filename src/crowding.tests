@@ -3,7 +3,7 @@
 import random { Rng }
 import ./errand { Errand }
 import ./event { Shift }
-import ./fixtures { at, board_with, clock_time, drilling, linen, small_ward }
+import ./fixtures { at, board_with, clock_time, drilling, lasting, linen, small_ward }
 import ./layout { some_margin }
 import ./message { Message }
 import ./planner
@@ -168,8 +168,6 @@ test "nor is it ahead of the whole day, if everyone comes for their shift" (seed
   }
 }
 
-fn lasting(minutes: u32, errand: Errand) -> Errand { Errand { ..errand, minutes } }
-
 test "an errand that was put off isn't lost when the day is planned again" {
   errands = [
     linen("a", "3", "09:35", "10:10"),
@@ -210,7 +208,7 @@ fn errands_in(plan: [Proposal]) -> Int {
   plan.sum(visit => visit.shares.sum(share => share.errands.size))
 }
 
-fn wakings_in(plan: [Proposal]) -> Int {
+fn visits_in_nap(plan: [Proposal]) -> Int {
   plan.count(visit => {
     visit.room == "1" and visit.span.start < at("15:00") and at("13:00") < visit.span.end
   })
@@ -269,7 +267,7 @@ test "a margin never costs a plan an errand, or wakes a patient more often for a
     (staff, errands) = (few_staff(edit rng), crowded_errands(edit rng))
     harms = [0s, some_margin(edit rng)].map(margin => {
       plan = first_plan(staff, errands, margin)
-      (errands.size - errands_in(plan), wakings_in(plan))
+      (errands.size - errands_in(plan), visits_in_nap(plan))
     })
 
     expect harms[1] <= harms[0]
@@ -283,6 +281,6 @@ test "nobody is woken if a plain plan does every errand outside the quiet period
     (staff, errands) = (few_staff(edit rng), crowded_errands(edit rng))
     if plain_plan(staff, errands, spares_sleep: true).size < errands.size { continue }
     margin = if rng.chance(0.5) { 0s } else { some_margin(edit rng) }
-    expect wakings_in(first_plan(staff, errands, margin)) == 0
+    expect visits_in_nap(first_plan(staff, errands, margin)) == 0
   }
 }

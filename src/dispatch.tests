@@ -2,12 +2,11 @@ import random
 import zone { Zone }
 import ./errand { Errand }
 import ./event { Entry, Offer, Staff }
-import ./fixtures { at, drilling, linen, ward_file }
-import ./layout { Layout }
+import ./fixtures { at, drilling, linen, small_ward, tomorrow, ward_file, with_aides }
 import ./message { Message }
 import ./replay { Replay }
-import ./story { accept, decline, ending, morning, on_duty }
-import ./ward
+import ./story { accept, decline, ending, fully_staffed, morning, on_duty }
+import ./ward { Ward }
 
 test "errands that arrive hours apart share one visit" {
   var day = morning(["ann"], [linen("a", "3", "08:00", "12:00")])
@@ -119,10 +118,6 @@ test "but an errand joins a visit that has to wake them anyway" {
     == ["04:30 offer ann linen+water at 04:50 in visit 1", "05:00 visited room 1 for linen+water"]
 }
 
-fn tomorrow(errand: Errand) -> Errand {
-  Errand { ..errand, from: errand.from.map(from => from + 24h), by: errand.by + 24h }
-}
-
 // One errand for room 3 arrives each hour from 08:00, and all eight are due by 17:00.
 fn visits_for_hourly_errands(sent_ahead: [Errand]) -> List<Text> {
   var day = morning(["ann", "cy"], sent_ahead + [linen("0", "3", "08:00", "17:00")])
@@ -185,18 +180,9 @@ test "work for tomorrow costs its own room at most one opening today, and other 
 }
 
 // The aides 0, 1, 2 and so on come on duty at 08:00, and the errand arrives.
-fn morning_of_aides(count: Int, answer_seconds: Int, errand: Errand) -> Replay {
-  names = List.filled_by(count, number => "{number}")
-  crew = Layout {
-    ..Layout.small(),
-    skills: Map.of(names, name => (name, ["aide"])),
-    answer_time: answer_seconds * 1s,
-    notice: 4h,
-  }
-
-  var day = Replay.new(crew.ward(), at("08:00"), accepts_all: false)
-  day.deliver(at("08:00"), names.map(name => on_duty(name)) + [:errand(errand)])
-  day
+fn morning_of_aides(count: Size, answer_seconds: Int, errand: Errand) -> Replay {
+  ward = Ward { ..with_aides(count, small_ward()), answer_time: answer_seconds * 1s, notice: 4h }
+  fully_staffed(ward, at("08:00"), [errand], accepts_all: false)
 }
 
 fn offers_in(entries: [Entry]) -> List<Offer> {

@@ -4,7 +4,7 @@ import zone { Zone }
 import ./board { Board }
 import ./errand { Errand }
 import ./event { Duty, Entry, Rota, Shift }
-import ./ward { Ward }
+import ./ward { Person, Ward }
 
 // Room 1 has a nap after lunch, and room 2 is next to it. Room 3 is far from both.
 pub const ward_file = `
@@ -36,6 +36,16 @@ fn ward_of(source: Str, margin: Duration) -> Ward {
   Ward { ..parsed, margin }
 }
 
+pub type MarginMinutes = Int where 1 <= it <= 240
+
+// Replaces the ward's staff by aides who are called 0, 1, 2 and so on.
+pub fn with_aides(count: Size, ward: Ward) -> Ward {
+  Ward {
+    ..ward,
+    staff: List.filled_by(count, number => Person { name: "{number}", skills: ["aide"] }),
+  }
+}
+
 // Reads a time such as "09:30", on the day that the tests take place.
 pub fn at(clock: Str) -> Moment {
   time.parse("2027-03-01T{clock}:00Z") else panic("{clock} isn't a time")
@@ -52,6 +62,30 @@ pub fn drilling(id: Str, room: Str, from: Str, by: Str) -> Errand {
 }
 
 pub fn urgently(errand: Errand) -> Errand { Errand { ..errand, urgent: true } }
+
+pub fn lasting(minutes: u32, errand: Errand) -> Errand { Errand { ..errand, minutes } }
+
+pub fn tomorrow(errand: Errand) -> Errand {
+  Errand { ..errand, from: errand.from.map(from => from + 24h), by: errand.by + 24h }
+}
+
+// Hour 0 is at 09:00.
+pub type Hour = Int where 0 <= it <= 7
+
+// Returns the first and last hours of up to eight windows, from generated starts and widths.
+pub fn hourly_windows(hours: [(Hour, Hour)]) -> List<(Hour, Int)> {
+  hours.first_items(8).map(((first, width)) => (first, min(first + width / 2, 7)))
+}
+
+// Returns an errand of one minute for each window, which is due ten minutes into its last hour.
+pub fn hourly_errands(room: Str, windows: [(Hour, Int)]) -> List<Errand> {
+  List.filled_by(windows.size, number => Errand {
+    ..linen("{number}", room, "09:00", "09:10"),
+    from: at("09:00") + windows[number].0 * 1h,
+    by: at("09:10") + windows[number].1 * 1h,
+    minutes: 1,
+  })
+}
 
 // Returns a board on which these people came on duty at 08:00, and these errands arrived. Any
 // `shifts` are its rota.

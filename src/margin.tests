@@ -1,33 +1,17 @@
 // Mornings on the small ward, with a margin of half an hour.
 import random
 import ./errand { Errand }
-import ./event { Shift }
-import ./fixtures {
-  at, board_with, clock_time, drilling, example_ward, linen, small_ward, urgently,
-}
+import ./fixtures { at, drilling, example_ward, lasting, linen, tomorrow, urgently, with_aides }
 import ./layout { Layout, some_margin }
 import ./message { Message }
 import ./planner
 import ./replay { Replay }
 import ./span { Span }
-import ./story { ending, morning, morning_on, on_duty, on_duty_until, shift }
-import ./ward { Person, Ward }
+import ./story {
+  ending, fully_staffed, morning, morning_on, on_duty_until, planned, shift, visited_lines,
+}
 
 fn day_with(staff: [Str], errands: [Errand]) -> Replay { morning(staff, errands, margin: 30m) }
-
-// Describes each visit in the plan that's made at 08:00.
-fn planned(staff: [Str], errands: [Errand], shifts: [Shift] = []) -> List<Text> {
-  planner.plan(small_ward(30m), board_with(staff, errands, shifts), at("08:00")).map(proposal => {
-    shares = proposal.shares.map(share => "{share.staff}:{share.errands.join("+")}")
-    "{clock_time(proposal.span.start)} {shares.join(" ")}"
-  })
-}
-
-fn visits_in(edit day: Replay) -> List<Text> {
-  ending(edit day).filter(line => line.contains("visited"))
-}
-
-fn lasting(minutes: u32, errand: Errand) -> Errand { Errand { ..errand, minutes } }
 
 test "a visit ends the margin before each deadline, but may end as someone's duty does" {
   var day = day_with(
@@ -80,13 +64,13 @@ test "an errand that arrives late starts at once, and others join it" {
 
 test "but it doesn't wait for them" {
   errands = [linen("a", "3", "09:40", "10:00"), linen("b", "3", "09:45", "18:00")]
-  expect planned(["ann"], errands) == ["09:40 ann:a", "17:25 ann:b"]
+  expect planned(["ann"], errands, margin: 30m) == ["09:40 room 3 ann:a", "17:25 room 3 ann:b"]
 }
 
 test "two errands that are both short share a visit, with a second person if that's sooner" {
   errands = [linen("a", "3", "09:40", "10:00"), linen("b", "3", "09:40", "10:05")]
-  expect planned(["ann"], errands) == ["09:40 ann:a+b"]
-  expect planned(["ann", "bo"], errands) == ["09:40 ann:a bo:b"]
+  expect planned(["ann"], errands, margin: 30m) == ["09:40 room 3 ann:a+b"]
+  expect planned(["ann", "bo"], errands, margin: 30m) == ["09:40 room 3 ann:a bo:b"]
 }
 
 test "the margin isn't worth waking a patient" {
@@ -98,14 +82,18 @@ test "the margin isn't worth waking a patient" {
 
 test "nor waking them twice, though a visit that has to wake them keeps what margin it can" {
   confined = linen("a", "1", "13:00", "14:00")
-  expect planned(["ann"], [confined]) == ["13:25 ann:a"]
-  expect planned(["ann"], [confined, linen("b", "1", "13:40", "15:00")]) == ["13:40 ann:a+b"]
+  expect planned(["ann"], [confined], margin: 30m) == ["13:25 room 1 ann:a"]
+  expect planned(["ann"], [confined, linen("b", "1", "13:40", "15:00")], margin: 30m)
+    == ["13:40 room 1 ann:a+b"]
 }
 
 test "the margin counts from the deadline, and not from a quiet period" {
-  expect planned(["cy"], [drilling("a", "2", "09:00", "14:00")]) == ["12:50 cy:a"]
-  expect planned(["cy"], [drilling("a", "2", "09:00", "13:20")]) == ["12:40 cy:a"]
-  expect planned(["cy"], [drilling("a", "2", "09:00", "15:20")]) == ["12:50 cy:a"]
+  expect planned(["cy"], [drilling("a", "2", "09:00", "14:00")], margin: 30m)
+    == ["12:50 room 2 cy:a"]
+  expect planned(["cy"], [drilling("a", "2", "09:00", "13:20")], margin: 30m)
+    == ["12:40 room 2 cy:a"]
+  expect planned(["cy"], [drilling("a", "2", "09:00", "15:20")], margin: 30m)
+    == ["12:50 room 2 cy:a"]
 }
 
 test "alerts are timed by the deadline itself" {
@@ -116,7 +104,7 @@ test "alerts are timed by the deadline itself" {
 test "nothing joins a booked visit if that would cost it its margin" {
   var day = day_with(["ann"], [linen("a", "3", "08:00", "12:00")])
   day.deliver(at("11:20"), [:errand(linen("b", "3", "08:00", "18:00"))])
-  expect visits_in(edit day) == ["11:30 visited room 3 for a", "17:30 visited room 3 for b"]
+  expect visited_lines(edit day) == ["11:30 visited room 3 for a", "17:30 visited room 3 for b"]
 }
 
 test "unless the patient would otherwise be woken again" {
@@ -132,40 +120,42 @@ test "work goes to an earlier shift to keep its margin, or to share a visit" {
     shift("cy", "08:30", "15:00"),
   ]
   long = linen("a", "3", "09:00", "18:00")
-  expect planned([], [long, drilling("b", "3", "09:00", "19:00")], shifts) == ["14:50 ann:a cy:b"]
-  expect planned([], [linen("a", "3", "09:00", "15:50")], shifts) == ["14:55 ann:a"]
+  expect planned([], [long, drilling("b", "3", "09:00", "19:00")], shifts, margin: 30m)
+    == ["14:50 room 3 ann:a cy:b"]
+  expect planned([], [linen("a", "3", "09:00", "15:50")], shifts, margin: 30m)
+    == ["14:55 room 3 ann:a"]
 }
 
 test "a longer stretch of quiet isn't worth any of the margin" {
   errands = [linen("a", "3", "08:00", "08:30"), linen("b", "3", "17:00", "18:00")]
-  expect planned(["ann"], errands) == ["08:01 ann:a", "17:25 ann:b"]
-  expect planned(["ann"], [linen("a", "3", "09:00", "12:00"), errands[1]])
-    == ["09:00 ann:a", "17:25 ann:b"]
+  expect planned(["ann"], errands, margin: 30m) == ["08:01 room 3 ann:a", "17:25 room 3 ann:b"]
+  expect planned(["ann"], [linen("a", "3", "09:00", "12:00"), errands[1]], margin: 30m)
+    == ["09:00 room 3 ann:a", "17:25 room 3 ann:b"]
 }
 
 test "an errand that can be done earlier makes way for another's margin" {
   errands = [linen("a", "2", "09:00", "11:00"), linen("b", "3", "10:25", "11:01")]
-  expect planned(["ann"], errands) == ["10:20 ann:a", "10:26 ann:b"]
+  expect planned(["ann"], errands, margin: 30m) == ["10:20 room 2 ann:a", "10:26 room 3 ann:b"]
 }
 
 test "or for one that can't have its margin, and has to start at once" {
   errands = [linen("a", "2", "09:00", "10:35"), lasting(20, linen("b", "3", "10:00", "10:40"))]
-  expect planned(["ann"], errands) == ["09:55 ann:a", "10:00 ann:b"]
+  expect planned(["ann"], errands, margin: 30m) == ["09:55 room 2 ann:a", "10:00 room 3 ann:b"]
 }
 
 test "it doesn't lose its own margin by leaving another errand no time but in its visit" {
   errands = [linen("a", "3", "09:00", "11:00"), lasting(40, linen("b", "3", "10:00", "11:05"))]
-  expect planned(["ann"], errands) == ["09:55 ann:a", "10:00 ann:b"]
+  expect planned(["ann"], errands, margin: 30m) == ["09:55 room 3 ann:a", "10:00 room 3 ann:b"]
 }
 
 test "an errand that's short of its margin doesn't wait for one that's due later" {
   errands = [linen("a", "2", "08:00", "08:25"), linen("b", "3", "08:00", "08:36")]
-  expect planned(["ann"], errands) == ["08:01 ann:a", "08:06 ann:b"]
+  expect planned(["ann"], errands, margin: 30m) == ["08:01 room 2 ann:a", "08:06 room 3 ann:b"]
 }
 
 test "one errand's margin isn't worth pushing another into its quiet period" {
   errands = [linen("a", "2", "12:45", "13:00"), lasting(20, linen("b", "1", "12:35", "13:25"))]
-  expect planned(["ann"], errands) == ["12:35 ann:b", "12:55 ann:a"]
+  expect planned(["ann"], errands, margin: 30m) == ["12:35 room 1 ann:b", "12:55 room 2 ann:a"]
 }
 
 test "and the rest of the day's errands keep theirs" {
@@ -175,7 +165,8 @@ test "and the rest of the day's errands keep theirs" {
     linen("c", "1", "16:00", "18:00"),
     linen("d", "1", "17:40", "19:00"),
   ]
-  expect planned(["ann"], errands) == ["12:35 ann:b", "12:55 ann:a", "17:25 ann:c", "18:25 ann:d"]
+  expect planned(["ann"], errands, margin: 30m)
+    == ["12:35 room 1 ann:b", "12:55 room 2 ann:a", "17:25 room 1 ann:c", "18:25 room 1 ann:d"]
 }
 
 test "a way round the quiet period isn't lost when the day is planned again" {
@@ -193,10 +184,10 @@ test "a way round the quiet period isn't lost when the day is planned again" {
 test "an urgent errand has no margin, and routine work only joins it with its own" {
   long = lasting(25, urgently(linen("u", "3", "10:00", "10:30")))
   var day = day_with(["ann"], [long, linen("a", "3", "08:00", "11:00")])
-  expect visits_in(edit day) == ["10:30 visited room 3 for u+a"]
+  expect visited_lines(edit day) == ["10:30 visited room 3 for u+a"]
 
   day = day_with(["ann"], [long, linen("a", "3", "08:00", "10:59")])
-  expect visits_in(edit day) == ["10:00 visited room 3 for a", "10:25 visited room 3 for u"]
+  expect visited_lines(edit day) == ["10:00 visited room 3 for a", "10:25 visited room 3 for u"]
 }
 
 // Ann has accepted errand a in this room, from 25 to 30 minutes past this hour, which just leaves
@@ -207,7 +198,7 @@ fn with_urgent_repair(room: Str, hour: Int, arrives: Duration, minutes: u32) -> 
   repair = Errand { ..urgently(linen("u", room, "08:00", "18:00")), skill: "repair", minutes }
   var day = day_with(["ann", "cy"], [routine])
   day.deliver(start + arrives, [:errand(repair)])
-  visits_in(edit day)
+  visited_lines(edit day)
 }
 
 test "an accepted visit only moves to an urgent one if it keeps its margin" {
@@ -237,13 +228,10 @@ test "with staff to spare and nobody to wake, an errand has its margin or else s
 ) {
   set_time_limit(120s)
   var rng = random.new(seed), ward = Layout.generate(edit rng)
-  names = List.filled_by(12, number => "{number}")
-  ward.skills = Map.of(names, name => (name, ["aide"]))
   ward.margin = some_margin(edit rng)
   for edit room in ward.rooms { room.quiet.clear() }
 
-  var now = ward.start, day = Replay.new(ward.ward(), now, accepts_all: true)
-  day.deliver(now, names.map(name => on_duty(name)))
+  var now = ward.start, day = fully_staffed(with_aides(12, ward.ward()), now)
   var sent = Map<Text, Errand>(), soonest = Map<Text, Moment>()
   for number in 0..12 {
     if rng.chance(0.5) { now += rng.below(1200) * 1s }
@@ -298,7 +286,7 @@ test "errands that can't have their margin don't cost a booked visit its own" {
   errands = midday_errands() + [linen("d", room, from, "10:00")]
   var day = morning_on(example_ward(30m), ["ann", "bo", "cy"], errands)
   day.deliver(at("09:10"), [:errand(lasting(30, linen("e", room, "08:00", "18:00")))])
-  visits = visits_in(edit day)
+  visits = visited_lines(edit day)
   expect visits[0] == "09:30 visited room {room} for d"
   expect room == "101" or visits.last() == "17:30 visited room 103 for e"
 }
@@ -339,14 +327,13 @@ test "that holds when the margin takes another grouping of all that room's erran
   check_other_room(6118041619262644920)
 }
 
+// A test above names a day by its seed, so the draws here mustn't change.
 fn check_other_room(seed: u64) {
   var rng = random.new(seed)
-  names = List.filled_by(12, number => "{number}")
-  staff = names.map(name => Person { name, skills: [if name == "0" { "repair" } else { "aide" }] })
   for _ in 0..20 {
-    ward = Ward { ..example_ward(rng.between(4, 12) * 5m), staff }
-    var day = Replay.new(ward, at("08:00"), accepts_all: true)
-    day.deliver(at("08:00"), names.map(name => on_duty(name)))
+    var ward = with_aides(12, example_ward(rng.between(4, 12) * 5m))
+    ward.staff[0].skills = ["repair"]
+    var day = fully_staffed(ward, at("08:00"))
 
     // Room 102's are in the daytime or around nightfall, and the first may have been booked.
     edge = at(["18:00", "22:00"][rng.below(2)])
@@ -364,12 +351,7 @@ fn check_other_room(seed: u64) {
     }
 
     alone = cost_in_102(day)
-    day.deliver(now, others.map(errand => Message.errand(Errand {
-      ..errand,
-      from: errand.from.map(from => from + 24h),
-      by: errand.by + 24h,
-    })))
-
+    day.deliver(now, others.map(errand => Message.errand(tomorrow(errand))))
     expect cost_in_102(day) <= alone
   }
 }

@@ -1,17 +1,11 @@
 import random
 import ./errand { Errand }
 import ./event { Shift }
-import ./fixtures { at, board_with, clock_time, drilling, linen, small_ward }
-import ./span { Span }
-import ./story { shift }
-
-// Describes each visit in the plan that's made at 08:00.
-fn planned(staff: [Str], errands: [Errand], shifts: [Shift] = []) -> List<Text> {
-  plan(small_ward(), board_with(staff, errands, shifts), at("08:00")).map(proposal => {
-    shares = proposal.shares.map(share => "{share.staff}:{share.errands.join("+")}")
-    "{clock_time(proposal.span.start)} room {proposal.room} {shares.join(" ")}"
-  })
+import ./fixtures {
+  Hour, MarginMinutes, at, board_with, drilling, hourly_errands, hourly_windows, linen, small_ward,
 }
+import ./span { Span }
+import ./story { planned, shift }
 
 test "overlapping windows share a visit, as late as the first deadline allows" {
   errands = [linen("a", "3", "09:00", "12:00"), linen("b", "3", "10:00", "11:00")]
@@ -81,8 +75,6 @@ test "it stays late if the stretch before it is the longer one" {
   expect planned(["ann"], errands) == ["16:55 room 3 ann:a", "18:55 room 3 ann:b"]
 }
 
-type Hour = Int where 0 <= it <= 7
-
 // Tries every set of hours at which to visit. Returns the fewest visits that serve all the windows,
 // and the longest stretch without one, in hours since 08:00, that so few visits can leave.
 fn best_possible(windows: [(Hour, Int)], unstaffed: [Int] = []) -> (Int, Int) {
@@ -105,25 +97,17 @@ test "with short errands, no plan has fewer visits, or as few and a longer stret
   check_best(hours, margin: 0s)
 }
 
-type Margin = Int where 1 <= it <= 240
-
-test "nor does any that gives them all their margins" (hours: List<(Hour, Hour)>, minutes: Margin) {
+test "nor does any that gives them all their margins" (
+  hours: List<(Hour, Hour)>,
+  minutes: MarginMinutes,
+) {
   check_best(hours, minutes * 1m)
 }
 
 fn check_best(hours: [(Hour, Hour)], margin: Duration) {
-  // Each errand takes a minute, and has its margin in the first ten minutes of its last hour.
-  windows = hours.first_items(8).map(((first, width)) => (first, min(first + width / 2, 7)))
-  var errands = List<Errand>()
-  for number, (first, last) in windows {
-    errands.push(Errand {
-      ..linen("{number}", "3", "09:00", "09:10"),
-      from: at("09:00") + first * 1h,
-      by: at("09:10") + last * 1h + margin,
-      minutes: 1,
-    })
-  }
-
+  // Each errand has its margin in the first ten minutes of its last hour.
+  windows = hourly_windows(hours)
+  errands = hourly_errands("3", windows).map(errand => Errand { ..errand, by: errand.by + margin })
   visits = plan(small_ward(margin), board_with(["ann"], errands), at("08:00"))
   var previous = 8, longest = 0
   for visit in visits {
@@ -176,17 +160,6 @@ fn shift_for(staff: Str, hour: Int) -> Shift {
   Shift { staff, from: at("08:30") + hour * 1h, until: at("09:10") + hour * 1h }
 }
 
-fn short_errand(id: Str, skill: Str, first: Int, last: Int) -> Errand {
-  from = at("09:00") + first * 1h
-  Errand {
-    ..linen(id, "3", "09:00", "09:10"),
-    skill,
-    from,
-    by: at("09:10") + last * 1h,
-    minutes: 1,
-  }
-}
-
 test "across shifts too, no plan has fewer visits, or as few and a longer stretch" (seed: u64) {
   var rng = random.new(seed), shifts = List<Shift>(), unstaffed = List<Int>()
   for hour in 0..8 {
@@ -197,16 +170,16 @@ test "across shifts too, no plan has fewer visits, or as few and a longer stretc
     }
   }
 
-  var windows = List<(Hour, Int)>(), errands = List<Errand>()
-  for number in 0..rng.between(1, 8) {
-    first = rng.below(8)
-    last = min(first + rng.below(4), 7)
-    errands.push(short_errand("{number}", "aide", first, last))
-    if unstaffed.count(hour => first <= hour <= last) <= last - first {
-      windows.push((first, last))
-    }
-  }
+  windows = List.filled_by(rng.between(1, 8), _ => {
+    first = Hour(rng.below(8))
+    (first, min(first + rng.below(4), 7))
+  })
 
+  staffed = windows.filter(((first, last)) => {
+    unstaffed.count(hour => first <= hour <= last) <= last - first
+  })
+
+  errands = hourly_errands("3", windows)
   visits = plan(small_ward(), board_with([], errands, shifts), at("08:00"))
   var previous = 8, longest = 0
   for visit in visits {
@@ -214,8 +187,8 @@ test "across shifts too, no plan has fewer visits, or as few and a longer stretc
     (previous, longest) = (hour, max(longest, hour - previous))
   }
 
-  expect visits.sum(visit => visit.shares[0].errands.size) == windows.size
-  expect (visits.size, longest) == best_possible(windows, unstaffed)
+  expect visits.sum(visit => visit.shares[0].errands.size) == staffed.size
+  expect (visits.size, longest) == best_possible(staffed, unstaffed)
 }
 
 test "errands that need two skills share a visit if both are ever there at once" (seed: u64) {
@@ -227,7 +200,8 @@ test "errands that need two skills share a visit if both are ever there at once"
   }
 
   skills = rng.sample<Str>(["aide", "aide", "repair", "repair"], 4)
-  errands = List.filled_by(4, number => short_errand("{number}", skills[number], 0, 7))
+  var errands = hourly_errands("3", List.filled(4, (Hour(0), 7)))
+  for number, edit errand in errands { errand.skill = skills[number] }
   visits = plan(small_ward(), board_with([], errands, shifts), at("08:00"))
   expect visits.any(visit => visit.shares.sum(share => share.errands.size) == 4) == has_both
 }

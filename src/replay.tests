@@ -285,6 +285,7 @@ test "a late withdrawal of an overtaken offer opens no door" {
   check_crash_before_withdrawal(8559762065032925600, is_ward_changed: false, accepts_all: false)
 }
 
+// Tests above name days by their seeds, so the draws here and in all that it calls mustn't change.
 fn check_crash_before_withdrawal(seed: u64, is_ward_changed: Bool, accepts_all: Bool) {
   var rng = random.new(seed)
   ward = Layout.generate(edit rng)

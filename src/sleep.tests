@@ -1,12 +1,15 @@
 // Days on which no room's own quiet period is broken without need.
 import random { Rng }
 import ./errand { Errand }
-import ./fixtures { at, board_with, clock_time, example_ward, linen, small_ward, urgently }
+import ./fixtures {
+  Hour, MarginMinutes, at, board_with, clock_time, example_ward, hourly_errands, hourly_windows,
+  lasting, linen, small_ward, urgently, with_aides,
+}
 import ./layout { Layout, some_margin }
 import ./message { Message }
 import ./planner
 import ./replay { Replay }
-import ./story { ending, morning, morning_on, on_duty }
+import ./story { ending, fully_staffed, morning, morning_on, visited_lines }
 
 type Stretches = List<(Moment, Moment)>
 
@@ -30,9 +33,7 @@ test "a routine visit only overlaps its room's quiet period if one of its errand
   check_wakings(seed, are_sent_together, margin: 0s)
 }
 
-type Margin = Int where 1 <= it <= 240
-
-test "that holds whatever the margin" (seed: u64, are_sent_together: Bool, minutes: Margin) {
+test "that holds whatever the margin" (seed: u64, are_sent_together: Bool, minutes: MarginMinutes) {
   set_time_limit(120s)
   check_wakings(seed, are_sent_together, minutes * 1m)
 }
@@ -48,15 +49,13 @@ test "an errand that joins a booked visit couldn't have been done before it arri
   check_wakings(304128, are_sent_together: false, margin: 0s)
 }
 
+// Tests above name days by their seeds, so the draws here and in Layout.generate mustn't change.
 fn check_wakings(seed: u64, are_sent_together: Bool, margin: Duration) {
   var rng = random.new(seed), ward = Layout.generate(edit rng)
   ward.margin = margin
-  names = List.filled_by(10, number => "{number}")
-  ward.skills = Map.of(names, name => (name, ["aide"]))
   for edit room in ward.rooms { room.neighbors.clear() }
 
-  var now = ward.start, day = Replay.new(ward.ward(), now, accepts_all: true)
-  day.deliver(now, names.map(name => on_duty(name)))
+  var now = ward.start, day = fully_staffed(with_aides(10, ward.ward()), now)
   var sent = Map<Text, Errand>()
   for number in 0..10 {
     if not are_sent_together and rng.chance(0.4) { now += rng.below(40) * 1m }
@@ -94,26 +93,15 @@ fn check_wakings(seed: u64, are_sent_together: Bool, margin: Duration) {
   }
 }
 
-type Hour = Int where 0 <= it <= 7
-
 // Hour 0 is at 09:00, so these two are in room 1's quiet period.
 fn is_nap(hour: Int) -> Bool { hour is 4 | 5 }
 
 test "with short errands, no plan has fewer visits in the quiet period" (
   hours: List<(Hour, Hour)>,
-  minutes: Margin,
+  minutes: MarginMinutes,
 ) {
-  // Each errand takes a minute, and may be done in the first ten minutes of its last hour.
-  windows = hours.first_items(8).map(((first, width)) => (first, min(first + width / 2, 7)))
-  var errands = List<Errand>()
-  for number, (first, last) in windows {
-    errands.push(Errand {
-      ..linen("{number}", "1", "09:00", "09:10"),
-      from: at("09:00") + first * 1h,
-      by: at("09:10") + last * 1h,
-      minutes: 1,
-    })
-  }
+  windows = hourly_windows(hours)
+  errands = hourly_errands("1", windows)
 
   // One visit in the nap does all that's confined to it, unless each hour has an errand of its own.
   confined = windows.filter(((first, last)) => is_nap(first) and is_nap(last))
@@ -134,8 +122,7 @@ test "routine work still joins an urgent visit in the quiet period" {
 test "it doesn't keep a routine visit going into the quiet period" {
   var day = morning(["ann"], [linen("a", "1", "12:00", "14:00")])
   day.deliver(at("12:40"), [:errand(linen("b", "1", "12:00", "18:00"))])
-  expect ending(edit day).filter(line => line.contains("visited"))
-    == ["13:00 visited room 1 for a", "18:00 visited room 1 for b"]
+  expect visited_lines(edit day) == ["13:00 visited room 1 for a", "18:00 visited room 1 for b"]
 }
 
 test "getting an errand done comes before the quiet period" {
@@ -152,15 +139,12 @@ test "errands that wait to share a visit in the quiet period still share it when
   ]
   var day = morning(["ann", "bo", "di"], errands)
   day.deliver(at("12:50"), [])
-  expect ending(edit day).filter(line => line.contains("visited"))
-    == ["13:23 visited room 1 for a+b+c"]
+  expect visited_lines(edit day) == ["13:23 visited room 1 for a+b+c"]
 }
-
-fn lasting(minutes: u32, errand: Errand) -> Errand { Errand { ..errand, minutes } }
 
 fn overnight(errand: Errand) -> Errand { Errand { ..errand, by: errand.by + 24h } }
 
-fn visits_in(edit day: Replay) -> List<Text> {
+fn visit_times(edit day: Replay) -> List<Text> {
   day.finish()
   day.entries.filter_map(entry => {
     :visited(visit) = entry.event.value else return none
@@ -171,14 +155,14 @@ fn visits_in(edit day: Replay) -> List<Text> {
 test "one errand isn't put off so long that it leaves another no time before the night" {
   errands = [linen("a", "101", "08:00", "05:00"), linen("b", "101", "21:40", "06:10")]
   var day = morning_on(example_ward(), ["ann"], errands.map(each => lasting(15, overnight(each))))
-  expect visits_in(edit day) == ["a from 21:25 to 21:40", "b from 21:45 to 22:00"]
+  expect visit_times(edit day) == ["a from 21:25 to 21:40", "b from 21:45 to 22:00"]
 }
 
 test "that holds when there's only just time for both" {
   errands = [linen("a", "101", "21:29", "05:00"), linen("b", "101", "21:45", "06:10")]
   var day = morning_on(example_ward(), ["ann"], [])
   day.deliver(at("21:29"), errands.map(each => Message.errand(lasting(15, overnight(each)))))
-  expect visits_in(edit day) == ["a from 21:30 to 21:45", "b from 21:45 to 22:00"]
+  expect visit_times(edit day) == ["a from 21:30 to 21:45", "b from 21:45 to 22:00"]
 }
 
 test "and when they only fit in another order than that of their deadlines" {
@@ -188,7 +172,7 @@ test "and when they only fit in another order than that of their deadlines" {
     lasting(10, linen("c", "101", "12:40", "14:10")),
   ]
   var day = morning_on(example_ward(each(0s, 15m)), ["ann"], errands)
-  expect visits_in(edit day).last() == "c from 12:50 to 13:00"
+  expect visit_times(edit day).last() == "c from 12:50 to 13:00"
 }
 
 test "an errand shares the visit that has to wake the patient, and leaves a booked one alone" {
@@ -198,7 +182,7 @@ test "an errand shares the visit that has to wake the patient, and leaves a book
     :errand(lasting(15, linen("c", "101", "12:55", "14:00"))),
   ])
   day.deliver(at("12:25"), [:errand(linen("a", "101", "12:30", "13:20"))])
-  expect visits_in(edit day) == ["a from 12:55 to 13:00", "c+b from 13:35 to 14:00"]
+  expect visit_times(edit day) == ["a from 12:55 to 13:00", "c+b from 13:35 to 14:00"]
 }
 
 fn any_margin(edit rng: Rng) -> Duration {
@@ -211,7 +195,7 @@ fn quiet_in(room: Str) -> Stretches {
   if room == "101" { [(at("13:00"), at("15:00")), night] } else { [night] }
 }
 
-fn wakings_in(edit day: Replay) -> Int {
+fn times_woken(edit day: Replay) -> Int {
   day.finish()
   day.entries.count(entry => {
     entry.event.value is :visited(visit) and touches(quiet_in(visit.room), visit.start, visit.end)
@@ -252,7 +236,7 @@ test "one person with up to five errands wakes nobody, if there's any way not to
     // Nor is that way lost, as the day is planned again.
     if plan.sum(visit => visit.shares[0].errands.size) < errands.size { continue }
     var day = morning_on(ward, ["ann"], errands)
-    expect wakings_in(edit day) == 0
+    expect times_woken(edit day) == 0
   }
 }
 
@@ -279,6 +263,6 @@ test "errands that have to wake a patient, and could share a visit, only do so o
       day.deliver(now, [:errand(errand)])
     }
 
-    expect wakings_in(edit day) == 1
+    expect times_woken(edit day) == 1
   }
 }

@@ -2,8 +2,9 @@
 import zone
 import ./errand { Errand }
 import ./event { Answer, Duty, Entry, Rota, Shift, Staff }
-import ./fixtures { at, clock_time, small_ward }
+import ./fixtures { at, board_with, clock_time, small_ward }
 import ./message { Message }
+import ./planner
 import ./replay { Replay }
 import ./ward { Ward }
 
@@ -29,6 +30,32 @@ pub fn morning_on(
   day
 }
 
+// All of the ward's staff come on duty at this time, and these errands arrive.
+pub fn fully_staffed(
+  ward: Ward,
+  start: Moment,
+  errands: [Errand] = [],
+  accepts_all: Bool = true,
+) -> Replay {
+  var day = Replay.new(ward, start, accepts_all)
+  arrivals = ward.staff.map(person => on_duty(person.name))
+  day.deliver(start, arrivals + errands.map(errand => Message.errand(errand)))
+  day
+}
+
+// Describes each visit in the plan that's made at 08:00.
+pub fn planned(
+  staff: [Str],
+  errands: [Errand],
+  shifts: [Shift] = [],
+  margin: Duration = 0s,
+) -> List<Text> {
+  planner.plan(small_ward(margin), board_with(staff, errands, shifts), at("08:00")).map(visit => {
+    shares = visit.shares.map(share => "{share.staff}:{share.errands.join("+")}")
+    "{clock_time(visit.span.start)} room {visit.room} {shares.join(" ")}"
+  })
+}
+
 pub fn on_duty(staff: Str) -> Message { :on_duty(Duty { staff }) }
 pub fn on_duty_until(staff: Str, end: Str) -> Message { :on_duty(Duty { staff, until: at(end) }) }
 pub fn off_duty(staff: Str) -> Message { :off_duty(Staff { staff }) }
@@ -48,7 +75,12 @@ pub fn ending(edit day: Replay) -> List<Text> {
   day.entries.filter_map(entry => "{clock_time(entry.at)} {try describe(entry)}")
 }
 
-// The same, to the second and with the acceptances, from `since` on.
+// Just its lines for the visits that were made.
+pub fn visited_lines(edit day: Replay) -> List<Text> {
+  ending(edit day).filter(line => line.contains("visited"))
+}
+
+// Like `ending`, to the second and with the acceptances, from `since` on.
 pub fn exact_ending(edit day: Replay, since: Moment) -> List<Text> {
   day.finish()
   day.entries.filter(entry => entry.at >= since).filter_map(entry => {
