@@ -16,10 +16,6 @@ fn can_do(staff: Str, errand: Errand) -> Bool {
   staff == "di" or (staff == "cy") == (errand.skill == "repair")
 }
 
-fn done_plainly(staff: [Str], errands: [Errand], shifts: [Shift] = []) -> Int {
-  plain_plan(staff, errands, shifts).size
-}
-
 // Returns the plain plan that's made at 08:00. Someone who has `shifts` is only counted on from
 // half an hour into each. With `spares_sleep`, room 1's errands keep out of its quiet period.
 fn plain_plan(
@@ -86,42 +82,6 @@ fn crowded_errands(edit rng: Rng) -> List<Errand> {
   errands
 }
 
-fn first_plan(staff: [Str], errands: [Errand], margin: Duration = 0s) -> List<Proposal> {
-  planner.plan(small_ward(margin), board_with(staff, errands), at("08:00"))
-}
-
-test "no plan does fewer errands than the plain one" (seed: u64) {
-  set_time_limit(120s)
-  var rng = random.new(seed)
-  for _ in 0..50 {
-    (staff, errands) = (few_staff(edit rng), crowded_errands(edit rng))
-    plan = first_plan(staff, errands)
-    planned = plan.sum(visit => visit.shares.sum(share => share.errands.size))
-    expect planned >= done_plainly(staff, errands)
-  }
-}
-
-// Returns the errands of each visit that's made, if all are sent at 08:00 and every offer is
-// accepted.
-fn visits_made(staff: [Str], errands: [Errand], margin: Duration = 0s) -> List<List<Text>> {
-  var day = morning(staff, errands, margin: margin)
-  day.finish()
-  day.entries.filter_map(entry => if entry.event.value is :visited(opening) {
-    opening.errands
-  } else {
-    none
-  })
-}
-
-test "nor does the whole day, though it's planned again as each visit is offered" (seed: u64) {
-  set_time_limit(120s)
-  var rng = random.new(seed)
-  for _ in 0..10 {
-    (staff, errands) = (few_staff(edit rng), crowded_errands(edit rng))
-    expect visits_made(staff, errands).sum(visit => visit.size) >= done_plainly(staff, errands)
-  }
-}
-
 // Most of the staff have a shift or two that start or end among the errands.
 fn shifts_among(staff: [Str], errands: [Errand], edit rng: Rng) -> List<Shift> {
   var shifts = List<Shift>()
@@ -137,34 +97,80 @@ fn shifts_among(staff: [Str], errands: [Errand], edit rng: Rng) -> List<Shift> {
   shifts
 }
 
-test "the plain plan counts on expected shifts too, and is still never ahead" (seed: u64) {
+// The errands are all sent at 08:00. Staff who have no shifts are on duty from then.
+data Crowd {
+  staff: List<Str>,
+  errands: List<Errand>,
+  shifts: List<Shift> = [],
+  margin: Duration = 0s,
+}
+
+fn Crowd.generate(edit rng: Rng, has_shifts: Bool = false, has_margin: Bool = false) -> Crowd {
+  (staff, errands) = (few_staff(edit rng), crowded_errands(edit rng))
+  shifts = if has_shifts { shifts_among(staff, errands, edit rng) } else { [] }
+  Crowd { staff, errands, shifts, margin: if has_margin { some_margin(edit rng) } else { 0s } }
+}
+
+fn Crowd.present(self) -> List<Str> {
+  @staff.filter(name => @shifts.all(shift => shift.staff != name))
+}
+
+fn Crowd.first_plan(self) -> List<Proposal> {
+  planner.plan(small_ward(@margin), board_with(@present(), @errands, @shifts), at("08:00"))
+}
+
+// Returns the errands of each visit that's made, if everyone comes for their shifts and every offer
+// is accepted.
+fn Crowd.visits_made(self) -> List<List<Text>> {
+  var day = morning(@present(), [], margin: @margin)
+  rota: List<Message> = if @shifts.is_empty() { [] } else { [rota_of(@shifts)] }
+  day.deliver(at("08:00"), rota + @errands.map(errand => Message.errand(errand)))
+  for shift in @shifts.sorted_by(shift => shift.from) {
+    day.deliver(shift.from, [on_duty_until(shift.staff, clock_time(shift.until))])
+  }
+
+  day.finish()
+  day.entries.filter_map(entry => {
+    :visited(opening) = entry.event.value else return none
+    opening.errands
+  })
+}
+
+fn Crowd.done_plainly(self) -> Int { plain_plan(@staff, @errands, @shifts).size }
+
+fn errands_in(plan: [Proposal]) -> Int {
+  plan.sum(visit => visit.shares.sum(share => share.errands.size))
+}
+
+fn visits_in_nap(plan: [Proposal]) -> Int {
+  plan.count(visit => {
+    visit.room == "1" and visit.span.start < at("15:00") and at("13:00") < visit.span.end
+  })
+}
+
+test "no plan does fewer errands than the plain one, whatever the shifts and the margin" (
+  seed: u64,
+) {
   set_time_limit(120s)
   var rng = random.new(seed)
-  for _ in 0..50 {
-    (staff, errands) = (few_staff(edit rng), crowded_errands(edit rng))
-    shifts = shifts_among(staff, errands, edit rng)
-    present = staff.filter(name => shifts.all(shift => shift.staff != name))
-    plan = planner.plan(small_ward(), board_with(present, errands, shifts), at("08:00"))
-    planned = plan.sum(visit => visit.shares.sum(share => share.errands.size))
-    expect planned >= done_plainly(staff, errands, shifts)
+  for (has_shifts, has_margin) in [(false, false), (true, false), (false, true), (true, true)] {
+    for _ in 0..50 {
+      crowd = Crowd.generate(edit rng, has_shifts, has_margin)
+      expect errands_in(crowd.first_plan()) >= crowd.done_plainly()
+    }
   }
 }
 
-test "nor is it ahead of the whole day, if everyone comes for their shift" (seed: u64) {
+test "a whole day does as many errands as the plain plan, though it's planned again and again" (
+  seed: u64,
+) {
   set_time_limit(120s)
   var rng = random.new(seed)
-  for _ in 0..10 {
-    (staff, errands) = (few_staff(edit rng), crowded_errands(edit rng))
-    shifts = shifts_among(staff, errands, edit rng)
-    var day = morning(staff.filter(name => shifts.all(shift => shift.staff != name)), [])
-    day.deliver(at("08:00"), [rota_of(shifts)] + errands.map(errand => Message.errand(errand)))
-    for shift in shifts.sorted_by(shift => shift.from) {
-      day.deliver(shift.from, [on_duty_until(shift.staff, clock_time(shift.until))])
+  for (has_shifts, has_margin) in [(false, false), (true, false), (false, true)] {
+    for _ in 0..10 {
+      crowd = Crowd.generate(edit rng, has_shifts, has_margin)
+      expect crowd.visits_made().sum(visit => visit.size) >= crowd.done_plainly()
     }
-
-    day.finish()
-    missed = day.entries.count(entry => entry.event.value is :missed(_))
-    expect errands.size - missed >= done_plainly(staff, errands, shifts)
   }
 }
 
@@ -175,7 +181,7 @@ test "an errand that was put off isn't lost when the day is planned again" {
     lasting(25, linen("c", "2", "09:05", "10:15")),
     lasting(20, drilling("d", "2", "09:35", "10:15")),
   ]
-  expect visits_made(["ann", "di"], errands).sum(visit => visit.size) == 4
+  expect Crowd { staff: ["ann", "di"], errands }.visits_made().sum(visit => visit.size) == 4
 }
 
 test "a crowded hour doesn't stop the rest of the day's errands from sharing" (seed: u64) {
@@ -198,43 +204,12 @@ test "a crowded hour doesn't stop the rest of the day's errands from sharing" (s
     lasting(10, linen("water", "2", "09:25", "09:35")),
     lasting(30, linen("wash", "3", "09:35", "10:05")),
   ]
-  visits = visits_made(["ann"], crowded + others)
+  crowd = Crowd { staff: ["ann"], errands: crowded + others }
+  uncrowded = Crowd { ..crowd, errands: fixed + others }
+  visits = crowd.visits_made()
   expect visits.sum(visit => visit.size) == others.size + 3
-  expect visits.size <= visits_made(["ann"], fixed + others).size
-  expect first_plan(["ann"], crowded + others).size <= first_plan(["ann"], fixed + others).size
-}
-
-fn errands_in(plan: [Proposal]) -> Int {
-  plan.sum(visit => visit.shares.sum(share => share.errands.size))
-}
-
-fn visits_in_nap(plan: [Proposal]) -> Int {
-  plan.count(visit => {
-    visit.room == "1" and visit.span.start < at("15:00") and at("13:00") < visit.span.end
-  })
-}
-
-test "whatever the margin, no plan does fewer errands than the plain one" (seed: u64) {
-  set_time_limit(120s)
-  var rng = random.new(seed)
-  for _ in 0..30 {
-    (staff, errands) = (few_staff(edit rng), crowded_errands(edit rng))
-    shifts = if rng.chance(0.5) { shifts_among(staff, errands, edit rng) } else { [] }
-    present = staff.filter(name => shifts.all(shift => shift.staff != name))
-    ward = small_ward(some_margin(edit rng))
-    plan = planner.plan(ward, board_with(present, errands, shifts), at("08:00"))
-    expect errands_in(plan) >= done_plainly(staff, errands, shifts)
-  }
-}
-
-test "nor does the whole day, whatever the margin" (seed: u64) {
-  set_time_limit(120s)
-  var rng = random.new(seed)
-  for _ in 0..10 {
-    (staff, errands) = (few_staff(edit rng), crowded_errands(edit rng))
-    visits = visits_made(staff, errands, some_margin(edit rng))
-    expect visits.sum(visit => visit.size) >= done_plainly(staff, errands)
-  }
+  expect visits.size <= uncrowded.visits_made().size
+  expect crowd.first_plan().size <= uncrowded.first_plan().size
 }
 
 test "with nobody to wake, as many errands have their margin as in a plain plan that does all" (
@@ -247,7 +222,7 @@ test "with nobody to wake, as many errands have their margin as in a plain plan 
     errands = crowded_errands(edit rng).filter(errand => errand.room != "1")
     plain = plain_plan(staff, errands)
     if plain.size < errands.size { continue }
-    with_margin = first_plan(staff, errands, margin).sum(visit => {
+    with_margin = Crowd { staff, errands, margin }.first_plan().sum(visit => {
       errands.count(errand => {
         visit.shares.any(share => share.errands.has(errand.id))
           and visit.span.end + margin <= errand.by
@@ -264,10 +239,10 @@ test "a margin never costs a plan an errand, or wakes a patient more often for a
   set_time_limit(120s)
   var rng = random.new(seed)
   for _ in 0..30 {
-    (staff, errands) = (few_staff(edit rng), crowded_errands(edit rng))
-    harms = [0s, some_margin(edit rng)].map(margin => {
-      plan = first_plan(staff, errands, margin)
-      (errands.size - errands_in(plan), visits_in_nap(plan))
+    crowd = Crowd.generate(edit rng, has_margin: true)
+    harms = [Crowd { ..crowd, margin: 0s }, crowd].map(each => {
+      plan = each.first_plan()
+      (crowd.errands.size - errands_in(plan), visits_in_nap(plan))
     })
 
     expect harms[1] <= harms[0]
@@ -278,9 +253,8 @@ test "nobody is woken if a plain plan does every errand outside the quiet period
   set_time_limit(120s)
   var rng = random.new(seed)
   for _ in 0..50 {
-    (staff, errands) = (few_staff(edit rng), crowded_errands(edit rng))
-    if plain_plan(staff, errands, spares_sleep: true).size < errands.size { continue }
-    margin = if rng.chance(0.5) { 0s } else { some_margin(edit rng) }
-    expect visits_in_nap(first_plan(staff, errands, margin)) == 0
+    crowd = Crowd.generate(edit rng, has_margin: rng.chance(0.5))
+    plain = plain_plan(crowd.staff, crowd.errands, spares_sleep: true)
+    if plain.size == crowd.errands.size { expect visits_in_nap(crowd.first_plan()) == 0 }
   }
 }
