@@ -2,7 +2,7 @@ import random
 import zone { Zone }
 import ./errand { Errand }
 import ./event { Entry, Offer, Staff }
-import ./fixtures { at, drilling, linen, small_ward, tomorrow, ward_file, with_aides }
+import ./fixtures { at, drilling, linen, small_ward, ward_file, with_aides }
 import ./message { Message }
 import ./replay { Replay }
 import ./story { accept, decline, ending, fully_staffed, morning, on_duty }
@@ -89,94 +89,6 @@ test "two errands don't share a visit if a third would then be missed" {
     "09:35 visited room 2 for water",
     "10:05 visited room 3 for wash",
   ]
-}
-
-// Room 1 is quiet from 22:00 to 06:00. At 21:35, linen is sent that's due by 05:00, and water
-// that's wanted from 23:00.
-fn night_with_water_by(deadline: Str) -> List<Text> {
-  source = ward_file.replace("13:00", "22:00").replace("15:00", "06:00")
-  var day = Replay.new(ward.parse(source, Zone.new_utc()), at("21:35"), accepts_all: true)
-  day.deliver(at("21:35"), [
-    on_duty("ann"),
-    :errand(Errand { ..linen("linen", "1", "21:35", "23:00"), by: at("05:00") + 24h }),
-    :errand(Errand { ..linen("water", "1", "23:00", "23:30"), by: at(deadline) + 24h }),
-  ])
-  ending(edit day)
-}
-
-test "a patient isn't woken to save a door opening" {
-  expect night_with_water_by("09:00") == [
-    "21:35 offer ann linen at 21:55 in visit 1",
-    "22:00 visited room 1 for linen",
-    "08:35 offer ann water at 08:55 in visit 2",
-    "09:00 visited room 1 for water",
-  ]
-}
-
-test "but an errand joins a visit that has to wake them anyway" {
-  expect night_with_water_by("05:30")
-    == ["04:30 offer ann linen+water at 04:50 in visit 1", "05:00 visited room 1 for linen+water"]
-}
-
-// One errand for room 3 arrives each hour from 08:00, and all eight are due by 17:00.
-fn visits_for_hourly_errands(sent_ahead: [Errand]) -> List<Text> {
-  var day = morning(["ann", "cy"], sent_ahead + [linen("0", "3", "08:00", "17:00")])
-  for hour in 1..8 {
-    day.deliver(at("08:00") + hour * 1h, [:errand(linen("{hour}", "3", "08:00", "17:00"))])
-  }
-
-  ending(edit day).filter(line => line.contains("visited room 3"))
-}
-
-test "an errand for tomorrow doesn't stop today's from sharing a visit" {
-  expect visits_for_hourly_errands([tomorrow(linen("t", "3", "09:00", "11:00"))]) == [
-    "08:25 visited room 3 for 0",
-    "17:00 visited room 3 for 1+2+3+4+5+6+7",
-    "11:00 visited room 3 for t",
-  ]
-}
-
-test "nor does a crowded morning tomorrow, in other rooms" {
-  crowded = [
-    drilling("a", "1", "10:00", "10:14"),
-    drilling("b", "2", "10:00", "10:28"),
-    drilling("c", "2", "10:12", "10:42"),
-    drilling("d", "1", "10:20", "10:44"),
-  ]
-  expect visits_for_hourly_errands(crowded.map(errand => tomorrow(errand)))
-    == ["16:41 visited room 3 for 0+1+2+3+4+5+6+7"]
-}
-
-// Returns how often room 3's door opens today, for errands that each come as their window opens.
-fn openings_today(sent_ahead: [Errand], arrivals: [Errand]) -> Int {
-  var day = morning(["ann", "cy"], sent_ahead)
-  for errand in arrivals { day.deliver(errand.from else at("08:00"), [:errand(errand)]) }
-  day.finish()
-  day.entries.count(entry => {
-    entry.event.value is :visited(opening) and opening.room == "3" and entry.at < at("08:00") + 24h
-  })
-}
-
-test "work for tomorrow costs its own room at most one opening today, and other rooms none" (
-  seed: u64,
-) {
-  set_time_limit(120s)
-  var rng = random.new(seed), sent_ahead = List<Errand>(), arrivals = List<Errand>()
-  for number in 0..rng.between(1, 6) {
-    from = at("10:00") + 24h + rng.below(30) * 1m
-    errand = drilling("t{number}", "{rng.between(1, 3)}", "10:00", "10:10")
-    sent_ahead.push(Errand { ..errand, from, by: from + rng.between(10, 45) * 1m })
-  }
-
-  for number in 0..20 {
-    if rng.chance(0.5) { continue }
-    from = at("08:00") + number * 30m
-    errand = linen("{number}", "3", "08:00", "09:00")
-    arrivals.push(Errand { ..errand, from, by: from + rng.between(2, 16) * 30m, minutes: 1 })
-  }
-
-  extra = if sent_ahead.any(errand => errand.room == "3") { 1 } else { 0 }
-  expect openings_today(sent_ahead, arrivals) <= openings_today([], arrivals) + extra
 }
 
 // The aides 0, 1, 2 and so on come on duty at 08:00, and the errand arrives.

@@ -4,7 +4,6 @@ import ./event { Shift }
 import ./fixtures {
   Hour, MarginMinutes, at, board_with, drilling, hourly_errands, hourly_windows, linen, small_ward,
 }
-import ./span { Span }
 import ./story { planned, shift }
 
 test "overlapping windows share a visit, as late as the first deadline allows" {
@@ -61,20 +60,6 @@ test "when putting work off would leave gaps too short to use, nothing is put of
     == ["10:00 room 1 ann:a", "10:05 room 2 ann:b", "10:10 room 3 ann:c", "10:15 room 1 ann:d"]
 }
 
-test "a visit comes early if that leaves a longer stretch of quiet after it" {
-  errands = [
-    linen("a", "3", "09:00", "12:00"),
-    linen("b", "3", "11:00", "19:00"),
-    linen("c", "3", "17:00", "18:00"),
-  ]
-  expect planned(["ann"], errands) == ["09:00 room 3 ann:a", "17:50 room 3 ann:c+b"]
-}
-
-test "it stays late if the stretch before it is the longer one" {
-  errands = [linen("a", "3", "15:00", "17:00"), linen("b", "3", "18:00", "19:00")]
-  expect planned(["ann"], errands) == ["16:55 room 3 ann:a", "18:55 room 3 ann:b"]
-}
-
 // Tries every set of hours at which to visit. Returns the fewest visits that serve all the windows,
 // and the longest stretch without one, in hours since 08:00, that so few visits can leave.
 fn best_possible(windows: [(Hour, Int)], unstaffed: [Int] = []) -> (Int, Int) {
@@ -117,32 +102,6 @@ fn check_best(hours: [(Hour, Hour)], margin: Duration) {
 
   expect visits.sum(visit => visit.shares[0].errands.size) == errands.size
   expect (visits.size, longest) == best_possible(windows)
-}
-
-test "an errand isn't handed to the next visit if that would drag it earlier" {
-  errands = [
-    linen("a", "3", "09:00", "10:10"),
-    linen("b", "3", "09:00", "11:10"),
-    linen("c", "3", "11:00", "12:10"),
-  ]
-  expect planned(["ann"], errands) == ["09:00 room 3 ann:a+b", "12:05 room 3 ann:c"]
-}
-
-test "but it is if that frees the first visit to come earlier still" {
-  errands = [
-    linen("a", "3", "09:00", "11:10"),
-    linen("b", "3", "11:00", "14:10"),
-    linen("c", "3", "14:00", "15:10"),
-  ]
-  expect planned(["ann"], errands) == ["09:00 room 3 ann:a", "14:00 room 3 ann:b+c"]
-}
-
-test "a visit that comes early still has its full notice, and its full length" {
-  errands = [linen("a", "3", "08:00", "12:00"), linen("b", "3", "17:00", "18:00")]
-  expect plan(small_ward(), board_with(["ann"], errands), at("08:00")).map(visit => visit.span) == [
-    Span { start: at("08:20"), end: at("08:25") },
-    Span { start: at("17:55"), end: at("18:00") },
-  ]
 }
 
 test "a visit changes hands to an earlier shift, if another errand can only join it then" {

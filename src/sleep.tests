@@ -1,15 +1,17 @@
 // Days on which no room's own quiet period is broken without need.
 import random { Rng }
+import zone { Zone }
 import ./errand { Errand }
 import ./fixtures {
   Hour, MarginMinutes, at, board_with, clock_time, example_ward, hourly_errands, hourly_windows,
-  lasting, linen, small_ward, urgently, with_aides,
+  lasting, linen, small_ward, urgently, ward_file, with_aides,
 }
 import ./layout { Layout, some_margin }
 import ./message { Message }
 import ./planner
 import ./replay { Replay }
-import ./story { ending, fully_staffed, morning, morning_on, visited_lines }
+import ./story { ending, fully_staffed, morning, morning_on, on_duty, visited_lines }
+import ./ward
 
 type Stretches = List<(Moment, Moment)>
 
@@ -111,6 +113,33 @@ test "with short errands, no plan has fewer visits in the quiet period" (
     expect visits.sum(visit => visit.shares[0].errands.size) == errands.size
     expect visits.count(visit => is_nap((visit.span.start - at("09:00")) / 1h)) == needed
   }
+}
+
+// Room 1 is quiet from 22:00 to 06:00. At 21:35, linen is sent that's due by 05:00, and water
+// that's wanted from 23:00.
+fn night_with_water_by(deadline: Str) -> List<Text> {
+  source = ward_file.replace("13:00", "22:00").replace("15:00", "06:00")
+  var day = Replay.new(ward.parse(source, Zone.new_utc()), at("21:35"), accepts_all: true)
+  day.deliver(at("21:35"), [
+    on_duty("ann"),
+    :errand(Errand { ..linen("linen", "1", "21:35", "23:00"), by: at("05:00") + 24h }),
+    :errand(Errand { ..linen("water", "1", "23:00", "23:30"), by: at(deadline) + 24h }),
+  ])
+  ending(edit day)
+}
+
+test "a patient isn't woken to save a door opening" {
+  expect night_with_water_by("09:00") == [
+    "21:35 offer ann linen at 21:55 in visit 1",
+    "22:00 visited room 1 for linen",
+    "08:35 offer ann water at 08:55 in visit 2",
+    "09:00 visited room 1 for water",
+  ]
+}
+
+test "but an errand joins a visit that has to wake them anyway" {
+  expect night_with_water_by("05:30")
+    == ["04:30 offer ann linen+water at 04:50 in visit 1", "05:00 visited room 1 for linen+water"]
 }
 
 test "routine work still joins an urgent visit in the quiet period" {
