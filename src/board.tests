@@ -90,7 +90,7 @@ test "a journal in which accepted work was withdrawn before its new offer still 
   expect board.visits.map(visit => visit.start) == [at("09:10")] and board.pending.is_empty()
 }
 
-test "so does one that goes on without the withdrawal of a job that was dropped" {
+test "a journal that goes on without the withdrawal of a dropped job still reads" {
   opening = Opening { visit: 1, room: "1", start: at("09:30"), end: at("09:35"), errands: ["b"] }
   board = board_after([
     :received(linen("b", "1", "09:00", "10:00")),

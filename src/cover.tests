@@ -19,7 +19,7 @@ test "a routine errand that nobody is coming for is reported at once, if the rot
     == "no_cover"
 }
 
-test "it's covered if it fits in someone's duty, or in one whole shift" {
+test "an errand is covered if it fits in someone's duty, or in one whole shift" {
   expect first_alerts([], linen("a", "3", "14:55", "18:00")) == ""
   expect first_alerts([], linen("a", "3", "14:56", "18:00")) == "no_cover"
 
@@ -36,7 +36,7 @@ test "noisy work isn't covered by a shift that's all in a quiet period" {
   expect first_alerts([shift("cy", "12:51", "15:09")], Errand { ..drill, noise: :quiet }) == ""
 }
 
-test "it isn't raised for an errand that could never be done, and holds back no other alert" {
+test "no_cover isn't raised for an errand that could never be done, and holds back no other alert" {
   expect first_alerts([], Errand { ..linen("a", "3", "16:00", "18:00"), skill: "piano" })
     == "no_skill"
   expect first_alerts([], linen("a", "3", "16:00", "16:04")) == "no_time"
@@ -44,7 +44,7 @@ test "it isn't raised for an errand that could never be done, and holds back no 
   expect first_alerts([], drilling("a", "3", "08:00", "08:30")) == "no_cover nobody_free"
 }
 
-test "a no-show brings the warning" {
+test "a no-show brings a no_cover alert" {
   var day = morning([], [linen("a", "3", "08:00", "18:00")])
   day.deliver(at("08:00"), [
     rota_of([shift("bo", "15:00", "23:00")]),
@@ -72,7 +72,7 @@ test "a no-show who comes after all is still offered the work" {
   ]
 }
 
-test "sickness brings in what can still be done, and the warning for the rest" {
+test "dropping a shift brings forward what can still be done, and raises no_cover for the rest" {
   var day =
     morning([], [linen("linen", "3", "08:00", "18:00"), linen("water", "3", "16:00", "18:00")])
   day.deliver(at("08:00"), [

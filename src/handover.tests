@@ -36,7 +36,7 @@ test "an urgent errand is done as accepted if the offer to bring it forward laps
   ]
 }
 
-test "it changes hands as the new offer is accepted" {
+test "an urgent errand changes hands as the offer to bring it forward is accepted" {
   var day = spill_offered_to_bo()
   day.deliver(at("10:11") + 50s, [accept(3, "bo")])
   expect exact_ending(edit day, at("10:11")) == [
@@ -48,7 +48,7 @@ test "it changes hands as the new offer is accepted" {
   ]
 }
 
-test "the new offer stands if the holder declines" {
+test "an offer to move work stands if its holder declines" {
   var day = spill_offered_to_bo()
   day.deliver(at("10:11") + 40s, [decline(2, "ann")])
   day.deliver(at("10:11") + 50s, [accept(3, "bo")])
@@ -60,7 +60,7 @@ test "the new offer stands if the holder declines" {
   ]
 }
 
-test "it also stands if the holder leaves" {
+test "an offer to move work stands if its holder leaves" {
   var day = spill_offered_to_bo()
   day.deliver(at("10:11") + 40s, [:off_duty(Staff { staff: "ann" })])
   day.deliver(at("10:11") + 50s, [accept(3, "bo")])
@@ -69,7 +69,7 @@ test "it also stands if the holder leaves" {
   expect lines.has("10:17:30 visited for spill from 10:12:30")
 }
 
-test "a cancel withdraws both offers" {
+test "canceling an errand that's being moved withdraws both of its offers" {
   var day = spill_offered_to_bo()
   day.deliver(at("10:12"), [cancel("spill")])
   expect exact_ending(edit day, at("10:12")) == [
@@ -79,7 +79,7 @@ test "a cancel withdraws both offers" {
   ]
 }
 
-test "the visit lists show both offers" {
+test "the visit lists show both offers of an errand that's being moved" {
   day = spill_offered_to_bo()
   expect lists.format(small_ward(), day.desk.board, at("10:12"), none).lines()[2..] == [
     "ann    2027-03-01 10:13 to 10:18  3     accepted  linen (spill), URGENT",
@@ -109,7 +109,7 @@ test "a routine errand is done as accepted if the offer to join an urgent visit 
   ]
 }
 
-test "it joins the urgent visit as that offer is accepted" {
+test "a routine errand moves to an urgent visit as the offer to join it is accepted" {
   var day = linen_and_repair_at(at("10:15"))
   day.deliver(at("10:15") + 20s, [accept(3, "ann")])
   expect exact_ending(edit day, at("10:15"))[3..] == [
@@ -119,7 +119,7 @@ test "it joins the urgent visit as that offer is accepted" {
   ]
 }
 
-test "the new offer may overlap the holder's old time" {
+test "an offer to move work may overlap its holder's old time" {
   var day = linen_and_repair_at(at("10:22"))
   expect exact_ending(edit day, at("10:22"))[1..] == [
     "10:22:00 offer 3: ann linen at 10:23:00",
@@ -130,7 +130,7 @@ test "the new offer may overlap the holder's old time" {
   ]
 }
 
-test "no offer is made if the holder would start before the time to answer is over" {
+test "no move is offered if the holder would start before the time to answer is over" {
   var day = linen_and_repair_at(at("10:24") + 1s)
   expect exact_ending(edit day, at("10:24")).count(line => line.contains("offer")) == 1
 }
@@ -161,7 +161,7 @@ test "work behind an errand is offered along with it, and stays put if that's de
   ]
 }
 
-test "accepting the old offer again doesn't push aside what's behind the new one" {
+test "accepting a moving errand's old offer again doesn't push aside what's behind its new one" {
   var day = morning(["ann"], [], accepts_all: false)
   day.deliver(at("10:00"), [urgent_errand("t", "2", "12:00"), urgent_errand("u", "3", "12:00", 20)])
   day.deliver(at("10:00"), [accept(1, "ann"), accept(2, "ann")])
@@ -176,7 +176,7 @@ test "accepting the old offer again doesn't push aside what's behind the new one
   ]
 }
 
-test "if it can't come along, it keeps its own time when the errand ahead of it moves" {
+test "work that can't come along keeps its own time when the errand ahead of it moves" {
   var day = two_in_a_queue(v_from: "10:21")
   day.deliver(at("10:09"), [cancel("t")])
   day.deliver(at("10:09") + 10s, [accept(4, "ann")])
@@ -230,7 +230,7 @@ fn cut_before_overtaken() -> Board {
   board
 }
 
-test "no door counts as opened if that's cut off, and the worker is stopped past the old time" {
+test "an overtaken offer opens no door, though a crash delays its withdrawal past the old time" {
   var desk = Desk.new(small_ward(), cut_before_overtaken(), at("10:25"))
   is_restart = each(true, false)  // or else it's for a report
   if is_restart { dispatch.start(edit desk) } else { dispatch.finish_step(edit desk) }
@@ -239,7 +239,7 @@ test "no door counts as opened if that's cut off, and the worker is stopped past
   expect desk.board.visits.map(visit => visit.start) == [at("10:41")]
 }
 
-test "a journal from a version that did count it still reads" {
+test "a journal in which an overtaken offer's late withdrawal opened a door still reads" {
   var board = cut_before_overtaken()
   late = Withdrawal { offer: 2, staff: "ann", errand: "u", cause: :brought_forward }
   opening = Opening { visit: 2, room: "3", start: at("10:21"), end: at("10:25"), errands: [] }

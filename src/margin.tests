@@ -62,7 +62,7 @@ test "an errand that arrives late starts at once, and others join it" {
     == ["09:35 offer ann linen+water at 09:36 in visit 1", "09:46 visited room 3 for linen+water"]
 }
 
-test "but it doesn't wait for them" {
+test "an errand that's short of its margin doesn't wait for others to join it" {
   errands = [linen("a", "3", "09:40", "10:00"), linen("b", "3", "09:45", "18:00")]
   expect planned(["ann"], errands, margin: 30m) == ["09:40 room 3 ann:a", "17:25 room 3 ann:b"]
 }
@@ -80,7 +80,7 @@ test "the margin isn't worth waking a patient" {
     == ["14:40 offer ann linen at 15:00 in visit 1", "15:05 visited room 1 for linen"]
 }
 
-test "nor waking them twice, though a visit that has to wake them keeps what margin it can" {
+test "the margin isn't worth a second waking, though a visit in the nap keeps what margin it can" {
   confined = linen("a", "1", "13:00", "14:00")
   expect planned(["ann"], [confined], margin: 30m) == ["13:25 room 1 ann:a"]
   expect planned(["ann"], [confined, linen("b", "1", "13:40", "15:00")], margin: 30m)
@@ -107,7 +107,7 @@ test "nothing joins a booked visit if that would cost it its margin" {
   expect visited_lines(edit day) == ["11:30 visited room 3 for a", "17:30 visited room 3 for b"]
 }
 
-test "unless the patient would otherwise be woken again" {
+test "a booked visit gives up its margin if the patient would otherwise be woken again" {
   var day = day_with(["ann"], [linen("a", "1", "13:00", "14:00")])
   day.deliver(at("13:20"), [:errand(linen("b", "1", "13:00", "15:00"))])
   expect ending(edit day).last() == "13:35 visited room 1 for a+b"
@@ -138,12 +138,12 @@ test "an errand that can be done earlier makes way for another's margin" {
   expect planned(["ann"], errands, margin: 30m) == ["10:20 room 2 ann:a", "10:26 room 3 ann:b"]
 }
 
-test "or for one that can't have its margin, and has to start at once" {
+test "an errand that can be done earlier makes way for one that's short of its margin" {
   errands = [linen("a", "2", "09:00", "10:35"), lasting(20, linen("b", "3", "10:00", "10:40"))]
   expect planned(["ann"], errands, margin: 30m) == ["09:55 room 2 ann:a", "10:00 room 3 ann:b"]
 }
 
-test "it doesn't lose its own margin by leaving another errand no time but in its visit" {
+test "an errand doesn't lose its margin by leaving another no time but in its visit" {
   errands = [linen("a", "3", "09:00", "11:00"), lasting(40, linen("b", "3", "10:00", "11:05"))]
   expect planned(["ann"], errands, margin: 30m) == ["09:55 room 3 ann:a", "10:00 room 3 ann:b"]
 }
@@ -158,7 +158,7 @@ test "one errand's margin isn't worth pushing another into its quiet period" {
   expect planned(["ann"], errands, margin: 30m) == ["12:35 room 1 ann:b", "12:55 room 2 ann:a"]
 }
 
-test "and the rest of the day's errands keep theirs" {
+test "when one errand gives up its margin to save a waking, the rest of the day's keep theirs" {
   errands = [
     linen("a", "2", "12:45", "13:00"),
     lasting(20, linen("b", "1", "12:35", "13:25")),
@@ -207,7 +207,7 @@ test "an accepted visit only moves to an urgent one if it keeps its margin" {
     == ["11:30 visited room 3 for a", "11:31 visited room 3 for u"]
 }
 
-test "that holds when its own time is too near to be offered again" {
+test "a visit that's too near to be offered again doesn't move if it would lose its margin" {
   expect with_urgent_repair("3", 11, 24m + 30s, minutes: 5)
     == ["11:30 visited room 3 for a", "11:30 visited room 3 for u"]
 }
@@ -218,7 +218,7 @@ test "an urgent errand only shares a booked visit if that still ends in time" {
     == ["11:30 visited room 3 for a", "11:31 visited room 3 for u"]
 }
 
-test "but the two share a visit, if the patient would otherwise be woken twice" {
+test "urgent and routine work share a visit at the cost of a margin, to save a second waking" {
   expect with_urgent_repair("1", 13, 10m, minutes: 20) == ["13:31 visited room 1 for u+a"]
   expect with_urgent_repair("1", 13, 24m, minutes: 6) == ["13:31 visited room 1 for a+u"]
 }
@@ -323,7 +323,7 @@ test "with staff to spare, one room's errands don't cost another's their margin"
   check_other_room(seed)
 }
 
-test "that holds when the margin takes another grouping of all that room's errands" {
+test "a room keeps its margins despite another's errands, when that takes a new grouping" {
   check_other_room(6118041619262644920)
 }
 

@@ -82,7 +82,7 @@ test "with short errands, no plan has fewer visits, or as few and a longer stret
   check_best(hours, margin: 0s)
 }
 
-test "nor does any that gives them all their margins" (
+test "with short errands and a margin, no plan has fewer visits, or as few and a longer stretch" (
   hours: List<(Hour, Hour)>,
   minutes: MarginMinutes,
 ) {
@@ -119,7 +119,7 @@ fn shift_for(staff: Str, hour: Int) -> Shift {
   Shift { staff, from: at("08:30") + hour * 1h, until: at("09:10") + hour * 1h }
 }
 
-test "across shifts too, no plan has fewer visits, or as few and a longer stretch" (seed: u64) {
+test "across shifts, no plan has fewer visits, or as few and a longer stretch" (seed: u64) {
   var rng = random.new(seed), shifts = List<Shift>(), unstaffed = List<Int>()
   for hour in 0..8 {
     if rng.chance(0.3) {

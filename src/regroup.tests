@@ -15,7 +15,7 @@ test "an accepted visit joins an urgent one to the same room" {
   ]
 }
 
-test "it's left alone if only part of it could" {
+test "an accepted visit is left alone if only part of it could join an urgent one" {
   var day = morning(["ann"], [linen("a", "3", "08:00", "12:00"), linen("b", "3", "11:45", "12:00")])
   day.deliver(at("11:40"), [:errand(urgently(linen("u", "3", "08:00", "18:00")))])
   expect ending(edit day)[2..] == ["11:46 visited room 3 for u", "12:00 visited room 3 for a+b"]
@@ -43,7 +43,7 @@ test "an accepted visit is only offered again while there's time for a second of
     == ["11:59 visited room 3 for u", "12:00 visited room 3 for a"]
 }
 
-test "an unanswered offer is taken back at once" {
+test "an unanswered offer that can join an urgent visit is taken back at once" {
   var day = morning(["ann", "bo"], [linen("a", "3", "08:00", "12:00")], accepts_all: false)
   day.deliver(at("11:35") + 30s, [:errand(urgently(linen("u", "3", "08:00", "18:00")))])
   expect ending(edit day)[2] == "11:35 withdraw a from ann: joins_urgent_visit"

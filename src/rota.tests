@@ -24,7 +24,7 @@ test "coming on duty during a shift, or at most an hour before it, gets that shi
   expect end_given(at("14:30"), until: at("18:00")) == at("18:00")
 }
 
-test "work beyond that end is taken back" {
+test "work beyond the end that a duty gets from its shift is taken back" {
   var day = morning(["ann"], [linen("a", "3", "08:00", "12:00")])
   day.deliver(at("11:40"), [rota_of([shift("ann", "08:00", "11:50")]), on_duty("ann")])
   expect ending(edit day)[1..] == [
@@ -55,13 +55,13 @@ test "someone who hasn't come ten minutes into their shift is a no-show" {
   expect decisions([("08:00", late_shift()), ("15:09", rota_of([]))]) == []
 }
 
-test "a shift that's listed late is judged then, unless it's over" {
+test "a shift that's listed late has its no-show then, unless it's over" {
   expect decisions([("16:00", late_shift())]) == ["16:00 no show by bo"]
   expect decisions([("16:00", late_shift()), ("16:00", on_duty("bo"))]) == []
   expect decisions([("23:00", late_shift())]) == []
 }
 
-test "any time on duty during the shift counts, even before it was listed" {
+test "any time on duty during a shift counts as turning up, even before it was listed" {
   listed = (each("14:00", "17:00"), late_shift())
   expect decisions(
     [("09:00", on_duty("bo")), ("15:01", off_duty("bo")), listed].sorted_by(x => x.0)
@@ -71,7 +71,7 @@ test "any time on duty during the shift counts, even before it was listed" {
     == []
 }
 
-test "duty that ends as the shift starts doesn't" {
+test "duty that ends as a shift starts doesn't count as turning up for it" {
   expect decisions([("08:00", late_shift()), ("14:30", on_duty("bo")), ("15:00", off_duty("bo"))])
     == ["15:10 no show by bo"]
   expect decisions([

@@ -35,7 +35,11 @@ test "a routine visit only overlaps its room's quiet period if one of its errand
   check_wakings(seed, are_sent_together, margin: 0s)
 }
 
-test "that holds whatever the margin" (seed: u64, are_sent_together: Bool, minutes: MarginMinutes) {
+test "whatever the margin, a routine visit only wakes a patient if one of its errands has to" (
+  seed: u64,
+  are_sent_together: Bool,
+  minutes: MarginMinutes,
+) {
   set_time_limit(120s)
   check_wakings(seed, are_sent_together, minutes * 1m)
 }
@@ -137,7 +141,7 @@ test "a patient isn't woken to save a door opening" {
   ]
 }
 
-test "but an errand joins a visit that has to wake them anyway" {
+test "an errand joins a visit that has to wake the patient anyway" {
   expect night_with_water_by("05:30")
     == ["04:30 offer ann linen+water at 04:50 in visit 1", "05:00 visited room 1 for linen+water"]
 }
@@ -148,7 +152,7 @@ test "routine work still joins an urgent visit in the quiet period" {
   expect ending(edit day).last() == "14:11 visited room 1 for u+a"
 }
 
-test "it doesn't keep a routine visit going into the quiet period" {
+test "a new errand doesn't keep a routine visit going into the quiet period" {
   var day = morning(["ann"], [linen("a", "1", "12:00", "14:00")])
   day.deliver(at("12:40"), [:errand(linen("b", "1", "12:00", "18:00"))])
   expect visited_lines(edit day) == ["13:00 visited room 1 for a", "18:00 visited room 1 for b"]
@@ -187,14 +191,14 @@ test "one errand isn't put off so long that it leaves another no time before the
   expect visit_times(edit day) == ["a from 21:25 to 21:40", "b from 21:45 to 22:00"]
 }
 
-test "that holds when there's only just time for both" {
+test "two errands are both done before the night, when there's only just time for both" {
   errands = [linen("a", "101", "21:29", "05:00"), linen("b", "101", "21:45", "06:10")]
   var day = morning_on(example_ward(), ["ann"], [])
   day.deliver(at("21:29"), errands.map(each => Message.errand(lasting(15, overnight(each)))))
   expect visit_times(edit day) == ["a from 21:30 to 21:45", "b from 21:45 to 22:00"]
 }
 
-test "and when they only fit in another order than that of their deadlines" {
+test "errands are all done before the nap, when they only fit out of the order of their deadlines" {
   errands = [
     lasting(15, linen("a", "101", "11:55", "13:10")),
     lasting(20, linen("b", "101", "12:25", "15:10")),

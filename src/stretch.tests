@@ -14,12 +14,12 @@ test "a visit comes early if that leaves a longer stretch of quiet after it" {
   expect planned(["ann"], errands) == ["09:00 room 3 ann:a", "17:50 room 3 ann:c+b"]
 }
 
-test "it stays late if the stretch before it is the longer one" {
+test "a visit stays late if the stretch of quiet before it is the longer one" {
   errands = [linen("a", "3", "15:00", "17:00"), linen("b", "3", "18:00", "19:00")]
   expect planned(["ann"], errands) == ["16:55 room 3 ann:a", "18:55 room 3 ann:b"]
 }
 
-test "an errand isn't handed to the next visit if that would drag it earlier" {
+test "an errand isn't handed to the next visit if that would drag that visit earlier" {
   errands = [
     linen("a", "3", "09:00", "10:10"),
     linen("b", "3", "09:00", "11:10"),
@@ -28,7 +28,7 @@ test "an errand isn't handed to the next visit if that would drag it earlier" {
   expect planned(["ann"], errands) == ["09:00 room 3 ann:a+b", "12:05 room 3 ann:c"]
 }
 
-test "but it is if that frees the first visit to come earlier still" {
+test "an errand is handed to the next visit if that frees the first to come earlier still" {
   errands = [
     linen("a", "3", "09:00", "11:10"),
     linen("b", "3", "11:00", "14:10"),
@@ -65,7 +65,7 @@ test "an errand for tomorrow doesn't stop today's from sharing a visit" {
   ]
 }
 
-test "nor does a crowded morning tomorrow, in other rooms" {
+test "a crowded morning tomorrow, in other rooms, doesn't stop today's errands from sharing" {
   crowded = [
     drilling("a", "1", "10:00", "10:14"),
     drilling("b", "2", "10:00", "10:28"),

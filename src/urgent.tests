@@ -26,7 +26,7 @@ test "an urgent errand goes at once and first, and flexible ones join it" {
   ]
 }
 
-test "it doesn't wait even a minute for a visit that's already booked" {
+test "an urgent errand doesn't wait even a minute for a visit that's already booked" {
   var day = morning(["ann", "bo"], [linen("a", "3", "09:02", "09:07")])
   day.deliver(at("09:00"), [:errand(spill("u", "3"))])
   expect ending(edit day)[1] == "09:00 offer bo u at 09:01 in visit 2"
@@ -156,7 +156,7 @@ test "someone who is asked again keeps their accepted work, if they decline or d
   ]
 }
 
-test "they drop it as they accept" {
+test "someone who is asked again drops their accepted work as they accept" {
   var day = bath_and_spill()
   day.deliver(at("10:41") + 10s, [accept(3, "ann")])
   day.deliver(at("10:41") + 20s, [accept(4, "ann")])
@@ -172,13 +172,13 @@ test "they drop it as they accept" {
   ]
 }
 
-test "meanwhile both times are kept from other errands" {
+test "while someone is asked again, both times are kept from other errands" {
   var day = bath_and_spill()
   day.deliver(at("10:41") + 10s, [:errand(linen("c", "101", "08:00", "11:30"))])
   expect exact_ending(edit day, at("10:41"))[1] == "10:41:10 offer 4: ann c at 11:00:00"
 }
 
-test "and the lists show both visits, even if they start together" {
+test "while someone is asked again, the lists show both visits, even if they start together" {
   var day =
     morning(["ann"], [spill("u", "3"), linen("a", "2", "08:11", "08:16")], accepts_all: false)
   day.deliver(at("08:00"), [decline(1, "ann"), accept(2, "ann")])
@@ -199,7 +199,7 @@ fn with_both_busy(margin: Duration, long_by: Str, cleaning: Errand) -> List<Text
   ending(edit day)[2..]
 }
 
-test "the person who goes is one whose routine work can still be done afterward" {
+test "the person who is called away is one whose routine work can still be done afterward" {
   expect with_both_busy(30m, "10:30", linen("b", "102", "08:00", "10:35")) == [
     "09:58 withdraw b from bo: urgent_work",
     "09:58 offer bo u at 09:59 in visit 3",
@@ -210,13 +210,13 @@ test "the person who goes is one whose routine work can still be done afterward"
   ]
 }
 
-test "even if that wastes most of an hour" {
+test "the person who loses no errand is called away, even if that wastes most of an hour" {
   lines = with_both_busy(240m, "14:00", linen("b", "102", "10:00", "10:05"))
   expect lines[0] == "09:58 withdraw a from ann: urgent_work"
   expect lines.all(line => not line.contains("missed"))
 }
 
-test "if either's can, it's whoever has spent less time on the errand in hand" {
+test "if nobody would lose an errand, whoever would waste least time is called away" {
   expect with_both_busy(240m, "14:00", linen("b", "102", "08:00", "14:05"))[0]
     == "09:58 withdraw b from bo: urgent_work"
 }
