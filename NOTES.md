@@ -50,8 +50,8 @@
   if a later change of the clocks would make room for it.
 
 ### Urgent errands
-- They're booked as they arrive, and by deadline if they arrive together. They don't displace each other,
-  even if both would then fit. The alert lets a nurse choose.
+- They're booked as they arrive, and by deadline if they arrive together, even if another order would fit them
+  all in. The alert lets a nurse choose.
 - One moves earlier if someone becomes free. A queue of accepted ones moves up one at a time, since each
   one's old time isn't free until its new offer is accepted. That can take many offers.
 - If it's the soonest way, an urgent errand takes someone off routine work, even work in hand. That
@@ -107,7 +107,8 @@
 - A rota is refused whole, for the first of these that applies to any of its shifts, even one that's
   over: an unknown person, a shift that doesn't end after it starts, or two of one person's that overlap.
   A shift may run past the rota's `until`.
-- It's the same rota only if its shifts are in the same order. Otherwise the plan is made afresh.
+- Sending the same rota again changes nothing else. It's only the same if its shifts are in the same order, and
+  otherwise the plan is made afresh.
 - If an `on_duty` could get the end of two shifts, it gets the later. Work beyond the end of a duty is taken
   back, whether that end was given or came from the rota.
 - A shift is expected until its person has been on duty during it, even before it was listed. Duty that

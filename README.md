@@ -1,34 +1,21 @@
 # Fewer Door Openings
 
-`doors` is a worker that gathers a hospital ward's errands into shared room visits. It puts routine
-errands off so that they can share a visit, unless going early leaves a longer stretch of quiet, and
-wakes nobody just to save a door opening. It offers each visit to staff, and reassigns what isn't
-accepted. An urgent errand goes at once, and flexible ones join it. Work that someone has accepted may
-be offered again, to be done sooner or to join an urgent visit, but it stays theirs until that new offer
-is accepted. Someone who has passed on an urgent errand is asked again every ten minutes, but keeps the
-routine work that they've accepted unless they take it.
+On a hospital ward, linen, water, trash and repairs each open the same door separately. `doors` is a worker
+that gathers those errands into shared room visits, so that patients get longer stretches of quiet.
 
-The plan isn't perfect, and when staff are scarce it can miss an errand that another would have fitted
-in. The limit is that no plan does fewer of the waiting routine errands than the plain one would: each
-in a visit of its own, in order of deadline, as early as someone can go.
-
-It can also wake a patient, or lose a margin, where another plan wouldn't. These are the limits, apart from
-visits that have already been offered, and routine work that joins an urgent one:
-- A plan wakes nobody if the plain one could do every waiting errand outside the quiet periods, or if one
-  person has at most five and there's any way not to. With more to do and staff scarce, it can miss a way.
-- With staff to spare, each visit in a quiet period has an errand that has to be there. Several such errands
-  can still take more visits than they need.
-- With staff to spare, one room's errands don't cost another's their margin. Around a room's own quiet period,
-  its errands can still cost each other theirs, say by sharing a visit there. So can any, if staff are scarce.
-
-Build it with `stet build`, which writes tmp/main. The examples call that program `doors`.
+You send it errands, each with a room, a time window, a noise level and a skill. It puts routine errands off so
+that they can share a visit, unless going early leaves a longer stretch of quiet. An urgent errand goes at once,
+and flexible ones join it. The worker offers each visit to staff, reassigns what isn't accepted, and raises an
+alert for what can't be staffed. It also prints each person's list of visits, and a report on each room.
 
 ## Try a day
-`replay` runs a script of timed messages without waiting, and prints what the worker would.
+Run these from the top of the project. `replay` runs a script of timed messages without waiting, and prints
+what the worker would. With `--accept-all`, the staff accept every offer.
 
-    export TZ=UTC
+    stet build
+    cp tmp/main tmp/doors
+    export PATH="$PWD/tmp:$PATH" TZ=UTC
     doors replay examples/ward.json examples/day.jsonl --accept-all > day.log
-    doors visits examples/ward.json day.log --at 2027-03-01T10:30:00Z
     doors report examples/ward.json day.log
 
 The report shows eight errands done with three door openings, and one that nobody could do:
@@ -40,57 +27,36 @@ The report shows eight errands done with three door openings, and one that nobod
     102              2       0              1         5h 00m  2027-03-01 13:00 to 18:00
     103              3       0              1         6h 24m  2027-03-01 11:36 to 18:00
 
-## Leave time in hand
-Routine work is planned to end at its deadline, so one spill at the wrong moment can make it late. To aim
-earlier, put `margin_minutes` in the ward file. It's a whole number from 0 to 240, and 0 if it's left out.
-With `"margin_minutes": 30`, five minutes of linen due by 18:00 is done from 17:25 to 17:30, and offered at
-17:05. `visits` shows the earlier time.
+This prints everyone's list of visits, as it stood that morning:
 
-- A visit is planned to end at least that long before the deadline of each of its routine errands. An urgent
-  errand has no margin, and nor does the end of someone's duty.
-- The margin is worth another door opening, but not a missed errand or waking a patient.
-- An errand that can't have all of it, say because it arrived late or was pushed aside, starts as early as it
-  can, and others may still join it. There's no alert for that.
-- The deadline is still `by`, in events, lists and reports, and for the timing of alerts.
-- Offers that have been made stand if the margin is changed.
-
-## Plan across the change of shift
-Send a rota, and routine work can be left for people who have yet to come. It lists every shift up to its
-`until`, and replaces the last one, which is also how to report sickness and swaps. It's one line:
-
-    {"type":"rota","until":"2027-03-01T23:00:00Z","shifts":[{"staff":"ann","from":"2027-03-01T08:00:00Z","until":"2027-03-01T15:00:00Z"},{"staff":"bo","from":"2027-03-01T15:00:00Z","until":"2027-03-01T23:00:00Z"}]}
-
-With that rota, linen that's due by 18:00 isn't done before ann leaves, but shares bo's visit for water:
-
-    doors replay examples/ward.json examples/rota.jsonl --accept-all
-
-- A rota puts nobody on duty, and offers only go to those who are. An `on_duty` without `until`, during a
-  shift or at most an hour before it, gets that shift's end.
-- Someone who hasn't come ten minutes into their shift is a `no_show`. So a shift is only left work from
-  ten minutes plus `notice_minutes` after its start, and `visits` lists that as `planned`. Urgent errands
-  never count on a shift.
-- A routine errand that's due by the rota's `until` gets an early `no_cover` alert, if nobody who is on duty
-  or expected could do it even with no other work.
+    doors visits examples/ward.json day.log --at 2027-03-01T10:30:00Z
 
 ## Run it live
-    doors run examples/ward.json data
+`run` reads messages on standard input and prints events on standard output, one JSON object to a line, for a
+pager system or the like to relay. Here ann comes on duty, is offered an urgent errand and accepts it:
 
-It reads messages on standard input and prints events on standard output, one JSON object to a line,
-for a pager system or the like to relay. Each event is saved in the folder before it's printed, so the
-worker can be stopped at any time and started again. The last events may then be printed twice. When
-its input ends, it carries on until no errand is open. Try typing these, within a minute:
+    {
+      echo '{"type":"on_duty","staff":"ann"}'
+      echo '{"type":"errand","id":"w1","room":"103","task":"water","skill":"aide","noise":"quiet","by":"2099-01-01T00:00:00Z","urgent":true}'
+      sleep 2
+      echo '{"type":"accept","offer":1,"staff":"ann"}'
+    } | doors run examples/ward.json data
 
-    {"type":"on_duty","staff":"ann"}
-    {"type":"errand","id":"w1","room":"103","task":"water","skill":"aide","noise":"quiet","by":"2099-01-01T00:00:00Z","urgent":true}
-    {"type":"accept","offer":1,"staff":"ann"}
+When its input ends, the worker carries on until no errand is open, so this prints `visited` and stops after six
+minutes. Meanwhile, `doors visits examples/ward.json data --staff ann` prints her list, and
+`doors report examples/ward.json data` reports up to now. A report takes `--from` and `--to` as well.
 
-Meanwhile, `doors visits examples/ward.json data --staff ann` prints her list, and
-`doors report examples/ward.json data` reports up to now. That takes `--from` and `--to` as well.
+Each event is saved in the folder, which here is data, before it's printed. So the worker can be stopped at any
+time and started again, though the last events may then be printed twice.
 
-The ward file lists the rooms, with their neighbors and daily quiet periods, and the staff, with their
-skills. A visit is offered `notice_minutes` ahead (20), and staff have `answer_seconds` to answer (60).
-It's planned to end `margin_minutes` (0) before its routine errands' deadlines.
-Quiet periods, lists and reports use the local time zone, which `TZ` sets. Other times are RFC 3339.
+Work that someone has accepted may be offered again, to be done sooner or to join an urgent visit, but it stays
+theirs until that new offer is accepted. Someone who has passed on an urgent errand is asked again every ten
+minutes, but keeps the routine work that they've accepted unless they take it.
+
+The ward file lists the rooms, with their neighbors and daily quiet periods, and the staff, with their skills.
+A visit is offered `notice_minutes` ahead, which is 20 unless the file says otherwise, and staff have
+`answer_seconds` to answer, which is 60. Quiet periods, lists and reports use the local time zone, which `TZ`
+sets. Other times are RFC 3339.
 
 | Message | Fields |
 |-|-|
@@ -116,95 +82,112 @@ Quiet periods, lists and reports use the local time zone, which `TZ` sets. Other
 The exit code is 2 for a mistake in the options, the ward file or a script, and 1 if a file or the
 output fails. NOTES.md has the finer rules.
 
+## Leave time in hand
+Routine work is planned to end at its deadline, so one spill at the wrong moment can make it late. To aim
+earlier, put `margin_minutes` in the ward file. It's a whole number from 0 to 240, and 0 if it's left out.
+With `"margin_minutes": 30`, five minutes of linen due by 18:00 is done from 17:25 to 17:30, and offered at
+17:05. `visits` shows the earlier time.
+
+- A visit is planned to end at least that long before the deadline of each of its routine errands. An urgent
+  errand has no margin, and nor does the end of someone's duty.
+- The margin is worth another door opening, but not a missed errand or waking a patient.
+- An errand that can't have all of it, say because it arrived late or was pushed aside, starts as early as it
+  can, and others may still join it. There's no alert for that.
+- The deadline is still `by`, in events, lists and reports, and for the timing of alerts.
+
+## Plan across the change of shift
+Send a rota, and routine work can be left for people who have yet to come. It lists every shift up to its
+`until`, and replaces the last one, so send a new one when a shift that's still to come is dropped or swapped.
+It's one line:
+
+    {"type":"rota","until":"2027-03-01T23:00:00Z","shifts":[{"staff":"ann","from":"2027-03-01T08:00:00Z","until":"2027-03-01T15:00:00Z"},{"staff":"bo","from":"2027-03-01T15:00:00Z","until":"2027-03-01T23:00:00Z"}]}
+
+With that rota, linen that's due by 18:00 isn't done before ann leaves, but shares bo's visit for water:
+
+    doors replay examples/ward.json examples/rota.jsonl --accept-all
+
+- A rota puts nobody on duty, and offers only go to those who are. An `on_duty` without `until`, during a
+  shift or at most an hour before it, gets that shift's end.
+- Someone who hasn't come ten minutes into their shift is a `no_show`. So a shift is only left work from
+  ten minutes plus `notice_minutes` after its start, and `visits` lists that as `planned`. Urgent errands
+  never count on a shift.
+- A routine errand that's due by the rota's `until` gets an early `no_cover` alert, if nobody who is on duty
+  or expected could do it even with no other work.
+
+## Limits
+**Plans**
+- When staff are scarce, a plan can miss an errand that another would have fitted in. But no plan does fewer
+  of the waiting routine errands than the *plain plan* would. That gives each a visit of its own, in order of
+  deadline, as early as someone can go.
+- Urgent errands don't displace each other, so a long one can make a short one miss.
+- On a crowded day, a margin can lead to a missed errand or a waking, though each single plan puts those first.
+
+**Sleep and margins**
+- Routine work of any length may join an urgent visit at night. Once offered, it still goes in if the errand
+  that it joined is declined or canceled.
+- A plan can wake a patient, or lose a margin, where another wouldn't. Apart from visits that have already been
+  offered, and routine work that joins an urgent one, this is how far that goes:
+  - A plan wakes nobody if the plain one could do every waiting errand outside the quiet periods, or if one
+    person has at most five and there's any way not to. With more to do and staff scarce, it can miss a way.
+  - With staff to spare, each visit in a quiet period has an errand that has to be there. Several such errands
+    can still take more visits than they need.
+  - With staff to spare, one room's errands don't cost another's their margin. Around a room's own quiet period,
+    its errands can still cost each other theirs, say by sharing a visit there. So can any, if staff are scarce.
+
+**Duties and the rota**
+- A rota doesn't change the duty of someone who's already there. Sickness needs `off_duty` too, and a longer or
+  second shift needs `on_duty` again.
+- Someone who comes over an hour early without `until` stays on duty until the worker is told otherwise.
+- A shift's first half hour isn't counted on, even to avoid a waking. That's with the usual 20 minutes' notice.
+- Without a rota, an alert can come after everyone has gone.
+
+**Running it**
+- `visits` doesn't show that the worker has stopped.
+- The last event in a file is ignored if it has no newline.
+- The journal keeps growing, and is read at each start. After a crash it may be copied as well, so leave room
+  on the disk for two.
+- The plan is remade at every change. That takes about 0.2 s with 2,000 errands waiting in 40 rooms, and up to
+  0.3 s with a month's rota for sixty people. A margin, or work that's crowded into a quiet period, can make it
+  three or four times as long. A month of 15,000 errands replays in a few seconds.
+
 ## What's proved, and what's tested
-A step is one round of the worker's: it takes in messages, makes offers and raises alerts. The proofs hold
-whatever the margin, for steps that finish and times from about 7000 BC to AD 11000. They take the time zone
-library's word for when the clocks change.
+A step is one round of the worker's, in which it takes in messages, makes offers and raises alerts. The proofs go
+from what the worker has recorded to what it decides. They hold for steps that finish and for times from about
+7000 BC to AD 11000, and they trust the time zone library. `stet prove --list-claims` lists them all.
 
-They start from what the worker has recorded, and end at what it decides. So these are only tested: reading
-the ward file, `TZ` and messages, which messages are refused, keeping track of who is on duty and who has
-passed on an errand, waking on time, and saving and printing events.
+**These are proved:**
+- After every step, nobody could start an urgent errand sooner than it's offered or booked for, or start one that
+  isn't, even by dropping routine work. That counts everyone who is on duty, has the skill, hasn't passed on it
+  in the last ten minutes and has no other urgent work then, on offer or accepted. It covers the first three
+  days of what's left of the window, after the time to answer.
+- A booked visit, from when the door opens until the last person leaves, is within all its errands' windows.
+- Noisy work is held to the quiet periods of its room and the neighbors. The worker tells correctly whether work
+  overlaps one, even when the clocks change, and its search misses no clear start within three days.
+- After every step, each errand with no offer has had an alert other than `no_cover`, or another step is due in
+  time to raise one with full notice. `no_skill` and `no_time` are only chosen if they're true, and
+  `quiet_period` if it's true of the window's last three days.
+- Recording a `rota` or `no_show` changes no duty and no offer. A routine errand that's due by the rota's `until`
+  is judged to have no cover if it fits in nobody's duty or expected shift. No other errand is, nor one that
+  would fit within three days.
+- An errand's id is taken once. The errand then stays open and unchanged until a `visited`, `missed` or `canceled`
+  event names it, and is never open again. While it's open, the next step is due by its deadline.
+- A report's period is what was asked for, less any time before the first event or still to come.
 
-**Proved**
-- **Urgent errands.** After every step, nobody could start an urgent errand sooner than it's booked for, or
-  start one that isn't booked, even by dropping routine work. That counts everyone who is on duty, has the
-  skill, hasn't passed on it in the last ten minutes and has no other urgent work then. Urgent work that's
-  being moved takes up both its times. The proof looks at the first three days of what's left of the window,
-  after the time to answer. An offer counts as booked, so this doesn't say that anyone accepts. Who is
-  asked, that urgent errands don't displace each other, and that there's a step when someone's ten minutes
-  end, are only tested.
-- **Windows.** A booked visit, from when the door opens until the last person leaves, is within the
-  windows of all its errands. That `offered` and `visited` events give the booked times is checked on every
-  event. The times in lists and reports are only tested.
-- **Quiet periods.** The periods that count for noisy work are its room's and the neighbors', and no others.
-  If the room has left the ward file, every room's count. The worker always tells correctly whether some work
-  overlaps a period, even when the clocks change. A search for a clear start only finds one that is clear, and
-  misses none within three days of where it begins.
-- **Alerts.** After every step, each errand that has no offer has had an alert other than `no_cover`, or
-  another step is due in time to raise one. For a routine errand, that's at least `notice_minutes` before a
-  start that its window and the quiet periods allow, whether or not anyone is on duty then. For an urgent
-  one, it's that long before its window opens. `no_skill` and `no_time` are only chosen if they're true, and
-  `quiet_period` if it's true of the window's last three days. That unanswered offers lapse, that each new
-  trouble gets its own alert, and that the other alerts are true, are only tested.
-- **The rota.** Recording a `rota` or `no_show` changes neither who is on duty nor any offer that's been made.
-  Only a routine errand that's due by the rota's `until` is judged to have no cover. It always is if it fits in
-  nobody's duty or expected shift, and never if it would fit in the first three days of what's left of its
-  window. Which shifts are expected, and that the `no_cover` alert is then raised, are only tested.
-- **Nothing is lost or done twice.** An errand's id is taken once. The errand then stays open and
-  unchanged until a `visited`, `missed` or `canceled` event names it, and is never open again. Only an
-  open errand is booked, and while one is open, the next step is due by its deadline. That it's never held
-  under two accepted offers at once is checked on every event, and the check is proved. That a restart
-  forgets nothing, that no errand counts as done before its turn, that finished work is never taken back and
-  planned again, and that work only changes hands before its holder starts it, are only tested.
-- **Reports.** A report's period is what was asked for, less any time before the first event or still
-  to come. Its counts and its stretches of quiet are only tested.
+**These are checked on every event,** and the worker would stop rather than break one. It's proved that the checks
+let nothing through, and only tested that they're never set off.
+- An offer keeps noisy work out of quiet periods, and goes to someone who has the skill, is on duty and isn't due
+  in another room. It may overlap only work that it would move, or that they keep while they're asked again.
+- No errand is held under two accepted offers, and `offered` and `visited` give the booked times.
 
-Nothing is proved about how good a routine plan is: that an errand is ever offered, has its margin or shares a
-visit, or that quiet work keeps out of its room's quiet periods. That's only tested, within the limits at the
-top of this page.
+**Everything else is only tested.** That includes:
+- How good a routine plan is: that an errand is ever offered, shares a visit, has its margin or wakes nobody.
+  Plans are compared with the plain plan, and on small days with the best possible, within the limits above.
+- Who is asked or called away, that offers lapse, which shifts are expected, that the other alerts are true and
+  are raised, and that a visit still keeps the rules after someone leaves or the ward file changes.
+- Reading the ward file and messages, keeping track of duties and of who has passed on an errand, waking on time,
+  the lists, and a report's counts and stretches of quiet.
+- Saving and printing events, and recovery from kills, power cuts, a failing disk and a clock that's set back.
 
-**Checked on every offer:** noisy work keeps out of quiet periods, and the person has the skill, is on duty
-and isn't due in another room. An unanswered offer may overlap only the work that it would move, or if it's of
-an urgent errand that the person has passed on, their accepted routine work. The worker would stop rather than
-make an offer that breaks one of these rules, and it's proved that the check lets none through. That the planner
-doesn't propose one, that accepting drops the work that's overlapped, and that a visit still keeps these rules
-after someone leaves, work changes hands or the ward file changes, are only tested.
-
-**Only tested**
-- An independent audit (src/audit.tests) reads the events of generated days. It checks rules 1 to 7
-  in NOTES.md, that each alert is true and on time, and that work is only taken back for the cause given.
-  That includes that a holder keeps their work until a move is accepted, with no alert about it. It also
-  checks that each `no_show` is true and on time. The days have generated wards, margins, rotas, nights,
-  clock changes and odd seconds, and restarts from any event. It accepts `nobody_free` for a routine errand if
-  the only person free could be wanted for another that's yet to be offered.
-- That when everyone who could go is busy, urgent work takes whoever loses fewest errands, and then least time.
-- That each errand is still closed exactly once if the clock is set back.
-- Refusing a rota, the end that an `on_duty` gets, and that sending the same rota again changes nothing else.
-- Recovery from kills, power cuts and a failing disk, also as work changes hands, and running with a
-  reader that's stuck.
-- With staff to spare, a routine visit only overlaps its room's quiet period if one of its errands has to.
-- A plan wakes nobody if a plain one needn't, or if one person has up to five errands and any order would do.
-  In the second case nor does the whole day, if its first plan does them all. Up to three errands that have to
-  be in one quiet period share a visit, if one person could do them all where their windows overlap.
-- For one room, short errands that arrive together and a free member of staff, the plan has the fewest
-  visits in the quiet period. If the room has none, it has the fewest visits possible, and then the
-  longest quiet stretch, also across shifts. Errands for two skills share a visit if both are ever there at
-  once.
-- On crowded days, each plan does as many errands as the plain one. So does the whole day, if they're all
-  sent at once, every offer is accepted, everyone comes for their shift and the worker isn't restarted.
-  Errands outside a crowded hour still share.
-- Whatever the margin, each plan does as many errands as the plain one, and as a plan with no margin. If it
-  does no more than that, it wakes patients no more often. A crowded day as a whole can still go either way.
-- With staff to spare and no quiet periods, each routine errand has its margin if it could, and otherwise
-  starts at once. If a plain plan does every errand and no room has a quiet period of its own, at least as many
-  have their margin as in that plan.
-- With staff to spare, errands for another room leave a room's plan with as many margins, or fewer wakings.
-- That a margin of 0 is the same as none, and that offers stand when the margin is changed.
-- With staff to spare, errands for tomorrow cost their own room at most one more opening today.
-- Of people who are equally free, nobody is asked again until everyone has been.
-
-A month of 15,000 errands replays in a few seconds, with or without a month's rota for sixty people. The
-plan is remade at every change, which takes about 0.2 s with 2,000 errands waiting in 40 rooms. With that
-rota it's up to 0.3 s, and about 0.01 s for 300 errands. A margin can make a crowded plan take three or four
-times as long, and so can work that's crowded into a quiet period. The journal keeps growing, and is read at
-each start. After a crash it may be copied as well, so leave room on the disk for two.
+An independent audit, src/audit.tests, also checks rules 1 to 7 of NOTES.md against the events of generated days.
+Those have generated wards, margins, rotas, clock changes and restarts from any event. It accepts `nobody_free`
+for a routine errand if the only person free could be wanted for another that's yet to be offered.
