@@ -98,7 +98,7 @@ With `"margin_minutes": 30`, five minutes of linen due by 18:00 is done from 17:
 ## Plan across the change of shift
 Send a rota, and routine work can be left for people who have yet to come. It lists every shift up to its
 `until`, and replaces the last one, so send a new one when a shift that's still to come is dropped or swapped.
-It's one line:
+A rota is one line:
 
     {"type":"rota","until":"2027-03-01T23:00:00Z","shifts":[{"staff":"ann","from":"2027-03-01T08:00:00Z","until":"2027-03-01T15:00:00Z"},{"staff":"bo","from":"2027-03-01T15:00:00Z","until":"2027-03-01T23:00:00Z"}]}
 
@@ -161,23 +161,27 @@ from what the worker has recorded to what it decides. They hold for steps that f
   in the last ten minutes and has no other urgent work then, on offer or accepted. It covers the first three
   days of what's left of the window, after the time to answer.
 - A booked visit, from when the door opens until the last person leaves, is within all its errands' windows.
-- Noisy work is held to the quiet periods of its room and the neighbors. The worker tells correctly whether work
-  overlaps one, even when the clocks change, and its search misses no clear start within three days.
+- The quiet periods that count for noisy work are its room's and the neighbors', or every room's if its own has
+  left the ward file. The worker tells correctly whether work overlaps one, even when the clocks change. A search
+  for a clear start only finds one that is clear, and misses none within three days of where it begins.
 - After every step, each errand with no offer has had an alert other than `no_cover`, or another step is due in
-  time to raise one with full notice. `no_skill` and `no_time` are only chosen if they're true, and
+  time to raise one. That's `notice_minutes` before a start that its window and the quiet periods allow, or if
+  it's urgent, before its window opens. `no_skill` and `no_time` are only chosen if they're true, and
   `quiet_period` if it's true of the window's last three days.
-- Recording a `rota` or `no_show` changes no duty and no offer. A routine errand that's due by the rota's `until`
-  is judged to have no cover if it fits in nobody's duty or expected shift. No other errand is, nor one that
-  would fit within three days.
+- Recording a `rota` or `no_show` changes no duty and no offer. Only a routine errand that's due by the rota's
+  `until` is judged to have no cover. It always is if it fits in nobody's duty or expected shift, and never if it
+  would fit in the first three days of what's left of its window.
 - An errand's id is taken once. The errand then stays open and unchanged until a `visited`, `missed` or `canceled`
   event names it, and is never open again. While it's open, the next step is due by its deadline.
 - A report's period is what was asked for, less any time before the first event or still to come.
 
-**These are checked on every event,** and the worker would stop rather than break one. It's proved that the checks
-let nothing through, and only tested that they're never set off.
+**These are checked on every event,** and the worker would stop rather than break one. That it never has to is
+only tested.
 - An offer keeps noisy work out of quiet periods, and goes to someone who has the skill, is on duty and isn't due
   in another room. It may overlap only work that it would move, or that they keep while they're asked again.
-- No errand is held under two accepted offers, and `offered` and `visited` give the booked times.
+  It's proved that this check lets no other offer through.
+- No errand is held under two accepted offers, and that check is proved too.
+- `offered` and `visited` events give the booked times.
 
 **Everything else is only tested.** That includes:
 - How good a routine plan is: that an errand is ever offered, shares a visit, has its margin or wakes nobody.
